@@ -1,0 +1,58 @@
+// Who is calling, and which tables they may reach. A statement takes each table from one of these
+// functions, so a crew's handler can't name a table that's only for the owner.
+
+import json { Json }
+import keys
+import sql { Row }
+import server/auth
+import server/http { Staff }
+import server/tables
+
+// ## Callers
+// A handler that takes a SignedIn is for everyone in the business, and one that takes a Staff is
+// for the owner.
+
+// In order of rank, since the library knows a role by its number.
+pub type Role = crew | owner
+pub Role is Json
+pub Role is Row
+
+// The first migration adds this account, which is an owner.
+const first_owner_id: Str = "1"
+
+data TokenHolder is Row { id: Int, role: Role }
+
+// The first owner's token is a setting. Every other is stored, as its hash.
+pub fn sign_in(request: http.SignInRequest, owner_token: keys.Key) -> auth.SignIn<Text> {
+  proof = auth.verify_key("OWNER_TOKEN", request.bearer(), owner_token) catch e {
+    return auth.key_unavailable(e)
+  }
+
+  if proof is not none {
+    return auth.by_proof_lookup(proof, _ => :found(copy first_owner_id, Int(Role.owner)))
+  }
+
+  auth.by_hash(request.bearer(), hash => {
+    holder = Accounts.whole().find_by_token<TokenHolder>("token_hash", hash) else return :unknown
+    :found("{holder.id}", Int(holder.role))
+  })
+}
+
+// ## Tables that the whole business shares
+
+pub type Sites {}
+Sites is tables.Shared { name = "site" }
+pub fn sites() -> sql.Writable<Sites, sql.Everyone> { Sites.rows() }
+
+// ## Tables for the owner
+
+pub type Accounts {}
+
+Accounts is tables.OfMember {
+  name = "account"
+  member_column = "id"
+}
+
+pub fn accounts(owner: Staff<Text>) -> sql.Writable<Accounts, sql.Everyone> {
+  Accounts.whole().for_staff(owner)
+}

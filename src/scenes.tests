@@ -1,0 +1,41 @@
+// What the tests of the routes share. They run the real server beside an empty database, on a
+// simulated network and a clock that starts on 2027-03-01.
+import json
+import keys { FakeKeys }
+import server/db { Schema }
+import server/scenarios { Reply, TestClient, as_user }
+import server/test_db
+import ./database
+import ./main
+
+const owner_token: Str = "the owner's token for tests"
+
+// The test database accepts any client, so its password is empty.
+pub fn server_keys() -> FakeKeys {
+  FakeKeys.with_keys([("DATABASE_URL", "".bytes), ("OWNER_TOKEN", owner_token.bytes)])
+}
+
+pub fn with_server(scene: fn()) { test_db.run(main.main, database.Migrations.steps, scene) }
+
+fn with_token(name: Str, token: Str) -> TestClient {
+  as_user(name).with_header("authorization", "Bearer {token}")
+}
+
+pub fn owner() -> TestClient { with_token("owner", owner_token) }
+
+pub fn add_crew(name: Str) -> TestClient {
+  id = created(
+    owner().post("/accounts", json.object().put("name", name).put("role", "crew").finish())
+  )
+  with_token(name, owner().post("/accounts/{id}/token", "").text_at("token"))
+}
+
+// Expects that a record was added, and returns its id.
+pub fn created(reply: Reply) -> Int {
+  expect reply.status() == 201
+  reply.int_at("id")
+}
+
+pub fn add_site(client: TestClient, name: Str) -> Reply {
+  client.post("/sites", json.object().put("name", name).finish())
+}
