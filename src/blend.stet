@@ -1,0 +1,107 @@
+// Honey by where it came from, in whole grams.
+import decimal
+
+// A site's honey has no flower if no bloom was recorded there at the time.
+pub type Source = unknown | site(id: Int, flower: Text?)
+
+pub type Amount = Int where it >= 0
+pub data Share { source: Source, amount: Amount }
+
+// The amounts are grams, unless the blend only gives proportions to `scaled_to`.
+pub type Blend { pub readonly shares: List<Share> = [], pub readonly total: Amount = 0 }
+  claim @total == @shares.sum(share => share.amount)
+
+pub fn Blend.new() -> Blend { Blend {} }
+
+pub spec fn Blend.amount_of(self, source: Source) -> Int {
+  @shares.sum(share => if share.source == source { share.amount } else { 0 })
+}
+
+pub spec fn Blend.has(self, source: Source) -> Bool {
+  any share in @shares { share.source == source }
+}
+
+pub fn Blend.add(edit self, source: Source, amount: Amount) {
+  claim @total == (old self).total + amount
+  claim every other: Source {
+    @amount_of(other) == (old self).amount_of(other) + if other == source { amount } else { 0 }
+  }
+
+  claim every other: Source {
+    if @has(other) { other == source or (old self).has(other) }
+  }
+
+  if amount == 0 { return }
+  @total += amount
+  if @shares.find_where(share => share.source == source) is some(at) {
+    @shares[at].amount += amount
+  } else {
+    @shares.push(Share { source, amount })
+  }
+}
+
+pub fn Blend.mix_in(edit self, other: Blend) {
+  claim @total == (old self).total + other.total
+  claim every source: Source {
+    if @has(source) { other.has(source) or (old self).has(source) }
+  }
+
+  for share in other.shares { @add(share.source, share.amount) }
+}
+
+// Returns `grams` of honey in the same proportions, with each share rounded by less than a gram.
+pub fn Blend.scaled_to(self, grams: Amount) -> Blend {
+  require @total > 0
+  claim result.total == grams
+  claim result.shares.size == @shares.size
+  claim every at, share in result.shares {
+    share.source == @shares[at].source
+      and (share.amount * @total - @shares[at].amount * grams).abs() < @total
+  }
+
+  amounts = decimal.split_by_weights(grams, @shares.map(share => Int(share.amount)))
+    else panic("no amount is negative, and one is positive")
+  shares =
+    List.filled_by(@shares.size, at => Share { source: @shares[at].source, amount: amounts[at] })
+  prove shares.map(share => Int(share.amount)) == amounts
+  Blend { shares, total: grams }
+}
+
+// Removes `grams` of well-stirred honey, and returns it.
+pub fn Blend.draw(edit self, grams: Amount) -> Blend {
+  require 0 < grams <= @total
+  claim result.total == grams and @total == (old self).total - grams
+  claim result.shares.size == @shares.size == (old @shares).size
+  claim every at, share in old @shares {
+    result.shares[at].source == share.source
+      and @shares[at].source == share.source
+      and result.shares[at].amount + @shares[at].amount == share.amount
+  }
+
+  drawn = @scaled_to(grams)
+  for at, share in drawn.shares { @shares[at].amount -= share.amount }
+  @total -= grams
+  drawn
+}
+
+// Brings the blend to a weight that was measured. A loss comes out of every source in proportion.
+// A gain is divided in the proportions of `earners`, or is unknown if there are none.
+pub fn Blend.reweigh(edit self, grams: Amount, earners: Blend) {
+  claim @total == grams
+  claim every source: Source {
+    if @has(source) {
+      source is :unknown or earners.has(source) or (old self).has(source)
+    }
+  }
+
+  claim if earners.total == 0 { @amount_of(:unknown) >= grams - (old self).total }
+
+  gain = grams - @total
+  if gain < 0 {
+    self = @scaled_to(grams)
+  } else if earners.total > 0 {
+    @mix_in(earners.scaled_to(gain))
+  } else {
+    @add(:unknown, gain)
+  }
+}
