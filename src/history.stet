@@ -1,0 +1,37 @@
+// What the crews recorded about a box and the hives that it was on. Every list may be in any order.
+import ./blend { Amount }
+
+// From this time the box was on this hive, or on none.
+pub data Placement { at: Moment, hive: Text? }
+
+// From this time the hive stood at this site.
+pub data Arrival { at: Moment, site_id: Int }
+
+pub data Bloom { flower: Text, starts_at: Moment, ends_at: Moment }
+
+// The whole box, with its frames and comb.
+pub data Weighing { at: Moment, grams: Amount }
+
+// One box from one extraction to the next. `emptied_at` is none until it has first been extracted.
+pub data Fill {
+  box: Text,
+  empty_grams: Amount,
+  emptied_at: Moment?,
+  extracted_at: Moment,
+  placements: List<Placement> = [],
+  weighings: List<Weighing> = [],
+}
+
+pub data Field {
+  arrivals_by_hive: Map<Text, List<Arrival>> = Map(),
+  blooms_by_site: Map<Int, List<Bloom>> = Map(),
+}
+
+pub spec fn Fill.spans(self, time: Moment) -> Bool {
+  time <= @extracted_at and if @emptied_at is some(emptied) { emptied <= time }
+}
+
+// Whether this was the box's latest placement at that time.
+pub spec fn Fill.is_current(self, placement: Placement, time: Moment) -> Bool {
+  placement.at <= time and every other in @placements { not (placement.at < other.at <= time) }
+}

@@ -1,0 +1,40 @@
+// Small histories for the tests of the rules.
+import ./blend { Blend, Source }
+import ./history { Arrival, Bloom, Field, Fill, Placement, Weighing }
+
+pub const apple: Source = :site(1, "apple")
+pub const bare_orchard: Source = :site(1, none)
+pub const clover: Source = :site(2, "clover")
+
+pub fn day(number: Int) -> Moment { Moment.epoch() + 24h * number }
+
+// Hive H1 reaches the orchard on day 10, where apples bloom until day 20, and the clover on day 30.
+// H2 is in the clover all along.
+pub fn season() -> Field {
+  var field = Field {}
+  field.arrivals_by_hive["H1"] = [
+    Arrival { at: day(30), site_id: 2 },
+    Arrival { at: day(10), site_id: 1 },
+  ]
+  field.arrivals_by_hive["H2"] = [Arrival { at: day(0), site_id: 2 }]
+  field.blooms_by_site[1] = [Bloom { flower: "apple", starts_at: day(0), ends_at: day(20) }]
+  field.blooms_by_site[2] = [Bloom { flower: "clover", starts_at: day(0), ends_at: day(99) }]
+  field
+}
+
+// A new box that weighs 5 kg when it's empty, and is extracted on day 50.
+pub fn new_box(box: Str = "B1") -> Fill {
+  Fill { box, empty_grams: 5_000, emptied_at: none, extracted_at: day(50) }
+}
+
+pub fn place(edit fill: Fill, on_day: Int, hive: Text?) {
+  fill.placements.push(Placement { at: day(on_day), hive })
+}
+
+pub fn weigh(edit fill: Fill, on_day: Int, honey_grams: Int) {
+  fill.weighings.push(Weighing { at: day(on_day), grams: fill.empty_grams + honey_grams })
+}
+
+pub fn amounts(blend: Blend) -> List<(Source, Int)> {
+  blend.shares.filter(share => share.amount > 0).map(share => (share.source, Int(share.amount)))
+}
