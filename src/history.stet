@@ -9,6 +9,9 @@ pub data Arrival { at: Moment, site_id: Int }
 
 pub data Bloom { flower: Text, starts_at: Moment, ends_at: Moment }
 
+// `ends_at` is none while the feeder is still on.
+pub data Feeding { id: Int, starts_at: Moment, ends_at: Moment? }
+
 // The whole box, with its frames and comb.
 pub data Weighing { at: Moment, grams: Amount }
 
@@ -25,6 +28,7 @@ pub data Fill {
 pub data Field {
   arrivals_by_hive: Map<Text, List<Arrival>> = Map(),
   blooms_by_site: Map<Int, List<Bloom>> = Map(),
+  syrup_by_hive: Map<Text, List<Feeding>> = Map(),
 }
 
 pub spec fn Fill.spans(self, time: Moment) -> Bool {

@@ -1,0 +1,73 @@
+// Finds when a box could have taken in syrup.
+import json { Json }
+import ./history { Feeding, Field, Fill, Placement }
+
+// A time for which a box was on a hive that was being fed syrup.
+pub data Exposure is Json { box: Text, hive: Text, feeding_id: Int, from: Moment, until: Moment }
+
+// A swap and a feeding at the same instant count, since nothing says which the crew did first.
+pub fn exposures(fill: Fill, field: Field) -> List<Exposure> {
+  claim if was_fed(fill, field) { not result.is_empty() }
+
+  // A box is never suspected because of a hive that it wasn't put on.
+  claim every exposure in result {
+    any placement in fill.placements { placement.hive == exposure.hive }
+  }
+
+  var found = List<Exposure>()
+  for at, placement in fill.placements {
+    invariant every earlier in fill.placements[..at] {
+      if was_fed_during(fill, field, earlier) { not found.is_empty() }
+    }
+
+    found.append(exposures_during(fill, field, placement))
+  }
+
+  found
+}
+
+fn exposures_during(fill: Fill, field: Field, stay: Placement) -> List<Exposure> {
+  claim if was_fed_during(fill, field, stay) { not result.is_empty() }
+  claim every exposure in result { stay.hive == exposure.hive }
+
+  hive = stay.hive else return []
+  feedings = field.syrup_by_hive.get(hive) else return []
+  left_at = end_of_stay(fill, stay)
+  feedings.filter_map(feeding => {
+    from = max(stay.at, feeding.starts_at)
+    until = min(left_at, feeding.ends_at else left_at)
+    if from > until or (fill.emptied_at is some(emptied) and until <= emptied) { return none }
+    some(Exposure { box: fill.box, hive, feeding_id: feeding.id, from, until })
+  })
+}
+
+// Only a recorded swap clears a box. An earlier extraction doesn't end its stay here, as it does
+// for credit, because the box may have gone straight back on the same hive.
+fn end_of_stay(fill: Fill, placement: Placement) -> Moment {
+  var end = fill.extracted_at
+  for other in fill.placements {
+    if placement.at < other.at < end { end = other.at }
+  }
+
+  end
+}
+
+// Whether the box was on a hive during syrup feeding, at any time since it was last emptied.
+pub spec fn was_fed(fill: Fill, field: Field) -> Bool {
+  any placement in fill.placements { was_fed_during(fill, field, placement) }
+}
+
+spec fn was_fed_during(fill: Fill, field: Field, stay: Placement) -> Bool {
+  stay.hive is some(hive) and any time: Moment {
+    fill.spans(time)
+      and fill.emptied_at != time
+      and fill.is_current(stay, time)
+      and had_syrup(field, hive, time)
+  }
+}
+
+spec fn had_syrup(field: Field, hive: Text, time: Moment) -> Bool {
+  field.syrup_by_hive.get(hive) is some(feedings) and any feeding in feedings {
+    feeding.starts_at <= time and if feeding.ends_at is some(end) { time <= end }
+  }
+}
