@@ -44,6 +44,14 @@ pub type Sites {}
 Sites is tables.Shared { name = "site" }
 pub fn sites() -> sql.Writable<Sites, sql.Everyone> { Sites.rows() }
 
+pub type Hives {}
+Hives is tables.Shared { name = "hive" }
+pub fn hives() -> sql.Writable<Hives, sql.Everyone> { Hives.rows() }
+
+pub type Boxes {}
+Boxes is tables.Shared { name = "box" }
+pub fn boxes() -> sql.Writable<Boxes, sql.Everyone> { Boxes.rows() }
+
 // ## Tables for the owner
 
 pub type Accounts {}

@@ -6,6 +6,21 @@ import server/owned
 pub type Name = Text
   where not it.is_blank() and it.char_count() <= 100, "must have 1 to 100 characters"
 
+const tag_characters = ascii_set_where(c => c is 'a'..='z' | 'A'..='Z' | '0'..='9' | '-' | '_')
+
+// What's painted on a hive, a box or a drum.
+pub type Tag = Text
+  where 1 <= it.size <= 40 and it.skip(0, tag_characters) == it.size,
+    "must have 1 to 40 letters, digits, hyphens or underscores"
+
+// The limit is ten tonnes, which is several times the largest tote.
+pub type Grams = Int where 1 <= it <= 10_000_000
+
+// The most hives or boxes in one record, which is several truckloads.
+pub const max_batch = 2_000
+
+pub type Tags = List<Tag> where 1 <= it.size <= max_batch
+
 // A list's `after` and `limit`, from the query string.
 pub type Paging = owned.Wanted<100>
 

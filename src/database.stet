@@ -26,5 +26,12 @@ pub Migrations is db.Schema {
       "create_site",
       "create table site (id bigserial primary key, name text not null unique)",
     ),
+    db.step(
+      "create_hive_and_box",
+      """
+        create table hive (tag text primary key);
+        create table box (tag text primary key, empty_grams bigint not null)
+        """,
+    ),
   ]
 }

@@ -11,11 +11,13 @@ import server/http
 import ./access { Role }
 import ./accounts
 import ./database
+import ./equipment
 import ./sites
 
 fn add_routes(edit router: http.Router<Text>) {
   accounts.add_routes(edit router)
   sites.add_routes(edit router)
+  equipment.add_routes(edit router)
   router.health("/healthz", () => true)
 }
 
@@ -29,7 +31,7 @@ pub fn main() {
     fail config.invalid("OWNER_TOKEN", "it's under 16 bytes, so it could be guessed")
   }
 
-  http_config = http.Config { max_body: 65_536, staff_role: Int(Role.owner) }
+  http_config = http.Config { max_body: 512 << 10, staff_role: Int(Role.owner) }
 
   // Check the settings first, since a migration can't be undone.
   http_config.validate(host)

@@ -39,3 +39,19 @@ pub fn created(reply: Reply) -> Int {
 pub fn add_site(client: TestClient, name: Str) -> Reply {
   client.post("/sites", json.object().put("name", name).finish())
 }
+
+// Adds the sites Orchard and Meadow, the hives H1 and H2, and the boxes B1 to B3, which weigh 5 kg
+// when they're empty. Returns a member of the crew.
+pub fn equipped_crew() -> TestClient {
+  crew = add_crew("ann")
+  for name in ["Orchard", "Meadow"] { _ = created(add_site(crew, name)) }
+  expect crew.post("/hives", `{"tags":["H1","H2"]}`).status() == 204
+  expect crew.post("/boxes", `{"tags":["B1","B2","B3"],"empty_grams":5000}`).status() == 204
+  crew
+}
+
+// Expects a 400, and returns the field that it blames.
+pub fn bad_field(reply: Reply) -> Text {
+  expect reply.status() == 400
+  reply.text_at("field")
+}
