@@ -52,6 +52,10 @@ pub type Boxes {}
 Boxes is tables.Shared { name = "box" }
 pub fn boxes() -> sql.Writable<Boxes, sql.Everyone> { Boxes.rows() }
 
+pub type Blooms {}
+Blooms is tables.Shared { name = "bloom" }
+pub fn blooms() -> sql.Writable<Blooms, sql.Everyone> { Blooms.rows() }
+
 // ## Tables for the owner
 
 pub type Accounts {}

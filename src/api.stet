@@ -1,10 +1,17 @@
 // What the routes' requests and replies have in common.
 import json { Json }
 import sql { Row }
+import unicode
 import server/owned
 
 pub type Name = Text
   where not it.is_blank() and it.char_count() <= 100, "must have 1 to 100 characters"
+
+// A flower's name as someone typed it. Store and compare its `flower_key`.
+pub type Flower = Name
+  where 1 <= flower_key(it).char_count() <= 100, "must have 1 to 100 characters"
+
+pub fn flower_key(name: Str) -> Text { unicode.name_key(name).words().list().join(" ") }
 
 const tag_characters = ascii_set_where(c => c is 'a'..='z' | 'A'..='Z' | '0'..='9' | '-' | '_')
 

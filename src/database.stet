@@ -33,5 +33,19 @@ pub Migrations is db.Schema {
         create table box (tag text primary key, empty_grams bigint not null)
         """,
     ),
+    db.step(
+      "create_bloom",
+      """
+        create table bloom (
+          id bigserial primary key,
+          site_id bigint not null references site,
+          flower text not null,
+          starts_at timestamptz not null,
+          ends_at timestamptz not null check (starts_at < ends_at),
+          constraint one_bloom_at_a_time exclude using gist (
+            int8range(site_id, site_id, '[]') with &&, tstzrange(starts_at, ends_at) with &&));
+        create index on bloom (site_id, ends_at)
+        """,
+    ),
   ]
 }

@@ -36,7 +36,7 @@ pub fn created(reply: Reply) -> Int {
   reply.int_at("id")
 }
 
-pub fn add_site(client: TestClient, name: Str) -> Reply {
+pub fn post_site(client: TestClient, name: Str) -> Reply {
   client.post("/sites", json.object().put("name", name).finish())
 }
 
@@ -44,7 +44,7 @@ pub fn add_site(client: TestClient, name: Str) -> Reply {
 // when they're empty. Returns a member of the crew.
 pub fn equipped_crew() -> TestClient {
   crew = add_crew("ann")
-  for name in ["Orchard", "Meadow"] { _ = created(add_site(crew, name)) }
+  for name in ["Orchard", "Meadow"] { _ = created(post_site(crew, name)) }
   expect crew.post("/hives", `{"tags":["H1","H2"]}`).status() == 204
   expect crew.post("/boxes", `{"tags":["B1","B2","B3"],"empty_grams":5000}`).status() == 204
   crew
@@ -54,4 +54,12 @@ pub fn equipped_crew() -> TestClient {
 pub fn bad_field(reply: Reply) -> Text {
   expect reply.status() == 400
   reply.text_at("field")
+}
+
+// The start of a day in May 2026.
+pub fn may(day: Int) -> Text { "2026-05-{day.zero_pad(2)}T00:00:00.000Z" }
+
+pub fn post_bloom(client: TestClient, site_id: Int, flower: Str, from: Int, until: Int) -> Reply {
+  body = json.object().put("site_id", site_id).put("flower", flower)
+  client.post("/blooms", body.put("starts_at", may(from)).put("ends_at", may(until)).finish())
 }
