@@ -38,6 +38,10 @@ pub fn sign_in(request: http.SignInRequest, owner_token: keys.Key) -> auth.SignI
   })
 }
 
+pub fn account_id(caller: http.SignedIn<Text>) -> Int {
+  caller.id.to_int() else panic("sign_in names each caller by their account's number")
+}
+
 // ## Tables that the whole business shares
 
 pub type Sites {}
@@ -55,6 +59,14 @@ pub fn boxes() -> sql.Writable<Boxes, sql.Everyone> { Boxes.rows() }
 pub type Blooms {}
 Blooms is tables.Shared { name = "bloom" }
 pub fn blooms() -> sql.Writable<Blooms, sql.Everyone> { Blooms.rows() }
+
+pub type Moves {}
+Moves is tables.Shared { name = "move" }
+pub fn moves() -> sql.Writable<Moves, sql.Everyone> { Moves.rows() }
+
+pub type Arrivals {}
+Arrivals is tables.Shared { name = "arrival" }
+pub fn arrivals() -> sql.Writable<Arrivals, sql.Everyone> { Arrivals.rows() }
 
 // ## Tables for the owner
 

@@ -1,4 +1,5 @@
 // What the routes' requests and replies have in common.
+import error
 import json { Json }
 import sql { Row }
 import unicode
@@ -32,3 +33,13 @@ pub type Tags = List<Tag> where 1 <= it.size <= max_batch
 pub type Paging = owned.Wanted<100>
 
 pub data Added is Json, Row { id: Int }
+
+// A phone's clock may be this far ahead of the server's.
+const clock_slack = 5m
+
+// A record says what has happened. One with a mistyped year could hide a feeding from its boxes.
+pub fn check_has_happened(field: Str, time: Moment) {
+  if time > Clock.now() + clock_slack {
+    fail error.with_field(error.bad_request("is in the future"), field)
+  }
+}

@@ -47,5 +47,23 @@ pub Migrations is db.Schema {
         create index on bloom (site_id, ends_at)
         """,
     ),
+    db.step(
+      "create_move",
+      """
+        create table move (
+          id bigserial primary key,
+          site_id bigint not null references site,
+          at timestamptz not null,
+          recorded_by bigint not null references account,
+          unique (id, at));
+        create table arrival (
+          move_id bigint not null,
+          hive text not null references hive,
+          at timestamptz not null,
+          primary key (hive, at),
+          foreign key (move_id, at) references move (id, at) on delete cascade);
+        create index on arrival (move_id)
+        """,
+    ),
   ]
 }

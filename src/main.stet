@@ -12,12 +12,14 @@ import ./access { Role }
 import ./accounts
 import ./database
 import ./equipment
+import ./moves
 import ./sites
 
 fn add_routes(edit router: http.Router<Text>) {
   accounts.add_routes(edit router)
   sites.add_routes(edit router)
   equipment.add_routes(edit router)
+  moves.add_routes(edit router)
   router.health("/healthz", () => true)
 }
 

@@ -63,3 +63,10 @@ pub fn post_bloom(client: TestClient, site_id: Int, flower: Str, from: Int, unti
   body = json.object().put("site_id", site_id).put("flower", flower)
   client.post("/blooms", body.put("starts_at", may(from)).put("ends_at", may(until)).finish())
 }
+
+pub fn post_move(client: TestClient, day: Int, hives: List<Text>, site_id: Int) -> Reply {
+  client.post(
+    "/moves",
+    json.object().put("at", may(day)).put("hives", hives).put("site_id", site_id).finish(),
+  )
+}
