@@ -68,6 +68,14 @@ pub type Arrivals {}
 Arrivals is tables.Shared { name = "arrival" }
 pub fn arrivals() -> sql.Writable<Arrivals, sql.Everyone> { Arrivals.rows() }
 
+pub type Swaps {}
+Swaps is tables.Shared { name = "swap" }
+pub fn swaps() -> sql.Writable<Swaps, sql.Everyone> { Swaps.rows() }
+
+pub type Placements {}
+Placements is tables.Shared { name = "placement" }
+pub fn placements() -> sql.Writable<Placements, sql.Everyone> { Placements.rows() }
+
 // ## Tables for the owner
 
 pub type Accounts {}

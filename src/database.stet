@@ -65,5 +65,23 @@ pub Migrations is db.Schema {
         create index on arrival (move_id)
         """,
     ),
+    db.step(
+      "create_swap",
+      """
+        create table swap (
+          id bigserial primary key,
+          at timestamptz not null,
+          recorded_by bigint not null references account,
+          unique (id, at));
+        create table placement (
+          swap_id bigint not null,
+          box text not null references box,
+          hive text references hive,
+          at timestamptz not null,
+          primary key (box, at),
+          foreign key (swap_id, at) references swap (id, at) on delete cascade);
+        create index on placement (swap_id)
+        """,
+    ),
   ]
 }

@@ -13,6 +13,7 @@ import ./accounts
 import ./database
 import ./equipment
 import ./moves
+import ./swaps
 import ./sites
 
 fn add_routes(edit router: http.Router<Text>) {
@@ -20,6 +21,7 @@ fn add_routes(edit router: http.Router<Text>) {
   sites.add_routes(edit router)
   equipment.add_routes(edit router)
   moves.add_routes(edit router)
+  swaps.add_routes(edit router)
   router.health("/healthz", () => true)
 }
 

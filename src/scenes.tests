@@ -70,3 +70,12 @@ pub fn post_move(client: TestClient, day: Int, hives: List<Text>, site_id: Int) 
     json.object().put("at", may(day)).put("hives", hives).put("site_id", site_id).finish(),
   )
 }
+
+// Puts a box on a hive, or takes it off if that's none.
+pub fn post_swap(client: TestClient, day: Int, box: Str, hive: Str?) -> Reply {
+  on_hive = if hive is some(tag) { json.quote(tag) } else { "null" }
+  client.post(
+    "/swaps",
+    `{"at":"` + may(day) + `","boxes":[{"box":"` + box + `","hive":` + on_hive + `}]}`,
+  )
+}
