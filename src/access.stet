@@ -76,6 +76,10 @@ pub type Placements {}
 Placements is tables.Shared { name = "placement" }
 pub fn placements() -> sql.Writable<Placements, sql.Everyone> { Placements.rows() }
 
+pub type Weighings {}
+Weighings is tables.Shared { name = "weighing" }
+pub fn weighings() -> sql.Writable<Weighings, sql.Everyone> { Weighings.rows() }
+
 // ## Tables for the owner
 
 pub type Accounts {}

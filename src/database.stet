@@ -83,5 +83,17 @@ pub Migrations is db.Schema {
         create index on placement (swap_id)
         """,
     ),
+    db.step(
+      "create_weighing",
+      """
+        create table weighing (
+          id bigserial primary key,
+          box text not null references box,
+          at timestamptz not null,
+          grams bigint not null,
+          recorded_by bigint not null references account,
+          unique (box, at))
+        """,
+    ),
   ]
 }

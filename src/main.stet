@@ -14,6 +14,7 @@ import ./database
 import ./equipment
 import ./moves
 import ./swaps
+import ./weighings
 import ./sites
 
 fn add_routes(edit router: http.Router<Text>) {
@@ -22,6 +23,7 @@ fn add_routes(edit router: http.Router<Text>) {
   equipment.add_routes(edit router)
   moves.add_routes(edit router)
   swaps.add_routes(edit router)
+  weighings.add_routes(edit router)
   router.health("/healthz", () => true)
 }
 

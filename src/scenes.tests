@@ -79,3 +79,10 @@ pub fn post_swap(client: TestClient, day: Int, box: Str, hive: Str?) -> Reply {
     `{"at":"` + may(day) + `","boxes":[{"box":"` + box + `","hive":` + on_hive + `}]}`,
   )
 }
+
+pub fn post_weighing(client: TestClient, day: Int, box: Str, grams: Int) -> Reply {
+  client.post(
+    "/weighings",
+    json.object().put("at", may(day)).put("box", box).put("grams", grams).finish(),
+  )
+}
