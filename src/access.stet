@@ -80,6 +80,14 @@ pub type Weighings {}
 Weighings is tables.Shared { name = "weighing" }
 pub fn weighings() -> sql.Writable<Weighings, sql.Everyone> { Weighings.rows() }
 
+pub type Feedings {}
+Feedings is tables.Shared { name = "feeding" }
+pub fn feedings() -> sql.Writable<Feedings, sql.Everyone> { Feedings.rows() }
+
+pub type FedHives {}
+FedHives is tables.Shared { name = "fed_hive" }
+pub fn fed_hives() -> sql.Writable<FedHives, sql.Everyone> { FedHives.rows() }
+
 // ## Tables for the owner
 
 pub type Accounts {}

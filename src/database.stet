@@ -95,5 +95,21 @@ pub Migrations is db.Schema {
           unique (box, at))
         """,
     ),
+    db.step(
+      "create_feeding",
+      """
+        create table feeding (
+          id bigserial primary key,
+          feed text not null,
+          starts_at timestamptz not null,
+          ends_at timestamptz check (starts_at <= ends_at),
+          recorded_by bigint not null references account);
+        create table fed_hive (
+          feeding_id bigint not null references feeding on delete cascade,
+          hive text not null references hive,
+          primary key (hive, feeding_id));
+        create index on fed_hive (feeding_id)
+        """,
+    ),
   ]
 }

@@ -15,6 +15,7 @@ import ./equipment
 import ./moves
 import ./swaps
 import ./weighings
+import ./feedings
 import ./sites
 
 fn add_routes(edit router: http.Router<Text>) {
@@ -24,6 +25,7 @@ fn add_routes(edit router: http.Router<Text>) {
   moves.add_routes(edit router)
   swaps.add_routes(edit router)
   weighings.add_routes(edit router)
+  feedings.add_routes(edit router)
   router.health("/healthz", () => true)
 }
 

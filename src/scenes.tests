@@ -86,3 +86,19 @@ pub fn post_weighing(client: TestClient, day: Int, box: Str, grams: Int) -> Repl
     json.object().put("at", may(day)).put("box", box).put("grams", grams).finish(),
   )
 }
+
+pub fn post_feeding(
+  client: TestClient,
+  hive: Text,
+  from: Int,
+  until: Int?,
+  feed: Str = "syrup",
+) -> Reply {
+  var body = json.object().put("hives", [hive]).put("feed", feed).put("starts_at", may(from))
+  if until is some(day) { body = body.put("ends_at", may(day)) }
+  client.post("/feedings", body.finish())
+}
+
+pub fn post_feeding_end(client: TestClient, id: Int, day: Int) -> Reply {
+  client.post("/feedings/{id}/end", json.object().put("ends_at", may(day)).finish())
+}

@@ -1,0 +1,94 @@
+// Hives being fed.
+import error
+import json { Json }
+import sql { Row }
+import server/db { Page, Tx }
+import server/http { Created, SignedIn, Staff }
+import server/row
+import server/verbs { Verbs }
+import ./access
+import ./api { Added, Paging, Tag, Tags }
+import ./equipment
+
+pub fn add_routes(edit router: http.Router<Text>) {
+  router.read("GET /feedings", list_feedings)
+  router.change("POST /feedings", add_feeding)
+  router.change("POST /feedings/:id/end", end_feeding)
+  router.change("DELETE /feedings/:id", erase_feeding)
+}
+
+pub type Feed = syrup | pollen
+pub Feed is Json
+pub Feed is Row
+
+data Feeding is Json, Row {
+  id: Int,
+  feed: Feed,
+  starts_at: Moment,
+  ends_at: Moment?,
+  hives: List<Text>,
+  recorded_by: Int,
+}
+
+data Filter is http.Query { hive: Tag? = none }
+
+fn list_feedings(_: SignedIn<Text>, filter: Filter, paging: Paging) -> Page<Feeding> {
+  fed_hives = access.fed_hives()
+  var feedings = access.feedings()
+  if filter.hive is some(hive) {
+    feedings = feedings.where(
+      "id in (select fed_hive.feeding_id from {fed_hives} where fed_hive.hive = {hive})"
+    )
+  }
+
+  rows: sql.Rows<Feeding> = """
+    select feeding.*,
+      array(select hive from {fed_hives} where feeding_id = feeding.id order by hive) as hives
+    from {feedings}
+    """
+  db.page<Feeding>(rows, "id", paging.page())
+}
+
+// With no `ends_at`, the feeding goes on until it's ended.
+data NewFeeding is Json { feed: Feed, starts_at: Moment, ends_at: Moment? = none, hives: Tags }
+data FedHive is Row { feeding_id: Int, hive: Text }
+
+fn add_feeding(caller: SignedIn<Text>, edit tx: Tx, new: NewFeeding) -> Created<Added> {
+  api.check_has_happened("starts_at", new.starts_at)
+  if new.ends_at is some(ends_at) { check_end(new.starts_at, ends_at) }
+  equipment.check_hives(edit tx, new.hives)
+
+  added = row.required(tx.execute_one<Added>("""
+    insert into {access.feedings()} (feed, starts_at, ends_at, recorded_by)
+    values ({new.feed}, {new.starts_at}, {new.ends_at}, {access.account_id(caller)}) returning id
+    """))
+  _ = tx.insert_all(
+    access.fed_hives(),
+    new.hives.map(hive => FedHive { feeding_id: added.id, hive }),
+  )
+  Created(added)
+}
+
+data End is Json { ends_at: Moment }
+data Period is Row { id: Int, starts_at: Moment, ends_at: Moment? }
+
+// An end is final, since moving it earlier could lift a hold. The owner can erase the feeding.
+fn end_feeding(_: SignedIn<Text>, edit tx: Tx, id: Int, end: End) {
+  period = error.found(tx.find<Period>(access.feedings(), id))
+  if period.ends_at is not none {
+    fail error.conflict("that feeding already has an end", code: "already_ended")
+  }
+
+  check_end(period.starts_at, end.ends_at)
+  tx.save(access.feedings(), period, Period { ..period, ends_at: end.ends_at })
+}
+
+fn check_end(starts_at: Moment, ends_at: Moment) {
+  if ends_at < starts_at {
+    fail error.with_field(error.bad_request("is before starts_at"), "ends_at")
+  }
+}
+
+fn erase_feeding(_: Staff<Text>, edit tx: Tx, id: Int) {
+  tx.must_change("delete from {access.feedings()} where id = {id}")
+}
