@@ -88,6 +88,22 @@ pub type FedHives {}
 FedHives is tables.Shared { name = "fed_hive" }
 pub fn fed_hives() -> sql.Writable<FedHives, sql.Everyone> { FedHives.rows() }
 
+pub type Extractions {}
+Extractions is tables.Shared { name = "extraction" }
+pub fn extractions() -> sql.Writable<Extractions, sql.Everyone> { Extractions.rows() }
+
+pub type ExtractedBoxes {}
+ExtractedBoxes is tables.Shared { name = "extracted_box" }
+pub fn extracted_boxes() -> sql.Writable<ExtractedBoxes, sql.Everyone> { ExtractedBoxes.rows() }
+
+pub type Drums {}
+Drums is tables.Shared { name = "drum" }
+pub fn drums() -> sql.Writable<Drums, sql.Everyone> { Drums.rows() }
+
+pub type Pours {}
+Pours is tables.Shared { name = "pour" }
+pub fn pours() -> sql.Writable<Pours, sql.Everyone> { Pours.rows() }
+
 // ## Tables for the owner
 
 pub type Accounts {}

@@ -111,5 +111,29 @@ pub Migrations is db.Schema {
         create index on fed_hive (feeding_id)
         """,
     ),
+    db.step(
+      "create_extraction",
+      """
+        create table extraction (
+          id bigserial primary key,
+          at timestamptz not null,
+          recorded_by bigint not null references account,
+          unique (id, at));
+        create table extracted_box (
+          extraction_id bigint not null,
+          box text not null references box,
+          at timestamptz not null,
+          primary key (box, at),
+          foreign key (extraction_id, at) references extraction (id, at) on delete cascade);
+        create index on extracted_box (extraction_id);
+        create table drum (id bigserial primary key, tag text not null unique);
+        create table pour (
+          extraction_id bigint not null references extraction on delete cascade,
+          drum_id bigint not null references drum,
+          grams bigint not null check (grams > 0),
+          primary key (extraction_id, drum_id));
+        create index on pour (drum_id)
+        """,
+    ),
   ]
 }

@@ -16,6 +16,7 @@ import ./moves
 import ./swaps
 import ./weighings
 import ./feedings
+import ./extractions
 import ./sites
 
 fn add_routes(edit router: http.Router<Text>) {
@@ -26,6 +27,7 @@ fn add_routes(edit router: http.Router<Text>) {
   swaps.add_routes(edit router)
   weighings.add_routes(edit router)
   feedings.add_routes(edit router)
+  extractions.add_routes(edit router)
   router.health("/healthz", () => true)
 }
 

@@ -102,3 +102,21 @@ pub fn post_feeding(
 pub fn post_feeding_end(client: TestClient, id: Int, day: Int) -> Reply {
   client.post("/feedings/{id}/end", json.object().put("ends_at", may(day)).finish())
 }
+
+pub data Poured is json.Json { drum: Text, grams: Int, top_up: Bool }
+
+pub fn into(drum: Str, grams: Int, top_up: Bool = false) -> Poured {
+  Poured { drum, grams, top_up }
+}
+
+pub fn post_extraction(
+  client: TestClient,
+  day: Int,
+  boxes: List<Text>,
+  drums: List<Poured>,
+) -> Reply {
+  client.post(
+    "/extractions",
+    json.object().put("at", may(day)).put("boxes", boxes).put("drums", drums).finish(),
+  )
+}

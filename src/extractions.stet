@@ -1,0 +1,95 @@
+// Boxes being emptied into drums.
+import error
+import json { Json }
+import sql { Row }
+import server/db { Page, Tx }
+import server/http { Created, SignedIn, Staff }
+import server/row
+import server/verbs { Verbs }
+import ./access
+import ./api { Added, Grams, Paging, Tag, Tags }
+import ./equipment
+
+pub fn add_routes(edit router: http.Router<Text>) {
+  router.read("GET /extractions", list_extractions)
+  router.change("POST /extractions", add_extraction)
+  router.change("DELETE /extractions/:id", erase_extraction)
+}
+
+data Poured is Json { drum: Text, grams: Int }
+
+data Extraction is Json, Row {
+  id: Int,
+  at: Moment,
+  boxes: List<Text>,
+  drums: json.AsText<List<Poured>>,
+  recorded_by: Int,
+}
+
+fn list_extractions(_: SignedIn<Text>, paging: Paging) -> Page<Extraction> {
+  rows: sql.Rows<Extraction> = """
+    select extraction.*,
+      array(
+        select box from {access.extracted_boxes()}
+        where extraction_id = extraction.id order by box) as boxes,
+      coalesce((
+        select json_agg(json_build_object('drum', drum.tag, 'grams', pour.grams) order by drum.id)
+        from {access.pours()} join {access.drums()} on drum.id = pour.drum_id
+        where extraction_id = extraction.id), '[]') as drums
+    from {access.extractions()}
+    """
+  db.page<Extraction>(rows, "id", paging.page())
+}
+
+// A drum that already has honey needs `top_up`, so that a reused tag can't merge two drums.
+data NewPour { drum: Tag, grams: Grams, top_up: Bool = false }
+type NewPours = List<NewPour> where 1 <= it.size <= 500
+data NewExtraction is Json { at: Moment, boxes: Tags, drums: NewPours }
+data ExtractedBox is Row { extraction_id: Int, box: Text, at: Moment }
+data Pour is Row { extraction_id: Int, drum_id: Int, grams: Int }
+
+fn add_extraction(caller: SignedIn<Text>, edit tx: Tx, new: NewExtraction) -> Created<Added> {
+  api.check_has_happened("at", new.at)
+  equipment.check_boxes(edit tx, new.boxes)
+  equipment.check_distinct("drums", new.drums.map(pour => pour.drum))
+
+  added = row.required(tx.execute_one<Added>("""
+    insert into {access.extractions()} (at, recorded_by)
+    values ({new.at}, {access.account_id(caller)}) returning id
+    """))
+
+  // The table's key refuses a box that was already extracted at that time, with 409.
+  boxes = new.boxes.map(box => ExtractedBox { extraction_id: added.id, box, at: new.at })
+  _ = tx.insert_all(access.extracted_boxes(), boxes)
+
+  for index, pour in new.drums {
+    drum_id = drum_for(edit tx, pour, field: "drums[{index}]")
+    tx.insert(access.pours(), Pour { extraction_id: added.id, drum_id, grams: pour.grams })
+  }
+
+  Created(added)
+}
+
+fn drum_for(edit tx: Tx, pour: NewPour, field: Str) -> Int {
+  if pour.top_up {
+    return tx.one<Int>("select id from {access.drums()} where tag = {pour.drum}")
+      else fail equipment.unregistered(field)
+  }
+
+  taken = error.conflict("already has honey, so it needs top_up", code: "tag_taken")
+  tx.execute_one<Int>("""
+    insert into {access.drums()} (tag) values ({pour.drum})
+    on conflict (tag) do nothing returning id
+    """)
+    else fail error.with_field(taken, field)
+}
+
+// A drum that has no other honey goes with the extraction.
+fn erase_extraction(_: Staff<Text>, edit tx: Tx, id: Int) {
+  drum_ids = tx.all<Int>("select drum_id from {access.pours()} where extraction_id = {id}")
+  tx.must_change("delete from {access.extractions()} where id = {id}")
+  tx.execute("""
+    delete from {access.drums()} where id = any({drum_ids})
+      and not exists (select 1 from {access.pours()} where pour.drum_id = drum.id)
+    """)
+}
