@@ -8,10 +8,16 @@ import server/row
 import server/verbs { Verbs }
 import ./access
 import ./api { Added, Grams, Paging, Tag, Tags }
+import ./credit
 import ./equipment
+import ./records
+import ./shares { SourceShare }
+import ./sites
+import ./syrup { Exposure }
 
 pub fn add_routes(edit router: http.Router<Text>) {
   router.read("GET /extractions", list_extractions)
+  router.query("GET /extractions/:id/boxes", trace_boxes)
   router.change("POST /extractions", add_extraction)
   router.change("DELETE /extractions/:id", erase_extraction)
 }
@@ -39,6 +45,32 @@ fn list_extractions(_: SignedIn<Text>, paging: Paging) -> Page<Extraction> {
     from {access.extractions()}
     """
   db.page<Extraction>(rows, "id", paging.page())
+}
+
+data TracedBox is Json {
+  box: Text,
+  weighed_grams: Int,
+  sources: List<SourceShare>,
+  syrup: List<Exposure>,
+}
+
+data TracedBoxes is Json { items: List<TracedBox> }
+
+// The evidence behind the shares and the hold of an extraction's drums.
+fn trace_boxes(_: SignedIn<Text>, edit tx: Tx, id: Int) -> TracedBoxes {
+  (extraction, field) = error.found(records.load(edit tx, id))
+  site_names = sites.names(edit tx)
+  items = extraction.fills.map(fill => {
+    honey = credit.weighed_honey(fill, field)
+    TracedBox {
+      box: fill.box,
+      weighed_grams: honey.total,
+      sources: shares.listed(honey, site_names),
+      syrup: syrup.exposures(fill, field),
+    }
+  })
+
+  TracedBoxes { items }
 }
 
 // A drum that already has honey needs `top_up`, so that a reused tag can't merge two drums.

@@ -1,19 +1,20 @@
 // What the crews recorded about a box and the hives that it was on. Every list may be in any order.
+import sql { Row }
 import ./blend { Amount }
 
 // From this time the box was on this hive, or on none.
-pub data Placement { at: Moment, hive: Text? }
+pub data Placement is Row { at: Moment, hive: Text? }
 
 // From this time the hive stood at this site.
-pub data Arrival { at: Moment, site_id: Int }
+pub data Arrival is Row { at: Moment, site_id: Int }
 
-pub data Bloom { flower: Text, starts_at: Moment, ends_at: Moment }
+pub data Bloom is Row { flower: Text, starts_at: Moment, ends_at: Moment }
 
 // `ends_at` is none while the feeder is still on.
-pub data Feeding { id: Int, starts_at: Moment, ends_at: Moment? }
+pub data Feeding is Row { id: Int, starts_at: Moment, ends_at: Moment? }
 
 // The whole box, with its frames and comb.
-pub data Weighing { at: Moment, grams: Amount }
+pub data Weighing is Row { at: Moment, grams: Amount }
 
 // One box from one extraction to the next. `emptied_at` is none until it has first been extracted.
 pub data Fill {

@@ -120,3 +120,38 @@ pub fn post_extraction(
     json.object().put("at", may(day)).put("boxes", boxes).put("drums", drums).finish(),
   )
 }
+
+// Records a season up to May 21, with nothing extracted yet, and returns a member of the crew.
+// - B1 is on H1. It gains 4 kg of apple in the Orchard, and then 6 kg of clover in the Meadow.
+// - B2 is on H2, and gains 10 kg of clover in the Meadow.
+// - B3 is on H2 as well, and is never weighed.
+pub fn work_season() -> TestClient {
+  crew = equipped_crew()
+  _ = created(post_bloom(crew, 1, "apple", 1, 11))
+  _ = created(post_bloom(crew, 2, "clover", 1, 31))
+  _ = created(post_move(crew, 11, ["H1"], site_id: 2))
+  _ = created(post_move(crew, 1, ["H1"], site_id: 1))
+  _ = created(post_move(crew, 1, ["H2"], site_id: 2))
+  for (box, hive) in [("B1", "H1"), ("B2", "H2"), ("B3", "H2")] {
+    _ = created(post_swap(crew, 7, box, hive))
+  }
+
+  for box in ["B1", "B2"] {
+    _ = created(post_weighing(crew, 7, box, 5_000))
+    _ = created(post_weighing(crew, 17, box, 15_000))
+  }
+
+  crew
+}
+
+data ShownShare is json.Json { source: Text, site: Text?, flower: Text?, grams: Int }
+
+// A reply's list of shares, as in "Meadow clover 600, unknown 400".
+pub fn shares_at(reply: Reply, path: Str) -> Text {
+  json.decode<List<ShownShare>>(reply.json_at(path))
+    .map(share => {
+      flower = if share.flower is some(name) { " {name}" } else { "" }
+      "{share.site else share.source}{flower} {share.grams}"
+    })
+    .join(", ")
+}

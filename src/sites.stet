@@ -22,6 +22,10 @@ fn list_sites(_: SignedIn<Text>, paging: Paging) -> Page<Site> {
   db.page<Site>(access.sites(), "id", paging.page())
 }
 
+pub fn names(edit tx: Tx) -> Map<Int, Text> {
+  Map.of(tx.all<Site>("select id, name from {access.sites()}"), site => (site.id, site.name))
+}
+
 data NewSite is Json { name: Name }
 
 fn add_site(_: SignedIn<Text>, edit tx: Tx, new: NewSite) -> Created<Added> {

@@ -2,13 +2,14 @@
 import codec
 import json { Json }
 import sha256
+import sql { Row }
 import ./blend { Blend, Source }
 import ./credit
 import ./history { Field, Fill }
 import ./syrup
 
 pub type PouredGrams = Int where it > 0
-pub data Draw { drum_id: Int, grams: PouredGrams }
+pub data Draw is Row { drum_id: Int, grams: PouredGrams }
 pub data Extraction { id: Int, at: Moment, fills: List<Fill>, draws: List<Draw> }
 
 // The fingerprint changes whenever the exposures behind the hold do, so that a review can't cover

@@ -1,0 +1,114 @@
+// Loads the records that bear on an extraction. No share or hold is ever stored, so a record that
+// arrives late or is erased shows in the very next reply.
+import sql { Row }
+import server/db { Tx }
+import ./access
+import ./feedings { Feed }
+import ./history { Arrival, Bloom, Feeding, Field, Fill, Placement, Weighing }
+import ./tank { Draw, Extraction }
+
+pub fn load(edit tx: Tx, extraction_id: Int) -> (Extraction, Field)? {
+  at = try tx.one<Moment>("select at from {access.extractions()} where id = {extraction_id}")
+  draws = tx.all<Draw>("""
+    select drum_id, grams from {access.pours()}
+    where extraction_id = {extraction_id} order by drum_id
+    """)
+  fills = load_fills(edit tx, extraction_id, at)
+  field = load_field(edit tx, fills, until: at)
+  (Extraction { id: extraction_id, at, fills, draws }, field)
+}
+
+data ExtractedBox is Row { box: Text, empty_grams: Int, emptied_at: Moment? }
+data BoxPlacement is Row { box: Text, placement: Placement }
+data BoxWeighing is Row { box: Text, weighing: Weighing }
+
+fn load_fills(edit tx: Tx, extraction_id: Int, at: Moment) -> List<Fill> {
+  boxes = tx.all<ExtractedBox>("""
+    select box.tag as box, box.empty_grams,
+      (select max(earlier.at) from {access.extracted_boxes()} earlier
+        where earlier.box = box.tag and earlier.at < {at}) as emptied_at
+    from {access.extracted_boxes()} join {access.boxes()} on box.tag = extracted_box.box
+    where extraction_id = {extraction_id} order by box.tag
+    """)
+  (tags, emptied) = (boxes.map(each => each.box), boxes.map(each => each.emptied_at))
+
+  // These begin with the placement that was current when the box was last emptied.
+  placements = tx.all<BoxPlacement>("""
+    select placement.box, placement.at, placement.hive
+    from unnest({tags}::text[], {emptied}::timestamptz[]) as fill (box, emptied_at)
+    join {access.placements()} on placement.box = fill.box
+    where placement.at <= {at} and placement.at >= coalesce(
+      (select max(earlier.at) from {access.placements()} earlier
+        where earlier.box = fill.box and earlier.at <= fill.emptied_at),
+      '-infinity')
+    order by placement.at
+    """)
+  weighings = tx.all<BoxWeighing>("""
+    select weighing.box, weighing.at, weighing.grams
+    from unnest({tags}::text[], {emptied}::timestamptz[]) as fill (box, emptied_at)
+    join {access.weighings()} on weighing.box = fill.box
+    where weighing.at <= {at} and weighing.at > coalesce(fill.emptied_at, '-infinity')
+    """)
+
+  var fills = Map<Text, Fill>()
+  for ExtractedBox { box, empty_grams, emptied_at } in boxes {
+    fills[box] = Fill { box, empty_grams, emptied_at, extracted_at: at }
+  }
+
+  for each in placements { fills[each.box].placements.push(each.placement) }
+  for each in weighings { fills[each.box].weighings.push(each.weighing) }
+  fills.values()
+}
+
+data HiveArrival is Row { hive: Text, arrival: Arrival }
+data SiteBloom is Row { site_id: Int, bloom: Bloom }
+data HiveFeeding is Row { hive: Text, feeding: Feeding }
+
+fn load_field(edit tx: Tx, fills: [Fill], until: Moment) -> Field {
+  var hives = Set<Text>(), since = until
+  for fill in fills {
+    for placement in fill.placements {
+      hives.add(placement.hive else continue)
+      since = min(since, placement.at)
+    }
+  }
+
+  // These begin with the arrival that was current at `since`.
+  arrivals = tx.all<HiveArrival>("""
+    select arrival.hive, arrival.at, move.site_id
+    from unnest({hives.keys()}::text[]) as wanted (hive)
+    join {access.arrivals()} on arrival.hive = wanted.hive
+    join {access.moves()} on move.id = arrival.move_id
+    where arrival.at <= {until} and arrival.at >= coalesce(
+      (select max(earlier.at) from {access.arrivals()} earlier
+        where earlier.hive = wanted.hive and earlier.at <= {since}),
+      '-infinity')
+    """)
+  site_ids = Set.of(arrivals.map(each => each.arrival.site_id)).keys()
+  blooms = tx.all<SiteBloom>("""
+    select site_id, flower, starts_at, ends_at from {access.blooms()}
+    where site_id = any({site_ids}) and starts_at <= {until} and ends_at >= {since}
+    """)
+  syrup = tx.all<HiveFeeding>("""
+    select fed_hive.hive, feeding.id, feeding.starts_at, feeding.ends_at
+    from {access.fed_hives()} join {access.feedings()} on feeding.id = fed_hive.feeding_id
+    where fed_hive.hive = any({hives.keys()}) and feed = {Feed.syrup}
+      and starts_at <= {until} and (ends_at is null or ends_at >= {since})
+    order by feeding.id
+    """)
+
+  var field = Field {}
+  for each in arrivals {
+    field.arrivals_by_hive.get_or_insert(each.hive, []).push(each.arrival)
+  }
+
+  for each in blooms {
+    field.blooms_by_site.get_or_insert(each.site_id, []).push(each.bloom)
+  }
+
+  for each in syrup {
+    field.syrup_by_hive.get_or_insert(each.hive, []).push(each.feeding)
+  }
+
+  field
+}
