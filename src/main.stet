@@ -17,6 +17,7 @@ import ./swaps
 import ./weighings
 import ./feedings
 import ./extractions
+import ./drums
 import ./sites
 
 fn add_routes(edit router: http.Router<Text>) {
@@ -28,6 +29,7 @@ fn add_routes(edit router: http.Router<Text>) {
   weighings.add_routes(edit router)
   feedings.add_routes(edit router)
   extractions.add_routes(edit router)
+  drums.add_routes(edit router)
   router.health("/healthz", () => true)
 }
 

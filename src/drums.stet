@@ -1,0 +1,85 @@
+// What's in each drum. Crews may look too, since they have to know which drums are held.
+import error
+import json { Json }
+import sql { Row }
+import server/db { Page, Tx }
+import server/http { SignedIn }
+import server/verbs { Verbs }
+import ./access
+import ./api { Paging, Tag }
+import ./drum { Drum, Status }
+import ./records
+import ./shares { SourceShare }
+import ./sites
+import ./tank { Hold }
+
+pub fn add_routes(edit router: http.Router<Text>) {
+  router.query("GET /drums", list_drums)
+  router.query("GET /drums/:tag", show_drum)
+}
+
+fn list_drums(_: SignedIn<Text>, edit tx: Tx, paging: Paging) -> Page<DrumView> {
+  page = trace_page(edit tx, paging)
+  site_names = sites.names(edit tx)
+  Page { items: page.items.map(each => view(each, site_names)), next: page.next }
+}
+
+fn show_drum(_: SignedIn<Text>, edit tx: Tx, tag: Tag) -> DrumView {
+  site_names = sites.names(edit tx)
+  view(trace_one(edit tx, tag), site_names)
+}
+
+data DrumView is Json {
+  tag: Text,
+  grams: Int,
+  status: Status,
+  sources: List<SourceShare>,
+  extraction_ids: List<Int>,
+  holds: List<Hold>,
+}
+
+fn view(traced: Drum, site_names: Map<Int, Text>) -> DrumView {
+  claim result.sources.sum(share => share.grams) == result.grams
+  claim result.grams == traced.pours.sum(pour => pour.honey.total)
+
+  honey = traced.honey()
+  DrumView {
+    tag: traced.tag,
+    grams: honey.total,
+    status: traced.status(),
+    sources: shares.listed(honey, site_names),
+    extraction_ids: traced.pours.map(pour => pour.extraction_id),
+    holds: traced.holds(),
+  }
+}
+
+pub data Label is Row { id: Int, tag: Text }
+
+// Fails with 404 if there's no such drum.
+pub fn trace_one(edit tx: Tx, tag: Str) -> Drum {
+  label = error.found(tx.one<Label>("select id, tag from {access.drums()} where tag = {tag}"))
+  trace_all(edit tx, [label])[0]
+}
+
+pub fn trace_page(edit tx: Tx, paging: Paging) -> Page<Drum> {
+  page = tx.page<Label>(access.drums(), "id", paging.page())
+  Page { items: trace_all(edit tx, page.items), next: page.next }
+}
+
+// Each extraction is worked out once, however many of these drums it filled.
+pub fn trace_all(edit tx: Tx, labels: [Label]) -> List<Drum> {
+  var by_id = Map.of(labels, label => (label.id, Drum { id: label.id, tag: label.tag }))
+  extraction_ids = tx.all<Int>("""
+    select distinct extraction_id from {access.pours()}
+    where drum_id = any({by_id.keys()}) order by extraction_id
+    """)
+  for id in extraction_ids {
+    (extraction, field) =
+      records.load(edit tx, id) else panic("a foreign key keeps each pour's extraction")
+    for pour in tank.pours(extraction, field) {
+      if edit by_id.get(pour.drum_id) is some(filled) { filled.pours.push(pour) }
+    }
+  }
+
+  by_id.values()
+}
