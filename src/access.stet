@@ -116,3 +116,10 @@ Accounts is tables.OfMember {
 pub fn accounts(owner: Staff<Text>) -> sql.Writable<Accounts, sql.Everyone> {
   Accounts.whole().for_staff(owner)
 }
+
+pub type Reviews {}
+Reviews is tables.Shared { name = "review" }
+pub fn reviews(_: Staff<Text>) -> sql.Writable<Reviews, sql.Everyone> { Reviews.rows() }
+
+// A drum's status depends on its review, so crews may read those.
+pub fn reviews_to_read() -> sql.Rows<Reviews> { Reviews.rows().read_only() }

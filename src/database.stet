@@ -135,5 +135,19 @@ pub Migrations is db.Schema {
         create index on pour (drum_id)
         """,
     ),
+    db.step(
+      "create_review",
+      """
+        create table review (
+          id bigserial primary key,
+          drum_id bigint not null references drum on delete cascade,
+          decision text not null,
+          fingerprints text[] not null,
+          note text not null,
+          reviewed_by bigint not null references account,
+          at timestamptz not null default now());
+        create index on review (drum_id, id)
+        """,
+    ),
   ]
 }

@@ -1,11 +1,31 @@
 // A drum with all that was poured into it, and whether it may be sold.
 import json { Json }
+import sql { Row }
 import ./blend { Blend, Source }
 import ./tank { Hold, Pour }
 
-pub data Drum { id: Int, tag: Text, pours: List<Pour> = [] }
+pub data Drum { id: Int, tag: Text, pours: List<Pour> = [], last_review: Review? = none }
 
-pub type Status = clear | held
+pub type Decision = release | reject
+pub Decision is Json
+pub Decision is Row
+
+// `fingerprints` are those of the holds that the owner saw.
+pub data Review is Json, Row {
+  decision: Decision,
+  fingerprints: List<Text>,
+  note: Text,
+  reviewed_by: Int,
+  at: Moment,
+}
+
+pub table Status | may_be_sold: Bool {
+  clear          | true
+  held           | false
+  released       | true
+  rejected       | false
+}
+
 pub Status is Json
 
 pub fn Drum.honey(self) -> Blend {
@@ -24,5 +44,19 @@ pub fn Drum.honey(self) -> Blend {
 pub fn Drum.holds(self) -> List<Hold> { @pours.filter_map(pour => pour.hold) }
 
 pub fn Drum.status(self) -> Status {
-  if @holds().is_empty() { :clear } else { :held }
+  claim result.may_be_sold == @is_fit_to_sell()
+
+  holds = @holds()
+  if @last_review?.decision == :reject { return :rejected }
+  if holds.is_empty() { return :clear }
+  review = @last_review else return :held
+  if holds.all(hold => review.fingerprints.has(hold.fingerprint)) { :released } else { :held }
+}
+
+// The owner hasn't rejected the drum, and has seen every hold on its honey.
+pub spec fn Drum.is_fit_to_sell(self) -> Bool {
+  review = @last_review else return every pour in @pours { pour.hold is none }
+  review.decision == :release and every pour in @pours {
+    if pour.hold is some(hold) { review.fingerprints.has(hold.fingerprint) }
+  }
 }

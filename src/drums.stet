@@ -7,7 +7,7 @@ import server/http { SignedIn }
 import server/verbs { Verbs }
 import ./access
 import ./api { Paging, Tag }
-import ./drum { Drum, Status }
+import ./drum { Drum, Review, Status }
 import ./records
 import ./shares { SourceShare }
 import ./sites
@@ -36,6 +36,7 @@ data DrumView is Json {
   sources: List<SourceShare>,
   extraction_ids: List<Int>,
   holds: List<Hold>,
+  review: Review?,
 }
 
 fn view(traced: Drum, site_names: Map<Int, Text>) -> DrumView {
@@ -50,6 +51,7 @@ fn view(traced: Drum, site_names: Map<Int, Text>) -> DrumView {
     sources: shares.listed(honey, site_names),
     extraction_ids: traced.pours.map(pour => pour.extraction_id),
     holds: traced.holds(),
+    review: traced.last_review,
   }
 }
 
@@ -66,6 +68,8 @@ pub fn trace_page(edit tx: Tx, paging: Paging) -> Page<Drum> {
   Page { items: trace_all(edit tx, page.items), next: page.next }
 }
 
+data DrumReview is Row { drum_id: Int, review: Review }
+
 // Each extraction is worked out once, however many of these drums it filled.
 pub fn trace_all(edit tx: Tx, labels: [Label]) -> List<Drum> {
   var by_id = Map.of(labels, label => (label.id, Drum { id: label.id, tag: label.tag }))
@@ -81,5 +85,10 @@ pub fn trace_all(edit tx: Tx, labels: [Label]) -> List<Drum> {
     }
   }
 
+  reviews = tx.all<DrumReview>("""
+    select distinct on (drum_id) * from {access.reviews_to_read()}
+    where drum_id = any({by_id.keys()}) order by drum_id, id desc
+    """)
+  for each in reviews { by_id[each.drum_id].last_review = each.review }
   by_id.values()
 }

@@ -18,6 +18,7 @@ import ./weighings
 import ./feedings
 import ./extractions
 import ./drums
+import ./reviews
 import ./sites
 
 fn add_routes(edit router: http.Router<Text>) {
@@ -30,6 +31,7 @@ fn add_routes(edit router: http.Router<Text>) {
   feedings.add_routes(edit router)
   extractions.add_routes(edit router)
   drums.add_routes(edit router)
+  reviews.add_routes(edit router)
   router.health("/healthz", () => true)
 }
 

@@ -7,6 +7,7 @@ import server/scenarios { Reply, TestClient, as_user }
 import server/test_db
 import ./database
 import ./main
+import ./tank
 
 const owner_token: Str = "the owner's token for tests"
 
@@ -154,4 +155,15 @@ pub fn shares_at(reply: Reply, path: Str) -> Text {
       "{share.site else share.source}{flower} {share.grams}"
     })
     .join(", ")
+}
+
+// The fingerprints of a drum's holds, as the owner sees them now.
+pub fn holds_on(drum: Str) -> List<Text> {
+  json.decode<List<tank.Hold>>(owner().get("/drums/{drum}").json_at("holds"))
+    .map(hold => hold.fingerprint)
+}
+
+pub fn post_review(drum: Str, decision: Str, fingerprints: List<Text>) -> Reply {
+  body = json.object().put("decision", decision).put("fingerprints", fingerprints)
+  owner().post("/drums/{drum}/reviews", body.put("note", "See the lab's report.").finish())
 }
