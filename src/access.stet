@@ -123,3 +123,10 @@ pub fn reviews(_: Staff<Text>) -> sql.Writable<Reviews, sql.Everyone> { Reviews.
 
 // A drum's status depends on its review, so crews may read those.
 pub fn reviews_to_read() -> sql.Rows<Reviews> { Reviews.rows().read_only() }
+
+pub type Requirements {}
+Requirements is tables.Shared { name = "requirement" }
+
+pub fn requirements(_: Staff<Text>) -> sql.Writable<Requirements, sql.Everyone> {
+  Requirements.rows()
+}

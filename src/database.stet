@@ -149,5 +149,15 @@ pub Migrations is db.Schema {
         create index on review (drum_id, id)
         """,
     ),
+    db.step(
+      "create_requirement",
+      """
+        create table requirement (
+          id bigserial primary key,
+          buyer text not null,
+          flower text not null,
+          min_percent bigint not null)
+        """,
+    ),
   ]
 }

@@ -19,6 +19,7 @@ import ./feedings
 import ./extractions
 import ./drums
 import ./reviews
+import ./requirements
 import ./sites
 
 fn add_routes(edit router: http.Router<Text>) {
@@ -32,6 +33,7 @@ fn add_routes(edit router: http.Router<Text>) {
   extractions.add_routes(edit router)
   drums.add_routes(edit router)
   reviews.add_routes(edit router)
+  requirements.add_routes(edit router)
   router.health("/healthz", () => true)
 }
 

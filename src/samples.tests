@@ -1,5 +1,7 @@
 // Small histories for the tests of the rules.
 import ./blend { Blend, Source }
+import ./drum { Decision, Drum, Review }
+import ./tank { Hold, Pour }
 import ./history { Arrival, Bloom, Field, Fill, Placement, Weighing }
 
 pub const apple: Source = :site(1, "apple")
@@ -37,4 +39,23 @@ pub fn weigh(edit fill: Fill, on_day: Int, honey_grams: Int) {
 
 pub fn amounts(blend: Blend) -> List<(Source, Int)> {
   blend.shares.filter(share => share.amount > 0).map(share => (share.source, Int(share.amount)))
+}
+
+// A drum from one extraction on day 50.
+pub fn drum_of(grams: [(Source, Int)], is_held: Bool = false) -> Drum {
+  var honey = Blend()
+  for (source, amount) in grams { honey.add(source, amount) }
+  hold: Hold? = if is_held { Hold { extraction_id: 1, fingerprint: "f" } } else { none }
+  Drum {
+    id: 1,
+    tag: "D1",
+    pours: [Pour { drum_id: 1, extraction_id: 1, at: day(50), honey, hold }],
+  }
+}
+
+pub fn reviewed(held: Drum, decision: Decision) -> Drum {
+  Drum {
+    ..held,
+    last_review: Review { decision, fingerprints: ["f"], note: "", reviewed_by: 1, at: day(60) },
+  }
 }

@@ -1,0 +1,38 @@
+// Decides whether a drum meets a buyer's floral requirement.
+import json { Json }
+import ./blend { Blend }
+import ./drum { Drum }
+
+pub type Percent = Int where 1 <= it <= 100
+pub type Verdict = meets | short | held | rejected
+pub data Assessment is Json { drum: Text, verdict: Verdict, grams: Int, flower_grams: Int }
+
+pub fn assess(candidate: Drum, flower: Text, min_percent: Percent) -> Assessment {
+  claim (result.verdict == :meets)
+    == (candidate.is_fit_to_sell() and result.flower_grams * 100 >= result.grams * min_percent)
+
+  // The percentage is of the whole drum, so unknown honey counts against it.
+  claim result.grams == candidate.pours.sum(pour => pour.honey.total)
+  claim result.flower_grams == flower_grams(candidate.honey(), flower)
+
+  honey = candidate.honey()
+  of_flower = flower_grams(honey, flower)
+  verdict: Verdict = match candidate.status() {
+    :held => :held
+    :rejected => :rejected
+    :clear | :released => if of_flower * 100 >= honey.total * min_percent { :meets } else { :short }
+  }
+
+  Assessment { drum: candidate.tag, verdict, grams: honey.total, flower_grams: of_flower }
+}
+
+fn flower_grams(honey: Blend, flower: Text) -> Int {
+  // Unknown honey never passes for a flower's.
+  claim result <= honey.total - honey.amount_of(:unknown)
+
+  honey.shares.sum(share => if share.source is :site(_, bloomed) and bloomed == flower {
+    share.amount
+  } else {
+    0
+  })
+}
