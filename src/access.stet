@@ -130,3 +130,11 @@ Requirements is tables.Shared { name = "requirement" }
 pub fn requirements(_: Staff<Text>) -> sql.Writable<Requirements, sql.Everyone> {
   Requirements.rows()
 }
+
+pub type Payments {}
+Payments is tables.Shared { name = "payment" }
+pub fn payments(_: Staff<Text>) -> sql.Writable<Payments, sql.Everyone> { Payments.rows() }
+
+pub type Prices {}
+Prices is tables.Shared { name = "price" }
+pub fn prices(_: Staff<Text>) -> sql.Writable<Prices, sql.Everyone> { Prices.rows() }

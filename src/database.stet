@@ -159,5 +159,18 @@ pub Migrations is db.Schema {
           min_percent bigint not null)
         """,
     ),
+    db.step(
+      "create_payment_and_price",
+      """
+        create table payment (
+          id bigserial primary key,
+          site_id bigint not null references site,
+          at timestamptz not null,
+          kind text not null,
+          cents bigint not null,
+          note text not null);
+        create table price (flower text primary key, cents_per_kg bigint not null)
+        """,
+    ),
   ]
 }

@@ -20,6 +20,7 @@ import ./extractions
 import ./drums
 import ./reviews
 import ./requirements
+import ./money
 import ./sites
 
 fn add_routes(edit router: http.Router<Text>) {
@@ -34,6 +35,7 @@ fn add_routes(edit router: http.Router<Text>) {
   drums.add_routes(edit router)
   reviews.add_routes(edit router)
   requirements.add_routes(edit router)
+  money.add_routes(edit router)
   router.health("/healthz", () => true)
 }
 

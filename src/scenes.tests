@@ -167,3 +167,8 @@ pub fn post_review(drum: Str, decision: Str, fingerprints: List<Text>) -> Reply 
   body = json.object().put("decision", decision).put("fingerprints", fingerprints)
   owner().post("/drums/{drum}/reviews", body.put("note", "See the lab's report.").finish())
 }
+
+pub fn post_payment(day: Int, site_id: Int, kind: Str, cents: Int) -> Reply {
+  body = json.object().put("at", may(day)).put("site_id", site_id)
+  owner().post("/payments", body.put("kind", kind).put("cents", cents).finish())
+}
