@@ -21,6 +21,7 @@ import ./drums
 import ./reviews
 import ./requirements
 import ./money
+import ./returns
 import ./sites
 
 fn add_routes(edit router: http.Router<Text>) {
@@ -36,6 +37,7 @@ fn add_routes(edit router: http.Router<Text>) {
   reviews.add_routes(edit router)
   requirements.add_routes(edit router)
   money.add_routes(edit router)
+  returns.add_routes(edit router)
   router.health("/healthz", () => true)
 }
 

@@ -1,0 +1,64 @@
+// The owner's report on which sites repaid the trip.
+import error
+import json { Json }
+import server/db { Tx }
+import server/http { Staff }
+import server/verbs { Verbs }
+import ./access
+import ./drums { Label }
+import ./money { CentsPerKg, Price }
+import ./profit { Books, Harvest, Period, Prices, SiteReturn }
+
+pub fn add_routes(edit router: http.Router<Text>) { router.query("GET /returns", report) }
+
+data Terms is http.Query {
+  bulk_cents_per_kg: CentsPerKg,
+  from: Moment? = none,
+  until: Moment? = none,
+}
+
+data Report is Json { sites: List<SiteReturn>, unknown_grams: Int }
+
+fn report(owner: Staff<Text>, edit tx: Tx, terms: Terms) -> Report {
+  if terms.from is some(from) and terms.until is some(until) and until <= from {
+    fail error.with_field(error.bad_request("must be after from"), "until")
+  }
+
+  period = Period { from: terms.from, until: terms.until }
+  harvest = load_harvest(edit tx, period)
+  listed = tx.all<Price>("select * from {access.prices(owner)}")
+  prices = Prices {
+    bulk: terms.bulk_cents_per_kg,
+    by_flower: Map.of(listed, price => (price.flower, Int(price.cents_per_kg))),
+  }
+
+  sites =
+    load_books(owner, edit tx, period).map(books => profit.site_return(books, harvest, prices))
+  Report { sites: sites.sorted_by(site => -site.net_cents), unknown_grams: harvest.unknown_grams() }
+}
+
+// Drums are traced whole, since honey from outside the period can hold one.
+fn load_harvest(edit tx: Tx, period: Period) -> Harvest {
+  labels = tx.all<Label>("""
+    select distinct drum.id, drum.tag from {access.drums()}
+    join {access.pours()} on pour.drum_id = drum.id
+    join {access.extractions()} on extraction.id = pour.extraction_id
+    where extraction.at <@ tstzrange({period.from}, {period.until})
+    """)
+
+  var harvest = Harvest {}
+  for filled in drums.trace_all(edit tx, labels) { harvest.add(filled, period) }
+  harvest
+}
+
+fn load_books(owner: Staff<Text>, edit tx: Tx, period: Period) -> List<Books> {
+  tx.all<Books>("""
+    select site.id as site_id, site.name as site,
+      coalesce(sum(cents) filter (where kind = {money.Kind.cost}), 0)::bigint as cost_cents,
+      coalesce(sum(cents) filter (where kind = {money.Kind.income}), 0)::bigint as income_cents
+    from {access.sites()}
+    left join {access.payments(owner)}
+      on payment.site_id = site.id and payment.at <@ tstzrange({period.from}, {period.until})
+    group by site.id, site.name order by site.id
+    """)
+}

@@ -1,0 +1,45 @@
+import keys
+import server/scenarios
+import ./scenes {
+  bad_field, created, into, may, owner, post_extraction, post_feeding, post_payment, work_season,
+  server_keys, with_server,
+}
+
+with scenarios
+with Keys, keys.KeyChecks = server_keys()
+
+const report_path: Str = "/returns?bulk_cents_per_kg=400"
+
+test "the owner sees which sites repaid the trip, best first" {
+  with_server(() => {
+    _ = created(post_extraction(work_season(), 21, ["B1", "B2", "B3"], [into("D1", 25_000)]))
+    expect owner().put("/prices", `{"items":[{"flower":"clover","cents_per_kg":600}]}`).status()
+      == 204
+    _ = created(post_payment(1, site_id: 1, kind: "cost", cents: 3_000))
+    _ = created(post_payment(11, site_id: 1, kind: "income", cents: 1_000))
+    _ = created(post_payment(11, site_id: 2, kind: "cost", cents: 5_000))
+
+    all = owner().get(report_path)
+    expect all.text_at("sites.0.site") == "Meadow" and all.text_at("sites.0.verdict") == "repaid"
+    expect all.int_at("sites.0.net_cents") == 16 * 600 - 5_000
+    expect all.text_at("sites.1.verdict") == "not_repaid"
+    expect all.int_at("sites.1.net_cents") == 4 * 400 + 1_000 - 3_000
+    expect all.int_at("unknown_grams") == 5_000
+
+    early = owner().get("{report_path}&until={may(11)}")
+    expect early.int_at("sites.0.net_cents") == 0 and early.int_at("sites.1.net_cents") == -3_000
+    expect bad_field(owner().get("{report_path}&from={may(2)}&until={may(1)}")) == "until"
+  })
+}
+
+test "a top-up after the period holds the honey from within it" {
+  with_server(() => {
+    crew = work_season()
+    _ = created(post_feeding(crew, "H1", 8, 9))
+    _ = created(post_extraction(crew, 21, ["B2"], [into("D1", 10_000)]))
+    _ = created(post_extraction(crew, 25, ["B1"], [into("D1", 10_000, top_up: true)]))
+
+    reply = owner().get("{report_path}&until={may(22)}")
+    expect reply.int_at("sites.1.held_grams") == 10_000 and reply.int_at("sites.1.honey_cents") == 0
+  })
+}
