@@ -17,7 +17,9 @@ pub fn listed(honey: Blend, site_names: Map<Int, Text>) -> List<SourceShare> {
   claim result.sum(share => share.grams) == honey.total
 
   var shares = List<SourceShare>()
-  for share in honey.shares {
+  for at, share in honey.shares {
+    invariant shares.sum(each => each.grams) == honey.shares[..at].sum(each => each.amount)
+
     if share.amount == 0 { continue }
     shares.push(match share.source {
       :unknown => SourceShare { source: :unknown, grams: share.amount }
