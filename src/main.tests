@@ -1,5 +1,9 @@
+import json
+import server/access_test { Customer }
+import server/request_search
 import server/scenarios { anonymous }
-import ./scenes { add_crew, owner, server_keys, with_server }
+import server/test_db
+import ./scenes { add_crew, created, into, owner, server_keys, with_server }
 
 with scenarios
 with Keys, KeyChecks = server_keys()
@@ -12,5 +16,85 @@ test "only the owner hands out tokens, and a new token ends the last one" {
     expect ann.post("/accounts/2/token", "").status() == 403
     expect owner().post("/accounts/2/token", "").status() == 201
     expect ann.get("/sites").status() == 401
+  })
+}
+
+// Leaves a row in every table. The names keep two calls from clashing.
+fn set_up_business(name: Str) -> Customer {
+  crew = add_crew(name)
+  site_id = created(scenes.post_site(crew, name))
+  tags = json.object().put("tags", [name])
+  expect crew.post("/hives", tags.finish()).status() == 204
+  expect crew.post("/boxes", tags.put("empty_grams", 5_000).finish()).status() == 204
+
+  _ = created(scenes.post_bloom(crew, site_id, "clover", 1, 31))
+  _ = created(scenes.post_move(crew, 1, [name], site_id))
+  _ = created(scenes.post_swap(crew, 1, name, name))
+  _ = created(scenes.post_weighing(crew, 1, name, 5_000))
+  _ = created(scenes.post_weighing(crew, 9, name, 9_000))
+  ended = created(scenes.post_feeding(crew, name, 2, none))
+  expect scenes.post_feeding_end(crew, ended, 3).status() == 204
+  _ = created(scenes.post_feeding(crew, name, 5, none))
+  _ = created(scenes.post_extraction(crew, 9, [name], [into(name, 4_000)]))
+
+  _ = created(scenes.post_review(name, "release", scenes.holds_on(name)))
+  _ = created(scenes.post_payment(1, site_id, "cost", 987_654_321))
+  wanted =
+    json.object().put("buyer", "buyer of {name}").put("flower", "clover").put("min_percent", 70)
+  _ = created(owner().post("/requirements", wanted.finish()))
+  expect owner().put("/prices", `{"items":[{"flower":"clover","cents_per_kg":600}]}`).status()
+    == 204
+
+  Customer {
+    people: [owner(), crew],
+    never_changes: [
+      ([crew], "select id, role, token_hash::text from account"),
+      ([crew], "select review::text from review"),
+      ([crew], "select * from requirement"),
+      ([crew], "select * from payment"),
+      ([crew], "select * from price"),
+    ],
+    never_sees: [([crew], "select cents from payment"), ([crew], "select buyer from requirement")],
+    refused: [
+      (crew, "PUT DELETE /*"),
+      (crew, "POST /drums/:tag/reviews"),
+      (crew, "/accounts/*"),
+      (crew, "/requirements/*"),
+      (crew, "/payments/*"),
+      (crew, "/prices"),
+      (crew, "/returns"),
+    ],
+  }
+}
+
+test "crews can't review a drum, erase a record or see money" {
+  set_time_limit(10m)
+  access_test.run(with_server, set_up_business, [:shared("/*")], read_rows: test_db.rows)
+}
+
+test "no request gets a 500" (seed: request_search.Seed) {
+  set_time_limit(10m)
+  request_search.run(with_server, seed, set_up_business)
+}
+
+test "times from the first and the last year that can be written are traced" {
+  with_server(() => {
+    crew = scenes.equipped_crew()
+    for (path, body) in [
+      ("/blooms", `{"site_id":1,"flower":"fern","starts_at":"FIRST","ends_at":"LAST"}`),
+      ("/moves", `{"at":"FIRST","site_id":1,"hives":["H1"]}`),
+      ("/swaps", `{"at":"FIRST","boxes":[{"box":"B1","hive":"H1"}]}`),
+      ("/feedings", `{"feed":"syrup","starts_at":"FIRST","ends_at":"LAST","hives":["H1"]}`),
+      ("/extractions", `{"at":"FIRST","boxes":["B1"],"drums":[{"drum":"D1","grams":1}]}`),
+    ] {
+      dated = body.replace("FIRST", "0000-01-01T00:00:00Z").replace("LAST", "9999-12-31T23:59:59Z")
+      _ = created(crew.post(path, dated))
+      expect crew.get(path).status() == 200
+    }
+
+    _ = created(scenes.post_weighing(crew, 1, "B1", 10_000_000))
+    _ = created(scenes.post_extraction(crew, 1, ["B1"], [into("D2", 10_000_000)]))
+    expect scenes.shares_at(crew.get("/drums/D2"), "sources")
+      == "Orchard fern 9995000, unknown 5000"
   })
 }

@@ -7,7 +7,6 @@ import server/scenarios { Reply, TestClient, as_user }
 import server/test_db
 import ./database
 import ./main
-import ./tank
 
 const owner_token: Str = "the owner's token for tests"
 
@@ -159,8 +158,8 @@ pub fn shares_at(reply: Reply, path: Str) -> Text {
 
 // The fingerprints of a drum's holds, as the owner sees them now.
 pub fn holds_on(drum: Str) -> List<Text> {
-  json.decode<List<tank.Hold>>(owner().get("/drums/{drum}").json_at("holds"))
-    .map(hold => hold.fingerprint)
+  reply = owner().get("/drums/{drum}")
+  List.filled_by(reply.int_at("holds.size"), at => reply.text_at("holds.{at}.fingerprint"))
 }
 
 pub fn post_review(drum: Str, decision: Str, fingerprints: List<Text>) -> Reply {
