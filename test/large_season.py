@@ -1,0 +1,110 @@
+#!/usr/bin/env python3
+# Runs a large business's season through the built server: 10,000 hives and 20,000 boxes, with five
+# crews at work at once, and each record as large as the limits allow.
+import http.client
+import json
+import os
+import socket
+import subprocess
+import time
+from concurrent.futures import ThreadPoolExecutor
+from datetime import date, timedelta
+
+PORT = int(os.environ["PORT"])
+TOKEN = "the-owners-token-for-tests"
+CREWS, STOPS, BATCH, DRUMS, DRUM_GRAMS = 5, 8, 2000, 500, 80_001
+
+
+def start():
+    server = subprocess.Popen(
+        [os.environ["PROGRAM"]], env={**os.environ, "OWNER_TOKEN": TOKEN}, stderr=open("server.log", "w")
+    )
+    while server.poll() is None:
+        try:
+            socket.create_connection(("127.0.0.1", PORT)).close()
+            return server
+        except ConnectionRefusedError:
+            time.sleep(0.05)
+    raise AssertionError("the server didn't start: " + open("server.log").read())
+
+
+def call(method, path, **body):
+    headers = {"Content-Type": "application/json", "Authorization": f"Bearer {TOKEN}"}
+    connection = http.client.HTTPConnection("127.0.0.1", PORT, timeout=120)
+    connection.request(method, path, json.dumps(body) if body else None, headers)
+    response = connection.getresponse()
+    text = response.read()
+    connection.close()
+    assert response.status < 300, (method, path, response.status, text)
+    return json.loads(text) if text else None
+
+
+def timed_get(path):
+    began = time.monotonic()
+    reply = call("GET", path)
+    print(f"{time.monotonic() - began:.2f} s  GET {path}")
+    return reply
+
+
+def day(number):
+    return f"{date(2024, 1, 1) + timedelta(number)}T00:00:00Z"
+
+
+def tags(prefix, count):
+    return [f"{prefix}-{number}".rjust(40, "x") for number in range(count)]
+
+
+def work_season(crew):
+    """Each hive carries two boxes, which are extracted after every fourth stop."""
+    hives, tiers = tags(f"H{crew}", BATCH), [tags(f"B{crew}-{tier}", BATCH) for tier in range(2)]
+    call("POST", "/hives", tags=hives)
+    for boxes in tiers:
+        call("POST", "/boxes", tags=boxes, empty_grams=5000)
+
+    call("POST", "/feedings", feed="syrup", starts_at=day(1), ends_at=day(5), hives=hives)
+    for stop in range(STOPS):
+        arrives, leaves = day(stop * 20), day(stop * 20 + 19)
+        site = call("POST", "/sites", name=f"Stop {stop} of crew {crew}")["id"]
+        call("POST", "/blooms", site_id=site, flower=f"flower {stop}", starts_at=arrives, ends_at=leaves)
+        call("POST", "/moves", at=arrives, site_id=site, hives=hives)
+        call("POST", "/payments", at=arrives, site_id=site, kind="cost", cents=100_000)
+        for tier, boxes in enumerate(tiers):
+            if stop % 4 == 0:
+                placed = [{"box": box, "hive": hive} for box, hive in zip(boxes, hives)]
+                call("POST", "/swaps", at=arrives, boxes=placed)
+            for box in boxes[:50]:
+                call("POST", "/weighings", at=arrives, box=box, grams=5000 + stop % 4 * 5003)
+            if stop % 4 == 3:
+                drums = [{"drum": tag, "grams": DRUM_GRAMS} for tag in tags(f"D{crew}-{tier}-{stop}", DRUMS)]
+                call("POST", "/extractions", at=leaves, boxes=boxes, drums=drums)
+
+
+def check_reports():
+    for drum in timed_get("/drums")["items"]:
+        assert sum(share["grams"] for share in drum["sources"]) == drum["grams"] == DRUM_GRAMS
+        assert drum["status"] == "held"
+
+    first = timed_get("/extractions")["items"][0]["id"]
+    assert len(timed_get(f"/extractions/{first}/boxes")["items"]) == BATCH
+    for path in ["/moves", "/swaps", "/feedings", "/weighings"]:
+        assert timed_get(path)["items"]
+
+    wanted = call("POST", "/requirements", buyer="Acme", flower="flower 1", min_percent=70)["id"]
+    assert {item["verdict"] for item in timed_get(f"/requirements/{wanted}/drums")["items"]} == {"held"}
+
+    # Three stops in every four have a measured gain, and the first harvest was fed.
+    report = timed_get("/returns?bulk_cents_per_kg=400")
+    measured = CREWS * 2 * 50 * 3 * 5003
+    assert sum(site["held_grams"] for site in report["sites"]) == measured
+    assert sum(site["saleable_grams"] for site in report["sites"]) == measured
+    assert report["unknown_grams"] == CREWS * 4 * DRUMS * DRUM_GRAMS - 2 * measured
+
+
+server = start()
+try:
+    with ThreadPoolExecutor(CREWS) as crews:
+        list(crews.map(work_season, range(CREWS)))
+    check_reports()
+finally:
+    server.terminate()
+    server.wait()
