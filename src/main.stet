@@ -51,7 +51,9 @@ pub fn main() {
     fail config.invalid("OWNER_TOKEN", "it's under 16 bytes, so it could be guessed")
   }
 
-  http_config = http.Config { max_body: 512 << 10, staff_role: Int(Role.owner) }
+  // Tracing a large extraction or a whole season takes seconds. Only the health check is public, so
+  // a stranger can't spend that time.
+  http_config = http.Config { max_body: 512 << 10, cpu: 30s, staff_role: Int(Role.owner) }
 
   // Check the settings first, since a migration can't be undone.
   http_config.validate(host)

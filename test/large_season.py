@@ -100,11 +100,35 @@ def check_reports():
     assert report["unknown_grams"] == CREWS * 4 * DRUMS * DRUM_GRAMS - 2 * measured
 
 
+def review_drum_of_many_blooms():
+    """Tracing this drum takes more than a request's default CPU time."""
+    boxes = tags("M", BATCH)
+    call("POST", "/hives", tags=["M"])
+    call("POST", "/boxes", tags=boxes, empty_grams=5000)
+    site = call("POST", "/sites", name="Botanic garden")["id"]
+    for number in range(200):
+        call("POST", "/blooms", site_id=site, flower=f"rarity {number}", starts_at=day(number), ends_at=day(number + 1))
+    call("POST", "/moves", at=day(0), site_id=site, hives=["M"])
+    call("POST", "/feedings", feed="syrup", starts_at=day(1), hives=["M"])
+    call("POST", "/extractions", at=day(0), boxes=boxes, drums=[{"drum": "M1", "grams": 1}])
+    call("POST", "/swaps", at=day(0), boxes=[{"box": box, "hive": "M"} for box in boxes])
+    for box in boxes:
+        call("POST", "/weighings", at=day(200), box=box, grams=10_000)
+    call("POST", "/extractions", at=day(200), boxes=boxes, drums=[{"drum": "M2", "grams": 10_000_000}])
+
+    drum = timed_get("/drums/M2")
+    assert [share["grams"] for share in drum["sources"]] == [50_000] * 200
+    fingerprints = [hold["fingerprint"] for hold in drum["holds"]]
+    call("POST", "/drums/M2/reviews", decision="release", note="It tested clean.", fingerprints=fingerprints)
+    assert call("GET", "/drums/M2")["status"] == "released"
+
+
 server = start()
 try:
     with ThreadPoolExecutor(CREWS) as crews:
         list(crews.map(work_season, range(CREWS)))
     check_reports()
+    review_drum_of_many_blooms()
 finally:
     server.terminate()
     server.wait()
