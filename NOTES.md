@@ -17,3 +17,20 @@
 7. Only the owner can review a drum, erase a record or see money.
 
 ## Other rules
+- Shares and holds follow the records as they stand, so a late or erased record changes drums that are already filled. A crew's late swap, extraction or feeding's end lifts a hold if it shows that the honey wasn't exposed.
+- A release covers the evidence that the owner saw. If that changes and syrup is still in it, the drum is held again. A rejection stands until the owner releases the drum.
+- A feeding with no end goes on until it's ended, and its end can't be moved.
+- A box that goes on or comes off at the very instant that a feeding starts or ends counts as exposed.
+- An extracted box is empty, so it needs no new starting weight. A weighing at the instant of extraction is of the full box.
+- If nobody recorded taking a box off before its extraction, it earns nothing more until its next swap, but its hive's syrup still holds it.
+- What a new box holds at its first weighing is unknown. So is a gain while its hive had no recorded site, or between two weighings with no time on a hive.
+- A box that weighs less than its empty weight is empty.
+- A move takes no time: a hive stands at one site until it arrives at the next.
+- Time at a site with no recorded bloom earns that site honey with no flower.
+- Flowers' names are compared without case or extra spaces. Tags are compared exactly.
+- Hives and boxes have to be registered before a record names them. A drum's tag is only used again with `top_up`.
+- A hive has one move at any instant, and a box has one swap, one weighing and one extraction. A second gets 409.
+- A record more than five minutes in the future is refused, apart from a bloom and a feeding's end.
+- Erasing an extraction also erases the drums that have no other honey, and their reviews.
+- A period's returns count the payments and extractions from `from` up to, but not including, `until`. Honey that's still in boxes isn't counted, and a site's honey value is rounded down to a cent.
+- One record has at most 2,000 hives or boxes and 500 drums. A weight is at most ten tonnes, a payment 10,000,000,000 cents, a price 1,000,000 cents a kilogram and a request's body 512 KiB.

@@ -1,3 +1,94 @@
 # Which Bloom Made This Honey
 
 An HTTP service on Postgres that follows honey boxes across a beekeeper's moves, and estimates how much each site and bloom gave to every drum.
+
+Crews record moves, box swaps, weights, feedings and extractions, in any order and however late. The owner sees which drums meet a buyer's floral requirement, and which sites repaid the trip. One server is for one business.
+
+## How the shares are estimated
+1. What a box gains between two weighings is divided among the sites and blooms where it stood on a hive, by the time that it spent at each. A loss comes out of all its sources in proportion.
+2. An extraction stirs its boxes together, so each of its drums gets the same mix. What the drums weigh beyond the boxes' weighed honey is **unknown**. If they weigh less, every share shrinks in proportion.
+3. If any of the boxes was on a hive during syrup feeding, all of those drums are **held** for the owner's review.
+
+So weigh a new box when it first goes on, and every box before it's extracted. Weighing at each move makes the estimate sharper.
+
+## Running it
+It needs Postgres 14 or later. `stet build` writes the program to tmp/main.
+
+    export OWNER_TOKEN=$(openssl rand -hex 16)
+    kit/bin/with-database tmp/main
+
+That serves http://127.0.0.1:8080 on a development database. For a real one, set `DATABASE_URL` and run the program by itself. It creates its own tables. `HOST` and `PORT` say where it listens, and `HOSTS` lists the names that it answers to.
+
+In another shell with the same `OWNER_TOKEN`, follow one box from an orchard to a clover field:
+
+    get() { curl -s "127.0.0.1:8080$1" -H "Authorization: Bearer $OWNER_TOKEN"; echo; }
+    post() { curl -s "127.0.0.1:8080$1" -H "Authorization: Bearer $OWNER_TOKEN" --json "$2"; echo; }
+
+    post /sites '{"name": "Orchard"}'
+    post /sites '{"name": "Meadow"}'
+    post /blooms '{"site_id": 1, "flower": "apple", "starts_at": "2026-05-01T00:00:00Z", "ends_at": "2026-05-15T00:00:00Z"}'
+    post /blooms '{"site_id": 2, "flower": "clover", "starts_at": "2026-05-10T00:00:00Z", "ends_at": "2026-07-01T00:00:00Z"}'
+    post /hives '{"tags": ["H1"]}'
+    post /boxes '{"tags": ["B1"], "empty_grams": 5000}'
+    post /moves '{"at": "2026-05-01T06:00:00Z", "site_id": 1, "hives": ["H1"]}'
+    post /swaps '{"at": "2026-05-01T06:00:00Z", "boxes": [{"box": "B1", "hive": "H1"}]}'
+    post /weighings '{"at": "2026-05-01T06:00:00Z", "box": "B1", "grams": 5000}'
+    post /moves '{"at": "2026-05-11T06:00:00Z", "site_id": 2, "hives": ["H1"]}'
+    post /weighings '{"at": "2026-06-10T06:00:00Z", "box": "B1", "grams": 21000}'
+    post /swaps '{"at": "2026-06-14T06:00:00Z", "boxes": [{"box": "B1", "hive": null}]}'
+    post /extractions '{"at": "2026-06-15T09:00:00Z", "boxes": ["B1"], "drums": [{"drum": "D1", "grams": 17000}]}'
+    get /drums/D1
+
+The drum has 12,000 g of the Meadow's clover, 4,000 g of the Orchard's apple and 1,000 g that's unknown. It meets a requirement of 70% clover, and the Meadow repays a trip that cost $50:
+
+    post /requirements '{"buyer": "Acme", "flower": "clover", "min_percent": 70}'
+    get /requirements/1/drums
+    post /payments '{"at": "2026-05-11T06:00:00Z", "site_id": 2, "kind": "cost", "cents": 5000}'
+    get '/returns?bulk_cents_per_kg=450'
+
+## Routes
+Every route but `GET /healthz` needs a bearer token. Times are RFC 3339, weights are grams and money is cents. A `?` marks a field that may be left out.
+
+| For crews and the owner | Body or reply |
+|-|-|
+| `POST /sites` | `name` |
+| `POST /blooms` | `site_id, flower, starts_at, ends_at` |
+| `POST /hives` | `tags` |
+| `POST /boxes` | `tags, empty_grams`, which includes frames and comb |
+| `POST /moves` | `at, site_id, hives` |
+| `POST /swaps` | `at, boxes: [{box, hive}]`, where a null hive takes the box off |
+| `POST /weighings` | `at, box, grams`, for the whole box |
+| `POST /feedings` | `feed` (`syrup` or `pollen`), `hives, starts_at, ends_at?` |
+| `POST /feedings/:id/end` | `ends_at` |
+| `POST /extractions` | `at, boxes, drums: [{drum, grams, top_up?}]`, where `grams` is the honey poured in |
+| `GET /extractions/:id/boxes` | Each box's weighed sources, and when it could have had syrup |
+| `GET /drums`, `GET /drums/:tag` | A drum's `sources`, `holds` and `status`: `clear`, `held`, `released` or `rejected` |
+
+| For the owner alone | Body or reply |
+|-|-|
+| `POST /accounts` | `name, role` (`crew` or `owner`) |
+| `POST /accounts/:id/token` | A new `token`. The last one stops working, so this also locks out someone who has left |
+| `POST /drums/:tag/reviews` | `decision` (`release` or `reject`), `note`, and the `fingerprints` from the drum's `holds` |
+| `POST /requirements` | `buyer, flower, min_percent` |
+| `GET /requirements/:id/drums` | Each drum's `verdict`: `meets`, `short`, `held` or `rejected` |
+| `POST /payments` | `at, site_id, kind` (`cost`, or `income` such as a pollination fee), `cents, note?` |
+| `PUT /prices`, `GET /prices` | `items: [{flower, cents_per_kg}]`, the whole price list |
+| `GET /returns?bulk_cents_per_kg=` | Each site's honey, money and `verdict`: `repaid`, `depends_on_review`, `not_repaid` or `no_costs_recorded`. The bulk price is for honey with no price of its own. `from` and `until` choose a period |
+| `PUT /boxes/:tag` | `empty_grams` |
+| `DELETE /…/:id` | Erases a bloom, move, swap, weighing, feeding, extraction, requirement or payment |
+
+`GET` on a collection, such as `/moves`, lists up to 100 `items`. Pass its `next` as `?after=` for more. Blooms and payments can be filtered by `?site_id=`, moves and feedings by `?hive=`, and swaps and weighings by `?box=`. A write that's retried with the same `Idempotency-Key` header is saved once. An error has an `error` message, and may have a `code` and the `field` at fault.
+
+## How the rules are checked
+The proofs are about the calculations, for any records that they're given. That they're given the right records from the database is only tested. They don't rule out a panic, which would fail the one request.
+
+| Proved | Only tested |
+|-|-|
+| A drum's shares add up to the grams that were poured into it. | That a gain is divided by the time at each place, against a day-by-day model. |
+| A box holds no more honey than one of its weighings showed, and what an extraction's drums weigh beyond its boxes' honey goes into the mix as unknown. | That it's the last weighing, and that a new box's first contents and gains off a hive are unknown. |
+| A box only has honey from a site where it stood on a hive, and from a flower that was in bloom there then. A drum only has its boxes' sources, and unknown. | That replies name each source correctly. |
+| If a box was on a hive during syrup feeding since it was last emptied, every drum of its extraction has a hold. A drum may be sold just if it isn't rejected and its last review names every hold's fingerprint. | That new evidence changes the fingerprint, and that feeding at another time causes no hold. |
+| A drum meets a requirement just if it may be sold and has that percentage of the flower. Unknown honey never counts as the flower. | That another flower's honey doesn't count either. |
+| A site has repaid the trip just if it has costs, and its income and saleable honey cover them. A held or rejected drum adds no saleable honey. | Pricing the honey, and choosing the period's honey and payments. |
+
+Who may use each route is tested. The database refuses two places for a hive or a box at one time, and two blooms at once at a site. test/large_season.py runs a season of 10,000 hives through the built server.
