@@ -46,7 +46,11 @@ pub fn Blend.mix_in(edit self, other: Blend) {
     if @has(source) { other.has(source) or (old self).has(source) }
   }
 
-  for share in other.shares { @add(share.source, share.amount) }
+  for at, share in other.shares {
+    invariant @total == (old self).total + other.shares[..at].sum(each => each.amount)
+
+    @add(share.source, share.amount)
+  }
 }
 
 // Returns `grams` of honey in the same proportions, with each share rounded by less than a gram.
