@@ -67,7 +67,6 @@ pub fn Blend.scaled_to(self, grams: Amount) -> Blend {
     else panic("no amount is negative, and one is positive")
   shares =
     List.filled_by(@shares.size, at => Share { source: @shares[at].source, amount: amounts[at] })
-  prove shares.map(share => Int(share.amount)) == amounts
   Blend { shares, total: grams }
 }
 

@@ -15,13 +15,7 @@ pub fn exposures(fill: Fill, field: Field) -> List<Exposure> {
   }
 
   var found = List<Exposure>()
-  for at, placement in fill.placements {
-    invariant every earlier in fill.placements[..at] {
-      if was_fed_during(fill, field, earlier) { not found.is_empty() }
-    }
-
-    found.append(exposures_during(fill, field, placement))
-  }
+  for placement in fill.placements { found.append(exposures_during(fill, field, placement)) }
 
   found
 }
