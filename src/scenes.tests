@@ -56,8 +56,10 @@ pub fn bad_field(reply: Reply) -> Text {
   reply.text_at("field")
 }
 
-// The start of a day in May 2026.
-pub fn may(day: Int) -> Text { "2026-05-{day.zero_pad(2)}T00:00:00.000Z" }
+// A time in May 2026.
+pub fn may(day: Int, hour: Int = 0) -> Text {
+  "2026-05-{day.zero_pad(2)}T{hour.zero_pad(2)}:00:00.000Z"
+}
 
 pub fn post_bloom(client: TestClient, site_id: Int, flower: Str, from: Int, until: Int) -> Reply {
   body = json.object().put("site_id", site_id).put("flower", flower)
@@ -72,11 +74,11 @@ pub fn post_move(client: TestClient, day: Int, hives: List<Text>, site_id: Int) 
 }
 
 // Puts a box on a hive, or takes it off if that's none.
-pub fn post_swap(client: TestClient, day: Int, box: Str, hive: Str?) -> Reply {
+pub fn post_swap(client: TestClient, day: Int, box: Str, hive: Str?, hour: Int = 0) -> Reply {
   on_hive = if hive is some(tag) { json.quote(tag) } else { "null" }
   client.post(
     "/swaps",
-    `{"at":"` + may(day) + `","boxes":[{"box":"` + box + `","hive":` + on_hive + `}]}`,
+    `{"at":"` + may(day, hour) + `","boxes":[{"box":"` + box + `","hive":` + on_hive + `}]}`,
   )
 }
 
@@ -114,10 +116,11 @@ pub fn post_extraction(
   day: Int,
   boxes: List<Text>,
   drums: List<Poured>,
+  hour: Int = 0,
 ) -> Reply {
   client.post(
     "/extractions",
-    json.object().put("at", may(day)).put("boxes", boxes).put("drums", drums).finish(),
+    json.object().put("at", may(day, hour)).put("boxes", boxes).put("drums", drums).finish(),
   )
 }
 
