@@ -130,3 +130,136 @@ test "pollen holds neither record" {
     expect status("D1") == "clear" and status("D2") == "clear"
   })
 }
+
+// ## Any records, in any order, against a diary of each box's days
+
+// With so few days, records often fall at the same instant.
+type Day = Int where 1 <= it <= 6
+type Either = Int where 1 <= it <= 2
+data Extracted { day: Day, box: Either, has_both_boxes: Bool, drum: Either }
+
+type Step =
+  | swap(day: Day, box: Either, hive: Either?)
+  | feed(hive: Either, from: Day, until: Day?)
+  | extract(Extracted)
+  | release(Either)
+
+fn Extracted.boxes(self) -> List<Int> {
+  if @has_both_boxes { [1, 2] } else { [@box] }
+}
+
+data Diary {
+  hive_by_day_and_box: Map<(Int, Int), Either?> = Map(),
+  fed_days_and_hives: Set<(Int, Int)> = Set(),
+  extractions: Map<Int, Extracted> = Map(),
+}
+
+fn Diary.has_syrup(self, box: Int, on_day: Int) -> Bool {
+  var hive: Either? = none, has_old_syrup = false, has_new_syrup = false
+  for today in 1..=on_day {
+    swapped_to = @hive_by_day_and_box.get((today, box))
+    if @is_fed(today, hive) { has_new_syrup = true }
+    if swapped_to is some(next) { hive = next }
+    if @is_fed(today, hive) { has_new_syrup = true }
+    if today == on_day { break }
+
+    if @extractions.any((_, record) => record.day == today and record.boxes().has(box)) {
+      has_old_syrup = has_old_syrup or has_new_syrup
+      has_new_syrup = false
+    }
+
+    if @is_put_on(today, box) { has_old_syrup = false }
+  }
+
+  has_old_syrup or has_new_syrup
+}
+
+fn Diary.is_fed(self, day: Int, hive: Either?) -> Bool {
+  hive is some(number) and @fed_days_and_hives.has((day, Int(number)))
+}
+
+fn Diary.is_put_on(self, day: Int, box: Int) -> Bool {
+  @hive_by_day_and_box.get((day, box)) is some(some(_))
+}
+
+// The ids of the extractions that poured syrup honey into a drum.
+fn Diary.fed_pours(self, drum: Int) -> List<Int> {
+  @extractions.keys().filter(id => {
+    record = @extractions[id]
+    record.drum == drum and record.boxes().any(box => @has_syrup(box, record.day))
+  })
+}
+
+// Whether one of the added record's boxes went on a hive between it and one of the drum's.
+fn Diary.is_refilled_between(self, added: Extracted, drum: Int) -> Bool {
+  for _, record in @extractions {
+    if record.drum != drum { continue }
+    for day in added.day..record.day {
+      if added.boxes().any(box => record.boxes().has(box) and @is_put_on(day, box)) { return true }
+    }
+  }
+
+  false
+}
+
+// Sends a step to the server, and writes it in the diary unless it has to be refused.
+fn Diary.record(edit self, step: Step) {
+  match step {
+    :swap(day, box, hive) => {
+      tag = hive.map(number => "H{number}")
+      is_taken = @hive_by_day_and_box.has((day, box))
+      expect post_swap(owner(), day, "B{box}", tag).status() == if is_taken { 409 } else { 201 }
+      if not is_taken { @hive_by_day_and_box[(day, box)] = hive }
+    }
+    :feed(hive, from, until) => {
+      end = until.map(day => Int(max(from, day)))
+      _ = created(post_feeding(owner(), "H{hive}", from, end))
+      for day in from..=(end else 6) { @fed_days_and_hives.add((day, hive)) }
+    }
+    :extract(added) => {
+      is_taken = @extractions.any((_, other) => {
+        other.day == added.day and other.boxes().any(box => added.boxes().has(box))
+      })
+
+      poured = into("D{added.drum}", 1_000, top_up: @has_drum(added.drum))
+      reply = post_extraction(owner(), added.day, added.boxes().map(box => "B{box}"), [poured])
+      if is_taken { expect reply.status() == 409 } else { @extractions[created(reply)] = added }
+    }
+    :release(drum) => if not @fed_pours(drum).is_empty() {
+      _ = created(post_review("D{drum}", "release", holds_on("D{drum}")))
+      expect status("D{drum}") == "released"
+    }
+  }
+}
+
+fn Diary.has_drum(self, drum: Int) -> Bool { @extractions.any((_, record) => record.drum == drum) }
+
+test "syrup honey is held until it's reviewed, however it's recorded" (drawn: [Step; 14]) {
+  set_time_limit(10m)
+  opening: List<Step> = [:swap(1, 1, 1), :feed(1, 2, 2)]
+  with_server(() => {
+    _ = scenes.equipped_crew()
+    var diary = Diary {}, statuses = Map<Int, Text>()
+    for step in opening + copy drawn[..] {
+      before = diary
+      diary.record(step)
+      for drum in 1..=2 {
+        if not diary.has_drum(drum) { continue }
+        shown = owner().get("/drums/D{drum}")
+        now = shown.text_at("status")
+        held_pours =
+          List.filled_by(shown.int_at("holds.size"), at => shown.int_at("holds.{at}.extraction_id"))
+        expect held_pours == diary.fed_pours(drum)
+        expect (now == "clear") == held_pours.is_empty()
+
+        // An extraction lifts no hold, and ends a release only by pouring in more syrup honey.
+        if step is :extract(added) and not diary.is_refilled_between(added, drum) {
+          has_more_syrup = held_pours != before.fed_pours(drum)
+          expect now == if has_more_syrup { "held" } else { statuses.get(drum) else "clear" }
+        }
+
+        statuses[drum] = now
+      }
+    }
+  })
+}
