@@ -66,7 +66,8 @@ test "a feeding that's recorded late holds the drums of every record" {
 }
 
 test "each drum needs its own review, whichever record is dated first" {
-  hour = each(10, 8)
+  // The earlier record gets the weighed honey, so D1 has no clover if it's the later one.
+  (hour, verdict) = each((10, "meets"), (8, "short"))
   with_server(() => {
     crew = fill_first_drum()
     _ = created(post_review("D1", "release", holds_on("D1")))
@@ -77,7 +78,7 @@ test "each drum needs its own review, whichever record is dated first" {
       owner().post("/requirements", `{"buyer":"Acme","flower":"clover","min_percent":70}`)
     )
     assessed = owner().get("/requirements/{id}/drums")
-    expect assessed.text_at("items.0.verdict") == "meets"
+    expect assessed.text_at("items.0.verdict") == verdict
     expect assessed.text_at("items.1.verdict") == "held"
 
     _ = created(post_review("D2", "release", holds_on("D2")))

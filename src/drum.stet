@@ -28,6 +28,23 @@ pub table Status | may_be_sold: Bool {
 
 pub Status is Json
 
+// Carried syrup can give a top-up the same evidence as an earlier pour. Its hold then gets a
+// fingerprint of its own, so that a release of the earlier pour doesn't cover both.
+pub fn Drum.add(edit self, take pour: Pour) {
+  // The pour keeps its honey, and has a hold just if it came with one.
+  claim @pours.size == (old @pours).size + 1 and @pours[..@pours.size - 1] == old @pours
+  claim @pours.last() is some(added)
+    and added.honey == (old pour).honey
+    and (added.hold is none) == ((old pour).hold is none)
+
+  if edit pour.hold is some(hold)
+      and @pours.any(earlier => earlier.hold?.fingerprint == hold.fingerprint) {
+    hold.fingerprint += "-{hold.extraction_id}"
+  }
+
+  @pours.push(pour)
+}
+
 pub fn Drum.honey(self) -> Blend {
   claim result.total == @pours.sum(pour => pour.honey.total)
   claim every source: Source {

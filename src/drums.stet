@@ -81,7 +81,7 @@ pub fn trace_all(edit tx: Tx, labels: [Label]) -> List<Drum> {
     (extraction, field) =
       records.load(edit tx, id) else panic("a foreign key keeps each pour's extraction")
     for pour in tank.pours(extraction, field) {
-      if edit by_id.get(pour.drum_id) is some(filled) { filled.pours.push(pour) }
+      if edit by_id.get(pour.drum_id) is some(filled) { filled.add(pour) }
     }
   }
 

@@ -17,10 +17,13 @@ pub data Feeding is Row { id: Int, starts_at: Moment, ends_at: Moment? }
 pub data Weighing is Row { at: Moment, grams: Amount }
 
 // One box from one extraction to the next. `emptied_at` is none until it has first been extracted.
+// `cleared_at` is the last extraction after which the box went back on a hive, if there is one.
+// Syrup carries through any extractions since then, though weighed honey doesn't.
 pub data Fill {
   box: Text,
   empty_grams: Amount,
   emptied_at: Moment?,
+  cleared_at: Moment?,
   extracted_at: Moment,
   placements: List<Placement> = [],
   weighings: List<Weighing> = [],

@@ -18,28 +18,34 @@ pub fn load(edit tx: Tx, extraction_id: Int) -> (Extraction, Field)? {
   (Extraction { id: extraction_id, at, fills, draws }, field)
 }
 
-data ExtractedBox is Row { box: Text, empty_grams: Int, emptied_at: Moment? }
+data ExtractedBox is Row { box: Text, empty_grams: Int, emptied_at: Moment?, cleared_at: Moment? }
 data BoxPlacement is Row { box: Text, placement: Placement }
 data BoxWeighing is Row { box: Text, weighing: Weighing }
 
 fn load_fills(edit tx: Tx, extraction_id: Int, at: Moment) -> List<Fill> {
+  // A box that goes on a hive at the instant of an extraction goes on just after it.
   boxes = tx.all<ExtractedBox>("""
     select box.tag as box, box.empty_grams,
       (select max(earlier.at) from {access.extracted_boxes()} earlier
-        where earlier.box = box.tag and earlier.at < {at}) as emptied_at
+        where earlier.box = box.tag and earlier.at < {at}) as emptied_at,
+      (select max(earlier.at) from {access.extracted_boxes()} earlier
+        where earlier.box = box.tag and earlier.at <= (
+          select max(put_on.at) from {access.placements()} put_on
+          where put_on.box = box.tag and put_on.hive is not null and put_on.at < {at})) as cleared_at
     from {access.extracted_boxes()} join {access.boxes()} on box.tag = extracted_box.box
     where extraction_id = {extraction_id} order by box.tag
     """)
   (tags, emptied) = (boxes.map(each => each.box), boxes.map(each => each.emptied_at))
+  cleared = boxes.map(each => each.cleared_at)
 
-  // These begin with the placement that was current when the box was last emptied.
+  // These begin with the placement that was current when the box was last cleared.
   placements = tx.all<BoxPlacement>("""
     select placement.box, placement.at, placement.hive
-    from unnest({tags}::text[], {emptied}::timestamptz[]) as fill (box, emptied_at)
+    from unnest({tags}::text[], {cleared}::timestamptz[]) as fill (box, cleared_at)
     join {access.placements()} on placement.box = fill.box
     where placement.at <= {at} and placement.at >= coalesce(
       (select max(earlier.at) from {access.placements()} earlier
-        where earlier.box = fill.box and earlier.at <= fill.emptied_at),
+        where earlier.box = fill.box and earlier.at <= fill.cleared_at),
       '-infinity')
     order by placement.at
     """)
@@ -51,8 +57,8 @@ fn load_fills(edit tx: Tx, extraction_id: Int, at: Moment) -> List<Fill> {
     """)
 
   var fills = Map<Text, Fill>()
-  for ExtractedBox { box, empty_grams, emptied_at } in boxes {
-    fills[box] = Fill { box, empty_grams, emptied_at, extracted_at: at }
+  for ExtractedBox { box, empty_grams, emptied_at, cleared_at } in boxes {
+    fills[box] = Fill { box, empty_grams, emptied_at, cleared_at, extracted_at: at }
   }
 
   for each in placements { fills[each.box].placements.push(each.placement) }

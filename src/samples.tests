@@ -26,7 +26,7 @@ pub fn season() -> Field {
 
 // A new box that weighs 5 kg when it's empty, and is extracted on day 50.
 pub fn new_box(box: Str = "B1") -> Fill {
-  Fill { box, empty_grams: 5_000, emptied_at: none, extracted_at: day(50) }
+  Fill { box, empty_grams: 5_000, emptied_at: none, cleared_at: none, extracted_at: day(50) }
 }
 
 pub fn place(edit fill: Fill, on_day: Int, hive: Text?) {

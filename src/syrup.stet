@@ -30,13 +30,13 @@ fn exposures_during(fill: Fill, field: Field, stay: Placement) -> List<Exposure>
   feedings.filter_map(feeding => {
     from = max(stay.at, feeding.starts_at)
     until = min(left_at, feeding.ends_at else left_at)
-    if from > until or (fill.emptied_at is some(emptied) and until <= emptied) { return none }
+    if from > until or (fill.cleared_at is some(cleared) and until <= cleared) { return none }
     some(Exposure { box: fill.box, hive, feeding_id: feeding.id, from, until })
   })
 }
 
-// Only a recorded swap clears a box. An earlier extraction doesn't end its stay here, as it does
-// for credit, because the box may have gone straight back on the same hive.
+// Only a recorded swap ends a stay. An earlier extraction doesn't end it here, as it does for
+// credit, because the box may have gone straight back on the same hive.
 fn end_of_stay(fill: Fill, placement: Placement) -> Moment {
   var end = fill.extracted_at
   for other in fill.placements {
@@ -46,15 +46,15 @@ fn end_of_stay(fill: Fill, placement: Placement) -> Moment {
   end
 }
 
-// Whether the box was on a hive during syrup feeding, at any time since it was last emptied.
+// Whether the box was on a hive during syrup feeding, at any time since it was last cleared.
 pub spec fn was_fed(fill: Fill, field: Field) -> Bool {
   any placement in fill.placements { was_fed_during(fill, field, placement) }
 }
 
 spec fn was_fed_during(fill: Fill, field: Field, stay: Placement) -> Bool {
   stay.hive is some(hive) and any time: Moment {
-    fill.spans(time)
-      and fill.emptied_at != time
+    time <= fill.extracted_at
+      and (if fill.cleared_at is some(cleared) { cleared < time })
       and fill.is_current(stay, time)
       and had_syrup(field, hive, time)
   }

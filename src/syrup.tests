@@ -40,8 +40,15 @@ test "a feeder that was never taken off is still feeding" {
   expect is_exposed(swapped_box(), fed("H2", 0, none))
 }
 
-test "an extraction clears the syrup before it, and not the syrup after it" {
-  refilled = Fill { ..swapped_box(), emptied_at: day(30) }
+test "syrup carries through an extraction" {
+  emptied = Fill { ..swapped_box(), emptied_at: day(30) }
+  expect exposures(emptied, fed("H2", 25, 30))
+    == [Exposure { box: "B1", hive: "H2", feeding_id: 7, from: day(25), until: day(30) }]
+}
+
+test "going back on a hive clears the syrup before an extraction, and not the syrup after it" {
+  var refilled = Fill { ..swapped_box(), emptied_at: day(30), cleared_at: day(30) }
+  place(edit refilled, 40, "H1")
   expect not is_exposed(refilled, fed("H2", 25, 30))
   expect is_exposed(refilled, fed("H2", 25, 31))
 }
