@@ -123,12 +123,29 @@ def review_drum_of_many_blooms():
     assert call("GET", "/drums/M2")["status"] == "released"
 
 
+def extract_a_drum_at_a_time():
+    """One fed box among 2,000 holds the drum of every record that names them."""
+    boxes, drums = tags("S", BATCH), tags("S", 20)
+    call("POST", "/hives", tags=["S"])
+    call("POST", "/boxes", tags=boxes, empty_grams=5000)
+    call("POST", "/swaps", at=day(0), boxes=[{"box": boxes[-1], "hive": "S"}])
+    call("POST", "/feedings", feed="syrup", starts_at=day(1), ends_at=day(5), hives=["S"])
+    for number, drum in enumerate(drums):
+        poured = [{"drum": drum, "grams": DRUM_GRAMS}]
+        last = call("POST", "/extractions", at=day(10 + number), boxes=boxes, drums=poured)["id"]
+
+    assert {call("GET", f"/drums/{drum}")["status"] for drum in drums} == {"held"}
+    traced = timed_get(f"/extractions/{last}/boxes")["items"]
+    assert [item["box"] for item in traced if item["syrup"]] == boxes[-1:]
+
+
 server = start()
 try:
     with ThreadPoolExecutor(CREWS) as crews:
         list(crews.map(work_season, range(CREWS)))
     check_reports()
     review_drum_of_many_blooms()
+    extract_a_drum_at_a_time()
 finally:
     server.terminate()
     server.wait()
