@@ -1,27 +1,25 @@
 # Notes
 
 ## Open questions
-- **Does syrup follow a box past its extraction?** Here it doesn't. Extraction empties the box, and its next fill is judged afresh.
-- **Can a review end a hold?** Here the owner may release or reject a held drum. "Always held" is read as "never sold unseen", and not as "never sold".
-- **Should a sample speak for the boxes beside it?** Here it doesn't. A box that wasn't weighed gives unknown honey.
-- **How much did an unweighed box give?** Only the drums' weight tells. Unknown is what they weigh beyond the weighed honey, so honey that's lost in extraction hides as much unknown honey. Weighing every box before extraction avoids that.
-- **What if two flowers bloom at a site at once?** A weight can't tell them apart, so a site has one bloom at a time. Record the main one, or a name such as "wildflower".
+- **Is a release of the evidence, or of particular records?** Here it's of the evidence, once for each pour that had it. So a top-up with carried syrup holds a released drum again. But if the first pour is then erased, or a late swap clears it, the release covers the top-up in its place.
 
 ## Rules that must always hold
 1. A drum's source shares add up to its weight, to the gram.
-2. Honey that nobody measured is shown as unknown, and is never credited to a site.
+2. What an extraction's drums weigh beyond its boxes' weighed honey is shown as unknown, and is never credited to a site. Extraction losses can hide some unmeasured honey.
 3. A box earns nothing from a site that it never visited.
-4. Honey from a box that was on a hive during syrup feeding is held until the owner has reviewed it, however late the feeding is recorded.
-5. A buyer is never offered a drum that's held, rejected or short of their flower.
-6. A site has repaid the trip only if its income, with the honey that may be sold, covers its costs.
-7. Only the owner can review a drum, erase a record or see money.
+4. Honey from a box that was on a hive during syrup feeding is held until the owner has reviewed it, however late the feeding is recorded, and however many records its extraction is split into.
+5. Adding an extraction of a box never lifts a drum's hold, unless that box was put on a hive between the added extraction and the drum's.
+6. A buyer is never offered a drum that's held, rejected or short of their flower.
+7. A site has repaid the trip only if its income, with the honey that may be sold, covers its costs.
+8. Only the owner can review a drum, erase a record or see money.
 
 ## Other rules
-- Shares and holds follow the records as they stand, so a late or erased record changes drums that are already filled. A crew's late swap, extraction or feeding's end lifts a hold if it shows that the honey wasn't exposed.
+- Shares and holds follow the records as they stand, so a late or erased record changes drums that are already filled. A crew's late swap or feeding's end lifts a hold if it shows that the honey wasn't exposed, or that the box was refilled. A late extraction can do so only as rule 5 allows.
 - A release covers the evidence that the owner saw. If that changes and syrup is still in it, the drum is held again. A rejection stands until the owner releases the drum.
 - A feeding with no end goes on until it's ended, and its end can't be moved.
 - A box that goes on or comes off at the very instant that a feeding starts or ends counts as exposed.
-- An extracted box is empty, so it needs no new starting weight. A weighing at the instant of extraction is of the full box.
+- A swap at the instant of an extraction comes after it, so it stops syrup from carrying out of that extraction, and not into it.
+- For shares, an extracted box is empty, so it needs no new starting weight. If its extraction is split into several records, the earliest gets the weighed honey. A weighing at the instant of extraction is of the full box.
 - If nobody recorded taking a box off before its extraction, it earns nothing more until its next swap, but its hive's syrup still holds it.
 - What a new box holds at its first weighing is unknown. So is a gain while its hive had no recorded site, or between two weighings with no time on a hive.
 - A box that weighs less than its empty weight is empty.

@@ -6,10 +6,13 @@ Crews record moves, box swaps, weights, feedings and extractions, in any order a
 
 ## How the shares are estimated
 1. What a box gains between two weighings is divided among the sites and blooms where it stood on a hive, by the time that it spent at each. A loss comes out of all its sources in proportion.
-2. An extraction stirs its boxes together, so each of its drums gets the same mix. What the drums weigh beyond the boxes' weighed honey is **unknown**. If they weigh less, every share shrinks in proportion.
-3. If any of the boxes was on a hive during syrup feeding, all of those drums are **held** for the owner's review.
+2. An extraction stirs its boxes together, so each of its drums gets the same mix. What the drums weigh beyond the boxes' weighed honey is **unknown**. If they weigh less, every share shrinks in proportion. A box that wasn't weighed gives unknown honey, but extraction losses can hide some: each gram that's lost is a gram less shown as unknown.
+3. If any of the boxes was on a hive during syrup feeding, all of those drums are **held** for the owner's review. The owner releases or rejects each drum by itself.
+4. A box's syrup carries from one of its extractions to the next, and onward, until a recorded swap puts it on a hive. So an extraction that's recorded a drum at a time holds every drum.
 
-So weigh a new box when it first goes on, and every box before it's extracted. Weighing at each move makes the estimate sharper.
+So weigh a new box when it first goes on, and every box before it's extracted. Weighing at each move makes the estimate sharper. A site has one bloom at a time, so where flowers overlap, record the main one or a name such as "wildflower".
+
+Once a box has gone back on a hive, the records can't tell old honey from new, so its next fill is judged afresh. Any syrup honey that was left in it isn't held.
 
 ## Running it
 It needs Postgres 14 or later. `stet build` writes the program to tmp/main.
@@ -61,7 +64,7 @@ Every route but `GET /healthz` needs a bearer token. Times are RFC 3339, weights
 | `POST /feedings` | `feed` (`syrup` or `pollen`), `hives, starts_at, ends_at?` |
 | `POST /feedings/:id/end` | `ends_at` |
 | `POST /extractions` | `at, boxes, drums: [{drum, grams, top_up?}]`, where `grams` is the honey poured in |
-| `GET /extractions/:id/boxes` | Each box's weighed sources, and when it could have had syrup |
+| `GET /extractions/:id/boxes` | Each box's weighed sources, and its `syrup`: when it could have had any, including what carries from earlier extractions |
 | `GET /drums`, `GET /drums/:tag` | A drum's `sources`, `holds` and `status`: `clear`, `held`, `released` or `rejected` |
 
 | For the owner alone | Body or reply |
@@ -87,7 +90,7 @@ The proofs are about the calculations, for any records that they're given. That 
 | A drum's shares add up to the grams that were poured into it. | That a gain is divided by the time at each place, against a day-by-day model. |
 | A box holds no more honey than one of its weighings showed, and what an extraction's drums weigh beyond its boxes' honey goes into the mix as unknown. | That it's the last weighing, and that a new box's first contents and gains off a hive are unknown. |
 | A box only has honey from a site where it stood on a hive, and from a flower that was in bloom there then. A drum only has its boxes' sources, and unknown. | That replies name each source correctly. |
-| If a box was on a hive during syrup feeding since it was last emptied, every drum of its extraction has a hold. A drum may be sold just if it isn't rejected and its last review names every hold's fingerprint. | That new evidence changes the fingerprint, and that feeding at another time causes no hold. |
+| If a box was on a hive during syrup feeding since it last started afresh, every drum of its extraction has a hold, whatever other extractions came in between. A drum may be sold just if it isn't rejected and its last review names every hold's fingerprint. | Finding when a box last started afresh, and so that an added extraction lifts no hold unless the box went on a hive in between, against a day-by-day model. That new evidence or a top-up of syrup honey needs a new review, and that feeding at another time causes no hold. |
 | A drum meets a requirement just if it may be sold and has that percentage of the flower. Unknown honey never counts as the flower. | That another flower's honey doesn't count either. |
 | A site has repaid the trip just if it has costs, and its income and saleable honey cover them. A held or rejected drum adds no saleable honey. | Pricing the honey, and choosing the period's honey and payments. |
 
