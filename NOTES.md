@@ -31,4 +31,5 @@
 - A record more than five minutes in the future is refused, apart from a bloom and a feeding's end.
 - Erasing an extraction also erases the drums that have no other honey, and their reviews.
 - A period's returns count the payments and extractions from `from` up to, but not including, `until`. Honey that's still in boxes isn't counted, and a site's honey value is rounded down to a cent.
+- A site that hasn't repaid the trip `depends_on_review` if releasing all its held honey would repay it.
 - One record has at most 2,000 hives or boxes and 500 drums. A weight is at most ten tonnes, a payment 10,000,000,000 cents, a price 1,000,000 cents a kilogram and a request's body 512 KiB.

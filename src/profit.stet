@@ -62,10 +62,16 @@ pub fn site_return(books: Books, harvest: Harvest, prices: Prices) -> SiteReturn
   Books { site_id, site, cost_cents, income_cents } = books
   honey_cents = value_cents(harvest.saleable, site_id, prices)
   net_cents = honey_cents + income_cents - cost_cents
+
+  // Valuing the held honey by itself would round down twice, and could come out a cent short.
+  var if_released = copy harvest.saleable
+  if_released.mix_in(harvest.held)
+  net_cents_if_released = value_cents(if_released, site_id, prices) + income_cents - cost_cents
+
   SiteReturn {
     site_id,
     site,
-    verdict: verdict(cost_cents, net_cents, held_cents: value_cents(harvest.held, site_id, prices)),
+    verdict: verdict(cost_cents, net_cents, net_cents_if_released),
     saleable_grams: grams_from(harvest.saleable, site_id),
     held_grams: grams_from(harvest.held, site_id),
     rejected_grams: grams_from(harvest.rejected, site_id),
@@ -77,10 +83,10 @@ pub fn site_return(books: Books, harvest: Harvest, prices: Prices) -> SiteReturn
 }
 
 // No trip is free, so a site with no costs has books that aren't finished.
-fn verdict(cost_cents: Int, net_cents: Int, held_cents: Int) -> Verdict {
+fn verdict(cost_cents: Int, net_cents: Int, net_cents_if_released: Int) -> Verdict {
   if cost_cents == 0 { return :no_costs_recorded }
   if net_cents >= 0 { return :repaid }
-  if net_cents + held_cents >= 0 { :depends_on_review } else { :not_repaid }
+  if net_cents_if_released >= 0 { :depends_on_review } else { :not_repaid }
 }
 
 // The honey that no site is credited with.

@@ -31,6 +31,14 @@ test "held honey earns nothing until it's released" {
     is SiteReturn { verdict: :not_repaid, rejected_grams: 1_000, .. }
 }
 
+test "a site depends on review if a release would repay it, even by a cent" {
+  // Each drum is worth 900.9 cents.
+  (clear, held) = (drum_of([(apple, 1_001)]), drum_of([(apple, 1_001)], is_held: true))
+  expect orchard_return([clear, reviewed(held, :release)], 1_801).verdict == :repaid
+  expect orchard_return([clear, held], 1_801).verdict == :depends_on_review
+  expect orchard_return([clear, held], 1_802).verdict == :not_repaid
+}
+
 test "honey on the boundary of two periods is counted in the later one" {
   drums = [drum_of([(apple, 1_000)])]
   expect orchard_return(drums, 1, period: Period { until: day(50) }).saleable_grams == 0
