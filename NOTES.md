@@ -18,7 +18,7 @@
 - A release covers the evidence that the owner saw. If that changes and syrup is still in it, the drum is held again. A rejection stands until the owner releases the drum.
 - A feeding with no end goes on until it's ended, and its end can't be moved.
 - A box that goes on or comes off at the very instant that a feeding starts or ends counts as exposed.
-- A swap at the instant of an extraction comes after it, so it stops syrup from carrying out of that extraction, and not into it.
+- A swap at the instant of an extraction comes after it, so it stops syrup from carrying out of that extraction, and not into it. If its new hive is being fed at that instant, that holds both this extraction and the box's next.
 - For shares, an extracted box is empty, so it needs no new starting weight. If its extraction is split into several records, the earliest gets the weighed honey. A weighing at the instant of extraction is of the full box.
 - If nobody recorded taking a box off before its extraction, it earns nothing more until its next swap, but its hive's syrup still holds it.
 - What a new box holds at its first weighing is unknown. So is a gain while its hive had no recorded site, or between two weighings with no time on a hive.

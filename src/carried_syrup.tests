@@ -125,6 +125,17 @@ test "a swap at the instant of the earlier extraction is in between, and one at 
   })
 }
 
+test "a box that's extracted, put back and fed at one instant has syrup in its next fill" {
+  with_server(() => {
+    crew = fill_first_drum(feed: none)
+    _ = extract(crew, into("D2", 1_000), day: 22)
+    _ = created(post_swap(crew, 22, "B1", "H2"))
+    _ = created(post_feeding(crew, "H2", 22, 22))
+    _ = extract(crew, into("D3", 8_000), day: 30)
+    expect status("D3") == "held"
+  })
+}
+
 test "pollen holds neither record" {
   with_server(() => {
     _ = extract(fill_first_drum(feed: "pollen"), into("D2", 8_000), day: 21, hour: 10)
@@ -169,7 +180,10 @@ fn Diary.has_syrup(self, box: Int, on_day: Int) -> Bool {
       has_new_syrup = false
     }
 
-    if @is_put_on(today, box) { has_old_syrup = false }
+    if @is_put_on(today, box) {
+      has_old_syrup = false
+      if @is_fed(today, hive) { has_new_syrup = true }
+    }
   }
 
   has_old_syrup or has_new_syrup

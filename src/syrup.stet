@@ -30,7 +30,10 @@ fn exposures_during(fill: Fill, field: Field, stay: Placement) -> List<Exposure>
   feedings.filter_map(feeding => {
     from = max(stay.at, feeding.starts_at)
     until = min(left_at, feeding.ends_at else left_at)
-    if from > until or (fill.cleared_at is some(cleared) and until <= cleared) { return none }
+    if from > until { return none }
+
+    // A stay that begins at the instant of an extraction comes after it, so none of it is cleared.
+    if fill.cleared_at is some(cleared) and stay.at < cleared and until <= cleared { return none }
     some(Exposure { box: fill.box, hive, feeding_id: feeding.id, from, until })
   })
 }
@@ -54,7 +57,7 @@ pub spec fn was_fed(fill: Fill, field: Field) -> Bool {
 spec fn was_fed_during(fill: Fill, field: Field, stay: Placement) -> Bool {
   stay.hive is some(hive) and any time: Moment {
     time <= fill.extracted_at
-      and (if fill.cleared_at is some(cleared) { cleared < time })
+      and (if fill.cleared_at is some(cleared) { cleared < time or cleared <= stay.at })
       and fill.is_current(stay, time)
       and had_syrup(field, hive, time)
   }
