@@ -103,6 +103,26 @@ test "a released drum is held again when it's topped up with carried syrup" {
   })
 }
 
+test "a release doesn't pass to a top-up when the first pour is erased or cleared" {
+  is_erased = each(true, false)
+  with_server(() => {
+    crew = fill_first_drum()
+    first = extract(crew, into("D2", 100), day: 30)
+    _ = created(post_review("D2", "release", holds_on("D2")))
+    _ = extract(crew, into("D2", 8_000, top_up: true), day: 22)
+
+    if is_erased {
+      expect owner().delete("/extractions/{first}").status() == 204
+    } else {
+      _ = created(post_swap(crew, 23, "B1", "H2"))
+    }
+
+    expect status("D2") == "held"
+    _ = created(post_review("D2", "release", holds_on("D2")))
+    expect status("D2") == "released"
+  })
+}
+
 test "a box that goes back on a hive is judged afresh, until that swap is erased" {
   with_server(() => {
     crew = fill_first_drum()

@@ -172,5 +172,14 @@ pub Migrations is db.Schema {
         create table price (flower text primary key, cents_per_kg bigint not null)
         """,
     ),
+    // Older reviews are given all of their drum's extractions, so that no status changes.
+    db.step(
+      "add_review_extraction_ids",
+      """
+        alter table review add column extraction_ids bigint[] not null default array[]::bigint[];
+        update review set extraction_ids =
+          array(select extraction_id from pour where pour.drum_id = review.drum_id)
+        """,
+    ),
   ]
 }

@@ -10,13 +10,22 @@ pub type Decision = release | reject
 pub Decision is Json
 pub Decision is Row
 
-// `fingerprints` are those of the holds that the owner saw.
-pub data Review is Json, Row {
+// `fingerprints` and `extraction_ids` are those of the holds that the owner saw.
+pub data Review is Row {
   decision: Decision,
   fingerprints: List<Text>,
+  extraction_ids: List<Int> = [],
   note: Text,
   reviewed_by: Int,
   at: Moment,
+}
+
+pub Review is Json { skip extraction_ids }
+
+// A top-up takes over an earlier pour's fingerprint if that pour is erased or cleared, so the
+// fingerprint alone doesn't show that the owner saw this honey.
+fn Review.covers(self, hold: Hold) -> Bool {
+  @fingerprints.has(hold.fingerprint) and @extraction_ids.has(hold.extraction_id)
 }
 
 pub table Status | may_be_sold: Bool {
@@ -67,13 +76,15 @@ pub fn Drum.status(self) -> Status {
   if @last_review?.decision == :reject { return :rejected }
   if holds.is_empty() { return :clear }
   review = @last_review else return :held
-  if holds.all(hold => review.fingerprints.has(hold.fingerprint)) { :released } else { :held }
+  if holds.all(hold => review.covers(hold)) { :released } else { :held }
 }
 
 // The owner hasn't rejected the drum, and has seen every hold on its honey.
 pub spec fn Drum.is_fit_to_sell(self) -> Bool {
   review = @last_review else return every pour in @pours { pour.hold is none }
   review.decision == :release and every pour in @pours {
-    if pour.hold is some(hold) { review.fingerprints.has(hold.fingerprint) }
+    if pour.hold is some(hold) {
+      review.fingerprints.has(hold.fingerprint) and review.extraction_ids.has(hold.extraction_id)
+    }
   }
 }

@@ -1,6 +1,11 @@
 import keys
+import sql
 import tasks
+import server/db { Schema }
 import server/scenarios { TestClient }
+import server/test_db
+import ./database
+import ./main
 import ./scenes {
   created, holds_on, into, owner, post_extraction, post_feeding, post_review, post_swap,
   work_season, server_keys, with_server,
@@ -74,4 +79,27 @@ test "a release doesn't cover a feeding that's recorded at the same time" {
     expect statuses[0] is 201 | 409 and statuses[1] == 201
     expect status() == "held"
   })
+}
+
+// Releases are stored by fingerprint, so this also fails if the way that one is made changes.
+const old_release: Sql = """
+  insert into hive values ('H1');
+  insert into box values ('B1', 5000);
+  insert into swap (at, recorded_by) values ('2026-05-01Z', 1);
+  insert into placement values (1, 'B1', 'H1', '2026-05-01Z');
+  insert into feeding (feed, starts_at, ends_at, recorded_by)
+    values ('syrup', '2026-05-03Z', '2026-05-05Z', 1);
+  insert into fed_hive values (1, 'H1');
+  insert into extraction (at, recorded_by) values ('2026-05-21Z', 1);
+  insert into extracted_box values (1, 'B1', '2026-05-21Z');
+  insert into drum (tag) values ('D1');
+  insert into pour values (1, 1, 12000);
+  insert into review (drum_id, decision, note, reviewed_by, fingerprints)
+    values (1, 'release', 'It tested clean.', 1,
+      array['a82efdf8ecb603cc4cabd63ca942e7796cc3071efe77675ddb880bc50b2b1c7b'])
+  """
+
+test "a release from before reviews named their extractions still stands" {
+  old_steps = database.Migrations.steps[..14]
+  test_db.run(main.main, old_steps, inserts: [old_release], () => { expect status() == "released" })
 }

@@ -56,6 +56,13 @@ pub fn drum_of(grams: [(Source, Int)], is_held: Bool = false) -> Drum {
 pub fn reviewed(held: Drum, decision: Decision) -> Drum {
   Drum {
     ..held,
-    last_review: Review { decision, fingerprints: ["f"], note: "", reviewed_by: 1, at: day(60) },
+    last_review: Review {
+      decision,
+      fingerprints: ["f"],
+      extraction_ids: [1],
+      note: "",
+      reviewed_by: 1,
+      at: day(60),
+    },
   }
 }
