@@ -10,6 +10,7 @@ pub data Share { source: Source, amount: Amount }
 // The amounts are grams, unless the blend only gives proportions to `scaled_to`.
 pub type Blend { pub readonly shares: List<Share> = [], pub readonly total: Amount = 0 }
   claim @total == @shares.sum(share => share.amount)
+  claim @shares.all_distinct(share => share.source)
 
 pub fn Blend.new() -> Blend { Blend {} }
 
@@ -19,6 +20,11 @@ pub spec fn Blend.amount_of(self, source: Source) -> Int {
 
 pub spec fn Blend.has(self, source: Source) -> Bool {
   any share in @shares { share.source == source }
+}
+
+// Whether `portion` is `part / whole` of `grams`, to within less than a gram.
+pub spec fn is_in_proportion(portion: Int, grams: Int, part: Int, whole: Int) -> Bool {
+  (portion * whole - part * grams).abs() < whole
 }
 
 pub fn Blend.add(edit self, source: Source, amount: Amount) {
@@ -43,11 +49,20 @@ pub fn Blend.add(edit self, source: Source, amount: Amount) {
 pub fn Blend.mix_in(edit self, other: Blend) {
   claim @total == (old self).total + other.total
   claim every source: Source {
+    @amount_of(source) == (old self).amount_of(source) + other.amount_of(source)
+  }
+
+  claim every source: Source {
     if @has(source) { other.has(source) or (old self).has(source) }
   }
 
   for at, share in other.shares {
     invariant @total == (old self).total + other.shares[..at].sum(each => each.amount)
+    invariant every source: Source {
+      @amount_of(source)
+        == (old self).amount_of(source)
+          + other.shares[..at].sum(each => if each.source == source { each.amount } else { 0 })
+    }
 
     @add(share.source, share.amount)
   }
@@ -61,6 +76,18 @@ pub fn Blend.scaled_to(self, grams: Amount) -> Blend {
   claim every at, share in result.shares {
     share.source == @shares[at].source
       and (share.amount * @total - @shares[at].amount * grams).abs() < @total
+  }
+
+  claim every source: Source {
+    is_in_proportion(result.amount_of(source), grams, @amount_of(source), @total)
+  } by {
+    if @shares.find_where(share => share.source == source) is some(at) {
+      has_one_share(self, at)
+      has_one_share(result, at)
+    } else {
+      prove @amount_of(source) == 0
+      prove result.amount_of(source) == 0
+    }
   }
 
   amounts = decimal.split_by_weights(grams, @shares.map(share => Int(share.amount)))
@@ -81,6 +108,10 @@ pub fn Blend.draw(edit self, grams: Amount) -> Blend {
       and result.shares[at].amount + @shares[at].amount == share.amount
   }
 
+  claim every source: Source {
+    result.amount_of(source) + @amount_of(source) == (old self).amount_of(source)
+  }
+
   drawn = @scaled_to(grams)
   for at, share in drawn.shares { @shares[at].amount -= share.amount }
   @total -= grams
@@ -99,6 +130,17 @@ pub fn Blend.reweigh(edit self, grams: Amount, earners: Blend) {
 
   claim if earners.total == 0 { @amount_of(:unknown) >= grams - (old self).total }
 
+  claim every source: Source {
+    is_reweighed(
+      @amount_of(source),
+      source,
+      old self,
+      grams,
+      earners.amount_of(source),
+      earners.total,
+    )
+  }
+
   gain = grams - @total
   if gain < 0 {
     self = @scaled_to(grams)
@@ -107,4 +149,33 @@ pub fn Blend.reweigh(edit self, grams: Amount, earners: Blend) {
   } else {
     @add(:unknown, gain)
   }
+}
+
+// Whether a source should have `amount` once `before` weighs `grams`, if it earned `part / whole`
+// of any gain.
+pub spec fn is_reweighed(
+  amount: Int,
+  source: Source,
+  before: Blend,
+  grams: Int,
+  part: Int,
+  whole: Int,
+) -> Bool {
+  (had, gain) = (before.amount_of(source), grams - before.total)
+  if gain < 0 { return is_in_proportion(amount, grams, had, before.total) }
+  if whole > 0 { return is_in_proportion(amount - had, gain, part, whole) }
+  amount == had + if source is :unknown { gain } else { 0 }
+}
+
+proof fn has_one_share(blend: Blend, at: Int) {
+  require 0 <= at < blend.shares.size
+  claim blend.amount_of(blend.shares[at].source) == blend.shares[at].amount
+
+  source = blend.shares[at].source
+  sum_differs_at(
+    blend.shares,
+    at,
+    share => if share.source == source { share.amount } else { 0 },
+    _ => 0,
+  )
 }
