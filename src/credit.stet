@@ -15,8 +15,19 @@ pub fn weighed_honey(fill: Fill, field: Field) -> Blend {
     fill.spans(weighing.at) and result.total == weighing.grams - fill.empty_grams
   }
 
+  // It's credited with all that its last weighing showed.
+  claim every weighing in fill.weighings {
+    if is_last_weighing(fill, weighing) {
+      result.total == max(weighing.grams - fill.empty_grams, 0)
+    }
+  }
+
+  weighings = weighings_in_order(fill)
   var honey = Blend(), last_measured = fill.emptied_at
-  for weighing in weighings_in_order(fill) {
+  for at, weighing in weighings {
+    invariant honey.total
+      == if at == 0 { 0 } else { max(weighings[at - 1].grams - fill.empty_grams, 0) }
+
     // Nothing says when a new box gained what it holds at its first weighing.
     earners = if last_measured is some(from) {
       time_by_source(fill, field, from, weighing.at)
@@ -33,6 +44,14 @@ pub fn weighed_honey(fill: Fill, field: Field) -> Blend {
 
 // A weighing at the very time of an extraction is of the full box.
 fn weighings_in_order(fill: Fill) -> List<Weighing> {
+  claim every weighing: Weighing {
+    result.has(weighing) == (fill.weighings.has(weighing) and is_of_fill(fill, weighing))
+  }
+
+  claim every later in 0..result.size {
+    every earlier in 0..later { result[earlier].at <= result[later].at }
+  }
+
   fill.weighings
     .filter(
       weighing => weighing.at <= fill.extracted_at
@@ -110,6 +129,18 @@ fn site_at(field: Field, hive: Str, time: Moment) -> Int? {
 fn flower_at(field: Field, site_id: Int, time: Moment) -> Text? {
   blooms = try field.blooms_by_site.get(site_id)
   blooms.first_where(bloom => bloom.starts_at <= time < bloom.ends_at)?.flower
+}
+
+// ## Which weighings count
+
+spec fn is_of_fill(fill: Fill, weighing: Weighing) -> Bool {
+  fill.spans(weighing.at) and fill.emptied_at != weighing.at
+}
+
+spec fn is_last_weighing(fill: Fill, weighing: Weighing) -> Bool {
+  is_of_fill(fill, weighing) and every other in fill.weighings {
+    if is_of_fill(fill, other) { other == weighing or other.at < weighing.at }
+  }
 }
 
 // ## What it means to have visited
