@@ -1,6 +1,8 @@
 // Credits a box's weight gain to the places where it stood.
+part credit_terms, credit_lemmas
+
 import ./blend { Amount, Blend, Source }
-import ./history { Field, Fill, Weighing }
+import ./history { Arrival, Bloom, Field, Fill, Placement, Weighing }
 
 // Returns the honey that was in the box at its last weighing. What it gained after that is only
 // seen in the drums.
@@ -22,11 +24,21 @@ pub fn weighed_honey(fill: Fill, field: Field) -> Blend {
     }
   }
 
+  // Each gain is divided by the time at each source, and each loss comes out of them all.
+  claim if has_no_ties(fill, field) { is_credited(result, fill, field, weighings_in_order(fill)) }
+
   weighings = weighings_in_order(fill)
   var honey = Blend(), last_measured = fill.emptied_at
   for at, weighing in weighings {
     invariant honey.total
       == if at == 0 { 0 } else { max(weighings[at - 1].grams - fill.empty_grams, 0) }
+
+    invariant last_measured == if at == 0 { fill.emptied_at } else { some(weighings[at - 1].at) }
+    invariant if has_no_ties(fill, field) { is_credited(honey, fill, field, weighings[..at]) }
+
+    spec before = honey
+    spec from = last_measured else weighing.at
+    prove from <= weighing.at
 
     // Nothing says when a new box gained what it holds at its first weighing.
     earners = if last_measured is some(from) {
@@ -36,6 +48,16 @@ pub fn weighed_honey(fill: Fill, field: Field) -> Blend {
     }
 
     honey.reweigh(honey_grams(fill, weighing), earners)
+    prove if has_no_ties(fill, field) { is_credited(honey, fill, field, weighings[..at + 1]) } by {
+      prove earners.total == time_on_hives(fill, from, weighing.at)
+      prove every source: Source {
+        earners.amount_of(source) == time_at(fill, field, source, from, weighing.at)
+      }
+
+      prove is_credited_since(honey, before, fill, field, from, weighing)
+      one_more_weighing(honey, before, fill, field, weighings, at, from)
+    }
+
     last_measured = weighing.at
   }
 
@@ -73,9 +95,46 @@ fn time_by_source(fill: Fill, field: Field, from: Moment, until: Moment) -> Blen
     }
   }
 
+  claim if has_no_ties(fill, field) and from <= until {
+    result.total == time_on_hives(fill, from, until)
+  }
+
+  claim if has_no_ties(fill, field) and from <= until {
+    every source: Source {
+      result.amount_of(source) == time_at(fill, field, source, from, until)
+    }
+  }
+
+  ends = (changes(fill, field, from, until) + [until]).sorted()
   var times = Blend(), start = from
-  for end in (changes(fill, field, from, until) + [until]).sorted() {
+  prove ends.has(until)
+  prove every end in ends { end <= until }
+  prove every time: Moment {
+    if from < time < until and is_change(fill, field, time) { ends.has(time) }
+  }
+
+  for at, end in ends {
+    invariant from <= start and (start <= until or start == from)
+    invariant every passed in 0..at { ends[passed] <= start }
+    invariant if has_no_ties(fill, field) { times.total == time_on_hives(fill, from, start) }
+    invariant if has_no_ties(fill, field) {
+      every source: Source {
+        times.amount_of(source) == time_at(fill, field, source, from, start)
+      }
+    }
+
     if not (start < end <= until) { continue }
+    prove every other in ends { not (start < other < end) }
+    prove is_steady(fill, field, start, end)
+    proof hive_time_grows(fill, field, from, start, end)
+    prove every source: Source {
+      time_at(fill, field, source, from, end)
+        == time_at(fill, field, source, from, start)
+          + if was_earning(fill, field, source, start) { end.micros() - start.micros() } else { 0 }
+    } by {
+      source_time_grows(fill, field, source, from, start, end)
+    }
+
     if source_at(fill, field, start) is some(source) { times.add(source, (end - start).micros()) }
     start = end
   }
@@ -85,20 +144,86 @@ fn time_by_source(fill: Fill, field: Field, from: Moment, until: Moment) -> Blen
 
 // Returns every time in between at which the box's source may have changed.
 fn changes(fill: Fill, field: Field, from: Moment, until: Moment) -> List<Moment> {
+  claim every time in result { from < time < until }
+  claim every time: Moment {
+    if from < time < until and is_change(fill, field, time) { result.has(time) }
+  }
+
   var times = List<Moment>(), site_ids = Set<Int>()
   for placement in fill.placements { times.push(placement.at) }
 
-  for hive in Set.of(fill.placements.filter_map(placement => placement.hive)) {
-    for arrival in field.arrivals_by_hive.get(hive) else continue {
+  hives = Set.of(fill.placements.filter_map(placement => placement.hive))
+  prove every placement in fill.placements {
+    if placement.hive is some(hive) { hives.has(hive) }
+  }
+
+  for hive in hives {
+    invariant every placement in fill.placements { times.has(placement.at) }
+    invariant every done in hives {
+      _rest.has(done) or every arrival in arrivals_of(field, done) {
+        times.has(arrival.at) and site_ids.has(arrival.site_id)
+      }
+    }
+
+    spec earlier_times = times
+    spec earlier_ids = site_ids
+    for at, arrival in field.arrivals_by_hive.get(hive) else continue {
+      invariant every time in earlier_times { times.has(time) }
+      invariant every id in earlier_ids { site_ids.has(id) }
+      invariant every done in arrivals_of(field, hive)[..at] {
+        times.has(done.at) and site_ids.has(done.site_id)
+      }
+
       times.push(arrival.at)
       site_ids.add(arrival.site_id)
     }
   }
 
+  prove every placement in fill.placements {
+    if placement.hive is some(hive) {
+      every arrival in arrivals_of(field, hive) {
+        times.has(arrival.at) and site_ids.has(arrival.site_id)
+      }
+    }
+  }
+
+  spec swaps_and_moves = times
   for site_id in site_ids {
-    for bloom in field.blooms_by_site.get(site_id) else continue {
+    invariant every time in swaps_and_moves { times.has(time) }
+    invariant every done in site_ids {
+      _rest.has(done) or every bloom in blooms_of(field, done) {
+        times.has(bloom.starts_at) and times.has(bloom.ends_at)
+      }
+    }
+
+    spec earlier_times = times
+    for at, bloom in field.blooms_by_site.get(site_id) else continue {
+      invariant every time in earlier_times { times.has(time) }
+      invariant every done in blooms_of(field, site_id)[..at] {
+        times.has(done.starts_at) and times.has(done.ends_at)
+      }
+
       times.extend([bloom.starts_at, bloom.ends_at])
     }
+  }
+
+  prove every placement in fill.placements { times.has(placement.at) }
+  prove every site_id: Int {
+    if site_ids.has(site_id) {
+      every bloom in blooms_of(field, site_id) {
+        times.has(bloom.starts_at) and times.has(bloom.ends_at)
+      }
+    }
+  }
+
+  prove every placement in fill.placements {
+    if placement.hive is some(hive) {
+      every arrival in arrivals_of(field, hive) { times.has(arrival.at) }
+    }
+  }
+
+  prove every time: Moment {
+    if is_change(fill, field, time) { times.has(time) }
   }
 
   times.filter(time => from < time < until)
@@ -107,6 +232,10 @@ fn changes(fill: Fill, field: Field, from: Moment, until: Moment) -> List<Moment
 // Returns none if the box wasn't on a hive.
 fn source_at(fill: Fill, field: Field, time: Moment) -> Source? {
   claim if result is some(source) { stood_at(fill, field, source, time) }
+  claim if has_no_ties(fill, field) { (result is not none) == was_on_a_hive(fill, time) }
+  claim if has_no_ties(fill, field) {
+    every source: Source { (result == source) == was_earning(fill, field, source, time) }
+  }
 
   hive = try hive_at(fill, time)
   site_id = site_at(field, hive, time) else return :unknown
@@ -129,47 +258,4 @@ fn site_at(field: Field, hive: Str, time: Moment) -> Int? {
 fn flower_at(field: Field, site_id: Int, time: Moment) -> Text? {
   blooms = try field.blooms_by_site.get(site_id)
   blooms.first_where(bloom => bloom.starts_at <= time < bloom.ends_at)?.flower
-}
-
-// ## Which weighings count
-
-spec fn is_of_fill(fill: Fill, weighing: Weighing) -> Bool {
-  fill.spans(weighing.at) and fill.emptied_at != weighing.at
-}
-
-spec fn is_last_weighing(fill: Fill, weighing: Weighing) -> Bool {
-  is_of_fill(fill, weighing) and every other in fill.weighings {
-    if is_of_fill(fill, other) { other == weighing or other.at < weighing.at }
-  }
-}
-
-// ## What it means to have visited
-
-pub spec fn could_earn(fill: Fill, field: Field, source: Source) -> Bool {
-  source is :unknown
-    or any time: Moment { fill.spans(time) and stood_at(fill, field, source, time) }
-}
-
-spec fn stood_at(fill: Fill, field: Field, source: Source, time: Moment) -> Bool {
-  :site(site_id, flower) = source else return true
-  was_in_bloom = if flower is some(name) { was_blooming(field, site_id, name, time) } else { true }
-  was_in_bloom and any placement in fill.placements {
-    fill.is_current(placement, time)
-      and placement.hive is some(hive)
-      and hive_stood_at(field, hive, site_id, time)
-  }
-}
-
-spec fn hive_stood_at(field: Field, hive: Text, site_id: Int, time: Moment) -> Bool {
-  field.arrivals_by_hive.get(hive) is some(arrivals) and any arrival in arrivals {
-    arrival.site_id == site_id
-      and arrival.at <= time
-      and every other in arrivals { not (arrival.at < other.at <= time) }
-  }
-}
-
-spec fn was_blooming(field: Field, site_id: Int, flower: Text, time: Moment) -> Bool {
-  field.blooms_by_site.get(site_id) is some(blooms) and any bloom in blooms {
-    bloom.flower == flower and bloom.starts_at <= time < bloom.ends_at
-  }
 }

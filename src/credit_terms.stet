@@ -1,0 +1,153 @@
+// The terms that the claims on credit use. None of them calls the code that it judges.
+part of credit
+
+// ## Which weighings count
+
+spec fn is_of_fill(fill: Fill, weighing: Weighing) -> Bool {
+  fill.spans(weighing.at) and fill.emptied_at != weighing.at
+}
+
+spec fn is_last_weighing(fill: Fill, weighing: Weighing) -> Bool {
+  is_of_fill(fill, weighing) and every other in fill.weighings {
+    if is_of_fill(fill, other) { other == weighing or other.at < weighing.at }
+  }
+}
+
+// ## How gains and losses are divided
+
+// Whether the box should hold `honey` after these weighings, which are in order.
+spec fn is_credited(honey: Blend, fill: Fill, field: Field, weighings: [Weighing]) -> Bool {
+  last = weighings.last() else return honey.total == 0
+  earlier = weighings[..weighings.size - 1]
+
+  // A new box's first weighing covers no time, so no site earns what it shows.
+  from = if earlier.last() is some(previous) { previous.at } else { fill.emptied_at else last.at }
+  any before: Blend {
+    is_credited(before, fill, field, earlier)
+      and is_credited_since(honey, before, fill, field, from, last)
+  }
+}
+
+// Whether the box should hold `honey` at a weighing, if it held `before` at the time `from`.
+spec fn is_credited_since(
+  honey: Blend,
+  before: Blend,
+  fill: Fill,
+  field: Field,
+  from: Moment,
+  weighing: Weighing,
+) -> Bool {
+  honey.total == max(weighing.grams - fill.empty_grams, 0) and every source: Source {
+    blend.is_reweighed(
+      honey.amount_of(source),
+      source,
+      before,
+      honey.total,
+      part: time_at(fill, field, source, from, weighing.at),
+      whole: time_on_hives(fill, from, weighing.at),
+    )
+  }
+}
+
+// ## What it means to have visited
+
+pub spec fn could_earn(fill: Fill, field: Field, source: Source) -> Bool {
+  source is :unknown
+    or any time: Moment { fill.spans(time) and stood_at(fill, field, source, time) }
+}
+
+spec fn stood_at(fill: Fill, field: Field, source: Source, time: Moment) -> Bool {
+  :site(site_id, flower) = source else return true
+  was_in_bloom = if flower is some(name) { was_blooming(field, site_id, name, time) } else { true }
+  was_in_bloom and any placement in fill.placements {
+    fill.is_current(placement, time)
+      and placement.hive is some(hive)
+      and hive_stood_at(field, hive, site_id, time)
+  }
+}
+
+spec fn hive_stood_at(field: Field, hive: Text, site_id: Int, time: Moment) -> Bool {
+  field.arrivals_by_hive.get(hive) is some(arrivals) and any arrival in arrivals {
+    arrival.site_id == site_id
+      and arrival.at <= time
+      and every other in arrivals { not (arrival.at < other.at <= time) }
+  }
+}
+
+spec fn was_blooming(field: Field, site_id: Int, flower: Text, time: Moment) -> Bool {
+  field.blooms_by_site.get(site_id) is some(blooms) and any bloom in blooms {
+    bloom.flower == flower and bloom.starts_at <= time < bloom.ends_at
+  }
+}
+
+// ## How long a box spent at each source
+
+// The database's constraints rule these ties out.
+spec fn has_no_ties(fill: Fill, field: Field) -> Bool {
+  (every one in fill.placements {
+    every other in fill.placements { one.at != other.at or one == other }
+  })
+    and (every hive: Text {
+      every one in arrivals_of(field, hive) {
+        every other in arrivals_of(field, hive) { one.at != other.at or one == other }
+      }
+    })
+    and every site_id: Int {
+      every one in blooms_of(field, site_id) {
+        every other in blooms_of(field, site_id) {
+          one.ends_at <= other.starts_at or other.ends_at <= one.starts_at or one == other
+        }
+      }
+    }
+}
+
+spec fn arrivals_of(field: Field, hive: Text) -> [Arrival] {
+  field.arrivals_by_hive.get(hive) else []
+}
+
+spec fn blooms_of(field: Field, site_id: Int) -> [Bloom] {
+  field.blooms_by_site.get(site_id) else []
+}
+
+// These two count microseconds, one at a time.
+spec fn time_on_hives(fill: Fill, from: Moment, until: Moment) -> Int {
+  range_list(from.micros(), until.micros())
+    .count(tick => Moment.checked_from_micros(tick) is some(time) and was_on_a_hive(fill, time))
+}
+
+spec fn time_at(fill: Fill, field: Field, source: Source, from: Moment, until: Moment) -> Int {
+  range_list(from.micros(), until.micros()).count(
+    tick => Moment.checked_from_micros(tick) is some(time)
+      and was_earning(fill, field, source, time)
+  )
+}
+
+// An extraction takes a box off its hive, so only the swaps since then count.
+spec fn is_in_force(fill: Fill, placement: Placement, time: Moment) -> Bool {
+  fill.is_current(placement, time)
+    and if fill.emptied_at is some(emptied) { emptied <= placement.at }
+}
+
+spec fn was_on_a_hive(fill: Fill, time: Moment) -> Bool {
+  any placement in fill.placements {
+    is_in_force(fill, placement, time) and placement.hive is not none
+  }
+}
+
+spec fn was_earning(fill: Fill, field: Field, source: Source, time: Moment) -> Bool {
+  any placement in fill.placements {
+    is_in_force(fill, placement, time)
+      and placement.hive is some(hive)
+      and was_foraging(field, hive, source, time)
+  }
+}
+
+spec fn was_foraging(field: Field, hive: Text, source: Source, time: Moment) -> Bool {
+  match source {
+    :unknown => every arrival in arrivals_of(field, hive) { time < arrival.at }
+    :site(id, some(flower)) =>
+      hive_stood_at(field, hive, id, time) and was_blooming(field, id, flower, time)
+    :site(id, none) => hive_stood_at(field, hive, id, time)
+      and every bloom in blooms_of(field, id) { not (bloom.starts_at <= time < bloom.ends_at) }
+  }
+}
