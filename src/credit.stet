@@ -27,6 +27,10 @@ pub fn weighed_honey(fill: Fill, field: Field) -> Blend {
   // Each gain is divided by the time at each source, and each loss comes out of them all.
   claim if has_no_ties(fill, field) { is_credited(result, fill, field, weighings_in_order(fill)) }
 
+  // Complete records never cost a site its honey.
+  spec is_traceable = has_no_ties(fill, field) and is_fully_recorded(fill, field)
+  claim if is_traceable { result.amount_of(:unknown) == 0 }
+
   weighings = weighings_in_order(fill)
   var honey = Blend(), last_measured = fill.emptied_at
   for at, weighing in weighings {
@@ -35,6 +39,7 @@ pub fn weighed_honey(fill: Fill, field: Field) -> Blend {
 
     invariant last_measured == if at == 0 { fill.emptied_at } else { some(weighings[at - 1].at) }
     invariant if has_no_ties(fill, field) { is_credited(honey, fill, field, weighings[..at]) }
+    invariant if is_traceable { honey.amount_of(:unknown) == 0 }
 
     spec before = honey
     spec from = last_measured else weighing.at
@@ -56,6 +61,25 @@ pub fn weighed_honey(fill: Fill, field: Field) -> Blend {
 
       prove is_credited_since(honey, before, fill, field, from, weighing)
       one_more_weighing(honey, before, fill, field, weighings, at, from)
+    }
+
+    prove if is_traceable { honey.amount_of(:unknown) == 0 } by {
+      prove weighings.has(weighing)
+      if last_measured is none {
+        prove every other in fill.weighings {
+          if is_of_fill(fill, other) { weighings.has(other) and weighing.at <= other.at }
+        }
+
+        prove honey.total == 0
+      } else if from == weighing.at {
+        prove at > 0 and weighings.has(weighings[at - 1])
+        prove honey.total == before.total
+      } else {
+        prove at == 0 or weighings.has(weighings[at - 1])
+        prove was_measured(fill, from) and was_measured(fill, weighing.at)
+        prove was_at_sites(fill, field, from, weighing.at)
+        no_time_is_unknown(fill, field, from, weighing.at)
+      }
     }
 
     last_measured = weighing.at

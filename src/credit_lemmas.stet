@@ -1,4 +1,5 @@
-// Why it's enough to look at a box just when a swap, a move or a bloom changes its source.
+// Lemmas for the claims on credit. Most show that it's enough to look at a box just when a swap, a
+// move or a bloom may change its source.
 part of credit
 
 spec fn is_change(fill: Fill, field: Field, time: Moment) -> Bool {
@@ -117,4 +118,12 @@ proof fn one_more_weighing(
   claim is_credited(honey, fill, field, weighings[..at + 1])
 
   prove weighings[..at + 1][..at] == weighings[..at]
+}
+
+proof fn no_time_is_unknown(fill: Fill, field: Field, from: Moment, until: Moment) {
+  require from < until, was_at_sites(fill, field, from, until)
+  claim time_on_hives(fill, from, until) > 0
+  claim time_at(fill, field, :unknown, from, until) == 0
+
+  prove time_on_hives(fill, from, until) == until.micros() - from.micros()
 }

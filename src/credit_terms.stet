@@ -84,9 +84,12 @@ spec fn was_blooming(field: Field, site_id: Int, flower: Text, time: Moment) -> 
 
 // The database's constraints rule these ties out.
 spec fn has_no_ties(fill: Fill, field: Field) -> Bool {
-  (every one in fill.placements {
-    every other in fill.placements { one.at != other.at or one == other }
+  (every one in fill.weighings {
+    every other in fill.weighings { one.at != other.at or one == other }
   })
+    and (every one in fill.placements {
+      every other in fill.placements { one.at != other.at or one == other }
+    })
     and (every hive: Text {
       every one in arrivals_of(field, hive) {
         every other in arrivals_of(field, hive) { one.at != other.at or one == other }
@@ -149,5 +152,37 @@ spec fn was_foraging(field: Field, hive: Text, source: Source, time: Moment) -> 
       hive_stood_at(field, hive, id, time) and was_blooming(field, id, flower, time)
     :site(id, none) => hive_stood_at(field, hive, id, time)
       and every bloom in blooms_of(field, id) { not (bloom.starts_at <= time < bloom.ends_at) }
+  }
+}
+
+// ## What it means for a box's records to be complete
+
+// The box began empty, and was at a recorded site from then until its last weighing.
+spec fn is_fully_recorded(fill: Fill, field: Field) -> Bool {
+  began_empty(fill) and every from: Moment {
+    every until: Moment {
+      if was_measured(fill, from) and was_measured(fill, until) {
+        was_at_sites(fill, field, from, until)
+      }
+    }
+  }
+}
+
+spec fn began_empty(fill: Fill) -> Bool {
+  fill.emptied_at is not none or any first in fill.weighings {
+    first.grams <= fill.empty_grams and every other in fill.weighings { first.at <= other.at }
+  }
+}
+
+spec fn was_measured(fill: Fill, time: Moment) -> Bool {
+  fill.emptied_at == time
+    or any weighing in fill.weighings { is_of_fill(fill, weighing) and weighing.at == time }
+}
+
+spec fn was_at_sites(fill: Fill, field: Field, from: Moment, until: Moment) -> Bool {
+  every time: Moment {
+    if from <= time < until {
+      was_on_a_hive(fill, time) and not was_earning(fill, field, :unknown, time)
+    }
   }
 }
