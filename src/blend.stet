@@ -112,6 +112,15 @@ pub fn Blend.draw(edit self, grams: Amount) -> Blend {
     result.amount_of(source) + @amount_of(source) == (old self).amount_of(source)
   }
 
+  claim every source: Source {
+    is_in_proportion(
+      result.amount_of(source),
+      grams,
+      (old self).amount_of(source),
+      (old self).total,
+    )
+  }
+
   drawn = @scaled_to(grams)
   for at, share in drawn.shares { @shares[at].amount -= share.amount }
   @total -= grams

@@ -33,6 +33,38 @@ pub fn pours(extraction: Extraction, field: Field) -> List<Pour> {
     }
   }
 
+  // Between them, the drums get what was weighed of each source, less its part of any loss.
+  // Whatever they weigh beyond that is unknown.
+  spec boxes = weigh_boxes(extraction, field)
+  claim every source: Source {
+    is_stirred(grams_from(result, source), source, boxes, extraction.drum_grams())
+  }
+
+  // Honey that no scale saw is never credited to a site.
+  claim grams_from(result, :unknown) >= extraction.drum_grams() - boxes.sum(box => box.total)
+  claim every source: Source {
+    source is :unknown or grams_from(result, source) <= boxes.sum(box => box.amount_of(source))
+  } by {
+    stirring_adds_nothing(grams_from(result, source), source, boxes, extraction.drum_grams())
+  }
+
+  // Every drum gets the same mix, but for a gram of rounding for each drum that's been drawn.
+  claim every source: Source {
+    every at, pour in result {
+      is_near(
+        pour.honey.amount_of(source),
+        pour.honey.total,
+        grams_from(result, source),
+        extraction.drum_grams(),
+        slack: at + 1,
+      )
+    }
+  }
+
+  claim every pour in result {
+    pour.extraction_id == extraction.id and pour.at == extraction.at
+  }
+
   // One box that was fed holds every drum.
   claim if any fill in extraction.fills { syrup.was_fed(fill, field) } {
     every pour in result { pour.hold is not none }
@@ -40,8 +72,20 @@ pub fn pours(extraction: Extraction, field: Field) -> List<Pour> {
 
   hold = hold_on(extraction, field)
   var tank = full_tank(extraction, field), poured = List<Pour>()
-  for draw in extraction.draws {
+  spec full = tank
+  for at, draw in extraction.draws {
+    invariant poured.size == at
+    invariant tank.total == full.total - extraction.draws[..at].sum(each => each.grams)
+    invariant every source: Source {
+      grams_from(poured, source) + tank.amount_of(source) == full.amount_of(source)
+    }
+
+    invariant has_mix_of(tank, full, at)
+    invariant every done, pour in poured { has_mix_of(pour.honey, full, done + 1) }
+
+    spec before = tank
     honey = tank.draw(draw.grams)
+    proof drawing_keeps_the_mix(full, before, honey, tank, at)
     poured.push(Pour {
       drum_id: draw.drum_id,
       extraction_id: extraction.id,
@@ -51,7 +95,31 @@ pub fn pours(extraction: Extraction, field: Field) -> List<Pour> {
     })
   }
 
+  prove tank.total == 0
+  prove every source: Source { tank.amount_of(source) == 0 }
+  prove every source: Source { grams_from(poured, source) == full.amount_of(source) }
   poured
+}
+
+pub spec fn grams_from(poured: [Pour], source: Source) -> Int {
+  poured.sum(pour => pour.honey.amount_of(source))
+}
+
+spec fn Extraction.drum_grams(self) -> Int { @draws.sum(draw => draw.grams) }
+
+// Whether a source should have `amount` of the honey that these boxes gave to the drums.
+spec fn is_stirred(amount: Int, source: Source, boxes: [Blend], drum_grams: Int) -> Bool {
+  (had, weighed) = (boxes.sum(box => box.amount_of(source)), boxes.sum(box => box.total))
+  if drum_grams < weighed {
+    return blend.is_in_proportion(amount, drum_grams, had, weighed)
+  }
+
+  amount == had + if source is :unknown { drum_grams - weighed } else { 0 }
+}
+
+// Whether `portion` is `part / whole` of `grams`, to within `slack` grams.
+spec fn is_near(portion: Int, grams: Int, part: Int, whole: Int, slack: Int) -> Bool {
+  (portion * whole - part * grams).abs() <= slack * whole
 }
 
 spec fn could_hold(extraction: Extraction, field: Field, source: Source) -> Bool {
@@ -64,9 +132,23 @@ fn full_tank(extraction: Extraction, field: Field) -> Blend {
     if result.has(source) { could_hold(extraction, field, source) }
   }
 
-  var boxes = List<Blend>()
-  for fill in extraction.fills { boxes.push(credit.weighed_honey(fill, field)) }
-  stir(boxes, extraction.draws.sum(draw => draw.grams))
+  claim every source: Source {
+    is_stirred(
+      result.amount_of(source),
+      source,
+      weigh_boxes(extraction, field),
+      extraction.drum_grams(),
+    )
+  }
+
+  stir(weigh_boxes(extraction, field), extraction.draws.sum(draw => draw.grams))
+}
+
+fn weigh_boxes(extraction: Extraction, field: Field) -> List<Blend> {
+  claim result.size == extraction.fills.size
+  claim every at, fill in extraction.fills { result[at] == credit.weighed_honey(fill, field) }
+
+  extraction.fills.map(fill => credit.weighed_honey(fill, field))
 }
 
 fn stir(boxes: [Blend], drum_grams: blend.Amount) -> Blend {
@@ -80,8 +162,20 @@ fn stir(boxes: [Blend], drum_grams: blend.Amount) -> Blend {
   // Whatever the drums weigh beyond the boxes' weighed honey is unknown.
   claim result.amount_of(:unknown) >= drum_grams - boxes.sum(box => box.total)
 
+  claim every source: Source {
+    is_stirred(result.amount_of(source), source, boxes, drum_grams)
+  }
+
   var tank = Blend()
-  for box in boxes { tank.mix_in(box) }
+  for at, box in boxes {
+    invariant tank.total == boxes[..at].sum(each => each.total)
+    invariant every source: Source {
+      tank.amount_of(source) == boxes[..at].sum(each => each.amount_of(source))
+    }
+
+    tank.mix_in(box)
+  }
+
   tank.reweigh(drum_grams, earners: Blend())
   tank
 }
@@ -98,4 +192,86 @@ fn hold_on(extraction: Extraction, field: Field) -> Hold? {
 fn fingerprint(exposures: [syrup.Exposure]) -> Text {
   lines = exposures.map(exposure => json.encode(exposure)).sorted()
   codec.hex(sha256.sha256(lines.join("\n")))
+}
+
+// ## Lemmas
+
+proof fn stirring_adds_nothing(amount: Int, source: Source, boxes: [Blend], drum_grams: Int) {
+  require is_stirred(amount, source, boxes, drum_grams)
+  claim source is :unknown or amount <= boxes.sum(box => box.amount_of(source))
+
+  prove every box in boxes { box.amount_of(source) >= 0 }
+  prove boxes.sum(box => box.amount_of(source)) >= 0
+}
+
+spec fn has_mix_of(honey: Blend, full: Blend, slack: Int) -> Bool {
+  every source: Source {
+    is_near(honey.amount_of(source), honey.total, full.amount_of(source), full.total, slack)
+  }
+}
+
+proof fn drawing_keeps_the_mix(full: Blend, before: Blend, drawn: Blend, left: Blend, slack: Int) {
+  require slack >= 0, has_mix_of(before, full, slack), drawn.total + left.total == before.total
+  require every source: Source {
+    drawn.amount_of(source) + left.amount_of(source) == before.amount_of(source)
+  }
+
+  require every source: Source {
+    blend.is_in_proportion(
+      drawn.amount_of(source),
+      drawn.total,
+      before.amount_of(source),
+      before.total,
+    )
+  }
+
+  claim has_mix_of(drawn, full, slack + 1) and has_mix_of(left, full, slack + 1)
+
+  prove every source: Source {
+    is_near(drawn.amount_of(source), drawn.total, full.amount_of(source), full.total, slack + 1)
+      and is_near(left.amount_of(source), left.total, full.amount_of(source), full.total, slack + 1)
+  } by {
+    (had, part) = (before.amount_of(source), full.amount_of(source))
+    rounding_adds_a_gram(
+      drawn.amount_of(source),
+      drawn.total,
+      had,
+      before.total,
+      part,
+      full.total,
+      slack,
+    )
+    rounding_adds_a_gram(
+      left.amount_of(source),
+      left.total,
+      had,
+      before.total,
+      part,
+      full.total,
+      slack,
+    )
+  }
+}
+
+proof fn rounding_adds_a_gram(
+  portion: Int,
+  grams: Int,
+  had: Int,
+  total: Int,
+  part: Int,
+  whole: Int,
+  slack: Int,
+) {
+  require 0 <= grams <= total, whole >= 0, slack >= 0
+  require is_near(had, total, part, whole, slack),
+    blend.is_in_proportion(portion, grams, had, total)
+  claim is_near(portion, grams, part, whole, slack + 1)
+
+  (old_error, rounding) = (had * whole - part * total, portion * total - had * grams)
+  error = portion * whole - part * grams
+  prove error * total == rounding * whole + old_error * grams
+  prove -total * whole <= rounding * whole <= total * whole
+  prove -slack * whole * grams <= old_error * grams <= slack * whole * grams
+  prove slack * whole * grams <= slack * whole * total
+  prove -(slack + 1) * whole * total <= error * total <= (slack + 1) * whole * total
 }
