@@ -62,8 +62,17 @@ pub fn Drum.honey(self) -> Blend {
     }
   }
 
+  claim every source: Source { result.amount_of(source) == tank.grams_from(@pours, source) }
+
   var honey = Blend()
-  for pour in @pours { honey.mix_in(pour.honey) }
+  for at, pour in @pours {
+    invariant every source: Source {
+      honey.amount_of(source) == tank.grams_from(@pours[..at], source)
+    }
+
+    honey.mix_in(pour.honey)
+  }
+
   honey
 }
 

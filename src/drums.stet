@@ -7,6 +7,7 @@ import server/http { SignedIn }
 import server/verbs { Verbs }
 import ./access
 import ./api { Paging, Tag }
+import ./blend { Source }
 import ./drum { Drum, Review, Status }
 import ./records
 import ./shares { SourceShare }
@@ -42,6 +43,19 @@ data DrumView is Json {
 fn view(traced: Drum, site_names: Map<Int, Text>) -> DrumView {
   claim result.sources.sum(share => share.grams) == result.grams
   claim result.grams == traced.pours.sum(pour => pour.honey.total)
+
+  // Each source is shown under its own name, with all that was poured of it.
+  claim every source: Source {
+    shares.grams_shown(result.sources, source) == tank.grams_from(traced.pours, source)
+  }
+
+  claim shares.are_labeled(result.sources, site_names)
+
+  // The owner is shown every hold.
+  claim result.status.may_be_sold == traced.is_fit_to_sell()
+  claim every pour in traced.pours {
+    if pour.hold is some(hold) { result.holds.has(hold) }
+  }
 
   honey = traced.honey()
   DrumView {
