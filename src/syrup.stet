@@ -14,8 +14,17 @@ pub fn exposures(fill: Fill, field: Field) -> List<Exposure> {
     any placement in fill.placements { placement.hive == exposure.hive }
   }
 
+  // The evidence has every feeding that the box met, for all the time that it did, and no other.
+  claim every exposure in result { is_true(exposure, fill, field) }
+  claim every stay in fill.placements { has_every_feeding(result, fill, field, stay) }
+
   var found = List<Exposure>()
-  for placement in fill.placements { found.append(exposures_during(fill, field, placement)) }
+  for at, placement in fill.placements {
+    invariant every exposure in found { is_true(exposure, fill, field) }
+    invariant every stay in fill.placements[..at] { has_every_feeding(found, fill, field, stay) }
+
+    found.append(exposures_during(fill, field, placement))
+  }
 
   found
 }
@@ -23,6 +32,8 @@ pub fn exposures(fill: Fill, field: Field) -> List<Exposure> {
 fn exposures_during(fill: Fill, field: Field, stay: Placement) -> List<Exposure> {
   claim if was_fed_during(fill, field, stay) { not result.is_empty() }
   claim every exposure in result { stay.hive == exposure.hive }
+  claim every exposure in result { is_true_of_stay(exposure, fill, field, stay) }
+  claim has_every_feeding(result, fill, field, stay)
 
   hive = stay.hive else return []
   feedings = field.syrup_by_hive.get(hive) else return []
@@ -68,3 +79,47 @@ spec fn had_syrup(field: Field, hive: Text, time: Moment) -> Bool {
     feeding.starts_at <= time and if feeding.ends_at is some(end) { time <= end }
   }
 }
+
+// ## What the evidence has to say
+
+pub spec fn is_true(exposure: Exposure, fill: Fill, field: Field) -> Bool {
+  any stay in fill.placements { is_true_of_stay(exposure, fill, field, stay) }
+}
+
+spec fn is_true_of_stay(exposure: Exposure, fill: Fill, field: Field, stay: Placement) -> Bool {
+  exposure.box == fill.box
+    and stay.hive == exposure.hive
+    and any feeding in feedings_of(field, exposure.hive) {
+      feeding.id == exposure.feeding_id
+        and stay.at <= exposure.from
+        and feeding.starts_at <= exposure.from <= exposure.until
+        and met_feeding(fill, stay, feeding, exposure.until)
+    }
+}
+
+spec fn has_every_feeding(evidence: [Exposure], fill: Fill, field: Field, stay: Placement) -> Bool {
+  hive = stay.hive else return true
+  every feeding in feedings_of(field, hive) {
+    every time: Moment {
+      if met_feeding(fill, stay, feeding, time) {
+        any exposure in evidence {
+          exposure.hive == hive
+            and exposure.feeding_id == feeding.id
+            and exposure.from <= time <= exposure.until
+        }
+      }
+    }
+  }
+}
+
+// Whether the stay and the feeding were both going on at a time since the box was last cleared.
+// Unlike `was_fed`, this counts the instant at which the box came off.
+spec fn met_feeding(fill: Fill, stay: Placement, feeding: Feeding, time: Moment) -> Bool {
+  stay.at <= time <= fill.extracted_at
+    and (every other in fill.placements { not (stay.at < other.at < time) })
+    and (if fill.cleared_at is some(cleared) { cleared < time or cleared <= stay.at })
+    and feeding.starts_at <= time
+    and if feeding.ends_at is some(end) { time <= end }
+}
+
+spec fn feedings_of(field: Field, hive: Text) -> [Feeding] { field.syrup_by_hive.get(hive) else [] }

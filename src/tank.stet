@@ -70,6 +70,9 @@ pub fn pours(extraction: Extraction, field: Field) -> List<Pour> {
     every pour in result { pour.hold is not none }
   }
 
+  // No drum is held without cause.
+  claim every pour in result { pour.hold is none or has_exposure(extraction, field) }
+
   hold = hold_on(extraction, field)
   var tank = full_tank(extraction, field), poured = List<Pour>()
   spec full = tank
@@ -180,8 +183,15 @@ fn stir(boxes: [Blend], drum_grams: blend.Amount) -> Blend {
   tank
 }
 
+spec fn has_exposure(extraction: Extraction, field: Field) -> Bool {
+  any fill in extraction.fills {
+    any exposure: syrup.Exposure { syrup.is_true(exposure, fill, field) }
+  }
+}
+
 fn hold_on(extraction: Extraction, field: Field) -> Hold? {
   claim if any fill in extraction.fills { syrup.was_fed(fill, field) } { result is not none }
+  claim result is none or has_exposure(extraction, field)
 
   var exposures = List<syrup.Exposure>()
   for fill in extraction.fills { exposures.append(syrup.exposures(fill, field)) }
