@@ -97,13 +97,19 @@ spec fn is_true_of_stay(exposure: Exposure, fill: Fill, field: Field, stay: Plac
     }
 }
 
-spec fn has_every_feeding(evidence: [Exposure], fill: Fill, field: Field, stay: Placement) -> Bool {
+pub spec fn has_every_feeding(
+  evidence: [Exposure],
+  fill: Fill,
+  field: Field,
+  stay: Placement,
+) -> Bool {
   hive = stay.hive else return true
   every feeding in feedings_of(field, hive) {
     every time: Moment {
       if met_feeding(fill, stay, feeding, time) {
         any exposure in evidence {
-          exposure.hive == hive
+          exposure.box == fill.box
+            and exposure.hive == hive
             and exposure.feeding_id == feeding.id
             and exposure.from <= time <= exposure.until
         }

@@ -1,10 +1,9 @@
 // An extraction spins its boxes into one tank, and pours the tank into drums.
-import codec
 import json { Json }
-import sha256
 import sql { Row }
 import ./blend { Blend, Source }
 import ./credit
+import ./fingerprint
 import ./history { Field, Fill }
 import ./syrup
 
@@ -72,6 +71,11 @@ pub fn pours(extraction: Extraction, field: Field) -> List<Pour> {
 
   // No drum is held without cause.
   claim every pour in result { pour.hold is none or has_exposure(extraction, field) }
+
+  // A hold's fingerprint is of all its evidence, and of nothing else.
+  claim every pour in result {
+    if pour.hold is some(hold) { is_hold_on(hold, extraction, field) }
+  }
 
   hold = hold_on(extraction, field)
   var tank = full_tank(extraction, field), poured = List<Pour>()
@@ -192,16 +196,39 @@ spec fn has_exposure(extraction: Extraction, field: Field) -> Bool {
 fn hold_on(extraction: Extraction, field: Field) -> Hold? {
   claim if any fill in extraction.fills { syrup.was_fed(fill, field) } { result is not none }
   claim result is none or has_exposure(extraction, field)
+  claim if result is some(hold) { is_hold_on(hold, extraction, field) }
 
   var exposures = List<syrup.Exposure>()
-  for fill in extraction.fills { exposures.append(syrup.exposures(fill, field)) }
+  for at, fill in extraction.fills {
+    invariant every exposure in exposures {
+      any fed in extraction.fills { syrup.is_true(exposure, fed, field) }
+    }
+
+    invariant every done in extraction.fills[..at] {
+      every stay in done.placements { syrup.has_every_feeding(exposures, done, field, stay) }
+    }
+
+    exposures.append(syrup.exposures(fill, field))
+  }
+
+  prove is_evidence_on(exposures, extraction, field)
   if exposures.is_empty() { return none }
-  Hold { extraction_id: extraction.id, fingerprint: fingerprint(exposures) }
+  Hold { extraction_id: extraction.id, fingerprint: fingerprint.of(exposures) }
 }
 
-fn fingerprint(exposures: [syrup.Exposure]) -> Text {
-  lines = exposures.map(exposure => json.encode(exposure)).sorted()
-  codec.hex(sha256.sha256(lines.join("\n")))
+spec fn is_hold_on(hold: Hold, extraction: Extraction, field: Field) -> Bool {
+  hold.extraction_id == extraction.id and any evidence: List<syrup.Exposure> {
+    is_evidence_on(evidence, extraction, field) and fingerprint.is_of(hold.fingerprint, evidence)
+  }
+}
+
+spec fn is_evidence_on(evidence: [syrup.Exposure], extraction: Extraction, field: Field) -> Bool {
+  (every exposure in evidence {
+    any fill in extraction.fills { syrup.is_true(exposure, fill, field) }
+  })
+    and every fill in extraction.fills {
+      every stay in fill.placements { syrup.has_every_feeding(evidence, fill, field, stay) }
+    }
 }
 
 // ## Lemmas
