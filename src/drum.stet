@@ -4,7 +4,20 @@ import sql { Row }
 import ./blend { Blend, Source }
 import ./tank { Hold, Pour }
 
-pub data Drum { id: Int, tag: Text, pours: List<Pour> = [], last_review: Review? = none }
+pub type Drum {
+  pub id: Int,
+  pub tag: Text,
+  pub readonly pours: List<Pour> = [],
+  pub last_review: Review? = none,
+}
+  // No two holds have the same fingerprint, so a review has to name each of them.
+  claim every at, pour in @pours {
+    if pour.hold is some(hold) {
+      every earlier in 0..at { @pours[earlier].hold?.fingerprint != hold.fingerprint }
+    }
+  }
+
+pub fn Drum.new(id: Int, tag: Str) -> Drum { Drum { id, tag } }
 
 pub type Decision = release | reject
 pub Decision is Json
@@ -40,15 +53,28 @@ pub Status is Json
 // Carried syrup can give a top-up the same evidence as an earlier pour. Its hold then gets a
 // fingerprint of its own, so that a release of the earlier pour doesn't cover both.
 pub fn Drum.add(edit self, take pour: Pour) {
-  // The pour keeps its honey, and has a hold just if it came with one.
+  // The pour keeps its time and its honey, and has a hold just if it came with one.
   claim @pours.size == (old @pours).size + 1 and @pours[..@pours.size - 1] == old @pours
   claim @pours.last() is some(added)
+    and added.at == (old pour).at
     and added.honey == (old pour).honey
     and (added.hold is none) == ((old pour).hold is none)
 
-  if edit pour.hold is some(hold)
-      and @pours.any(earlier => earlier.hold?.fingerprint == hold.fingerprint) {
-    hold.fingerprint += "-{hold.extraction_id}"
+  // The hold still names its extraction and its evidence.
+  claim if (old pour).hold is some(given) {
+    @pours.last()?.hold is some(kept)
+      and kept.extraction_id == given.extraction_id
+      and kept.fingerprint.starts_with(given.fingerprint)
+  }
+
+  if edit pour.hold is some(hold) {
+    spec given = hold
+    while @pours.any(earlier => earlier.hold?.fingerprint == hold.fingerprint) {
+      invariant hold.extraction_id == given.extraction_id
+        and hold.fingerprint.starts_with(given.fingerprint)
+
+      hold.fingerprint += "-{hold.extraction_id}"
+    }
   }
 
   @pours.push(pour)
@@ -80,6 +106,8 @@ pub fn Drum.holds(self) -> List<Hold> { @pours.filter_map(pour => pour.hold) }
 
 pub fn Drum.status(self) -> Status {
   claim result.may_be_sold == @is_fit_to_sell()
+  claim (result == :rejected) == @is_rejected()
+  claim (result == :clear) == (not @is_rejected() and every pour in @pours { pour.hold is none })
 
   holds = @holds()
   if @last_review?.decision == :reject { return :rejected }
@@ -96,4 +124,8 @@ pub spec fn Drum.is_fit_to_sell(self) -> Bool {
       review.fingerprints.has(hold.fingerprint) and review.extraction_ids.has(hold.extraction_id)
     }
   }
+}
+
+pub spec fn Drum.is_rejected(self) -> Bool {
+  @last_review is some(review) and review.decision == :reject
 }

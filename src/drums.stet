@@ -86,7 +86,7 @@ data DrumReview is Row { drum_id: Int, review: Review }
 
 // Each extraction is worked out once, however many of these drums it filled.
 pub fn trace_all(edit tx: Tx, labels: [Label]) -> List<Drum> {
-  var by_id = Map.of(labels, label => (label.id, Drum { id: label.id, tag: label.tag }))
+  var by_id = Map.of(labels, label => (label.id, Drum(label.id, label.tag)))
   extraction_ids = tx.all<Int>("""
     select distinct extraction_id from {access.pours()}
     where drum_id = any({by_id.keys()}) order by extraction_id
