@@ -129,3 +129,5 @@ pub spec fn Drum.is_fit_to_sell(self) -> Bool {
 pub spec fn Drum.is_rejected(self) -> Bool {
   @last_review is some(review) and review.decision == :reject
 }
+
+pub spec fn Drum.awaits_review(self) -> Bool { not @is_fit_to_sell() and not @is_rejected() }

@@ -11,9 +11,13 @@ pub fn assess(candidate: Drum, flower: Text, min_percent: Percent) -> Assessment
   claim (result.verdict == :meets)
     == (candidate.is_fit_to_sell() and result.flower_grams * 100 >= result.grams * min_percent)
 
+  claim (result.verdict == :rejected) == candidate.is_rejected()
+  claim (result.verdict == :held) == candidate.awaits_review()
+
   // The percentage is of the whole drum, so unknown honey counts against it.
   claim result.grams == candidate.pours.sum(pour => pour.honey.total)
-  claim result.flower_grams == flower_grams(candidate.honey(), flower)
+  claim result.flower_grams == grams_of(candidate.honey(), flower)
+  claim result.drum == candidate.tag
 
   honey = candidate.honey()
   of_flower = flower_grams(honey, flower)
@@ -29,10 +33,18 @@ pub fn assess(candidate: Drum, flower: Text, min_percent: Percent) -> Assessment
 fn flower_grams(honey: Blend, flower: Text) -> Int {
   // Unknown honey never passes for a flower's.
   claim result <= honey.total - honey.amount_of(:unknown)
+  claim result == grams_of(honey, flower)
 
   honey.shares.sum(share => if share.source is :site(_, bloomed) and bloomed == flower {
     share.amount
   } else {
     0
   })
+}
+
+// Only claims use this. It's kept apart from `flower_grams`, so that a slip can't change both.
+spec fn grams_of(honey: Blend, flower: Text) -> Int {
+  honey.shares
+    .filter(share => share.source is :site(_, some(name)) and name == flower)
+    .sum(share => share.amount)
 }
