@@ -1,8 +1,9 @@
 // Decides whether a site repaid the trip.
 import json { Json }
 import sql { Row }
-import ./blend { Blend, Share }
+import ./blend { Blend, Share, Source }
 import ./drum { Drum }
+import ./tank { Pour }
 
 // Either end may be open.
 pub data Period { from: Moment? = none, until: Moment? = none }
@@ -18,8 +19,13 @@ pub data Harvest { saleable: Blend = Blend(), held: Blend = Blend(), rejected: B
 pub fn Harvest.add(edit self, filled: Drum, period: Period) {
   claim if not filled.is_fit_to_sell() { @saleable == old @saleable }
 
+  // All of the period's honey is counted, once, under the drum's status.
+  claim has_counted(self, old self, filled, filled.pours, period)
+
   status = filled.status()
-  for pour in filled.pours {
+  for at, pour in filled.pours {
+    invariant has_counted(self, old self, filled, filled.pours[..at], period)
+
     if not period.has(pour.at) { continue }
     match status {
       :clear | :released => @saleable.mix_in(pour.honey)
@@ -55,18 +61,31 @@ pub data SiteReturn is Json {
 }
 
 pub fn site_return(books: Books, harvest: Harvest, prices: Prices) -> SiteReturn {
-  claim result.net_cents
-    == value_cents(harvest.saleable, books.site_id, prices) + books.income_cents - books.cost_cents
+  spec saleable = worth(harvest.saleable.shares, books.site_id, prices)
+  spec held = worth(harvest.held.shares, books.site_id, prices)
+  claim result.honey_cents == saleable / 1_000
+  claim result.net_cents == result.honey_cents + books.income_cents - books.cost_cents
   claim (result.verdict == :repaid) == (books.cost_cents != 0 and result.net_cents >= 0)
+  claim (result.verdict == :no_costs_recorded) == (books.cost_cents == 0)
+
+  // It depends on review just if it's short now, and wouldn't be with its held honey released.
+  claim (result.verdict == :depends_on_review)
+    == (books.cost_cents != 0
+      and result.net_cents < 0
+      and (saleable + held) / 1_000 + books.income_cents >= books.cost_cents)
+
+  // A site is never paid for another's honey, or for unknown honey.
+  claim if shares_from(harvest.saleable.shares, books.site_id).is_empty() {
+    result.honey_cents == 0
+  }
 
   Books { site_id, site, cost_cents, income_cents } = books
-  honey_cents = value_cents(harvest.saleable, site_id, prices)
+  honey_cents = value_cents(harvest.saleable.shares, site_id, prices)
   net_cents = honey_cents + income_cents - cost_cents
 
   // Valuing the held honey by itself would round down twice, and could come out a cent short.
-  var if_released = copy harvest.saleable
-  if_released.mix_in(harvest.held)
-  net_cents_if_released = value_cents(if_released, site_id, prices) + income_cents - cost_cents
+  cents_if_released = value_cents(harvest.saleable.shares + harvest.held.shares, site_id, prices)
+  net_cents_if_released = cents_if_released + income_cents - cost_cents
 
   SiteReturn {
     site_id,
@@ -91,6 +110,9 @@ fn verdict(cost_cents: Int, net_cents: Int, net_cents_if_released: Int) -> Verdi
 
 // The honey that no site is credited with.
 pub fn Harvest.unknown_grams(self) -> Int {
+  claim result
+    == @saleable.amount_of(:unknown) + @held.amount_of(:unknown) + @rejected.amount_of(:unknown)
+
   (@saleable.shares + @held.shares + @rejected.shares).sum(share => if share.source is :unknown {
     share.amount
   } else {
@@ -107,8 +129,10 @@ fn grams_from(honey: Blend, site_id: Int) -> Int {
 }
 
 // Rounds down, once for the whole site.
-fn value_cents(honey: Blend, site_id: Int, prices: Prices) -> Int {
-  thousandths = honey.shares.sum(share => {
+fn value_cents(shares: [Share], site_id: Int, prices: Prices) -> Int {
+  claim result == worth(shares, site_id, prices) / 1_000
+
+  thousandths = shares.sum(share => {
     if share.source is :site(id, flower) and id == site_id {
       share.amount * prices.of_flower(flower)
     } else {
@@ -117,4 +141,50 @@ fn value_cents(honey: Blend, site_id: Int, prices: Prices) -> Int {
   })
 
   thousandths / 1_000
+}
+
+// ## The claims' terms, which call none of the code that they judge
+
+spec fn shares_from(shares: [Share], site_id: Int) -> [Share] {
+  shares.filter(share => share.source is :site(id, _) and id == site_id)
+}
+
+// In thousandths of a cent.
+spec fn worth(shares: [Share], site_id: Int, prices: Prices) -> Int {
+  shares_from(shares, site_id).sum(share => share.amount * cents_per_kg(share.source, prices))
+}
+
+spec fn cents_per_kg(source: Source, prices: Prices) -> Int {
+  if source is :site(_, some(flower)) and prices.by_flower.get(flower) is some(price) {
+    price
+  } else {
+    prices.bulk
+  }
+}
+
+// Whether `after` is `before` with these of the drum's pours added.
+spec fn has_counted(
+  after: Harvest,
+  before: Harvest,
+  filled: Drum,
+  pours: [Pour],
+  period: Period,
+) -> Bool {
+  every source: Source {
+    grams = poured_during(pours, period, source)
+    after.saleable.amount_of(source)
+        == before.saleable.amount_of(source) + (if filled.is_fit_to_sell() { grams } else { 0 })
+      and after.held.amount_of(source)
+        == before.held.amount_of(source) + (if filled.awaits_review() { grams } else { 0 })
+      and after.rejected.amount_of(source)
+        == before.rejected.amount_of(source) + (if filled.is_rejected() { grams } else { 0 })
+  }
+}
+
+spec fn poured_during(pours: [Pour], period: Period, source: Source) -> Int {
+  pours.sum(pour => {
+    is_early = period.from is some(from) and pour.at < from
+    is_late = period.until is some(until) and pour.at >= until
+    if is_early or is_late { 0 } else { pour.honey.amount_of(source) }
+  })
 }
