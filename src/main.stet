@@ -25,6 +25,11 @@ import ./returns
 import ./sites
 
 fn add_routes(edit router: http.Router<Text>) {
+  // Only an owner may erase, correct, review or see money, even by a route that's added later.
+  claim before http.Router.adds(_, route, _) {
+    route.entry is :staff or not is_for_owner(route.text)
+  }
+
   accounts.add_routes(edit router)
   sites.add_routes(edit router)
   equipment.add_routes(edit router)
@@ -39,6 +44,12 @@ fn add_routes(edit router: http.Router<Text>) {
   money.add_routes(edit router)
   returns.add_routes(edit router)
   router.health("/healthz", () => true)
+}
+
+spec fn is_for_owner(route: Str) -> Bool {
+  [
+    "DELETE ", "PUT ", "/accounts", "/reviews", "/requirements", "/payments", "/prices", "/returns",
+  ].any(part => route.contains(part))
 }
 
 // HOSTS lists the names that the server answers to, and DATABASE_URL names the database.

@@ -3,6 +3,7 @@ import server/access_test { Customer }
 import server/request_search
 import server/scenarios { anonymous }
 import server/test_db
+import server/two_worlds
 import ./scenes { add_crew, created, into, owner, server_keys, with_server }
 
 with scenarios
@@ -70,6 +71,29 @@ fn set_up_business(name: Str) -> Customer {
 test "crews can't review a drum, erase a record or see money" {
   set_time_limit(10m)
   access_test.run(with_server, set_up_business, [:shared("/*")], read_rows: test_db.rows)
+}
+
+test "a crew can't tell what the owner has recorded about money or buyers" {
+  set_time_limit(10m)
+  two_worlds.run(with_server, worlds => {
+    crew = scenes.equipped_crew()
+    _ = created(scenes.post_extraction(crew, 1, ["B1"], [into("D1", 5_000)]))
+    _ = worlds.secretly(owner(), outsiders: [crew], () => {
+      _ = created(
+        owner().post("/requirements", `{"buyer":"Acme","flower":"clover","min_percent":70}`)
+      )
+      expect owner().put("/prices", `{"items":[{"flower":"clover","cents_per_kg":600}]}`).status()
+        == 204
+      scenes.post_payment(1, site_id: 1, kind: "cost", cents: 5_000)
+    })
+
+    // two_worlds can't make up these writes by itself.
+    _ = created(scenes.post_swap(crew, 2, "B1", "H1"))
+    expect crew.post("/drums/D1/reviews", `{"decision":"release","fingerprints":[],"note":"n"}`)
+        .status()
+      == 403
+    worlds.also_get(["/returns?bulk_cents_per_kg=400"])
+  })
 }
 
 test "no request gets a 500" (seed: request_search.Seed) {
