@@ -2,8 +2,8 @@
 import keys
 import server/scenarios { TestClient }
 import ./scenes {
-  created, holds_on, into, may, owner, post_extraction, post_feeding, post_review, post_swap,
-  shares_at, server_keys, with_server,
+  Pick, created, erase, picked, holds_on, into, may, owner, post_extraction, post_feeding,
+  post_review, post_swap, shares_at, server_keys, with_server,
 }
 
 with scenarios
@@ -175,23 +175,40 @@ type Step =
   | feed(hive: Either, from: Day, until: Day?)
   | extract(Extracted)
   | release(Either)
+  | reject(Either)
+  | end_feeding(Pick, day: Day)
+  | erase(Erasable, Pick)
+
+type Erasable = swap | feeding | extraction
 
 fn Extracted.boxes(self) -> List<Int> {
   if @has_both_boxes { [1, 2] } else { [@box] }
 }
 
+data Swapped { day: Day, box: Either, hive: Either? }
+data Fed { hive: Either, from: Day, until: Int? }
+
+// What the owner could see of one held pour: its extraction, and that one's boxes' syrup.
+data Seen { extraction_id: Int, syrup: List<Text> }
+type Verdict = released(List<Seen>) | rejected
+
+// The records are kept by their ids.
 data Diary {
-  hive_by_day_and_box: Map<(Int, Int), Either?> = Map(),
-  fed_days_and_hives: Set<(Int, Int)> = Set(),
+  swaps: Map<Int, Swapped> = Map(),
+  feedings: Map<Int, Fed> = Map(),
   extractions: Map<Int, Extracted> = Map(),
+  verdict_by_drum: Map<Int, Verdict> = Map(),
+}
+
+fn Diary.swap_on(self, day: Int, box: Int) -> Swapped? {
+  @swaps.values().first_where(swap => swap.day == day and swap.box == box)
 }
 
 fn Diary.has_syrup(self, box: Int, on_day: Int) -> Bool {
   var hive: Either? = none, has_old_syrup = false, has_new_syrup = false
   for today in 1..=on_day {
-    swapped_to = @hive_by_day_and_box.get((today, box))
     if @is_fed(today, hive) { has_new_syrup = true }
-    if swapped_to is some(next) { hive = next }
+    if @swap_on(today, box) is some(swap) { hive = swap.hive }
     if @is_fed(today, hive) { has_new_syrup = true }
     if today == on_day { break }
 
@@ -210,11 +227,11 @@ fn Diary.has_syrup(self, box: Int, on_day: Int) -> Bool {
 }
 
 fn Diary.is_fed(self, day: Int, hive: Either?) -> Bool {
-  hive is some(number) and @fed_days_and_hives.has((day, Int(number)))
+  @feedings.any((_, fed) => hive == fed.hive and fed.from <= day <= (fed.until else day))
 }
 
 fn Diary.is_put_on(self, day: Int, box: Int) -> Bool {
-  @hive_by_day_and_box.get((day, box)) is some(some(_))
+  @swap_on(day, box) is some(swap) and swap.hive is not none
 }
 
 // The ids of the extractions that poured syrup honey into a drum.
@@ -242,14 +259,23 @@ fn Diary.record(edit self, step: Step) {
   match step {
     :swap(day, box, hive) => {
       tag = hive.map(number => "H{number}")
-      is_taken = @hive_by_day_and_box.has((day, box))
-      expect post_swap(owner(), day, "B{box}", tag).status() == if is_taken { 409 } else { 201 }
-      if not is_taken { @hive_by_day_and_box[(day, box)] = hive }
+      reply = post_swap(owner(), day, "B{box}", tag)
+      if @swap_on(day, box) is none {
+        @swaps[created(reply)] = Swapped { day, box, hive }
+      } else {
+        expect reply.status() == 409
+      }
     }
-    :feed(hive, from, until) => {
-      end = until.map(day => Int(max(from, day)))
-      _ = created(post_feeding(owner(), "H{hive}", from, end))
-      for day in from..=(end else 6) { @fed_days_and_hives.add((day, hive)) }
+    :feed(hive, from, last_day) => {
+      until = last_day.map(day => Int(max(from, day)))
+      @feedings[created(post_feeding(owner(), "H{hive}", from, until))] = Fed { hive, from, until }
+    }
+    :end_feeding(pick, day) => {
+      id = picked(@feedings.keys(), pick) else return
+      edit fed = @feedings[id]
+      expected = if fed.until is not none { 409 } else if day < fed.from { 400 } else { 204 }
+      expect scenes.post_feeding_end(owner(), id, day).status() == expected
+      if expected == 204 { fed.until = Int(day) }
     }
     :extract(added) => {
       is_taken = @extractions.any((_, other) => {
@@ -260,18 +286,49 @@ fn Diary.record(edit self, step: Step) {
       reply = post_extraction(owner(), added.day, added.boxes().map(box => "B{box}"), [poured])
       if is_taken { expect reply.status() == 409 } else { @extractions[created(reply)] = added }
     }
-    :release(drum) => if not @fed_pours(drum).is_empty() {
-      _ = created(post_review("D{drum}", "release", holds_on("D{drum}")))
-      expect status("D{drum}") == "released"
+    :release(drum) => @review(drum, "release", :released(@evidence_on(drum)))
+    :reject(drum) => @review(drum, "reject", :rejected)
+    :erase(:swap, pick) => erase(edit @swaps, "swaps", pick)
+    :erase(:feeding, pick) => erase(edit @feedings, "feedings", pick)
+    :erase(:extraction, pick) => {
+      erase(edit @extractions, "extractions", pick)
+      for drum in 1..=2 {
+        if not @has_drum(drum) { _ = @verdict_by_drum.swap_remove(drum) }
+      }
     }
   }
 }
 
+fn Diary.review(edit self, drum: Int, decision: Str, take verdict: Verdict) {
+  if not @has_drum(drum) { return }
+  is_clear = @status(drum) == "clear"
+  expect post_review("D{drum}", decision, holds_on("D{drum}")).status()
+    == if is_clear { 409 } else { 201 }
+  if not is_clear { @verdict_by_drum[drum] = verdict }
+}
+
+fn Diary.evidence_on(self, drum: Int) -> List<Seen> {
+  @fed_pours(drum).map(extraction_id => {
+    boxes = owner().get("/extractions/{extraction_id}/boxes")
+    syrup = List.filled_by(boxes.int_at("items.size"), at => boxes.json_at("items.{at}.syrup"))
+    Seen { extraction_id, syrup }
+  })
+}
+
+// This compares the evidence itself, and knows nothing of fingerprints.
+fn Diary.status(self, drum: Int) -> Text {
+  verdict = @verdict_by_drum.get(drum)
+  if verdict is some(:rejected) { return "rejected" }
+  if @fed_pours(drum).is_empty() { return "clear" }
+  some(:released(seen)) = verdict else return "held"
+  if @evidence_on(drum).all(pour => seen.has(pour)) { "released" } else { "held" }
+}
+
 fn Diary.has_drum(self, drum: Int) -> Bool { @extractions.any((_, record) => record.drum == drum) }
 
-test "syrup honey is held until it's reviewed, however it's recorded" (drawn: [Step; 14]) {
+test "syrup honey is held until it's reviewed, however it's recorded" (drawn: [Step; 28]) {
   set_time_limit(10m)
-  opening: List<Step> = [:swap(1, 1, 1), :feed(1, 2, 2)]
+  opening: List<Step> = [:swap(1, 1, 1), :feed(1, 2, 2), :feed(2, 3, none)]
   with_server(() => {
     _ = scenes.equipped_crew()
     var diary = Diary {}, statuses = Map<Int, Text>()
@@ -285,12 +342,13 @@ test "syrup honey is held until it's reviewed, however it's recorded" (drawn: [S
         held_pours =
           List.filled_by(shown.int_at("holds.size"), at => shown.int_at("holds.{at}.extraction_id"))
         expect held_pours == diary.fed_pours(drum)
-        expect (now == "clear") == held_pours.is_empty()
+        expect now == diary.status(drum)
 
         // An extraction lifts no hold, and ends a release only by pouring in more syrup honey.
         if step is :extract(added) and not diary.is_refilled_between(added, drum) {
           has_more_syrup = held_pours != before.fed_pours(drum)
-          expect now == if has_more_syrup { "held" } else { statuses.get(drum) else "clear" }
+          was = if before.has_drum(drum) { statuses[drum] } else { "clear" }
+          expect now == if has_more_syrup and was != "rejected" { "held" } else { was }
         }
 
         statuses[drum] = now

@@ -174,3 +174,17 @@ pub fn post_payment(day: Int, site_id: Int, kind: Str, cents: Int) -> Reply {
   body = json.object().put("at", may(day)).put("site_id", site_id)
   owner().post("/payments", body.put("kind", kind).put("cents", cents).finish())
 }
+
+// For drawn steps: one of the records so far, counting round again if there are fewer.
+pub type Pick = Int where 0 <= it < 6
+
+pub fn picked(ids: [Int], pick: Pick) -> Int? {
+  if ids.is_empty() { none } else { ids[pick % ids.size] }
+}
+
+// Erases a record from the server, and from a model that keeps that collection by its ids.
+pub fn erase<T: Owned>(edit records: Map<Int, T>, collection: Str, pick: Pick) {
+  erased = picked(records.keys(), pick) else return
+  expect owner().delete("/{collection}/{erased}").status() == 204
+  records.retain((id, _) => id != erased)
+}
