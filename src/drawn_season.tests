@@ -1,0 +1,278 @@
+// Sends drawn records to the server in any order, erases some, and compares its shares with those
+// of a ledger that walks through the days. This covers the SQL, which no claim can see.
+import json { Json }
+import keys
+import server/scenarios { Reply }
+import ./scenes { Pick, created, erase, owner, server_keys, with_server }
+
+with scenarios
+with Keys, keys.KeyChecks = server_keys()
+
+// With so few days, records often fall at the same instant.
+const last_day = 9
+
+type Day = Int where 1 <= it <= last_day
+type Either = Int where 1 <= it <= 2
+type Kilos = Int where 1 <= it <= 20
+type Flower = apple | clover
+
+data Bloom { site: Either, flower: Flower, from: Day, days: Day }
+data Move { day: Day, hive: Either, site: Either }
+data Swap { day: Day, box: Either, hive: Either? }
+data Weighing { day: Day, box: Either, kilos: Kilos }
+data Extraction { day: Day, boxes: Choice, drums: Choice, kilos: Kilos }
+
+type Choice = first | second | both
+
+fn Choice.numbers(self) -> List<Int> {
+  match self {
+    :first => [1]
+    :second => [2]
+    :both => [1, 2]
+  }
+}
+
+// Drum 2 gets twice as much as drum 1.
+fn Extraction.grams_into(self, drum: Int) -> Int {
+  if @drums.numbers().has(drum) { @kilos * 500 * drum } else { 0 }
+}
+
+// The records are kept by their ids.
+data Ledger {
+  blooms: Map<Int, Bloom> = Map(),
+  moves: Map<Int, Move> = Map(),
+  swaps: Map<Int, Swap> = Map(),
+  weighings: Map<Int, Weighing> = Map(),
+  extractions: Map<Int, Extraction> = Map(),
+  empty_kilos: [Int; 2] = [5, 5],
+}
+
+// ## The shares that README.md describes, with no rounding
+
+// Unknown honey has neither.
+data Origin { site_id: Int? = none, flower: Text? = none }
+type Honey = Map<Origin, F64>
+
+fn total(honey: Honey) -> F64 { honey.values().sum() }
+
+fn add(edit honey: Honey, more: Honey, times: F64) {
+  for origin, grams in more { honey.get_or_insert(origin, 0.0) += grams * times }
+}
+
+// `days` has where the box stood on each day that it spent on a hive.
+fn brought_to(grams: F64, honey: Honey, days: [Origin]) -> Honey {
+  gain = grams - total(honey)
+  var after: Honey = Map()
+  add(edit after, honey, times: if gain < 0.0 { grams / total(honey) } else { 1.0 })
+  if gain > 0.0 {
+    earners: List<Origin> = if days.is_empty() { [Origin {}] } else { copy days }
+    for origin in earners { after.get_or_insert(origin, 0.0) += gain / F64(earners.size) }
+  }
+
+  after
+}
+
+fn Ledger.origin(self, hive: Int, day: Int) -> Origin {
+  moves = @moves.values().filter(move => move.hive == hive and move.day <= day)
+  latest = moves.max_by(move => move.day) else return Origin {}
+  Origin { site_id: Int(latest.site), flower: @flower(latest.site, day) }
+}
+
+fn Ledger.flower(self, site: Int, day: Int) -> Text? {
+  for _, bloom in @blooms {
+    if bloom.site == site and bloom.from <= day < bloom.from + bloom.days {
+      return bloom.flower.name
+    }
+  }
+
+  none
+}
+
+fn Ledger.is_extracted(self, box: Int, day: Int) -> Bool {
+  @extractions.any((_, record) => record.day == day and record.boxes.numbers().has(box))
+}
+
+// On each day a box is weighed, extracted and swapped, in that order, and then the bees work.
+fn Ledger.box_honey(self, box: Int, on_day: Int) -> Honey {
+  var honey: Honey = Map(), hive: Either? = none, days = List<Origin>(), is_measured = false
+  for today in 1..=on_day {
+    for _, weighing in @weighings {
+      if weighing.box != box or weighing.day != today { continue }
+      kilos = max(weighing.kilos - @empty_kilos[box - 1], 0)
+      honey = brought_to(F64(kilos * 1_000), honey, days)
+      days.clear()
+      is_measured = true
+    }
+
+    if today < on_day and @is_extracted(box, today) {
+      honey.clear()
+      days.clear()
+      hive = none
+      is_measured = true
+    }
+
+    for _, swap in @swaps {
+      if swap.box == box and swap.day == today { hive = swap.hive }
+    }
+
+    if is_measured and hive is some(number) { days.push(@origin(number, today)) }
+  }
+
+  honey
+}
+
+fn Ledger.poured(self, record: Extraction, drum: Int) -> Honey {
+  var boxes: Honey = Map(), honey: Honey = Map()
+  for box in record.boxes.numbers() { add(edit boxes, @box_honey(box, record.day), times: 1.0) }
+  grams = F64(record.grams_into(1) + record.grams_into(2))
+  add(edit honey, brought_to(grams, boxes, days: []), times: F64(record.grams_into(drum)) / grams)
+  honey
+}
+
+// ## Sending the records
+
+type Erasable = bloom | move | swap | weighing | extraction
+
+type Step =
+  | weigh(Weighing)
+  | swap(Swap)
+  | move(Move)
+  | bloom(Bloom)
+  | extract(Extraction)
+  | correct_box(Either, Kilos)
+  | erase(Erasable, Pick)
+
+// Expects the server to refuse a record just if it clashes with another, and otherwise keeps it.
+fn keep<T: Owned>(edit records: Map<Int, T>, take record: T, reply: Reply, clashes: Bool) {
+  if clashes { expect reply.status() == 409 } else { records[created(reply)] = record }
+}
+
+fn Ledger.record(edit self, step: Step) {
+  match step {
+    :weigh(new) => {
+      clashes = @weighings.any((_, other) => other.box == new.box and other.day == new.day)
+      reply = scenes.post_weighing(owner(), new.day, "B{new.box}", new.kilos * 1_000)
+      keep(edit @weighings, new, reply, clashes)
+    }
+    :swap(new) => {
+      clashes = @swaps.any((_, other) => other.box == new.box and other.day == new.day)
+      hive = new.hive.map(number => "H{number}")
+      keep(edit @swaps, new, scenes.post_swap(owner(), new.day, "B{new.box}", hive), clashes)
+    }
+    :move(new) => {
+      clashes = @moves.any((_, other) => other.hive == new.hive and other.day == new.day)
+      keep(edit @moves, new, scenes.post_move(owner(), new.day, ["H{new.hive}"], new.site), clashes)
+    }
+    :bloom(new) => {
+      until = new.from + new.days
+      clashes = any day in new.from..until { @flower(new.site, day) is not none }
+      reply = scenes.post_bloom(owner(), new.site, new.flower.name, new.from, until)
+      keep(edit @blooms, new, reply, clashes)
+    }
+    :extract(new) => {
+      clashes = new.boxes.numbers().any(box => @is_extracted(box, new.day))
+      boxes = new.boxes.numbers().map(box => "B{box}")
+      drums = new.drums.numbers().map(drum => {
+        scenes.into("D{drum}", new.grams_into(drum), top_up: @drum_grams(drum) > 0)
+      })
+
+      keep(edit @extractions, new, scenes.post_extraction(owner(), new.day, boxes, drums), clashes)
+    }
+    :correct_box(box, kilos) => {
+      body = json.object().put("empty_grams", kilos * 1_000).finish()
+      expect owner().put("/boxes/B{box}", body).status() == 204
+      @empty_kilos[box - 1] = kilos
+    }
+    :erase(:bloom, pick) => erase(edit @blooms, "blooms", pick)
+    :erase(:move, pick) => erase(edit @moves, "moves", pick)
+    :erase(:swap, pick) => erase(edit @swaps, "swaps", pick)
+    :erase(:weighing, pick) => erase(edit @weighings, "weighings", pick)
+    :erase(:extraction, pick) => erase(edit @extractions, "extractions", pick)
+  }
+}
+
+fn Ledger.drum_grams(self, drum: Int) -> Int {
+  @extractions.values().sum(record => record.grams_into(drum))
+}
+
+// ## Comparing the replies
+
+data Shown is Json { source: Text, site_id: Int?, site: Text?, flower: Text?, grams: Int }
+
+const site_names: List<Text> = ["Orchard", "Meadow"]
+
+// Each time that the server rounds a share, it moves by less than a gram.
+fn expect_shares(listed: Str, expected: Honey, roundings: Int) {
+  shares = json.decode<List<Shown>>(listed)
+  expect F64(shares.sum(share => share.grams)) == total(expected).round()
+
+  var missing = copy expected
+  for Shown { source, site_id, site, flower, grams } in shares {
+    expect source == if site_id is none { "unknown" } else { "site" }
+    expect site == site_id.map(id => copy site_names[id - 1])
+    origin = Origin { site_id, flower }
+    expect (expected.get(origin) else 0.0) > 0.0
+    missing[origin] -= F64(grams)
+  }
+
+  expect missing.all((_, grams) => grams.abs() <= F64(roundings))
+}
+
+// A pour's shares are rounded at each weighing, in the tank, and as the first drum is drawn.
+fn Ledger.roundings(self) -> Int { @weighings.size + 2 * @extractions.size }
+
+fn Ledger.expect_same_shares(self) {
+  for id, record in @extractions {
+    traced = owner().get("/extractions/{id}/boxes")
+    for at, box in record.boxes.numbers() {
+      honey = @box_honey(box, record.day)
+      expect F64(traced.int_at("items.{at}.weighed_grams")) == total(honey).round()
+      expect_shares(traced.json_at("items.{at}.sources"), honey, @weighings.size)
+    }
+  }
+
+  for drum in 1..=2 {
+    reply = owner().get("/drums/D{drum}")
+    if @drum_grams(drum) == 0 {
+      expect reply.status() == 404
+      continue
+    }
+
+    var honey: Honey = Map()
+    for _, record in @extractions { add(edit honey, @poured(record, drum), times: 1.0) }
+    expect reply.int_at("grams") == @drum_grams(drum)
+    expect_shares(reply.json_at("sources"), honey, @roundings())
+  }
+}
+
+// Drawn records alone would seldom give a site any honey, so they're added to this season.
+const opening: List<Step> = [
+  :bloom(Bloom { site: 1, flower: :apple, from: 1, days: 2 }),
+  :bloom(Bloom { site: 2, flower: :clover, from: 5, days: 6 }),
+  :move(Move { day: 1, hive: 1, site: 1 }),
+  :move(Move { day: 4, hive: 1, site: 2 }),
+  :move(Move { day: 3, hive: 2, site: 2 }),
+  :swap(Swap { day: 2, box: 1, hive: 1 }),
+  :swap(Swap { day: 2, box: 2, hive: 2 }),
+  :weigh(Weighing { day: 2, box: 1, kilos: 5 }),
+  :weigh(Weighing { day: 2, box: 2, kilos: 6 }),
+  :weigh(Weighing { day: 6, box: 1, kilos: 16 }),
+  :extract(Extraction { day: 6, boxes: :first, drums: :first, kilos: 19 }),
+  :swap(Swap { day: 7, box: 1, hive: 1 }),
+  :weigh(Weighing { day: 8, box: 2, kilos: 13 }),
+  :weigh(Weighing { day: 9, box: 1, kilos: 12 }),
+  :extract(Extraction { day: 9, boxes: :both, drums: :both, kilos: 11 }),
+]
+
+test "every box and drum has the shares that its days give it" (drawn: [Step; 20]) {
+  set_time_limit(10m)
+  with_server(() => {
+    _ = scenes.equipped_crew()
+    var ledger = Ledger {}
+    for step in opening { ledger.record(step) }
+    for step in drawn {
+      ledger.record(step)
+      ledger.expect_same_shares()
+    }
+  })
+}
