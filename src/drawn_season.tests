@@ -129,6 +129,21 @@ fn Ledger.poured(self, record: Extraction, drum: Int) -> Honey {
   honey
 }
 
+// Either end may be open.
+data Period { from: Day? = none, days: Day? = none }
+
+fn Period.until(self) -> Int? { @days.map(days => (@from else 1) + days) }
+fn Period.has(self, day: Int) -> Bool { (@from else day) <= day < (@until() else (day + 1)) }
+
+fn Ledger.drum_honey(self, drum: Int, period: Period = Period {}) -> Honey {
+  var honey: Honey = Map()
+  for _, record in @extractions {
+    if period.has(record.day) { add(edit honey, @poured(record, drum), times: 1.0) }
+  }
+
+  honey
+}
+
 // ## Sending the records
 
 type Erasable = bloom | move | swap | weighing | extraction
@@ -238,10 +253,8 @@ fn Ledger.expect_same_shares(self) {
       continue
     }
 
-    var honey: Honey = Map()
-    for _, record in @extractions { add(edit honey, @poured(record, drum), times: 1.0) }
     expect reply.int_at("grams") == @drum_grams(drum)
-    expect_shares(reply.json_at("sources"), honey, @roundings())
+    expect_shares(reply.json_at("sources"), @drum_honey(drum), @roundings())
   }
 }
 
@@ -274,5 +287,86 @@ test "every box and drum has the shares that its days give it" (drawn: [Step; 20
       ledger.record(step)
       ledger.expect_same_shares()
     }
+  })
+}
+
+// ## The owner's reports
+
+type Dollars = Int where 1 <= it <= 100
+data Payment { day: Day, site: Either, is_cost: Bool, dollars: Dollars }
+
+fn grams_where(honey: Honey, is_wanted: fn(Origin) -> Bool) -> F64 {
+  honey.map((origin, grams) => if is_wanted(origin) { grams } else { 0.0 }).sum()
+}
+
+fn Ledger.expect_same_clover(self) {
+  id = created(owner().post("/requirements", `{"buyer":"Acme","flower":"clover","min_percent":50}`))
+  assessed = owner().get("/requirements/{id}/drums")
+  expect assessed.int_at("items.size") == [1, 2].count(drum => @drum_grams(drum) > 0)
+  for at in 0..assessed.int_at("items.size") {
+    drum = if assessed.text_at("items.{at}.drum") == "D1" { 1 } else { 2 }
+    shown = assessed.int_at("items.{at}.flower_grams")
+    clover = grams_where(@drum_honey(drum), origin => origin.flower == "clover")
+    expect (F64(shown) - clover).abs() <= F64(site_names.size * @roundings())
+    expect assessed.text_at("items.{at}.verdict")
+      == if shown * 2 >= @drum_grams(drum) { "meets" } else { "short" }
+  }
+}
+
+// Clover sells for a cent a gram, and any other honey for half that.
+fn Ledger.expect_same_returns(self, payments: [Payment], period: Period) {
+  var path = "/returns?bulk_cents_per_kg=500"
+  if period.from is some(day) { path += "&from={scenes.may(day)}" }
+  if period.until() is some(day) { path += "&until={scenes.may(day)}" }
+  report = owner().get(path)
+
+  var honey = @drum_honey(1, period)
+  add(edit honey, @drum_honey(2, period), times: 1.0)
+
+  // A site has a share for each flower, and one with none.
+  slack = F64((Flower.all.size + 1) * @roundings())
+  var counted = report.int_at("unknown_grams")
+  for at in 0..site_names.size {
+    site = report.int_at("sites.{at}.site_id")
+    grams = grams_where(honey, origin => origin.site_id == site)
+    clover = grams_where(honey, origin => origin == Origin { site_id: site, flower: "clover" })
+    shown = report.int_at("sites.{at}.saleable_grams")
+    cents = report.int_at("sites.{at}.honey_cents")
+    expect (F64(shown) - grams).abs() <= slack
+    expect (F64(cents) - (grams + clover) / 2.0).abs() <= slack
+    counted += shown
+
+    books = payments.filter(payment => payment.site == site and period.has(payment.day))
+    cost = books.filter(payment => payment.is_cost).sum(payment => payment.dollars * 100)
+    income = books.filter(payment => not payment.is_cost).sum(payment => payment.dollars * 100)
+    expect report.int_at("sites.{at}.cost_cents") == cost
+    expect report.int_at("sites.{at}.income_cents") == income
+    expect report.int_at("sites.{at}.net_cents") == cents + income - cost
+  }
+
+  expect F64(counted) == total(honey).round()
+}
+
+test "the owner's reports count that honey, and just the period's honey and payments" (
+  drawn: [Step; 10],
+  payments: [Payment; 6],
+  periods: [Period; 3],
+) {
+  set_time_limit(10m)
+  with_server(() => {
+    _ = scenes.equipped_crew()
+    var ledger = Ledger {}
+    for step in opening + copy drawn[..] { ledger.record(step) }
+    for Payment { day, site, is_cost, dollars } in payments {
+      _ = created(
+        scenes.post_payment(day, site, if is_cost { "cost" } else { "income" }, dollars * 100)
+      )
+    }
+
+    prices = `{"items":[{"flower":"clover","cents_per_kg":1000}]}`
+    expect owner().put("/prices", prices).status() == 204
+
+    ledger.expect_same_clover()
+    for period in periods { ledger.expect_same_returns(payments, period) }
   })
 }
