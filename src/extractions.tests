@@ -47,3 +47,42 @@ test "when two crews record the same extraction at once, its honey is counted on
     expect owner().get("/extractions").int_at("items.size") == 1
   })
 }
+
+test "whatever fails, an extraction is saved with all its boxes and drums or not at all" {
+  set_time_limit(5m)
+  with_server(() => {
+    crew = equipped_crew()
+    drums: List<scenes.Poured> = [into("D1", 900), into("D2", 100)]
+    reply = simulate(() => post_extraction(crew, 10, ["B1", "B2"], drums))
+
+    saved = crew.get("/extractions")
+    if reply.end is :status(201) or saved.int_at("items.size") > 0 {
+      expect saved.int_at("items.size") == 1
+      expect saved.json_at("items.0.boxes") == `["B1","B2"]`
+      expect saved.json_at("items.0.drums")
+        == `[{"drum":"D1","grams":900},{"drum":"D2","grams":100}]`
+    } else {
+      expect crew.get("/drums").int_at("items.size") == 0
+    }
+  })
+}
+
+test "a top-up that races the erasing of its drum is either kept or refused" {
+  set_time_limit(5m)
+  with_server(() => {
+    crew = equipped_crew()
+    first = created(post_extraction(crew, 10, ["B1"], [into("D1", 900)]))
+    statuses = simulate(only: [], () => tasks.map_index(2, i => {
+      if i == 0 {
+        owner().delete("/extractions/{first}").status()
+      } else {
+        post_extraction(crew, 11, ["B2"], [into("D1", 50, top_up: true)]).status()
+      }
+    }))
+
+    drums = crew.get("/drums")
+    weights = List.filled_by(drums.int_at("items.size"), at => drums.int_at("items.{at}.grams"))
+    expect statuses[0] == 204 and statuses[1] is 201 | 400
+    expect weights == if statuses[1] == 201 { [50] } else { [] }
+  })
+}
