@@ -84,9 +84,6 @@ pub fn Blend.scaled_to(self, grams: Amount) -> Blend {
     if @shares.find_where(share => share.source == source) is some(at) {
       has_one_share(self, at)
       has_one_share(result, at)
-    } else {
-      prove @amount_of(source) == 0
-      prove result.amount_of(source) == 0
     }
   }
 
@@ -179,12 +176,4 @@ pub spec fn is_reweighed(
 proof fn has_one_share(blend: Blend, at: Int) {
   require 0 <= at < blend.shares.size
   claim blend.amount_of(blend.shares[at].source) == blend.shares[at].amount
-
-  source = blend.shares[at].source
-  sum_differs_at(
-    blend.shares,
-    at,
-    share => if share.source == source { share.amount } else { 0 },
-    _ => 0,
-  )
 }

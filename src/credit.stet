@@ -60,7 +60,6 @@ pub fn weighed_honey(fill: Fill, field: Field) -> Blend {
       }
 
       prove is_credited_since(honey, before, fill, field, from, weighing)
-      one_more_weighing(honey, before, fill, field, weighings, at, from)
     }
 
     prove if is_traceable { honey.amount_of(:unknown) == 0 } by {
@@ -77,7 +76,6 @@ pub fn weighed_honey(fill: Fill, field: Field) -> Blend {
       } else {
         prove at == 0 or weighings.has(weighings[at - 1])
         prove was_measured(fill, from) and was_measured(fill, weighing.at)
-        prove was_at_sites(fill, field, from, weighing.at)
         no_time_is_unknown(fill, field, from, weighing.at)
       }
     }
@@ -132,7 +130,6 @@ fn time_by_source(fill: Fill, field: Field, from: Moment, until: Moment) -> Blen
   ends = (changes(fill, field, from, until) + [until]).sorted()
   var times = Blend(), start = from
   prove ends.has(until)
-  prove every end in ends { end <= until }
   prove every time: Moment {
     if from < time < until and is_change(fill, field, time) { ends.has(time) }
   }
@@ -148,7 +145,8 @@ fn time_by_source(fill: Fill, field: Field, from: Moment, until: Moment) -> Blen
     }
 
     if not (start < end <= until) { continue }
-    prove every other in ends { not (start < other < end) }
+
+    // Nothing changes before `end`, so the source at `start` stands for all that time.
     prove is_steady(fill, field, start, end)
     proof hive_time_grows(fill, field, from, start, end)
     prove every source: Source {

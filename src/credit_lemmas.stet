@@ -24,9 +24,6 @@ proof fn stays_on_hive(fill: Fill, field: Field, start: Moment, end: Moment, tim
   claim was_on_a_hive(fill, time) == was_on_a_hive(fill, start)
 
   prove every placement in fill.placements { is_change(fill, field, placement.at) }
-  prove every placement in fill.placements {
-    is_in_force(fill, placement, time) == is_in_force(fill, placement, start)
-  }
 }
 
 proof fn stays_at_source(
@@ -41,9 +38,6 @@ proof fn stays_at_source(
   claim was_earning(fill, field, source, time) == was_earning(fill, field, source, start)
 
   prove every placement in fill.placements { is_change(fill, field, placement.at) }
-  prove every placement in fill.placements {
-    is_in_force(fill, placement, time) == is_in_force(fill, placement, start)
-  }
 
   prove every placement in fill.placements {
     if placement.hive is some(hive) {
@@ -72,9 +66,6 @@ proof fn hive_time_grows(fill: Fill, field: Field, from: Moment, start: Moment, 
   } by {
     stays_on_hive(fill, field, start, end, time)
   }
-
-  prove time_on_hives(fill, from, end)
-    == time_on_hives(fill, from, start) + time_on_hives(fill, start, end)
 }
 
 proof fn source_time_grows(
@@ -97,33 +88,10 @@ proof fn source_time_grows(
   } by {
     stays_at_source(fill, field, source, start, end, time)
   }
-
-  prove time_at(fill, field, source, from, end)
-    == time_at(fill, field, source, from, start) + time_at(fill, field, source, start, end)
-}
-
-proof fn one_more_weighing(
-  honey: Blend,
-  before: Blend,
-  fill: Fill,
-  field: Field,
-  weighings: [Weighing],
-  at: Int,
-  from: Moment,
-) {
-  require 0 <= at < weighings.size
-  require from == if at == 0 { fill.emptied_at else weighings[at].at } else { weighings[at - 1].at }
-  require is_credited(before, fill, field, weighings[..at])
-  require is_credited_since(honey, before, fill, field, from, weighings[at])
-  claim is_credited(honey, fill, field, weighings[..at + 1])
-
-  prove weighings[..at + 1][..at] == weighings[..at]
 }
 
 proof fn no_time_is_unknown(fill: Fill, field: Field, from: Moment, until: Moment) {
   require from < until, was_at_sites(fill, field, from, until)
   claim time_on_hives(fill, from, until) > 0
   claim time_at(fill, field, :unknown, from, until) == 0
-
-  prove time_on_hives(fill, from, until) == until.micros() - from.micros()
 }

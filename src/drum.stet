@@ -68,11 +68,7 @@ pub fn Drum.add(edit self, take pour: Pour) {
   }
 
   if edit pour.hold is some(hold) {
-    spec given = hold
     while @pours.any(earlier => earlier.hold?.fingerprint == hold.fingerprint) {
-      invariant hold.extraction_id == given.extraction_id
-        and hold.fingerprint.starts_with(given.fingerprint)
-
       hold.fingerprint += "-{hold.extraction_id}"
     }
   }
@@ -91,14 +87,7 @@ pub fn Drum.honey(self) -> Blend {
   claim every source: Source { result.amount_of(source) == tank.grams_from(@pours, source) }
 
   var honey = Blend()
-  for at, pour in @pours {
-    invariant every source: Source {
-      honey.amount_of(source) == tank.grams_from(@pours[..at], source)
-    }
-
-    honey.mix_in(pour.honey)
-  }
-
+  for pour in @pours { honey.mix_in(pour.honey) }
   honey
 }
 

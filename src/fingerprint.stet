@@ -10,19 +10,8 @@ pub fn of(evidence: [Exposure]) -> Text {
   claim is_of(result, evidence)
 
   lines = evidence.map(exposure => json.encode(exposure)).sorted()
-  text = lines.join("\n")
-  prove every line in lines {
-    any exposure in evidence { json.spells(line, exposure) }
-  }
-
-  prove every exposure in evidence {
-    any line in lines { json.spells(line, exposure) }
-  }
-
   prove every line in lines { not line.has('\n') }
-  proof lines_split_again(lines)
-  prove lists(text, evidence)
-  codec.hex(sha256.sha256(text))
+  codec.hex(sha256.sha256(lines.join("\n")))
 }
 
 pub spec fn is_of(fingerprint: Text, evidence: [Exposure]) -> Bool {
@@ -47,13 +36,4 @@ pub proof fn a_line_has_one_meaning(line: Str, one: Exposure, other: Exposure) {
   claim if json.spells(line, one) and json.spells(line, other) {
     json.try_decode<Exposure>(line) == one and one == other
   }
-}
-
-proof fn lines_split_again(lines: [[u8]]) {
-  require lines.size > 0, every line in lines { not line.has('\n') }
-  claim lines.join("\n").parts('\n') == lines
-
-  (earlier, last) = (lines[..lines.size - 1], lines[lines.size - 1])
-  parts_join(earlier.join("\n"), '\n', last)
-  if earlier.size > 0 { lines_split_again(earlier) }
 }

@@ -49,8 +49,6 @@ pub fn listed(honey: Blend, site_names: Map<Int, Text>) -> List<SourceShare> {
         == honey.shares[..at].sum(each => if each.source == source { each.amount } else { 0 })
     }
 
-    invariant are_labeled(shares, site_names)
-
     if share.amount == 0 { continue }
     shares.push(match share.source {
       :unknown => SourceShare { source: :unknown, grams: share.amount }

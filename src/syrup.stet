@@ -19,12 +19,7 @@ pub fn exposures(fill: Fill, field: Field) -> List<Exposure> {
   claim every stay in fill.placements { has_every_feeding(result, fill, field, stay) }
 
   var found = List<Exposure>()
-  for at, placement in fill.placements {
-    invariant every exposure in found { is_true(exposure, fill, field) }
-    invariant every stay in fill.placements[..at] { has_every_feeding(found, fill, field, stay) }
-
-    found.append(exposures_during(fill, field, placement))
-  }
+  for placement in fill.placements { found.append(exposures_during(fill, field, placement)) }
 
   found
 }

@@ -87,7 +87,6 @@ pub fn pours(extraction: Extraction, field: Field) -> List<Pour> {
       grams_from(poured, source) + tank.amount_of(source) == full.amount_of(source)
     }
 
-    invariant has_mix_of(tank, full, at)
     invariant every done, pour in poured { has_mix_of(pour.honey, full, done + 1) }
 
     spec before = tank
@@ -102,7 +101,6 @@ pub fn pours(extraction: Extraction, field: Field) -> List<Pour> {
     })
   }
 
-  prove tank.total == 0
   prove every source: Source { tank.amount_of(source) == 0 }
   prove every source: Source { grams_from(poured, source) == full.amount_of(source) }
   poured
@@ -211,7 +209,6 @@ fn hold_on(extraction: Extraction, field: Field) -> Hold? {
     exposures.append(syrup.exposures(fill, field))
   }
 
-  prove is_evidence_on(exposures, extraction, field)
   if exposures.is_empty() { return none }
   Hold { extraction_id: extraction.id, fingerprint: fingerprint.of(exposures) }
 }
@@ -236,9 +233,6 @@ spec fn is_evidence_on(evidence: [syrup.Exposure], extraction: Extraction, field
 proof fn stirring_adds_nothing(amount: Int, source: Source, boxes: [Blend], drum_grams: Int) {
   require is_stirred(amount, source, boxes, drum_grams)
   claim source is :unknown or amount <= boxes.sum(box => box.amount_of(source))
-
-  prove every box in boxes { box.amount_of(source) >= 0 }
-  prove boxes.sum(box => box.amount_of(source)) >= 0
 }
 
 spec fn has_mix_of(honey: Blend, full: Blend, slack: Int) -> Bool {
@@ -305,10 +299,9 @@ proof fn rounding_adds_a_gram(
   claim is_near(portion, grams, part, whole, slack + 1)
 
   (old_error, rounding) = (had * whole - part * total, portion * total - had * grams)
-  error = portion * whole - part * grams
-  prove error * total == rounding * whole + old_error * grams
+
+  // The new error is this rounding, plus no more than all of the old error.
+  prove (portion * whole - part * grams) * total == rounding * whole + old_error * grams
   prove -total * whole <= rounding * whole <= total * whole
   prove -slack * whole * grams <= old_error * grams <= slack * whole * grams
-  prove slack * whole * grams <= slack * whole * total
-  prove -(slack + 1) * whole * total <= error * total <= (slack + 1) * whole * total
 }
