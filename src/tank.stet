@@ -69,8 +69,8 @@ pub fn pours(extraction: Extraction, field: Field) -> List<Pour> {
     every pour in result { pour.hold is not none }
   }
 
-  // No drum is held without cause.
-  claim every pour in result { pour.hold is none or has_exposure(extraction, field) }
+  // No drum is held without cause, and a box that came off just as a feeding began is cause enough.
+  claim every pour in result { (pour.hold is not none) == has_exposure(extraction, field) }
 
   // A hold's fingerprint is of all its evidence, and of nothing else.
   claim every pour in result {
@@ -193,7 +193,7 @@ spec fn has_exposure(extraction: Extraction, field: Field) -> Bool {
 
 fn hold_on(extraction: Extraction, field: Field) -> Hold? {
   claim if any fill in extraction.fills { syrup.was_fed(fill, field) } { result is not none }
-  claim result is none or has_exposure(extraction, field)
+  claim (result is not none) == has_exposure(extraction, field)
   claim if result is some(hold) { is_hold_on(hold, extraction, field) }
 
   var exposures = List<syrup.Exposure>()
