@@ -83,15 +83,19 @@ Every route but `GET /healthz` needs a bearer token. Times are RFC 3339, weights
 `GET` on a collection, such as `/moves`, lists up to 100 `items`. Pass its `next` as `?after=` for more. Blooms and payments can be filtered by `?site_id=`, moves and feedings by `?hive=`, and swaps and weighings by `?box=`. A write that's retried with the same `Idempotency-Key` header is saved once. An error has an `error` message, and may have a `code` and the `field` at fault.
 
 ## How the rules are checked
-The proofs are about the calculations, for any records that they're given. That they're given the right records from the database is only tested. They don't rule out a panic, which would fail the one request.
+Most of the proofs are about the calculations, for any records that they're given. That they're given the right records from the database, and that each drum gets its own pours and last review, is only tested. The proofs don't rule out a panic, which would fail the one request.
 
-| Proved | Only tested |
+| Proved | Where the proof stops |
 |-|-|
-| A drum's shares add up to the grams that were poured into it. | That a gain is divided by the time at each place, against a day-by-day model. |
-| A box holds no more honey than one of its weighings showed, and what an extraction's drums weigh beyond its boxes' honey goes into the mix as unknown. | That it's the last weighing, and that a new box's first contents and gains off a hive are unknown. |
-| A box only has honey from a site where it stood on a hive, and from a flower that was in bloom there then. A drum only has its boxes' sources, and unknown. | That replies name each source correctly. |
-| If a box was on a hive during syrup feeding since it last started afresh, every drum of its extraction has a hold, whatever other extractions came in between. A drum may be sold just if it isn't rejected and its last review names every hold's fingerprint. | Finding when a box last started afresh, and so that an added extraction lifts no hold unless the box went on a hive in between, against a day-by-day model. That new evidence or a top-up of syrup honey needs a new review, and that feeding at another time causes no hold. |
-| A drum meets a requirement just if it may be sold and has that percentage of the flower. Unknown honey never counts as the flower. | That another flower's honey doesn't count either. |
-| A site has repaid the trip just if it has costs, and its income and saleable honey cover them. A held or rejected drum adds no saleable honey. | Pricing the honey, and choosing the period's honey and payments. |
+| A box holds just the honey that its last weighing showed. Each gain is divided by the time at each site and bloom, and each loss in proportion, to within a gram. A new box's first contents are unknown, and so is a gain with no time on a hive or at no recorded site. A box that began empty and was always at a recorded site has no unknown honey. | This supposes no ties: two swaps or weighings of a box at one instant, two moves of a hive, or two blooms at once at a site. The database refuses those at run time. Finding when a box was last emptied is only tested. |
+| A box only has honey from a site where it stood on a hive, and from a flower that was in bloom there then. A drum only has its boxes' sources, and unknown. | Finding its swaps, moves and blooms is only tested. |
+| What an extraction's drums weigh beyond its boxes' honey is unknown, and no site gets more than its boxes held. Each drum gets the same mix, to within a gram for each drum of the extraction. | Extraction losses can hide unmeasured honey. |
+| A drum's reply shows each source under its own site and flower, with all that was poured of it, and the shares add up to the drum's weight. | Loading the sites' names and writing the JSON are only tested. |
+| An extraction's drums have a hold just if one of its boxes was on a hive during syrup feeding since it last started afresh. | Finding when a box last started afresh is only tested, and so is the rule that an added extraction lifts no hold unless the box went on a hive in between. |
+| A hold's fingerprint begins with the SHA-256 of a list of all the feedings that its boxes met, and of no others. No two of a drum's holds have the same fingerprint. | That new evidence changes a fingerprint rests on SHA-256, and is only tested. |
+| A drum may be sold just if it isn't rejected and its last review names every hold's fingerprint and extraction. Its reply shows every hold. | That a review is saved with just the holds that the owner sent is only tested. NOTES.md has an open question about this. |
+| A drum meets a requirement just if it may be sold and has that percentage of the flower. Neither unknown honey nor another flower's counts. | That flowers' names match whatever their case and spaces is only tested. |
+| A site has repaid the trip just if it has costs, and its income and saleable honey cover them, at each flower's price. It depends on review just if it has costs and only a release of its held honey would cover them. A drum's honey counts just if it was extracted in the period, and is saleable just if the drum may be sold. | Finding the period's drums, adding up its payments, and the grams that are shown for each site are only tested. |
+| Every `PUT` and `DELETE` route is for an owner alone, and so is every route for accounts, reviews, requirements, payments, prices or returns. | This goes by a route's name. Telling who is an owner is only tested, and so is the rule that no reply to a crew depends on payments, prices or buyers. |
 
-Who may use each route is tested. The database refuses two places for a hive or a box at one time, and two blooms at once at a site. test/large_season.py runs a season of 10,000 hives through the built server.
+Drawn records are also sent through the server, in any order and with erasures, and its replies are compared with day-by-day models. src/drawn_season.tests does that for shares and the owner's reports, to within the grams that rounding can move, and src/carried_syrup.tests for holds and reviews. Other tests race two writes, and crash the server as it saves an extraction. test/large_season.py runs a season of 10,000 hives through the built server.
