@@ -123,6 +123,40 @@ test "a release doesn't pass to a top-up when the first pour is erased or cleare
   })
 }
 
+test "a release is refused if the pour that the owner looked at has been replaced" {
+  is_erased = each(true, false)
+  with_server(() => {
+    crew = fill_first_drum()
+    first = extract(crew, into("D2", 100), day: 30)
+    seen = holds_on("D2")
+
+    if is_erased {
+      expect owner().delete("/extractions/{first}").status() == 204
+    } else {
+      _ = created(post_swap(crew, 23, "B1", "H2"))
+    }
+
+    _ = extract(crew, into("D2", 8_000, top_up: not is_erased), day: 22)
+    expect post_review("D2", "release", seen).status() == 409
+    expect status("D2") == "held"
+  })
+}
+
+test "a released pour is held again if it gains syrup that the owner saw in another" {
+  with_server(() => {
+    crew = fill_first_drum()
+    _ = created(post_swap(crew, 1, "B2", "H1"))
+    first = created(post_extraction(crew, 22, ["B1", "B2"], [into("D2", 100)]))
+    _ = created(post_swap(crew, 23, "B2", "H2"))
+    _ = created(post_extraction(crew, 30, ["B1", "B2"], [into("D2", 8_000, top_up: true)]))
+    _ = created(post_review("D2", "release", holds_on("D2")))
+
+    // B2's syrup was never taken out, then, so it's in the top-up.
+    expect owner().delete("/extractions/{first}").status() == 204
+    expect status("D2") == "held"
+  })
+}
+
 test "a box that goes back on a hive is judged afresh, until that swap is erased" {
   with_server(() => {
     crew = fill_first_drum()
