@@ -360,9 +360,10 @@ fn Diary.status(self, drum: Int) -> Text {
 
 fn Diary.has_drum(self, drum: Int) -> Bool { @extractions.any((_, record) => record.drum == drum) }
 
+const opening: List<Step> = [:swap(1, 1, 1), :feed(1, 2, 2), :feed(2, 3, none)]
+
 test "syrup honey is held until it's reviewed, however it's recorded" (drawn: [Step; 28]) {
   set_time_limit(10m)
-  opening: List<Step> = [:swap(1, 1, 1), :feed(1, 2, 2), :feed(2, 3, none)]
   with_server(() => {
     _ = scenes.equipped_crew()
     var diary = Diary {}, statuses = Map<Int, Text>()
@@ -386,6 +387,39 @@ test "syrup honey is held until it's reviewed, however it's recorded" (drawn: [S
         }
 
         statuses[drum] = now
+      }
+    }
+  })
+}
+
+// Drawn records alone would seldom give one drum several holds, so they're added to these.
+const two_held_pours: List<Step> = [
+  :swap(1, 2, 1),
+  :extract(Extracted { day: 3, box: 1, has_both_boxes: true, drum: 1 }),
+  :swap(4, 2, 1),
+  :extract(Extracted { day: 5, box: 1, has_both_boxes: true, drum: 1 }),
+]
+
+test "a fingerprint only ever stands for one extraction with one lot of syrup" (drawn: [Step; 20]) {
+  set_time_limit(10m)
+  with_server(() => {
+    _ = scenes.equipped_crew()
+    var diary = Diary {}, meanings = Map<Text, Seen>(), last_looks = Map<Int, List<Text>>()
+    for step in opening + two_held_pours + copy drawn[..] {
+      diary.record(step)
+      for drum in 1..=2 {
+        if not diary.has_drum(drum) { continue }
+        (fingerprints, evidence) = (holds_on("D{drum}"), diary.evidence_on(drum))
+        for at, seen in evidence {
+          expect meanings.get_or_insert(fingerprints[at], seen) == seen
+        }
+
+        // An owner who looked before this step can't release what they didn't see.
+        if last_looks.get(drum) is some(look) and look.map(each => meanings[each]) != evidence {
+          expect post_review("D{drum}", "release", look).status() == 409
+        }
+
+        last_looks[drum] = fingerprints
       }
     }
   })
