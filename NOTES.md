@@ -1,7 +1,7 @@
 # Notes
 
 ## Open questions
-- **Is a release of the evidence, or of particular records?** Here it's of both, which is the safer reading: it covers just the extractions that were held when it was made, with the evidence that they had. So a held extraction that's erased and recorded again needs a new review. A review's request names only fingerprints, though. If a drum is topped up from the same fed box and its first pour is cleared, both between the owner's looking and releasing, the release is accepted for the top-up. Closing that would change every fingerprint, and so end every stored release.
+None.
 
 ## Rules that must always hold
 1. A drum's source shares add up to its weight, to the gram.
@@ -15,7 +15,7 @@
 
 ## Other rules
 - Shares and holds follow the records as they stand, so a late or erased record changes drums that are already filled. A crew's late swap or feeding's end lifts a hold if it shows that the honey wasn't exposed, or that the box was refilled. A late extraction can do so only as rule 5 allows.
-- A release covers the extractions and the evidence that the owner saw. If those change and syrup is still in it, the drum is held again. A rejection stands until the owner releases the drum.
+- A release covers the extractions and the evidence that the owner saw. If those change and syrup is still in it, the drum is held again, even if an extraction was only erased and recorded anew. A rejection stands until the owner releases the drum.
 - A feeding with no end goes on until it's ended, and its end can't be moved.
 - A box that goes on or comes off at the very instant that a feeding starts or ends counts as exposed.
 - A swap at the instant of an extraction comes after it, so it stops syrup from carrying out of that extraction, and not into it. If its new hive is being fed at that instant, that holds both this extraction and the box's next.

@@ -92,8 +92,8 @@ Most of the proofs are about the calculations, for any records that they're give
 | What an extraction's drums weigh beyond its boxes' honey is unknown, and no site gets more than its boxes held. Each drum gets the same mix, to within a gram for each drum of the extraction. | Extraction losses can hide unmeasured honey. |
 | A drum's reply shows each source under its own site and flower, with all that was poured of it, and the shares add up to the drum's weight. | Loading the sites' names and writing the JSON are only tested. |
 | An extraction's drums have a hold just if one of its boxes was on a hive during syrup feeding since it last started afresh. | Finding when a box last started afresh is only tested, and so is the rule that an added extraction lifts no hold unless the box went on a hive in between. |
-| A hold's fingerprint begins with the SHA-256 of a list of all the feedings that its boxes met, and of no others. No two of a drum's holds have the same fingerprint. | That new evidence changes a fingerprint rests on SHA-256, and is only tested. |
-| A drum may be sold just if it isn't rejected and its last review names every hold's fingerprint and extraction. Its reply shows every hold. | That a review is saved with just the holds that the owner sent is only tested. NOTES.md has an open question about this. |
+| A hold's fingerprint has its extraction's id, and the SHA-256 of a list of all the feedings that its boxes met, and of no others. Two extractions never have the same fingerprint. | That new evidence changes a fingerprint rests on SHA-256, and is only tested. |
+| A drum may be sold just if it isn't rejected and its last review names every hold's fingerprint. Its reply shows every hold. | That a review is saved with just the holds that the owner sent is only tested. |
 | A drum meets a requirement just if it may be sold and has that percentage of the flower. Neither unknown honey nor another flower's counts. | That flowers' names match whatever their case and spaces is only tested. |
 | A site has repaid the trip just if it has costs, and its income and saleable honey cover them, at each flower's price. It depends on review just if it has costs and only a release of its held honey would cover them. A drum's honey counts just if it was extracted in the period, and is saleable just if the drum may be sold. | Finding the period's drums, adding up its payments, and the grams that are shown for each site are only tested. |
 | Every `PUT` and `DELETE` route is for an owner alone, and so is every route for accounts, reviews, requirements, payments, prices or returns. | This goes by a route's name. Telling who is an owner is only tested, and so is the rule that no reply to a crew depends on payments, prices or buyers. |

@@ -181,5 +181,26 @@ pub Migrations is db.Schema {
           array(select extraction_id from pour where pour.drum_id = review.drum_id)
         """,
     ),
+    // Fingerprints now end with their extractions' ids, so nothing reads extraction_ids after this.
+    // The last step may have given a review pours that it never saw. If its lists don't line up,
+    // it's left as it is, and its drum is held again.
+    db.step(
+      "name_extractions_in_fingerprints",
+      """
+        update review set fingerprints = named.fingerprints
+        from (
+          select review.id, array_agg(
+            case when strpos(fingerprint, '-') > 0 then fingerprint
+              else concat_ws('-', fingerprint, extraction_id) end
+            order by place) as fingerprints
+          from review, unnest(fingerprints, array(select unnest(extraction_ids) order by 1))
+            with ordinality as hold (fingerprint, extraction_id, place)
+          where fingerprint is not null
+          group by review.id
+          having bool_and(split_part(fingerprint, '-', 2) in ('', concat(extraction_id)))
+        ) named
+        where named.id = review.id
+        """,
+    ),
   ]
 }

@@ -86,7 +86,7 @@ data DrumReview is Row { drum_id: Int, review: Review }
 
 // Each extraction is worked out once, however many of these drums it filled.
 pub fn trace_all(edit tx: Tx, labels: [Label]) -> List<Drum> {
-  var by_id = Map.of(labels, label => (label.id, Drum(label.id, label.tag)))
+  var by_id = Map.of(labels, label => (label.id, Drum { id: label.id, tag: label.tag }))
   extraction_ids = tx.all<Int>("""
     select distinct extraction_id from {access.pours()}
     where drum_id = any({by_id.keys()}) order by extraction_id
@@ -95,7 +95,7 @@ pub fn trace_all(edit tx: Tx, labels: [Label]) -> List<Drum> {
     (extraction, field) =
       records.load(edit tx, id) else panic("a foreign key keeps each pour's extraction")
     for pour in tank.pours(extraction, field) {
-      if edit by_id.get(pour.drum_id) is some(filled) { filled.add(pour) }
+      if edit by_id.get(pour.drum_id) is some(filled) { filled.pours.push(pour) }
     }
   }
 

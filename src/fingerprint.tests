@@ -10,6 +10,6 @@ test "a change to any part of the evidence changes its fingerprint" {
     Exposure { ..seen, until: day(5) + 1us },
   )
 
-  expect of([other]) != of([seen])
-  expect of([seen, other]) != of([seen])
+  expect of(1, [other]) != of(1, [seen])
+  expect of(1, [seen, other]) != of(1, [seen])
 }

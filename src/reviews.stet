@@ -31,13 +31,10 @@ fn add_review(owner: Staff<Text>, edit tx: Tx, tag: Tag, new: NewReview) -> Crea
     fail error.conflict("those aren't the drum's holds, so look at it again", code: "holds_changed")
   }
 
-  extraction_ids = reviewed.holds().map(hold => hold.extraction_id)
   reviewer = access.account_id(http.caller_of_staff(owner))
   Created(row.required(tx.execute_one<Added>("""
-    insert into {access.reviews(owner)}
-      (drum_id, decision, fingerprints, extraction_ids, note, reviewed_by)
-    values ({reviewed.id}, {new.decision}, {fingerprints}::text[], {extraction_ids}::bigint[],
-      {new.note}, {reviewer})
+    insert into {access.reviews(owner)} (drum_id, decision, fingerprints, note, reviewed_by)
+    values ({reviewed.id}, {new.decision}, {fingerprints}::text[], {new.note}, {reviewer})
     returning id
     """)))
 }

@@ -103,3 +103,37 @@ test "a release from before reviews named their extractions still stands" {
   old_steps = database.Migrations.steps[..14]
   test_db.run(main.main, old_steps, inserts: [old_release], () => { expect status() == "released" })
 }
+
+// These add to `old_release`. The top-up has the first pour's syrup, and so the same digest.
+const old_top_up: Sql = """
+  insert into extraction (at, recorded_by) values ('2026-05-22Z', 1);
+  insert into extracted_box values (2, 'B1', '2026-05-22Z');
+  insert into pour values (2, 1, 8000)
+  """
+
+const saw_first: Sql = "update review set extraction_ids = array[1]"
+const saw_top_up: Sql = "update review set extraction_ids = array[2]"
+const given_both: Sql = "update review set extraction_ids = array[2, 1]"
+const saw_both: Sql = """
+  update review
+  set extraction_ids = array[1, 2], fingerprints = fingerprints || (fingerprints[1] || '-2')
+  """
+
+test "a release from before fingerprints named their extractions covers just what it saw" {
+  set_time_limit(2m)
+  (review, erased, before_erasing, after_erasing) = each(
+    (saw_both, 1, "released", "released"),
+    (saw_first, 1, "held", "held"),
+    (saw_first, 2, "held", "released"),
+    (saw_top_up, 1, "held", "released"),
+    (saw_top_up, 2, "held", "held"),
+    (given_both, 1, "held", "held"),
+  )
+
+  old_steps = database.Migrations.steps[..15]
+  test_db.run(main.main, old_steps, inserts: [old_release, old_top_up, review], () => {
+    expect status() == before_erasing
+    expect owner().delete("/extractions/{erased}").status() == 204
+    expect status() == after_erasing
+  })
+}

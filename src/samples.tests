@@ -46,20 +46,14 @@ pub fn drum_of(grams: [(Source, Int)], is_held: Bool = false) -> Drum {
   var honey = Blend()
   for (source, amount) in grams { honey.add(source, amount) }
   hold: Hold? = if is_held { Hold { extraction_id: 1, fingerprint: "f" } } else { none }
-  var filled = Drum(1, "D1")
-  filled.add(Pour { drum_id: 1, extraction_id: 1, at: day(50), honey, hold })
-  filled
+  Drum {
+    id: 1,
+    tag: "D1",
+    pours: [Pour { drum_id: 1, extraction_id: 1, at: day(50), honey, hold }],
+  }
 }
 
 pub fn reviewed(take held: Drum, decision: Decision) -> Drum {
-  held.last_review = Review {
-    decision,
-    fingerprints: ["f"],
-    extraction_ids: [1],
-    note: "",
-    reviewed_by: 1,
-    at: day(60),
-  }
-
+  held.last_review = Review { decision, fingerprints: ["f"], note: "", reviewed_by: 1, at: day(60) }
   held
 }

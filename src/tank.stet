@@ -72,7 +72,7 @@ pub fn pours(extraction: Extraction, field: Field) -> List<Pour> {
   // No drum is held without cause, and a box that came off just as a feeding began is cause enough.
   claim every pour in result { (pour.hold is not none) == has_exposure(extraction, field) }
 
-  // A hold's fingerprint is of all its evidence, and of nothing else.
+  // A hold's fingerprint is of its extraction and all its evidence, and of nothing else.
   claim every pour in result {
     if pour.hold is some(hold) { is_hold_on(hold, extraction, field) }
   }
@@ -210,12 +210,13 @@ fn hold_on(extraction: Extraction, field: Field) -> Hold? {
   }
 
   if exposures.is_empty() { return none }
-  Hold { extraction_id: extraction.id, fingerprint: fingerprint.of(exposures) }
+  Hold { extraction_id: extraction.id, fingerprint: fingerprint.of(extraction.id, exposures) }
 }
 
 spec fn is_hold_on(hold: Hold, extraction: Extraction, field: Field) -> Bool {
   hold.extraction_id == extraction.id and any evidence: List<syrup.Exposure> {
-    is_evidence_on(evidence, extraction, field) and fingerprint.is_of(hold.fingerprint, evidence)
+    is_evidence_on(evidence, extraction, field)
+      and fingerprint.is_of(hold.fingerprint, extraction.id, evidence)
   }
 }
 
