@@ -1,6 +1,6 @@
 import keys
-import server/scenarios
-import ./scenes { owner, server_keys, with_server }
+import server/scenarios { TestClient }
+import ./scenes { created, owner, server_keys, with_server, with_token }
 
 with scenarios
 with Keys, keys.KeyChecks = server_keys()
@@ -10,5 +10,34 @@ test "the first owner isn't given a new token, since that couldn't end the one i
     reply = owner().post("/accounts/1/token", "")
     expect owner().get("/accounts").status() == 200
     expect reply.status() == 409
+  })
+}
+
+// The first owner, another owner and a member of the crew.
+type AccountId = Int where 1 <= it <= 3
+
+test "of all the tokens that an account has had, just the latest works" (asked: [AccountId; 8]) {
+  set_time_limit(5m)
+  with_server(() => {
+    for role in ["owner", "crew"] {
+      _ = created(
+        owner().post("/accounts", json.object().put("name", role).put("role", role).finish())
+      )
+    }
+
+    var holders: List<List<TestClient>> = [[owner()], [], []]
+    for id in asked {
+      reply = owner().post("/accounts/{id}/token", "")
+      if id != 1 { expect reply.status() == 201 }
+      if reply.status() == 201 {
+        holders[id - 1].push(with_token("{id}", reply.text_at("token")))
+      }
+
+      for clients in holders {
+        for at, client in clients {
+          expect client.get("/sites").status() == if at == clients.size - 1 { 200 } else { 401 }
+        }
+      }
+    }
   })
 }
