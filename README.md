@@ -70,7 +70,7 @@ Every route but `GET /healthz` needs a bearer token. Times are RFC 3339, weights
 | For the owner alone | Body or reply |
 |-|-|
 | `POST /accounts` | `name, role` (`crew` or `owner`) |
-| `POST /accounts/:id/token` | A new `token`. The last one stops working, so this also locks out someone who has left |
+| `POST /accounts/:id/token` | A new `token`. The last one stops working, so this also locks out someone who has left. Account 1's token is `OWNER_TOKEN`, so to replace that, change the setting and restart |
 | `POST /drums/:tag/reviews` | `decision` (`release` or `reject`), `note`, and the `fingerprints` from the drum's `holds` |
 | `POST /requirements` | `buyer, flower, min_percent` |
 | `GET /requirements/:id/drums` | Each drum's `verdict`: `meets`, `short`, `held` or `rejected` |

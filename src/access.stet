@@ -18,7 +18,7 @@ pub Role is Json
 pub Role is Row
 
 // The first migration adds this account, which is an owner.
-const first_owner_id: Str = "1"
+pub const first_owner_id = 1
 
 data TokenHolder is Row { id: Int, role: Role }
 
@@ -29,7 +29,7 @@ pub fn sign_in(request: http.SignInRequest, owner_token: keys.Key) -> auth.SignI
   }
 
   if proof is not none {
-    return auth.by_proof_lookup(proof, _ => :found(copy first_owner_id, Int(Role.owner)))
+    return auth.by_proof_lookup(proof, _ => :found("{first_owner_id}", Int(Role.owner)))
   }
 
   auth.by_hash(request.bearer(), hash => {

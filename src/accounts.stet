@@ -1,4 +1,5 @@
 // The owner adds accounts, and hands out their tokens.
+import error
 import json { Json }
 import sql { Row }
 import server/auth
@@ -33,6 +34,13 @@ fn add_account(owner: Staff<Text>, edit tx: Tx, new: NewAccount) -> Created<Adde
 
 // The account's last token stops working.
 fn replace_token(owner: Staff<Text>, edit tx: Tx, id: Int) -> http.Response {
+  if id == access.first_owner_id {
+    fail error.conflict(
+      "to replace this token, change OWNER_TOKEN and restart",
+      code: "token_is_setting",
+    )
+  }
+
   token = auth.new_token()
   tx.must_change("update {access.accounts(owner)} set token_hash = {token.hash} where id = {id}")
   http.json_with_token(201, "token", token)

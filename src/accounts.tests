@@ -1,5 +1,9 @@
 import keys
+import server/db { Schema }
 import server/scenarios { TestClient }
+import server/test_db
+import ./database
+import ./main
 import ./scenes { created, owner, server_keys, with_server, with_token }
 
 with scenarios
@@ -10,6 +14,13 @@ test "the first owner isn't given a new token, since that couldn't end the one i
     reply = owner().post("/accounts/1/token", "")
     expect owner().get("/accounts").status() == 200
     expect reply.status() == 409
+  })
+}
+
+test "a token that the first owner was given by an older build no longer works" {
+  old_token: Sql = "update account set token_hash = sha256('an-old-token')"
+  test_db.run(main.main, database.Migrations.steps[..16], inserts: [old_token], () => {
+    expect with_token("old", "an-old-token").get("/sites").status() == 401
   })
 }
 

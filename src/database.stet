@@ -202,5 +202,13 @@ pub Migrations is db.Schema {
         where named.id = review.id
         """,
     ),
+    // The first owner's only token is the setting OWNER_TOKEN.
+    db.step(
+      "end_first_owners_stored_token",
+      """
+        update account set token_hash = null where id = 1;
+        alter table account add check (id <> 1 or token_hash is null)
+        """,
+    ),
   ]
 }
