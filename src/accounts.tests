@@ -1,4 +1,5 @@
 import keys
+import tasks
 import server/db { Schema }
 import server/scenarios { TestClient }
 import server/test_db
@@ -50,5 +51,25 @@ test "of all the tokens that an account has had, just the latest works" (asked: 
         }
       }
     }
+  })
+}
+
+test "a request that began before its token was ended does nothing afterward" {
+  (role, path, body) = each(
+    ("owner", "/accounts/2/token", `{}`),
+    ("owner", "/accounts", `{"name":"spare","role":"owner"}`),
+    ("crew", "/sites", `{"name":"Orchard"}`),
+  )
+
+  with_server(() => {
+    // The library signs a request in again only if it has waited for three seconds.
+    leaver = scenes.add_account("leaver", role).with_slow_body(2s)
+    statuses = tasks.map_index(2, i => {
+      if i == 0 { return leaver.post(path, body).status() }
+      scenarios.wait(1s)
+      owner().post("/accounts/2/token", "").status()
+    })
+
+    expect statuses == [401, 201]
   })
 }

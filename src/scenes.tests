@@ -23,9 +23,11 @@ pub fn with_token(name: Str, token: Str) -> TestClient {
 
 pub fn owner() -> TestClient { with_token("owner", owner_token) }
 
-pub fn add_crew(name: Str) -> TestClient {
+pub fn add_crew(name: Str) -> TestClient { add_account(name, "crew") }
+
+pub fn add_account(name: Str, role: Str) -> TestClient {
   id = created(
-    owner().post("/accounts", json.object().put("name", name).put("role", "crew").finish())
+    owner().post("/accounts", json.object().put("name", name).put("role", role).finish())
   )
   with_token(name, owner().post("/accounts/{id}/token", "").text_at("token"))
 }
