@@ -8,3 +8,6 @@ limits src/main.stet
   // One file says which rows a statement can reach. Plain SQL can reach any (stet doc POSTGRES).
   only src/access may use server/tables
   nobody may use db.unchecked
+
+  // The library's callers are only checked before the transaction, so no handler may take one.
+  only src/access may use http.SignedIn.admit, http.Staff.admit, http.MaybeStaff.admit
