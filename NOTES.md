@@ -12,6 +12,7 @@ None.
 6. A buyer is never offered a drum that's held, rejected or short of their flower.
 7. A site has repaid the trip only if its income, with the honey that may be sold, covers its costs.
 8. Only the owner can review a drum, erase a record or see money.
+9. An account has at most one token that works. A request that's still arriving when its token is replaced does nothing.
 
 ## Other rules
 - Shares and holds follow the records as they stand, so a late or erased record changes drums that are already filled. A crew's late swap or feeding's end lifts a hold if it shows that the honey wasn't exposed, or that the box was refilled. A late extraction can do so only as rule 5 allows.

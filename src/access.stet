@@ -1,16 +1,19 @@
 // Who is calling, and which tables they may reach. A statement takes each table from one of these
 // functions, so a crew's handler can't name a table that's only for the owner.
 
+import error
 import json { Json }
 import keys
 import sql { Row }
 import server/auth
-import server/http { Staff }
+import server/db { Tx }
+import server/http { SignedIn, Staff }
 import server/tables
+import server/verbs
 
 // ## Callers
-// A handler that takes a SignedIn is for everyone in the business, and one that takes a Staff is
-// for the owner.
+// A handler that takes a Member is for everyone in the business, and one that takes an Owner is for
+// the owner.
 
 // In order of rank, since the library knows a role by its number.
 pub type Role = crew | owner
@@ -23,23 +26,56 @@ pub const first_owner_id = 1
 data TokenHolder is Row { id: Int, role: Role }
 
 // The first owner's token is a setting. Every other is stored, as its hash.
-pub fn sign_in(request: http.SignInRequest, owner_token: keys.Key) -> auth.SignIn<Text> {
+pub type Bearer { account_id: Int, token_hash: [u8; 32]? }
+
+pub fn sign_in(request: http.SignInRequest, owner_token: keys.Key) -> auth.SignIn<Bearer> {
   proof = auth.verify_key("OWNER_TOKEN", request.bearer(), owner_token) catch e {
     return auth.key_unavailable(e)
   }
 
   if proof is not none {
-    return auth.by_proof_lookup(proof, _ => :found("{first_owner_id}", Int(Role.owner)))
+    return auth.by_proof_lookup_with_id<Bearer>(
+      proof,
+      _ => :found(Bearer { account_id: first_owner_id, token_hash: none }, Int(Role.owner)),
+      bearer => "{bearer.account_id}",
+    )
   }
 
-  auth.by_hash(request.bearer(), hash => {
-    holder = Accounts.whole().find_by_token<TokenHolder>("token_hash", hash) else return :unknown
-    :found("{holder.id}", Int(holder.role))
-  })
+  auth.by_hash_with_id(request.bearer(), find_bearer, bearer => "{bearer.account_id}")
 }
 
-pub fn account_id(caller: http.SignedIn<Text>) -> Int {
-  caller.id.to_int() else panic("sign_in names each caller by their account's number")
+fn find_bearer(take token_hash: [u8; 32]) -> auth.LookupResult<Bearer> {
+  holder =
+    Accounts.whole().find_by_token<TokenHolder>("token_hash", token_hash) else return :unknown
+  :found(Bearer { account_id: holder.id, token_hash }, Int(holder.role))
+}
+
+pub check Member { pub readonly account_id: Int }
+
+pub Member is verbs.Caller<Bearer> {
+  checks = ["current token"]
+  fn admit(take by: SignedIn<Bearer>, _given: (), edit tx: Tx) -> Member {
+    check_token_is_current(edit tx, by)
+    Member { account_id: by.id.account_id }
+  }
+}
+
+pub check Owner { pub readonly account_id: Int, staff: Staff<Bearer> }
+
+pub Owner is verbs.Caller<Bearer> {
+  checks = ["current token"]
+  fn admit(take by: Staff<Bearer>, _given: (), edit tx: Tx) -> Owner {
+    check_token_is_current(edit tx, http.caller_of_staff(by))
+    Owner { account_id: by.id.account_id, staff: by }
+  }
+}
+
+// `sign_in` runs before a request's body has come, and its token may have been replaced since.
+fn check_token_is_current(edit tx: Tx, caller: SignedIn<Bearer>) {
+  token_hash = caller.id.token_hash else return
+  own_account = Accounts.readable(caller.owner())
+  _ = tx.one<Int>("select id from {own_account} where token_hash = {token_hash}")
+    else fail error.new(401, code: "token_replaced")
 }
 
 // ## Tables that the whole business shares
@@ -113,13 +149,13 @@ Accounts is tables.OfMember {
   member_column = "id"
 }
 
-pub fn accounts(owner: Staff<Text>) -> sql.Writable<Accounts, sql.Everyone> {
-  Accounts.whole().for_staff(owner)
+pub fn accounts(owner: Owner) -> sql.Writable<Accounts, sql.Everyone> {
+  Accounts.whole().for_staff(owner.staff)
 }
 
 pub type Reviews {}
 Reviews is tables.Shared { name = "review" }
-pub fn reviews(_: Staff<Text>) -> sql.Writable<Reviews, sql.Everyone> { Reviews.rows() }
+pub fn reviews(_: Owner) -> sql.Writable<Reviews, sql.Everyone> { Reviews.rows() }
 
 // A drum's status depends on its review, so crews may read those.
 pub fn reviews_to_read() -> sql.Rows<Reviews> { Reviews.rows().read_only() }
@@ -127,14 +163,12 @@ pub fn reviews_to_read() -> sql.Rows<Reviews> { Reviews.rows().read_only() }
 pub type Requirements {}
 Requirements is tables.Shared { name = "requirement" }
 
-pub fn requirements(_: Staff<Text>) -> sql.Writable<Requirements, sql.Everyone> {
-  Requirements.rows()
-}
+pub fn requirements(_: Owner) -> sql.Writable<Requirements, sql.Everyone> { Requirements.rows() }
 
 pub type Payments {}
 Payments is tables.Shared { name = "payment" }
-pub fn payments(_: Staff<Text>) -> sql.Writable<Payments, sql.Everyone> { Payments.rows() }
+pub fn payments(_: Owner) -> sql.Writable<Payments, sql.Everyone> { Payments.rows() }
 
 pub type Prices {}
 Prices is tables.Shared { name = "price" }
-pub fn prices(_: Staff<Text>) -> sql.Writable<Prices, sql.Everyone> { Prices.rows() }
+pub fn prices(_: Owner) -> sql.Writable<Prices, sql.Everyone> { Prices.rows() }

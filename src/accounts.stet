@@ -4,13 +4,13 @@ import json { Json }
 import sql { Row }
 import server/auth
 import server/db { Page, Tx }
-import server/http { Created, Staff }
+import server/http { Created }
 import server/row
 import server/verbs { Verbs }
-import ./access { Role }
+import ./access { Bearer, Owner, Role }
 import ./api { Added, Name, Paging }
 
-pub fn add_routes(edit router: http.Router<Text>) {
+pub fn add_routes(edit router: http.Router<Bearer>) {
   router.read("GET /accounts", list_accounts)
   router.change("POST /accounts", add_account)
 
@@ -20,20 +20,20 @@ pub fn add_routes(edit router: http.Router<Text>) {
 
 data Account is Json, Row { id: Int, name: Text, role: Role }
 
-fn list_accounts(owner: Staff<Text>, paging: Paging) -> Page<Account> {
+fn list_accounts(owner: Owner, paging: Paging) -> Page<Account> {
   db.page<Account>(access.accounts(owner), "id", paging.page())
 }
 
 data NewAccount is Json { name: Name, role: Role }
 
-fn add_account(owner: Staff<Text>, edit tx: Tx, new: NewAccount) -> Created<Added> {
+fn add_account(owner: Owner, edit tx: Tx, new: NewAccount) -> Created<Added> {
   Created(row.required(tx.execute_one<Added>("""
     insert into {access.accounts(owner)} (name, role) values ({new.name}, {new.role}) returning id
     """)))
 }
 
 // The account's last token stops working.
-fn replace_token(owner: Staff<Text>, edit tx: Tx, id: Int) -> http.Response {
+fn replace_token(owner: Owner, edit tx: Tx, id: Int) -> http.Response {
   if id == access.first_owner_id {
     fail error.conflict(
       "to replace this token, change OWNER_TOKEN and restart",

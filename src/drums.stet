@@ -3,9 +3,9 @@ import error
 import json { Json }
 import sql { Row }
 import server/db { Page, Tx }
-import server/http { SignedIn }
+import server/http
 import server/verbs { Verbs }
-import ./access
+import ./access { Bearer, Member }
 import ./api { Paging, Tag }
 import ./blend { Source }
 import ./drum { Drum, Review, Status }
@@ -14,18 +14,18 @@ import ./shares { SourceShare }
 import ./sites
 import ./tank { Hold }
 
-pub fn add_routes(edit router: http.Router<Text>) {
+pub fn add_routes(edit router: http.Router<Bearer>) {
   router.query("GET /drums", list_drums)
   router.query("GET /drums/:tag", show_drum)
 }
 
-fn list_drums(_: SignedIn<Text>, edit tx: Tx, paging: Paging) -> Page<DrumView> {
+fn list_drums(_: Member, edit tx: Tx, paging: Paging) -> Page<DrumView> {
   page = trace_page(edit tx, paging)
   site_names = sites.names(edit tx)
   Page { items: page.items.map(each => view(each, site_names)), next: page.next }
 }
 
-fn show_drum(_: SignedIn<Text>, edit tx: Tx, tag: Tag) -> DrumView {
+fn show_drum(_: Member, edit tx: Tx, tag: Tag) -> DrumView {
   site_names = sites.names(edit tx)
   view(trace_one(edit tx, tag), site_names)
 }

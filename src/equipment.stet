@@ -4,12 +4,12 @@ import error
 import json { Json }
 import sql { Row }
 import server/db { Page, Tx }
-import server/http { SignedIn, Staff }
+import server/http
 import server/verbs { Verbs }
-import ./access
+import ./access { Bearer, Member, Owner }
 import ./api { Grams, Paging, Tag, Tags }
 
-pub fn add_routes(edit router: http.Router<Text>) {
+pub fn add_routes(edit router: http.Router<Bearer>) {
   router.read("GET /hives", list_hives)
   router.change("POST /hives", add_hives)
   router.read("GET /boxes", list_boxes)
@@ -19,26 +19,26 @@ pub fn add_routes(edit router: http.Router<Text>) {
 
 data Hive is Json, Row { tag: Text }
 
-fn list_hives(_: SignedIn<Text>, paging: Paging) -> Page<Hive> {
+fn list_hives(_: Member, paging: Paging) -> Page<Hive> {
   db.page<Hive>(access.hives(), "tag", paging.page())
 }
 
 data NewHives is Json { tags: Tags }
 
-fn add_hives(_: SignedIn<Text>, edit tx: Tx, new: NewHives) {
+fn add_hives(_: Member, edit tx: Tx, new: NewHives) {
   check_unused(new.tags, registered_hives(edit tx, new.tags))
   _ = tx.insert_all(access.hives(), new.tags.map(tag => Hive { tag }))
 }
 
 data HoneyBox is Json, Row { tag: Text, empty_grams: Int }
 
-fn list_boxes(_: SignedIn<Text>, paging: Paging) -> Page<HoneyBox> {
+fn list_boxes(_: Member, paging: Paging) -> Page<HoneyBox> {
   db.page<HoneyBox>(access.boxes(), "tag", paging.page())
 }
 
 data NewBoxes is Json { tags: Tags, empty_grams: Grams }
 
-fn add_boxes(_: SignedIn<Text>, edit tx: Tx, new: NewBoxes) {
+fn add_boxes(_: Member, edit tx: Tx, new: NewBoxes) {
   check_unused(new.tags, registered_boxes(edit tx, new.tags))
   _ = tx.insert_all(
     access.boxes(),
@@ -48,7 +48,7 @@ fn add_boxes(_: SignedIn<Text>, edit tx: Tx, new: NewBoxes) {
 
 data BoxCorrection is Json { empty_grams: Grams }
 
-fn correct_box(_: Staff<Text>, edit tx: Tx, tag: Tag, correction: BoxCorrection) {
+fn correct_box(_: Owner, edit tx: Tx, tag: Tag, correction: BoxCorrection) {
   tx.must_change(
     "update {access.boxes()} set empty_grams = {correction.empty_grams} where tag = {tag}"
   )

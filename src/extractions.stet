@@ -3,10 +3,10 @@ import error
 import json { Json }
 import sql { Row }
 import server/db { Page, Tx }
-import server/http { Created, SignedIn, Staff }
+import server/http { Created }
 import server/row
 import server/verbs { Verbs }
-import ./access
+import ./access { Bearer, Member, Owner }
 import ./api { Added, Grams, Paging, Tag, Tags }
 import ./credit
 import ./equipment
@@ -15,7 +15,7 @@ import ./shares { SourceShare }
 import ./sites
 import ./syrup { Exposure }
 
-pub fn add_routes(edit router: http.Router<Text>) {
+pub fn add_routes(edit router: http.Router<Bearer>) {
   router.read("GET /extractions", list_extractions)
   router.query("GET /extractions/:id/boxes", trace_boxes)
   router.change("POST /extractions", add_extraction)
@@ -32,7 +32,7 @@ data Extraction is Json, Row {
   recorded_by: Int,
 }
 
-fn list_extractions(_: SignedIn<Text>, paging: Paging) -> Page<Extraction> {
+fn list_extractions(_: Member, paging: Paging) -> Page<Extraction> {
   rows: sql.Rows<Extraction> = """
     select extraction.*,
       array(
@@ -57,7 +57,7 @@ data TracedBox is Json {
 data TracedBoxes is Json { items: List<TracedBox> }
 
 // The evidence behind the shares and the hold of an extraction's drums.
-fn trace_boxes(_: SignedIn<Text>, edit tx: Tx, id: Int) -> TracedBoxes {
+fn trace_boxes(_: Member, edit tx: Tx, id: Int) -> TracedBoxes {
   (extraction, field) = error.found(records.load(edit tx, id))
   site_names = sites.names(edit tx)
   items = extraction.fills.map(fill => {
@@ -80,14 +80,14 @@ data NewExtraction is Json { at: Moment, boxes: Tags, drums: NewPours }
 data ExtractedBox is Row { extraction_id: Int, box: Text, at: Moment }
 data Pour is Row { extraction_id: Int, drum_id: Int, grams: Int }
 
-fn add_extraction(caller: SignedIn<Text>, edit tx: Tx, new: NewExtraction) -> Created<Added> {
+fn add_extraction(caller: Member, edit tx: Tx, new: NewExtraction) -> Created<Added> {
   api.check_has_happened("at", new.at)
   equipment.check_boxes(edit tx, new.boxes)
   equipment.check_distinct("drums", new.drums.map(pour => pour.drum))
 
   added = row.required(tx.execute_one<Added>("""
     insert into {access.extractions()} (at, recorded_by)
-    values ({new.at}, {access.account_id(caller)}) returning id
+    values ({new.at}, {caller.account_id}) returning id
     """))
 
   // The table's key refuses a box that was already extracted at that time, with 409.
@@ -117,7 +117,7 @@ fn drum_for(edit tx: Tx, pour: NewPour, field: Str) -> Int {
 }
 
 // A drum that has no other honey goes with the extraction.
-fn erase_extraction(_: Staff<Text>, edit tx: Tx, id: Int) {
+fn erase_extraction(_: Owner, edit tx: Tx, id: Int) {
   drum_ids = tx.all<Int>("select drum_id from {access.pours()} where extraction_id = {id}")
   tx.must_change("delete from {access.extractions()} where id = {id}")
   tx.execute("""

@@ -3,14 +3,14 @@ import error
 import json { Json }
 import sql { Row }
 import server/db { Page, Tx }
-import server/http { Created, SignedIn, Staff }
+import server/http { Created }
 import server/row
 import server/verbs { Verbs }
-import ./access
+import ./access { Bearer, Member, Owner }
 import ./api { Added, Paging, Tag, Tags }
 import ./equipment
 
-pub fn add_routes(edit router: http.Router<Text>) {
+pub fn add_routes(edit router: http.Router<Bearer>) {
   router.read("GET /feedings", list_feedings)
   router.change("POST /feedings", add_feeding)
   router.change("POST /feedings/:id/end", end_feeding)
@@ -32,7 +32,7 @@ data Feeding is Json, Row {
 
 data Filter is http.Query { hive: Tag? = none }
 
-fn list_feedings(_: SignedIn<Text>, filter: Filter, paging: Paging) -> Page<Feeding> {
+fn list_feedings(_: Member, filter: Filter, paging: Paging) -> Page<Feeding> {
   fed_hives = access.fed_hives()
   var feedings = access.feedings()
   if filter.hive is some(hive) {
@@ -53,14 +53,14 @@ fn list_feedings(_: SignedIn<Text>, filter: Filter, paging: Paging) -> Page<Feed
 data NewFeeding is Json { feed: Feed, starts_at: Moment, ends_at: Moment? = none, hives: Tags }
 data FedHive is Row { feeding_id: Int, hive: Text }
 
-fn add_feeding(caller: SignedIn<Text>, edit tx: Tx, new: NewFeeding) -> Created<Added> {
+fn add_feeding(caller: Member, edit tx: Tx, new: NewFeeding) -> Created<Added> {
   api.check_has_happened("starts_at", new.starts_at)
   if new.ends_at is some(ends_at) { check_end(new.starts_at, ends_at) }
   equipment.check_hives(edit tx, new.hives)
 
   added = row.required(tx.execute_one<Added>("""
     insert into {access.feedings()} (feed, starts_at, ends_at, recorded_by)
-    values ({new.feed}, {new.starts_at}, {new.ends_at}, {access.account_id(caller)}) returning id
+    values ({new.feed}, {new.starts_at}, {new.ends_at}, {caller.account_id}) returning id
     """))
   _ = tx.insert_all(
     access.fed_hives(),
@@ -73,7 +73,7 @@ data End is Json { ends_at: Moment }
 data Period is Row { id: Int, starts_at: Moment, ends_at: Moment? }
 
 // An end is final, since moving it earlier could lift a hold. The owner can erase the feeding.
-fn end_feeding(_: SignedIn<Text>, edit tx: Tx, id: Int, end: End) {
+fn end_feeding(_: Member, edit tx: Tx, id: Int, end: End) {
   period = error.found(tx.find<Period>(access.feedings(), id))
   if period.ends_at is not none {
     fail error.conflict("that feeding already has an end", code: "already_ended")
@@ -89,6 +89,6 @@ fn check_end(starts_at: Moment, ends_at: Moment) {
   }
 }
 
-fn erase_feeding(_: Staff<Text>, edit tx: Tx, id: Int) {
+fn erase_feeding(_: Owner, edit tx: Tx, id: Int) {
   tx.must_change("delete from {access.feedings()} where id = {id}")
 }

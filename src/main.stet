@@ -8,7 +8,7 @@ import system
 import server/config
 import server/db { Db, Tx }
 import server/http
-import ./access { Role }
+import ./access { Bearer, Role }
 import ./accounts
 import ./database
 import ./equipment
@@ -24,7 +24,7 @@ import ./money
 import ./returns
 import ./sites
 
-fn add_routes(edit router: http.Router<Text>) {
+fn add_routes(edit router: http.Router<Bearer>) {
   // Only an owner may erase, correct, review or see money, even by a route that's added later.
   claim before http.Router.adds(_, route, _) {
     route.entry is :staff or not is_for_owner(route.text)

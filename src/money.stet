@@ -2,14 +2,14 @@
 import json { Json }
 import sql { Row }
 import server/db { Page, Tx }
-import server/http { Created, Staff }
+import server/http { Created }
 import server/row
 import server/verbs { Verbs }
-import ./access
+import ./access { Bearer, Owner }
 import ./api { Added, Flower, Paging }
 import ./sites { SiteFilter }
 
-pub fn add_routes(edit router: http.Router<Text>) {
+pub fn add_routes(edit router: http.Router<Bearer>) {
   router.read("GET /payments", list_payments)
   router.change("POST /payments", add_payment)
   router.change("DELETE /payments/:id", erase_payment)
@@ -24,7 +24,7 @@ pub Kind is Row
 
 data Payment is Json, Row { id: Int, site_id: Int, at: Moment, kind: Kind, cents: Int, note: Text }
 
-fn list_payments(owner: Staff<Text>, filter: SiteFilter, paging: Paging) -> Page<Payment> {
+fn list_payments(owner: Owner, filter: SiteFilter, paging: Paging) -> Page<Payment> {
   var payments = access.payments(owner)
   if filter.site_id is some(site_id) { payments = payments.where("site_id = {site_id}") }
   db.page<Payment>(payments, "id", paging.page())
@@ -34,7 +34,7 @@ type Cents = Int where 1 <= it <= 10_000_000_000
 type Memo = Text where it.char_count() <= 2_000
 data NewPayment is Json { site_id: Int, at: Moment, kind: Kind, cents: Cents, note: Memo = "" }
 
-fn add_payment(owner: Staff<Text>, edit tx: Tx, new: NewPayment) -> Created<Added> {
+fn add_payment(owner: Owner, edit tx: Tx, new: NewPayment) -> Created<Added> {
   api.check_has_happened("at", new.at)
   sites.check_site(edit tx, new.site_id)
   Created(row.required(tx.execute_one<Added>("""
@@ -43,7 +43,7 @@ fn add_payment(owner: Staff<Text>, edit tx: Tx, new: NewPayment) -> Created<Adde
     """)))
 }
 
-fn erase_payment(owner: Staff<Text>, edit tx: Tx, id: Int) {
+fn erase_payment(owner: Owner, edit tx: Tx, id: Int) {
   tx.must_change("delete from {access.payments(owner)} where id = {id}")
 }
 
@@ -51,7 +51,7 @@ pub type CentsPerKg = Int where 0 <= it <= 1_000_000
 pub data Price is Json, Row { flower: Text, cents_per_kg: CentsPerKg }
 data PriceList is Json { items: List<Price> }
 
-fn list_prices(owner: Staff<Text>) -> PriceList {
+fn list_prices(owner: Owner) -> PriceList {
   PriceList { items: db.all<Price>("select * from {access.prices(owner)} order by flower") }
 }
 
@@ -59,7 +59,7 @@ data NewPrice { flower: Flower, cents_per_kg: CentsPerKg }
 data NewPriceList is Json { items: List<NewPrice> }
 
 // The table's key refuses a flower that's listed twice, with 409.
-fn replace_prices(owner: Staff<Text>, edit tx: Tx, new: NewPriceList) {
+fn replace_prices(owner: Owner, edit tx: Tx, new: NewPriceList) {
   prices = new.items.map(price => Price {
     flower: api.flower_key(price.flower),
     cents_per_kg: price.cents_per_kg,

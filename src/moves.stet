@@ -2,15 +2,15 @@
 import json { Json }
 import sql { Row }
 import server/db { Page, Tx }
-import server/http { Created, SignedIn, Staff }
+import server/http { Created }
 import server/row
 import server/verbs { Verbs }
-import ./access
+import ./access { Bearer, Member, Owner }
 import ./api { Added, Paging, Tag, Tags }
 import ./equipment
 import ./sites
 
-pub fn add_routes(edit router: http.Router<Text>) {
+pub fn add_routes(edit router: http.Router<Bearer>) {
   router.read("GET /moves", list_moves)
   router.change("POST /moves", add_move)
   router.change("DELETE /moves/:id", erase_move)
@@ -19,7 +19,7 @@ pub fn add_routes(edit router: http.Router<Text>) {
 data Move is Json, Row { id: Int, at: Moment, site_id: Int, hives: List<Text>, recorded_by: Int }
 data Filter is http.Query { hive: Tag? = none }
 
-fn list_moves(_: SignedIn<Text>, filter: Filter, paging: Paging) -> Page<Move> {
+fn list_moves(_: Member, filter: Filter, paging: Paging) -> Page<Move> {
   arrivals = access.arrivals()
   var moves = access.moves()
   if filter.hive is some(hive) {
@@ -38,14 +38,14 @@ fn list_moves(_: SignedIn<Text>, filter: Filter, paging: Paging) -> Page<Move> {
 data NewMove is Json { at: Moment, site_id: Int, hives: Tags }
 data Arrival is Row { move_id: Int, hive: Text, at: Moment }
 
-fn add_move(caller: SignedIn<Text>, edit tx: Tx, new: NewMove) -> Created<Added> {
+fn add_move(caller: Member, edit tx: Tx, new: NewMove) -> Created<Added> {
   api.check_has_happened("at", new.at)
   sites.check_site(edit tx, new.site_id)
   equipment.check_hives(edit tx, new.hives)
 
   added = row.required(tx.execute_one<Added>("""
     insert into {access.moves()} (at, site_id, recorded_by)
-    values ({new.at}, {new.site_id}, {access.account_id(caller)}) returning id
+    values ({new.at}, {new.site_id}, {caller.account_id}) returning id
     """))
 
   // The table's key refuses a hive that already has a move at that time, with 409.
@@ -56,6 +56,6 @@ fn add_move(caller: SignedIn<Text>, edit tx: Tx, new: NewMove) -> Created<Added>
   Created(added)
 }
 
-fn erase_move(_: Staff<Text>, edit tx: Tx, id: Int) {
+fn erase_move(_: Owner, edit tx: Tx, id: Int) {
   tx.must_change("delete from {access.moves()} where id = {id}")
 }

@@ -3,15 +3,15 @@ import error
 import json { Json }
 import sql { Row }
 import server/db { Page, Tx }
-import server/http { Created, Staff }
+import server/http { Created }
 import server/row
 import server/verbs { Verbs }
-import ./access
+import ./access { Bearer, Owner }
 import ./api { Added, Flower, Name, Paging }
 import ./drums
 import ./floral { Assessment, Percent }
 
-pub fn add_routes(edit router: http.Router<Text>) {
+pub fn add_routes(edit router: http.Router<Bearer>) {
   router.read("GET /requirements", list_requirements)
   router.change("POST /requirements", add_requirement)
   router.change("DELETE /requirements/:id", erase_requirement)
@@ -20,24 +20,24 @@ pub fn add_routes(edit router: http.Router<Text>) {
 
 data Requirement is Json, Row { id: Int, buyer: Text, flower: Text, min_percent: Percent }
 
-fn list_requirements(owner: Staff<Text>, paging: Paging) -> Page<Requirement> {
+fn list_requirements(owner: Owner, paging: Paging) -> Page<Requirement> {
   db.page<Requirement>(access.requirements(owner), "id", paging.page())
 }
 
 data NewRequirement is Json { buyer: Name, flower: Flower, min_percent: Percent }
 
-fn add_requirement(owner: Staff<Text>, edit tx: Tx, new: NewRequirement) -> Created<Added> {
+fn add_requirement(owner: Owner, edit tx: Tx, new: NewRequirement) -> Created<Added> {
   Created(row.required(tx.execute_one<Added>("""
     insert into {access.requirements(owner)} (buyer, flower, min_percent)
     values ({new.buyer}, {api.flower_key(new.flower)}, {new.min_percent}) returning id
     """)))
 }
 
-fn erase_requirement(owner: Staff<Text>, edit tx: Tx, id: Int) {
+fn erase_requirement(owner: Owner, edit tx: Tx, id: Int) {
   tx.must_change("delete from {access.requirements(owner)} where id = {id}")
 }
 
-fn assess_drums(owner: Staff<Text>, edit tx: Tx, id: Int, paging: Paging) -> Page<Assessment> {
+fn assess_drums(owner: Owner, edit tx: Tx, id: Int, paging: Paging) -> Page<Assessment> {
   wanted = error.found(tx.find<Requirement>(access.requirements(owner), id))
   page = drums.trace_page(edit tx, paging)
   Page {

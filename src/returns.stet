@@ -2,14 +2,14 @@
 import error
 import json { Json }
 import server/db { Tx }
-import server/http { Staff }
+import server/http
 import server/verbs { Verbs }
-import ./access
+import ./access { Bearer, Owner }
 import ./drums { Label }
 import ./money { CentsPerKg, Price }
 import ./profit { Books, Harvest, Period, Prices, SiteReturn }
 
-pub fn add_routes(edit router: http.Router<Text>) { router.query("GET /returns", report) }
+pub fn add_routes(edit router: http.Router<Bearer>) { router.query("GET /returns", report) }
 
 data Terms is http.Query {
   bulk_cents_per_kg: CentsPerKg,
@@ -19,7 +19,7 @@ data Terms is http.Query {
 
 data Report is Json { sites: List<SiteReturn>, unknown_grams: Int }
 
-fn report(owner: Staff<Text>, edit tx: Tx, terms: Terms) -> Report {
+fn report(owner: Owner, edit tx: Tx, terms: Terms) -> Report {
   if terms.from is some(from) and terms.until is some(until) and until <= from {
     fail error.with_field(error.bad_request("must be after from"), "until")
   }
@@ -51,7 +51,7 @@ fn load_harvest(edit tx: Tx, period: Period) -> Harvest {
   harvest
 }
 
-fn load_books(owner: Staff<Text>, edit tx: Tx, period: Period) -> List<Books> {
+fn load_books(owner: Owner, edit tx: Tx, period: Period) -> List<Books> {
   tx.all<Books>("""
     select site.id as site_id, site.name as site,
       coalesce(sum(cents) filter (where kind = {money.Kind.cost}), 0)::bigint as cost_cents,

@@ -2,15 +2,15 @@
 import error
 import json { Json }
 import server/db { Tx }
-import server/http { Created, Staff }
+import server/http { Created }
 import server/row
 import server/verbs { Verbs }
-import ./access
+import ./access { Bearer, Owner }
 import ./api { Added, Tag }
 import ./drum { Decision }
 import ./drums
 
-pub fn add_routes(edit router: http.Router<Text>) {
+pub fn add_routes(edit router: http.Router<Bearer>) {
   router.change("POST /drums/:tag/reviews", add_review)
 }
 
@@ -19,7 +19,7 @@ type Reason = Text
 
 data NewReview is Json { decision: Decision, fingerprints: List<Text>, note: Reason }
 
-fn add_review(owner: Staff<Text>, edit tx: Tx, tag: Tag, new: NewReview) -> Created<Added> {
+fn add_review(owner: Owner, edit tx: Tx, tag: Tag, new: NewReview) -> Created<Added> {
   reviewed = drums.trace_one(edit tx, tag)
   if reviewed.status() == :clear {
     fail error.conflict("that drum has nothing to review", code: "not_held")
@@ -31,10 +31,9 @@ fn add_review(owner: Staff<Text>, edit tx: Tx, tag: Tag, new: NewReview) -> Crea
     fail error.conflict("those aren't the drum's holds, so look at it again", code: "holds_changed")
   }
 
-  reviewer = access.account_id(http.caller_of_staff(owner))
   Created(row.required(tx.execute_one<Added>("""
     insert into {access.reviews(owner)} (drum_id, decision, fingerprints, note, reviewed_by)
-    values ({reviewed.id}, {new.decision}, {fingerprints}::text[], {new.note}, {reviewer})
+    values ({reviewed.id}, {new.decision}, {fingerprints}::text[], {new.note}, {owner.account_id})
     returning id
     """)))
 }

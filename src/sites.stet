@@ -3,12 +3,12 @@ import error
 import json { Json }
 import sql { Row }
 import server/db { Page, Tx }
-import server/http { Created, SignedIn, Staff }
+import server/http { Created }
 import server/verbs { Verbs }
-import ./access
+import ./access { Bearer, Member, Owner }
 import ./api { Added, Name, Paging }
 
-pub fn add_routes(edit router: http.Router<Text>) {
+pub fn add_routes(edit router: http.Router<Bearer>) {
   router.read("GET /sites", list_sites)
   router.change("POST /sites", add_site)
   router.read("GET /blooms", list_blooms)
@@ -18,7 +18,7 @@ pub fn add_routes(edit router: http.Router<Text>) {
 
 pub data Site is Json, Row { id: Int, name: Text }
 
-fn list_sites(_: SignedIn<Text>, paging: Paging) -> Page<Site> {
+fn list_sites(_: Member, paging: Paging) -> Page<Site> {
   db.page<Site>(access.sites(), "id", paging.page())
 }
 
@@ -28,7 +28,7 @@ pub fn names(edit tx: Tx) -> Map<Int, Text> {
 
 data NewSite is Json { name: Name }
 
-fn add_site(_: SignedIn<Text>, edit tx: Tx, new: NewSite) -> Created<Added> {
+fn add_site(_: Member, edit tx: Tx, new: NewSite) -> Created<Added> {
   added = tx.execute_one<Added>("""
     insert into {access.sites()} (name) values ({new.name})
     on conflict (name) do nothing returning id
@@ -51,7 +51,7 @@ data BloomRecord is Json, Row {
 
 pub data SiteFilter is http.Query { site_id: Int? = none }
 
-fn list_blooms(_: SignedIn<Text>, filter: SiteFilter, paging: Paging) -> Page<BloomRecord> {
+fn list_blooms(_: Member, filter: SiteFilter, paging: Paging) -> Page<BloomRecord> {
   var blooms = access.blooms()
   if filter.site_id is some(site_id) { blooms = blooms.where("site_id = {site_id}") }
   db.page<BloomRecord>(blooms, "id", paging.page())
@@ -59,7 +59,7 @@ fn list_blooms(_: SignedIn<Text>, filter: SiteFilter, paging: Paging) -> Page<Bl
 
 data NewBloom is Json { site_id: Int, flower: api.Flower, starts_at: Moment, ends_at: Moment }
 
-fn add_bloom(_: SignedIn<Text>, edit tx: Tx, new: NewBloom) -> Created<Added> {
+fn add_bloom(_: Member, edit tx: Tx, new: NewBloom) -> Created<Added> {
   if new.ends_at <= new.starts_at {
     fail error.with_field(error.bad_request("must be after starts_at"), "ends_at")
   }
@@ -76,6 +76,6 @@ fn add_bloom(_: SignedIn<Text>, edit tx: Tx, new: NewBloom) -> Created<Added> {
   )
 }
 
-fn erase_bloom(_: Staff<Text>, edit tx: Tx, id: Int) {
+fn erase_bloom(_: Owner, edit tx: Tx, id: Int) {
   tx.must_change("delete from {access.blooms()} where id = {id}")
 }

@@ -3,14 +3,14 @@ import error
 import json { Json }
 import sql { Row }
 import server/db { Page, Tx }
-import server/http { Created, SignedIn, Staff }
+import server/http { Created }
 import server/row
 import server/verbs { Verbs }
-import ./access
+import ./access { Bearer, Member, Owner }
 import ./api { Added, Paging, Tag }
 import ./equipment
 
-pub fn add_routes(edit router: http.Router<Text>) {
+pub fn add_routes(edit router: http.Router<Bearer>) {
   router.read("GET /swaps", list_swaps)
   router.change("POST /swaps", add_swap)
   router.change("DELETE /swaps/:id", erase_swap)
@@ -28,7 +28,7 @@ data Swap is Json, Row {
 
 data Filter is http.Query { box: Tag? = none }
 
-fn list_swaps(_: SignedIn<Text>, filter: Filter, paging: Paging) -> Page<Swap> {
+fn list_swaps(_: Member, filter: Filter, paging: Paging) -> Page<Swap> {
   placements = access.placements()
   var swaps = access.swaps()
   if filter.box is some(box) {
@@ -52,14 +52,14 @@ type NewPlacements = List<NewPlacement> where 1 <= it.size <= api.max_batch
 data NewSwap is Json { at: Moment, boxes: NewPlacements }
 data Placement is Row { swap_id: Int, box: Text, hive: Text?, at: Moment }
 
-fn add_swap(caller: SignedIn<Text>, edit tx: Tx, new: NewSwap) -> Created<Added> {
+fn add_swap(caller: Member, edit tx: Tx, new: NewSwap) -> Created<Added> {
   api.check_has_happened("at", new.at)
   equipment.check_boxes(edit tx, new.boxes.map(each => each.box))
   hives = equipment.registered_hives(edit tx, new.boxes.filter_map(each => try each.hive))
 
   added = row.required(tx.execute_one<Added>("""
     insert into {access.swaps()} (at, recorded_by)
-    values ({new.at}, {access.account_id(caller)}) returning id
+    values ({new.at}, {caller.account_id}) returning id
     """))
 
   var placements = List<Placement>()
@@ -75,6 +75,6 @@ fn add_swap(caller: SignedIn<Text>, edit tx: Tx, new: NewSwap) -> Created<Added>
   Created(added)
 }
 
-fn erase_swap(_: Staff<Text>, edit tx: Tx, id: Int) {
+fn erase_swap(_: Owner, edit tx: Tx, id: Int) {
   tx.must_change("delete from {access.swaps()} where id = {id}")
 }

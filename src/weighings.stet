@@ -2,14 +2,14 @@
 import json { Json }
 import sql { Row }
 import server/db { Page, Tx }
-import server/http { Created, SignedIn, Staff }
+import server/http { Created }
 import server/row
 import server/verbs { Verbs }
-import ./access
+import ./access { Bearer, Member, Owner }
 import ./api { Added, Grams, Paging, Tag }
 import ./equipment
 
-pub fn add_routes(edit router: http.Router<Text>) {
+pub fn add_routes(edit router: http.Router<Bearer>) {
   router.read("GET /weighings", list_weighings)
   router.change("POST /weighings", add_weighing)
   router.change("DELETE /weighings/:id", erase_weighing)
@@ -18,7 +18,7 @@ pub fn add_routes(edit router: http.Router<Text>) {
 data Weighing is Json, Row { id: Int, at: Moment, box: Text, grams: Int, recorded_by: Int }
 data Filter is http.Query { box: Tag? = none }
 
-fn list_weighings(_: SignedIn<Text>, filter: Filter, paging: Paging) -> Page<Weighing> {
+fn list_weighings(_: Member, filter: Filter, paging: Paging) -> Page<Weighing> {
   var weighings = access.weighings()
   if filter.box is some(box) { weighings = weighings.where("box = {box}") }
   db.page<Weighing>(weighings, "id", paging.page())
@@ -26,7 +26,7 @@ fn list_weighings(_: SignedIn<Text>, filter: Filter, paging: Paging) -> Page<Wei
 
 data NewWeighing is Json { at: Moment, box: Tag, grams: Grams }
 
-fn add_weighing(caller: SignedIn<Text>, edit tx: Tx, new: NewWeighing) -> Created<Added> {
+fn add_weighing(caller: Member, edit tx: Tx, new: NewWeighing) -> Created<Added> {
   api.check_has_happened("at", new.at)
   if equipment.registered_boxes(edit tx, [new.box]).is_empty() {
     fail equipment.unregistered("box")
@@ -35,10 +35,10 @@ fn add_weighing(caller: SignedIn<Text>, edit tx: Tx, new: NewWeighing) -> Create
   // The table's key refuses a second weight for a box at one time, with 409.
   Created(row.required(tx.execute_one<Added>("""
     insert into {access.weighings()} (at, box, grams, recorded_by)
-    values ({new.at}, {new.box}, {new.grams}, {access.account_id(caller)}) returning id
+    values ({new.at}, {new.box}, {new.grams}, {caller.account_id}) returning id
     """)))
 }
 
-fn erase_weighing(_: Staff<Text>, edit tx: Tx, id: Int) {
+fn erase_weighing(_: Owner, edit tx: Tx, id: Int) {
   tx.must_change("delete from {access.weighings()} where id = {id}")
 }
