@@ -1,3 +1,4 @@
+import json
 import keys
 import server/scenarios
 import ./scenes {
@@ -32,5 +33,19 @@ test "the owner sees which drums meet a buyer's requirement" {
 
     expect owner().delete("/requirements/{id}").status() == 204
     expect owner().get("/requirements/{id}/drums").status() == 404
+  })
+}
+
+test "any kind of space in a flower's name matches any other" {
+  space = each("\t ", "\u{a0}", " \u{202f}", "\u{3000}")
+  with_server(() => {
+    crew = work_season()
+    expect owner().delete("/blooms/2").status() == 204
+    _ = created(scenes.post_bloom(crew, 2, "white clover", 1, 31))
+    _ = created(post_extraction(crew, 21, ["B2"], [into("D1", 10_000)]))
+
+    wanted = json.object().put("buyer", "Acme").put("flower", "White{space}Clover")
+    id = created(owner().post("/requirements", wanted.put("min_percent", 70).finish()))
+    expect owner().get("/requirements/{id}/drums").text_at("items.0.verdict") == "meets"
   })
 }
