@@ -12,7 +12,7 @@ pub type Name = Text
 pub type Flower = Name
   where 1 <= flower_key(it).char_count() <= 100, "must have 1 to 100 characters"
 
-pub fn flower_key(name: Str) -> Text { unicode.name_key(name).words().list().join(" ") }
+pub fn flower_key(name: Str) -> Text { unicode.words(unicode.name_key(name)).join(" ") }
 
 const tag_characters = ascii_set_where(c => c is 'a'..='z' | 'A'..='Z' | '0'..='9' | '-' | '_')
 

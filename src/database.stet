@@ -210,5 +210,28 @@ pub Migrations is db.Schema {
         alter table account add check (id <> 1 or token_hash is null)
         """,
     ),
+    // Stored names have to match new ones. If a flower has prices under several spellings, only one
+    // can be renamed, and the rest stay in the list for the owner to remove.
+    db.step(
+      "plain_spaces_in_flowers",
+      """
+        create table renamed_flower as
+          select flower as old_name, regexp_replace(flower,
+            '[\\s\\u0085\\u00a0\\u1680\\u2000-\\u200a\\u2028\\u2029\\u202f\\u205f\\u3000]+',
+            ' ', 'g') as new_name
+          from (select flower from bloom
+            union select flower from requirement union select flower from price) named;
+        update bloom set flower = new_name from renamed_flower where flower = old_name;
+        update requirement set flower = new_name from renamed_flower where flower = old_name;
+        update price set flower = new_name
+        from (
+          select new_name, min(old_name) as old_name
+          from renamed_flower join price on flower = old_name
+          group by new_name having not bool_or(old_name = new_name)
+        ) free
+        where flower = old_name;
+        drop table renamed_flower
+        """,
+    ),
   ]
 }

@@ -1,6 +1,10 @@
 import json
 import keys
+import server/db { Schema }
 import server/scenarios
+import server/test_db
+import ./database
+import ./main
 import ./scenes {
   bad_field, created, into, owner, post_extraction, post_feeding, work_season, server_keys,
   with_server,
@@ -47,5 +51,25 @@ test "any kind of space in a flower's name matches any other" {
     wanted = json.object().put("buyer", "Acme").put("flower", "White{space}Clover")
     id = created(owner().post("/requirements", wanted.put("min_percent", 70).finish()))
     expect owner().get("/requirements/{id}/drums").text_at("items.0.verdict") == "meets"
+  })
+}
+
+const old_flowers: Sql = """
+  insert into site (name) values ('Meadow');
+  insert into bloom (site_id, flower, starts_at, ends_at)
+    values (1, 'red\u{a0}clover', '2026-05-01Z', '2026-05-31Z');
+  insert into requirement (buyer, flower, min_percent) values ('Acme', 'red \u{2009}clover', 70);
+  insert into price values ('red\u{a0}clover', 1), ('sour wood', 2), ('sour\u{a0}wood', 3)
+  """
+
+test "flowers that were stored with other spaces are renamed, and no price is lost" {
+  test_db.run(main.main, database.Migrations.steps[..17], inserts: [old_flowers], () => {
+    for path in ["/blooms", "/requirements", "/prices"] {
+      expect owner().get(path).text_at("items.0.flower") == "red clover"
+    }
+
+    prices = owner().get("/prices")
+    expect prices.json_at("items.1") == `{"flower":"sour wood","cents_per_kg":2}`
+    expect prices.int_at("items.size") == 3
   })
 }
