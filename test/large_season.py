@@ -139,13 +139,14 @@ def extract_a_drum_at_a_time():
     assert [item["box"] for item in traced if item["syrup"]] == boxes[-1:]
 
 
-server = start()
-try:
-    with ThreadPoolExecutor(CREWS) as crews:
-        list(crews.map(work_season, range(CREWS)))
-    check_reports()
-    review_drum_of_many_blooms()
-    extract_a_drum_at_a_time()
-finally:
-    server.terminate()
-    server.wait()
+if __name__ == "__main__":
+    server = start()
+    try:
+        with ThreadPoolExecutor(CREWS) as crews:
+            list(crews.map(work_season, range(CREWS)))
+        check_reports()
+        review_drum_of_many_blooms()
+        extract_a_drum_at_a_time()
+    finally:
+        server.terminate()
+        server.wait()

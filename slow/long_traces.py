@@ -1,0 +1,41 @@
+#!/usr/bin/env python3
+# Traces that take too long for the gate. After `stet build`, run this from the project's top:
+#
+#     DATA=$(mktemp -d) PORT=8091 PROGRAM=$PWD/tmp/main kit/bin/with-database slow/long_traces.py
+import os
+import sys
+
+sys.dont_write_bytecode = True
+sys.path.insert(0, "test")
+from large_season import BATCH, call, day, start, tags, timed_get
+
+
+def review_drum_that_takes_seconds_to_trace():
+    """The server works for longer than a transaction may be idle by default."""
+    boxes = tags("M", BATCH)
+    call("POST", "/hives", tags=["M"])
+    call("POST", "/boxes", tags=boxes, empty_grams=5000)
+    site = call("POST", "/sites", name="Botanic garden")["id"]
+    for number in range(1000):
+        call("POST", "/blooms", site_id=site, flower=f"rarity {number}", starts_at=day(number), ends_at=day(number + 1))
+    call("POST", "/moves", at=day(0), site_id=site, hives=["M"])
+    call("POST", "/swaps", at=day(0), boxes=[{"box": box, "hive": "M"} for box in boxes])
+    call("POST", "/feedings", feed="syrup", starts_at=day(1), hives=["M"])
+    for box in boxes:
+        call("POST", "/weighings", at=day(0), box=box, grams=5000)
+        call("POST", "/weighings", at=day(1000), box=box, grams=10_000)
+    call("POST", "/extractions", at=day(1000), boxes=boxes, drums=[{"drum": "M", "grams": 10_000_000}])
+
+    drum = timed_get("/drums/M")
+    assert [share["grams"] for share in drum["sources"]] == [10_000] * 1000
+    fingerprints = [hold["fingerprint"] for hold in drum["holds"]]
+    call("POST", "/drums/M/reviews", decision="release", note="It tested clean.", fingerprints=fingerprints)
+
+
+os.chdir(os.environ["DATA"])
+server = start()
+try:
+    review_drum_that_takes_seconds_to_trace()
+finally:
+    server.terminate()
+    server.wait()
