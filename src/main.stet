@@ -52,6 +52,10 @@ spec fn is_for_owner(route: Str) -> Bool {
   ].any(part => route.contains(part))
 }
 
+// Tracing a large extraction takes seconds, during which its transaction is idle. Only the health
+// check is public, so a stranger can't spend that time.
+const max_tracing_time = 30s
+
 // HOSTS lists the names that the server answers to, and DATABASE_URL names the database.
 pub fn main() {
   system.private_file_modes()  // so that this machine's other users can't read what it saves
@@ -62,9 +66,11 @@ pub fn main() {
     fail config.invalid("OWNER_TOKEN", "it's under 16 bytes, so it could be guessed")
   }
 
-  // Tracing a large extraction or a whole season takes seconds. Only the health check is public, so
-  // a stranger can't spend that time.
-  http_config = http.Config { max_body: 512 << 10, cpu: 30s, staff_role: Int(Role.owner) }
+  http_config = http.Config {
+    max_body: 512 << 10,
+    cpu: max_tracing_time,
+    staff_role: Int(Role.owner),
+  }
 
   // Check the settings first, since a migration can't be undone.
   http_config.validate(host)
@@ -72,6 +78,7 @@ pub fn main() {
   // Transactions behave as if they ran one at a time, across all copies of the server. So what a
   // handler has checked is still true when it commits.
   var opened = db.open_from_settings(db.all_serializable())
+  opened.idle_transaction_timeout = max_tracing_time
   opened.migrate<database.Migrations>()
 
   cores.each(config.core_count(port), _ => {
