@@ -32,10 +32,30 @@ def review_drum_that_takes_seconds_to_trace():
     call("POST", "/drums/M/reviews", decision="release", note="It tested clean.", fingerprints=fingerprints)
 
 
+def report_on_season_recorded_a_drum_at_a_time():
+    """10,000 boxes fill 665 drums, and each drum's record names all 2,000 boxes of its run."""
+    site = call("POST", "/sites", name="Prairie")["id"]
+    for run in range(5):
+        hives, boxes = tags(f"H{run}", BATCH), tags(f"B{run}", BATCH)
+        call("POST", "/hives", tags=hives)
+        call("POST", "/boxes", tags=boxes, empty_grams=5000)
+        call("POST", "/swaps", at=day(0), boxes=[{"box": box, "hive": hive} for box, hive in zip(boxes, hives)])
+        for stop in range(8):
+            call("POST", "/moves", at=day(stop * 20), site_id=site, hives=hives)
+        for week in range(6):
+            call("POST", "/feedings", feed="syrup", starts_at=day(week * 7), ends_at=day(week * 7 + 1), hives=hives)
+        for number, drum in enumerate(tags(f"D{run}", 133)):
+            call("POST", "/extractions", at=day(160 + number), boxes=boxes, drums=[{"drum": drum, "grams": 300_000}])
+
+    report = timed_get(f"/returns?bulk_cents_per_kg=400&until={day(365)}")
+    assert report["unknown_grams"] == 665 * 300_000
+
+
 os.chdir(os.environ["DATA"])
 server = start()
 try:
     review_drum_that_takes_seconds_to_trace()
+    report_on_season_recorded_a_drum_at_a_time()
 finally:
     server.terminate()
     server.wait()

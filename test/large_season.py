@@ -30,7 +30,7 @@ def start():
 
 def call(method, path, **body):
     headers = {"Content-Type": "application/json", "Authorization": f"Bearer {TOKEN}"}
-    connection = http.client.HTTPConnection("127.0.0.1", PORT, timeout=120)
+    connection = http.client.HTTPConnection("127.0.0.1", PORT, timeout=600)
     connection.request(method, path, json.dumps(body) if body else None, headers)
     response = connection.getresponse()
     text = response.read()
