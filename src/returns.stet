@@ -9,7 +9,10 @@ import ./drums { Label }
 import ./money { CentsPerKg, Price }
 import ./profit { Books, Harvest, Period, Prices, SiteReturn }
 
-pub fn add_routes(edit router: http.Router<Bearer>) { router.query("GET /returns", report) }
+pub fn add_routes(edit router: http.Router<Bearer>) {
+  // The report traces every extraction of its period, and can't be asked for a page at a time.
+  router.with(http.Options { time_limit: 10m }, group => group.query("GET /returns", report))
+}
 
 data Terms is http.Query {
   bulk_cents_per_kg: CentsPerKg,
