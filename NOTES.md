@@ -1,7 +1,10 @@
 # Notes
 
 ## Open questions
-None.
+- **May a crew's late record lift a hold?** Here it may. A swap that's dated before the feeding turns a held drum clear, with no review and no sign that it was held. The alternative is to keep a drum held until the owner has seen the correction.
+- **Should a refilled box need a starting weight?** Here an extracted box is taken to be empty and off its hive, so all that it next weighs goes to its later stops. A box that went back on an orchard hive unrecorded, or kept most of its apple honey, and then spent one day in clover, gives a drum of pure clover. The alternative is to call a refill unknown up to its first weighing, as for a new box, which means more weighing.
+- **Should a split extraction's records share its weighed honey?** Here the earliest gets it, so a 1 g record that's dated first turns a drum of clover into unknown honey, and takes its value from the site. The alternative is to stir such records together, which changes the shares of drums that are already filled.
+- **Should there be a limit on the records behind one extraction?** There's none. If 2,000 boxes each met about 400 syrup feedings, tracing them runs out of memory. That drum, its page of drums and its period's returns then get 507 until the owner erases some. A limit would have to refuse a crew's record of a feeding.
 
 ## Rules that must always hold
 1. A drum's source shares add up to its weight, to the gram.
@@ -26,11 +29,13 @@ None.
 - A box that weighs less than its empty weight is empty.
 - A move takes no time: a hive stands at one site until it arrives at the next.
 - Time at a site with no recorded bloom earns that site honey with no flower.
-- Flowers' names are compared without case or extra spaces. Tags are compared exactly.
+- Flowers' names are compared without case or extra spaces. Tags and sites' names are compared exactly.
 - Hives and boxes have to be registered before a record names them. A drum's tag is only used again with `top_up`.
 - A hive has one move at any instant, and a box has one swap, one weighing and one extraction. A second gets 409.
 - A record more than five minutes in the future is refused, apart from a bloom and a feeding's end.
 - Erasing an extraction also erases the drums that have no other honey, and their reviews.
 - A period's returns count the payments and extractions from `from` up to, but not including, `until`. Honey that's still in boxes isn't counted, and a site's honey value is rounded down to a cent.
 - A site that hasn't repaid the trip `depends_on_review` if releasing all its held honey would repay it.
+- The returns report gets 504 after ten minutes, and any other read after 30 seconds. A shorter period, or a smaller `?limit=` on a list, takes less time.
+- `GET /healthz` says that the server is up, even if the database isn't.
 - One record has at most 2,000 hives or boxes and 500 drums. A weight is at most ten tonnes, a payment 10,000,000,000 cents, a price 1,000,000 cents a kilogram and a request's body 512 KiB.

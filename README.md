@@ -87,7 +87,7 @@ Most of the proofs are about the calculations, for any records that they're give
 
 | Proved | Where the proof stops |
 |-|-|
-| A box holds just the honey that its last weighing showed. Each gain is divided by the time at each site and bloom, and each loss in proportion, to within a gram. A new box's first contents are unknown, and so is a gain with no time on a hive or at no recorded site. A box that began empty and was always at a recorded site has no unknown honey. | This supposes no ties: two swaps or weighings of a box at one instant, two moves of a hive, or two blooms at once at a site. The database refuses those at run time. Finding when a box was last emptied is only tested. |
+| A box holds just the honey that its last weighing showed. Each gain is divided by the time at each site and bloom, and each loss in proportion, to within a gram. A new box's first contents are unknown, and so is a gain with no time on a hive or at no recorded site. A box that began empty and was on a hive at a recorded site from then until its last weighing has no unknown honey. | This supposes no ties: two swaps or weighings of a box at one instant, two moves of a hive, or two blooms at once at a site. The database refuses those at run time. Finding when a box was last emptied is only tested. |
 | A box only has honey from a site where it stood on a hive, and from a flower that was in bloom there then. A drum only has its boxes' sources, and unknown. | Finding its swaps, moves and blooms is only tested. |
 | What an extraction's drums weigh beyond its boxes' honey is unknown, and no site gets more than its boxes held. Each drum gets the same mix, to within a gram for each drum of the extraction. | Extraction losses can hide unmeasured honey. |
 | A drum's reply shows each source under its own site and flower, with all that was poured of it, and the shares add up to the drum's weight. | Loading the sites' names and writing the JSON are only tested. |
@@ -96,6 +96,6 @@ Most of the proofs are about the calculations, for any records that they're give
 | A drum may be sold just if it isn't rejected and its last review names every hold's fingerprint. Its reply shows every hold. | That a review is saved with just the holds that the owner sent is only tested. |
 | A drum meets a requirement just if it may be sold and has that percentage of the flower. Neither unknown honey nor another flower's counts. | That flowers' names match whatever their case and spaces is only tested. |
 | A site has repaid the trip just if it has costs, and its income and saleable honey cover them, at each flower's price. It depends on review just if it has costs and only a release of its held honey would cover them. A drum's honey counts just if it was extracted in the period, and is saleable just if the drum may be sold. | Finding the period's drums, adding up its payments, and the grams that are shown for each site are only tested. |
-| Every `PUT` and `DELETE` route is for an owner alone, and so is every route for accounts, reviews, requirements, payments, prices or returns. | This goes by a route's name. Telling who is an owner is only tested, and so is the rule that no reply to a crew depends on payments, prices or buyers. |
+| Every `PUT` and `DELETE` route is for an owner alone, and so is every route for accounts, reviews, requirements, payments, prices or returns. | This goes by a route's name. Telling who is an owner is only tested, and so are the rules that a replaced token stops working and that no reply to a crew depends on payments, prices or buyers. |
 
-Drawn records are also sent through the server, in any order and with erasures, and its replies are compared with day-by-day models. src/drawn_season.tests does that for shares and the owner's reports, to within the grams that rounding can move, and src/carried_syrup.tests for holds and reviews. Other tests race two writes, and crash the server as it saves an extraction. test/large_season.py runs a season of 10,000 hives through the built server.
+Drawn records are also sent through the server, in any order and with erasures, and its replies are compared with day-by-day models. src/drawn_season.tests does that for shares and the owner's reports, to within the grams that rounding can move, and src/carried_syrup.tests for holds and reviews. Other tests race two writes, and crash the server as it saves an extraction. test/large_season.py runs a season of 10,000 hives through the built server, and slow/long_traces.py, which is run by hand, tries the slowest drums and reports.
