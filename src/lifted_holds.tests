@@ -1,0 +1,151 @@
+// Only an owner's request can make a held drum saleable. src/carried_syrup.tests tries that for
+// drawn records.
+import keys
+import tasks
+import server/scenarios { Reply, TestClient }
+import ./scenes {
+  created, holds_on, into, may, owner, post_extraction, post_feeding, post_feeding_end, post_review,
+  post_swap, server_keys, with_server,
+}
+
+with scenarios
+with Keys, keys.KeyChecks = server_keys()
+
+// B1 and B2 are on H1 from the 1st to the 20th, and feeding 1 begins there on the 3rd.
+fn fill_held_drum(boxes: List<Text> = ["B1"], day: Int = 21, fed_until: Int? = 5) -> TestClient {
+  crew = scenes.equipped_crew()
+  _ = created(scenes.post_move(crew, 1, ["H1"], site_id: 2))
+  for box in ["B1", "B2"] { _ = created(post_swap(crew, 1, box, "H1")) }
+  _ = created(post_feeding(crew, "H1", 3, fed_until))
+  _ = created(take_both_off(crew, 20))
+  _ = created(post_extraction(crew, day, boxes, [into("D1", 12_000)]))
+  expect status("D1") == "held"
+  crew
+}
+
+fn take_both_off(client: TestClient, day: Int) -> Reply {
+  client.post(
+    "/swaps",
+    `{"at":"` + may(day) + `","boxes":[{"box":"B1","hive":null},{"box":"B2","hive":null}]}`,
+  )
+}
+
+fn extract(client: TestClient, day: Int, box: Text, drum: Str, top_up: Bool = false) -> Reply {
+  post_extraction(client, day, [box], [into(drum, 12_000, top_up)])
+}
+
+fn release(drum: Str) { _ = created(post_review(drum, "release", holds_on(drum))) }
+
+fn status(drum: Str) -> Text { owner().get("/drums/{drum}").text_at("status") }
+
+fn lists() -> List<Text> {
+  ["/swaps", "/feedings", "/extractions", "/drums"].map(path => owner().get(path).json_at("items"))
+}
+
+// Expects that a request is refused for this drum's sake, and changes nothing.
+fn expect_refusal(drum: Str, send: fn() -> Reply) {
+  before = lists()
+  reply = send()
+  expect reply.status() == 409 and reply.text_at("code") == "lifts_hold"
+  expect reply.text_at("error")
+    == "that would lift the hold on drum {drum}, so the owner has to record this"
+  expect lists() == before
+}
+
+test "only an owner may record that a held drum's box came off before the feeding" {
+  is_first_owner = each(true, false)
+  with_server(() => {
+    crew = fill_held_drum()
+    expect_refusal("D1", () => take_both_off(crew, 2))
+
+    sender = if is_first_owner { owner() } else { scenes.add_account("cy", "owner") }
+    _ = created(take_both_off(sender, 2))
+    expect status("D1") == "clear"
+  })
+}
+
+test "only an owner may end a feeding before a held drum's box went on" {
+  with_server(() => {
+    crew = fill_held_drum(fed_until: none)
+    _ = created(post_swap(crew, 22, "B1", "H1"))
+    _ = created(extract(crew, 30, "B1", "D2"))
+    expect status("D2") == "held"
+    expect_refusal("D2", () => post_feeding_end(crew, 1, 5))
+
+    expect post_feeding_end(owner(), 1, 5).status() == 204
+    expect status("D2") == "clear" and status("D1") == "held"
+  })
+}
+
+test "only an owner may record the refill that stops syrup from carrying into a drum" {
+  with_server(() => {
+    crew = fill_held_drum()
+    _ = created(extract(crew, 30, "B1", "D2"))
+    expect status("D2") == "held"
+    expect_refusal("D2", () => post_swap(crew, 22, "B1", "H1"))
+
+    _ = created(post_swap(owner(), 22, "B1", "H1"))
+    expect status("D2") == "clear"
+  })
+}
+
+test "only an owner may record the extraction that took a held drum's syrup" {
+  with_server(() => {
+    crew = fill_held_drum(day: 30)
+    _ = created(post_swap(crew, 22, "B1", "H1"))
+    expect status("D1") == "held"
+    expect_refusal("D1", () => extract(crew, 21, "B1", "D2"))
+    expect crew.get("/drums/D2").status() == 404
+
+    _ = created(extract(owner(), 21, "B1", "D2"))
+    expect status("D1") == "clear" and status("D2") == "held"
+  })
+}
+
+test "only an owner may take a drum back to what was released" {
+  with_server(() => {
+    crew = fill_held_drum()
+    release("D1")
+    _ = created(extract(crew, 23, "B2", "D1", top_up: true))
+    expect status("D1") == "held"
+    expect_refusal("D1", () => post_swap(crew, 2, "B2", none))
+
+    _ = created(post_swap(owner(), 2, "B2", none))
+    expect status("D1") == "released"
+  })
+}
+
+test "a crew may clear one of a held drum's boxes, but not the last" {
+  with_server(() => {
+    crew = fill_held_drum(["B1", "B2"])
+    _ = created(post_swap(crew, 2, "B1", none))
+    expect status("D1") == "held"
+    expect_refusal("D1", () => post_swap(crew, 2, "B2", none))
+  })
+}
+
+test "two crews can't lift a hold between them at the same time" {
+  set_time_limit(5m)
+  with_server(() => {
+    crews = [fill_held_drum(["B1", "B2"]), scenes.add_crew("bo")]
+    replies =
+      simulate(only: [], () => tasks.map_index(2, i => post_swap(crews[i], 2, "B{i + 1}", none)))
+
+    expect replies.map(reply => reply.status()).sorted() == [201, 409]
+    expect replies.any(reply => reply.contains("lifts_hold"))
+    expect status("D1") == "held"
+  })
+}
+
+test "a crew may hold a released drum again, or clear it" {
+  with_server(() => {
+    crew = fill_held_drum()
+    release("D1")
+    _ = created(post_swap(crew, 4, "B1", none))
+    expect status("D1") == "held"
+
+    release("D1")
+    _ = created(post_swap(crew, 2, "B1", none))
+    expect status("D1") == "clear"
+  })
+}
