@@ -1,6 +1,7 @@
 // A box's syrup carries from each of its extractions to the next, until it goes back on a hive.
+import json
 import keys
-import server/scenarios { TestClient }
+import server/scenarios { Reply, TestClient }
 import ./scenes {
   Pick, created, erase, picked, holds_on, into, may, owner, post_extraction, post_feeding,
   post_review, post_swap, shares_at, server_keys, with_server,
@@ -226,8 +227,9 @@ data Fed { hive: Either, from: Day, until: Int? }
 data Seen { extraction_id: Int, syrup: List<Text> }
 type Verdict = released(List<Seen>) | rejected
 
-// The records are kept by their ids.
+// The records are kept by their ids. If there's a crew, it tries each record before the owner does.
 data Diary {
+  crew: TestClient? = none,
   swaps: Map<Int, Swapped> = Map(),
   feedings: Map<Int, Fed> = Map(),
   extractions: Map<Int, Extracted> = Map(),
@@ -293,7 +295,7 @@ fn Diary.record(edit self, step: Step) {
   match step {
     :swap(day, box, hive) => {
       tag = hive.map(number => "H{number}")
-      reply = post_swap(owner(), day, "B{box}", tag)
+      reply = @send(sender => post_swap(sender, day, "B{box}", tag))
       if @swap_on(day, box) is none {
         @swaps[created(reply)] = Swapped { day, box, hive }
       } else {
@@ -302,13 +304,15 @@ fn Diary.record(edit self, step: Step) {
     }
     :feed(hive, from, last_day) => {
       until = last_day.map(day => Int(max(from, day)))
-      @feedings[created(post_feeding(owner(), "H{hive}", from, until))] = Fed { hive, from, until }
+      reply = @send(sender => post_feeding(sender, "H{hive}", from, until))
+      @feedings[created(reply)] = Fed { hive, from, until }
     }
     :end_feeding(pick, day) => {
       id = picked(@feedings.keys(), pick) else return
+      reply = @send(sender => scenes.post_feeding_end(sender, id, day))
       edit fed = @feedings[id]
       expected = if fed.until is not none { 409 } else if day < fed.from { 400 } else { 204 }
-      expect scenes.post_feeding_end(owner(), id, day).status() == expected
+      expect reply.status() == expected
       if expected == 204 { fed.until = Int(day) }
     }
     :extract(added) => {
@@ -317,7 +321,8 @@ fn Diary.record(edit self, step: Step) {
       })
 
       poured = into("D{added.drum}", 1_000, top_up: @has_drum(added.drum))
-      reply = post_extraction(owner(), added.day, added.boxes().map(box => "B{box}"), [poured])
+      boxes = added.boxes().map(box => "B{box}")
+      reply = @send(sender => post_extraction(sender, added.day, boxes, [poured]))
       if is_taken { expect reply.status() == 409 } else { @extractions[created(reply)] = added }
     }
     :release(drum) => @review(drum, "release", :released(@evidence_on(drum)))
@@ -331,6 +336,35 @@ fn Diary.record(edit self, step: Step) {
       }
     }
   }
+}
+
+// A crew has to be refused just if the same request from the owner makes a held drum saleable.
+fn Diary.send(self, request: fn(TestClient) -> Reply) -> Reply {
+  crew = @crew else return request(owner())
+  held = drums_that_are(["held"])
+  before = scenes.lists()
+  var reply = request(crew)
+  refusal: Text? = if reply.contains("lifts_hold") { reply.text_at("error") } else { none }
+  if refusal is not none {
+    expect reply.status() == 409 and scenes.lists() == before
+    reply = request(owner())
+  }
+
+  lifted = drums_that_are(["clear", "released"]).filter(drum => held.has(drum))
+  if refusal is some(message) {
+    expect lifted.any(drum => message.contains(drum))
+  } else {
+    expect lifted.is_empty()
+  }
+
+  reply
+}
+
+data ListedDrum is json.Json { tag: Text, status: Text }
+
+fn drums_that_are(statuses: List<Text>) -> List<Text> {
+  listed = json.decode<List<ListedDrum>>(owner().get("/drums").json_at("items"))
+  listed.filter(drum => statuses.has(drum.status)).map(drum => drum.tag)
 }
 
 fn Diary.review(edit self, drum: Int, decision: Str, take verdict: Verdict) {
@@ -421,6 +455,83 @@ test "a fingerprint only ever stands for one extraction with one lot of syrup" (
 
         last_looks[drum] = fingerprints
       }
+    }
+  })
+}
+
+// ## Crews' records, when a drum is one record from being saleable
+
+const two_held_drums: List<Step> = [
+  :feed(1, 3, 3),
+  :feed(2, 3, none),
+  :swap(1, 1, 1),
+  :swap(4, 2, 2),
+  :extract(Extracted { day: 5, box: 1, has_both_boxes: false, drum: 1 }),
+  :extract(Extracted { day: 6, box: 2, has_both_boxes: false, drum: 2 }),
+]
+
+const variations: List<List<Step>> = [
+  [],
+
+  // An earlier extraction would have taken D1's syrup.
+  [:swap(4, 1, 1)],
+
+  // Syrup carries into D1, and D2 is rejected.
+  [:extract(Extracted { day: 4, box: 1, has_both_boxes: false, drum: 2 }), :reject(2)],
+
+  // D1 is held for a top-up alone, and D2 is released.
+  [
+    :release(1),
+    :release(2),
+    :extract(Extracted { day: 5, box: 2, has_both_boxes: false, drum: 1 }),
+  ],
+
+  // D1 is held because it has less evidence than was released.
+  [:swap(5, 1, 2), :release(1), :erase(:swap, 2)],
+]
+
+// Sends a record, and has the owner erase it again.
+fn Diary.try_out(edit self, step: Step) {
+  before = self
+  @record(step)
+  for (collection, ids, kept) in [
+    ("swaps", @swaps.keys(), before.swaps.keys()),
+    ("feedings", @feedings.keys(), before.feedings.keys()),
+    ("extractions", @extractions.keys(), before.extractions.keys()),
+  ] {
+    for id in ids[kept.size..] { expect owner().delete("/{collection}/{id}").status() == 204 }
+  }
+
+  self = before
+}
+
+test "of all the records that a crew could send, just those that lift a hold are refused" {
+  set_time_limit(10m)
+  variation = variations[each(0..variations.size)]
+  day: Day = each(1..=6)
+  with_server(() => {
+    var diary = Diary { crew: scenes.equipped_crew() }
+    for step in two_held_drums + variation { diary.record(step) }
+    for box in 1..=2 {
+      diary.try_out(:swap(day, box, none))
+      for other in 1..=2 {
+        diary.try_out(:swap(day, box, hive: other))
+        diary.try_out(:extract(Extracted { day, box, has_both_boxes: false, drum: other }))
+      }
+    }
+
+    for hive in 1..=2 { diary.try_out(:feed(hive, day, none)) }
+    diary.record(:end_feeding(1, day))
+  })
+}
+
+test "no run of crews' records lifts a hold" (drawn: [Step; 12]) {
+  set_time_limit(10m)
+  with_server(() => {
+    var diary = Diary { crew: scenes.equipped_crew() }
+    for step in two_held_drums + copy drawn[..] { diary.record(step) }
+    for drum in 1..=2 {
+      if diary.has_drum(drum) { expect status("D{drum}") == diary.status(drum) }
     }
   })
 }

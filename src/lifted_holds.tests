@@ -38,18 +38,14 @@ fn release(drum: Str) { _ = created(post_review(drum, "release", holds_on(drum))
 
 fn status(drum: Str) -> Text { owner().get("/drums/{drum}").text_at("status") }
 
-fn lists() -> List<Text> {
-  ["/swaps", "/feedings", "/extractions", "/drums"].map(path => owner().get(path).json_at("items"))
-}
-
 // Expects that a request is refused for this drum's sake, and changes nothing.
 fn expect_refusal(drum: Str, send: fn() -> Reply) {
-  before = lists()
+  before = scenes.lists()
   reply = send()
   expect reply.status() == 409 and reply.text_at("code") == "lifts_hold"
   expect reply.text_at("error")
     == "that would lift the hold on drum {drum}, so the owner has to record this"
-  expect lists() == before
+  expect scenes.lists() == before
 }
 
 test "only an owner may record that a held drum's box came off before the feeding" {

@@ -167,6 +167,11 @@ pub fn holds_on(drum: Str) -> List<Text> {
   List.filled_by(reply.int_at("holds.size"), at => reply.text_at("holds.{at}.fingerprint"))
 }
 
+// The drums, and the records that their holds depend on.
+pub fn lists() -> List<Text> {
+  ["/swaps", "/feedings", "/extractions", "/drums"].map(path => owner().get(path).json_at("items"))
+}
+
 pub fn post_review(drum: Str, decision: Str, fingerprints: List<Text>) -> Reply {
   body = json.object().put("decision", decision).put("fingerprints", fingerprints)
   owner().post("/drums/{drum}/reviews", body.put("note", "See the lab's report.").finish())
