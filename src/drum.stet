@@ -50,10 +50,13 @@ pub fn Drum.status(self) -> Status {
   claim (result == :rejected) == @is_rejected()
   claim (result == :clear) == (not @is_rejected() and every pour in @pours { pour.hold is none })
 
-  holds = @holds()
-  if @last_review?.decision == :reject { return :rejected }
+  status_of(@holds(), @last_review)
+}
+
+pub fn status_of(holds: [Hold], last_review: Review?) -> Status {
+  if last_review?.decision == :reject { return :rejected }
   if holds.is_empty() { return :clear }
-  review = @last_review else return :held
+  review = last_review else return :held
   if holds.all(hold => review.fingerprints.has(hold.fingerprint)) { :released } else { :held }
 }
 

@@ -82,8 +82,6 @@ pub fn trace_page(edit tx: Tx, paging: Paging) -> Page<Drum> {
   Page { items: trace_all(edit tx, page.items), next: page.next }
 }
 
-data DrumReview is Row { drum_id: Int, review: Review }
-
 // Each extraction is worked out once, however many of these drums it filled.
 pub fn trace_all(edit tx: Tx, labels: [Label]) -> List<Drum> {
   var by_id = Map.of(labels, label => (label.id, Drum { id: label.id, tag: label.tag }))
@@ -99,10 +97,16 @@ pub fn trace_all(edit tx: Tx, labels: [Label]) -> List<Drum> {
     }
   }
 
+  for id, review in last_reviews(edit tx, by_id.keys()) { by_id[id].last_review = review }
+  by_id.values()
+}
+
+data DrumReview is Row { drum_id: Int, review: Review }
+
+pub fn last_reviews(edit tx: Tx, drum_ids: [Int]) -> Map<Int, Review> {
   reviews = tx.all<DrumReview>("""
     select distinct on (drum_id) * from {access.reviews_to_read()}
-    where drum_id = any({by_id.keys()}) order by drum_id, id desc
+    where drum_id = any({drum_ids}) order by drum_id, id desc
     """)
-  for each in reviews { by_id[each.drum_id].last_review = each.review }
-  by_id.values()
+  Map.of(reviews, each => (each.drum_id, each.review))
 }

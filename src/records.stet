@@ -13,16 +13,16 @@ pub fn load(edit tx: Tx, extraction_id: Int) -> (Extraction, Field)? {
     select drum_id, grams from {access.pours()}
     where extraction_id = {extraction_id} order by drum_id
     """)
-  fills = load_fills(edit tx, extraction_id, at)
+  fills = with_weighings(edit tx, load_fills(edit tx, extraction_id, at), until: at)
   field = load_field(edit tx, fills, until: at)
   (Extraction { id: extraction_id, at, fills, draws }, field)
 }
 
 data ExtractedBox is Row { box: Text, empty_grams: Int, emptied_at: Moment?, cleared_at: Moment? }
 data BoxPlacement is Row { box: Text, placement: Placement }
-data BoxWeighing is Row { box: Text, weighing: Weighing }
 
-fn load_fills(edit tx: Tx, extraction_id: Int, at: Moment) -> List<Fill> {
+// Leaves out the weighings, which don't bear on a hold.
+pub fn load_fills(edit tx: Tx, extraction_id: Int, at: Moment) -> List<Fill> {
   // A box that goes on a hive at the instant of an extraction goes on just after it.
   boxes = tx.all<ExtractedBox>("""
     select box.tag as box, box.empty_grams,
@@ -35,8 +35,7 @@ fn load_fills(edit tx: Tx, extraction_id: Int, at: Moment) -> List<Fill> {
     from {access.extracted_boxes()} join {access.boxes()} on box.tag = extracted_box.box
     where extraction_id = {extraction_id} order by box.tag
     """)
-  (tags, emptied) = (boxes.map(each => each.box), boxes.map(each => each.emptied_at))
-  cleared = boxes.map(each => each.cleared_at)
+  (tags, cleared) = (boxes.map(each => each.box), boxes.map(each => each.cleared_at))
 
   // These begin with the placement that was current when the box was last cleared.
   placements = tx.all<BoxPlacement>("""
@@ -49,12 +48,6 @@ fn load_fills(edit tx: Tx, extraction_id: Int, at: Moment) -> List<Fill> {
       '-infinity')
     order by placement.at
     """)
-  weighings = tx.all<BoxWeighing>("""
-    select weighing.box, weighing.at, weighing.grams
-    from unnest({tags}::text[], {emptied}::timestamptz[]) as fill (box, emptied_at)
-    join {access.weighings()} on weighing.box = fill.box
-    where weighing.at <= {at} and weighing.at > coalesce(fill.emptied_at, '-infinity')
-    """)
 
   var fills = Map<Text, Fill>()
   for ExtractedBox { box, empty_grams, emptied_at, cleared_at } in boxes {
@@ -62,27 +55,35 @@ fn load_fills(edit tx: Tx, extraction_id: Int, at: Moment) -> List<Fill> {
   }
 
   for each in placements { fills[each.box].placements.push(each.placement) }
-  for each in weighings { fills[each.box].weighings.push(each.weighing) }
   fills.values()
+}
+
+data BoxWeighing is Row { box: Text, weighing: Weighing }
+
+fn with_weighings(edit tx: Tx, fills: [Fill], until: Moment) -> List<Fill> {
+  (tags, emptied) = (fills.map(fill => fill.box), fills.map(fill => fill.emptied_at))
+  weighings = tx.all<BoxWeighing>("""
+    select weighing.box, weighing.at, weighing.grams
+    from unnest({tags}::text[], {emptied}::timestamptz[]) as fill (box, emptied_at)
+    join {access.weighings()} on weighing.box = fill.box
+    where weighing.at <= {until} and weighing.at > coalesce(fill.emptied_at, '-infinity')
+    """)
+
+  var by_box = Map.of(fills, fill => (fill.box, fill))
+  for each in weighings { by_box[each.box].weighings.push(each.weighing) }
+  by_box.values()
 }
 
 data HiveArrival is Row { hive: Text, arrival: Arrival }
 data SiteBloom is Row { site_id: Int, bloom: Bloom }
-data HiveFeeding is Row { hive: Text, feeding: Feeding }
 
 fn load_field(edit tx: Tx, fills: [Fill], until: Moment) -> Field {
-  var hives = Set<Text>(), since = until
-  for fill in fills {
-    for placement in fill.placements {
-      hives.add(placement.hive else continue)
-      since = min(since, placement.at)
-    }
-  }
+  (hives, since) = hives_of(fills, until)
 
   // These begin with the arrival that was current at `since`.
   arrivals = tx.all<HiveArrival>("""
     select arrival.hive, arrival.at, move.site_id
-    from unnest({hives.keys()}::text[]) as wanted (hive)
+    from unnest({hives}::text[]) as wanted (hive)
     join {access.arrivals()} on arrival.hive = wanted.hive
     join {access.moves()} on move.id = arrival.move_id
     where arrival.at <= {until} and arrival.at >= coalesce(
@@ -95,15 +96,8 @@ fn load_field(edit tx: Tx, fills: [Fill], until: Moment) -> Field {
     select site_id, flower, starts_at, ends_at from {access.blooms()}
     where site_id = any({site_ids}) and starts_at <= {until} and ends_at >= {since}
     """)
-  syrup = tx.all<HiveFeeding>("""
-    select fed_hive.hive, feeding.id, feeding.starts_at, feeding.ends_at
-    from {access.fed_hives()} join {access.feedings()} on feeding.id = fed_hive.feeding_id
-    where fed_hive.hive = any({hives.keys()}) and feed = {Feed.syrup}
-      and starts_at <= {until} and (ends_at is null or ends_at >= {since})
-    order by feeding.id
-    """)
 
-  var field = Field {}
+  var field = load_syrup(edit tx, fills, until)
   for each in arrivals {
     field.arrivals_by_hive.get_or_insert(each.hive, []).push(each.arrival)
   }
@@ -112,9 +106,39 @@ fn load_field(edit tx: Tx, fills: [Fill], until: Moment) -> Field {
     field.blooms_by_site.get_or_insert(each.site_id, []).push(each.bloom)
   }
 
+  field
+}
+
+data HiveFeeding is Row { hive: Text, feeding: Feeding }
+
+// A field with just the feedings, which is all that a hold needs of it.
+pub fn load_syrup(edit tx: Tx, fills: [Fill], until: Moment) -> Field {
+  (hives, since) = hives_of(fills, until)
+  syrup = tx.all<HiveFeeding>("""
+    select fed_hive.hive, feeding.id, feeding.starts_at, feeding.ends_at
+    from {access.fed_hives()} join {access.feedings()} on feeding.id = fed_hive.feeding_id
+    where fed_hive.hive = any({hives}) and feed = {Feed.syrup}
+      and starts_at <= {until} and (ends_at is null or ends_at >= {since})
+    order by feeding.id
+    """)
+
+  var field = Field {}
   for each in syrup {
     field.syrup_by_hive.get_or_insert(each.hive, []).push(each.feeding)
   }
 
   field
+}
+
+// The hives that these boxes were on, and when the first of them went on.
+fn hives_of(fills: [Fill], until: Moment) -> (List<Text>, Moment) {
+  var hives = Set<Text>(), since = until
+  for fill in fills {
+    for placement in fill.placements {
+      hives.add(placement.hive else continue)
+      since = min(since, placement.at)
+    }
+  }
+
+  (hives.keys(), since)
 }
