@@ -1,7 +1,6 @@
 # Notes
 
 ## Open questions
-- **May a crew's late record lift a hold?** Here it may. A swap that's dated before the feeding turns a held drum clear, with no review and no sign that it was held. The alternative is to keep a drum held until the owner has seen the correction.
 - **Should a refilled box need a starting weight?** Here an extracted box is taken to be empty and off its hive, so all that it next weighs goes to its later stops. A box that went back on an orchard hive unrecorded, or kept most of its apple honey, and then spent one day in clover, gives a drum of pure clover. The alternative is to call a refill unknown up to its first weighing, as for a new box, which means more weighing.
 - **Should a split extraction's records share its weighed honey?** Here the earliest gets it, so a 1 g record that's dated first turns a drum of clover into unknown honey, and takes its value from the site. The alternative is to stir such records together, which changes the shares of drums that are already filled.
 - **Should there be a limit on the records behind one extraction?** There's none. If 2,000 boxes each met about 400 syrup feedings, tracing them runs out of memory. That drum, its page of drums and its period's returns then get 507 until the owner erases some. A limit would have to refuse a crew's record of a feeding.
@@ -16,9 +15,12 @@
 7. A site has repaid the trip only if its income, with the honey that may be sold, covers its costs.
 8. Only the owner can review a drum, erase a record or see money.
 9. An account has at most one token that works. A request that's still arriving when its token is replaced does nothing.
+10. Only an owner's request can make a held drum saleable, whatever crews send, in any order or at the same time.
+11. A crew's request gets `lifts_hold` only if it would have made a held drum saleable, and it then changes nothing.
 
 ## Other rules
-- Shares and holds follow the records as they stand, so a late or erased record changes drums that are already filled. A crew's late swap or feeding's end lifts a hold if it shows that the honey wasn't exposed, or that the box was refilled. A late extraction can do so only as rule 5 allows.
+- Shares and holds follow the records as they stand, so a late or erased record changes drums that are already filled. An owner's late swap or feeding's end lifts a hold if it shows that the honey wasn't exposed, or that the box was refilled. A late extraction can do so only as rule 5 allows.
+- A request that would lift a hold, and is also wrong in another way, gets that other error.
 - A release covers the extractions and the evidence that the owner saw. If those change and syrup is still in it, the drum is held again, even if an extraction was only erased and recorded anew. A rejection stands until the owner releases the drum.
 - A feeding with no end goes on until it's ended, and its end can't be moved.
 - A box that goes on or comes off at the very instant that a feeding starts or ends counts as exposed.

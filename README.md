@@ -9,6 +9,7 @@ Crews record moves, box swaps, weights, feedings and extractions, in any order a
 2. An extraction stirs its boxes together, so each of its drums gets the same mix. What the drums weigh beyond the boxes' weighed honey is **unknown**. If they weigh less, every share shrinks in proportion. A box that wasn't weighed gives unknown honey, but extraction losses can hide some: each gram that's lost is a gram less shown as unknown.
 3. If any of the boxes was on a hive during syrup feeding, all of those drums are **held** for the owner's review. The owner releases or rejects each drum by itself.
 4. A box's syrup carries from one of its extractions to the next, and onward, until a recorded swap puts it on a hive. So an extraction that's recorded a drum at a time holds every drum.
+5. Only an owner can make a held drum saleable. If a crew's late swap, extraction or end of a feeding would turn one `clear` or `released`, it gets 409 with the code `lifts_hold` and a message that names the drum. Nothing of it is saved, and the owner has to record it. A wrong record that was made before the drum was held can't be caught this way.
 
 So weigh a new box when it first goes on, and every box before it's extracted. Weighing at each move makes the estimate sharper. A site has one bloom at a time, so where flowers overlap, record the main one or a name such as "wildflower".
 

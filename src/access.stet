@@ -50,13 +50,13 @@ fn find_bearer(take token_hash: [u8; 32]) -> auth.LookupResult<Bearer> {
   :found(Bearer { account_id: holder.id, token_hash }, Int(holder.role))
 }
 
-pub check Member { pub readonly account_id: Int }
+pub check Member { pub readonly account_id: Int, pub readonly may_lift_holds: Bool }
 
 pub Member is verbs.Caller<Bearer> {
   checks = ["current token"]
   fn admit(take by: SignedIn<Bearer>, _given: (), edit tx: Tx) -> Member {
     check_token_is_current(edit tx, by)
-    Member { account_id: by.id.account_id }
+    Member { account_id: by.id.account_id, may_lift_holds: by.role == Int(Role.owner) }
   }
 }
 

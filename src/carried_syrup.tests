@@ -134,7 +134,7 @@ test "a release is refused if the pour that the owner looked at has been replace
     if is_erased {
       expect owner().delete("/extractions/{first}").status() == 204
     } else {
-      _ = created(post_swap(crew, 23, "B1", "H2"))
+      _ = created(post_swap(owner(), 23, "B1", "H2"))
     }
 
     _ = extract(crew, into("D2", 8_000, top_up: not is_erased), day: 22)
@@ -175,7 +175,7 @@ test "a swap at the instant of the earlier extraction is in between, and one at 
   with_server(() => {
     crew = fill_first_drum()
     _ = extract(crew, into("D2", 8_000), day: 30, hour: 6)
-    _ = created(post_swap(crew, day, "B1", "H1", hour))
+    _ = created(post_swap(owner(), day, "B1", "H1", hour))
     expect status("D2") == expected
   })
 }

@@ -233,5 +233,6 @@ pub Migrations is db.Schema {
         drop table renamed_flower
         """,
     ),
+    db.step("index_extraction_times", "create index on extraction (at)"),
   ]
 }

@@ -10,6 +10,7 @@ import ./access { Bearer, Member, Owner }
 import ./api { Added, Grams, Paging, Tag, Tags }
 import ./credit
 import ./equipment
+import ./holds
 import ./records
 import ./shares { SourceShare }
 import ./sites
@@ -84,7 +85,12 @@ fn add_extraction(caller: Member, edit tx: Tx, new: NewExtraction) -> Created<Ad
   api.check_has_happened("at", new.at)
   equipment.check_boxes(edit tx, new.boxes)
   equipment.check_distinct("drums", new.drums.map(pour => pour.drum))
+  Created(holds.guard(edit tx, caller, :extraction(new.boxes, new.at), same => {
+    save_extraction(caller, edit same, new)
+  }))
+}
 
+fn save_extraction(caller: Member, edit tx: Tx, new: NewExtraction) -> Added {
   added = row.required(tx.execute_one<Added>("""
     insert into {access.extractions()} (at, recorded_by)
     values ({new.at}, {caller.account_id}) returning id
@@ -99,7 +105,7 @@ fn add_extraction(caller: Member, edit tx: Tx, new: NewExtraction) -> Created<Ad
     tx.insert(access.pours(), Pour { extraction_id: added.id, drum_id, grams: pour.grams })
   }
 
-  Created(added)
+  added
 }
 
 fn drum_for(edit tx: Tx, pour: NewPour, field: Str) -> Int {

@@ -9,6 +9,7 @@ import server/verbs { Verbs }
 import ./access { Bearer, Member, Owner }
 import ./api { Added, Paging, Tag, Tags }
 import ./equipment
+import ./holds
 
 pub fn add_routes(edit router: http.Router<Bearer>) {
   router.read("GET /feedings", list_feedings)
@@ -73,14 +74,16 @@ data End is Json { ends_at: Moment }
 data Period is Row { id: Int, starts_at: Moment, ends_at: Moment? }
 
 // An end is final, since moving it earlier could lift a hold. The owner can erase the feeding.
-fn end_feeding(_: Member, edit tx: Tx, id: Int, end: End) {
+fn end_feeding(caller: Member, edit tx: Tx, id: Int, end: End) {
   period = error.found(tx.find<Period>(access.feedings(), id))
   if period.ends_at is not none {
     fail error.conflict("that feeding already has an end", code: "already_ended")
   }
 
   check_end(period.starts_at, end.ends_at)
-  tx.save(access.feedings(), period, Period { ..period, ends_at: end.ends_at })
+  holds.guard(edit tx, caller, :feeding_end(id, end.ends_at), same => {
+    same.save(access.feedings(), period, Period { ..period, ends_at: end.ends_at })
+  })
 }
 
 fn check_end(starts_at: Moment, ends_at: Moment) {

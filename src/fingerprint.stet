@@ -17,6 +17,16 @@ pub fn of(extraction_id: Int, evidence: [Exposure]) -> Text {
   "{digest}-{extraction_id}"
 }
 
+// Whether this could be a fingerprint of that extraction, for some evidence.
+pub fn names(fingerprint: Text, extraction_id: Int) -> Bool {
+  claim every evidence: List<Exposure> {
+    if is_of(fingerprint, extraction_id, evidence) { result }
+  }
+
+  (_, rest) = fingerprint.cut('-')
+  rest is some(id) and id.to_int() == extraction_id
+}
+
 pub spec fn is_of(fingerprint: Text, extraction_id: Int, evidence: [Exposure]) -> Bool {
   (digest, rest) = fingerprint.cut('-')
   rest is some(id) and id.to_int() == extraction_id and any text: Text {

@@ -1,5 +1,6 @@
 // Only an owner's request can make a held drum saleable. src/carried_syrup.tests tries that for
 // drawn records.
+import json
 import keys
 import tasks
 import server/scenarios { Reply, TestClient }
@@ -143,5 +144,37 @@ test "a crew may hold a released drum again, or clear it" {
     release("D1")
     _ = created(post_swap(crew, 2, "B1", none))
     expect status("D1") == "clear"
+  })
+}
+
+test "a request that's wrong in another way gets that error, and a retry is refused again" {
+  with_server(() => {
+    crew = fill_held_drum(day: 30)
+    _ = created(post_swap(crew, 22, "B1", "H1"))
+    expect extract(crew, 21, "B1", "D1").text_at("code") == "tag_taken"
+    expect post_swap(crew, 2, "B1", "H9").text_at("code") == "unknown_tag"
+
+    retrying = crew.with_header("idempotency-key", "k")
+    for _ in 0..2 { expect_refusal("D1", () => take_both_off(retrying, 2)) }
+  })
+}
+
+test "a large extraction is judged by all of its boxes" {
+  with_server(() => {
+    crew = fill_held_drum()
+    others = List.filled_by(250, number => "B1-{number}")
+    expect crew.post("/boxes", json.object().put("tags", others).put("empty_grams", 1).finish())
+        .status()
+      == 204
+
+    // In the order of their tags, B1 is the first box and B2 is the last.
+    _ = created(post_extraction(crew, 22, others + ["B1", "B2"], [into("D2", 12_000)]))
+    release("D2")
+    _ = created(post_swap(crew, 20, "B1-0", "H2"))
+    _ = created(post_feeding(crew, "H2", 22, 22))
+    expect_refusal("D2", () => post_swap(crew, 21, "B1-0", none))
+
+    _ = created(post_extraction(crew, 23, others[1..] + ["B2"], [into("D3", 12_000)]))
+    expect_refusal("D3", () => post_swap(crew, 22, "B2", "H1", hour: 1))
   })
 }

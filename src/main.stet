@@ -18,6 +18,7 @@ import ./weighings
 import ./feedings
 import ./extractions
 import ./drums
+import ./holds
 import ./reviews
 import ./requirements
 import ./money
@@ -88,7 +89,7 @@ pub fn main() {
         port,
         http_config,
         request => access.sign_in(request, owner_token),
-        http.json_errors,
+        holds.error_reply,
         add_routes,
       )
     }

@@ -9,6 +9,7 @@ import server/verbs { Verbs }
 import ./access { Bearer, Member, Owner }
 import ./api { Added, Paging, Tag }
 import ./equipment
+import ./holds
 
 pub fn add_routes(edit router: http.Router<Bearer>) {
   router.read("GET /swaps", list_swaps)
@@ -54,7 +55,8 @@ data Placement is Row { swap_id: Int, box: Text, hive: Text?, at: Moment }
 
 fn add_swap(caller: Member, edit tx: Tx, new: NewSwap) -> Created<Added> {
   api.check_has_happened("at", new.at)
-  equipment.check_boxes(edit tx, new.boxes.map(each => each.box))
+  boxes = new.boxes.map(each => each.box)
+  equipment.check_boxes(edit tx, boxes)
   hives = equipment.registered_hives(edit tx, new.boxes.filter_map(each => try each.hive))
 
   added = row.required(tx.execute_one<Added>("""
@@ -71,7 +73,10 @@ fn add_swap(caller: Member, edit tx: Tx, new: NewSwap) -> Created<Added> {
   }
 
   // The table's key refuses a box that already has a swap at that time, with 409.
-  _ = tx.insert_all(access.placements(), placements)
+  _ = holds.guard(edit tx, caller, :swap(boxes, new.at), same => {
+    same.insert_all(access.placements(), placements)
+  })
+
   Created(added)
 }
 

@@ -191,7 +191,7 @@ spec fn has_exposure(extraction: Extraction, field: Field) -> Bool {
   }
 }
 
-fn hold_on(extraction: Extraction, field: Field) -> Hold? {
+pub fn hold_on(extraction: Extraction, field: Field) -> Hold? {
   claim if any fill in extraction.fills { syrup.was_fed(fill, field) } { result is not none }
   claim (result is not none) == has_exposure(extraction, field)
   claim if result is some(hold) { is_hold_on(hold, extraction, field) }

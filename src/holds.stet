@@ -1,0 +1,140 @@
+// Only an owner's request may make a held drum saleable. Holds aren't stored, so a crew's record is
+// tried: the drums that it bears on are judged before and after it's written, in one transaction.
+import error
+import json { Json }
+import sql { Row }
+import server/db { Tx }
+import server/http
+import ./access { Member }
+import ./drum { Status }
+import ./drums { Label }
+import ./feedings
+import ./fingerprint
+import ./records
+import ./tank { Extraction, Hold }
+
+// A record that could lift a hold. A new feeding can't, since no release has seen its id.
+pub type Record =
+  | swap(boxes: List<Text>, at: Moment)
+  | extraction(boxes: List<Text>, at: Moment)
+  | feeding_end(feeding_id: Int, at: Moment)
+
+// Runs `write`, which saves `record`. Fails with 409 if a crew has thereby lifted a hold.
+pub fn guard<R: Owned>(
+  edit tx: Tx,
+  caller: Member,
+  record: Record,
+  write: fn(edit Tx) -> R fails error.Error,
+) -> R {
+  if caller.may_lift_holds { return write(edit tx) }
+  held = drums_that_are(edit tx, drums_in_reach(edit tx, record), status => status == :held)
+  written = write(edit tx)
+  if drums_that_are(edit tx, held, status => status.may_be_sold).first() is some(lifted) {
+    fail refusal(lifted.tag)
+  }
+
+  written
+}
+
+const refusal_code: Literal = "lifts_hold"
+
+// An error's own message is logged, so it can't have a tag in it. `error_reply` puts that in.
+fn refusal(tag: Text) -> error.Error {
+  error.with_sentence(
+    error.conflict(code: "{refusal_code}"),
+    `that would lift the hold on drum {tag}, so the owner has to record this`,
+    [("tag", tag)],
+  )
+}
+
+data Refusal is Json { error: Text, code: Text }
+
+pub fn error_reply(request: http.Request, failure: error.Error) -> http.Response {
+  if failure.client_code() == refusal_code and failure.sentence() is some((sentence, [(_, tag)])) {
+    message = sentence.replace(`{tag}`, tag)
+    return http.json(failure.status, json.encode(Refusal { error: message, code: refusal_code }))
+  }
+
+  http.json_errors(request, failure)
+}
+
+// ## Which drums a record bears on
+
+// This may find too many, but never too few. A day's ordinary work stops at the first statement.
+fn drums_in_reach(edit tx: Tx, record: Record) -> List<Label> {
+  at = match record {
+    :swap(_, at) | :extraction(_, at) | :feeding_end(_, at) => at
+  }
+
+  if tx.one<Int>("select id from {access.extractions()} where at >= {at} limit 1") is none {
+    return []
+  }
+
+  boxes = match record {
+    :swap(boxes, _) | :extraction(boxes, _) => boxes
+    :feeding_end(id, _) => boxes_on_fed_hives(edit tx, id)
+  }
+
+  // An added extraction changes a later one's evidence only if the box was refilled in between.
+  needs_refill = record is :extraction(_, _)
+  tx.all<Label>("""
+    select distinct drum.id, drum.tag
+    from {access.drums()} join {access.pours()} on pour.drum_id = drum.id
+    where pour.extraction_id in (
+      select later.extraction_id from {access.extracted_boxes()} later
+      where later.box = any({boxes}) and later.at >= {at} and (not {needs_refill} or exists (
+        select 1 from {access.placements()} put_on
+        where put_on.box = later.box and put_on.hive is not null
+          and put_on.at >= {at} and put_on.at < later.at)))
+    order by drum.id
+    """)
+}
+
+fn boxes_on_fed_hives(edit tx: Tx, feeding_id: Int) -> List<Text> {
+  tx.all<Text>("""
+    select distinct placement.box from {access.feedings()}
+    join {access.fed_hives()} on fed_hive.feeding_id = feeding.id
+    join {access.placements()} on placement.hive = fed_hive.hive
+    where feeding.id = {feeding_id} and feed = {feedings.Feed.syrup}
+    """)
+}
+
+// ## Their statuses, without tracing their shares
+
+data Poured is Row { extraction_id: Int, at: Moment, drum_ids: List<Int> }
+
+fn drums_that_are(edit tx: Tx, labels: [Label], is_wanted: fn(Status) -> Bool) -> List<Label> {
+  if labels.is_empty() { return [] }
+  var holds = Map.of(labels, label => (label.id, List<Hold>()))
+  reviews = drums.last_reviews(edit tx, holds.keys())
+  extractions = tx.all<Poured>("""
+    select extraction.id as extraction_id, extraction.at, array_agg(drum_id) as drum_ids
+    from {access.pours()} join {access.extractions()} on extraction.id = pour.extraction_id
+    where drum_id = any({holds.keys()}) group by extraction.id, extraction.at
+    """)
+  for Poured { extraction_id, at, drum_ids } in extractions {
+    is_reviewed = drum_ids.any(id => {
+      reviews.get(id) is some(review)
+        and review.fingerprints.any(seen => fingerprint.names(seen, extraction_id))
+    })
+
+    hold = find_hold(edit tx, extraction_id, at, is_reviewed) else continue
+    for id in drum_ids { holds[id].push(hold) }
+  }
+
+  labels.filter(label => is_wanted(drum.status_of(holds[label.id], reviews.get(label.id))))
+}
+
+const boxes_at_a_time = 100
+
+// All of an extraction's evidence may not fit in memory. Unless a review names the extraction, no
+// fingerprint of it can match, so a hold on some of its boxes gives the same status as one on all.
+fn find_hold(edit tx: Tx, id: Int, at: Moment, is_reviewed: Bool) -> Hold? {
+  all_fills = records.load_fills(edit tx, id, at)
+  for fills in all_fills.chunks(if is_reviewed { all_fills.size } else { boxes_at_a_time }) {
+    field = records.load_syrup(edit tx, fills, until: at)
+    if tank.hold_on(Extraction { id, at, fills, draws: [] }, field) is some(hold) { return hold }
+  }
+
+  none
+}
