@@ -178,3 +178,49 @@ test "a large extraction is judged by all of its boxes" {
     expect_refusal("D3", () => post_swap(crew, 22, "B2", "H1", hour: 1))
   })
 }
+
+// ## A crew's record that's already on its way
+
+// Each of these leaves D1 held for B1's syrup alone, which it wasn't before.
+type Rival = extraction | feeding | swap | erasure | other_feeding_ended
+
+fn Rival.prepare(self, crew: TestClient) {
+  _ = created(post_swap(crew, 1, "B1", "H1"))
+  if self != :feeding { _ = created(post_feeding(crew, "H1", 3, 5)) }
+  if self is :swap | :erasure { _ = created(post_swap(crew, 1, "B1", none, hour: 1)) }
+  if self == :other_feeding_ended {
+    _ = created(post_feeding(crew, "H2", 3, none))
+    _ = created(post_swap(crew, 9, "B2", "H2"))
+  }
+
+  if self != :extraction {
+    _ = created(post_extraction(crew, 21, ["B1", "B2"], [into("D1", 12_000)]))
+  }
+}
+
+fn Rival.send(self, crew: TestClient) -> Reply {
+  match self {
+    :extraction => extract(crew, 21, "B1", "D1")
+    :feeding => post_feeding(crew, "H1", 3, 5)
+    :swap => post_swap(owner(), 1, "B1", "H1", hour: 2)
+    :erasure => owner().delete("/swaps/2")
+    :other_feeding_ended => post_feeding_end(owner(), 2, 4)
+  }
+}
+
+test "a drum that's seen to be held isn't cleared by a crew's record that was on its way" {
+  set_time_limit(10m)
+  rival = each(Rival.all)
+  with_server(() => {
+    crew = scenes.equipped_crew()
+    rival.prepare(crew)
+    seen = simulate(only: [], () => tasks.map_index(2, i => {
+      if i == 0 { return "{post_swap(crew, 2, "B1", none).status()}" }
+      expect rival.send(crew).status() is 201 | 204
+      status("D1")
+    }))
+
+    expect (seen[0], seen[1]) is ("201", "clear") | ("409", "held")
+    expect status("D1") == seen[1]
+  })
+}
