@@ -20,6 +20,7 @@
 
 ## Other rules
 - Shares and holds follow the records as they stand, so a late or erased record changes drums that are already filled. An owner's late swap or feeding's end lifts a hold if it shows that the honey wasn't exposed, or that the box was refilled. A late extraction can do so only as rule 5 allows.
+- Extractions, erasures, and swaps and feedings that aren't dated after every extraction are saved one at a time, so one may wait for another.
 - A request that would lift a hold, and is also wrong in another way, gets that other error.
 - A release covers the extractions and the evidence that the owner saw. If those change and syrup is still in it, the drum is held again, even if an extraction was only erased and recorded anew. A rejection stands until the owner releases the drum.
 - A feeding with no end goes on until it's ended, and its end can't be moved.

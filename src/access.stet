@@ -140,6 +140,14 @@ pub type Pours {}
 Pours is tables.Shared { name = "pour" }
 pub fn pours() -> sql.Writable<Pours, sql.Everyone> { Pours.rows() }
 
+pub type HoldTurn {}
+HoldTurn is tables.Shared { name = "hold_turn" }
+pub fn hold_turn() -> sql.Writable<HoldTurn, sql.Everyone> { HoldTurn.rows() }
+
+pub type LastExtraction {}
+LastExtraction is tables.Shared { name = "last_extraction" }
+pub fn last_extraction() -> sql.Writable<LastExtraction, sql.Everyone> { LastExtraction.rows() }
+
 // ## Tables for the owner
 
 pub type Accounts {}

@@ -233,6 +233,20 @@ pub Migrations is db.Schema {
         drop table renamed_flower
         """,
     ),
-    db.step("index_extraction_times", "create index on extraction (at)"),
+    // src/holds.stet locks these two rows. No extraction is dated after last_extraction.at, which
+    // is set at the commit so that it's locked briefly.
+    db.step(
+      "create_hold_turn_and_last_extraction",
+      """
+        create table hold_turn (taken bigint not null);
+        insert into hold_turn values (0);
+        create table last_extraction (at timestamptz not null);
+        create function note_extraction() returns trigger language plpgsql as $$
+          begin update last_extraction set at = new.at where at < new.at; return null; end $$;
+        create constraint trigger note_extraction after insert or update on extraction
+          deferrable initially deferred for each row execute function note_extraction();
+        insert into last_extraction select coalesce(max(at), '-infinity') from extraction
+        """,
+    ),
   ]
 }

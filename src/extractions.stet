@@ -10,7 +10,7 @@ import ./access { Bearer, Member, Owner }
 import ./api { Added, Grams, Paging, Tag, Tags }
 import ./credit
 import ./equipment
-import ./holds
+import ./holds { Record }
 import ./records
 import ./shares { SourceShare }
 import ./sites
@@ -85,9 +85,8 @@ fn add_extraction(caller: Member, edit tx: Tx, new: NewExtraction) -> Created<Ad
   api.check_has_happened("at", new.at)
   equipment.check_boxes(edit tx, new.boxes)
   equipment.check_distinct("drums", new.drums.map(pour => pour.drum))
-  Created(holds.guard(edit tx, caller, :extraction(new.boxes, new.at), same => {
-    save_extraction(caller, edit same, new)
-  }))
+  record = Record { kind: :extraction(new.boxes), at: new.at }
+  Created(holds.guard(edit tx, caller, record, same => save_extraction(caller, edit same, new)))
 }
 
 fn save_extraction(caller: Member, edit tx: Tx, new: NewExtraction) -> Added {
@@ -124,6 +123,7 @@ fn drum_for(edit tx: Tx, pour: NewPour, field: Str) -> Int {
 
 // A drum that has no other honey goes with the extraction.
 fn erase_extraction(_: Owner, edit tx: Tx, id: Int) {
+  holds.take_turn(edit tx)
   drum_ids = tx.all<Int>("select drum_id from {access.pours()} where extraction_id = {id}")
   tx.must_change("delete from {access.extractions()} where id = {id}")
   tx.execute("""

@@ -9,7 +9,7 @@ import server/verbs { Verbs }
 import ./access { Bearer, Member, Owner }
 import ./api { Added, Paging, Tag, Tags }
 import ./equipment
-import ./holds
+import ./holds { Record }
 
 pub fn add_routes(edit router: http.Router<Bearer>) {
   router.read("GET /feedings", list_feedings)
@@ -58,7 +58,11 @@ fn add_feeding(caller: Member, edit tx: Tx, new: NewFeeding) -> Created<Added> {
   api.check_has_happened("starts_at", new.starts_at)
   if new.ends_at is some(ends_at) { check_end(new.starts_at, ends_at) }
   equipment.check_hives(edit tx, new.hives)
+  record = Record { kind: :feeding, at: new.starts_at }
+  Created(holds.guard(edit tx, caller, record, same => save_feeding(caller, edit same, new)))
+}
 
+fn save_feeding(caller: Member, edit tx: Tx, new: NewFeeding) -> Added {
   added = row.required(tx.execute_one<Added>("""
     insert into {access.feedings()} (feed, starts_at, ends_at, recorded_by)
     values ({new.feed}, {new.starts_at}, {new.ends_at}, {caller.account_id}) returning id
@@ -67,7 +71,7 @@ fn add_feeding(caller: Member, edit tx: Tx, new: NewFeeding) -> Created<Added> {
     access.fed_hives(),
     new.hives.map(hive => FedHive { feeding_id: added.id, hive }),
   )
-  Created(added)
+  added
 }
 
 data End is Json { ends_at: Moment }
@@ -81,7 +85,7 @@ fn end_feeding(caller: Member, edit tx: Tx, id: Int, end: End) {
   }
 
   check_end(period.starts_at, end.ends_at)
-  holds.guard(edit tx, caller, :feeding_end(id, end.ends_at), same => {
+  holds.guard(edit tx, caller, Record { kind: :feeding_end(id), at: end.ends_at }, same => {
     same.save(access.feedings(), period, Period { ..period, ends_at: end.ends_at })
   })
 }
@@ -93,5 +97,6 @@ fn check_end(starts_at: Moment, ends_at: Moment) {
 }
 
 fn erase_feeding(_: Owner, edit tx: Tx, id: Int) {
+  holds.take_turn(edit tx)
   tx.must_change("delete from {access.feedings()} where id = {id}")
 }

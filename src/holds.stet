@@ -13,11 +13,14 @@ import ./fingerprint
 import ./records
 import ./tank { Extraction, Hold }
 
-// A record that could lift a hold. A new feeding can't, since no release has seen its id.
-pub type Record =
-  | swap(boxes: List<Text>, at: Moment)
-  | extraction(boxes: List<Text>, at: Moment)
-  | feeding_end(feeding_id: Int, at: Moment)
+// A record that bears on holds, and the time from which it does.
+pub data Record { kind: Kind, at: Moment }
+
+pub type Kind =
+  | swap(boxes: List<Text>)
+  | extraction(boxes: List<Text>)
+  | feeding
+  | feeding_end(feeding_id: Int)
 
 // Runs `write`, which saves `record`. Fails with 409 if a crew has thereby lifted a hold.
 pub fn guard<R: Owned>(
@@ -26,7 +29,18 @@ pub fn guard<R: Owned>(
   record: Record,
   write: fn(edit Tx) -> R fails error.Error,
 ) -> R {
-  if caller.may_lift_holds { return write(edit tx) }
+  is_late =
+    tx.one<Int>("select 1 from {access.last_extraction()} where at >= {record.at}") is not none
+  if not is_late and record.kind is not :extraction(_) {
+    // The day's ordinary work changes no drum, and needs no turn. The lock has it run again if a
+    // later extraction has been saved meanwhile.
+    written = write(edit tx)
+    _ = tx.one<Int>("select 1 from {access.last_extraction()} for share")
+    return written
+  }
+
+  take_turn(edit tx)
+  if not is_late or caller.may_lift_holds { return write(edit tx) }
   held = drums_that_are(edit tx, drums_in_reach(edit tx, record), status => status == :held)
   written = write(edit tx)
   if drums_that_are(edit tx, held, status => status.may_be_sold).first() is some(lifted) {
@@ -35,6 +49,14 @@ pub fn guard<R: Owned>(
 
   written
 }
+
+// Writes that change holds go one at a time. Being serializable isn't enough, since a record could
+// then be judged before a drum was held, and commit after the drum had been shown as held.
+pub fn take_turn(edit tx: Tx) {
+  tx.execute("update {access.hold_turn()} set taken = taken + 1")
+}
+
+// ## The refusal
 
 const refusal_code: Literal = "lifts_hold"
 
@@ -58,34 +80,27 @@ pub fn error_reply(request: http.Request, failure: error.Error) -> http.Response
   http.json_errors(request, failure)
 }
 
-// ## Which drums a record bears on
+// ## Which drums a record could make saleable
 
-// This may find too many, but never too few. A day's ordinary work stops at the first statement.
+// This may find too many, but never too few.
 fn drums_in_reach(edit tx: Tx, record: Record) -> List<Label> {
-  at = match record {
-    :swap(_, at) | :extraction(_, at) | :feeding_end(_, at) => at
-  }
-
-  if tx.one<Int>("select id from {access.extractions()} where at >= {at} limit 1") is none {
-    return []
-  }
-
-  boxes = match record {
-    :swap(boxes, _) | :extraction(boxes, _) => boxes
-    :feeding_end(id, _) => boxes_on_fed_hives(edit tx, id)
+  boxes = match record.kind {
+    :swap(boxes) | :extraction(boxes) => boxes
+    :feeding_end(id) => boxes_on_fed_hives(edit tx, id)
+    :feeding => return []  // It only adds evidence, with an id that no release has seen.
   }
 
   // An added extraction changes a later one's evidence only if the box was refilled in between.
-  needs_refill = record is :extraction(_, _)
+  needs_refill = record.kind is :extraction(_)
   tx.all<Label>("""
     select distinct drum.id, drum.tag
     from {access.drums()} join {access.pours()} on pour.drum_id = drum.id
     where pour.extraction_id in (
       select later.extraction_id from {access.extracted_boxes()} later
-      where later.box = any({boxes}) and later.at >= {at} and (not {needs_refill} or exists (
+      where later.box = any({boxes}) and later.at >= {record.at} and (not {needs_refill} or exists (
         select 1 from {access.placements()} put_on
         where put_on.box = later.box and put_on.hive is not null
-          and put_on.at >= {at} and put_on.at < later.at)))
+          and put_on.at >= {record.at} and put_on.at < later.at)))
     order by drum.id
     """)
 }

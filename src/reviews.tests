@@ -104,6 +104,15 @@ test "a release from before reviews named their extractions still stands" {
   test_db.run(main.main, old_steps, inserts: [old_release], () => { expect status() == "released" })
 }
 
+test "a crew can't lift the hold on a drum from before the upgrade that forbade it" {
+  test_db.run(main.main, database.Migrations.steps[..14], inserts: [old_release], () => {
+    crew = scenes.add_crew("ann")
+    _ = created(post_swap(crew, 4, "B1", none))
+    expect post_swap(crew, 2, "B1", none).text_at("code") == "lifts_hold"
+    expect status() == "held"
+  })
+}
+
 // These add to `old_release`. The top-up has the first pour's syrup, and so the same digest.
 const old_top_up: Sql = """
   insert into extraction (at, recorded_by) values ('2026-05-22Z', 1);

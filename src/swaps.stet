@@ -9,7 +9,7 @@ import server/verbs { Verbs }
 import ./access { Bearer, Member, Owner }
 import ./api { Added, Paging, Tag }
 import ./equipment
-import ./holds
+import ./holds { Record }
 
 pub fn add_routes(edit router: http.Router<Bearer>) {
   router.read("GET /swaps", list_swaps)
@@ -73,7 +73,7 @@ fn add_swap(caller: Member, edit tx: Tx, new: NewSwap) -> Created<Added> {
   }
 
   // The table's key refuses a box that already has a swap at that time, with 409.
-  _ = holds.guard(edit tx, caller, :swap(boxes, new.at), same => {
+  _ = holds.guard(edit tx, caller, Record { kind: :swap(boxes), at: new.at }, same => {
     same.insert_all(access.placements(), placements)
   })
 
@@ -81,5 +81,6 @@ fn add_swap(caller: Member, edit tx: Tx, new: NewSwap) -> Created<Added> {
 }
 
 fn erase_swap(_: Owner, edit tx: Tx, id: Int) {
+  holds.take_turn(edit tx)
   tx.must_change("delete from {access.swaps()} where id = {id}")
 }
