@@ -10,6 +10,7 @@ import server/db { Tx }
 import server/http { SignedIn, Staff }
 import server/tables
 import server/verbs
+import ./holds { Guarded }
 
 // ## Callers
 // A handler that takes a Member is for everyone in the business, and one that takes an Owner is for
@@ -79,6 +80,7 @@ fn check_token_is_current(edit tx: Tx, caller: SignedIn<Bearer>) {
 }
 
 // ## Tables that the whole business shares
+// A change to placements, feedings or extracted boxes can lift a hold, so it needs src/holds.stet.
 
 pub type Sites {}
 Sites is tables.Shared { name = "site" }
@@ -110,7 +112,11 @@ pub fn swaps() -> sql.Writable<Swaps, sql.Everyone> { Swaps.rows() }
 
 pub type Placements {}
 Placements is tables.Shared { name = "placement" }
-pub fn placements() -> sql.Writable<Placements, sql.Everyone> { Placements.rows() }
+pub fn placements() -> sql.Rows<Placements> { Placements.rows().read_only() }
+
+pub fn placements_to_change(_: Guarded) -> sql.Writable<Placements, sql.Everyone> {
+  Placements.rows()
+}
 
 pub type Weighings {}
 Weighings is tables.Shared { name = "weighing" }
@@ -118,7 +124,9 @@ pub fn weighings() -> sql.Writable<Weighings, sql.Everyone> { Weighings.rows() }
 
 pub type Feedings {}
 Feedings is tables.Shared { name = "feeding" }
-pub fn feedings() -> sql.Writable<Feedings, sql.Everyone> { Feedings.rows() }
+pub fn feedings() -> sql.Rows<Feedings> { Feedings.rows().read_only() }
+
+pub fn feedings_to_change(_: Guarded) -> sql.Writable<Feedings, sql.Everyone> { Feedings.rows() }
 
 pub type FedHives {}
 FedHives is tables.Shared { name = "fed_hive" }
@@ -130,7 +138,11 @@ pub fn extractions() -> sql.Writable<Extractions, sql.Everyone> { Extractions.ro
 
 pub type ExtractedBoxes {}
 ExtractedBoxes is tables.Shared { name = "extracted_box" }
-pub fn extracted_boxes() -> sql.Writable<ExtractedBoxes, sql.Everyone> { ExtractedBoxes.rows() }
+pub fn extracted_boxes() -> sql.Rows<ExtractedBoxes> { ExtractedBoxes.rows().read_only() }
+
+pub fn extracted_boxes_to_change(_: Guarded) -> sql.Writable<ExtractedBoxes, sql.Everyone> {
+  ExtractedBoxes.rows()
+}
 
 pub type Drums {}
 Drums is tables.Shared { name = "drum" }

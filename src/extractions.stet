@@ -10,7 +10,7 @@ import ./access { Bearer, Member, Owner }
 import ./api { Added, Grams, Paging, Tag, Tags }
 import ./credit
 import ./equipment
-import ./holds { Record }
+import ./holds { Guarded, Record }
 import ./records
 import ./shares { SourceShare }
 import ./sites
@@ -86,10 +86,12 @@ fn add_extraction(caller: Member, edit tx: Tx, new: NewExtraction) -> Created<Ad
   equipment.check_boxes(edit tx, new.boxes)
   equipment.check_distinct("drums", new.drums.map(pour => pour.drum))
   record = Record { kind: :extraction(new.boxes), at: new.at }
-  Created(holds.guard(edit tx, caller, record, same => save_extraction(caller, edit same, new)))
+  Created(holds.guard(edit tx, caller, record, (same, guarded) => {
+    save_extraction(caller, edit same, guarded, new)
+  }))
 }
 
-fn save_extraction(caller: Member, edit tx: Tx, new: NewExtraction) -> Added {
+fn save_extraction(caller: Member, edit tx: Tx, guarded: Guarded, new: NewExtraction) -> Added {
   added = row.required(tx.execute_one<Added>("""
     insert into {access.extractions()} (at, recorded_by)
     values ({new.at}, {caller.account_id}) returning id
@@ -97,7 +99,7 @@ fn save_extraction(caller: Member, edit tx: Tx, new: NewExtraction) -> Added {
 
   // The table's key refuses a box that was already extracted at that time, with 409.
   boxes = new.boxes.map(box => ExtractedBox { extraction_id: added.id, box, at: new.at })
-  _ = tx.insert_all(access.extracted_boxes(), boxes)
+  _ = tx.insert_all(access.extracted_boxes_to_change(guarded), boxes)
 
   for index, pour in new.drums {
     drum_id = drum_for(edit tx, pour, field: "drums[{index}]")
@@ -122,8 +124,8 @@ fn drum_for(edit tx: Tx, pour: NewPour, field: Str) -> Int {
 }
 
 // A drum that has no other honey goes with the extraction.
-fn erase_extraction(_: Owner, edit tx: Tx, id: Int) {
-  holds.take_turn(edit tx)
+fn erase_extraction(owner: Owner, edit tx: Tx, id: Int) {
+  _ = holds.begin_erasing(edit tx, owner)
   drum_ids = tx.all<Int>("select drum_id from {access.pours()} where extraction_id = {id}")
   tx.must_change("delete from {access.extractions()} where id = {id}")
   tx.execute("""

@@ -9,7 +9,7 @@ import server/verbs { Verbs }
 import ./access { Bearer, Member, Owner }
 import ./api { Added, Paging, Tag, Tags }
 import ./equipment
-import ./holds { Record }
+import ./holds { Guarded, Record }
 
 pub fn add_routes(edit router: http.Router<Bearer>) {
   router.read("GET /feedings", list_feedings)
@@ -59,12 +59,14 @@ fn add_feeding(caller: Member, edit tx: Tx, new: NewFeeding) -> Created<Added> {
   if new.ends_at is some(ends_at) { check_end(new.starts_at, ends_at) }
   equipment.check_hives(edit tx, new.hives)
   record = Record { kind: :feeding, at: new.starts_at }
-  Created(holds.guard(edit tx, caller, record, same => save_feeding(caller, edit same, new)))
+  Created(holds.guard(edit tx, caller, record, (same, guarded) => {
+    save_feeding(caller, edit same, guarded, new)
+  }))
 }
 
-fn save_feeding(caller: Member, edit tx: Tx, new: NewFeeding) -> Added {
+fn save_feeding(caller: Member, edit tx: Tx, guarded: Guarded, new: NewFeeding) -> Added {
   added = row.required(tx.execute_one<Added>("""
-    insert into {access.feedings()} (feed, starts_at, ends_at, recorded_by)
+    insert into {access.feedings_to_change(guarded)} (feed, starts_at, ends_at, recorded_by)
     values ({new.feed}, {new.starts_at}, {new.ends_at}, {caller.account_id}) returning id
     """))
   _ = tx.insert_all(
@@ -85,8 +87,10 @@ fn end_feeding(caller: Member, edit tx: Tx, id: Int, end: End) {
   }
 
   check_end(period.starts_at, end.ends_at)
-  holds.guard(edit tx, caller, Record { kind: :feeding_end(id), at: end.ends_at }, same => {
-    same.save(access.feedings(), period, Period { ..period, ends_at: end.ends_at })
+  record = Record { kind: :feeding_end(id), at: end.ends_at }
+  holds.guard(edit tx, caller, record, (same, guarded) => {
+    ended = Period { ..period, ends_at: end.ends_at }
+    same.save(access.feedings_to_change(guarded), period, ended)
   })
 }
 
@@ -96,7 +100,7 @@ fn check_end(starts_at: Moment, ends_at: Moment) {
   }
 }
 
-fn erase_feeding(_: Owner, edit tx: Tx, id: Int) {
-  holds.take_turn(edit tx)
-  tx.must_change("delete from {access.feedings()} where id = {id}")
+fn erase_feeding(owner: Owner, edit tx: Tx, id: Int) {
+  guarded = holds.begin_erasing(edit tx, owner)
+  tx.must_change("delete from {access.feedings_to_change(guarded)} where id = {id}")
 }

@@ -5,7 +5,7 @@ import json { Json }
 import sql { Row }
 import server/db { Tx }
 import server/http
-import ./access { Member }
+import ./access { Member, Owner }
 import ./drum { Status }
 import ./drums { Label }
 import ./feedings
@@ -22,27 +22,30 @@ pub type Kind =
   | feeding
   | feeding_end(feeding_id: Int)
 
+// Permission to change the records that holds depend on.
+pub check Guarded {}
+
 // Runs `write`, which saves `record`. Fails with 409 if a crew has thereby lifted a hold.
 pub fn guard<R: Owned>(
   edit tx: Tx,
   caller: Member,
   record: Record,
-  write: fn(edit Tx) -> R fails error.Error,
+  write: fn(edit Tx, Guarded) -> R fails error.Error,
 ) -> R {
   is_late =
     tx.one<Int>("select 1 from {access.last_extraction()} where at >= {record.at}") is not none
   if not is_late and record.kind is not :extraction(_) {
     // The day's ordinary work changes no drum, and needs no turn. The lock has it run again if a
     // later extraction has been saved meanwhile.
-    written = write(edit tx)
+    written = write(edit tx, Guarded {})
     _ = tx.one<Int>("select 1 from {access.last_extraction()} for share")
     return written
   }
 
   take_turn(edit tx)
-  if not is_late or caller.may_lift_holds { return write(edit tx) }
+  if not is_late or caller.may_lift_holds { return write(edit tx, Guarded {}) }
   held = drums_that_are(edit tx, drums_in_reach(edit tx, record), status => status == :held)
-  written = write(edit tx)
+  written = write(edit tx, Guarded {})
   if drums_that_are(edit tx, held, status => status.may_be_sold).first() is some(lifted) {
     fail refusal(lifted.tag)
   }
@@ -50,9 +53,15 @@ pub fn guard<R: Owned>(
   written
 }
 
+// An owner's erasure is never refused, but it has to take its turn.
+pub fn begin_erasing(edit tx: Tx, _: Owner) -> Guarded {
+  take_turn(edit tx)
+  Guarded {}
+}
+
 // Writes that change holds go one at a time. Being serializable isn't enough, since a record could
 // then be judged before a drum was held, and commit after the drum had been shown as held.
-pub fn take_turn(edit tx: Tx) {
+fn take_turn(edit tx: Tx) {
   tx.execute("update {access.hold_turn()} set taken = taken + 1")
 }
 

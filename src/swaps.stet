@@ -73,14 +73,14 @@ fn add_swap(caller: Member, edit tx: Tx, new: NewSwap) -> Created<Added> {
   }
 
   // The table's key refuses a box that already has a swap at that time, with 409.
-  _ = holds.guard(edit tx, caller, Record { kind: :swap(boxes), at: new.at }, same => {
-    same.insert_all(access.placements(), placements)
+  _ = holds.guard(edit tx, caller, Record { kind: :swap(boxes), at: new.at }, (same, guarded) => {
+    same.insert_all(access.placements_to_change(guarded), placements)
   })
 
   Created(added)
 }
 
-fn erase_swap(_: Owner, edit tx: Tx, id: Int) {
-  holds.take_turn(edit tx)
+fn erase_swap(owner: Owner, edit tx: Tx, id: Int) {
+  _ = holds.begin_erasing(edit tx, owner)
   tx.must_change("delete from {access.swaps()} where id = {id}")
 }
