@@ -28,15 +28,33 @@ def start():
     raise AssertionError("the server didn't start: " + open("server.log").read())
 
 
-def call(method, path, **body):
-    headers = {"Content-Type": "application/json", "Authorization": f"Bearer {TOKEN}"}
+def send(token, method, path, **body):
+    headers = {"Content-Type": "application/json", "Authorization": f"Bearer {token}"}
     connection = http.client.HTTPConnection("127.0.0.1", PORT, timeout=600)
     connection.request(method, path, json.dumps(body) if body else None, headers)
     response = connection.getresponse()
     text = response.read()
     connection.close()
-    assert response.status < 300, (method, path, response.status, text)
-    return json.loads(text) if text else None
+    return response.status, json.loads(text) if text else None
+
+
+def call(method, path, **body):
+    status, reply = send(TOKEN, method, path, **body)
+    assert status < 300, (method, path, status, reply)
+    return reply
+
+
+def add_crew():
+    account = call("POST", "/accounts", name="ann", role="crew")["id"]
+    return call("POST", f"/accounts/{account}/token")["token"]
+
+
+def timed_post(token, path, **body):
+    """Returns the error's code if there is one, and otherwise the status."""
+    began = time.monotonic()
+    status, reply = send(token, "POST", path, **body)
+    print(f"{time.monotonic() - began:.2f} s  POST {path} {status}")
+    return (reply or {}).get("code", status)
 
 
 def timed_get(path):
@@ -52,6 +70,10 @@ def day(number):
 
 def tags(prefix, count):
     return [f"{prefix}-{number}".rjust(40, "x") for number in range(count)]
+
+
+def taken_off(boxes):
+    return [{"box": box, "hive": None} for box in boxes]
 
 
 def work_season(crew):
@@ -100,6 +122,23 @@ def check_reports():
     assert report["unknown_grams"] == CREWS * 4 * DRUMS * DRUM_GRAMS - 2 * measured
 
 
+def record_late():
+    """Each record is as large as the limits allow, and bears on 500 held drums."""
+    crew, hives, boxes = add_crew(), tags("H0", BATCH), tags("B0-0", BATCH)
+    assert timed_post(crew, "/swaps", at="2024-01-01T12:00:00Z", boxes=taken_off(boxes)) == "lifts_hold"
+    assert timed_post(crew, "/swaps", at=day(6), boxes=taken_off(boxes)) == 201
+
+    placed = [{"box": box, "hive": hive} for box, hive in zip(boxes, hives)]
+    drums = [{"drum": tag, "grams": DRUM_GRAMS} for tag in tags("L", DRUMS)]
+    assert timed_post(crew, "/swaps", at=day(8), boxes=placed) == 201
+    assert timed_post(crew, "/extractions", at=day(7), boxes=boxes, drums=drums) == "lifts_hold"
+
+    feeding = call("POST", "/feedings", feed="syrup", starts_at=day(70), hives=hives)["id"]
+    assert timed_post(crew, f"/feedings/{feeding}/end", ends_at=day(71)) == "lifts_hold"
+    assert timed_post(crew, f"/feedings/{feeding}/end", ends_at=day(81)) == 204
+    assert timed_post(crew, "/swaps", at=day(160), boxes=taken_off(boxes)) == 201
+
+
 def review_drum_of_many_blooms():
     """Tracing this drum takes more than a request's default CPU time."""
     boxes = tags("M", BATCH)
@@ -145,6 +184,7 @@ if __name__ == "__main__":
         with ThreadPoolExecutor(CREWS) as crews:
             list(crews.map(work_season, range(CREWS)))
         check_reports()
+        record_late()
         review_drum_of_many_blooms()
         extract_a_drum_at_a_time()
     finally:
