@@ -40,5 +40,6 @@
 - A period's returns count the payments and extractions from `from` up to, but not including, `until`. Honey that's still in boxes isn't counted, and a site's honey value is rounded down to a cent.
 - A site that hasn't repaid the trip `depends_on_review` if releasing all its held honey would repay it.
 - The returns report gets 504 after ten minutes, and any other read after 30 seconds. A shorter period, or a smaller `?limit=` on a list, takes less time.
+- A swap, feeding or extraction has ten minutes to be saved, since a crew's late one is checked against every later drum of its boxes. If that takes seconds and other writes keep getting in its way, they wait for it. Should hundreds be saved during one such check, Postgres can run out of room to track them, and the rest get 503 until it ends.
 - `GET /healthz` says that the server is up, even if the database isn't.
 - One record has at most 2,000 hives or boxes and 500 drums. A weight is at most ten tonnes, a payment 10,000,000,000 cents, a price 1,000,000 cents a kilogram and a request's body 512 KiB.

@@ -4,6 +4,7 @@
 #
 #     DATA=$(mktemp -d) PORT=8091 PROGRAM=$PWD/tmp/main kit/bin/with-database slow/late_records.py
 import os
+import subprocess
 import sys
 import threading
 from concurrent.futures import ThreadPoolExecutor
@@ -31,6 +32,9 @@ def swap_beside_daily_work(crew):
     hives, boxes = put_on_hives("A")
     call("POST", "/feedings", feed="syrup", starts_at=day(3), ends_at=day(5), hives=hives)
     extract_a_drum_at_a_time(boxes, enumerate(tags("A", 133), start=160))
+
+    # Once Postgres knows that a table is small, it scans all of it.
+    subprocess.run(["psql", os.environ["DATABASE_URL"], "-qc", "analyze swap"], check=True)
     is_done = threading.Event()
 
     def work():

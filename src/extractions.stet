@@ -19,8 +19,10 @@ import ./syrup { Exposure }
 pub fn add_routes(edit router: http.Router<Bearer>) {
   router.read("GET /extractions", list_extractions)
   router.query("GET /extractions/:id/boxes", trace_boxes)
-  router.change("POST /extractions", add_extraction)
-  router.change("DELETE /extractions/:id", erase_extraction)
+  router.with(holds.route_options, group => {
+    group.change("POST /extractions", add_extraction)
+    group.change("DELETE /extractions/:id", erase_extraction)
+  })
 }
 
 data Poured is Json { drum: Text, grams: Int }

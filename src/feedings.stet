@@ -13,9 +13,11 @@ import ./holds { Guarded, Record }
 
 pub fn add_routes(edit router: http.Router<Bearer>) {
   router.read("GET /feedings", list_feedings)
-  router.change("POST /feedings", add_feeding)
-  router.change("POST /feedings/:id/end", end_feeding)
-  router.change("DELETE /feedings/:id", erase_feeding)
+  router.with(holds.route_options, group => {
+    group.change("POST /feedings", add_feeding)
+    group.change("POST /feedings/:id/end", end_feeding)
+    group.change("DELETE /feedings/:id", erase_feeding)
+  })
 }
 
 pub type Feed = syrup | pollen

@@ -22,6 +22,10 @@ pub type Kind =
   | feeding
   | feeding_end(feeding_id: Int)
 
+// For the routes that use this module. A late record may bear on years of drums, or wait for one
+// that does, and a reviewed hold needs all of its evidence at once.
+pub const route_options = http.Options { time_limit: 10m, memory: 2 << 30 }
+
 // Permission to change the records that holds depend on.
 pub check Guarded {}
 

@@ -80,6 +80,9 @@ pub fn main() {
   // handler has checked is still true when it commits.
   var opened = db.open_from_settings(db.all_serializable())
   opened.idle_transaction_timeout = max_tracing_time
+
+  // A crew's late record may be checked for seconds, and so lose to other writes at every try.
+  opened.max_write_pause = max_tracing_time
   opened.migrate<database.Migrations>()
 
   cores.each(config.core_count(port), _ => {

@@ -13,8 +13,10 @@ import ./holds { Record }
 
 pub fn add_routes(edit router: http.Router<Bearer>) {
   router.read("GET /swaps", list_swaps)
-  router.change("POST /swaps", add_swap)
-  router.change("DELETE /swaps/:id", erase_swap)
+  router.with(holds.route_options, group => {
+    group.change("POST /swaps", add_swap)
+    group.change("DELETE /swaps/:id", erase_swap)
+  })
 }
 
 data SwappedBox { box: Text, hive: Text? }
