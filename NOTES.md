@@ -1,9 +1,7 @@
 # Notes
 
 ## Open questions
-- **Should a refilled box need a starting weight?** Here an extracted box is taken to be empty and off its hive, so all that it next weighs goes to its later stops. A box that went back on an orchard hive unrecorded, or kept most of its apple honey, and then spent one day in clover, gives a drum of pure clover. The alternative is to call a refill unknown up to its first weighing, as for a new box, which means more weighing.
-- **Should a split extraction's records share its weighed honey?** Here the earliest gets it, so a 1 g record that's dated first turns a drum of clover into unknown honey, and takes its value from the site. The alternative is to stir such records together, which changes the shares of drums that are already filled.
-- **Should there be a limit on the records behind one extraction?** There's none. If 2,000 boxes each met about 400 syrup feedings, tracing them runs out of memory. That drum, its page of drums and its period's returns then get 507 until the owner erases some. A limit would have to refuse a crew's record of a feeding.
+There are none.
 
 ## Rules that must always hold
 1. A drum's source shares add up to its weight, to the gram.
@@ -26,7 +24,7 @@
 - A feeding with no end goes on until it's ended, and its end can't be moved.
 - A box that goes on or comes off at the very instant that a feeding starts or ends counts as exposed.
 - A swap at the instant of an extraction comes after it, so it stops syrup from carrying out of that extraction, and not into it. If its new hive is being fed at that instant, that holds both this extraction and the box's next.
-- For shares, an extracted box is empty, so it needs no new starting weight. If its extraction is split into several records, the earliest gets the weighed honey. A weighing at the instant of extraction is of the full box.
+- A weighing at the instant of extraction is of the full box.
 - If nobody recorded taking a box off before its extraction, it earns nothing more until its next swap, but its hive's syrup still holds it.
 - What a new box holds at its first weighing is unknown. So is a gain while its hive had no recorded site, or between two weighings with no time on a hive.
 - A box that weighs less than its empty weight is empty.

@@ -9,11 +9,16 @@ Crews record moves, box swaps, weights, feedings and extractions, in any order a
 2. An extraction stirs its boxes together, so each of its drums gets the same mix. What the drums weigh beyond the boxes' weighed honey is **unknown**. If they weigh less, every share shrinks in proportion. A box that wasn't weighed gives unknown honey, but extraction losses can hide some: each gram that's lost is a gram less shown as unknown.
 3. If any of the boxes was on a hive during syrup feeding, all of those drums are **held** for the owner's review. The owner releases or rejects each drum by itself.
 4. A box's syrup carries from one of its extractions to the next, and onward, until a recorded swap puts it on a hive. So an extraction that's recorded a drum at a time holds every drum.
-5. Only an owner can make a held drum saleable. If a crew's late swap, extraction or end of a feeding would turn one `clear` or `released`, it gets 409 with the code `lifts_hold` and a message that names the drum. Nothing of it is saved, and the owner has to record it. A wrong record that was made before the drum was held can't be caught this way.
+5. Only an owner can make a held drum saleable. If a crew's late swap, extraction or end of a feeding would turn one `clear` or `released`, it gets 409 with the code `lifts_hold` and a message that names the drum. Nothing of it is saved, and the owner has to record it.
 
 So weigh a new box when it first goes on, and every box before it's extracted. Weighing at each move makes the estimate sharper. A site has one bloom at a time, so where flowers overlap, record the main one or a name such as "wildflower".
 
-Once a box has gone back on a hive, the records can't tell old honey from new, so its next fill is judged afresh. Any syrup honey that was left in it isn't held.
+## Limits
+- A crew is only refused for a drum that's held at the time. A wrong record that was made before the drum was held can't be caught this way.
+- Once a box has gone back on a hive, the records can't tell old honey from new, so its next fill is judged afresh. Any syrup honey that was left in it isn't held.
+- A refilled box needs no starting weight. If it wasn't really emptied, or went on a hive unrecorded, its later stops get too much. Weighing it as it goes back on makes what it already holds unknown.
+- The earliest record of a split extraction gets the weighed honey, and the later ones' drums are unknown. So a run should be one record that names all its drums.
+- There's no limit on the records behind an extraction, and a crew's record of a feeding is never refused for their number. With hundreds of syrup feedings on each of 2,000 boxes, their drum, its page of drums and its period's returns can get 507.
 
 ## Running it
 It needs Postgres 14 or later. `stet build` writes the program to tmp/main.
@@ -99,4 +104,6 @@ Most of the proofs are about the calculations, for any records that they're give
 | A site has repaid the trip just if it has costs, and its income and saleable honey cover them, at each flower's price. It depends on review just if it has costs and only a release of its held honey would cover them. A drum's honey counts just if it was extracted in the period, and is saleable just if the drum may be sold. | Finding the period's drums, adding up its payments, and the grams that are shown for each site are only tested. |
 | Every `PUT` and `DELETE` route is for an owner alone, and so is every route for accounts, reviews, requirements, payments, prices or returns. | This goes by a route's name. Telling who is an owner is only tested, and so are the rules that a replaced token stops working and that no reply to a crew depends on payments, prices or buyers. |
 
-Drawn records are also sent through the server, in any order and with erasures, and its replies are compared with day-by-day models. src/drawn_season.tests does that for shares and the owner's reports, to within the grams that rounding can move, and src/carried_syrup.tests for holds and reviews. Other tests race two writes, and crash the server as it saves an extraction. test/large_season.py runs a season of 10,000 hives through the built server, and slow/long_traces.py, which is run by hand, tries the slowest drums and reports.
+That only an owner can make a held drum saleable is checked on every late record from a crew. That check is tested, and not proved: by examples and races in src/lifted_holds.tests, and in src/carried_syrup.tests by having the owner repeat each request that a crew is refused.
+
+Drawn records are also sent through the server, in any order and with erasures, and its replies are compared with day-by-day models. src/drawn_season.tests does that for shares and the owner's reports, to within the grams that rounding can move, and src/carried_syrup.tests for holds and reviews. Other tests race two writes, and crash the server as it saves an extraction. test/large_season.py runs a season of 10,000 hives through the built server, and the scripts in slow/, which are run by hand, try the slowest drums, reports and late records.

@@ -52,3 +52,17 @@ test "a box that nobody took off is still exposed after an extraction" {
     expect crew.get("/extractions/{id}/boxes").int_at("items.0.syrup.size") == 1
   })
 }
+
+test "what a refilled box already holds is unknown only if it's weighed as it goes back on" {
+  (is_weighed, expected) =
+    each((true, "unknown 3000, Meadow clover 1000"), (false, "Meadow clover 4000"))
+  with_server(() => {
+    crew = work_season()
+    _ = created(post_extraction(crew, 17, ["B1"], [into("D1", 7_000)]))
+    _ = created(post_swap(crew, 20, "B1", "H2"))
+    if is_weighed { _ = created(post_weighing(crew, 20, "B1", 8_000)) }
+    _ = created(post_weighing(crew, 28, "B1", 9_000))
+    _ = created(post_extraction(crew, 28, ["B1"], [into("D2", 4_000)]))
+    expect shares_at(crew.get("/drums/D2"), "sources") == expected
+  })
+}
