@@ -486,8 +486,8 @@ const variations: List<List<Step>> = [
     :extract(Extracted { day: 5, box: 2, has_both_boxes: false, drum: 1 }),
   ],
 
-  // D1 is held because it has less evidence than was released.
-  [:swap(5, 1, 2), :release(1), :erase(:swap, 2)],
+  // Each is held because a swap at the instant of its extraction was erased after its release.
+  [:swap(5, 1, 2), :swap(6, 2, 2), :release(1), :release(2), :erase(:swap, 2), :erase(:swap, 2)],
 ]
 
 // Sends a record, and has the owner erase it again.

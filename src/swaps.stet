@@ -61,6 +61,7 @@ fn add_swap(caller: Member, edit tx: Tx, new: NewSwap) -> Created<Added> {
   equipment.check_boxes(edit tx, boxes)
   hives = equipment.registered_hives(edit tx, new.boxes.filter_map(each => try each.hive))
 
+  // This goes before the guard's check, so as not to conflict with swaps that are saved during it.
   added = row.required(tx.execute_one<Added>("""
     insert into {access.swaps()} (at, recorded_by)
     values ({new.at}, {caller.account_id}) returning id
