@@ -5,7 +5,7 @@ There are none.
 
 ## Rules that must always hold
 1. A drum's source shares add up to its weight, to the gram.
-2. What an extraction's drums weigh beyond its boxes' weighed honey is shown as unknown, and is never credited to a site. Extraction losses can hide some unmeasured honey.
+2. What an extraction's drums weigh beyond its boxes' weighed honey is shown as unknown, and is never credited to a site outside an estimate, which is kept apart from what was measured. Extraction losses can hide some unmeasured honey.
 3. A box earns nothing from a site that it never visited.
 4. Honey from a box that was on a hive during syrup feeding is held until the owner has reviewed it, however late the feeding is recorded, and however many records its extraction is split into.
 5. Adding an extraction of a box never lifts a drum's hold, unless that box was put on a hive between the added extraction and the drum's.
@@ -15,9 +15,12 @@ There are none.
 9. An account has at most one token that works. A request that's still arriving when its token is replaced does nothing.
 10. Only an owner's request can make a held drum saleable, whatever crews send, in any order or at the same time.
 11. A crew's request gets `lifts_hold` only if it would have made a held drum saleable, and it then changes nothing.
+12. An estimate only reassigns unknown honey: a drum's estimated sources add up to its weight to the gram, and no site and flower has less than its measured share.
+13. An estimate never credits a site that none of the drum's boxes visited, or a bloom that they all missed.
+14. A held or rejected drum is never `likely`, and its honey never helps a site to be `likely_repaid`.
 
 ## Other rules
-- Shares and holds follow the records as they stand, so a late or erased record changes drums that are already filled. An owner's late swap or feeding's end lifts a hold if it shows that the honey wasn't exposed, or that the box was refilled. A late extraction can do so only as rule 5 allows.
+- Shares, estimates and holds follow the records as they stand, so a late or erased record changes drums that are already filled. An owner's late swap or feeding's end lifts a hold if it shows that the honey wasn't exposed, or that the box was refilled. A late extraction can do so only as rule 5 allows.
 - Extractions, erasures, and swaps and feedings that aren't dated after every extraction are saved one at a time, so one may wait for another.
 - A request that would lift a hold, and is also wrong in another way, gets that other error.
 - A release covers the extractions and the evidence that the owner saw. If those change and syrup is still in it, the drum is held again, even if an extraction was only erased and recorded anew. A rejection stands until the owner releases the drum.
@@ -28,6 +31,10 @@ There are none.
 - If nobody recorded taking a box off before its extraction, it earns nothing more until its next swap, but its hive's syrup still holds it.
 - What a new box holds at its first weighing is unknown. So is a gain while its hive had no recorded site, or between two weighings with no time on a hive.
 - A box that weighs less than its empty weight is empty.
+- A measured span is no sample if its box met syrup at any instant of it, ends included, and being on a hive is judged as it is for a hold. So if nobody recorded taking a box off before its extraction, its old hive's syrup counts until its next swap. Syrup from before the span doesn't count.
+- A span that's no sample is still measured, so its own box gets no expected honey for that time.
+- A sample's time on a hive with no recorded site takes its part of the gain, and adds to no site's flow.
+- `estimate` is exactly `true` or `false`. Anything else, even an empty value, gets 400.
 - A move takes no time: a hive stands at one site until it arrives at the next.
 - Time at a site with no recorded bloom earns that site honey with no flower.
 - Flowers' names are compared without case or extra spaces. Tags and sites' names are compared exactly.
