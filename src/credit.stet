@@ -105,7 +105,7 @@ fn weighings_in_order(fill: Fill) -> List<Weighing> {
 }
 
 // Wood dries and scales differ, so an empty box can weigh less than its empty weight.
-fn honey_grams(fill: Fill, weighing: Weighing) -> Amount {
+pub fn honey_grams(fill: Fill, weighing: Weighing) -> Amount {
   max(weighing.grams - fill.empty_grams, 0)
 }
 
@@ -162,6 +162,29 @@ fn time_by_source(fill: Fill, field: Field, from: Moment, until: Moment) -> Blen
   }
 
   times
+}
+
+// A time for which a box was on a hive, at one source.
+pub data Stretch { source: Source, from: Moment, until: Moment }
+
+// Returns the box's time on hives, in order.
+pub fn stretches(fill: Fill, field: Field, from: Moment, until: Moment) -> List<Stretch> {
+  claim every stretch in result {
+    from <= stretch.from < stretch.until <= until
+      and stood_at(fill, field, stretch.source, stretch.from)
+  }
+
+  var found = List<Stretch>(), start = from
+  for end in (changes(fill, field, from, until) + [until]).sorted() {
+    if end <= start { continue }
+    if source_at(fill, field, start) is some(source) {
+      found.push(Stretch { source, from: start, until: end })
+    }
+
+    start = end
+  }
+
+  found
 }
 
 // Returns every time in between at which the box's source may have changed.
