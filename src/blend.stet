@@ -68,6 +68,24 @@ pub fn Blend.mix_in(edit self, other: Blend) {
   }
 }
 
+pub fn Blend.without_unknown(self) -> Blend {
+  claim result.total == @total - @amount_of(:unknown)
+  claim every source: Source {
+    result.amount_of(source) == if source is :unknown { 0 } else { @amount_of(source) }
+  }
+
+  claim every source: Source {
+    if result.has(source) { @has(source) }
+  }
+
+  var known = Blend()
+  for share in @shares {
+    if share.source is not :unknown { known.add(share.source, share.amount) }
+  }
+
+  known
+}
+
 // Returns `grams` of honey in the same proportions, with each share rounded by less than a gram.
 pub fn Blend.scaled_to(self, grams: Amount) -> Blend {
   require @total > 0

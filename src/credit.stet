@@ -164,6 +164,18 @@ fn time_by_source(fill: Fill, field: Field, from: Moment, until: Moment) -> Blen
   times
 }
 
+// Returns the fill's time on hives that's outside its measured spans.
+pub fn unmeasured(fill: Fill, field: Field) -> List<Stretch> {
+  claim every stretch in result { could_earn(fill, field, stretch.source) }
+
+  began = fill.emptied_at else (fill.placements.map(each => each.at).min() else return [])
+  weighings = weighings_in_order(fill)
+  last = weighings.last() else return stretches(fill, field, began, fill.extracted_at)
+  since_weighed = stretches(fill, field, last.at, fill.extracted_at)
+  if fill.emptied_at is not none { return since_weighed }
+  stretches(fill, field, began, weighings[0].at) + since_weighed
+}
+
 // A time for which a box was on a hive, at one source.
 pub data Stretch { source: Source, from: Moment, until: Moment }
 

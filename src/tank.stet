@@ -15,8 +15,16 @@ pub data Extraction { id: Int, at: Moment, fills: List<Fill>, draws: List<Draw> 
 // evidence that came after it.
 pub data Hold is Json { extraction_id: Int, fingerprint: Text }
 
-// What one extraction put in one drum.
-pub data Pour { drum_id: Int, extraction_id: Int, at: Moment, honey: Blend, hold: Hold? }
+// What one extraction put in one drum. `estimate` is the same honey with what the samples say about
+// its unknown part, if that was asked for.
+pub data Pour {
+  drum_id: Int,
+  extraction_id: Int,
+  at: Moment,
+  honey: Blend,
+  hold: Hold?,
+  estimate: Blend? = none,
+}
 
 pub fn pours(extraction: Extraction, field: Field) -> List<Pour> {
   // Each drum's shares add up to what was poured into it.
@@ -127,7 +135,7 @@ spec fn is_near(portion: Int, grams: Int, part: Int, whole: Int, slack: Int) -> 
   (portion * whole - part * grams).abs() <= slack * whole
 }
 
-spec fn could_hold(extraction: Extraction, field: Field, source: Source) -> Bool {
+pub spec fn could_hold(extraction: Extraction, field: Field, source: Source) -> Bool {
   source is :unknown or any fill in extraction.fills { credit.could_earn(fill, field, source) }
 }
 
