@@ -3,6 +3,7 @@ import error
 import json { Json }
 import sql { Row }
 import unicode
+import server/http
 import server/owned
 
 pub type Name = Text
@@ -31,6 +32,14 @@ pub type Tags = List<Tag> where 1 <= it.size <= max_batch
 
 // A list's `after` and `limit`, from the query string.
 pub type Paging = owned.Wanted<100>
+
+// A Bool in a query would also take values such as 1.
+type TrueOrFalse = Text where it == "true" or it == "false", "must be true or false"
+
+// Whether a reply should have estimates beside what was measured.
+pub data Estimating is http.Query { estimate: TrueOrFalse = "false" }
+
+pub fn Estimating.is_on(self) -> Bool { @estimate == "true" }
 
 pub data Added is Json, Row { id: Int }
 

@@ -43,6 +43,17 @@ pub fn Drum.honey(self) -> Blend {
   honey
 }
 
+// The drum with its estimates in place of its measured honey, or none if it was traced without
+// them.
+pub fn Drum.as_estimated(self) -> Drum? {
+  var pours = List<Pour>()
+  for pour in @pours {
+    pours.push(Pour { ..pour, honey: try pour.estimate, estimate: none })
+  }
+
+  Drum { id: @id, tag: @tag, pours, last_review: @last_review }
+}
+
 pub fn Drum.holds(self) -> List<Hold> { @pours.filter_map(pour => pour.hold) }
 
 pub fn Drum.status(self) -> Status {

@@ -6,9 +6,11 @@ import server/db { Page, Tx }
 import server/http
 import server/verbs { Verbs }
 import ./access { Bearer, Member }
-import ./api { Paging, Tag }
+import ./api { Estimating, Paging, Tag }
 import ./blend { Source }
 import ./drum { Drum, Review, Status }
+import ./estimate
+import ./flow { Flows }
 import ./records
 import ./shares { SourceShare }
 import ./sites
@@ -19,15 +21,15 @@ pub fn add_routes(edit router: http.Router<Bearer>) {
   router.query("GET /drums/:tag", show_drum)
 }
 
-fn list_drums(_: Member, edit tx: Tx, paging: Paging) -> Page<DrumView> {
-  page = trace_page(edit tx, paging)
+fn list_drums(_: Member, edit tx: Tx, paging: Paging, estimating: Estimating) -> Page<DrumView> {
+  page = trace_page(edit tx, paging, estimating.is_on())
   site_names = sites.names(edit tx)
   Page { items: page.items.map(each => view(each, site_names)), next: page.next }
 }
 
-fn show_drum(_: Member, edit tx: Tx, tag: Tag) -> DrumView {
+fn show_drum(_: Member, edit tx: Tx, tag: Tag, estimating: Estimating) -> DrumView {
   site_names = sites.names(edit tx)
-  view(trace_one(edit tx, tag), site_names)
+  view(trace_one(edit tx, tag, estimating.is_on()), site_names)
 }
 
 data DrumView is Json {
@@ -38,7 +40,10 @@ data DrumView is Json {
   extraction_ids: List<Int>,
   holds: List<Hold>,
   review: Review?,
+  estimate: EstimateView?,
 }
+
+data EstimateView is Json { sources: List<SourceShare> }
 
 fn view(traced: Drum, site_names: Map<Int, Text>) -> DrumView {
   claim result.sources.sum(share => share.grams) == result.grams
@@ -66,33 +71,42 @@ fn view(traced: Drum, site_names: Map<Int, Text>) -> DrumView {
     extraction_ids: traced.pours.map(pour => pour.extraction_id),
     holds: traced.holds(),
     review: traced.last_review,
+    estimate: traced.as_estimated()
+      .map(estimated => EstimateView { sources: shares.listed(estimated.honey(), site_names) }),
   }
 }
 
 pub data Label is Row { id: Int, tag: Text }
 
 // Fails with 404 if there's no such drum.
-pub fn trace_one(edit tx: Tx, tag: Str) -> Drum {
+pub fn trace_one(edit tx: Tx, tag: Str, with_estimates: Bool = false) -> Drum {
   label = error.found(tx.one<Label>("select id, tag from {access.drums()} where tag = {tag}"))
-  trace_all(edit tx, [label])[0]
+  trace_all(edit tx, [label], with_estimates)[0]
 }
 
-pub fn trace_page(edit tx: Tx, paging: Paging) -> Page<Drum> {
+pub fn trace_page(edit tx: Tx, paging: Paging, with_estimates: Bool = false) -> Page<Drum> {
   page = tx.page<Label>(access.drums(), "id", paging.page())
-  Page { items: trace_all(edit tx, page.items), next: page.next }
+  Page { items: trace_all(edit tx, page.items, with_estimates), next: page.next }
 }
 
 // Each extraction is worked out once, however many of these drums it filled.
-pub fn trace_all(edit tx: Tx, labels: [Label]) -> List<Drum> {
+pub fn trace_all(edit tx: Tx, labels: [Label], with_estimates: Bool = false) -> List<Drum> {
   var by_id = Map.of(labels, label => (label.id, Drum { id: label.id, tag: label.tag }))
   extraction_ids = tx.all<Int>("""
     select distinct extraction_id from {access.pours()}
     where drum_id = any({by_id.keys()}) order by extraction_id
     """)
+  flows: Flows? = if with_estimates { records.load_flows(edit tx, extraction_ids) } else { none }
   for id in extraction_ids {
     (extraction, field) =
       records.load(edit tx, id) else panic("a foreign key keeps each pour's extraction")
-    for pour in tank.pours(extraction, field) {
+    poured = if flows is some(sampled) {
+      estimate.pours(extraction, field, sampled)
+    } else {
+      tank.pours(extraction, field)
+    }
+
+    for pour in take poured {
       if edit by_id.get(pour.drum_id) is some(filled) { filled.pours.push(pour) }
     }
   }

@@ -1,0 +1,163 @@
+// What the routes say with ?estimate=true.
+import keys
+import server/scenarios { TestClient }
+import ./scenes {
+  bad_field, created, into, owner, post_extraction, post_feeding, post_swap, post_weighing,
+  server_keys, shares_at, with_server,
+}
+
+with scenarios
+with Keys, keys.KeyChecks = server_keys()
+
+// Both hives are in the Orchard's apple from May 1, and in the Meadow's clover from the 11th. Box S
+// on H1 shows flows of 200 g and 800 g a day. Box B on H2 isn't weighed. Both come off on the 21st.
+fn sampled_season(b_goes_on: Int = 1) -> TestClient {
+  crew = scenes.equipped_crew()
+  expect crew.post("/boxes", `{"tags":["S","B","T"],"empty_grams":5000}`).status() == 204
+  for (site_id, flower, day) in [(1, "apple", 1), (2, "clover", 11)] {
+    _ = created(scenes.post_bloom(crew, site_id, flower, 1, 31))
+    _ = created(scenes.post_move(crew, day, ["H1", "H2"], site_id))
+  }
+
+  _ = created(post_swap(crew, 1, "S", "H1"))
+  _ = created(post_swap(crew, b_goes_on, "B", "H2"))
+  for box in ["S", "B"] { _ = created(post_swap(crew, 21, box, none)) }
+  weigh("S", [(1, 5_000), (11, 7_000), (21, 15_000)])
+  crew
+}
+
+fn weigh(box: Str, grams_by_day: [(Int, Int)]) {
+  for (day, grams) in grams_by_day { _ = created(post_weighing(owner(), day, box, grams)) }
+}
+
+fn extract(boxes: List<Text>, grams: Int) {
+  _ = created(post_extraction(owner(), 22, boxes, [into("D1", grams)]))
+}
+
+fn measured(drum: Str = "D1") -> Text {
+  shares_at(owner().get("/drums/{drum}?estimate=true"), "sources")
+}
+
+fn estimated(drum: Str = "D1") -> Text {
+  shares_at(owner().get("/drums/{drum}?estimate=true"), "estimate.sources")
+}
+
+test "expected honey replaces unknown honey, as far as there is any" {
+  (grams, sources, estimate) = each(
+    (
+      20_000,
+      "unknown 10000, Meadow clover 8000, Orchard apple 2000",
+      "Meadow clover 16000, Orchard apple 4000",
+    ),
+    (
+      23_000,
+      "unknown 13000, Meadow clover 8000, Orchard apple 2000",
+      "Meadow clover 16000, Orchard apple 4000, unknown 3000",
+    ),
+    (
+      15_000,
+      "Meadow clover 8000, unknown 5000, Orchard apple 2000",
+      "Meadow clover 12000, Orchard apple 3000",
+    ),
+    (9_000, "Meadow clover 7200, Orchard apple 1800", "Meadow clover 7200, Orchard apple 1800"),
+  )
+  with_server(() => {
+    _ = sampled_season()
+    extract(["S", "B"], grams)
+    expect measured() == sources and estimated() == estimate
+  })
+}
+
+test "a sample that was never extracted speaks for each drum, until its weighing is erased" {
+  with_server(() => {
+    crew = sampled_season()
+    _ = created(post_extraction(crew, 22, ["B"], [into("D1", 6_000), into("D2", 4_000)]))
+    expect measured("D1") == "unknown 6000" and measured("D2") == "unknown 4000"
+    expect estimated("D1") == "Meadow clover 4800, Orchard apple 1200"
+    expect estimated("D2") == "Meadow clover 3200, Orchard apple 800"
+
+    expect owner().delete("/weighings/3").status() == 204
+    expect estimated("D1") == "unknown 4800, Orchard apple 1200"
+  })
+}
+
+test "a box is only expected to gain while it's on a hive, and outside its own measured spans" {
+  (b_goes_on, weighings, estimate): (Int, List<(Int, Int)>, Str) = each(
+    (16, [], "unknown 8000, Meadow clover 4000"),
+    (1, [(1, 5_000), (11, 8_000)], "Meadow clover 8000, Orchard apple 3000, unknown 1000"),
+    (1, [(21, 17_000)], "Meadow clover 8000, Orchard apple 2000, unknown 2000"),
+  )
+  with_server(() => {
+    _ = sampled_season(b_goes_on)
+    weigh("B", weighings)
+    extract(["B"], 12_000)
+    expect estimated() == estimate
+  })
+}
+
+test "the flow is the mean of the samples, and a loss counts as zero" {
+  with_server(() => {
+    _ = created(post_swap(sampled_season(), 11, "T", "H1"))
+    weigh("T", [(11, 5_000), (16, 7_000), (21, 6_000)])
+    extract(["B"], 10_000)
+    expect estimated() == "Meadow clover 5000, unknown 3000, Orchard apple 2000"
+  })
+}
+
+test "syrup spoils a sample, and pollen doesn't" {
+  (feed, estimate) = each(
+    ("syrup", "Meadow clover 8000, unknown 2000"),
+    ("pollen", "Meadow clover 8000, Orchard apple 2000"),
+  )
+  with_server(() => {
+    crew = sampled_season()
+    _ = created(post_feeding(crew, "H1", 3, 5, feed))
+    extract(["B"], 10_000)
+    expect crew.get("/drums/D1?estimate=true").text_at("status") == "clear"
+    expect estimated() == estimate
+  })
+}
+
+test "a sample is spoiled by the hive that it left at the instant that it began" {
+  with_server(() => {
+    crew = sampled_season()
+    expect crew.post("/hives", `{"tags":["H3"]}`).status() == 204
+    _ = created(post_feeding(crew, "H3", 11, 12))
+    _ = created(post_swap(crew, 5, "T", "H3"))
+    _ = created(post_swap(crew, 11, "T", "H1"))
+    weigh("T", [(11, 5_000), (21, 6_000)])
+    extract(["B"], 10_000)
+    expect estimated() == "Meadow clover 8000, Orchard apple 2000"
+  })
+}
+
+test "each extraction in a drum has its own estimate, which a crew may read" {
+  with_server(() => {
+    crew = sampled_season()
+    extract(["B"], 5_000)
+    _ = created(post_extraction(crew, 23, ["B"], [into("D1", 3_000, top_up: true)]))
+    for (path, field) in [("/drums/D1", "estimate"), ("/drums", "items.0.estimate")] {
+      expect shares_at(crew.get("{path}?estimate=true"), "{field}.sources")
+        == "Meadow clover 4000, unknown 3000, Orchard apple 1000"
+    }
+
+    expect crew.get("/returns?bulk_cents_per_kg=500&estimate=true").status() == 403
+  })
+}
+
+const paths: List<Text> = ["/drums?limit=9", "/drums/D1?"]
+
+test "the option is true or false, and nothing else" {
+  with_server(() => {
+    _ = sampled_season()
+    extract(["S", "B"], 20_000)
+    for path in paths {
+      plain = owner().get(path)
+      expect plain.status() == 200 and not plain.contains("estimate")
+      expect owner().get("{path}&estimate=false").body == plain.body
+      for value in ["maybe", "", "1", "0", "on", "off", "yes", "TRUE", "null"] {
+        expect bad_field(owner().get("{path}&estimate={value}")) == "estimate"
+      }
+    }
+  })
+}
