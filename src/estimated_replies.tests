@@ -1,4 +1,5 @@
 // What the routes say with ?estimate=true.
+import json
 import keys
 import server/scenarios { TestClient }
 import ./scenes {
@@ -145,16 +146,104 @@ test "each extraction in a drum has its own estimate, which a crew may read" {
   })
 }
 
-const paths: List<Text> = ["/drums?limit=9", "/drums/D1?"]
+const returns_path: Str = "/returns?bulk_cents_per_kg=500"
 
-test "the option is true or false, and nothing else" {
+// S and B fill D1, the Meadow cost $60, and requirements 1 and 2 are for 80% and 81% clover.
+fn sell_season() {
+  _ = sampled_season()
+  extract(["S", "B"], 20_000)
+  _ = created(scenes.post_payment(11, site_id: 2, kind: "cost", cents: 6_000))
+  for percent in [80, 81] {
+    wanted = json.object().put("buyer", "Acme").put("flower", "clover").put("min_percent", percent)
+    _ = created(owner().post("/requirements", wanted.finish()))
+  }
+}
+
+// D1's verdict and grams of clover, as measured and as estimated.
+fn assessed(requirement: Int) -> List<Text> {
+  reply = owner().get("/requirements/{requirement}/drums?estimate=true")
+  ["items.0", "items.0.estimate"].map(
+    path => "{reply.text_at("{path}.verdict")} {reply.int_at("{path}.flower_grams")}"
+  )
+}
+
+// The Meadow comes second, since sites stay in the order of their measured returns.
+fn expect_meadow(net_cents: Int, estimate: Str) {
+  report = owner().get("{returns_path}&estimate=true")
+  expect report.text_at("sites.1.site") == "Meadow"
+  expect report.text_at("sites.1.verdict") == "not_repaid"
+  expect report.int_at("sites.1.net_cents") == net_cents
+  expect report.json_at("sites.1.estimate") == estimate
+  expect report.text_at("sites.0.estimate.verdict") == "no_costs_recorded"
+  expect report.int_at("unknown_grams") == 10_000 and report.int_at("estimated_unknown_grams") == 0
+}
+
+fn expect_likely_sale() {
+  expect assessed(1) == ["short 8000", "likely 16000"]
+  expect assessed(2) == ["short 8000", "short 16000"]
+  expect_meadow(
+    net_cents: -2_000,
+    estimate: `{"saleable_grams":16000,"held_grams":0,"rejected_grams":0,`
+      + `"honey_cents":8000,"net_cents":2000,"verdict":"likely_repaid"}`,
+  )
+}
+
+test "a drum that's short as measured may be likely, and its site likely repaid" {
   with_server(() => {
-    _ = sampled_season()
-    extract(["S", "B"], 20_000)
-    for path in paths {
+    sell_season()
+    expect_likely_sale()
+  })
+}
+
+test "a held or rejected drum isn't likely, and doesn't repay its site, until it's released" {
+  with_server(() => {
+    sell_season()
+    _ = created(post_feeding(owner(), "H2", 3, 5))
+    expect assessed(1) == ["held 8000", "held 16000"]
+    expect_meadow(
+      net_cents: -6_000,
+      estimate: `{"saleable_grams":0,"held_grams":16000,"rejected_grams":0,`
+        + `"honey_cents":0,"net_cents":-6000,"verdict":"depends_on_review"}`,
+    )
+
+    _ = created(scenes.post_review("D1", "reject", scenes.holds_on("D1")))
+    expect assessed(1) == ["rejected 8000", "rejected 16000"]
+    expect_meadow(
+      net_cents: -6_000,
+      estimate: `{"saleable_grams":0,"held_grams":0,"rejected_grams":16000,`
+        + `"honey_cents":0,"net_cents":-6000,"verdict":"not_repaid"}`,
+    )
+
+    _ = created(scenes.post_review("D1", "release", scenes.holds_on("D1")))
+    expect_likely_sale()
+  })
+}
+
+test "a period with no honey still has its estimates" {
+  with_server(() => {
+    sell_season()
+    report = owner().get("{returns_path}&until={scenes.may(22)}&estimate=true")
+    expect report.int_at("sites.1.estimate.net_cents") == -6_000
+    expect report.int_at("estimated_unknown_grams") == 0
+  })
+}
+
+// No estimate has an object in it but its sources, which are in a list.
+fn without_estimates(reply: Str) -> Text {
+  (before, found) = reply.cut_text(`,"estimate":`)
+  rest = found else return reply.replace(`,"estimated_unknown_grams":0`, "")
+  (_, after) = rest.cut_text(if rest.starts_with(`{"sources"`) { "]}" } else { "}" })
+  before + without_estimates(after else panic("an estimate has an end"))
+}
+
+test "the option is true or false, and changes nothing else in a reply" {
+  with_server(() => {
+    sell_season()
+    for path in ["/drums?", "/drums/D1?", "/requirements/1/drums?", returns_path] {
       plain = owner().get(path)
       expect plain.status() == 200 and not plain.contains("estimate")
       expect owner().get("{path}&estimate=false").body == plain.body
+      expect without_estimates(owner().get("{path}&estimate=true").body) == plain.body
       for value in ["maybe", "", "1", "0", "on", "off", "yes", "TRUE", "null"] {
         expect bad_field(owner().get("{path}&estimate={value}")) == "estimate"
       }

@@ -5,7 +5,17 @@ import ./drum { Drum }
 
 pub type Percent = Int where 1 <= it <= 100
 pub type Verdict = meets | short | held | rejected
-pub data Assessment is Json { drum: Text, verdict: Verdict, grams: Int, flower_grams: Int }
+
+pub data Assessment is Json {
+  drum: Text,
+  verdict: Verdict,
+  grams: Int,
+  flower_grams: Int,
+  estimate: Estimate? = none,
+}
+
+pub type EstimatedVerdict = likely | short | held | rejected
+pub data Estimate { flower_grams: Int, verdict: EstimatedVerdict }
 
 pub fn assess(candidate: Drum, flower: Text, min_percent: Percent) -> Assessment {
   claim (result.verdict == :meets)
@@ -28,6 +38,19 @@ pub fn assess(candidate: Drum, flower: Text, min_percent: Percent) -> Assessment
   }
 
   Assessment { drum: candidate.tag, verdict, grams: honey.total, flower_grams: of_flower }
+}
+
+// Returns none if the drum was traced without estimates.
+pub fn estimate(candidate: Drum, flower: Text, min_percent: Percent) -> Estimate? {
+  assessed = assess(try candidate.as_estimated(), flower, min_percent)
+  verdict: EstimatedVerdict = match assessed.verdict {
+    :meets => :likely
+    :short => :short
+    :held => :held
+    :rejected => :rejected
+  }
+
+  Estimate { flower_grams: assessed.flower_grams, verdict }
 }
 
 fn flower_grams(honey: Blend, flower: Text) -> Int {

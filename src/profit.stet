@@ -58,6 +58,18 @@ pub data SiteReturn is Json {
   income_cents: Int,
   cost_cents: Int,
   net_cents: Int,
+  estimate: Estimate? = none,
+}
+
+pub type EstimatedVerdict = likely_repaid | depends_on_review | not_repaid | no_costs_recorded
+
+pub data Estimate {
+  saleable_grams: Int,
+  held_grams: Int,
+  rejected_grams: Int,
+  honey_cents: Int,
+  net_cents: Int,
+  verdict: EstimatedVerdict,
 }
 
 pub fn site_return(books: Books, harvest: Harvest, prices: Prices) -> SiteReturn {
@@ -98,6 +110,24 @@ pub fn site_return(books: Books, harvest: Harvest, prices: Prices) -> SiteReturn
     income_cents,
     cost_cents,
     net_cents,
+  }
+}
+
+// `harvest` is of the drums as they're estimated.
+pub fn estimate(books: Books, harvest: Harvest, prices: Prices) -> Estimate {
+  site = site_return(books, harvest, prices)
+  Estimate {
+    saleable_grams: site.saleable_grams,
+    held_grams: site.held_grams,
+    rejected_grams: site.rejected_grams,
+    honey_cents: site.honey_cents,
+    net_cents: site.net_cents,
+    verdict: match site.verdict {
+      :repaid => :likely_repaid
+      :depends_on_review => :depends_on_review
+      :not_repaid => :not_repaid
+      :no_costs_recorded => :no_costs_recorded
+    },
   }
 }
 

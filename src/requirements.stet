@@ -7,7 +7,7 @@ import server/http { Created }
 import server/row
 import server/verbs { Verbs }
 import ./access { Bearer, Owner }
-import ./api { Added, Flower, Name, Paging }
+import ./api { Added, Estimating, Flower, Name, Paging }
 import ./drums
 import ./floral { Assessment, Percent }
 
@@ -37,11 +37,19 @@ fn erase_requirement(owner: Owner, edit tx: Tx, id: Int) {
   tx.must_change("delete from {access.requirements(owner)} where id = {id}")
 }
 
-fn assess_drums(owner: Owner, edit tx: Tx, id: Int, paging: Paging) -> Page<Assessment> {
+fn assess_drums(
+  owner: Owner,
+  edit tx: Tx,
+  id: Int,
+  paging: Paging,
+  estimating: Estimating,
+) -> Page<Assessment> {
   wanted = error.found(tx.find<Requirement>(access.requirements(owner), id))
-  page = drums.trace_page(edit tx, paging)
-  Page {
-    items: page.items.map(each => floral.assess(each, wanted.flower, wanted.min_percent)),
-    next: page.next,
-  }
+  page = drums.trace_page(edit tx, paging, estimating.is_on())
+  items = page.items.map(each => Assessment {
+    ..floral.assess(each, wanted.flower, wanted.min_percent),
+    estimate: floral.estimate(each, wanted.flower, wanted.min_percent),
+  })
+
+  Page { items, next: page.next }
 }

@@ -5,6 +5,7 @@ import server/db { Tx }
 import server/http
 import server/verbs { Verbs }
 import ./access { Bearer, Owner }
+import ./api { Estimating }
 import ./drums { Label }
 import ./money { CentsPerKg, Price }
 import ./profit { Books, Harvest, Period, Prices, SiteReturn }
@@ -20,28 +21,36 @@ data Terms is http.Query {
   until: Moment? = none,
 }
 
-data Report is Json { sites: List<SiteReturn>, unknown_grams: Int }
+data Report is Json { sites: List<SiteReturn>, unknown_grams: Int, estimated_unknown_grams: Int? }
 
-fn report(owner: Owner, edit tx: Tx, terms: Terms) -> Report {
+fn report(owner: Owner, edit tx: Tx, terms: Terms, estimating: Estimating) -> Report {
   if terms.from is some(from) and terms.until is some(until) and until <= from {
     fail error.with_field(error.bad_request("must be after from"), "until")
   }
 
   period = Period { from: terms.from, until: terms.until }
-  harvest = load_harvest(edit tx, period)
+  (harvest, estimated) = load_harvests(edit tx, period, estimating.is_on())
   listed = tx.all<Price>("select * from {access.prices(owner)}")
   prices = Prices {
     bulk: terms.bulk_cents_per_kg,
     by_flower: Map.of(listed, price => (price.flower, Int(price.cents_per_kg))),
   }
 
-  sites =
-    load_books(owner, edit tx, period).map(books => profit.site_return(books, harvest, prices))
-  Report { sites: sites.sorted_by(site => -site.net_cents), unknown_grams: harvest.unknown_grams() }
+  sites = load_books(owner, edit tx, period).map(books => SiteReturn {
+    ..profit.site_return(books, harvest, prices),
+    estimate: estimated.map(honey => profit.estimate(books, honey, prices)),
+  })
+
+  Report {
+    sites: sites.sorted_by(site => -site.net_cents),
+    unknown_grams: harvest.unknown_grams(),
+    estimated_unknown_grams: estimated.map(honey => honey.unknown_grams()),
+  }
 }
 
-// Drums are traced whole, since honey from outside the period can hold one.
-fn load_harvest(edit tx: Tx, period: Period) -> Harvest {
+// Returns the honey as it was measured, and as it's estimated. Drums are traced whole, since honey
+// from outside the period can hold one.
+fn load_harvests(edit tx: Tx, period: Period, with_estimates: Bool) -> (Harvest, Harvest?) {
   labels = tx.all<Label>("""
     select distinct drum.id, drum.tag from {access.drums()}
     join {access.pours()} on pour.drum_id = drum.id
@@ -49,9 +58,13 @@ fn load_harvest(edit tx: Tx, period: Period) -> Harvest {
     where extraction.at <@ tstzrange({period.from}, {period.until})
     """)
 
-  var harvest = Harvest {}
-  for filled in drums.trace_all(edit tx, labels) { harvest.add(filled, period) }
-  harvest
+  var harvest = Harvest {}, estimated = Harvest {}
+  for filled in drums.trace_all(edit tx, labels, with_estimates) {
+    harvest.add(filled, period)
+    if filled.as_estimated() is some(same) { estimated.add(same, period) }
+  }
+
+  (harvest, if with_estimates { estimated } else { none })
 }
 
 fn load_books(owner: Owner, edit tx: Tx, period: Period) -> List<Books> {
