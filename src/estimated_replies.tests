@@ -132,6 +132,39 @@ test "a sample is spoiled by the hive that it left at the instant that it began"
   })
 }
 
+test "a sample is spoiled by the hive that it went on at the instant that it ended" {
+  with_server(() => {
+    crew = sampled_season()
+    _ = created(post_feeding(crew, "H1", 22, 23))
+    _ = created(post_swap(crew, 11, "T", "H2"))
+    _ = created(post_swap(crew, 22, "T", "H1"))
+    weigh("T", [(11, 5_000), (22, 6_000)])
+    extract(["B"], 10_000)
+    expect estimated() == "Meadow clover 8000, Orchard apple 2000"
+  })
+}
+
+test "a weighing at an extraction ends one sample, and the next starts empty" {
+  with_server(() => {
+    crew = sampled_season()
+    for day in [1, 11] { _ = created(post_swap(crew, day, "T", "H1")) }
+    weigh("T", [(1, 5_000), (11, 9_000), (21, 7_000)])
+    _ = created(post_extraction(crew, 11, ["T"], [into("D2", 4_000)]))
+    extract(["B"], 8_000)
+    expect estimated() == "Meadow clover 5000, Orchard apple 3000"
+  })
+}
+
+test "a drum with two fills of a box has the samples of both" {
+  with_server(() => {
+    crew = sampled_season()
+    _ = created(post_extraction(crew, 11, ["B"], [into("D1", 2_000)]))
+    _ = created(post_swap(crew, 11, "B", "H2"))
+    _ = created(post_extraction(crew, 22, ["B"], [into("D1", 8_000, top_up: true)]))
+    expect estimated() == "Meadow clover 8000, Orchard apple 2000"
+  })
+}
+
 test "each extraction in a drum has its own estimate, which a crew may read" {
   with_server(() => {
     crew = sampled_season()
