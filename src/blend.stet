@@ -79,7 +79,11 @@ pub fn Blend.without_unknown(self) -> Blend {
   }
 
   var known = Blend()
-  for share in @shares {
+  for at, share in @shares {
+    invariant known.total
+        + @shares[..at].sum(each => if each.source == :unknown { each.amount } else { 0 })
+      == @shares[..at].sum(each => each.amount)
+
     if share.source is not :unknown { known.add(share.source, share.amount) }
   }
 

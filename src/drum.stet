@@ -46,6 +46,20 @@ pub fn Drum.honey(self) -> Blend {
 // The drum with its estimates in place of its measured honey, or none if it was traced without
 // them.
 pub fn Drum.as_estimated(self) -> Drum? {
+  claim (result is not none) == every pour in @pours { pour.estimate is not none }
+  claim if result is some(same) {
+    same.pours.size == @pours.size and every at, pour in @pours {
+      pour.estimate == same.pours[at].honey
+        and same.pours[at].at == pour.at
+        and same.pours[at].hold == pour.hold
+    }
+  }
+
+  // An estimate never makes a drum saleable.
+  claim if result is some(same) {
+    same.is_fit_to_sell() == @is_fit_to_sell() and same.is_rejected() == @is_rejected()
+  }
+
   var pours = List<Pour>()
   for pour in @pours {
     pours.push(Pour { ..pour, honey: try pour.estimate, estimate: none })

@@ -62,6 +62,16 @@ fn view(traced: Drum, site_names: Map<Int, Text>) -> DrumView {
     if pour.hold is some(hold) { result.holds.has(hold) }
   }
 
+  // The estimate shows each source with all that was estimated of it.
+  claim if traced.as_estimated() is some(estimated) {
+    result.estimate is some(shown)
+      and shown.sources.sum(share => share.grams) == estimated.pours.sum(pour => pour.honey.total)
+      and shares.are_labeled(shown.sources, site_names)
+      and every source: Source {
+        shares.grams_shown(shown.sources, source) == tank.grams_from(estimated.pours, source)
+      }
+  }
+
   honey = traced.honey()
   DrumView {
     tag: traced.tag,

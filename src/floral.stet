@@ -42,6 +42,16 @@ pub fn assess(candidate: Drum, flower: Text, min_percent: Percent) -> Assessment
 
 // Returns none if the drum was traced without estimates.
 pub fn estimate(candidate: Drum, flower: Text, min_percent: Percent) -> Estimate? {
+  claim (result is none) == (candidate.as_estimated() is none)
+  claim if result is some(shown) and candidate.as_estimated() is some(estimated) {
+    shown.flower_grams == grams_of(estimated.honey(), flower)
+      and (shown.verdict == :likely)
+        == (candidate.is_fit_to_sell()
+          and shown.flower_grams * 100 >= estimated.honey().total * min_percent)
+      and (shown.verdict == :held) == candidate.awaits_review()
+      and (shown.verdict == :rejected) == candidate.is_rejected()
+  }
+
   assessed = assess(try candidate.as_estimated(), flower, min_percent)
   verdict: EstimatedVerdict = match assessed.verdict {
     :meets => :likely

@@ -115,6 +115,11 @@ pub fn site_return(books: Books, harvest: Harvest, prices: Prices) -> SiteReturn
 
 // `harvest` is of the drums as they're estimated.
 pub fn estimate(books: Books, harvest: Harvest, prices: Prices) -> Estimate {
+  // Only saleable honey helps a site to be likely repaid.
+  claim result.honey_cents == worth(harvest.saleable.shares, books.site_id, prices) / 1_000
+  claim result.net_cents == result.honey_cents + books.income_cents - books.cost_cents
+  claim (result.verdict == :likely_repaid) == (books.cost_cents != 0 and result.net_cents >= 0)
+
   site = site_return(books, harvest, prices)
   Estimate {
     saleable_grams: site.saleable_grams,
