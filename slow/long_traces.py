@@ -7,7 +7,7 @@ import sys
 
 sys.dont_write_bytecode = True
 sys.path.insert(0, "test")
-from large_season import BATCH, call, day, start, tags, timed_get
+from large_season import BATCH, DRUMS, call, day, start, tags, timed_get
 
 
 def review_drum_that_takes_seconds_to_trace():
@@ -32,6 +32,19 @@ def review_drum_that_takes_seconds_to_trace():
     call("POST", "/drums/M/reviews", decision="release", note="It tested clean.", fingerprints=fingerprints)
 
 
+def estimate_drums_of_many_blooms():
+    """Those boxes are the samples for 2,000 more on the same hive, which fill 500 drums."""
+    boxes, drums = tags("U", BATCH), tags("U", DRUMS)
+    call("DELETE", "/feedings/1")
+    call("POST", "/boxes", tags=boxes, empty_grams=5000)
+    call("POST", "/swaps", at=day(0), boxes=[{"box": box, "hive": "M"} for box in boxes])
+    call("POST", "/extractions", at=day(1000), boxes=boxes, drums=[{"drum": drum, "grams": 20_000} for drum in drums])
+
+    for drum in timed_get("/drums?estimate=true")["items"][1:]:
+        assert [share["grams"] for share in drum["estimate"]["sources"]] == [20] * 1000
+    assert timed_get("/returns?bulk_cents_per_kg=400&estimate=true")["estimated_unknown_grams"] == 0
+
+
 def report_on_season_recorded_a_drum_at_a_time():
     """10,000 boxes fill 665 drums, and each drum's record names all 2,000 boxes of its run."""
     site = call("POST", "/sites", name="Prairie")["id"]
@@ -49,12 +62,15 @@ def report_on_season_recorded_a_drum_at_a_time():
 
     report = timed_get(f"/returns?bulk_cents_per_kg=400&until={day(365)}")
     assert report["unknown_grams"] == 665 * 300_000
+    report = timed_get(f"/returns?bulk_cents_per_kg=400&until={day(365)}&estimate=true")
+    assert report["estimated_unknown_grams"] == 665 * 300_000
 
 
 os.chdir(os.environ["DATA"])
 server = start()
 try:
     review_drum_that_takes_seconds_to_trace()
+    estimate_drums_of_many_blooms()
     report_on_season_recorded_a_drum_at_a_time()
 finally:
     server.terminate()

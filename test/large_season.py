@@ -122,6 +122,28 @@ def check_reports():
     assert report["unknown_grams"] == CREWS * 4 * DRUMS * DRUM_GRAMS - 2 * measured
 
 
+def grams_by_source(shares):
+    return {(share.get("site_id"), share.get("flower")): share["grams"] for share in shares}
+
+
+def check_estimates():
+    """The first stop's samples were fed, and no sample covers the last stop before an extraction."""
+    for drum in timed_get("/drums?estimate=true")["items"]:
+        estimated = grams_by_source(drum["estimate"]["sources"])
+        assert sum(estimated.values()) == DRUM_GRAMS
+        for (site, flower), grams in grams_by_source(drum["sources"]).items():
+            assert site is None or estimated[site, flower] >= grams
+
+    items = timed_get("/requirements/1/drums?estimate=true")["items"]
+    assert {item["estimate"]["verdict"] for item in items} == {"held"}
+
+    report = timed_get("/returns?bulk_cents_per_kg=400&estimate=true")
+    held, saleable = CREWS * 2 * (50 + 2 * BATCH) * 5003, CREWS * 2 * 3 * BATCH * 5003
+    assert sum(site["estimate"]["held_grams"] for site in report["sites"]) == held
+    assert sum(site["estimate"]["saleable_grams"] for site in report["sites"]) == saleable
+    assert report["estimated_unknown_grams"] == CREWS * 4 * DRUMS * DRUM_GRAMS - held - saleable
+
+
 def record_late():
     """Each record is as large as the limits allow, and bears on 500 held drums."""
     crew, hives, boxes = add_crew(), tags("H0", BATCH), tags("B0-0", BATCH)
@@ -184,6 +206,7 @@ if __name__ == "__main__":
         with ThreadPoolExecutor(CREWS) as crews:
             list(crews.map(work_season, range(CREWS)))
         check_reports()
+        check_estimates()
         record_late()
         review_drum_of_many_blooms()
         extract_a_drum_at_a_time()
