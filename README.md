@@ -4,16 +4,34 @@ An HTTP service on Postgres that follows honey boxes across a beekeeper's moves,
 
 Crews record moves, box swaps, weights, feedings and extractions, in any order and however late. The owner sees which drums meet a buyer's floral requirement, and which sites repaid the trip. One server is for one business.
 
-## How the shares are estimated
+## How the shares are measured
 1. What a box gains between two weighings is divided among the sites and blooms where it stood on a hive, by the time that it spent at each. A loss comes out of all its sources in proportion.
 2. An extraction stirs its boxes together, so each of its drums gets the same mix. What the drums weigh beyond the boxes' weighed honey is **unknown**. If they weigh less, every share shrinks in proportion. A box that wasn't weighed gives unknown honey, but extraction losses can hide some: each gram that's lost is a gram less shown as unknown.
 3. If any of the boxes was on a hive during syrup feeding, all of those drums are **held** for the owner's review. The owner releases or rejects each drum by itself.
 4. A box's syrup carries from one of its extractions to the next, and onward, until a recorded swap puts it on a hive. So an extraction that's recorded a drum at a time holds every drum.
 5. Only an owner can make a held drum saleable. If a crew's late swap, extraction or end of a feeding would turn one `clear` or `released`, it gets 409 with the code `lifts_hold` and a message that names the drum. Nothing of it is saved, and the owner has to record it.
 
-So weigh a new box when it first goes on, and every box before it's extracted. Weighing at each move makes the estimate sharper. A site has one bloom at a time, so where flowers overlap, record the main one or a name such as "wildflower".
+So for measured shares, weigh a new box when it first goes on, and every box before it's extracted. Weighing at each move makes them sharper. A site has one bloom at a time, so where flowers overlap, record the main one or a name such as "wildflower".
+
+## Estimates from samples
+Crews needn't weigh every box. With `?estimate=true`, the boxes that were weighed speak for the rest, in an `estimate` that's kept apart from what was measured.
+
+1. A box's **measured span** runs from a weighing or an extraction to its next weighing. Its gain is spread evenly over its time on a hive, and a loss counts as zero. It's a **sample** unless the box was on a hive during syrup feeding at any instant of it.
+2. A site's **flow** is the mean rate of gain of the samples that are on hives there at that moment. With no sample, it's zero.
+3. An extraction's **expected honey** is the flow that its boxes met since they were last extracted, while on a hive and outside their own measured spans. It goes to the site and flower of that moment.
+4. Expected honey replaces the extraction's unknown honey, and each drum gets the same mix. If there's too much, it shrinks in proportion, and if there's too little, the rest stays unknown.
+
+### How crews should sample
+- Pick a few boxes in every yard, such as one in ten. Choose ordinary hives, and not just the strongest.
+- Weigh each as it goes on, at every move and before it's extracted. One weighing of a new box says nothing, so weigh the same boxes again before they leave the yard.
+- Weigh them when a bloom starts or ends too, or its honey is spread over the whole stop.
+- Syrup spoils a sample's whole span. Use hives that aren't being fed, or weigh again after the feeder has come off.
+- Record the moves and swaps of every box, weighed or not.
 
 ## Limits
+- An estimate is no better than its samples. One odd box can speak for a whole yard, and `likely` isn't `meets`.
+- Honey from a stop with no samples may be put down to the stops that had them. That happens when those stops' samples expect more than their boxes really gave.
+- Estimates add about a second to a page of drums with 10,000 hives. But if a run of 2,000 boxes is recorded a drum at a time, its page takes over ten seconds, with or without them.
 - A crew is only refused for a drum that's held at the time. A wrong record that was made before the drum was held can't be caught this way.
 - Once a box has gone back on a hive, the records can't tell old honey from new, so its next fill is judged afresh. Any syrup honey that was left in it isn't held.
 - A refilled box needs no starting weight. If it wasn't really emptied, or went on a hive unrecorded, its later stops get too much. Weighing it as it goes back on makes what it already holds unknown.
@@ -86,6 +104,14 @@ Every route but `GET /healthz` needs a bearer token. Times are RFC 3339, weights
 | `PUT /boxes/:tag` | `empty_grams` |
 | `DELETE /…/:id` | Erases a bloom, move, swap, weighing, feeding, extraction, requirement or payment |
 
+These take `?estimate=true`, which leaves the rest of the reply and its order as they are. `false` is the default, and any other value gets 400.
+
+| Route | What it gains |
+|-|-|
+| `GET /drums`, `GET /drums/:tag` | Each drum's `estimate: {sources}`, with measured and estimated honey added together |
+| `GET /requirements/:id/drums` | Each item's `estimate: {flower_grams, verdict}`, with `likely` in place of `meets` |
+| `GET /returns` | Each site's `estimate: {saleable_grams, held_grams, rejected_grams, honey_cents, net_cents, verdict}`, with `likely_repaid` in place of `repaid`, and the report's `estimated_unknown_grams` |
+
 `GET` on a collection, such as `/moves`, lists up to 100 `items`. Pass its `next` as `?after=` for more. Blooms and payments can be filtered by `?site_id=`, moves and feedings by `?hive=`, and swaps and weighings by `?box=`. A write that's retried with the same `Idempotency-Key` header is saved once. An error has an `error` message, and may have a `code` and the `field` at fault.
 
 ## How the rules are checked
@@ -102,8 +128,10 @@ Most of the proofs are about the calculations, for any records that they're give
 | A drum may be sold just if it isn't rejected and its last review names every hold's fingerprint. Its reply shows every hold. | That a review is saved with just the holds that the owner sent is only tested. |
 | A drum meets a requirement just if it may be sold and has that percentage of the flower. Neither unknown honey nor another flower's counts. | That flowers' names match whatever their case and spaces is only tested. |
 | A site has repaid the trip just if it has costs, and its income and saleable honey cover them, at each flower's price. It depends on review just if it has costs and only a release of its held honey would cover them. A drum's honey counts just if it was extracted in the period, and is saleable just if the drum may be sold. | Finding the period's drums, adding up its payments, and the grams that are shown for each site are only tested. |
+| Each pour's estimate adds up to its weight, and has at least its measured share of each site and flower. It only has sites where one of the extraction's boxes stood on a hive, and flowers that were in bloom there then. Working it out changes no measured share or hold, and a drum's reply shows all that was estimated of each source. | How much each source gets is only tested: finding the samples, the flows, the expected honey, and that each drum gets the same mix. |
+| A drum is `likely` just if it may be sold and its estimate has that percentage of the flower. Estimating a drum never changes whether it may be sold, and a site is `likely_repaid` just if it has costs, and its income and saleable honey cover them. | That the report's estimates are given the estimated drums is only tested, and so are their grams and other verdicts. |
 | Every `PUT` and `DELETE` route is for an owner alone, and so is every route for accounts, reviews, requirements, payments, prices or returns. | This goes by a route's name. Telling who is an owner is only tested, and so are the rules that a replaced token stops working and that no reply to a crew depends on payments, prices or buyers. |
 
 That only an owner can make a held drum saleable is checked on every late record from a crew. That check is tested, and not proved: by examples and races in src/lifted_holds.tests, and in src/carried_syrup.tests by having the owner repeat each request that a crew is refused.
 
-Drawn records are also sent through the server, in any order and with erasures, and its replies are compared with day-by-day models. src/drawn_season.tests does that for shares and the owner's reports, to within the grams that rounding can move, and src/carried_syrup.tests for holds and reviews. Other tests race two writes, and crash the server as it saves an extraction. test/large_season.py runs a season of 10,000 hives through the built server, and the scripts in slow/, which are run by hand, try the slowest drums, reports and late records.
+Drawn records are also sent through the server, in any order and with erasures, and its replies are compared with day-by-day models. src/drawn_season.tests does that for shares and the owner's reports, to within the grams that rounding can move, src/drawn_estimates.tests for estimates, and src/carried_syrup.tests for holds and reviews. Other tests race two writes, and crash the server as it saves an extraction. test/large_season.py runs a season of 10,000 hives through the built server, and the scripts in slow/, which are run by hand, try the slowest drums, reports, estimates and late records.
