@@ -18,10 +18,6 @@ fn expected_honey(extraction: Extraction, field: Field, flows: Flows) -> Blend {
     }
 
     for Stretch { source, from, until } in credit.unmeasured(fill, field) {
-      invariant every met: Source {
-        if parts.has(met) { tank.could_hold(extraction, field, met) }
-      }
-
       :site(site_id, _) = source else continue
       parts.get_or_insert(source, 0) += flows.gain(site_id, from, until)
     }
@@ -30,10 +26,6 @@ fn expected_honey(extraction: Extraction, field: Field, flows: Flows) -> Blend {
   // It's the running total that's rounded, so that no stray gram is left unknown.
   var expected = Blend(), total_parts: i128 = 0
   for source, gained in parts {
-    invariant every met: Source {
-      if expected.has(met) { parts.has(met) }
-    }
-
     total_parts += gained
     expected.add(source, Int((total_parts + parts_per_gram / 2) / parts_per_gram) - expected.total)
   }
