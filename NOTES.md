@@ -1,7 +1,8 @@
 # Notes
 
 ## Open questions
-There are none.
+1. Should a crew be able to erase its own record when that lifts a hold? The ticket on crews' erasures gives no exception, but rule 10 forbids it. For now the rule wins: the crew gets 409 `lifts_hold`, and an owner has to erase the record.
+2. Should a crew be able to erase all the honey of a held or rejected drum? For now it can, and the drum's tag keeps the hold or the rejection. But if the crew also erases the feeding, and records the honey under another tag, nothing shows that it was ever held. Refusing the erasure would stop that, at the cost of a call for each slip in such an extraction.
 
 ## Rules that must always hold
 1. A drum's source shares add up to its weight, to the gram.
@@ -11,17 +12,20 @@ There are none.
 5. Adding an extraction of a box never lifts a drum's hold, unless that box was put on a hive between the added extraction and the drum's.
 6. A buyer is never offered a drum that's held, rejected or short of their flower.
 7. A site has repaid the trip only if its income, with the honey that may be sold, covers its costs.
-8. Only the owner can review a drum, erase a record or see money.
+8. Only the owner can review a drum, see money, or erase a bloom, a requirement or a payment.
 9. An account has at most one token that works. A request that's still arriving when its token is replaced does nothing.
 10. Only an owner's request can make a held drum saleable, whatever crews send, in any order or at the same time.
 11. A crew's request gets `lifts_hold` only if it would have made a held drum saleable, and it then changes nothing.
 12. An estimate only reassigns unknown honey: a drum's estimated sources add up to its weight to the gram, and no site and flower has less than its measured share.
 13. An estimate never credits a site that none of the drum's boxes visited, or a bloom that they all missed.
 14. A held or rejected drum is never `likely`, and its honey never helps a site to be `likely_repaid`.
+15. A crew never erases a move, swap, weighing, feeding or extraction that another account recorded.
+16. An erasure that's refused changes nothing.
 
 ## Other rules
 - Shares, estimates and holds follow the records as they stand, so a late or erased record changes drums that are already filled. An owner's late swap or feeding's end lifts a hold if it shows that the honey wasn't exposed, or that the box was refilled. A late extraction can do so only as rule 5 allows.
-- Extractions, erasures, and swaps and feedings that aren't dated after every extraction are saved one at a time, so one may wait for another.
+- A crew may erase a move, swap, weighing, feeding or extraction whose `recorded_by` is its account, however old the record is and whichever token made it. A feeding belongs to the account that recorded it, whoever ended it.
+- Extractions, and swaps and feedings that aren't dated after every extraction, are saved or erased one at a time, so one may wait for another.
 - A request that would lift a hold, and is also wrong in another way, gets that other error.
 - A release covers the extractions and the evidence that the owner saw. If those change and syrup is still in it, the drum is held again, even if an extraction was only erased and recorded anew. A rejection stands until the owner releases the drum.
 - A feeding with no end goes on until it's ended, and its end can't be moved.
@@ -41,10 +45,11 @@ There are none.
 - Hives and boxes have to be registered before a record names them. A drum's tag is only used again with `top_up`.
 - A hive has one move at any instant, and a box has one swap, one weighing and one extraction. A second gets 409.
 - A record more than five minutes in the future is refused, apart from a bloom and a feeding's end.
-- Erasing an extraction also erases the drums that have no other honey, and their reviews.
+- Erasing an extraction also erases the drums that have no other honey, and their reviews, even if a crew erases it and the owner had released them.
+- But if a crew erases the last honey of a held or rejected drum, the drum only disappears from replies until its tag is used again, without `top_up`. It then comes back with its reviews and its place in the list. A rejected one is still rejected. A held one counts as held meanwhile, so a crew's extraction that would bring it back `clear` gets `lifts_hold`.
 - A period's returns count the payments and extractions from `from` up to, but not including, `until`. Honey that's still in boxes isn't counted, and a site's honey value is rounded down to a cent.
 - A site that hasn't repaid the trip `depends_on_review` if releasing all its held honey would repay it.
 - The returns report gets 504 after ten minutes, and any other read after 30 seconds. A shorter period, or a smaller `?limit=` on a list, takes less time.
-- A swap, feeding or extraction has ten minutes to be saved, since a crew's late one is checked against every later drum of its boxes. If that takes seconds and other writes keep getting in its way, they wait for it. Should hundreds be saved during one such check, Postgres can run out of room to track them, and the rest get 503 until it ends.
+- A swap, feeding or extraction has ten minutes to be saved or erased, since a crew's late one is checked against every later drum of its boxes. If that takes seconds and other writes keep getting in its way, they wait for it. Should hundreds be saved during one such check, Postgres can run out of room to track them, and the rest get 503 until it ends.
 - `GET /healthz` says that the server is up, even if the database isn't.
 - One record has at most 2,000 hives or boxes and 500 drums. A weight is at most ten tonnes, a payment 10,000,000,000 cents, a price 1,000,000 cents a kilogram and a request's body 512 KiB.
