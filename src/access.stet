@@ -51,13 +51,15 @@ fn find_bearer(take token_hash: [u8; 32]) -> auth.LookupResult<Bearer> {
   :found(Bearer { account_id: holder.id, token_hash }, Int(holder.role))
 }
 
-pub check Member { pub readonly account_id: Int, pub readonly may_lift_holds: Bool }
+pub check Member { pub readonly account_id: Int, is_owner: Bool }
+
+pub fn Member.may_lift_holds(self) -> Bool { @is_owner }
 
 pub Member is verbs.Caller<Bearer> {
   checks = ["current token"]
   fn admit(take by: SignedIn<Bearer>, _given: (), edit tx: Tx) -> Member {
     check_token_is_current(edit tx, by)
-    Member { account_id: by.id.account_id, may_lift_holds: by.role == Int(Role.owner) }
+    Member { account_id: by.id.account_id, is_owner: by.role == Int(Role.owner) }
   }
 }
 
@@ -77,6 +79,21 @@ fn check_token_is_current(edit tx: Tx, caller: SignedIn<Bearer>) {
   own_account = Accounts.readable(caller.owner())
   _ = tx.one<Int>("select id from {own_account} where token_hash = {token_hash}")
     else fail error.new(401, code: "token_replaced")
+}
+
+// A crew may only erase what it recorded. Fails with 404 if there's no such record, and with 403 if
+// it isn't the caller's to erase.
+pub fn Member.check_may_erase(self, edit tx: Tx, records: any sql.Readable, id: Int) {
+  recorded_by = who_recorded(edit tx, records, id)
+  if not @is_owner and recorded_by != @account_id {
+    fail error.forbidden("another account recorded that")
+  }
+}
+
+data Recorded is Row { id: Int, recorded_by: Int }
+
+fn who_recorded(edit tx: Tx, records: any sql.Readable, id: Int) -> Int {
+  error.found(tx.find<Recorded>(records, id)).recorded_by
 }
 
 // ## Tables that the whole business shares

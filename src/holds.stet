@@ -47,7 +47,7 @@ pub fn guard<R: Owned>(
   }
 
   take_turn(edit tx)
-  if not is_late or caller.may_lift_holds { return write(edit tx, Guarded {}) }
+  if not is_late or caller.may_lift_holds() { return write(edit tx, Guarded {}) }
   held = drums_that_are(edit tx, drums_in_reach(edit tx, record), status => status == :held)
   written = write(edit tx, Guarded {})
   if drums_that_are(edit tx, held, status => status.may_be_sold).first() is some(lifted) {

@@ -26,9 +26,10 @@ import ./returns
 import ./sites
 
 fn add_routes(edit router: http.Router<Bearer>) {
-  // Only an owner may erase, correct, review or see money, even by a route that's added later.
+  // Apart from a crew's erasures, only an owner may erase, correct, review or see money, even by a
+  // route that's added later.
   claim before http.Router.adds(_, route, _) {
-    route.entry is :staff or not is_for_owner(route.text)
+    route.entry is :staff or not is_for_owner(route.text) or is_crews_erasure(route.text)
   }
 
   accounts.add_routes(edit router)
@@ -51,6 +52,10 @@ spec fn is_for_owner(route: Str) -> Bool {
   [
     "DELETE ", "PUT ", "/accounts", "/reviews", "/requirements", "/payments", "/prices", "/returns",
   ].any(part => route.contains(part))
+}
+
+spec fn is_crews_erasure(route: Str) -> Bool {
+  route is "DELETE /moves/:id" | "DELETE /weighings/:id"
 }
 
 // Tracing a large extraction takes seconds, during which its transaction is idle. Only the health

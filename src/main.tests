@@ -57,7 +57,8 @@ fn set_up_business(name: Str) -> Customer {
     ],
     never_sees: [([crew], "select cents from payment"), ([crew], "select buyer from requirement")],
     refused: [
-      (crew, "PUT DELETE /*"),
+      (crew, "PUT /*"),
+      (crew, "DELETE /* except /moves/:id /weighings/:id"),
       (crew, "POST /drums/:tag/reviews"),
       (crew, "/accounts/*"),
       (crew, "/requirements/*"),
@@ -68,7 +69,7 @@ fn set_up_business(name: Str) -> Customer {
   }
 }
 
-test "crews can't review a drum, erase a record or see money" {
+test "crews can't review a drum, erase what's for the owner to erase or see money" {
   set_time_limit(10m)
   access_test.run(with_server, set_up_business, [:shared("/*")], read_rows: test_db.rows)
 }

@@ -5,7 +5,7 @@ import server/db { Page, Tx }
 import server/http { Created }
 import server/row
 import server/verbs { Verbs }
-import ./access { Bearer, Member, Owner }
+import ./access { Bearer, Member }
 import ./api { Added, Paging, Tag, Tags }
 import ./equipment
 import ./sites
@@ -56,6 +56,7 @@ fn add_move(caller: Member, edit tx: Tx, new: NewMove) -> Created<Added> {
   Created(added)
 }
 
-fn erase_move(_: Owner, edit tx: Tx, id: Int) {
+fn erase_move(caller: Member, edit tx: Tx, id: Int) {
+  caller.check_may_erase(edit tx, access.moves(), id)
   tx.must_change("delete from {access.moves()} where id = {id}")
 }

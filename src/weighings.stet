@@ -5,7 +5,7 @@ import server/db { Page, Tx }
 import server/http { Created }
 import server/row
 import server/verbs { Verbs }
-import ./access { Bearer, Member, Owner }
+import ./access { Bearer, Member }
 import ./api { Added, Grams, Paging, Tag }
 import ./equipment
 
@@ -39,6 +39,7 @@ fn add_weighing(caller: Member, edit tx: Tx, new: NewWeighing) -> Created<Added>
     """)))
 }
 
-fn erase_weighing(_: Owner, edit tx: Tx, id: Int) {
+fn erase_weighing(caller: Member, edit tx: Tx, id: Int) {
+  caller.check_may_erase(edit tx, access.weighings(), id)
   tx.must_change("delete from {access.weighings()} where id = {id}")
 }

@@ -1,0 +1,120 @@
+// A crew may erase its own records. src/lifted_holds.tests tries those that bear on a hold.
+import keys
+import server/scenarios { TestClient }
+import ./scenes {
+  created, into, owner, post_extraction, post_swap, post_weighing, server_keys, with_server,
+}
+
+with scenarios
+with Keys, keys.KeyChecks = server_keys()
+
+const usual: Str = "Meadow clover 8000, Orchard apple 2000"
+
+// Sample box S speaks for box B, which alone fills D1. Returns the crew that recorded it all, which
+// is account 2.
+fn norths_season(grams_on_11th: Int = 7_000) -> TestClient {
+  north = scenes.equipped_crew()
+  expect north.post("/boxes", `{"tags":["S","B"],"empty_grams":5000}`).status() == 204
+  for (site_id, flower, day) in [(1, "apple", 1), (2, "clover", 11)] {
+    _ = created(scenes.post_bloom(north, site_id, flower, 1, 31))
+    _ = created(scenes.post_move(north, day, ["H1", "H2"], site_id))
+  }
+
+  for (box, hive) in [("S", "H1"), ("B", "H2")] {
+    _ = created(post_swap(north, 1, box, hive))
+    _ = created(post_swap(north, 21, box, none))
+  }
+
+  for (day, grams) in [(1, 5_000), (11, grams_on_11th), (21, 15_000)] {
+    _ = created(post_weighing(north, day, "S", grams))
+  }
+
+  _ = created(post_extraction(north, 22, ["B"], [into("D1", 10_000)]))
+  north
+}
+
+fn estimated(drum: Str = "D1") -> Text {
+  scenes.shares_at(owner().get("/drums/{drum}?estimate=true"), "estimate.sources")
+}
+
+fn all_lists() -> List<Text> {
+  paths: List<Text> = ["/moves", "/weighings", "/blooms", "/requirements", "/payments"]
+  scenes.lists() + paths.map(path => owner().get(path).json_at("items"))
+}
+
+// Expects that an erasure gets this status, and changes nothing.
+fn expect_refusal(client: TestClient, path: Str, status: Int) {
+  before = all_lists()
+  expect client.delete(path).status() == status
+  expect all_lists() == before
+}
+
+test "a crew erases a mistyped weight, and records the right one for the same instant" {
+  with_server(() => {
+    north = norths_season(grams_on_11th: 70_000)
+    expect estimated() == "Orchard apple 10000"
+    expect north.delete("/weighings/2").status() == 204
+    expect estimated() == "Orchard apple 5000, Meadow clover 5000"
+    expect_refusal(north, "/weighings/2", 404)
+
+    _ = created(post_weighing(north, 11, "S", 7_000))
+    expect estimated() == usual
+  })
+}
+
+test "a crew erases a move of all its hives" {
+  with_server(() => {
+    north = norths_season()
+    expect north.delete("/moves/2").status() == 204
+    expect estimated() == "Orchard apple 10000"
+
+    _ = created(scenes.post_move(north, 11, ["H1", "H2"], site_id: 2))
+    expect estimated() == usual
+  })
+}
+
+test "only an owner may erase another account's record" {
+  collection = each("moves", "weighings")
+  with_server(() => {
+    _ = created(scenes.post_feeding(norths_season(), "H1", 3, 5, "pollen"))
+    south = scenes.add_crew("south")
+    expect_refusal(south, "/{collection}/1", 403)
+    expect_refusal(south, "/{collection}/99", 404)
+    expect estimated() == usual
+
+    expect scenes.add_account("cy", "owner").delete("/{collection}/1").status() == 204
+    for client in [south, owner()] { expect_refusal(client, "/{collection}/1", 404) }
+  })
+}
+
+test "a crew can't erase the owner's record, but the owner can erase a crew's" {
+  with_server(() => {
+    north = norths_season()
+    id = created(post_weighing(owner(), 25, "S", 15_000))
+    expect_refusal(north, "/weighings/{id}", 403)
+    expect estimated() == usual
+    expect owner().delete("/weighings/1").status() == 204
+  })
+}
+
+test "a record is still a crew's own once its token has been replaced" {
+  with_server(() => {
+    north = norths_season()
+    renewed = scenes.with_token("north", owner().post("/accounts/2/token", "").text_at("token"))
+    expect_refusal(north, "/weighings/3", 401)
+    expect renewed.delete("/weighings/3").status() == 204
+  })
+}
+
+test "a crew can't erase a bloom, a requirement or a payment, or learn whether there is one" {
+  with_server(() => {
+    north = norths_season()
+    _ = created(scenes.post_payment(1, site_id: 1, kind: "cost", cents: 5_000))
+    _ = created(
+      owner().post("/requirements", `{"buyer":"Acme","flower":"clover","min_percent":70}`)
+    )
+    for collection in ["blooms", "requirements", "payments"] {
+      for id in [1, 99] { expect_refusal(north, "/{collection}/{id}", 403) }
+    }
+  })
+}
