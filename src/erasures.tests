@@ -73,8 +73,38 @@ test "a crew erases a move of all its hives" {
   })
 }
 
+test "a crew erases a swap that never happened" {
+  with_server(() => {
+    north = norths_season()
+    id = created(post_swap(north, 16, "B", none))
+    expect estimated() == "Meadow clover 4000, unknown 4000, Orchard apple 2000"
+    expect north.delete("/swaps/{id}").status() == 204
+    expect estimated() == usual
+  })
+}
+
+test "a crew erases a feeding, and can't erase it again" {
+  with_server(() => {
+    north = norths_season()
+    id = created(scenes.post_feeding(north, "H1", 3, 5, "pollen"))
+    expect north.delete("/feedings/{id}").status() == 204
+    expect north.get("/feedings").int_at("items.size") == 0
+    expect_refusal(north, "/feedings/{id}", 404)
+  })
+}
+
+test "a feeding belongs to the crew that recorded it, and not to the one that ended it" {
+  with_server(() => {
+    (north, south) = (norths_season(), scenes.add_crew("south"))
+    id = created(scenes.post_feeding(north, "H1", 3, none))
+    expect scenes.post_feeding_end(south, id, 5).status() == 204
+    expect_refusal(south, "/feedings/{id}", 403)
+    expect north.delete("/feedings/{id}").status() == 204
+  })
+}
+
 test "only an owner may erase another account's record" {
-  collection = each("moves", "weighings")
+  collection = each("moves", "swaps", "weighings", "feedings")
   with_server(() => {
     _ = created(scenes.post_feeding(norths_season(), "H1", 3, 5, "pollen"))
     south = scenes.add_crew("south")

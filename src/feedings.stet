@@ -6,7 +6,7 @@ import server/db { Page, Tx }
 import server/http { Created }
 import server/row
 import server/verbs { Verbs }
-import ./access { Bearer, Member, Owner }
+import ./access { Bearer, Member }
 import ./api { Added, Paging, Tag, Tags }
 import ./equipment
 import ./holds { Guarded, Record }
@@ -81,7 +81,7 @@ fn save_feeding(caller: Member, edit tx: Tx, guarded: Guarded, new: NewFeeding) 
 data End is Json { ends_at: Moment }
 data Period is Row { id: Int, starts_at: Moment, ends_at: Moment? }
 
-// An end is final, since moving it earlier could lift a hold. The owner can erase the feeding.
+// An end is final, since moving it earlier could lift a hold. The feeding can be erased instead.
 fn end_feeding(caller: Member, edit tx: Tx, id: Int, end: End) {
   period = error.found(tx.find<Period>(access.feedings(), id))
   if period.ends_at is not none {
@@ -102,7 +102,11 @@ fn check_end(starts_at: Moment, ends_at: Moment) {
   }
 }
 
-fn erase_feeding(owner: Owner, edit tx: Tx, id: Int) {
-  guarded = holds.begin_erasing(edit tx, owner)
-  tx.must_change("delete from {access.feedings_to_change(guarded)} where id = {id}")
+fn erase_feeding(caller: Member, edit tx: Tx, id: Int) {
+  caller.check_may_erase(edit tx, access.feedings(), id)
+  period = row.required(tx.find<Period>(access.feedings(), id))
+  record = Record { kind: :erased_feeding(id), at: period.starts_at }
+  holds.guard(edit tx, caller, record, (same, guarded) => {
+    same.must_change("delete from {access.feedings_to_change(guarded)} where id = {id}")
+  })
 }

@@ -16,11 +16,13 @@ import ./tank { Extraction, Hold }
 // A record that bears on holds, and the time from which it does.
 pub data Record { kind: Kind, at: Moment }
 
+// A swap bears on the same drums whether it's added or erased.
 pub type Kind =
   | swap(boxes: List<Text>)
   | extraction(boxes: List<Text>)
   | feeding
   | feeding_end(feeding_id: Int)
+  | erased_feeding(feeding_id: Int)
 
 // For the routes that use this module. A late record may bear on years of drums, or wait for one
 // that does, and a reviewed hold needs all of its evidence at once.
@@ -29,7 +31,7 @@ pub const route_options = http.Options { time_limit: 10m, memory: 2 << 30 }
 // Permission to change the records that holds depend on.
 pub check Guarded {}
 
-// Runs `write`, which saves `record`. Fails with 409 if a crew has thereby lifted a hold.
+// Runs `write`, which saves or erases `record`. Fails with 409 if a crew has thereby lifted a hold.
 pub fn guard<R: Owned>(
   edit tx: Tx,
   caller: Member,
@@ -99,7 +101,7 @@ pub fn error_reply(request: http.Request, failure: error.Error) -> http.Response
 fn drums_in_reach(edit tx: Tx, record: Record) -> List<Label> {
   boxes = match record.kind {
     :swap(boxes) | :extraction(boxes) => boxes
-    :feeding_end(id) => boxes_on_fed_hives(edit tx, id)
+    :feeding_end(id) | :erased_feeding(id) => boxes_on_fed_hives(edit tx, id)
     :feeding => return []  // It only adds evidence, with an id that no release has seen.
   }
 

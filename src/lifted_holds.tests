@@ -179,6 +179,53 @@ test "a large extraction is judged by all of its boxes" {
   })
 }
 
+// ## A crew's erasures
+
+test "only an owner may erase the feeding or the swap that holds a drum" {
+  path = each("/feedings/1", "/swaps/1")
+  with_server(() => {
+    crew = fill_held_drum()
+    expect_refusal("D1", () => crew.delete(path))
+    expect scenes.add_crew("bo").delete(path).status() == 403
+
+    expect owner().delete(path).status() == 204
+    expect status("D1") == "clear"
+  })
+}
+
+test "a crew may erase a released or rejected drum's syrup" {
+  path = each("/feedings/1", "/swaps/1")
+  (decision, expected) = each(("release", "clear"), ("reject", "rejected"))
+  with_server(() => {
+    crew = fill_held_drum()
+    _ = created(post_review("D1", decision, holds_on("D1")))
+    expect crew.delete(path).status() == 204
+    expect status("D1") == expected
+  })
+}
+
+test "only an owner may erase the syrup that was recorded after a release" {
+  with_server(() => {
+    crew = fill_held_drum()
+    release("D1")
+    id = created(post_feeding(crew, "H1", 7, 8))
+    expect_refusal("D1", () => crew.delete("/feedings/{id}"))
+  })
+}
+
+test "two crews can't lift a hold by erasing their feedings at the same time" {
+  set_time_limit(5m)
+  with_server(() => {
+    crews = [fill_held_drum(), scenes.add_crew("bo")]
+    _ = created(post_feeding(crews[1], "H1", 7, 8))
+    replies =
+      simulate(only: [], () => tasks.map_index(2, i => crews[i].delete("/feedings/{i + 1}")))
+
+    expect replies.map(reply => reply.status()).sorted() == [204, 409]
+    expect status("D1") == "held"
+  })
+}
+
 // ## A crew's record that's already on its way
 
 // Each of these leaves D1 held for B1's syrup alone, which it wasn't before.

@@ -58,7 +58,7 @@ fn set_up_business(name: Str) -> Customer {
     never_sees: [([crew], "select cents from payment"), ([crew], "select buyer from requirement")],
     refused: [
       (crew, "PUT /*"),
-      (crew, "DELETE /* except /moves/:id /weighings/:id"),
+      (crew, "DELETE /* except /moves/:id /swaps/:id /weighings/:id /feedings/:id"),
       (crew, "POST /drums/:tag/reviews"),
       (crew, "/accounts/*"),
       (crew, "/requirements/*"),

@@ -6,7 +6,7 @@ import server/db { Page, Tx }
 import server/http { Created }
 import server/row
 import server/verbs { Verbs }
-import ./access { Bearer, Member, Owner }
+import ./access { Bearer, Member }
 import ./api { Added, Paging, Tag }
 import ./equipment
 import ./holds { Record }
@@ -83,7 +83,11 @@ fn add_swap(caller: Member, edit tx: Tx, new: NewSwap) -> Created<Added> {
   Created(added)
 }
 
-fn erase_swap(owner: Owner, edit tx: Tx, id: Int) {
-  _ = holds.begin_erasing(edit tx, owner)
-  tx.must_change("delete from {access.swaps()} where id = {id}")
+fn erase_swap(caller: Member, edit tx: Tx, id: Int) {
+  caller.check_may_erase(edit tx, access.swaps(), id)
+  at = row.required(tx.one<Moment>("select at from {access.swaps()} where id = {id}"))
+  boxes = tx.all<Text>("select box from {access.placements()} where swap_id = {id}")
+  holds.guard(edit tx, caller, Record { kind: :swap(boxes), at }, (same, _) => {
+    same.must_change("delete from {access.swaps()} where id = {id}")
+  })
 }
