@@ -103,8 +103,20 @@ test "a feeding belongs to the crew that recorded it, and not to the one that en
   })
 }
 
+test "a crew erases an extraction, and records it anew for the same instant" {
+  with_server(() => {
+    north = norths_season()
+    expect north.delete("/extractions/1").status() == 204
+    expect north.get("/drums/D1").status() == 404
+
+    _ = created(post_extraction(north, 22, ["B"], [into("D1", 6_000), into("D2", 4_000)]))
+    expect estimated("D1") == "Meadow clover 4800, Orchard apple 1200"
+    expect estimated("D2") == "Meadow clover 3200, Orchard apple 800"
+  })
+}
+
 test "only an owner may erase another account's record" {
-  collection = each("moves", "swaps", "weighings", "feedings")
+  collection = each("moves", "swaps", "weighings", "feedings", "extractions")
   with_server(() => {
     _ = created(scenes.post_feeding(norths_season(), "H1", 3, 5, "pollen"))
     south = scenes.add_crew("south")

@@ -5,7 +5,7 @@ import json { Json }
 import sql { Row }
 import server/db { Tx }
 import server/http
-import ./access { Member, Owner }
+import ./access { Member }
 import ./drum { Status }
 import ./drums { Label }
 import ./feedings
@@ -19,7 +19,8 @@ pub data Record { kind: Kind, at: Moment }
 // A swap bears on the same drums whether it's added or erased.
 pub type Kind =
   | swap(boxes: List<Text>)
-  | extraction(boxes: List<Text>)
+  | extraction(boxes: List<Text>, drums: List<Text>)
+  | erased_extraction(boxes: List<Text>, extraction_id: Int)
   | feeding
   | feeding_end(feeding_id: Int)
   | erased_feeding(feeding_id: Int)
@@ -40,7 +41,7 @@ pub fn guard<R: Owned>(
 ) -> R {
   is_late =
     tx.one<Int>("select 1 from {access.last_extraction()} where at >= {record.at}") is not none
-  if not is_late and record.kind is not :extraction(_) {
+  if not is_late and record.kind is not :extraction(_, _) {
     // The day's ordinary work changes no drum, and needs no turn. The lock has it run again if a
     // later extraction has been saved meanwhile.
     written = write(edit tx, Guarded {})
@@ -49,8 +50,10 @@ pub fn guard<R: Owned>(
   }
 
   take_turn(edit tx)
-  if not is_late or caller.may_lift_holds() { return write(edit tx, Guarded {}) }
-  held = drums_that_are(edit tx, drums_in_reach(edit tx, record), status => status == :held)
+  if caller.may_lift_holds() { return write(edit tx, Guarded {}) }
+  var in_reach = drums_brought_back(edit tx, record)
+  if is_late { in_reach.append(drums_in_reach(edit tx, record)) }
+  held = drums_that_are(edit tx, in_reach, status => status == :held)
   written = write(edit tx, Guarded {})
   if drums_that_are(edit tx, held, status => status.may_be_sold).first() is some(lifted) {
     fail refusal(lifted.tag)
@@ -59,10 +62,11 @@ pub fn guard<R: Owned>(
   written
 }
 
-// An owner's erasure is never refused, but it has to take its turn.
-pub fn begin_erasing(edit tx: Tx, _: Owner) -> Guarded {
-  take_turn(edit tx)
-  Guarded {}
+// Which of these drums may go with the last of their honey. If a crew could erase one that's held
+// or rejected, it could then record that drum anew, and leave out the syrup.
+pub fn erasable_drums(edit tx: Tx, caller: Member, labels: [Label]) -> List<Label> {
+  if caller.may_lift_holds() { return labels }
+  drums_that_are(edit tx, labels, status => status.may_be_sold)
 }
 
 // Writes that change holds go one at a time. Being serializable isn't enough, since a record could
@@ -97,25 +101,32 @@ pub fn error_reply(request: http.Request, failure: error.Error) -> http.Response
 
 // ## Which drums a record could make saleable
 
-// This may find too many, but never too few.
+fn drums_brought_back(edit tx: Tx, record: Record) -> List<Label> {
+  :extraction(_, tags) = record.kind else return []
+  tx.all<Label>("select id, tag from {access.emptied_drums()} where tag = any({tags}) order by id")
+}
+
+// Of the drums that have honey, this may find too many, but never too few.
 fn drums_in_reach(edit tx: Tx, record: Record) -> List<Label> {
   boxes = match record.kind {
-    :swap(boxes) | :extraction(boxes) => boxes
+    :swap(boxes) | :extraction(boxes, _) | :erased_extraction(boxes, _) => boxes
     :feeding_end(id) | :erased_feeding(id) => boxes_on_fed_hives(edit tx, id)
     :feeding => return []  // It only adds evidence, with an id that no release has seen.
   }
 
-  // An added extraction changes a later one's evidence only if the box was refilled in between.
-  needs_refill = record.kind is :extraction(_)
+  // An extraction changes a later one's evidence only if the box was refilled in between.
+  needs_refill = record.kind is :extraction(_, _) | :erased_extraction(_, _)
+  erased_id: Int? = if record.kind is :erased_extraction(_, id) { id } else { none }
   tx.all<Label>("""
     select distinct drum.id, drum.tag
     from {access.drums()} join {access.pours()} on pour.drum_id = drum.id
     where pour.extraction_id in (
       select later.extraction_id from {access.extracted_boxes()} later
-      where later.box = any({boxes}) and later.at >= {record.at} and (not {needs_refill} or exists (
-        select 1 from {access.placements()} put_on
-        where put_on.box = later.box and put_on.hive is not null
-          and put_on.at >= {record.at} and put_on.at < later.at)))
+      where later.box = any({boxes}) and later.at >= {record.at}
+        and (not {needs_refill} or later.extraction_id = {erased_id} or exists (
+          select 1 from {access.placements()} put_on
+          where put_on.box = later.box and put_on.hive is not null
+            and put_on.at >= {record.at} and put_on.at < later.at)))
     order by drum.id
     """)
 }
@@ -152,7 +163,12 @@ fn drums_that_are(edit tx: Tx, labels: [Label], is_wanted: fn(Status) -> Bool) -
     for id in drum_ids { holds[id].push(hold) }
   }
 
-  labels.filter(label => is_wanted(drum.status_of(holds[label.id], reviews.get(label.id))))
+  // A drum with no honey was only kept because it couldn't be sold.
+  filled = Set.of(extractions.flat_map(poured => poured.drum_ids))
+  labels.filter(label => {
+    if not filled.has(label.id) { return is_wanted(:held) }
+    is_wanted(drum.status_of(holds[label.id], reviews.get(label.id)))
+  })
 }
 
 const boxes_at_a_time = 100

@@ -56,7 +56,7 @@ spec fn is_for_owner(route: Str) -> Bool {
 
 spec fn is_crews_erasure(route: Str) -> Bool {
   route is "DELETE /moves/:id" | "DELETE /swaps/:id" | "DELETE /weighings/:id"
-    | "DELETE /feedings/:id"
+    | "DELETE /feedings/:id" | "DELETE /extractions/:id"
 }
 
 // Tracing a large extraction takes seconds, during which its transaction is idle. Only the health

@@ -26,7 +26,8 @@ fn set_up_business(name: Str) -> Customer {
   site_id = created(scenes.post_site(crew, name))
   tags = json.object().put("tags", [name])
   expect crew.post("/hives", tags.finish()).status() == 204
-  expect crew.post("/boxes", tags.put("empty_grams", 5_000).finish()).status() == 204
+  boxes = json.object().put("tags", ["{name}", "{name}-2"]).put("empty_grams", 5_000)
+  expect crew.post("/boxes", boxes.finish()).status() == 204
 
   _ = created(scenes.post_bloom(crew, site_id, "clover", 1, 31))
   _ = created(scenes.post_move(crew, 1, [name], site_id))
@@ -37,8 +38,13 @@ fn set_up_business(name: Str) -> Customer {
   expect scenes.post_feeding_end(crew, ended, 3).status() == 204
   _ = created(scenes.post_feeding(crew, name, 5, none))
   _ = created(scenes.post_extraction(crew, 9, [name], [into(name, 4_000)]))
+  _ = created(scenes.post_extraction(crew, 11, [name, "{name}-2"], [into("{name}-2", 1)]))
 
+  // Without the owner's top-up, the crew could erase this drum, and its release with it.
+  _ = created(scenes.post_extraction(owner(), 10, [name], [into(name, 1, top_up: true)]))
   _ = created(scenes.post_review(name, "release", scenes.holds_on(name)))
+  _ = created(scenes.post_review("{name}-2", "reject", scenes.holds_on("{name}-2")))
+
   _ = created(scenes.post_payment(1, site_id, "cost", 987_654_321))
   wanted =
     json.object().put("buyer", "buyer of {name}").put("flower", "clover").put("min_percent", 70)
@@ -58,7 +64,10 @@ fn set_up_business(name: Str) -> Customer {
     never_sees: [([crew], "select cents from payment"), ([crew], "select buyer from requirement")],
     refused: [
       (crew, "PUT /*"),
-      (crew, "DELETE /* except /moves/:id /swaps/:id /weighings/:id /feedings/:id"),
+      (
+        crew,
+        "DELETE /* except /moves/:id /swaps/:id /weighings/:id /feedings/:id /extractions/:id",
+      ),
       (crew, "POST /drums/:tag/reviews"),
       (crew, "/accounts/*"),
       (crew, "/requirements/*"),
