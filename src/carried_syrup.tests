@@ -3,8 +3,8 @@ import json
 import keys
 import server/scenarios { Reply, TestClient }
 import ./scenes {
-  Pick, created, erase, picked, holds_on, into, may, owner, post_extraction, post_feeding,
-  post_review, post_swap, shares_at, server_keys, with_server,
+  Pick, created, picked, holds_on, into, may, owner, post_extraction, post_feeding, post_review,
+  post_swap, shares_at, server_keys, with_server,
 }
 
 with scenarios
@@ -227,13 +227,15 @@ data Fed { hive: Either, from: Day, until: Int? }
 data Seen { extraction_id: Int, syrup: List<Text> }
 type Verdict = released(List<Seen>) | rejected
 
-// The records are kept by their ids. If there's a crew, it tries each record before the owner does.
+// The records are kept by their ids. If there's a crew, it tries each record or erasure before the
+// owner does. `erased_while_held` has the held drums that it erased, until they're filled again.
 data Diary {
   crew: TestClient? = none,
   swaps: Map<Int, Swapped> = Map(),
   feedings: Map<Int, Fed> = Map(),
   extractions: Map<Int, Extracted> = Map(),
   verdict_by_drum: Map<Int, Verdict> = Map(),
+  erased_while_held: Set<Int> = Set(),
 }
 
 fn Diary.swap_on(self, day: Int, box: Int) -> Swapped? {
@@ -323,25 +325,71 @@ fn Diary.record(edit self, step: Step) {
       poured = into("D{added.drum}", 1_000, top_up: @has_drum(added.drum))
       boxes = added.boxes().map(box => "B{box}")
       reply = @send(sender => post_extraction(sender, added.day, boxes, [poured]))
-      if is_taken { expect reply.status() == 409 } else { @extractions[created(reply)] = added }
+      if is_taken {
+        expect reply.status() == 409
+      } else {
+        @extractions[created(reply)] = added
+        _ = @erased_while_held.swap_remove(added.drum)
+      }
     }
     :release(drum) => @review(drum, "release", :released(@evidence_on(drum)))
     :reject(drum) => @review(drum, "reject", :rejected)
-    :erase(:swap, pick) => erase(edit @swaps, "swaps", pick)
-    :erase(:feeding, pick) => erase(edit @feedings, "feedings", pick)
-    :erase(:extraction, pick) => {
-      erase(edit @extractions, "extractions", pick)
-      for drum in 1..=2 {
-        if not @has_drum(drum) { _ = @verdict_by_drum.swap_remove(drum) }
-      }
+    :erase(:swap, pick) => {
+      erased = picked(@swaps.keys(), pick) else return
+      _ = @send_erasure("swaps", erased)
+      @swaps.retain((id, _) => id != erased)
     }
+    :erase(:feeding, pick) => {
+      erased = picked(@feedings.keys(), pick) else return
+      _ = @send_erasure("feedings", erased)
+      @feedings.retain((id, _) => id != erased)
+    }
+    :erase(:extraction, pick) => @erase_extraction(picked(@extractions.keys(), pick) else return)
   }
+}
+
+fn Diary.erase_extraction(edit self, erased: Int) {
+  drum = @extractions[erased].drum
+  was = @status(drum)
+  is_by_crew = @send_erasure("extractions", erased)
+  @extractions.retain((id, _) => id != erased)
+  if @has_drum(drum) { return }
+
+  expect owner().get("/drums/D{drum}").status() == 404
+  if is_by_crew and was == "held" { @erased_while_held.add(drum) }
+  if not (is_by_crew and was == "rejected") { _ = @verdict_by_drum.swap_remove(drum) }
+}
+
+data ListedRecord is json.Json { id: Int, recorded_by: Int }
+
+// Returns whether it was the crew that erased the record.
+fn Diary.send_erasure(self, collection: Str, id: Int) -> Bool {
+  path = "/{collection}/{id}"
+  if @crew is some(crew) {
+    listed = json.decode<List<ListedRecord>>(crew.get("/{collection}").json_at("items"))
+    if listed.has(ListedRecord { id, recorded_by: 2 }) {
+      var senders = 0
+      reply = @send(sender => {
+        senders += 1
+        sender.delete(path)
+      })
+
+      expect reply.status() == 204
+      return senders == 1
+    }
+
+    before = scenes.lists()
+    expect crew.delete(path).status() == 403 and scenes.lists() == before
+  }
+
+  expect owner().delete(path).status() == 204
+  false
 }
 
 // A crew has to be refused just if the same request from the owner makes a held drum saleable.
 fn Diary.send(self, request: fn(TestClient) -> Reply) -> Reply {
   crew = @crew else return request(owner())
-  held = drums_that_are(["held"])
+  held = drums_that_are(["held"]) + @erased_while_held.map(drum => "D{drum}")
   before = scenes.lists()
   var reply = request(crew)
   refusal: Text? = if reply.contains("lifts_hold") { reply.text_at("error") } else { none }
@@ -532,6 +580,24 @@ test "no run of crews' records lifts a hold" (drawn: [Step; 12]) {
     for step in two_held_drums + copy drawn[..] { diary.record(step) }
     for drum in 1..=2 {
       if diary.has_drum(drum) { expect status("D{drum}") == diary.status(drum) }
+    }
+  })
+}
+
+test "of all the records that a crew could erase, just those that lift a hold are refused" {
+  set_time_limit(10m)
+  variation = variations[each(0..variations.size)]
+  erasure: Step = :erase(each(Erasable.all), each(0..3))
+  with_server(() => {
+    var diary = Diary { crew: scenes.equipped_crew() }
+    for step in two_held_drums + variation + [erasure] { diary.record(step) }
+    for drum in 1..=2 {
+      // No box has met syrup by the 2nd.
+      if not diary.has_drum(drum) {
+        diary.record(:extract(Extracted { day: 2, box: drum, has_both_boxes: false, drum }))
+      }
+
+      expect status("D{drum}") == diary.status(drum)
     }
   })
 }

@@ -1,5 +1,6 @@
 // A crew may erase its own records. src/lifted_holds.tests tries those that bear on a hold.
 import keys
+import tasks
 import server/scenarios { TestClient }
 import ./scenes {
   created, into, owner, post_extraction, post_swap, post_weighing, server_keys, with_server,
@@ -158,5 +159,18 @@ test "a crew can't erase a bloom, a requirement or a payment, or learn whether t
     for collection in ["blooms", "requirements", "payments"] {
       for id in [1, 99] { expect_refusal(north, "/{collection}/{id}", 403) }
     }
+  })
+}
+
+test "when a crew, another crew and the owner erase one record at once, it's erased once" {
+  set_time_limit(5m)
+  path = each("/weighings/2", "/extractions/1")
+  with_server(() => {
+    clients = [norths_season(), scenes.add_crew("south"), owner()]
+    statuses = simulate(only: [], () => tasks.map_index(3, i => clients[i].delete(path).status()))
+    expect (statuses[0], statuses[2]) is (204, 404) | (404, 204)
+
+    // The other crew gets 404 if the record has already gone.
+    expect statuses[1] is 403 | 404
   })
 }

@@ -57,6 +57,7 @@ fn set_up_business(name: Str) -> Customer {
     never_changes: [
       ([crew], "select id, role, token_hash::text from account"),
       ([crew], "select review::text from review"),
+      ([crew], "select * from extraction where recorded_by = 1"),
       ([crew], "select * from requirement"),
       ([crew], "select * from payment"),
       ([crew], "select * from price"),
