@@ -11,7 +11,7 @@ from concurrent.futures import ThreadPoolExecutor
 
 sys.dont_write_bytecode = True
 sys.path.insert(0, "test")
-from large_season import BATCH, add_crew, call, day, send, start, tags, taken_off, timed_post
+from large_season import BATCH, add_crew, call, day, record, send, start, tags, taken_off, timed_delete, timed_post
 
 
 def put_on_hives(prefix):
@@ -30,6 +30,7 @@ def extract_a_drum_at_a_time(boxes, drums):
 def swap_beside_daily_work(crew):
     """The check takes seconds, and every other swap that's saved meanwhile conflicts with it."""
     hives, boxes = put_on_hives("A")
+    mistake = record(crew, "/swaps", at=day(101), boxes=taken_off(boxes))
     call("POST", "/feedings", feed="syrup", starts_at=day(3), ends_at=day(5), hives=hives)
     extract_a_drum_at_a_time(boxes, enumerate(tags("A", 133), start=160))
 
@@ -47,6 +48,9 @@ def swap_beside_daily_work(crew):
         working = other_crew.submit(work)
         try:
             assert timed_post(crew, "/swaps", at=day(100), boxes=taken_off(boxes)) == 201
+
+            # Other writes are paused for a fifth of the time at most, so this mostly waits.
+            assert timed_delete(crew, mistake) == 204
         finally:
             is_done.set()
         working.result()
@@ -58,6 +62,9 @@ def swap_before_years_of_drums(crew):
     call("POST", "/feedings", feed="syrup", starts_at=day(3), ends_at=day(5), hives=hives)
     extract_a_drum_at_a_time(boxes, enumerate(tags("Y", 800), start=160))
     assert timed_post(crew, "/swaps", at=day(100), boxes=taken_off(boxes)) == 201
+
+    feeding = record(crew, "/feedings", feed="syrup", starts_at=day(6), ends_at=day(7), hives=hives)
+    assert timed_delete(crew, feeding) == 204
 
 
 def swap_before_hundreds_of_feedings(crew):
@@ -73,6 +80,12 @@ def swap_before_hundreds_of_feedings(crew):
 
     assert timed_post(crew, "/swaps", at=day(800), boxes=taken_off(boxes)) == 201
     assert timed_post(crew, "/swaps", at=day(1), boxes=taken_off(boxes)) == "lifts_hold"
+
+    swap = record(crew, "/swaps", at=day(700), boxes=taken_off(boxes))
+    drums = [{"drum": "F1", "grams": 1, "top_up": True}, {"drum": "F3", "grams": 1}]
+    extraction = record(crew, "/extractions", at=day(902), boxes=boxes, drums=drums)
+    for path in [swap, extraction, f"/feedings/{fed[1]['id']}"]:
+        assert timed_delete(crew, path) == 204
 
 
 os.chdir(os.environ["DATA"])

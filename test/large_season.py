@@ -49,12 +49,27 @@ def add_crew():
     return call("POST", f"/accounts/{account}/token")["token"]
 
 
-def timed_post(token, path, **body):
+def timed_write(token, method, path, **body):
     """Returns the error's code if there is one, and otherwise the status."""
     began = time.monotonic()
-    status, reply = send(token, "POST", path, **body)
-    print(f"{time.monotonic() - began:.2f} s  POST {path} {status}")
+    status, reply = send(token, method, path, **body)
+    print(f"{time.monotonic() - began:.2f} s  {method} {path} {status}")
     return (reply or {}).get("code", status)
+
+
+def timed_post(token, path, **body):
+    return timed_write(token, "POST", path, **body)
+
+
+def timed_delete(token, path):
+    return timed_write(token, "DELETE", path)
+
+
+def record(token, collection, **body):
+    """Returns the new record's path."""
+    status, reply = send(token, "POST", collection, **body)
+    assert status == 201, (collection, status, reply)
+    return f"{collection}/{reply['id']}"
 
 
 def timed_get(path):
@@ -161,6 +176,27 @@ def record_late():
     assert timed_post(crew, "/swaps", at=day(160), boxes=taken_off(boxes)) == 201
 
 
+def erase_own_records():
+    """Each record is as large as the limits allow, and the extraction fills 500 held drums."""
+    crew, other_crew, hives, boxes = add_crew(), add_crew(), tags("E", BATCH), tags("E", BATCH)
+    call("POST", "/hives", tags=hives)
+    call("POST", "/boxes", tags=boxes, empty_grams=5000)
+    drums = [{"drum": tag, "grams": DRUM_GRAMS} for tag in tags("E", DRUMS)]
+    move = record(crew, "/moves", at=day(0), site_id=1, hives=hives)
+    swap = record(crew, "/swaps", at=day(0), boxes=[{"box": box, "hive": hive} for box, hive in zip(boxes, hives)])
+    weighing = record(crew, "/weighings", at=day(0), box=boxes[0], grams=10_000_000)
+    feeding = record(crew, "/feedings", feed="syrup", starts_at=day(1), hives=hives)
+    extraction = record(crew, "/extractions", at=day(9), boxes=boxes, drums=drums)
+
+    assert timed_delete(other_crew, extraction) == 403
+    for path in [swap, feeding]:
+        assert timed_delete(crew, path) == "lifts_hold"
+    for path in [extraction, feeding, weighing, swap, move]:
+        assert timed_delete(crew, path) == 204
+    assert timed_post(crew, "/extractions", at=day(9), boxes=boxes, drums=drums) == "lifts_hold"
+    assert timed_post(TOKEN, "/extractions", at=day(9), boxes=boxes, drums=drums) == 201
+
+
 def review_drum_of_many_blooms():
     """Tracing this drum takes more than a request's default CPU time."""
     boxes = tags("M", BATCH)
@@ -208,6 +244,7 @@ if __name__ == "__main__":
         check_reports()
         check_estimates()
         record_late()
+        erase_own_records()
         review_drum_of_many_blooms()
         extract_a_drum_at_a_time()
     finally:
