@@ -84,6 +84,11 @@ fn check_token_is_current(edit tx: Tx, caller: SignedIn<Bearer>) {
 // A crew may only erase what it recorded. Fails with 404 if there's no such record, and with 403 if
 // it isn't the caller's to erase.
 pub fn Member.check_may_erase(self, edit tx: Tx, records: any sql.Readable, id: Int) {
+  claim if succeeds { who_recorded(id: id) returned _ }
+  claim every who_recorded(_, _, _) returned account_id {
+    succeeds == (@is_owner or account_id == @account_id)
+  }
+
   recorded_by = who_recorded(edit tx, records, id)
   if not @is_owner and recorded_by != @account_id {
     fail error.forbidden("another account recorded that")

@@ -130,6 +130,8 @@ fn drum_for(edit tx: Tx, pour: NewPour, field: Str) -> Int {
 
 // A drum that has no other honey goes with the extraction, unless its tag has to keep a hold.
 fn erase_extraction(caller: Member, edit tx: Tx, id: Int) {
+  claim before Tx.must_change(_, _) { Member.check_may_erase(caller, id: id) returned _ }
+
   caller.check_may_erase(edit tx, access.extractions(), id)
   at = row.required(tx.one<Moment>("select at from {access.extractions()} where id = {id}"))
   boxes = tx.all<Text>("select box from {access.extracted_boxes()} where extraction_id = {id}")

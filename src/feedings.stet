@@ -103,6 +103,8 @@ fn check_end(starts_at: Moment, ends_at: Moment) {
 }
 
 fn erase_feeding(caller: Member, edit tx: Tx, id: Int) {
+  claim before Tx.must_change(_, _) { Member.check_may_erase(caller, id: id) returned _ }
+
   caller.check_may_erase(edit tx, access.feedings(), id)
   period = row.required(tx.find<Period>(access.feedings(), id))
   record = Record { kind: :erased_feeding(id), at: period.starts_at }

@@ -57,6 +57,8 @@ fn add_move(caller: Member, edit tx: Tx, new: NewMove) -> Created<Added> {
 }
 
 fn erase_move(caller: Member, edit tx: Tx, id: Int) {
+  claim before Tx.must_change(_, _) { Member.check_may_erase(caller, id: id) returned _ }
+
   caller.check_may_erase(edit tx, access.moves(), id)
   tx.must_change("delete from {access.moves()} where id = {id}")
 }

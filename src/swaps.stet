@@ -84,6 +84,8 @@ fn add_swap(caller: Member, edit tx: Tx, new: NewSwap) -> Created<Added> {
 }
 
 fn erase_swap(caller: Member, edit tx: Tx, id: Int) {
+  claim before Tx.must_change(_, _) { Member.check_may_erase(caller, id: id) returned _ }
+
   caller.check_may_erase(edit tx, access.swaps(), id)
   at = row.required(tx.one<Moment>("select at from {access.swaps()} where id = {id}"))
   boxes = tx.all<Text>("select box from {access.placements()} where swap_id = {id}")

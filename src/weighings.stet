@@ -40,6 +40,8 @@ fn add_weighing(caller: Member, edit tx: Tx, new: NewWeighing) -> Created<Added>
 }
 
 fn erase_weighing(caller: Member, edit tx: Tx, id: Int) {
+  claim before Tx.must_change(_, _) { Member.check_may_erase(caller, id: id) returned _ }
+
   caller.check_may_erase(edit tx, access.weighings(), id)
   tx.must_change("delete from {access.weighings()} where id = {id}")
 }
