@@ -9,7 +9,7 @@ Crews record moves, box swaps, weights, feedings and extractions, in any order a
 2. An extraction stirs its boxes together, so each of its drums gets the same mix. What the drums weigh beyond the boxes' weighed honey is **unknown**. If they weigh less, every share shrinks in proportion. A box that wasn't weighed gives unknown honey, but extraction losses can hide some: each gram that's lost is a gram less shown as unknown.
 3. If any of the boxes was on a hive during syrup feeding, all of those drums are **held** for the owner's review. The owner releases or rejects each drum by itself.
 4. A box's syrup carries from one of its extractions to the next, and onward, until a recorded swap puts it on a hive. So an extraction that's recorded a drum at a time holds every drum.
-5. Only an owner can make a held drum saleable. If a crew's late swap, extraction or end of a feeding would turn one `clear` or `released`, it gets 409 with the code `lifts_hold` and a message that names the drum. Nothing of it is saved, and the owner has to record it.
+5. Only an owner can make a held drum saleable. If a crew's erasure, or its late swap, extraction or end of a feeding, would turn one `clear` or `released`, it gets 409 with the code `lifts_hold` and a message that names the drum. Nothing of it is saved, and the owner has to send it.
 
 So for measured shares, weigh a new box when it first goes on, and every box before it's extracted. Weighing at each move makes them sharper. A site has one bloom at a time, so where flowers overlap, record the main one or a name such as "wildflower".
 
@@ -28,11 +28,27 @@ Crews needn't weigh every box. With `?estimate=true`, the boxes that were weighe
 - Syrup spoils a sample's whole span. Use hives that aren't being fed, or weigh again after the feeder has come off.
 - Record the moves and swaps of every box, weighed or not.
 
+## How crews correct a mistake
+You can erase any move, swap, weighing, feeding or extraction that your account recorded, however long ago and with whichever token.
+
+1. Find the record's `id`. It's in the reply that you got when you made it, and in its list, such as `GET /weighings?box=B1`.
+2. Erase it, as with `DELETE /weighings/12`. You get 204, and shares and estimates follow at once.
+3. Make the right record, which can be for the same instant. If you send an `Idempotency-Key`, use a new one.
+
+The whole record goes, so name all of its hives, boxes or drums again. An extraction's drums go with it unless they have other honey, and only those that stay need `top_up`. If syrup is still in a drum, it's held again even if the owner had released it, and a rejected drum is still rejected.
+
+| If you get | Nothing has changed, because |
+|-|-|
+| 403 | Another account recorded it, as its `recorded_by` shows, so ask them or the owner. A feeding belongs to the account that recorded it, whoever ended it. Only an owner can erase a bloom, a requirement or a payment. |
+| 404 | There's no such record, or it has already been erased. |
+| 409 `lifts_hold` | A held drum would become saleable, as when you erase the syrup feeding that holds it. You also get this if you've erased a held drum, and record it anew with no syrup. Ask the owner to do it. |
+
 ## Limits
 - An estimate is no better than its samples. One odd box can speak for a whole yard, and `likely` isn't `meets`.
 - Honey from a stop with no samples may be put down to the stops that had them. That happens when those stops' samples expect more than their boxes really gave.
 - Estimates add about a second to a page of drums with 10,000 hives. But if a run of 2,000 boxes is recorded a drum at a time, its page takes over ten seconds, with or without them.
-- A crew is only refused for a drum that's held at the time. A wrong record that was made before the drum was held can't be caught this way.
+- A crew is only refused for a drum that's held at the time. A wrong record that was made before the drum was held can't be caught this way, and nor can a wrong erasure.
+- An erased record leaves no trace in any list. When a crew erases a held or rejected drum, only its tag keeps that status. So if the crew also erases the feeding, and records the honey under another tag, that drum is `clear`.
 - Once a box has gone back on a hive, the records can't tell old honey from new, so its next fill is judged afresh. Any syrup honey that was left in it isn't held.
 - A refilled box needs no starting weight. If it wasn't really emptied, or went on a hive unrecorded, its later stops get too much. Weighing it as it goes back on makes what it already holds unknown.
 - The earliest record of a split extraction gets the weighed honey, and the later ones' drums are unknown. So a run should be one record that names all its drums.
@@ -88,6 +104,7 @@ Every route but `GET /healthz` needs a bearer token. Times are RFC 3339, weights
 | `POST /feedings` | `feed` (`syrup` or `pollen`), `hives, starts_at, ends_at?` |
 | `POST /feedings/:id/end` | `ends_at` |
 | `POST /extractions` | `at, boxes, drums: [{drum, grams, top_up?}]`, where `grams` is the honey poured in |
+| `DELETE /…/:id` | Erases a move, swap, weighing, feeding or extraction. A crew can only erase its own |
 | `GET /extractions/:id/boxes` | Each box's weighed sources, and its `syrup`: when it could have had any, including what carries from earlier extractions |
 | `GET /drums`, `GET /drums/:tag` | A drum's `sources`, `holds` and `status`: `clear`, `held`, `released` or `rejected` |
 
@@ -102,7 +119,7 @@ Every route but `GET /healthz` needs a bearer token. Times are RFC 3339, weights
 | `PUT /prices`, `GET /prices` | `items: [{flower, cents_per_kg}]`, the whole price list |
 | `GET /returns?bulk_cents_per_kg=` | Each site's honey, money and `verdict`: `repaid`, `depends_on_review`, `not_repaid` or `no_costs_recorded`. The bulk price is for honey with no price of its own. `from` and `until` choose a period |
 | `PUT /boxes/:tag` | `empty_grams` |
-| `DELETE /…/:id` | Erases a bloom, move, swap, weighing, feeding, extraction, requirement or payment |
+| `DELETE /…/:id` | Erases a bloom, requirement or payment |
 
 These take `?estimate=true`, which leaves the rest of the reply and its order as they are. `false` is the default, and any other value gets 400.
 
@@ -130,8 +147,9 @@ Most of the proofs are about the calculations, for any records that they're give
 | A site has repaid the trip just if it has costs, and its income and saleable honey cover them, at each flower's price. It depends on review just if it has costs and only a release of its held honey would cover them. A drum's honey counts just if it was extracted in the period, and is saleable just if the drum may be sold. | Finding the period's drums, adding up its payments, and the grams that are shown for each site are only tested. |
 | Each pour's estimate adds up to its weight, and has at least its measured share of each site and flower. It only has sites where one of the extraction's boxes stood on a hive, and flowers that were in bloom there then. Working it out changes no measured share or hold, and a drum's reply shows all that was estimated of each source. | How much each source gets is only tested: finding the samples, the flows, the expected honey, and that each drum gets the same mix. |
 | A drum is `likely` just if it may be sold and its estimate has that percentage of the flower. Estimating a drum never changes whether it may be sold, and a site is `likely_repaid` just if it has costs, and its income and saleable honey cover them. | That the report's estimates are given the estimated drums is only tested, and so are their grams and other verdicts. |
-| Every `PUT` and `DELETE` route is for an owner alone, and so is every route for accounts, reviews, requirements, payments, prices or returns. | This goes by a route's name. Telling who is an owner is only tested, and so are the rules that a replaced token stops working and that no reply to a crew depends on payments, prices or buyers. |
+| The routes that erase a move, swap, weighing, feeding or extraction first look up who recorded it. That check passes just if the caller is that account or an owner. | That the record which was looked up is the one that's erased is only tested, and so is the rule that a refused erasure changes nothing. |
+| Apart from those five, every `PUT` and `DELETE` route is for an owner alone, and so is every route for accounts, reviews, requirements, payments, prices or returns. | This goes by a route's name. Telling who is an owner is only tested, and so are the rules that a replaced token stops working and that no reply to a crew depends on payments, prices or buyers. |
 
-That only an owner can make a held drum saleable is checked on every late record from a crew. That check is tested, and not proved: by examples and races in src/lifted_holds.tests, and in src/carried_syrup.tests by having the owner repeat each request that a crew is refused.
+That only an owner can make a held drum saleable is checked on every record or erasure from a crew that could bear on one. That check is tested, and not proved: by examples and races in src/lifted_holds.tests, and in src/carried_syrup.tests by having the owner repeat each request that a crew is refused.
 
-Drawn records are also sent through the server, in any order and with erasures, and its replies are compared with day-by-day models. src/drawn_season.tests does that for shares and the owner's reports, to within the grams that rounding can move, src/drawn_estimates.tests for estimates, and src/carried_syrup.tests for holds and reviews. Other tests race two writes, and crash the server as it saves an extraction. test/large_season.py runs a season of 10,000 hives through the built server, and the scripts in slow/, which are run by hand, try the slowest drums, reports, estimates and late records.
+Drawn records are also sent through the server, in any order and with erasures, and its replies are compared with day-by-day models. src/drawn_season.tests does that for shares and the owner's reports, to within the grams that rounding can move, src/drawn_estimates.tests for estimates, and src/carried_syrup.tests for holds and reviews. Other tests race two writes, and crash the server as it saves an extraction. test/large_season.py runs a season of 10,000 hives through the built server, and the scripts in slow/, which are run by hand, try the slowest drums, reports, estimates, late records and erasures.
