@@ -426,8 +426,13 @@ fn Diary.review(edit self, drum: Int, decision: Str, take verdict: Verdict) {
 fn Diary.evidence_on(self, drum: Int) -> List<Seen> {
   @fed_pours(drum).map(extraction_id => {
     boxes = owner().get("/extractions/{extraction_id}/boxes")
-    syrup = List.filled_by(boxes.int_at("items.size"), at => boxes.json_at("items.{at}.syrup"))
-    Seen { extraction_id, syrup }
+    var syrup = List<Text>()
+    for box in 0..boxes.int_at("items.size") {
+      path = "items.{box}.syrup"
+      for at in 0..boxes.int_at("{path}.size") { syrup.push(boxes.json_at("{path}.{at}")) }
+    }
+
+    Seen { extraction_id, syrup: syrup.sorted() }
   })
 }
 
@@ -504,6 +509,31 @@ test "a fingerprint only ever stands for one extraction with one lot of syrup" (
         last_looks[drum] = fingerprints
       }
     }
+  })
+}
+
+test "a release stands if a swap only changes the order in which its evidence is listed" {
+  with_server(() => {
+    _ = scenes.equipped_crew()
+    var diary = Diary {}
+    steps: List<Step> = [
+      :swap(1, 1, 1),
+      :feed(1, 5, none),
+      :feed(1, 1, 1),
+      :extract(Extracted { day: 5, box: 1, has_both_boxes: false, drum: 1 }),
+      :release(1),
+    ]
+    for step in steps { diary.record(step) }
+    before = owner().get("/extractions/1/boxes")
+
+    diary.record(:swap(4, 1, 1))
+    after = owner().get("/extractions/1/boxes")
+    for at in 0..2 {
+      expect after.json_at("items.0.syrup.{at}") == before.json_at("items.0.syrup.{1 - at}")
+    }
+
+    expect status("D1") == "released"
+    expect diary.status(1) == "released"
   })
 }
 
