@@ -132,24 +132,27 @@ These take `?estimate=true`, which leaves the rest of the reply and its order as
 `GET` on a collection, such as `/moves`, lists up to 100 `items`. Pass its `next` as `?after=` for more. Blooms and payments can be filtered by `?site_id=`, moves and feedings by `?hive=`, and swaps and weighings by `?box=`. A write that's retried with the same `Idempotency-Key` header is saved once. An error has an `error` message, and may have a `code` and the `field` at fault.
 
 ## How the rules are checked
-Most of the proofs are about the calculations, for any records that they're given. That they're given the right records from the database, and that each drum gets its own pours and last review, is only tested. The proofs don't rule out a panic, which would fail the one request.
+Most of the proofs are about the calculations, for any records that they're given. Getting the right records from the database is only tested. That includes finding when a box was last emptied or refilled, and giving each drum its own honey and last review. Writing the replies as JSON is only tested too.
+
+No proof says that the records are true, or takes account of one that was erased. Nor do the proofs rule out a panic, which would fail the one request.
 
 | Proved | Where the proof stops |
 |-|-|
-| A box holds just the honey that its last weighing showed. Each gain is divided by the time at each site and bloom, and each loss in proportion, to within a gram. A new box's first contents are unknown, and so is a gain with no time on a hive or at no recorded site. A box that began empty and was on a hive at a recorded site from then until its last weighing has no unknown honey. | This supposes no ties: two swaps or weighings of a box at one instant, two moves of a hive, or two blooms at once at a site. The database refuses those at run time. Finding when a box was last emptied is only tested. |
-| A box only has honey from a site where it stood on a hive, and from a flower that was in bloom there then. A drum only has its boxes' sources, and unknown. | Finding its swaps, moves and blooms is only tested. |
-| What an extraction's drums weigh beyond its boxes' honey is unknown, and no site gets more than its boxes held. Each drum gets the same mix, to within a gram for each drum of the extraction. | Extraction losses can hide unmeasured honey. |
-| A drum's reply shows each source under its own site and flower, with all that was poured of it, and the shares add up to the drum's weight. | Loading the sites' names and writing the JSON are only tested. |
-| An extraction's drums have a hold just if one of its boxes was on a hive during syrup feeding since it last started afresh. | Finding when a box last started afresh is only tested, and so is the rule that an added extraction lifts no hold unless the box went on a hive in between. |
-| A hold's fingerprint has its extraction's id, and the SHA-256 of a list of all the feedings that its boxes met, and of no others. Two extractions never have the same fingerprint. | That new evidence changes a fingerprint rests on SHA-256, and is only tested. |
-| A drum may be sold just if it isn't rejected and its last review names every hold's fingerprint. Its reply shows every hold. | That a review is saved with just the holds that the owner sent is only tested. |
-| A drum meets a requirement just if it may be sold and has that percentage of the flower. Neither unknown honey nor another flower's counts. | That flowers' names match whatever their case and spaces is only tested. |
-| A site has repaid the trip just if it has costs, and its income and saleable honey cover them, at each flower's price. It depends on review just if it has costs and only a release of its held honey would cover them. A drum's honey counts just if it was extracted in the period, and is saleable just if the drum may be sold. | Finding the period's drums, adding up its payments, and the grams that are shown for each site are only tested. |
-| Each pour's estimate adds up to its weight, and has at least its measured share of each site and flower. It only has sites where one of the extraction's boxes stood on a hive, and flowers that were in bloom there then. Working it out changes no measured share or hold, and a drum's reply shows all that was estimated of each source. | How much each source gets is only tested: finding the samples, the flows, the expected honey, and that each drum gets the same mix. |
-| A drum is `likely` just if it may be sold and its estimate has that percentage of the flower. Estimating a drum never changes whether it may be sold, and a site is `likely_repaid` just if it has costs, and its income and saleable honey cover them. | That the report's estimates are given the estimated drums is only tested, and so are their grams and other verdicts. |
-| The routes that erase a move, swap, weighing, feeding or extraction first look up who recorded it. That check passes just if the caller is that account or an owner. | That the record which was looked up is the one that's erased is only tested, and so is the rule that a refused erasure changes nothing. |
-| Apart from those five, every `PUT` and `DELETE` route is for an owner alone, and so is every route for accounts, reviews, requirements, payments, prices or returns. | This goes by a route's name. Telling who is an owner is only tested, and so are the rules that a replaced token stops working and that no reply to a crew depends on payments, prices or buyers. |
+| A box holds just the honey that its last weighing showed. Each gain is divided by the time at each site and bloom, and each loss in proportion, to within a gram. | This row and the next suppose no ties: two swaps or weighings of a box at one instant, two moves of a hive, or two blooms at once at a site. The database refuses those. |
+| A new box's first contents are unknown, and so is a gain with no time on a hive or at no recorded site. A box has no unknown honey if it began empty, and was on a hive at a recorded site from then until its last weighing. | |
+| A box only has honey from a site where it stood on a hive, and from a flower that was in bloom there then. A drum only has its boxes' sources, and unknown honey. | |
+| What an extraction's drums weigh beyond its boxes' weighed honey is unknown, and no site gets more than the boxes held of it. Each drum gets the same mix, to within a gram for each drum of the extraction. | Extraction losses can hide unmeasured honey. |
+| A drum's reply shows all its honey from each site and flower, under the right names, and the shares add up to the drum's weight. | |
+| An extraction's drums have a hold exactly when one of its boxes was on a hive during syrup feeding. Syrup stops counting once the box has been extracted and then put back on a hive. | That adding an extraction lifts no hold, unless the box went on a hive in between, is only tested. |
+| A hold's fingerprint is made from its extraction, and from all the feedings that its boxes met and no others. Two extractions never have the same fingerprint. | That new evidence changes a fingerprint rests on SHA-256, and is only tested. |
+| A rejected drum may not be sold. Any other may be sold exactly when it has no holds, or its last review names the fingerprints of them all. Its reply shows every hold. | That a review is saved with just the holds that the owner sent is only tested. |
+| A drum `meets` a requirement exactly when it may be sold and has at least that percentage of the flower. Neither unknown honey nor another flower's counts. | That flowers' names match whatever their case and spaces is only tested. |
+| A site is `repaid` exactly when it has costs, and its income and saleable honey cover them, at each flower's price. It `depends_on_review` exactly when it's short of them, and releasing its held honey would cover them. All the honey that was extracted in the period counts, and no other. It's saleable exactly when its drum may be sold. | Finding the period's drums, adding up its payments, and the grams that are shown for each site are only tested. |
+| A drum's estimate adds up to its weight, and has at least its measured share of each site and flower. It only has sites where one of its boxes stood on a hive, and flowers that were in bloom there then. Estimating changes no measured share or hold, and the drum's reply shows the whole estimate. | How much each source gets is only tested: finding the samples, the flows, the expected honey, and that each drum gets the same mix. |
+| Estimating a drum never changes whether it may be sold. It's `likely` exactly when it may be sold and its estimate has at least the required percentage of the flower. A site is `likely_repaid` exactly when it has costs, and its income and estimated saleable honey cover them. | That the returns report uses the estimated honey for this is only tested, and so are a site's estimated grams and its other estimated verdicts. |
+| The code that erases a move, swap, weighing, feeding or extraction makes a check on the caller. That check looks up an account, and only lets that account or an owner through. | That a crew never erases another account's record is only tested. The proof doesn't show that the account is the one that made this record, or that a refused erasure changes nothing. |
+| Apart from those five erasures, every `PUT` and `DELETE` route is for an owner alone, and so is every route for accounts, reviews, requirements, payments, prices or returns. | This goes by a route's name. Telling who is calling, and whether they're an owner, is only tested. So are the rules that a replaced token stops working, and that no reply to a crew depends on payments, prices or buyers. |
 
-That only an owner can make a held drum saleable is checked on every record or erasure from a crew that could bear on one. That check is tested, and not proved: by examples and races in src/lifted_holds.tests, and in src/carried_syrup.tests by having the owner repeat each request that a crew is refused.
+That only an owner can make a held drum saleable isn't proved. The server checks it on every record or erasure from a crew that could bear on one. That check is tested by examples and races in src/lifted_holds.tests, and in src/carried_syrup.tests by having the owner repeat each request that a crew is refused. That a drum stays held or rejected when a crew erases it and records it anew is only tested too. Both rules go by the drum's tag, so neither follows honey that's recorded anew under another tag.
 
-Drawn records are also sent through the server, in any order and with erasures, and its replies are compared with day-by-day models. src/drawn_season.tests does that for shares and the owner's reports, to within the grams that rounding can move, src/drawn_estimates.tests for estimates, and src/carried_syrup.tests for holds and reviews. Other tests race two writes, and crash the server as it saves an extraction. test/large_season.py runs a season of 10,000 hives through the built server, and the scripts in slow/, which are run by hand, try the slowest drums, reports, estimates, late records and erasures.
+Random records are also sent through the server, in any order and with erasures, and its replies are compared with day-by-day models. src/drawn_season.tests does that for shares and the owner's reports, to within the grams that rounding can move, src/drawn_estimates.tests for estimates, and src/carried_syrup.tests for holds and reviews. Other tests race two writes, and crash the server as it saves an extraction. test/large_season.py runs a season of 10,000 hives through the built server, and the scripts in slow/, which are run by hand, try the slowest drums, reports, estimates, late records and erasures.
