@@ -2,6 +2,7 @@
 // simulated network and a clock that starts on 2027-03-01.
 import json
 import keys { FakeKeys }
+import time
 import server/db { Schema }
 import server/scenarios { Reply, TestClient, as_user }
 import server/test_db
@@ -58,9 +59,10 @@ pub fn bad_field(reply: Reply) -> Text {
   reply.text_at("field")
 }
 
-// A time in May 2026.
+// A time in May 2026. The days run on, so day 0 is April 30 and day 32 is June 1.
 pub fn may(day: Int, hour: Int = 0) -> Text {
-  "2026-05-{day.zero_pad(2)}T{hour.zero_pad(2)}:00:00.000Z"
+  first = time.parse("2026-05-01T00:00:00Z") else panic("that's a time")
+  time.format(first + 24h * (day - 1) + 1h * hour)
 }
 
 pub fn post_bloom(client: TestClient, site_id: Int, flower: Str, from: Int, until: Int) -> Reply {
@@ -147,6 +149,22 @@ pub fn work_season() -> TestClient {
   }
 
   crew
+}
+
+// Returns the crews North and South, which are accounts 2 and 3. North has recorded that:
+// - H1 and H2 are in the Orchard's apple from May 1, and in the Meadow's clover from the 11th.
+// - On the 1st, box B goes on H1 and is weighed empty, at 5 kg. Box C goes on H2, unweighed.
+pub fn two_crews() -> (TestClient, TestClient) {
+  north = equipped_crew()
+  expect north.post("/boxes", `{"tags":["B","C"],"empty_grams":5000}`).status() == 204
+  for (site_id, flower, day) in [(1, "apple", 1), (2, "clover", 11)] {
+    _ = created(post_bloom(north, site_id, flower, 1, 62))
+    _ = created(post_move(north, day, ["H1", "H2"], site_id))
+  }
+
+  for (box, hive) in [("B", "H1"), ("C", "H2")] { _ = created(post_swap(north, 1, box, hive)) }
+  _ = created(post_weighing(north, 1, "B", 5_000))
+  (north, add_crew("south"))
 }
 
 data ShownShare is json.Json { source: Text, site: Text?, flower: Text?, grams: Int }

@@ -1,0 +1,98 @@
+// A crew never erases honey from a held, released or rejected drum.
+import keys
+import sql
+import server/db { Schema }
+import server/scenarios { TestClient }
+import server/test_db
+import ./database
+import ./main
+import ./scenes {
+  created, holds_on, into, owner, post_extraction, post_feeding, post_review, server_keys,
+  with_server,
+}
+
+with scenarios
+with Keys, keys.KeyChecks = server_keys()
+
+// North's feeding 1 holds D1, which its extraction 1 fills from box B.
+fn fill_held_drum() -> (TestClient, TestClient) {
+  (north, south) = scenes.two_crews()
+  _ = created(post_feeding(north, "H1", 3, 5))
+  _ = created(post_extraction(north, 22, ["B"], [into("D1", 10_000)]))
+  expect status("D1") == "held"
+  (north, south)
+}
+
+fn status(drum: Str) -> Text { owner().get("/drums/{drum}").text_at("status") }
+
+// Expects that an erasure is refused for this drum's sake, and changes nothing.
+fn expect_needs_owner(crew: TestClient, extraction_id: Int, drum: Str) {
+  before = scenes.lists()
+  reply = crew.delete("/extractions/{extraction_id}")
+  expect reply.status() == 409 and reply.text_at("code") == "needs_owner"
+  expect reply.text_at("error")
+    == "drum {drum} is held, released or rejected, so the owner has to erase this"
+  expect scenes.lists() == before
+}
+
+test "only an owner may erase the extraction of a held, rejected or released drum" {
+  with_server(() => {
+    (north, south) = fill_held_drum()
+    expect_needs_owner(north, 1, "D1")
+    expect south.delete("/extractions/1").status() == 403
+    expect north.delete("/feedings/1").text_at("code") == "lifts_hold"
+
+    for (decision, reviewed) in [("reject", "rejected"), ("release", "released")] {
+      _ = created(post_review("D1", decision, holds_on("D1")))
+      expect_needs_owner(north, 1, "D1")
+      expect status("D1") == reviewed
+      expect north.get("/drums/D1").text_at("review.decision") == decision
+    }
+  })
+}
+
+test "an erased drum's tag is free, and a crew may erase a record if all its drums are clear" {
+  tops_up = each(false, true)
+  with_server(() => {
+    (north, south) = fill_held_drum()
+    _ = created(post_review("D1", "reject", holds_on("D1")))
+    expect owner().delete("/extractions/1").status() == 204
+    _ = created(post_extraction(north, 22, ["B"], [into("D2", 10_000)]))
+    expect status("D2") == "held"
+
+    var drums: List<scenes.Poured> = [into("D1", 9_000)]
+    if tops_up { drums.push(into("D2", 1_000, top_up: true)) }
+    id = created(post_extraction(south, 23, ["C"], drums))
+    expect status("D1") == "clear" and not south.get("/drums/D1").contains("review")
+
+    if tops_up {
+      expect_needs_owner(south, id, "D2")
+    } else {
+      expect south.delete("/extractions/{id}").status() == 204
+      expect south.get("/drums/D1").status() == 404
+    }
+  })
+}
+
+// A crew's erasure once left the rows of a held drum and a rejected one, with no honey.
+const old_drums: Sql = """
+  insert into drum (tag) values ('D1'), ('D2'), ('Full');
+  insert into box values ('Old', 5000);
+  insert into extraction (at, recorded_by) values ('2026-05-21Z', 1);
+  insert into extracted_box values (1, 'Old', '2026-05-21Z');
+  insert into pour values (1, 3, 12000);
+  insert into review (drum_id, decision, note, reviewed_by, fingerprints)
+    values (2, 'reject', 'Syrup.', 1, array['f-9']), (3, 'reject', 'Syrup.', 1, array['f-1'])
+  """
+
+test "an upgrade frees the tags that crews had erased, and keeps every other drum's review" {
+  test_db.run(main.main, database.Migrations.steps[..19], inserts: [old_drums], () => {
+    crew = scenes.equipped_crew()
+    _ = created(post_extraction(crew, 22, ["B1"], [into("D1", 900), into("D2", 100)]))
+    for drum in ["D1", "D2"] {
+      expect status(drum) == "clear" and not crew.get("/drums/{drum}").contains("review")
+    }
+
+    expect status("Full") == "rejected"
+  })
+}
