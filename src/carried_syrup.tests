@@ -228,14 +228,13 @@ data Seen { extraction_id: Int, syrup: List<Text> }
 type Verdict = released(List<Seen>) | rejected
 
 // The records are kept by their ids. If there's a crew, it tries each record or erasure before the
-// owner does. `erased_while_held` has the held drums that it erased, until they're filled again.
+// owner does.
 data Diary {
   crew: TestClient? = none,
   swaps: Map<Int, Swapped> = Map(),
   feedings: Map<Int, Fed> = Map(),
   extractions: Map<Int, Extracted> = Map(),
   verdict_by_drum: Map<Int, Verdict> = Map(),
-  erased_while_held: Set<Int> = Set(),
 }
 
 fn Diary.swap_on(self, day: Int, box: Int) -> Swapped? {
@@ -325,23 +324,18 @@ fn Diary.record(edit self, step: Step) {
       poured = into("D{added.drum}", 1_000, top_up: @has_drum(added.drum))
       boxes = added.boxes().map(box => "B{box}")
       reply = @send(sender => post_extraction(sender, added.day, boxes, [poured]))
-      if is_taken {
-        expect reply.status() == 409
-      } else {
-        @extractions[created(reply)] = added
-        _ = @erased_while_held.swap_remove(added.drum)
-      }
+      if is_taken { expect reply.status() == 409 } else { @extractions[created(reply)] = added }
     }
     :release(drum) => @review(drum, "release", :released(@evidence_on(drum)))
     :reject(drum) => @review(drum, "reject", :rejected)
     :erase(:swap, pick) => {
       erased = picked(@swaps.keys(), pick) else return
-      _ = @send_erasure("swaps", erased)
+      @send_erasure("swaps", erased)
       @swaps.retain((id, _) => id != erased)
     }
     :erase(:feeding, pick) => {
       erased = picked(@feedings.keys(), pick) else return
-      _ = @send_erasure("feedings", erased)
+      @send_erasure("feedings", erased)
       @feedings.retain((id, _) => id != erased)
     }
     :erase(:extraction, pick) => @erase_extraction(picked(@extractions.keys(), pick) else return)
@@ -350,46 +344,44 @@ fn Diary.record(edit self, step: Step) {
 
 fn Diary.erase_extraction(edit self, erased: Int) {
   drum = @extractions[erased].drum
-  was = @status(drum)
-  is_by_crew = @send_erasure("extractions", erased)
+  @send_erasure("extractions", erased, needs_owner: @status(drum) != "clear")
   @extractions.retain((id, _) => id != erased)
   if @has_drum(drum) { return }
 
   expect owner().get("/drums/D{drum}").status() == 404
-  if is_by_crew and was == "held" { @erased_while_held.add(drum) }
-  if not (is_by_crew and was == "rejected") { _ = @verdict_by_drum.swap_remove(drum) }
+  _ = @verdict_by_drum.swap_remove(drum)
 }
 
 data ListedRecord is json.Json { id: Int, recorded_by: Int }
 
-// Returns whether it was the crew that erased the record.
-fn Diary.send_erasure(self, collection: Str, id: Int) -> Bool {
+fn Diary.send_erasure(self, collection: Str, id: Int, needs_owner: Bool = false) {
   path = "/{collection}/{id}"
   if @crew is some(crew) {
     listed = json.decode<List<ListedRecord>>(crew.get("/{collection}").json_at("items"))
-    if listed.has(ListedRecord { id, recorded_by: 2 }) {
-      var senders = 0
-      reply = @send(sender => {
-        senders += 1
-        sender.delete(path)
-      })
-
-      expect reply.status() == 204
-      return senders == 1
+    is_own = listed.has(ListedRecord { id, recorded_by: 2 })
+    if is_own and not needs_owner {
+      expect @send(sender => sender.delete(path)).status() == 204
+      return
     }
 
     before = scenes.lists()
-    expect crew.delete(path).status() == 403 and scenes.lists() == before
+    refusal = crew.delete(path)
+    if is_own {
+      expect refusal.status() == 409 and refusal.text_at("code") == "needs_owner"
+    } else {
+      expect refusal.status() == 403
+    }
+
+    expect scenes.lists() == before
   }
 
   expect owner().delete(path).status() == 204
-  false
 }
 
 // A crew has to be refused just if the same request from the owner makes a held drum saleable.
 fn Diary.send(self, request: fn(TestClient) -> Reply) -> Reply {
   crew = @crew else return request(owner())
-  held = drums_that_are(["held"]) + @erased_while_held.map(drum => "D{drum}")
+  held = drums_that_are(["held"])
   before = scenes.lists()
   var reply = request(crew)
   refusal: Text? = if reply.contains("lifts_hold") { reply.text_at("error") } else { none }
@@ -614,7 +606,7 @@ test "no run of crews' records lifts a hold" (drawn: [Step; 12]) {
   })
 }
 
-test "of all the records that a crew could erase, just those that lift a hold are refused" {
+test "a crew's erasure is refused just if it lifts a hold, or is from a drum that isn't clear" {
   set_time_limit(10m)
   variation = variations[each(0..variations.size)]
   erasure: Step = :erase(each(Erasable.all), each(0..3))

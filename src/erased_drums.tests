@@ -1,14 +1,15 @@
 // A crew never erases honey from a held, released or rejected drum.
 import keys
 import sql
+import tasks
 import server/db { Schema }
 import server/scenarios { TestClient }
 import server/test_db
 import ./database
 import ./main
 import ./scenes {
-  created, holds_on, into, owner, post_extraction, post_feeding, post_review, server_keys,
-  with_server,
+  created, holds_on, into, owner, post_extraction, post_feeding, post_review, post_swap,
+  server_keys, with_server,
 }
 
 with scenarios
@@ -94,5 +95,44 @@ test "an upgrade frees the tags that crews had erased, and keeps every other dru
     }
 
     expect status("Full") == "rejected"
+  })
+}
+
+// ## A crew's erasure that's already on its way
+
+// Each of these holds D1, which was clear.
+type Rival = feeding | swap | erased_swap | top_up
+
+fn Rival.send(self, crew: TestClient) -> scenarios.Reply {
+  match self {
+    :feeding => post_feeding(crew, "H2", 7, 8)
+    :swap => post_swap(crew, 4, "B", "H1")
+    :erased_swap => crew.delete("/swaps/4")
+    :top_up => post_extraction(crew, 23, ["C"], [into("D1", 1_000, top_up: true)])
+  }
+}
+
+test "a drum that's seen to be held keeps its honey, whatever a crew's erasure was racing" {
+  set_time_limit(10m)
+  rival = each(Rival.all)
+  with_server(() => {
+    (north, south) = scenes.two_crews()
+    for (box, hive) in [("C", "H1"), ("B", "H2")] { _ = created(post_swap(south, 2, box, hive)) }
+    _ = created(post_feeding(north, "H1", 3, 5))
+    _ = created(post_extraction(north, 22, ["B"], [into("D1", 10_000)]))
+    expect status("D1") == "clear"
+
+    replies = simulate(only: [], () => tasks.map_index(2, i => {
+      if i == 0 { return north.delete("/extractions/1") }
+      expect (rival, rival.send(south).status()) is (_, 201 | 204) | (:top_up, 400)
+      south.get("/drums/D1")
+    }))
+
+    // Either the erasure came first, and left no drum to hold or top up, or it's refused.
+    expect (replies[0].status(), replies[1].status()) is (204, 404) | (409, 200)
+    if replies[1].status() == 200 {
+      expect replies[0].text_at("code") == "needs_owner" and replies[1].text_at("status") == "held"
+      expect south.get("/drums/D1").body == replies[1].body
+    }
   })
 }
