@@ -1,8 +1,7 @@
 # Notes
 
 ## Open questions
-1. Should a crew be able to erase its own record when that lifts a hold? The ticket on crews' erasures gives no exception, but rule 10 forbids it. For now the rule wins: the crew gets 409 `lifts_hold`, and an owner has to erase the record.
-2. Should a crew be able to erase all the honey of a held or rejected drum? For now it can, and the drum's tag keeps the hold or the rejection. But if the crew also erases the feeding, and records the honey under another tag, nothing shows that it was ever held. Refusing the erasure would stop that, at the cost of a call for each slip in such an extraction.
+1. Should a crew be able to make a released drum `clear`? It still can, as by erasing its own feeding, since that lifts no hold. It may then erase that clear drum's extraction, and the owner's reviews go with the drum. A rejected drum can't be lost this way.
 
 ## Rules that must always hold
 1. A drum's source shares add up to its weight, to the gram.
@@ -21,12 +20,13 @@
 14. A held or rejected drum is never `likely`, and its honey never helps a site to be `likely_repaid`.
 15. A crew never erases a move, swap, weighing, feeding or extraction that another account recorded.
 16. An erasure that's refused changes nothing.
+17. A crew never erases honey from a held, released or rejected drum, whatever else arrives at the same time.
 
 ## Other rules
 - Shares, estimates and holds follow the records as they stand, so a late or erased record changes drums that are already filled. An owner's late swap or feeding's end lifts a hold if it shows that the honey wasn't exposed, or that the box was refilled. A late extraction can do so only as rule 5 allows.
 - A crew may erase a move, swap, weighing, feeding or extraction whose `recorded_by` is its account, however old the record is and whichever token made it. A feeding belongs to the account that recorded it, whoever ended it.
 - Extractions, and swaps and feedings that aren't dated after every extraction, are saved or erased one at a time, so one may wait for another.
-- A request that would lift a hold, and is also wrong in another way, gets that other error.
+- A request that would lift a hold, and is also wrong in another way, gets that other error, such as `needs_owner`.
 - A release covers the extractions and the evidence that the owner saw. If those change and syrup is still in it, the drum is held again, even if an extraction was only erased and recorded anew. A rejection stands until the owner releases the drum.
 - A feeding with no end goes on until it's ended, and its end can't be moved.
 - A box that goes on or comes off at the very instant that a feeding starts or ends counts as exposed.
@@ -45,8 +45,7 @@
 - Hives and boxes have to be registered before a record names them. A drum's tag is only used again with `top_up`.
 - A hive has one move at any instant, and a box has one swap, one weighing and one extraction. A second gets 409.
 - A record more than five minutes in the future is refused, apart from a bloom and a feeding's end.
-- Erasing an extraction also erases the drums that have no other honey, and their reviews, even if a crew erases it and the owner had released them.
-- But if a crew erases the last honey of a held or rejected drum, the drum only disappears from replies until its tag is used again, without `top_up`. It then comes back with its reviews and its place in the list. A rejected one is still rejected. A held one counts as held meanwhile, so a crew's extraction that would bring it back `clear` gets `lifts_hold`.
+- Erasing an extraction also erases the drums that have no other honey, and their reviews. Their tags are then free.
 - A period's returns count the payments and extractions from `from` up to, but not including, `until`. Honey that's still in boxes isn't counted, and a site's honey value is rounded down to a cent.
 - A site that hasn't repaid the trip `depends_on_review` if releasing all its held honey would repay it.
 - The returns report gets 504 after ten minutes, and any other read after 30 seconds. A shorter period, or a smaller `?limit=` on a list, takes less time.

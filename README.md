@@ -35,20 +35,21 @@ You can erase any move, swap, weighing, feeding or extraction that your account 
 2. Erase it, as with `DELETE /weighings/12`. You get 204, and shares and estimates follow at once.
 3. Make the right record, which can be for the same instant. If you send an `Idempotency-Key`, use a new one.
 
-The whole record goes, so name all of its hives, boxes or drums again. An extraction's drums go with it unless they have other honey, and only those that stay need `top_up`. If syrup is still in a drum, it's held again even if the owner had released it, and a rejected drum is still rejected.
+The whole record goes, so name all of its hives, boxes or drums again. An extraction's drums go with it unless they have other honey, and only those that stay need `top_up`.
 
 | If you get | Nothing has changed, because |
 |-|-|
 | 403 | Another account recorded it, as its `recorded_by` shows, so ask them or the owner. A feeding belongs to the account that recorded it, whoever ended it. Only an owner can erase a bloom, a requirement or a payment. |
 | 404 | There's no such record, or it has already been erased. |
-| 409 `lifts_hold` | A held drum would become saleable, as when you erase the syrup feeding that holds it. You also get this if you've erased a held drum, and record it anew with no syrup. Ask the owner to do it. |
+| 409 `lifts_hold` | A held drum would become saleable, as when you erase the syrup feeding that holds it. Ask the owner to do it. |
+| 409 `needs_owner` | One of the extraction's drums is held, released or rejected, even if the extraction only topped it up. The message names the drum. Ask the owner to erase it. |
 
 ## Limits
 - An estimate is no better than its samples. One odd box can speak for a whole yard, and `likely` isn't `meets`.
 - Honey from a stop with no samples may be put down to the stops that had them. That happens when those stops' samples expect more than their boxes really gave.
 - Estimates add about a second to a page of drums with 10,000 hives. But if a run of 2,000 boxes is recorded a drum at a time, its page takes over ten seconds, with or without them.
 - A crew is only refused for a drum that's held at the time. A wrong record that was made before the drum was held can't be caught this way, and nor can a wrong erasure.
-- An erased record leaves no trace in any list. When a crew erases a held or rejected drum, only its tag keeps that status. So if the crew also erases the feeding, and records the honey under another tag, that drum is `clear`.
+- An erased record leaves no trace in any list, and an erased drum's reviews go with it.
 - Once a box has gone back on a hive, the records can't tell old honey from new, so its next fill is judged afresh. Any syrup honey that was left in it isn't held.
 - A refilled box needs no starting weight. If it wasn't really emptied, or went on a hive unrecorded, its later stops get too much. Weighing it as it goes back on makes what it already holds unknown.
 - The earliest record of a split extraction gets the weighed honey, and the later ones' drums are unknown. So a run should be one record that names all its drums.
@@ -104,7 +105,7 @@ Every route but `GET /healthz` needs a bearer token. Times are RFC 3339, weights
 | `POST /feedings` | `feed` (`syrup` or `pollen`), `hives, starts_at, ends_at?` |
 | `POST /feedings/:id/end` | `ends_at` |
 | `POST /extractions` | `at, boxes, drums: [{drum, grams, top_up?}]`, where `grams` is the honey poured in |
-| `DELETE /…/:id` | Erases a move, swap, weighing, feeding or extraction. A crew can only erase its own |
+| `DELETE /…/:id` | Erases a move, swap, weighing, feeding or extraction. A crew can only erase its own, and an extraction only if all its drums are `clear` |
 | `GET /extractions/:id/boxes` | Each box's weighed sources, and its `syrup`: when it could have had any, including what carries from earlier extractions |
 | `GET /drums`, `GET /drums/:tag` | A drum's `sources`, `holds` and `status`: `clear`, `held`, `released` or `rejected` |
 
@@ -153,6 +154,6 @@ No proof says that the records are true, or takes account of one that was erased
 | The code that erases a move, swap, weighing, feeding or extraction makes a check on the caller. That check looks up an account, and only lets that account or an owner through. | That a crew never erases another account's record is only tested. The proof doesn't show that the account is the one that made this record, or that a refused erasure changes nothing. |
 | Apart from those five erasures, every `PUT` and `DELETE` route is for an owner alone, and so is every route for accounts, reviews, requirements, payments, prices or returns. | This goes by a route's name. Telling who is calling, and whether they're an owner, is only tested. So are the rules that a replaced token stops working, and that no reply to a crew depends on payments, prices or buyers. |
 
-That only an owner can make a held drum saleable isn't proved. The server checks it on every record or erasure from a crew that could bear on one. That check is tested by examples and races in src/lifted_holds.tests, and in src/carried_syrup.tests by having the owner repeat each request that a crew is refused. That a drum stays held or rejected when a crew erases it and records it anew is only tested too. Both rules go by the drum's tag, so neither follows honey that's recorded anew under another tag.
+That only an owner can make a held drum saleable isn't proved. The server checks it on every record or erasure from a crew that could bear on one. That check is tested by examples and races in src/lifted_holds.tests, and in src/carried_syrup.tests by having the owner repeat each request that a crew is refused. That a crew never erases honey from a held, released or rejected drum isn't proved either. It's checked on each erasure, and tested by examples and races in src/erased_drums.tests, and by drawn records in src/carried_syrup.tests.
 
 Random records are also sent through the server, in any order and with erasures, and its replies are compared with day-by-day models. src/drawn_season.tests does that for shares and the owner's reports, to within the grams that rounding can move, src/drawn_estimates.tests for estimates, and src/carried_syrup.tests for holds and reviews. Other tests race two writes, and crash the server as it saves an extraction. test/large_season.py runs a season of 10,000 hives through the built server, and the scripts in slow/, which are run by hand, try the slowest drums, reports, estimates, late records and erasures.

@@ -84,7 +84,8 @@ def swap_before_hundreds_of_feedings(crew):
     swap = record(crew, "/swaps", at=day(700), boxes=taken_off(boxes))
     drums = [{"drum": "F1", "grams": 1, "top_up": True}, {"drum": "F3", "grams": 1}]
     extraction = record(crew, "/extractions", at=day(902), boxes=boxes, drums=drums)
-    for path in [swap, extraction, f"/feedings/{fed[1]['id']}"]:
+    assert timed_delete(crew, extraction) == "needs_owner"
+    for path in [swap, f"/feedings/{fed[1]['id']}"]:
         assert timed_delete(crew, path) == 204
 
 

@@ -170,15 +170,6 @@ pub type Drums {}
 Drums is tables.Shared { name = "drum" }
 pub fn drums() -> sql.Writable<Drums, sql.Everyone> { Drums.rows() }
 
-// Only these are shown. The rest were held or rejected when a crew erased the last of their honey.
-pub fn filled_drums() -> sql.Rows<Drums> {
-  drums().where("exists (select 1 from {pours()} where pour.drum_id = drum.id)").read_only()
-}
-
-pub fn emptied_drums() -> sql.Rows<Drums> {
-  drums().where("not exists (select 1 from {pours()} where pour.drum_id = drum.id)").read_only()
-}
-
 pub type Pours {}
 Pours is tables.Shared { name = "pour" }
 pub fn pours() -> sql.Writable<Pours, sql.Everyone> { Pours.rows() }

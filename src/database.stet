@@ -248,5 +248,10 @@ pub Migrations is db.Schema {
         insert into last_extraction select coalesce(max(at), '-infinity') from extraction
         """,
     ),
+    // A drum used to outlast its honey if a crew erased it while it was held or rejected.
+    db.step(
+      "free_erased_drums_tags",
+      "delete from drum where not exists (select 1 from pour where pour.drum_id = drum.id)",
+    ),
   ]
 }

@@ -90,13 +90,12 @@ pub data Label is Row { id: Int, tag: Text }
 
 // Fails with 404 if there's no such drum.
 pub fn trace_one(edit tx: Tx, tag: Str, with_estimates: Bool = false) -> Drum {
-  label =
-    error.found(tx.one<Label>("select id, tag from {access.filled_drums()} where tag = {tag}"))
+  label = error.found(tx.one<Label>("select id, tag from {access.drums()} where tag = {tag}"))
   trace_all(edit tx, [label], with_estimates)[0]
 }
 
 pub fn trace_page(edit tx: Tx, paging: Paging, with_estimates: Bool = false) -> Page<Drum> {
-  page = tx.page<Label>(access.filled_drums(), "id", paging.page())
+  page = tx.page<Label>(access.drums(), "id", paging.page())
   Page { items: trace_all(edit tx, page.items, with_estimates), next: page.next }
 }
 

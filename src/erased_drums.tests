@@ -8,8 +8,8 @@ import server/test_db
 import ./database
 import ./main
 import ./scenes {
-  created, holds_on, into, owner, post_extraction, post_feeding, post_review, post_swap,
-  server_keys, with_server,
+  created, expect_needs_owner, holds_on, into, owner, post_extraction, post_feeding, post_review,
+  post_swap, server_keys, with_server,
 }
 
 with scenarios
@@ -25,16 +25,6 @@ fn fill_held_drum() -> (TestClient, TestClient) {
 }
 
 fn status(drum: Str) -> Text { owner().get("/drums/{drum}").text_at("status") }
-
-// Expects that an erasure is refused for this drum's sake, and changes nothing.
-fn expect_needs_owner(crew: TestClient, extraction_id: Int, drum: Str) {
-  before = scenes.lists()
-  reply = crew.delete("/extractions/{extraction_id}")
-  expect reply.status() == 409 and reply.text_at("code") == "needs_owner"
-  expect reply.text_at("error")
-    == "drum {drum} is held, released or rejected, so the owner has to erase this"
-  expect scenes.lists() == before
-}
 
 test "only an owner may erase the extraction of a held, rejected or released drum" {
   with_server(() => {

@@ -9,7 +9,6 @@ import server/verbs { Verbs }
 import ./access { Bearer, Member }
 import ./api { Added, Grams, Paging, Tag, Tags }
 import ./credit
-import ./drums { Label }
 import ./equipment
 import ./holds { Guarded, Record }
 import ./records
@@ -87,9 +86,8 @@ data Pour is Row { extraction_id: Int, drum_id: Int, grams: Int }
 fn add_extraction(caller: Member, edit tx: Tx, new: NewExtraction) -> Created<Added> {
   api.check_has_happened("at", new.at)
   equipment.check_boxes(edit tx, new.boxes)
-  drum_tags = new.drums.map(pour => pour.drum)
-  equipment.check_distinct("drums", drum_tags)
-  record = Record { kind: :extraction(new.boxes, drum_tags), at: new.at }
+  equipment.check_distinct("drums", new.drums.map(pour => pour.drum))
+  record = Record { kind: :extraction(new.boxes), at: new.at }
   Created(holds.guard(edit tx, caller, record, (same, guarded) => {
     save_extraction(caller, edit same, guarded, new)
   }))
@@ -115,7 +113,7 @@ fn save_extraction(caller: Member, edit tx: Tx, guarded: Guarded, new: NewExtrac
 
 fn drum_for(edit tx: Tx, pour: NewPour, field: Str) -> Int {
   if pour.top_up {
-    return tx.one<Int>("select id from {access.filled_drums()} where tag = {pour.drum}")
+    return tx.one<Int>("select id from {access.drums()} where tag = {pour.drum}")
       else fail equipment.unregistered(field)
   }
 
@@ -124,29 +122,21 @@ fn drum_for(edit tx: Tx, pour: NewPour, field: Str) -> Int {
     insert into {access.drums()} (tag) values ({pour.drum})
     on conflict (tag) do nothing returning id
     """)
-    else tx.one<Int>("select id from {access.emptied_drums()} where tag = {pour.drum}")
     else fail error.with_field(taken, field)
 }
 
-// A drum that has no other honey goes with the extraction, unless its tag has to keep a hold.
+// A drum that has no other honey goes with the extraction.
 fn erase_extraction(caller: Member, edit tx: Tx, id: Int) {
   claim before Tx.must_change(_, _) { Member.check_may_erase(caller, id: id) returned _ }
 
   caller.check_may_erase(edit tx, access.extractions(), id)
   at = row.required(tx.one<Moment>("select at from {access.extractions()} where id = {id}"))
-  boxes = tx.all<Text>("select box from {access.extracted_boxes()} where extraction_id = {id}")
-  holds.guard(edit tx, caller, Record { kind: :erased_extraction(boxes, id), at }, (same, _) => {
-    erasable = holds.erasable_drums(edit same, caller, drums_filled_only_by(edit same, id))
+  drum_ids = tx.all<Int>("select drum_id from {access.pours()} where extraction_id = {id}")
+  holds.guard(edit tx, caller, Record { kind: :erased_extraction(drum_ids), at }, (same, _) => {
     same.must_change("delete from {access.extractions()} where id = {id}")
-    same.execute("delete from {access.drums()} where id = any({erasable.map(drum => drum.id)})")
+    same.execute("""
+      delete from {access.drums()} where id = any({drum_ids})
+        and not exists (select 1 from {access.pours()} where pour.drum_id = drum.id)
+      """)
   })
-}
-
-fn drums_filled_only_by(edit tx: Tx, extraction_id: Int) -> List<Label> {
-  tx.all<Label>("""
-    select drum.id, drum.tag from {access.drums()} join {access.pours()} on pour.drum_id = drum.id
-    where pour.extraction_id = {extraction_id} and not exists (
-      select 1 from {access.pours()} other
-      where other.drum_id = drum.id and other.extraction_id <> {extraction_id})
-    """)
 }

@@ -19,8 +19,8 @@ pub data Record { kind: Kind, at: Moment }
 // A swap bears on the same drums whether it's added or erased.
 pub type Kind =
   | swap(boxes: List<Text>)
-  | extraction(boxes: List<Text>, drums: List<Text>)
-  | erased_extraction(boxes: List<Text>, extraction_id: Int)
+  | extraction(boxes: List<Text>)
+  | erased_extraction(drum_ids: List<Int>)
   | feeding
   | feeding_end(feeding_id: Int)
   | erased_feeding(feeding_id: Int)
@@ -32,7 +32,8 @@ pub const route_options = http.Options { time_limit: 10m, memory: 2 << 30 }
 // Permission to change the records that holds depend on.
 pub check Guarded {}
 
-// Runs `write`, which saves or erases `record`. Fails with 409 if a crew has thereby lifted a hold.
+// Runs `write`, which saves or erases `record`. Fails with 409 if a crew has thereby lifted a hold,
+// or would erase honey from a drum that isn't clear.
 pub fn guard<R: Owned>(
   edit tx: Tx,
   caller: Member,
@@ -41,7 +42,7 @@ pub fn guard<R: Owned>(
 ) -> R {
   is_late =
     tx.one<Int>("select 1 from {access.last_extraction()} where at >= {record.at}") is not none
-  if not is_late and record.kind is not :extraction(_, _) {
+  if not is_late and record.kind is not :extraction(_) {
     // The day's ordinary work changes no drum, and needs no turn. The lock has it run again if a
     // later extraction has been saved meanwhile.
     written = write(edit tx, Guarded {})
@@ -51,22 +52,33 @@ pub fn guard<R: Owned>(
 
   take_turn(edit tx)
   if caller.may_lift_holds() { return write(edit tx, Guarded {}) }
-  var in_reach = drums_brought_back(edit tx, record)
-  if is_late { in_reach.append(drums_in_reach(edit tx, record)) }
+  if record.kind is :erased_extraction(drum_ids) { check_are_clear(edit tx, drum_ids) }
+  in_reach: List<Label> = if is_late { drums_in_reach(edit tx, record) } else { [] }
   held = drums_that_are(edit tx, in_reach, status => status == :held)
   written = write(edit tx, Guarded {})
   if drums_that_are(edit tx, held, status => status.may_be_sold).first() is some(lifted) {
-    fail refusal(lifted.tag)
+    fail refusal(
+      "lifts_hold",
+      `that would lift the hold on drum {tag}, so the owner has to record this`,
+      lifted,
+    )
   }
 
   written
 }
 
-// Which of these drums may go with the last of their honey. If a crew could erase one that's held
-// or rejected, it could then record that drum anew, and leave out the syrup.
-pub fn erasable_drums(edit tx: Tx, caller: Member, labels: [Label]) -> List<Label> {
-  if caller.may_lift_holds() { return labels }
-  drums_that_are(edit tx, labels, status => status.may_be_sold)
+// If a crew could erase any other honey, it could record that anew under another tag, with no syrup
+// and no review.
+fn check_are_clear(edit tx: Tx, drum_ids: [Int]) {
+  labels =
+    tx.all<Label>("select id, tag from {access.drums()} where id = any({drum_ids}) order by id")
+  if drums_that_are(edit tx, labels, status => status != :clear).first() is some(kept) {
+    fail refusal(
+      "needs_owner",
+      `drum {tag} is held, released or rejected, so the owner has to erase this`,
+      kept,
+    )
+  }
 }
 
 // Writes that change holds go one at a time. Being serializable isn't enough, since a record could
@@ -75,25 +87,19 @@ fn take_turn(edit tx: Tx) {
   tx.execute("update {access.hold_turn()} set taken = taken + 1")
 }
 
-// ## The refusal
-
-const refusal_code: Literal = "lifts_hold"
+// ## The refusals
 
 // An error's own message is logged, so it can't have a tag in it. `error_reply` puts that in.
-fn refusal(tag: Text) -> error.Error {
-  error.with_sentence(
-    error.conflict(code: "{refusal_code}"),
-    `that would lift the hold on drum {tag}, so the owner has to record this`,
-    [("tag", tag)],
-  )
+fn refusal(code: Literal, sentence: Literal, about: Label) -> error.Error {
+  error.with_sentence(error.conflict(code: "{code}"), sentence, [("tag", about.tag)])
 }
 
-data Refusal is Json { error: Text, code: Text }
+data Refusal is Json { error: Text, code: Text? }
 
 pub fn error_reply(request: http.Request, failure: error.Error) -> http.Response {
-  if failure.client_code() == refusal_code and failure.sentence() is some((sentence, [(_, tag)])) {
-    message = sentence.replace(`{tag}`, tag)
-    return http.json(failure.status, json.encode(Refusal { error: message, code: refusal_code }))
+  if failure.sentence() is some((sentence, [("tag", tag)])) {
+    refused = Refusal { error: sentence.replace(`{tag}`, tag), code: failure.client_code() }
+    return http.json(failure.status, json.encode(refused))
   }
 
   http.json_errors(request, failure)
@@ -101,29 +107,24 @@ pub fn error_reply(request: http.Request, failure: error.Error) -> http.Response
 
 // ## Which drums a record could make saleable
 
-fn drums_brought_back(edit tx: Tx, record: Record) -> List<Label> {
-  :extraction(_, tags) = record.kind else return []
-  tx.all<Label>("select id, tag from {access.emptied_drums()} where tag = any({tags}) order by id")
-}
-
-// Of the drums that have honey, this may find too many, but never too few.
+// This may find too many, but never too few.
 fn drums_in_reach(edit tx: Tx, record: Record) -> List<Label> {
   boxes = match record.kind {
-    :swap(boxes) | :extraction(boxes, _) | :erased_extraction(boxes, _) => boxes
+    :swap(boxes) | :extraction(boxes) => boxes
     :feeding_end(id) | :erased_feeding(id) => boxes_on_fed_hives(edit tx, id)
     :feeding => return []  // It only adds evidence, with an id that no release has seen.
+    :erased_extraction(_) => return []  // Its drums are clear, so it has no syrup to pass on.
   }
 
   // An extraction changes a later one's evidence only if the box was refilled in between.
-  needs_refill = record.kind is :extraction(_, _) | :erased_extraction(_, _)
-  erased_id: Int? = if record.kind is :erased_extraction(_, id) { id } else { none }
+  needs_refill = record.kind is :extraction(_)
   tx.all<Label>("""
     select distinct drum.id, drum.tag
     from {access.drums()} join {access.pours()} on pour.drum_id = drum.id
     where pour.extraction_id in (
       select later.extraction_id from {access.extracted_boxes()} later
       where later.box = any({boxes}) and later.at >= {record.at}
-        and (not {needs_refill} or later.extraction_id = {erased_id} or exists (
+        and (not {needs_refill} or exists (
           select 1 from {access.placements()} put_on
           where put_on.box = later.box and put_on.hive is not null
             and put_on.at >= {record.at} and put_on.at < later.at)))
@@ -163,12 +164,7 @@ fn drums_that_are(edit tx: Tx, labels: [Label], is_wanted: fn(Status) -> Bool) -
     for id in drum_ids { holds[id].push(hold) }
   }
 
-  // A drum with no honey was only kept because it couldn't be sold.
-  filled = Set.of(extractions.flat_map(poured => poured.drum_ids))
-  labels.filter(label => {
-    if not filled.has(label.id) { return is_wanted(:held) }
-    is_wanted(drum.status_of(holds[label.id], reviews.get(label.id)))
-  })
+  labels.filter(label => is_wanted(drum.status_of(holds[label.id], reviews.get(label.id))))
 }
 
 const boxes_at_a_time = 100

@@ -233,7 +233,7 @@ test "only an owner may erase the top-up that holds a drum" {
     _ = created(extract(crew, 21, "B3", "D2"))
     for (drum, day, lifted) in [("D1", 23, "released"), ("D2", 24, "clear")] {
       id = created(extract(crew, day, "B2", drum, top_up: true))
-      expect_refusal(drum, () => crew.delete("/extractions/{id}"))
+      scenes.expect_needs_owner(crew, id, drum)
       expect owner().delete("/extractions/{id}").status() == 204
       expect status(drum) == lifted
     }
@@ -247,18 +247,17 @@ test "only an owner may erase the earlier extraction that changed a released dru
     _ = created(post_feeding(crew, "H1", 24, 25))
     release("D1")
     id = created(extract(crew, 21, "B1", "D2"))
-    expect_refusal("D1", () => crew.delete("/extractions/{id}"))
+    scenes.expect_needs_owner(crew, id, "D2")
   })
 }
 
-test "a crew may correct a fed box's extraction, and its drum is then held or still rejected" {
-  (decision, expected): (Str?, Str) =
-    each((none, "held"), ("release", "held"), ("reject", "rejected"))
+test "a fed box's drum that the owner erases is held again when it's recorded anew" {
+  decision: Str? = each(none, "release", "reject")
   with_server(() => {
     crew = fill_held_drum()
     if decision is some(made) { _ = created(post_review("D1", made, holds_on("D1"))) }
     _ = created(owner().post("/requirements", `{"buyer":"Acme","flower":"fern","min_percent":1}`))
-    expect crew.delete("/extractions/1").status() == 204
+    expect owner().delete("/extractions/1").status() == 204
 
     expect crew.get("/drums/D1").status() == 404
       and post_review("D1", "release", []).status() == 404
@@ -268,33 +267,16 @@ test "a crew may correct a fed box's extraction, and its drum is then held or st
 
     expect scenes.bad_field(extract(crew, 21, "B1", "D1", top_up: true)) == "drums[0]"
     _ = created(extract(crew, 21, "B1", "D1"))
-    expect status("D1") == expected
+    expect status("D1") == "held"
   })
 }
 
-test "a crew can't clear a held drum by erasing it and recording it anew" {
-  // It leaves out the fed box, goes back before the feeding, or erases the feeding in between.
-  (day, box, erases_feeding): (Int, Text, Bool) =
-    each((21, "B3", false), (30, "B3", false), (2, "B1", false), (21, "B1", true))
-  with_server(() => {
-    crew = fill_held_drum()
-    expect crew.delete("/extractions/1").status() == 204
-    if erases_feeding { expect crew.delete("/feedings/1").status() == 204 }
-    for sender in [crew, scenes.add_crew("bo")] {
-      expect_refusal("D1", () => extract(sender, day, box, "D1"))
-    }
-
-    _ = created(extract(owner(), day, box, "D1"))
-    expect status("D1") == "clear"
-  })
-}
-
-test "a crew can't clear a rejected drum by erasing it and recording it anew" {
+test "a crew can't erase a rejected drum, even once its syrup has been erased" {
   with_server(() => {
     crew = fill_held_drum()
     _ = created(post_review("D1", "reject", holds_on("D1")))
-    for path in ["/feedings/1", "/extractions/1"] { expect crew.delete(path).status() == 204 }
-    _ = created(extract(crew, 21, "B1", "D1"))
+    expect crew.delete("/feedings/1").status() == 204
+    scenes.expect_needs_owner(crew, 1, "D1")
     expect status("D1") == "rejected"
 
     release("D1")
@@ -302,39 +284,18 @@ test "a crew can't clear a rejected drum by erasing it and recording it anew" {
   })
 }
 
-test "a tag keeps no hold if an owner erased its drum, or had released it" {
+test "a tag keeps no hold if an owner erased its drum" {
   is_released = each(true, false)
   with_server(() => {
     crew = fill_held_drum()
     if is_released { release("D1") }
-    sender = if is_released { crew } else { owner() }
-    expect sender.delete("/extractions/1").status() == 204
+    expect owner().delete("/extractions/1").status() == 204
     _ = created(extract(crew, 21, "B3", "D1"))
     expect status("D1") == "clear"
   })
 }
 
-test "a held drum can't be recorded anew at the same time as its feeding is erased" {
-  set_time_limit(5m)
-
-  // A feeding that's dated after every extraction is erased without taking a turn.
-  fed_on = each(7, 25)
-  with_server(() => {
-    crew = fill_held_drum()
-    expect crew.delete("/extractions/1").status() == 204
-    _ = created(post_swap(crew, 1, "B3", "H2"))
-    id = created(post_feeding(crew, "H2", fed_on, fed_on))
-    statuses = simulate(only: [], () => tasks.map_index(2, i => {
-      if i == 0 { return crew.delete("/feedings/{id}").status() }
-      extract(crew, 30, "B3", "D1").status()
-    }))
-
-    expect (statuses[0], statuses[1]) is (204, 409) | (409, 201)
-    if statuses[1] == 201 { expect status("D1") == "held" }
-  })
-}
-
-test "a rejection that races a crew's erasure of its drum is either kept or refused" {
+test "a rejection that races a crew's erasure of its drum is kept" {
   set_time_limit(5m)
   with_server(() => {
     crew = fill_held_drum()
@@ -345,8 +306,7 @@ test "a rejection that races a crew's erasure of its drum is either kept or refu
       post_review("D1", "reject", seen).status()
     }))
 
-    _ = created(extract(crew, 21, "B1", "D1"))
-    expect (statuses[0], statuses[1], status("D1")) is (204, 201, "rejected") | (204, 404, "held")
+    expect statuses == [409, 201] and status("D1") == "rejected"
   })
 }
 

@@ -190,6 +190,16 @@ pub fn lists() -> List<Text> {
   ["/swaps", "/feedings", "/extractions", "/drums"].map(path => owner().get(path).json_at("items"))
 }
 
+// Expects that an erasure is refused for this drum's sake, and changes nothing.
+pub fn expect_needs_owner(crew: TestClient, extraction_id: Int, drum: Str) {
+  before = lists()
+  reply = crew.delete("/extractions/{extraction_id}")
+  expect reply.status() == 409 and reply.text_at("code") == "needs_owner"
+  expect reply.text_at("error")
+    == "drum {drum} is held, released or rejected, so the owner has to erase this"
+  expect lists() == before
+}
+
 pub fn post_review(drum: Str, decision: Str, fingerprints: List<Text>) -> Reply {
   body = json.object().put("decision", decision).put("fingerprints", fingerprints)
   owner().post("/drums/{drum}/reviews", body.put("note", "See the lab's report.").finish())

@@ -191,10 +191,11 @@ def erase_own_records():
     assert timed_delete(other_crew, extraction) == 403
     for path in [swap, feeding]:
         assert timed_delete(crew, path) == "lifts_hold"
-    for path in [extraction, feeding, weighing, swap, move]:
+    assert timed_delete(crew, extraction) == "needs_owner"
+    assert timed_delete(TOKEN, feeding) == 204
+    for path in [extraction, weighing, swap, move]:
         assert timed_delete(crew, path) == 204
-    assert timed_post(crew, "/extractions", at=day(9), boxes=boxes, drums=drums) == "lifts_hold"
-    assert timed_post(TOKEN, "/extractions", at=day(9), boxes=boxes, drums=drums) == 201
+    assert timed_post(crew, "/extractions", at=day(9), boxes=boxes, drums=drums) == 201
 
 
 def review_drum_of_many_blooms():
