@@ -14,7 +14,7 @@ import ./flow { Flows }
 import ./records
 import ./shares { SourceShare }
 import ./sites
-import ./tank { Hold }
+import ./tank { Hold, Pour }
 
 pub fn add_routes(edit router: http.Router<Bearer>) {
   router.query("GET /drums", list_drums)
@@ -100,29 +100,34 @@ pub fn trace_page(edit tx: Tx, paging: Paging, with_estimates: Bool = false) -> 
 }
 
 // Each extraction is worked out once, however many of these drums it filled.
-pub fn trace_all(edit tx: Tx, labels: [Label], with_estimates: Bool = false) -> List<Drum> {
+fn trace_all(edit tx: Tx, labels: [Label], with_estimates: Bool = false) -> List<Drum> {
   var by_id = Map.of(labels, label => (label.id, Drum { id: label.id, tag: label.tag }))
   extraction_ids = tx.all<Int>("""
     select distinct extraction_id from {access.pours()}
     where drum_id = any({by_id.keys()}) order by extraction_id
     """)
+  each_pour(edit tx, extraction_ids, with_estimates, pour => {
+    if edit by_id.get(pour.drum_id) is some(filled) { filled.pours.push(pour) }
+  })
+
+  for id, review in last_reviews(edit tx, by_id.keys()) { by_id[id].last_review = review }
+  by_id.values()
+}
+
+// Only one extraction's pours are in memory at a time, since each can have thousands of shares.
+pub fn each_pour(edit tx: Tx, extraction_ids: [Int], with_estimates: Bool, visit: fn(take Pour)) {
   flows: Flows? = if with_estimates { records.load_flows(edit tx, extraction_ids) } else { none }
   for id in extraction_ids {
     (extraction, field) =
-      records.load(edit tx, id) else panic("a foreign key keeps each pour's extraction")
+      records.load(edit tx, id) else panic("the ids were read in this transaction")
     poured = if flows is some(sampled) {
       estimate.pours(extraction, field, sampled)
     } else {
       tank.pours(extraction, field)
     }
 
-    for pour in take poured {
-      if edit by_id.get(pour.drum_id) is some(filled) { filled.pours.push(pour) }
-    }
+    for pour in take poured { visit(pour) }
   }
-
-  for id, review in last_reviews(edit tx, by_id.keys()) { by_id[id].last_review = review }
-  by_id.values()
 }
 
 data DrumReview is Row { drum_id: Int, review: Review }

@@ -146,13 +146,18 @@ fn boxes_on_fed_hives(edit tx: Tx, feeding_id: Int) -> List<Text> {
 data Poured is Row { extraction_id: Int, at: Moment, drum_ids: List<Int> }
 
 fn drums_that_are(edit tx: Tx, labels: [Label], is_wanted: fn(Status) -> Bool) -> List<Label> {
-  if labels.is_empty() { return [] }
-  var holds = Map.of(labels, label => (label.id, List<Hold>()))
-  reviews = drums.last_reviews(edit tx, holds.keys())
+  status_by_id = statuses(edit tx, labels.map(label => label.id))
+  labels.filter(label => is_wanted(status_by_id[label.id]))
+}
+
+pub fn statuses(edit tx: Tx, ids: [Int]) -> Map<Int, Status> {
+  if ids.is_empty() { return Map() }
+  var holds = Map.of(ids, id => (id, List<Hold>()))
+  reviews = drums.last_reviews(edit tx, ids)
   extractions = tx.all<Poured>("""
     select extraction.id as extraction_id, extraction.at, array_agg(drum_id) as drum_ids
     from {access.pours()} join {access.extractions()} on extraction.id = pour.extraction_id
-    where drum_id = any({holds.keys()}) group by extraction.id, extraction.at
+    where drum_id = any({ids}) group by extraction.id, extraction.at
     """)
   for Poured { extraction_id, at, drum_ids } in extractions {
     is_reviewed = drum_ids.any(id => {
@@ -164,7 +169,7 @@ fn drums_that_are(edit tx: Tx, labels: [Label], is_wanted: fn(Status) -> Bool) -
     for id in drum_ids { holds[id].push(hold) }
   }
 
-  labels.filter(label => is_wanted(drum.status_of(holds[label.id], reviews.get(label.id))))
+  Map.of(ids, id => (id, drum.status_of(holds[id], reviews.get(id))))
 }
 
 const boxes_at_a_time = 100

@@ -2,7 +2,7 @@
 import json { Json }
 import sql { Row }
 import ./blend { Blend, Share, Source }
-import ./drum { Drum }
+import ./drum { Drum, Status }
 import ./tank { Pour }
 
 // Either end may be open.
@@ -15,23 +15,20 @@ fn Period.has(self, time: Moment) -> Bool {
 // Extracted honey, by the status of the drum that it's in.
 pub data Harvest { saleable: Blend = Blend(), held: Blend = Blend(), rejected: Blend = Blend() }
 
-// Adds the honey that was poured into the drum during the period.
-pub fn Harvest.add(edit self, filled: Drum, period: Period) {
-  claim if not filled.is_fit_to_sell() { @saleable == old @saleable }
+// Adds a pour's honey, if it was poured during the period. `status` is that of its drum.
+pub fn Harvest.add(edit self, pour: Pour, status: Status, period: Period) {
+  claim if not status.may_be_sold { @saleable == old @saleable }
 
   // All of the period's honey is counted, once, under the drum's status.
-  claim has_counted(self, old self, filled, filled.pours, period)
+  claim every filled: Drum {
+    if filled.status() == status { has_counted(self, old self, filled, pour, period) }
+  }
 
-  status = filled.status()
-  for at, pour in filled.pours {
-    invariant has_counted(self, old self, filled, filled.pours[..at], period)
-
-    if not period.has(pour.at) { continue }
-    match status {
-      :clear | :released => @saleable.mix_in(pour.honey)
-      :held => @held.mix_in(pour.honey)
-      :rejected => @rejected.mix_in(pour.honey)
-    }
+  if not period.has(pour.at) { return }
+  match status {
+    :clear | :released => @saleable.mix_in(pour.honey)
+    :held => @held.mix_in(pour.honey)
+    :rejected => @rejected.mix_in(pour.honey)
   }
 }
 
@@ -197,16 +194,16 @@ spec fn cents_per_kg(source: Source, prices: Prices) -> Int {
   }
 }
 
-// Whether `after` is `before` with these of the drum's pours added.
+// Whether `after` is `before` with one of the drum's pours added.
 spec fn has_counted(
   after: Harvest,
   before: Harvest,
   filled: Drum,
-  pours: [Pour],
+  pour: Pour,
   period: Period,
 ) -> Bool {
   every source: Source {
-    grams = poured_during(pours, period, source)
+    grams = poured_during(pour, period, source)
     after.saleable.amount_of(source)
         == before.saleable.amount_of(source) + (if filled.is_fit_to_sell() { grams } else { 0 })
       and after.held.amount_of(source)
@@ -216,10 +213,8 @@ spec fn has_counted(
   }
 }
 
-spec fn poured_during(pours: [Pour], period: Period, source: Source) -> Int {
-  pours.sum(pour => {
-    is_early = period.from is some(from) and pour.at < from
-    is_late = period.until is some(until) and pour.at >= until
-    if is_early or is_late { 0 } else { pour.honey.amount_of(source) }
-  })
+spec fn poured_during(pour: Pour, period: Period, source: Source) -> Int {
+  is_early = period.from is some(from) and pour.at < from
+  is_late = period.until is some(until) and pour.at >= until
+  if is_early or is_late { 0 } else { pour.honey.amount_of(source) }
 }

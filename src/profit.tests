@@ -8,7 +8,7 @@ fn orchard_return(
   period: Period = Period {},
 ) -> SiteReturn {
   var harvest = Harvest {}
-  for filled in drums { harvest.add(filled, period) }
+  for filled in drums { harvest.add(filled.pours[0], filled.status(), period) }
   prices = Prices { bulk: 400, by_flower: Map.of_pairs([("apple", 900)]) }
   site_return(Books { site_id: 1, site: "Orchard", cost_cents, income_cents }, harvest, prices)
 }
