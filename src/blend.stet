@@ -37,13 +37,34 @@ pub fn Blend.add(edit self, source: Source, amount: Amount) {
     if @has(other) { other == source or (old self).has(other) }
   }
 
-  if amount == 0 { return }
-  @total += amount
-  if @shares.find_where(share => share.source == source) is some(at) {
-    @shares[at].amount += amount
-  } else {
-    @shares.push(Share { source, amount })
+  if amount > 0 { _ = @add_near(0, source, amount) }
+}
+
+// Looks for the source's share at `guess` before it searches, and returns where that share is.
+fn Blend.add_near(edit self, guess: Int, source: Source, amount: Amount) -> Int {
+  claim @total == (old self).total + amount
+  claim every other: Source {
+    @amount_of(other) == (old self).amount_of(other) + if other == source { amount } else { 0 }
   }
+
+  claim every other: Source {
+    if @has(other) { other == source or (old self).has(other) }
+  }
+
+  found: Int? = if @shares.get(guess)?.source == source {
+    guess
+  } else {
+    @shares.find_where(share => share.source == source)
+  }
+
+  @total += amount
+  if found is some(at) {
+    @shares[at].amount += amount
+    return at
+  }
+
+  @shares.push(Share { source, amount })
+  @shares.size - 1
 }
 
 pub fn Blend.mix_in(edit self, other: Blend) {
@@ -56,6 +77,8 @@ pub fn Blend.mix_in(edit self, other: Blend) {
     if @has(source) { other.has(source) or (old self).has(source) }
   }
 
+  // Large blends tend to list their sources in the same order, which saves most of the searches.
+  var next = 0
   for at, share in other.shares {
     invariant @total == (old self).total + other.shares[..at].sum(each => each.amount)
     invariant every source: Source {
@@ -64,7 +87,7 @@ pub fn Blend.mix_in(edit self, other: Blend) {
           + other.shares[..at].sum(each => if each.source == source { each.amount } else { 0 })
     }
 
-    @add(share.source, share.amount)
+    if share.amount > 0 { next = @add_near(next, share.source, share.amount) + 1 }
   }
 }
 
@@ -78,16 +101,8 @@ pub fn Blend.without_unknown(self) -> Blend {
     if result.has(source) { @has(source) }
   }
 
-  var known = Blend()
-  for at, share in @shares {
-    invariant known.total
-        + @shares[..at].sum(each => if each.source == :unknown { each.amount } else { 0 })
-      == @shares[..at].sum(each => each.amount)
-
-    if share.source is not :unknown { known.add(share.source, share.amount) }
-  }
-
-  known
+  shares = @shares.filter(share => share.source is not :unknown and share.amount > 0)
+  Blend { total: shares.sum(share => share.amount), shares }
 }
 
 // Returns `grams` of honey in the same proportions, with each share rounded by less than a gram.
