@@ -96,12 +96,12 @@ test "a box is only expected to gain while it's on a hive, and outside its own m
   })
 }
 
-test "the flow is the mean of the samples, and a loss counts as zero" {
+test "the flow is the mean of the samples, and a loss comes off the gain before it" {
   with_server(() => {
     _ = created(post_swap(sampled_season(), 11, "T", "H1"))
     weigh("T", [(11, 5_000), (16, 7_000), (21, 6_000)])
     extract(["B"], 10_000)
-    expect estimated() == "Meadow clover 5000, unknown 3000, Orchard apple 2000"
+    expect estimated() == "Meadow clover 4500, unknown 3500, Orchard apple 2000"
   })
 }
 

@@ -86,10 +86,10 @@ pub fn post_swap(client: TestClient, day: Int, box: Str, hive: Str?, hour: Int =
   )
 }
 
-pub fn post_weighing(client: TestClient, day: Int, box: Str, grams: Int) -> Reply {
+pub fn post_weighing(client: TestClient, day: Int, box: Str, grams: Int, hour: Int = 0) -> Reply {
   client.post(
     "/weighings",
-    json.object().put("at", may(day)).put("box", box).put("grams", grams).finish(),
+    json.object().put("at", may(day, hour)).put("box", box).put("grams", grams).finish(),
   )
 }
 

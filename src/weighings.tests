@@ -1,7 +1,8 @@
 import keys
-import server/scenarios
+import server/scenarios { TestClient }
 import ./scenes {
-  bad_field, created, equipped_crew, owner, post_weighing, server_keys, with_server,
+  bad_field, created, equipped_crew, into, owner, post_weighing, server_keys, shares_at,
+  with_server,
 }
 
 with scenarios
@@ -19,5 +20,86 @@ test "a known box has one weight at a time" {
 
     expect owner().delete("/weighings/{id}").status() == 204
     expect crew.get("/weighings?box=B1").int_at("items.size") == 0
+  })
+}
+
+fn weigh_b(crew: TestClient, grams_by_day: [(Int, Int)]) {
+  for (day, grams) in grams_by_day { _ = created(post_weighing(crew, day, "B", grams)) }
+}
+
+fn extract(crew: TestClient, day: Int, box: Text, drum: Str, grams: Int) {
+  _ = created(scenes.post_extraction(crew, day, [box], [into(drum, grams)]))
+}
+
+fn measured(drum: Str) -> Text { shares_at(owner().get("/drums/{drum}"), "sources") }
+
+fn estimated(drum: Str) -> Text {
+  shares_at(owner().get("/drums/{drum}?estimate=true"), "estimate.sources")
+}
+
+test "a weight that rises and falls each day turns no apple into clover" {
+  with_server(() => {
+    (north, _) = scenes.two_crews()
+    weigh_b(north, [(11, 15_000)])
+    for day in 11..41 {
+      _ = created(post_weighing(north, day, "B", 15_500, hour: 18))
+      weigh_b(north, [(day + 1, 15_000)])
+    }
+
+    extract(north, 42, "B", "D1", 10_000)
+    extract(north, 42, "C", "D2", 12_000)
+    expect measured("D1") == "Orchard apple 10000"
+    expect estimated("D2") == "Orchard apple 10000, unknown 2000"
+  })
+}
+
+test "a loss comes off the newest honey, unless it's weighed after the extraction" {
+  (on_16th, shares) = each(
+    (15_000, "Orchard apple 6000, Meadow clover 3000"),
+    (8_000, "Meadow clover 6000, Orchard apple 3000"),
+  )
+  with_server(() => {
+    (north, _) = scenes.two_crews()
+    weigh_b(north, [(11, 11_000), (16, on_16th), (21, 14_000)])
+    extract(north, 22, "B", "D1", 9_000)
+    expect measured("D1") == shares
+
+    weigh_b(north, [(25, 5_000)])
+    extract(north, 22, "C", "D2", 9_000)
+    expect measured("D1") == shares and estimated("D2") == shares
+
+    listed = north.get("/weighings?box=B")
+    expect listed.int_at("items.1.grams") == 11_000 and listed.int_at("items.2.grams") == on_16th
+  })
+}
+
+test "a sample's loss counts until its own extraction, even after its neighbor's" {
+  (extracted_on, estimate): (Int?, Str) = each(
+    (none, "Orchard apple 6000, unknown 3000, Meadow clover 1000"),
+    (28, "Orchard apple 6000, unknown 3000, Meadow clover 1000"),
+    (27, "Orchard apple 6000, Meadow clover 4000"),
+  )
+  with_server(() => {
+    (north, _) = scenes.two_crews()
+    weigh_b(north, [(11, 11_000), (21, 15_000), (25, 15_000), (28, 12_000)])
+    extract(north, 22, "C", "D2", 10_000)
+    if extracted_on is some(day) { extract(north, day, "B", "D1", 7_000) }
+    expect estimated("D2") == estimate
+  })
+}
+
+test "nobody may record a weight that's under half the box's empty weight" {
+  with_server(() => {
+    (north, _) = scenes.two_crews()
+    weigh_b(north, [(11, 13_000), (21, 15_000)])
+    expect bad_field(post_weighing(north, 12, "B", 1_300)) == "grams"
+    expect bad_field(post_weighing(owner(), 12, "B", 2_499)) == "grams"
+    extract(north, 22, "B", "D1", 10_000)
+    expect measured("D1") == "Orchard apple 8000, Meadow clover 2000"
+    _ = created(post_weighing(north, 12, "C", 2_500))
+
+    expect owner().put("/boxes/C", `{"empty_grams":5001}`).status() == 204
+    expect bad_field(post_weighing(north, 13, "C", 2_500)) == "grams"
+    _ = created(post_weighing(north, 13, "C", 2_501))
   })
 }
