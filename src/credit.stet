@@ -27,6 +27,17 @@ pub fn weighed_honey(fill: Fill, field: Field) -> Blend {
   // Each gain is divided by the time at each source, and each loss comes out of them all.
   claim if has_no_ties(fill, field) { is_credited(result, fill, field, weighings_in_order(fill)) }
 
+  // Honey that it had at one weighing, and at all the rest, never goes to a source that came later.
+  claim every source: Source {
+    every since: Moment {
+      every grams: Amount {
+        if has_kept(fill, grams, since) and is_met_from(fill, field, source, since) {
+          result.amount_of(source) <= result.total - grams
+        }
+      }
+    }
+  }
+
   // Complete records never cost a site its honey.
   spec is_traceable = has_no_ties(fill, field) and is_fully_recorded(fill, field)
   claim if is_traceable { result.amount_of(:unknown) == 0 }

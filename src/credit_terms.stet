@@ -13,6 +13,14 @@ spec fn is_last_weighing(fill: Fill, weighing: Weighing) -> Bool {
   }
 }
 
+// The box was weighed at that time, and no weighing from then on showed less honey than this.
+spec fn has_kept(fill: Fill, grams: Int, since: Moment) -> Bool {
+  (any first in fill.weighings { is_of_fill(fill, first) and first.at == since })
+    and every later in fill.weighings {
+      if is_of_fill(fill, later) and since <= later.at { later.grams - fill.empty_grams >= grams }
+    }
+}
+
 // ## How gains and losses are divided
 
 // Whether the box should hold `honey` after these weighings, which are in order.
@@ -54,6 +62,13 @@ spec fn is_credited_since(
 pub spec fn could_earn(fill: Fill, field: Field, source: Source) -> Bool {
   source is :unknown
     or any time: Moment { fill.spans(time) and stood_at(fill, field, source, time) }
+}
+
+// Whether the box first stood at this source at that time or later, if it ever did.
+spec fn is_met_from(fill: Fill, field: Field, source: Source, since: Moment) -> Bool {
+  source is not :unknown and every time: Moment {
+    if fill.spans(time) and time < since { not stood_at(fill, field, source, time) }
+  }
 }
 
 spec fn stood_at(fill: Fill, field: Field, source: Source, time: Moment) -> Bool {

@@ -77,15 +77,26 @@ fn Diary.weighed_kilos(self, box: Int, day: Int) -> Int? {
   max(weighing.kilos - empty_kilos, 0)
 }
 
+// How much of that day's weighed honey the box still had at each weighing until it was extracted.
+fn Diary.kept_kilos(self, box: Int, day: Int) -> Int? {
+  var kept = try @weighed_kilos(box, day)
+  for later in day..=9 {
+    if @weighed_kilos(box, later) is some(kilos) { kept = min(kept, kilos) }
+    if @is_extracted(box, later) { break }
+  }
+
+  kept
+}
+
 data Span { from: Int, until: Int, gain_kilos: Int }
 
 // The measured span that this day is in.
 fn Diary.span(self, box: Int, day: Int) -> Span? {
   var start: (Int, Int)? = none
   for today in 1..=9 {
-    if @weighed_kilos(box, today) is some(kilos) {
+    if @kept_kilos(box, today) is some(kilos) {
       if start is some((from, had)) and from <= day < today {
-        return Span { from, until: today, gain_kilos: max(kilos - had, 0) }
+        return Span { from, until: today, gain_kilos: kilos - had }
       }
 
       start = (today, kilos)
@@ -149,11 +160,14 @@ fn keep<T: Owned>(edit records: Map<Int, T>, take record: T, reply: Reply) {
 
 fn Diary.record(edit self, step: Step) {
   match step {
-    :weigh(new) => keep(
-      edit @weighings,
-      new,
-      scenes.post_weighing(owner(), new.day, "B{new.box}", new.kilos * 1_000),
-    )
+    :weigh(new) => {
+      reply = scenes.post_weighing(owner(), new.day, "B{new.box}", new.kilos * 1_000)
+      if new.kilos * 2 < empty_kilos {
+        expect scenes.bad_field(reply) == "grams"
+      } else {
+        keep(edit @weighings, new, reply)
+      }
+    }
     :swap(new) => {
       hive = new.hive.map(number => "H{number}")
       keep(edit @swaps, new, scenes.post_swap(owner(), new.day, "B{new.box}", hive))

@@ -92,20 +92,22 @@ fn Ledger.is_extracted(self, box: Int, day: Int) -> Bool {
   @extractions.any((_, record) => record.day == day and record.boxes.numbers().has(box))
 }
 
-// On each day a box is weighed, extracted and swapped, in that order, and then the bees work.
+// A box's honey is a stack of kilograms, so that the last to be gained is the first to be lost. On
+// each day it's weighed, extracted and swapped, in that order, and then the bees work.
 fn Ledger.box_honey(self, box: Int, on_day: Int) -> Honey {
-  var honey: Honey = Map(), hive: Either? = none, days = List<Origin>(), is_measured = false
+  var stack = List<Honey>(), hive: Either? = none, days = List<Origin>(), is_measured = false
   for today in 1..=on_day {
     for _, weighing in @weighings {
       if weighing.box != box or weighing.day != today { continue }
       kilos = max(weighing.kilos - @empty_kilos[box - 1], 0)
-      honey = brought_to(F64(kilos * 1_000), honey, days)
+      stack.truncate(kilos)
+      stack.grow_to(kilos, brought_to(1_000.0, Map(), days))
       days.clear()
       is_measured = true
     }
 
     if today < on_day and @is_extracted(box, today) {
-      honey.clear()
+      stack.clear()
       days.clear()
       hive = none
       is_measured = true
@@ -118,6 +120,8 @@ fn Ledger.box_honey(self, box: Int, on_day: Int) -> Honey {
     if is_measured and hive is some(number) { days.push(@origin(number, today)) }
   }
 
+  var honey: Honey = Map()
+  for kilo in stack { add(edit honey, kilo, times: 1.0) }
   honey
 }
 
@@ -167,7 +171,11 @@ fn Ledger.record(edit self, step: Step) {
     :weigh(new) => {
       clashes = @weighings.any((_, other) => other.box == new.box and other.day == new.day)
       reply = scenes.post_weighing(owner(), new.day, "B{new.box}", new.kilos * 1_000)
-      keep(edit @weighings, new, reply, clashes)
+      if new.kilos * 2 < @empty_kilos[new.box - 1] {
+        expect scenes.bad_field(reply) == "grams"
+      } else {
+        keep(edit @weighings, new, reply, clashes)
+      }
     }
     :swap(new) => {
       clashes = @swaps.any((_, other) => other.box == new.box and other.day == new.day)
