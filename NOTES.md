@@ -21,6 +21,7 @@
 15. A crew never erases a move, swap, weighing, feeding or extraction that another account recorded.
 16. An erasure that's refused changes nothing.
 17. A crew never erases honey from a held, released or rejected drum, whatever else arrives at the same time.
+18. Weight that a box gains, and is weighed as losing before its extraction, counts for no site.
 
 ## Other rules
 - Shares, estimates and holds follow the records as they stand, so a late or erased record changes drums that are already filled. An owner's late swap or feeding's end lifts a hold if it shows that the honey wasn't exposed, or that the box was refilled. A late extraction can do so only as rule 5 allows.
@@ -34,7 +35,7 @@
 - A weighing at the instant of extraction is of the full box.
 - If nobody recorded taking a box off before its extraction, it earns nothing more until its next swap, but its hive's syrup still holds it.
 - What a new box holds at its first weighing is unknown. So is a gain while its hive had no recorded site, or between two weighings with no time on a hive.
-- A box that weighs less than its empty weight is empty.
+- A box that weighs less than its empty weight is empty. A weighing is only refused by the empty weight at the time that it's sent, so correcting that weight removes none.
 - A measured span is no sample if its box met syrup at any instant of it, ends included, and being on a hive is judged as it is for a hold. So if nobody recorded taking a box off before its extraction, its old hive's syrup counts until its next swap. Syrup from before the span doesn't count.
 - A span that's no sample is still measured, so its own box gets no expected honey for that time.
 - A sample's time on a hive with no recorded site takes its part of the gain, and adds to no site's flow.

@@ -5,7 +5,7 @@ An HTTP service on Postgres that follows honey boxes across a beekeeper's moves,
 Crews record moves, box swaps, weights, feedings and extractions, in any order and however late. The owner sees which drums meet a buyer's floral requirement, and which sites repaid the trip. One server is for one business.
 
 ## How the shares are measured
-1. What a box gains between two weighings is divided among the sites and blooms where it stood on a hive, by the time that it spent at each. A loss comes out of all its sources in proportion.
+1. What a box gains between two weighings is divided among the sites and blooms where it stood on a hive, by the time that it spent at each. A weighing counts as no heavier than the box's lightest later one, up to and including the instant of its next extraction. So a loss comes off the newest honey. Weighings are still listed as they were recorded.
 2. An extraction stirs its boxes together, so each of its drums gets the same mix. What the drums weigh beyond the boxes' weighed honey is **unknown**. If they weigh less, every share shrinks in proportion. A box that wasn't weighed gives unknown honey, but extraction losses can hide some: each gram that's lost is a gram less shown as unknown.
 3. If any of the boxes was on a hive during syrup feeding, all of those drums are **held** for the owner's review. The owner releases or rejects each drum by itself.
 4. A box's syrup carries from one of its extractions to the next, and onward, until a recorded swap puts it on a hive. So an extraction that's recorded a drum at a time holds every drum.
@@ -16,7 +16,7 @@ So for measured shares, weigh a new box when it first goes on, and every box bef
 ## Estimates from samples
 Crews needn't weigh every box. With `?estimate=true`, the boxes that were weighed speak for the rest, in an `estimate` that's kept apart from what was measured.
 
-1. A box's **measured span** runs from a weighing or an extraction to its next weighing. Its gain is spread evenly over its time on a hive, and a loss counts as zero. It's a **sample** unless the box was on a hive during syrup feeding at any instant of it.
+1. A box's **measured span** runs from a weighing or an extraction to its next weighing. Its gain is spread evenly over its time on a hive. Weighings count as they do for shares, so weight that's later lost is no gain. It's a **sample** unless the box was on a hive during syrup feeding at any instant of it.
 2. A site's **flow** is the mean rate of gain of the samples that are on hives there at that moment. With no sample, it's zero.
 3. An extraction's **expected honey** is the flow that its boxes met since they were last extracted, while on a hive and outside their own measured spans. It goes to the site and flower of that moment.
 4. Expected honey replaces the extraction's unknown honey, and each drum gets the same mix. If there's too much, it shrinks in proportion, and if there's too little, the rest stays unknown.
@@ -45,6 +45,8 @@ The whole record goes, so name all of its hives, boxes or drums again. An extrac
 | 409 `needs_owner` | One of the extraction's drums is held, released or rejected, even if the extraction only topped it up. The message names the drum. Ask the owner to erase it. |
 
 ## Limits
+- Which honey a box really lost is a guess. The newest is taken off, though the bees may have eaten the oldest.
+- A weight that's wrongly low still counts as a loss, and what comes back goes to the box's later stops. Only a new one that's under half the empty weight is refused, so erase any other.
 - An estimate is no better than its samples. One odd box can speak for a whole yard, and `likely` isn't `meets`.
 - Honey from a stop with no samples may be put down to the stops that had them. That happens when those stops' samples expect more than their boxes really gave.
 - Estimates add about a second to a page of drums with 10,000 hives. But if a run of 2,000 boxes is recorded a drum at a time, its page takes over ten seconds, with or without them.
@@ -101,7 +103,7 @@ Every route but `GET /healthz` needs a bearer token. Times are RFC 3339, weights
 | `POST /boxes` | `tags, empty_grams`, which includes frames and comb |
 | `POST /moves` | `at, site_id, hives` |
 | `POST /swaps` | `at, boxes: [{box, hive}]`, where a null hive takes the box off |
-| `POST /weighings` | `at, box, grams`, for the whole box |
+| `POST /weighings` | `at, box, grams`, for the whole box. Under half its empty weight gets 400 |
 | `POST /feedings` | `feed` (`syrup` or `pollen`), `hives, starts_at, ends_at?` |
 | `POST /feedings/:id/end` | `ends_at` |
 | `POST /extractions` | `at, boxes, drums: [{drum, grams, top_up?}]`, where `grams` is the honey poured in |

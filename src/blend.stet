@@ -184,6 +184,14 @@ pub fn Blend.reweigh(edit self, grams: Amount, earners: Blend) {
     )
   }
 
+  // No source gets more than all of a gain, and one that earned nothing gets none of it.
+  claim every source: Source {
+    if grams >= (old self).total and source is not :unknown {
+      @amount_of(source) - (old self).amount_of(source)
+        <= if earners.has(source) { grams - (old self).total } else { 0 }
+    }
+  }
+
   gain = grams - @total
   if gain < 0 {
     self = @scaled_to(grams)

@@ -24,8 +24,8 @@ pub fn weighed_honey(fill: Fill, field: Field) -> Blend {
     }
   }
 
-  // Each gain is divided by the time at each source, and each loss comes out of them all.
-  claim if has_no_ties(fill, field) { is_credited(result, fill, field, weighings_in_order(fill)) }
+  // Each gain is divided by the time at each source, unless a later weighing shows it was lost.
+  claim if has_no_ties(fill, field) { is_credited(result, fill, field, counted_weighings(fill)) }
 
   // Honey that it had at one weighing, and at all the rest, never goes to a source that came later.
   claim every source: Source {
@@ -42,7 +42,8 @@ pub fn weighed_honey(fill: Fill, field: Field) -> Blend {
   spec is_traceable = has_no_ties(fill, field) and is_fully_recorded(fill, field)
   claim if is_traceable { result.amount_of(:unknown) == 0 }
 
-  weighings = weighings_in_order(fill)
+  spec recorded = weighings_in_order(fill)
+  weighings = counted_weighings(fill)
   var honey = Blend(), last_measured = fill.emptied_at
   for at, weighing in weighings {
     invariant honey.total
@@ -51,6 +52,13 @@ pub fn weighed_honey(fill: Fill, field: Field) -> Blend {
     invariant last_measured == if at == 0 { fill.emptied_at } else { some(weighings[at - 1].at) }
     invariant if has_no_ties(fill, field) { is_credited(honey, fill, field, weighings[..at]) }
     invariant if is_traceable { honey.amount_of(:unknown) == 0 }
+    invariant every source: Source {
+      every kept in weighings {
+        if is_met_from(fill, field, source, kept.at) {
+          honey.amount_of(source) <= max(honey.total - honey_grams(fill, kept), 0)
+        }
+      }
+    }
 
     spec before = honey
     spec from = last_measured else weighing.at
@@ -64,6 +72,15 @@ pub fn weighed_honey(fill: Fill, field: Field) -> Blend {
     }
 
     honey.reweigh(honey_grams(fill, weighing), earners)
+    prove honey.total >= before.total
+    prove every source: Source {
+      every kept in weighings {
+        if is_met_from(fill, field, source, kept.at) and earners.has(source) {
+          kept.at < weighing.at and honey_grams(fill, kept) <= before.total
+        }
+      }
+    }
+
     prove if has_no_ties(fill, field) { is_credited(honey, fill, field, weighings[..at + 1]) } by {
       prove earners.total == time_on_hives(fill, from, weighing.at)
       prove every source: Source {
@@ -74,18 +91,18 @@ pub fn weighed_honey(fill: Fill, field: Field) -> Blend {
     }
 
     prove if is_traceable { honey.amount_of(:unknown) == 0 } by {
-      prove weighings.has(weighing)
+      prove recorded.has(recorded[at])
       if last_measured is none {
         prove every other in fill.weighings {
-          if is_of_fill(fill, other) { weighings.has(other) and weighing.at <= other.at }
+          if is_of_fill(fill, other) { recorded.has(other) and weighing.at <= other.at }
         }
 
         prove honey.total == 0
       } else if from == weighing.at {
-        prove at > 0 and weighings.has(weighings[at - 1])
+        prove at > 0 and recorded.has(recorded[at - 1])
         prove honey.total == before.total
       } else {
-        prove at == 0 or weighings.has(weighings[at - 1])
+        prove at == 0 or recorded.has(recorded[at - 1])
         prove was_measured(fill, from) and was_measured(fill, weighing.at)
         no_time_is_unknown(fill, field, from, weighing.at)
       }
@@ -95,6 +112,47 @@ pub fn weighed_honey(fill: Fill, field: Field) -> Blend {
   }
 
   honey
+}
+
+// Each counts as no heavier than the lightest after it, so that a loss comes off the newest honey.
+// `records.load_measured` does the same for samples.
+fn counted_weighings(fill: Fill) -> List<Weighing> {
+  spec recorded = weighings_in_order(fill)
+  claim result.size == recorded.size
+  claim every at, weighing in result {
+    weighing.at == recorded[at].at and is_lightest_from(weighing.grams, recorded, at)
+  }
+
+  claim every later in 0..result.size {
+    every earlier in 0..later {
+      result[earlier].at <= result[later].at and result[earlier].grams <= result[later].grams
+    }
+  }
+
+  claim every since: Moment {
+    every grams: Amount {
+      if has_kept(fill, grams, since) {
+        any kept in result { kept.at == since and kept.grams - fill.empty_grams >= grams }
+      }
+    }
+  }
+
+  var counted = weighings_in_order(fill)
+  for at in reverse 0..counted.size {
+    invariant counted.size == recorded.size
+    invariant every other, weighing in counted {
+      weighing.at == recorded[other].at
+        and if other < at {
+          weighing == recorded[other]
+        } else {
+          is_lightest_from(weighing.grams, recorded, other)
+        }
+    }
+
+    if counted.get(at + 1) is some(next) { counted[at].grams = min(counted[at].grams, next.grams) }
+  }
+
+  counted
 }
 
 // A weighing at the very time of an extraction is of the full box.
@@ -125,6 +183,12 @@ fn time_by_source(fill: Fill, field: Field, from: Moment, until: Moment) -> Blen
   claim every source: Source {
     if fill.spans(from) and fill.spans(until) and result.has(source) {
       could_earn(fill, field, source)
+    }
+  }
+
+  claim every source: Source {
+    if result.has(source) {
+      any time: Moment { from <= time < until and stood_at(fill, field, source, time) }
     }
   }
 

@@ -13,6 +13,11 @@ spec fn is_last_weighing(fill: Fill, weighing: Weighing) -> Bool {
   }
 }
 
+spec fn is_lightest_from(grams: Int, weighings: [Weighing], first: Size) -> Bool {
+  (any at in first..weighings.size { weighings[at].grams == grams })
+    and every at in first..weighings.size { weighings[at].grams >= grams }
+}
+
 // The box was weighed at that time, and no weighing from then on showed less honey than this.
 spec fn has_kept(fill: Fill, grams: Int, since: Moment) -> Bool {
   (any first in fill.weighings { is_of_fill(fill, first) and first.at == since })
@@ -21,7 +26,7 @@ spec fn has_kept(fill: Fill, grams: Int, since: Moment) -> Bool {
     }
 }
 
-// ## How gains and losses are divided
+// ## How gains are divided
 
 // Whether the box should hold `honey` after these weighings, which are in order.
 spec fn is_credited(honey: Blend, fill: Fill, field: Field, weighings: [Weighing]) -> Bool {

@@ -68,7 +68,7 @@ pub fn registered_hives(edit tx: Tx, tags: [Tag]) -> Set<Text> {
   Set.of(tx.all<Text>("select tag from {access.hives()} where tag = any({tags})"))
 }
 
-pub fn registered_boxes(edit tx: Tx, tags: [Tag]) -> Set<Text> {
+fn registered_boxes(edit tx: Tx, tags: [Tag]) -> Set<Text> {
   Set.of(tx.all<Text>("select tag from {access.boxes()} where tag = any({tags})"))
 }
 

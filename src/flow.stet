@@ -19,6 +19,7 @@ pub fn readings(span: Span, field: Field) -> List<Reading> {
   Span { fill, start, end } = span
   if syrup.exposures(fill, field).any(exposure => exposure.until >= start.at) { return [] }
 
+  // The start counts as no heavier than the end.
   gain = max(credit.honey_grams(fill, end) - credit.honey_grams(fill, start), 0)
   stretches = credit.stretches(fill, field, start.at, end.at)
   time_on_hives = stretches.sum(stretch => (stretch.until - stretch.from).micros())

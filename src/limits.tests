@@ -13,7 +13,7 @@ test "a record may be dated up to five minutes ahead" {
     for (path, field, body) in [
       ("/moves", "at", `{"at":"TIME","site_id":1,"hives":["H1"]}`),
       ("/swaps", "at", `{"at":"TIME","boxes":[{"box":"B1","hive":"H1"}]}`),
-      ("/weighings", "at", `{"at":"TIME","box":"B1","grams":1}`),
+      ("/weighings", "at", `{"at":"TIME","box":"B1","grams":5000}`),
       ("/feedings", "starts_at", `{"feed":"syrup","starts_at":"TIME","hives":["H1"]}`),
       ("/extractions", "at", `{"at":"TIME","boxes":["B1"],"drums":[{"drum":"D1","grams":1}]}`),
       ("/payments", "at", `{"at":"TIME","site_id":1,"kind":"cost","cents":1}`),

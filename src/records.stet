@@ -203,23 +203,28 @@ data Measured is Row {
 
 // Every box's measured spans that reach into that time, in the order that they start.
 fn load_measured(edit tx: Tx, since: Moment, until: Moment) -> List<Measured> {
-  // A weighing at the instant of an extraction comes just before it.
+  // A weighing at the instant of an extraction comes just before it. As for shares, a span's end
+  // counts as no heavier than the rest of its fill's weighings, even those after `until`.
   tx.all<Measured>("""
-    select weighed.box, box.empty_grams, emptied.at as emptied_at, weighed.at, weighed.grams,
-      greatest(previous_at, emptied.at) as start_at,
-      case when previous_at > coalesce(emptied.at, '-infinity') then previous_grams
-        else box.empty_grams end as start_grams
-    from (
-      select box, at, grams,
-        lag(at) over in_order as previous_at, lag(grams) over in_order as previous_grams
-      from {access.weighings()} window in_order as (partition by box order by at)) weighed
-    join {access.boxes()} on box.tag = weighed.box
-    cross join lateral (
-      select max(earlier.at) as at from {access.extracted_boxes()} earlier
-      where earlier.box = weighed.box and earlier.at < weighed.at) emptied
-    where weighed.at > {since} and coalesce(previous_at, '-infinity') < {until}
-      and greatest(previous_at, emptied.at) < {until}
-    order by start_at
+    select * from (
+      select weighed.box, box.empty_grams, emptied.at as emptied_at, weighed.at,
+        min(weighed.grams)
+          over (partition by weighed.box, emptied.at order by weighed.at desc) as grams,
+        greatest(previous_at, emptied.at) as start_at,
+        case when previous_at > coalesce(emptied.at, '-infinity') then previous_grams
+          else box.empty_grams end as start_grams
+      from (
+        select box, at, grams,
+          lag(at) over in_order as previous_at, lag(grams) over in_order as previous_grams
+        from {access.weighings()} window in_order as (partition by box order by at)) weighed
+      join {access.boxes()} on box.tag = weighed.box
+      cross join lateral (
+        select max(earlier.at) as at from {access.extracted_boxes()} earlier
+        where earlier.box = weighed.box and earlier.at < weighed.at) emptied
+      where weighed.at > {since} and not exists (
+        select 1 from {access.extracted_boxes()} later
+        where later.box = weighed.box and later.at >= {until} and later.at < weighed.at)) span
+    where start_at < {until} order by start_at
     """)
 }
 

@@ -1,4 +1,5 @@
 // Sample weights of whole boxes.
+import error
 import json { Json }
 import sql { Row }
 import server/db { Page, Tx }
@@ -28,8 +29,12 @@ data NewWeighing is Json { at: Moment, box: Tag, grams: Grams }
 
 fn add_weighing(caller: Member, edit tx: Tx, new: NewWeighing) -> Created<Added> {
   api.check_has_happened("at", new.at)
-  if equipment.registered_boxes(edit tx, [new.box]).is_empty() {
-    fail equipment.unregistered("box")
+  empty_grams = tx.one<Int>("select empty_grams from {access.boxes()} where tag = {new.box}")
+    else fail equipment.unregistered("box")
+
+  // A dropped digit would count as the loss of all the box's earlier honey.
+  if new.grams * 2 < empty_grams {
+    fail error.with_field(error.bad_request("is under half the box's empty weight"), "grams")
   }
 
   // The table's key refuses a second weight for a box at one time, with 409.
