@@ -60,9 +60,9 @@ pub fn bad_field(reply: Reply) -> Text {
 }
 
 // A time in May 2026. The days run on, so day 0 is April 30 and day 32 is June 1.
-pub fn may(day: Int, hour: Int = 0) -> Text {
+pub fn may(day: Int, hour: Int = 0, minute: Int = 0) -> Text {
   first = time.parse("2026-05-01T00:00:00Z") else panic("that's a time")
-  time.format(first + 24h * (day - 1) + 1h * hour)
+  time.format(first + 24h * (day - 1) + 1h * hour + 1m * minute)
 }
 
 pub fn post_bloom(client: TestClient, site_id: Int, flower: Str, from: Int, until: Int) -> Reply {
@@ -86,10 +86,10 @@ pub fn post_swap(client: TestClient, day: Int, box: Str, hive: Str?, hour: Int =
   )
 }
 
-pub fn post_weighing(client: TestClient, day: Int, box: Str, grams: Int, hour: Int = 0) -> Reply {
+pub fn post_weighing(client: TestClient, day: Int, box: Str, grams: Int, hour: Int = 0, minute: Int = 0) -> Reply {
   client.post(
     "/weighings",
-    json.object().put("at", may(day, hour)).put("box", box).put("grams", grams).finish(),
+    json.object().put("at", may(day, hour, minute)).put("box", box).put("grams", grams).finish(),
   )
 }
 

@@ -103,3 +103,18 @@ test "nobody may record a weight that's under half the box's empty weight" {
     _ = created(post_weighing(north, 13, "C", 2_501))
   })
 }
+
+test "what a refilled box holds after an hour or less on a hive is unknown, and is no sample" {
+  minute = each(0, 1, 60, 61)
+  shares = if minute == 61 { "Meadow clover 4000" } else { "unknown 3000, Meadow clover 1000" }
+  with_server(() => {
+    (north, _) = scenes.two_crews()
+    extract(north, 10, "B", "D0", 7_000)
+    _ = created(scenes.post_swap(north, 12, "B", "H1"))
+    _ = created(post_weighing(north, 12, "B", 8_000, minute: minute))
+    weigh_b(north, [(21, 9_000)])
+    extract(north, 22, "B", "D1", 4_000)
+    extract(north, 22, "C", "D2", 4_000)
+    expect measured("D1") == shares and estimated("D2") == shares
+  })
+}
