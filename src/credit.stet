@@ -38,6 +38,15 @@ pub fn weighed_honey(fill: Fill, field: Field) -> Blend {
     }
   }
 
+  // Honey that it was found with as it went back on a hive, and then kept, goes to no site.
+  claim every since: Moment {
+    every grams: Amount {
+      if has_no_ties(fill, field) and is_just_back(fill, since) and has_kept(fill, grams, since) {
+        result.amount_of(:unknown) >= grams
+      }
+    }
+  }
+
   // Complete records never cost a site its honey.
   spec is_traceable = has_no_ties(fill, field) and is_fully_recorded(fill, field)
   claim if is_traceable { result.amount_of(:unknown) == 0 }

@@ -26,6 +26,13 @@ spec fn has_kept(fill: Fill, grams: Int, since: Moment) -> Bool {
     }
 }
 
+// Between its extraction and that time, the box wasn't weighed, and had at most an hour on hives.
+spec fn is_just_back(fill: Fill, time: Moment) -> Bool {
+  fill.emptied_at is some(emptied)
+    and time_on_hives(fill, emptied, time) <= 1h.micros()
+    and every other in fill.weighings { not (emptied < other.at < time) }
+}
+
 // ## How gains are divided
 
 // Whether the box should hold `honey` after these weighings, which are in order.

@@ -78,11 +78,12 @@ pub fn post_move(client: TestClient, day: Int, hives: List<Text>, site_id: Int) 
 }
 
 // Puts a box on a hive, or takes it off if that's none.
-pub fn post_swap(client: TestClient, day: Int, box: Str, hive: Str?, hour: Int = 0) -> Reply {
+pub fn post_swap(client: TestClient, day: Int, box: Str, hive: Str?, hour: Int = 0, minute: Int = 0) -> Reply {
   on_hive = if hive is some(tag) { json.quote(tag) } else { "null" }
+  at = may(day, hour, minute)
   client.post(
     "/swaps",
-    `{"at":"` + may(day, hour) + `","boxes":[{"box":"` + box + `","hive":` + on_hive + `}]}`,
+    `{"at":"` + at + `","boxes":[{"box":"` + box + `","hive":` + on_hive + `}]}`,
   )
 }
 

@@ -118,3 +118,28 @@ test "what a refilled box holds after an hour or less on a hive is unknown, and 
     expect measured("D1") == shares and estimated("D2") == shares
   })
 }
+
+type Minutes = Int where 1 <= it <= 40
+
+test "that hour is all of a box's time on hives, and only follows an extraction" (
+  stays: [Minutes; 3],
+  is_weighed_empty: Bool,
+) {
+  set_time_limit(5m)
+  with_server(() => {
+    (north, _) = scenes.two_crews()
+    extract(north, 10, "B", "D0", 7_000)
+    if is_weighed_empty { weigh_b(north, [(11, 5_000)]) }
+    for at, minutes in stays {
+      _ = created(scenes.post_swap(north, 12 + at, "B", "H{1 + at % 2}"))
+      _ = created(scenes.post_swap(north, 12 + at, "B", none, minute: minutes))
+    }
+
+    weigh_b(north, [(21, 8_000)])
+    extract(north, 22, "B", "D1", 3_000)
+    extract(north, 22, "C", "D2", 3_000)
+    is_gain = is_weighed_empty or stays.sum(minutes => Int(minutes)) > 60
+    shares = if is_gain { "Meadow clover 3000" } else { "unknown 3000" }
+    expect measured("D1") == shares and estimated("D2") == shares
+  })
+}
