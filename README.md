@@ -11,12 +11,12 @@ Crews record moves, box swaps, weights, feedings and extractions, in any order a
 4. A box's syrup carries from one of its extractions to the next, and onward, until a recorded swap puts it on a hive. So an extraction that's recorded a drum at a time holds every drum.
 5. Only an owner can make a held drum saleable. If a crew's erasure, or its late swap, extraction or end of a feeding, would turn one `clear` or `released`, it gets 409 with the code `lifts_hold` and a message that names the drum. Nothing of it is saved, and the owner has to send it.
 
-So for measured shares, weigh a new box when it first goes on, and every box before it's extracted. Weighing at each move makes them sharper. A site has one bloom at a time, so where flowers overlap, record the main one or a name such as "wildflower".
+So for measured shares, weigh a new box when it first goes on, and every box before it's extracted. Weighing at each move makes them sharper. If a box may have old honey in it when it goes back on, weigh it within an hour. A site has one bloom at a time, so where flowers overlap, record the main one or a name such as "wildflower".
 
 ## Estimates from samples
 Crews needn't weigh every box. With `?estimate=true`, the boxes that were weighed speak for the rest, in an `estimate` that's kept apart from what was measured.
 
-1. A box's **measured span** runs from a weighing or an extraction to its next weighing. Its gain is spread evenly over its time on a hive. Weighings count as they do for shares, so weight that's later lost is no gain. It's a **sample** unless the box was on a hive during syrup feeding at any instant of it.
+1. A box's **measured span** runs from a weighing or an extraction to its next weighing. Its gain is spread evenly over its time on a hive. Weighings count as they do for shares, so weight that's later lost is no gain. It's a **sample** unless the box was on a hive during syrup feeding at any instant of it, or it runs from an extraction and has an hour or less on hives.
 2. A site's **flow** is the mean rate of gain of the samples that are on hives there at that moment. With no sample, it's zero.
 3. An extraction's **expected honey** is the flow that its boxes met since they were last extracted, while on a hive and outside their own measured spans. It goes to the site and flower of that moment.
 4. Expected honey replaces the extraction's unknown honey, and each drum gets the same mix. If there's too much, it shrinks in proportion, and if there's too little, the rest stays unknown.
@@ -53,7 +53,7 @@ The whole record goes, so name all of its hives, boxes or drums again. An extrac
 - A crew is only refused for a drum that's held at the time. A wrong record that was made before the drum was held can't be caught this way, and nor can a wrong erasure.
 - An erased record leaves no trace in any list, and an erased drum's reviews go with it.
 - Once a box has gone back on a hive, the records can't tell old honey from new, so its next fill is judged afresh. Any syrup honey that was left in it isn't held.
-- A refilled box needs no starting weight. If it wasn't really emptied, or went on a hive unrecorded, its later stops get too much. Weighing it as it goes back on makes what it already holds unknown.
+- A refilled box needs no starting weight. If it wasn't really emptied, or went on a hive unrecorded, its later stops get too much. If it has spent an hour or less on hives between its extraction and its next weighing, what it holds then is unknown. Only that first weighing has the hour, even if it's made in the shed.
 - The earliest record of a split extraction gets the weighed honey, and the later ones' drums are unknown. So a run should be one record that names all its drums.
 - There's no limit on the records behind an extraction, and a crew's record of a feeding is never refused for their number. With hundreds of syrup feedings on each of 2,000 boxes, their drum, its page of drums and its period's returns can get 507.
 

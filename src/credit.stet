@@ -69,19 +69,30 @@ pub fn weighed_honey(fill: Fill, field: Field) -> Blend {
       }
     }
 
+    invariant if has_no_ties(fill, field) and at > 0 and is_just_back(fill, weighings[0].at) {
+      honey.amount_of(:unknown) >= honey_grams(fill, weighings[0])
+    }
+
     spec before = honey
     spec from = last_measured else weighing.at
     prove from <= weighing.at
 
     // Nothing says when a new box gained what it holds at its first weighing.
-    earners = if last_measured is some(from) {
+    var earners = if last_measured is some(from) {
       time_by_source(fill, field, from, weighing.at)
     } else {
       Blend()
     }
 
+    if is_too_soon(fill, last_measured, earners.total) { earners = Blend() }
     honey.reweigh(honey_grams(fill, weighing), earners)
     prove honey.total >= before.total
+    prove if has_no_ties(fill, field) and is_just_back(fill, weighing.at) {
+      earners.total == 0
+    } by {
+      prove recorded.has(recorded[0]) and weighing.at == weighings[0].at
+    }
+
     prove every source: Source {
       every kept in weighings {
         if is_met_from(fill, field, source, kept.at) and earners.has(source) {
@@ -91,9 +102,11 @@ pub fn weighed_honey(fill: Fill, field: Field) -> Blend {
     }
 
     prove if has_no_ties(fill, field) { is_credited(honey, fill, field, weighings[..at + 1]) } by {
-      prove earners.total == time_on_hives(fill, from, weighing.at)
-      prove every source: Source {
-        earners.amount_of(source) == time_at(fill, field, source, from, weighing.at)
+      if not is_just_back(fill, weighing.at) {
+        prove earners.total == time_on_hives(fill, from, weighing.at)
+        prove every source: Source {
+          earners.amount_of(source) == time_at(fill, field, source, from, weighing.at)
+        }
       }
 
       prove is_credited_since(honey, before, fill, field, from, weighing)
@@ -121,6 +134,14 @@ pub fn weighed_honey(fill: Fill, field: Field) -> Blend {
   }
 
   honey
+}
+
+// A crew has this long to weigh a box that it has put back on a hive.
+const time_to_weigh = 1h
+
+// Whether the span that began at `from` only shows honey that an extraction left in the box.
+pub fn is_too_soon(fill: Fill, from: Moment?, micros_on_hives: Int) -> Bool {
+  fill.emptied_at is some(emptied) and from == emptied and micros_on_hives <= time_to_weigh.micros()
 }
 
 // Each counts as no heavier than the lightest after it, so that a loss comes off the newest honey.

@@ -64,7 +64,11 @@ spec fn is_credited_since(
       before,
       honey.total,
       part: time_at(fill, field, source, from, weighing.at),
-      whole: time_on_hives(fill, from, weighing.at),
+      whole: if is_just_back(fill, weighing.at) {
+        0
+      } else {
+        time_on_hives(fill, from, weighing.at)
+      },
     )
   }
 }
@@ -196,7 +200,15 @@ spec fn is_fully_recorded(fill: Fill, field: Field) -> Bool {
 }
 
 spec fn began_empty(fill: Fill) -> Bool {
-  fill.emptied_at is not none or any first in fill.weighings {
+  if fill.emptied_at is not none {
+    return every first in fill.weighings {
+      if is_of_fill(fill, first) and is_just_back(fill, first.at) {
+        first.grams <= fill.empty_grams
+      }
+    }
+  }
+
+  any first in fill.weighings {
     first.grams <= fill.empty_grams and every other in fill.weighings { first.at <= other.at }
   }
 }
