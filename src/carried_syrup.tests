@@ -305,17 +305,11 @@ fn Diary.record(edit self, step: Step) {
     }
     :feed(hive, from, last_day) => {
       until = last_day.map(day => Int(max(from, day)))
-      reply = @send(sender => post_feeding(sender, "H{hive}", from, until))
-      @feedings[created(reply)] = Fed { hive, from, until }
+      id = created(@send(sender => post_feeding(sender, "H{hive}", from, until)))
+      @feedings[id] = Fed { hive, from, until }
+      expect_end(id, until, account: until.map(_ => if @crew is none { 1 } else { 2 }))
     }
-    :end_feeding(pick, day) => {
-      id = picked(@feedings.keys(), pick) else return
-      reply = @send(sender => scenes.post_feeding_end(sender, id, day))
-      edit fed = @feedings[id]
-      expected = if fed.until is not none { 409 } else if day < fed.from { 400 } else { 204 }
-      expect reply.status() == expected
-      if expected == 204 { fed.until = Int(day) }
-    }
+    :end_feeding(pick, day) => @end_feeding(picked(@feedings.keys(), pick) else return, day)
     :extract(added) => {
       is_taken = @extractions.any((_, other) => {
         other.day == added.day and other.boxes().any(box => added.boxes().has(box))
@@ -340,6 +334,40 @@ fn Diary.record(edit self, step: Step) {
     }
     :erase(:extraction, pick) => @erase_extraction(picked(@extractions.keys(), pick) else return)
   }
+}
+
+fn Diary.end_feeding(edit self, id: Int, day: Int) {
+  var account = 1
+  reply = if @crew is some(crew) and @feedings[id].until is not none {
+    before = scenes.lists()
+    expect scenes.post_feeding_end(crew, id, day).status() == 409 and scenes.lists() == before
+    scenes.post_feeding_end(owner(), id, day)
+  } else {
+    var senders = 0
+    sent = @send(sender => {
+      senders += 1
+      scenes.post_feeding_end(sender, id, day)
+    })
+
+    if @crew is not none and senders == 1 { account = 2 }
+    sent
+  }
+
+  if day < @feedings[id].from {
+    expect reply.status() == 400
+    return
+  }
+
+  expect reply.status() == 204
+  @feedings[id].until = day
+  expect_end(id, day, account)
+}
+
+data ListedEnd is json.Json { id: Int, ends_at: Text?, ended_by: Int? }
+
+fn expect_end(id: Int, day: Int?, account: Int?) {
+  listed = json.decode<List<ListedEnd>>(owner().get("/feedings").json_at("items"))
+  expect listed.has(ListedEnd { id, ends_at: day.map(last => may(last)), ended_by: account })
 }
 
 fn Diary.erase_extraction(edit self, erased: Int) {

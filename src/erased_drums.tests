@@ -91,11 +91,12 @@ test "an upgrade frees the tags that crews had erased, and keeps every other dru
 // ## A crew's erasure that's already on its way
 
 // Each of these holds D1, which was clear.
-type Rival = feeding | swap | erased_swap | top_up
+type Rival = feeding | later_end | swap | erased_swap | top_up
 
 fn Rival.send(self, crew: TestClient) -> scenarios.Reply {
   match self {
     :feeding => post_feeding(crew, "H2", 7, 8)
+    :later_end => scenes.post_feeding_end(owner(), 2, 30)
     :swap => post_swap(crew, 4, "B", "H1")
     :erased_swap => crew.delete("/swaps/4")
     :top_up => post_extraction(crew, 23, ["C"], [into("D1", 1_000, top_up: true)])
@@ -109,6 +110,7 @@ test "a drum that's seen to be held keeps its honey, whatever a crew's erasure w
     (north, south) = scenes.two_crews()
     for (box, hive) in [("C", "H1"), ("B", "H2")] { _ = created(post_swap(south, 2, box, hive)) }
     _ = created(post_feeding(north, "H1", 3, 5))
+    _ = created(post_feeding(north, "H2", 0, 0))
     _ = created(post_extraction(north, 22, ["B"], [into("D1", 10_000)]))
     expect status("D1") == "clear"
 
