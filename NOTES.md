@@ -29,7 +29,7 @@
 - Extractions, and swaps and feedings that aren't dated after every extraction, are saved or erased one at a time, so one may wait for another.
 - A request that would lift a hold, and is also wrong in another way, gets that other error, such as `needs_owner`.
 - A release covers the extractions and the evidence that the owner saw. If those change and syrup is still in it, the drum is held again, even if an extraction was only erased and recorded anew. A rejection stands until the owner releases the drum.
-- A feeding with no end goes on until it's ended, and its end can't be moved.
+- A feeding with no end goes on until it's ended, and only an owner can then replace its end. A feeding that was ended before `ended_by` was kept has none.
 - A box that goes on or comes off at the very instant that a feeding starts or ends counts as exposed.
 - A swap at the instant of an extraction comes after it, so it stops syrup from carrying out of that extraction, and not into it. If its new hive is being fed at that instant, that holds both this extraction and the box's next.
 - A weighing at the instant of extraction is of the full box.

@@ -50,7 +50,7 @@ The whole record goes, so name all of its hives, boxes or drums again. An extrac
 - An estimate is no better than its samples. One odd box can speak for a whole yard, and `likely` isn't `meets`.
 - Honey from a stop with no samples may be put down to the stops that had them. That happens when those stops' samples expect more than their boxes really gave.
 - Estimates add about a second to a page of drums with 10,000 hives. But if a run of 2,000 boxes is recorded a drum at a time, its page takes over ten seconds, with or without them.
-- A crew is only refused for a drum that's held at the time. A wrong record that was made before the drum was held can't be caught this way, and nor can a wrong erasure.
+- A crew is only refused for a drum that's held at the time. A wrong record that was made before the drum was held can't be caught this way, and nor can a wrong erasure. If a crew has ended a feeding too early, its `ended_by` shows who did, and the owner can end it again.
 - An erased record leaves no trace in any list, and an erased drum's reviews go with it.
 - Once a box has gone back on a hive, the records can't tell old honey from new, so its next fill is judged afresh. Any syrup honey that was left in it isn't held.
 - A refilled box needs no starting weight. If it wasn't really emptied, or went on a hive unrecorded, its later stops get too much. If it has spent an hour or less on hives between its extraction and its next weighing, what it holds then is unknown. Only that first weighing has the hour, even if it's made in the shed.
@@ -105,7 +105,7 @@ Every route but `GET /healthz` needs a bearer token. Times are RFC 3339, weights
 | `POST /swaps` | `at, boxes: [{box, hive}]`, where a null hive takes the box off |
 | `POST /weighings` | `at, box, grams`, for the whole box. Under half its empty weight gets 400 |
 | `POST /feedings` | `feed` (`syrup` or `pollen`), `hives, starts_at, ends_at?` |
-| `POST /feedings/:id/end` | `ends_at` |
+| `POST /feedings/:id/end` | `ends_at`. If it already has an end, a crew gets 409, and an owner replaces it. A listed feeding's `ended_by` is the account that set its end, even if that came with the feeding |
 | `POST /extractions` | `at, boxes, drums: [{drum, grams, top_up?}]`, where `grams` is the honey poured in |
 | `DELETE /…/:id` | Erases a move, swap, weighing, feeding or extraction. A crew can only erase its own, and an extraction only if all its drums are `clear` |
 | `GET /extractions/:id/boxes` | Each box's weighed sources, and its `syrup`: when it could have had any, including what carries from earlier extractions |

@@ -253,5 +253,10 @@ pub Migrations is db.Schema {
       "free_erased_drums_tags",
       "delete from drum where not exists (select 1 from pour where pour.drum_id = drum.id)",
     ),
+    // Nothing says who ended the older feedings.
+    db.step(
+      "add_feeding_ended_by",
+      "alter table feeding add column ended_by bigint references account",
+    ),
   ]
 }

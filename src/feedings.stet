@@ -31,6 +31,7 @@ data Feeding is Json, Row {
   ends_at: Moment?,
   hives: List<Text>,
   recorded_by: Int,
+  ended_by: Int?,
 }
 
 data Filter is http.Query { hive: Tag? = none }
@@ -67,9 +68,12 @@ fn add_feeding(caller: Member, edit tx: Tx, new: NewFeeding) -> Created<Added> {
 }
 
 fn save_feeding(caller: Member, edit tx: Tx, guarded: Guarded, new: NewFeeding) -> Added {
+  ended_by = new.ends_at.map(_ => caller.account_id)
   added = row.required(tx.execute_one<Added>("""
-    insert into {access.feedings_to_change(guarded)} (feed, starts_at, ends_at, recorded_by)
-    values ({new.feed}, {new.starts_at}, {new.ends_at}, {caller.account_id}) returning id
+    insert into {access.feedings_to_change(guarded)}
+      (feed, starts_at, ends_at, recorded_by, ended_by)
+    values ({new.feed}, {new.starts_at}, {new.ends_at}, {caller.account_id}, {ended_by})
+    returning id
     """))
   _ = tx.insert_all(
     access.fed_hives(),
@@ -79,19 +83,20 @@ fn save_feeding(caller: Member, edit tx: Tx, guarded: Guarded, new: NewFeeding) 
 }
 
 data End is Json { ends_at: Moment }
-data Period is Row { id: Int, starts_at: Moment, ends_at: Moment? }
+data Period is Row { id: Int, starts_at: Moment, ends_at: Moment?, ended_by: Int? }
 
-// An end is final, since moving it earlier could lift a hold. The feeding can be erased instead.
 fn end_feeding(caller: Member, edit tx: Tx, id: Int, end: End) {
   period = error.found(tx.find<Period>(access.feedings(), id))
-  if period.ends_at is not none {
+  if period.ends_at is not none and not caller.may_replace_ends() {
     fail error.conflict("that feeding already has an end", code: "already_ended")
   }
 
   check_end(period.starts_at, end.ends_at)
-  record = Record { kind: :feeding_end(id), at: end.ends_at }
+
+  // An end that's moved later bears on drums from where it was.
+  record = Record { kind: :feeding_end(id), at: min(end.ends_at, period.ends_at else end.ends_at) }
   holds.guard(edit tx, caller, record, (same, guarded) => {
-    ended = Period { ..period, ends_at: end.ends_at }
+    ended = Period { ..period, ends_at: end.ends_at, ended_by: caller.account_id }
     same.save(access.feedings_to_change(guarded), period, ended)
   })
 }

@@ -78,7 +78,14 @@ pub fn post_move(client: TestClient, day: Int, hives: List<Text>, site_id: Int) 
 }
 
 // Puts a box on a hive, or takes it off if that's none.
-pub fn post_swap(client: TestClient, day: Int, box: Str, hive: Str?, hour: Int = 0, minute: Int = 0) -> Reply {
+pub fn post_swap(
+  client: TestClient,
+  day: Int,
+  box: Str,
+  hive: Str?,
+  hour: Int = 0,
+  minute: Int = 0,
+) -> Reply {
   on_hive = if hive is some(tag) { json.quote(tag) } else { "null" }
   at = may(day, hour, minute)
   client.post(
@@ -87,7 +94,14 @@ pub fn post_swap(client: TestClient, day: Int, box: Str, hive: Str?, hour: Int =
   )
 }
 
-pub fn post_weighing(client: TestClient, day: Int, box: Str, grams: Int, hour: Int = 0, minute: Int = 0) -> Reply {
+pub fn post_weighing(
+  client: TestClient,
+  day: Int,
+  box: Str,
+  grams: Int,
+  hour: Int = 0,
+  minute: Int = 0,
+) -> Reply {
   client.post(
     "/weighings",
     json.object().put("at", may(day, hour, minute)).put("box", box).put("grams", grams).finish(),
