@@ -32,7 +32,7 @@ test "the owner sees which sites repaid the trip, best first" {
   })
 }
 
-test "a top-up after the period holds the honey from within it" {
+test "a top-up after the period holds the honey from within it, until it's reviewed" {
   with_server(() => {
     crew = work_season()
     _ = created(post_feeding(crew, "H1", 8, 9))
@@ -41,5 +41,10 @@ test "a top-up after the period holds the honey from within it" {
 
     reply = owner().get("{report_path}&until={may(22)}")
     expect reply.int_at("sites.1.held_grams") == 10_000 and reply.int_at("sites.1.honey_cents") == 0
+
+    for (decision, field) in [("reject", "1.rejected_grams"), ("release", "0.saleable_grams")] {
+      _ = created(scenes.post_review("D1", decision, scenes.holds_on("D1")))
+      expect owner().get("{report_path}&until={may(22)}").int_at("sites.{field}") == 10_000
+    }
   })
 }
