@@ -57,6 +57,16 @@ The whole record goes, so name all of its hives, boxes or drums again. An extrac
 - The earliest record of a split extraction gets the weighed honey, and the later ones' drums are unknown. So a run should be one record that names all its drums.
 - There's no limit on the records behind an extraction, and a crew's record of a feeding is never refused for their number. With hundreds of syrup feedings on each of 2,000 boxes, their drum, its page of drums and its period's returns can get 507.
 
+### Sizes that fail
+With 10,000 hives in 250 yards, five stops each and boxes that are mixed before extraction, the returns report takes about 10 seconds a season with estimates. It has been tried on four such seasons at once. These are too large:
+
+| What | Worked | Failed |
+|-|-|-|
+| One extraction's drums times its sources, where a source is one flower at one site. Its drums and its period's report get 507, so make such a run into smaller ones with boxes of their own | 3 million, or 1.3 million with estimates | 5 million, or 2 million with estimates, as in 500 drums with 4,000 sources |
+| The weighings of all boxes during the time that an estimate covers. A drum or a report with estimates gets 507 | 800,000 | 1.2 million |
+| The sources of every pour in a page of drums. It gets 507, so use a smaller `?limit=` | 500,000 with estimates | 2.5 million, or 1 million with estimates |
+| The boxes named by a period's extractions, counting a box each time. The report gets 504 after ten minutes | 1.3 million, in 100 seconds | About 8 million, going by that rate |
+
 ## Running it
 It needs Postgres 14 or later. `stet build` writes the program to tmp/main.
 
@@ -141,8 +151,8 @@ No proof says that the records are true, or takes account of one that was erased
 
 | Proved | Where the proof stops |
 |-|-|
-| A box holds just the honey that its last weighing showed. Each gain is divided by the time at each site and bloom, and each loss in proportion, to within a gram. | This row and the next suppose no ties: two swaps or weighings of a box at one instant, two moves of a hive, or two blooms at once at a site. The database refuses those. |
-| A new box's first contents are unknown, and so is a gain with no time on a hive or at no recorded site. A box has no unknown honey if it began empty, and was on a hive at a recorded site from then until its last weighing. | |
+| A box holds just the honey that its last weighing showed. Each weighing counts as no heavier than a later one before the extraction, and each gain is then divided by the time at each site and bloom, to within a gram. Honey that a box had at one weighing, and at all the later ones, never goes to a site or flower that it only reached afterward. | This row and the next suppose no ties: two swaps or weighings of a box at one instant, two moves of a hive, or two blooms at once at a site. The database refuses those. That samples' weighings count in the same way is only tested, and so is refusing a weight that's too low. |
+| A new box's first contents are unknown, and so is a gain with no time on a hive or at no recorded site. So is what a box holds at its first weighing after an extraction, if it has had an hour or less on hives. A box has no unknown honey if it began empty, wasn't found with honey in that hour, and was on a hive at a recorded site from then until its last weighing. | That such a short span is no sample is only tested. |
 | A box only has honey from a site where it stood on a hive, and from a flower that was in bloom there then. A drum only has its boxes' sources, and unknown honey. | |
 | What an extraction's drums weigh beyond its boxes' weighed honey is unknown, and no site gets more than the boxes held of it. Each drum gets the same mix, to within a gram for each drum of the extraction. | Extraction losses can hide unmeasured honey. |
 | A drum's reply shows all its honey from each site and flower, under the right names, and the shares add up to the drum's weight. | |
@@ -150,7 +160,7 @@ No proof says that the records are true, or takes account of one that was erased
 | A hold's fingerprint is made from its extraction, and from all the feedings that its boxes met and no others. Two extractions never have the same fingerprint. | That new evidence changes a fingerprint rests on SHA-256, and is only tested. |
 | A rejected drum may not be sold. Any other may be sold exactly when it has no holds, or its last review names the fingerprints of them all. Its reply shows every hold. | That a review is saved with just the holds that the owner sent is only tested. |
 | A drum `meets` a requirement exactly when it may be sold and has at least that percentage of the flower. Neither unknown honey nor another flower's counts. | That flowers' names match whatever their case and spaces is only tested. |
-| A site is `repaid` exactly when it has costs, and its income and saleable honey cover them, at each flower's price. It `depends_on_review` exactly when it's short of them, and releasing its held honey would cover them. All the honey that was extracted in the period counts, and no other. It's saleable exactly when its drum may be sold. | Finding the period's drums, adding up its payments, and the grams that are shown for each site are only tested. |
+| A site is `repaid` exactly when it has costs, and its income and saleable honey cover them, at each flower's price. It `depends_on_review` exactly when it's short of them, and releasing its held honey would cover them. All the honey that was extracted in the period counts, and no other. It's saleable exactly when its drum may be sold. | Finding the period's pours and the status of each one's drum, adding up its payments, and the grams that are shown for each site are only tested. |
 | A drum's estimate adds up to its weight, and has at least its measured share of each site and flower. It only has sites where one of its boxes stood on a hive, and flowers that were in bloom there then. Estimating changes no measured share or hold, and the drum's reply shows the whole estimate. | How much each source gets is only tested: finding the samples, the flows, the expected honey, and that each drum gets the same mix. |
 | Estimating a drum never changes whether it may be sold. It's `likely` exactly when it may be sold and its estimate has at least the required percentage of the flower. A site is `likely_repaid` exactly when it has costs, and its income and estimated saleable honey cover them. | That the returns report uses the estimated honey for this is only tested, and so are a site's estimated grams and its other estimated verdicts. |
 | The code that erases a move, swap, weighing, feeding or extraction makes a check on the caller. That check looks up an account, and only lets that account or an owner through. | That a crew never erases another account's record is only tested. The proof doesn't show that the account is the one that made this record, or that a refused erasure changes nothing. |
@@ -158,4 +168,4 @@ No proof says that the records are true, or takes account of one that was erased
 
 That only an owner can make a held drum saleable isn't proved. The server checks it on every record or erasure from a crew that could bear on one. That check is tested by examples and races in src/lifted_holds.tests, and in src/carried_syrup.tests by having the owner repeat each request that a crew is refused. That a crew never erases honey from a held, released or rejected drum isn't proved either. It's checked on each erasure, and tested by examples and races in src/erased_drums.tests, and by drawn records in src/carried_syrup.tests.
 
-Random records are also sent through the server, in any order and with erasures, and its replies are compared with day-by-day models. src/drawn_season.tests does that for shares and the owner's reports, to within the grams that rounding can move, src/drawn_estimates.tests for estimates, and src/carried_syrup.tests for holds and reviews. Other tests race two writes, and crash the server as it saves an extraction. test/large_season.py runs a season of 10,000 hives through the built server, and the scripts in slow/, which are run by hand, try the slowest drums, reports, estimates, late records and erasures.
+Random records are also sent through the server, in any order and with erasures, and its replies are compared with day-by-day models. src/drawn_season.tests does that for shares and the owner's reports, to within the grams that rounding can move, src/drawn_estimates.tests for estimates, and src/carried_syrup.tests for holds and reviews. Other tests race two writes, and crash the server as it saves an extraction. test/large_season.py runs a season of 10,000 hives through the built server, test/many_yards.py and test/many_pours.py ask it for large returns reports, and the scripts in slow/, which are run by hand, try the slowest drums, reports, estimates, late records and erasures.
