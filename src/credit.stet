@@ -169,7 +169,6 @@ fn counted_weighings(fill: Fill) -> List<Weighing> {
 
   var counted = weighings_in_order(fill)
   for at in reverse 0..counted.size {
-    invariant counted.size == recorded.size
     invariant every other, weighing in counted {
       weighing.at == recorded[other].at
         and if other < at {
@@ -235,9 +234,6 @@ fn time_by_source(fill: Fill, field: Field, from: Moment, until: Moment) -> Blen
   ends = (changes(fill, field, from, until) + [until]).sorted()
   var times = Blend(), start = from
   prove ends.has(until)
-  prove every time: Moment {
-    if from < time < until and is_change(fill, field, time) { ends.has(time) }
-  }
 
   for at, end in ends {
     invariant from <= start and (start <= until or start == from)

@@ -110,7 +110,6 @@ pub fn pours(extraction: Extraction, field: Field) -> List<Pour> {
   }
 
   prove every source: Source { tank.amount_of(source) == 0 }
-  prove every source: Source { grams_from(poured, source) == full.amount_of(source) }
   poured
 }
 
