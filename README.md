@@ -51,6 +51,7 @@ The whole record goes, so name all of its hives, boxes or drums again. An extrac
 - Honey from a stop with no samples may be put down to the stops that had them. That happens when those stops' samples expect more than their boxes really gave.
 - Estimates add about a second to a page of drums with 10,000 hives. But if a run of 2,000 boxes is recorded a drum at a time, its page takes over ten seconds, with or without them.
 - A crew is only refused for a drum that's held at the time. A wrong record that was made before the drum was held can't be caught this way, and nor can a wrong erasure. If a crew has ended a feeding too early, its `ended_by` shows who did, and the owner can end it again.
+- A crew can make a released drum `clear`, as by erasing its own feeding, since that lifts no hold. It may then erase that drum's extraction, and the owner's reviews go with the drum. A rejected drum can't be lost this way.
 - An erased record leaves no trace in any list, and an erased drum's reviews go with it.
 - Once a box has gone back on a hive, the records can't tell old honey from new, so its next fill is judged afresh. Any syrup honey that was left in it isn't held.
 - A refilled box needs no starting weight. If it wasn't really emptied, or went on a hive unrecorded, its later stops get too much. If it has spent an hour or less on hives between its extraction and its next weighing, what it holds then is unknown. Only that first weighing has the hour, even if it's made in the shed.
