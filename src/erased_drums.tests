@@ -1,4 +1,5 @@
 // A crew never erases honey from a held, released or rejected drum.
+import json
 import keys
 import sql
 import tasks
@@ -62,6 +63,23 @@ test "an erased drum's tag is free, and a crew may erase a record if all its dru
       expect south.delete("/extractions/{id}").status() == 204
       expect south.get("/drums/D1").status() == 404
     }
+  })
+}
+
+test "a crew may clear a released drum and then erase it, with the review that any crew could read" {
+  with_server(() => {
+    (north, south) = fill_held_drum()
+    review = json.object().put("decision", "release").put("fingerprints", holds_on("D1"))
+    _ = created(owner().post("/drums/D1/reviews", review.put("note", "lab").finish()))
+    expect south.get("/drums/D1").text_at("review.note") == "lab"
+
+    expect north.delete("/feedings/1").status() == 204
+    expect status("D1") == "clear"
+    expect north.delete("/extractions/1").status() == 204
+    expect north.get("/drums/D1").status() == 404
+
+    _ = created(post_extraction(north, 22, ["B"], [into("D1", 10_000)]))
+    expect status("D1") == "clear" and not north.get("/drums/D1").contains("review")
   })
 }
 

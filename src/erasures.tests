@@ -116,6 +116,20 @@ test "a crew erases an extraction, and records it anew for the same instant" {
   })
 }
 
+test "an erased record that's sent again under its old key gets 201, and isn't saved" {
+  with_server(() => {
+    (north, _) = scenes.two_crews()
+    with_old_key = north.with_header("idempotency-key", "k1")
+    id = created(post_weighing(with_old_key, 11, "C", 8_000))
+    expect north.delete("/weighings/{id}").status() == 204
+    expect created(post_weighing(with_old_key, 11, "C", 8_000)) == id
+    expect north.get("/weighings?box=C").int_at("items.size") == 0
+
+    _ = created(post_weighing(north.with_header("idempotency-key", "k2"), 11, "C", 8_000))
+    expect north.get("/weighings?box=C").int_at("items.size") == 1
+  })
+}
+
 test "only an owner may erase another account's record" {
   collection = each("moves", "swaps", "weighings", "feedings", "extractions")
   with_server(() => {

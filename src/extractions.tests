@@ -38,6 +38,22 @@ test "erasing an extraction frees the drums that it alone filled" {
   })
 }
 
+test "an extraction that's dated a year early is accepted, and misses its box's later syrup" {
+  with_server(() => {
+    (north, _) = scenes.two_crews()
+    _ = created(scenes.post_feeding(north, "H1", 3, 5))
+    _ = created(scenes.post_weighing(north, 21, "B", 15_000))
+    _ = created(post_extraction(north, 22 - 365, ["B"], [into("D1", 10_000)]))
+    expect north.get("/drums/D1").text_at("status") == "clear"
+    expect scenes.shares_at(north.get("/drums/D1"), "sources") == "unknown 10000"
+
+    _ = created(post_extraction(north, 22, ["B"], [into("D2", 10_000)]))
+    expect north.get("/drums/D2").text_at("status") == "held"
+    expect scenes.shares_at(north.get("/drums/D2"), "sources")
+      == "Orchard apple 5000, Meadow clover 5000"
+  })
+}
+
 test "when two crews record the same extraction at once, its honey is counted once" {
   with_server(() => {
     crews = [equipped_crew(), scenes.add_crew("bo")]

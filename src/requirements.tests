@@ -54,6 +54,24 @@ test "any kind of space in a flower's name matches any other" {
   })
 }
 
+test "case matters in tags and sites' names, and an invisible character in a flower's" {
+  with_server(() => {
+    north = scenes.fill_clover_drum()
+    _ = created(post_extraction(north, 22, ["C"], [into("d1", 9_000)]))
+    expect scenes.shares_at(north.get("/drums/d1"), "sources") == "unknown 9000"
+    _ = created(scenes.post_site(north, "meadow"))
+
+    for (flower, verdict, grams) in [(" CLOVER ", "meets", 7_000), ("clover\u{200b}", "short", 0)] {
+      wanted = json.object().put("buyer", "Acme").put("flower", flower).put("min_percent", 70)
+      id = created(owner().post("/requirements", wanted.finish()))
+      assessed = owner().get("/requirements/{id}/drums")
+      expect assessed.text_at("items.0.drum") == "D1"
+      expect assessed.text_at("items.0.verdict") == verdict
+      expect assessed.int_at("items.0.flower_grams") == grams
+    }
+  })
+}
+
 const old_flowers: Sql = """
   insert into site (name) values ('Meadow');
   insert into bloom (site_id, flower, starts_at, ends_at)

@@ -48,3 +48,38 @@ test "a top-up after the period holds the honey from within it, until it's revie
     }
   })
 }
+
+// The Meadow's verdict, net cents and held grams.
+fn meadow_return(period: Str = "") -> (Text, Int, Int) {
+  report = owner().get("{report_path}{period}")
+  site = if report.text_at("sites.0.site") == "Meadow" { "sites.0" } else { "sites.1" }
+  (
+    report.text_at("{site}.verdict"),
+    report.int_at("{site}.net_cents"),
+    report.int_at("{site}.held_grams"),
+  )
+}
+
+test "a released drum repays its site for as long as its feeding ends when the owner saw it end" {
+  with_server(() => {
+    north = scenes.fill_clover_drum()
+    feeding = created(post_feeding(north, "H1", 3, 5))
+    _ = created(scenes.post_review("D1", "release", scenes.holds_on("D1")))
+    _ = created(post_payment(11, site_id: 2, kind: "cost", cents: 2_800))
+    expect meadow_return() == ("repaid", 0, 0)
+
+    // An unknown query parameter is ignored.
+    expect meadow_return("&to={may(20)}") == ("repaid", 0, 0)
+    expect meadow_return("&until={may(20)}") == ("not_repaid", -2_800, 0)
+
+    for (day, expected, returned) in [
+      (5, "released", ("repaid", 0, 0)),
+      (6, "held", ("depends_on_review", -2_800, 7_000)),
+      (5, "released", ("repaid", 0, 0)),
+    ] {
+      expect scenes.post_feeding_end(owner(), feeding, day).status() == 204
+      expect north.get("/drums/D1").text_at("status") == expected
+      expect meadow_return() == returned
+    }
+  })
+}

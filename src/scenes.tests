@@ -182,6 +182,17 @@ pub fn two_crews() -> (TestClient, TestClient) {
   (north, add_crew("south"))
 }
 
+// After `two_crews`, North fills D1 from B on May 22, with 7 kg of clover and 3 kg of apple.
+pub fn fill_clover_drum() -> TestClient {
+  (north, _) = two_crews()
+  for (day, grams) in [(11, 8_000), (21, 15_000)] {
+    _ = created(post_weighing(north, day, "B", grams))
+  }
+
+  _ = created(post_extraction(north, 22, ["B"], [into("D1", 10_000)]))
+  north
+}
+
 data ShownShare is json.Json { source: Text, site: Text?, flower: Text?, grams: Int }
 
 // A reply's list of shares, as in "Meadow clover 600, unknown 400".
