@@ -54,6 +54,7 @@ fn find_bearer(take token_hash: [u8; 32]) -> auth.LookupResult<Bearer> {
 pub check Member { pub readonly account_id: Int, is_owner: Bool }
 
 pub fn Member.may_lift_holds(self) -> Bool { @is_owner }
+pub fn Member.may_erase_any_honey(self) -> Bool { @is_owner }
 pub fn Member.may_replace_ends(self) -> Bool { @is_owner }
 
 pub Member is verbs.Caller<Bearer> {

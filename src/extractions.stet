@@ -9,11 +9,15 @@ import server/verbs { Verbs }
 import ./access { Bearer, Member }
 import ./api { Added, Grams, Paging, Tag, Tags }
 import ./credit
+import ./drums { Label }
 import ./equipment
-import ./holds { Guarded, Record }
+import ./errors
+import ./holds { Guarded }
+import ./reach { Record }
 import ./records
 import ./shares { SourceShare }
 import ./sites
+import ./statuses
 import ./syrup { Exposure }
 
 pub fn add_routes(edit router: http.Router<Bearer>) {
@@ -132,11 +136,27 @@ fn erase_extraction(caller: Member, edit tx: Tx, id: Int) {
   caller.check_may_erase(edit tx, access.extractions(), id)
   at = row.required(tx.one<Moment>("select at from {access.extractions()} where id = {id}"))
   drum_ids = tx.all<Int>("select drum_id from {access.pours()} where extraction_id = {id}")
-  holds.guard(edit tx, caller, Record { kind: :erased_extraction(drum_ids), at }, (same, _) => {
+  holds.guard(edit tx, caller, Record { kind: :erased_extraction, at }, (same, guarded) => {
+    check_may_erase_honey(caller, edit same, guarded, drum_ids)
     same.must_change("delete from {access.extractions()} where id = {id}")
     same.execute("""
       delete from {access.drums()} where id = any({drum_ids})
         and not exists (select 1 from {access.pours()} where pour.drum_id = drum.id)
       """)
   })
+}
+
+// A crew may only erase honey from clear drums. It could record any other anew under another tag,
+// with no syrup and no review. Inside the guard, nothing can hold a drum once it has been judged.
+fn check_may_erase_honey(caller: Member, edit tx: Tx, _: Guarded, drum_ids: [Int]) {
+  if caller.may_erase_any_honey() { return }
+  labels =
+    tx.all<Label>("select id, tag from {access.drums()} where id = any({drum_ids}) order by id")
+  if statuses.drums_that_are(edit tx, labels, status => status != :clear).first() is some(kept) {
+    fail errors.conflict_over_drum(
+      kept.tag,
+      "needs_owner",
+      `drum {tag} is held, released or rejected, so the owner has to erase this`,
+    )
+  }
 }

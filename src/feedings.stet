@@ -9,7 +9,8 @@ import server/verbs { Verbs }
 import ./access { Bearer, Member }
 import ./api { Added, Paging, Tag, Tags }
 import ./equipment
-import ./holds { Guarded, Record }
+import ./holds { Guarded }
+import ./reach { Record }
 
 pub fn add_routes(edit router: http.Router<Bearer>) {
   router.read("GET /feedings", list_feedings)

@@ -18,7 +18,7 @@ import ./weighings
 import ./feedings
 import ./extractions
 import ./drums
-import ./holds
+import ./errors
 import ./reviews
 import ./requirements
 import ./money
@@ -98,7 +98,7 @@ pub fn main() {
         port,
         http_config,
         request => access.sign_in(request, owner_token),
-        holds.error_reply,
+        errors.reply,
         add_routes,
       )
     }

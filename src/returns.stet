@@ -9,9 +9,9 @@ import ./access { Bearer, Owner }
 import ./api { Estimating }
 import ./drum
 import ./drums
-import ./holds
 import ./money { CentsPerKg, Price }
 import ./profit { Books, Harvest, Period, Prices, SiteReturn }
+import ./statuses
 import ./tank { Hold, Pour }
 
 pub fn add_routes(edit router: http.Router<Bearer>) {
@@ -67,7 +67,8 @@ fn load_harvests(edit tx: Tx, period: Period, with_estimates: Bool) -> (Harvest,
 
   // Any of a drum's pours can hold it, even from outside the period. So one that has several is
   // judged first, and then each pour can be counted as soon as it's traced.
-  judged = holds.statuses(edit tx, filled.filter(each => each.pours > 1).map(each => each.drum_id))
+  judged =
+    statuses.by_drum(edit tx, filled.filter(each => each.pours > 1).map(each => each.drum_id))
 
   var harvest = Harvest {}, estimated = Harvest {}
   drums.each_pour(edit tx, extraction_ids, with_estimates, pour => {

@@ -9,7 +9,8 @@ import server/verbs { Verbs }
 import ./access { Bearer, Member }
 import ./api { Added, Paging, Tag }
 import ./equipment
-import ./holds { Record }
+import ./holds
+import ./reach { Record }
 
 pub fn add_routes(edit router: http.Router<Bearer>) {
   router.read("GET /swaps", list_swaps)
