@@ -75,13 +75,15 @@ pub fn Drum.status(self) -> Status {
   claim (result == :rejected) == @is_rejected()
   claim (result == :clear) == (not @is_rejected() and every pour in @pours { pour.hold is none })
 
-  status_of(@holds(), @last_review)
+  @status_given(@holds())
 }
 
-pub fn status_of(holds: [Hold], last_review: Review?) -> Status {
-  if last_review?.decision == :reject { return :rejected }
+// Every status is decided here. `holds` are those on all of the drum's pours, which needn't have
+// been traced.
+pub fn Drum.status_given(self, holds: [Hold]) -> Status {
+  if @last_review?.decision == :reject { return :rejected }
   if holds.is_empty() { return :clear }
-  review = last_review else return :held
+  review = @last_review else return :held
   if holds.all(hold => review.fingerprints.has(hold.fingerprint)) { :released } else { :held }
 }
 

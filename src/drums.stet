@@ -1,7 +1,5 @@
 // What's in each drum. Crews may look too, since they have to know which drums are held.
-import error
 import json { Json }
-import sql { Row }
 import server/db { Page, Tx }
 import server/http
 import server/verbs { Verbs }
@@ -9,12 +7,10 @@ import ./access { Bearer, Member }
 import ./api { Estimating, Paging, Tag }
 import ./blend { Source }
 import ./drum { Drum, Review, Status }
-import ./estimate
-import ./flow { Flows }
-import ./records
 import ./shares { SourceShare }
 import ./sites
-import ./tank { Hold, Pour }
+import ./tank { Hold }
+import ./tracing
 
 pub fn add_routes(edit router: http.Router<Bearer>) {
   router.query("GET /drums", list_drums)
@@ -22,14 +18,14 @@ pub fn add_routes(edit router: http.Router<Bearer>) {
 }
 
 fn list_drums(_: Member, edit tx: Tx, paging: Paging, estimating: Estimating) -> Page<DrumView> {
-  page = trace_page(edit tx, paging, estimating.is_on())
+  page = tracing.page_of_drums(edit tx, paging, estimating.is_on())
   site_names = sites.names(edit tx)
   Page { items: page.items.map(each => view(each, site_names)), next: page.next }
 }
 
 fn show_drum(_: Member, edit tx: Tx, tag: Tag, estimating: Estimating) -> DrumView {
   site_names = sites.names(edit tx)
-  view(trace_one(edit tx, tag, estimating.is_on()), site_names)
+  view(tracing.one_drum(edit tx, tag, estimating.is_on()), site_names)
 }
 
 data DrumView is Json {
@@ -84,58 +80,4 @@ fn view(traced: Drum, site_names: Map<Int, Text>) -> DrumView {
     estimate: traced.as_estimated()
       .map(estimated => EstimateView { sources: shares.listed(estimated.honey(), site_names) }),
   }
-}
-
-pub data Label is Row { id: Int, tag: Text }
-
-// Fails with 404 if there's no such drum.
-pub fn trace_one(edit tx: Tx, tag: Str, with_estimates: Bool = false) -> Drum {
-  label = error.found(tx.one<Label>("select id, tag from {access.drums()} where tag = {tag}"))
-  trace_all(edit tx, [label], with_estimates)[0]
-}
-
-pub fn trace_page(edit tx: Tx, paging: Paging, with_estimates: Bool = false) -> Page<Drum> {
-  page = tx.page<Label>(access.drums(), "id", paging.page())
-  Page { items: trace_all(edit tx, page.items, with_estimates), next: page.next }
-}
-
-// Each extraction is worked out once, however many of these drums it filled.
-fn trace_all(edit tx: Tx, labels: [Label], with_estimates: Bool = false) -> List<Drum> {
-  var by_id = Map.of(labels, label => (label.id, Drum { id: label.id, tag: label.tag }))
-  extraction_ids = tx.all<Int>("""
-    select distinct extraction_id from {access.pours()}
-    where drum_id = any({by_id.keys()}) order by extraction_id
-    """)
-  each_pour(edit tx, extraction_ids, with_estimates, pour => {
-    if edit by_id.get(pour.drum_id) is some(filled) { filled.pours.push(pour) }
-  })
-
-  for id, review in last_reviews(edit tx, by_id.keys()) { by_id[id].last_review = review }
-  by_id.values()
-}
-
-// Only one extraction's pours are in memory at a time, since each can have thousands of shares.
-pub fn each_pour(edit tx: Tx, extraction_ids: [Int], with_estimates: Bool, visit: fn(take Pour)) {
-  flows: Flows? = if with_estimates { records.load_flows(edit tx, extraction_ids) } else { none }
-  for id in extraction_ids {
-    (extraction, field) =
-      records.load(edit tx, id) else panic("the ids were read in this transaction")
-    poured = if flows is some(sampled) {
-      estimate.pours(extraction, field, sampled)
-    } else {
-      tank.pours(extraction, field)
-    }
-
-    for pour in take poured { visit(pour) }
-  }
-}
-
-data DrumReview is Row { drum_id: Int, review: Review }
-
-pub fn last_reviews(edit tx: Tx, drum_ids: [Int]) -> Map<Int, Review> {
-  reviews = tx.all<DrumReview>("""
-    select distinct on (drum_id) * from {access.reviews_to_read()}
-    where drum_id = any({drum_ids}) order by drum_id, id desc
-    """)
-  Map.of(reviews, each => (each.drum_id, each.review))
 }

@@ -9,7 +9,6 @@ import server/verbs { Verbs }
 import ./access { Bearer, Member }
 import ./api { Added, Grams, Paging, Tag, Tags }
 import ./credit
-import ./drums { Label }
 import ./equipment
 import ./errors
 import ./holds { Guarded }
@@ -19,6 +18,7 @@ import ./shares { SourceShare }
 import ./sites
 import ./statuses
 import ./syrup { Exposure }
+import ./tracing { Label }
 
 pub fn add_routes(edit router: http.Router<Bearer>) {
   router.read("GET /extractions", list_extractions)

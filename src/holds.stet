@@ -5,10 +5,10 @@ import error
 import server/db { Tx }
 import server/http
 import ./access { Member }
-import ./drums { Label }
 import ./errors
 import ./reach { Record }
 import ./statuses
+import ./tracing { Label }
 
 // For the routes that use this module. A late record may bear on years of drums, or wait for one
 // that does, and a reviewed hold needs all of its evidence at once.

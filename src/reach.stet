@@ -1,8 +1,8 @@
 // Finds the drums that a late record or an erasure could make saleable.
 import server/db { Tx }
 import ./access
-import ./drums { Label }
 import ./feedings
+import ./tracing { Label }
 
 // A record that bears on holds, and the time from which it does.
 pub data Record { kind: Kind, at: Moment }

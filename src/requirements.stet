@@ -8,8 +8,8 @@ import server/row
 import server/verbs { Verbs }
 import ./access { Bearer, Owner }
 import ./api { Added, Estimating, Flower, Name, Paging }
-import ./drums
 import ./floral { Assessment, Percent }
+import ./tracing
 
 pub fn add_routes(edit router: http.Router<Bearer>) {
   router.read("GET /requirements", list_requirements)
@@ -45,7 +45,7 @@ fn assess_drums(
   estimating: Estimating,
 ) -> Page<Assessment> {
   wanted = error.found(tx.find<Requirement>(access.requirements(owner), id))
-  page = drums.trace_page(edit tx, paging, estimating.is_on())
+  page = tracing.page_of_drums(edit tx, paging, estimating.is_on())
   items = page.items.map(each => Assessment {
     ..floral.assess(each, wanted.flower, wanted.min_percent),
     estimate: floral.estimate(each, wanted.flower, wanted.min_percent),

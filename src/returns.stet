@@ -1,18 +1,15 @@
 // The owner's report on which sites repaid the trip.
 import error
 import json { Json }
-import sql { Row }
 import server/db { Tx }
 import server/http
 import server/verbs { Verbs }
 import ./access { Bearer, Owner }
 import ./api { Estimating }
-import ./drum
-import ./drums
 import ./money { CentsPerKg, Price }
 import ./profit { Books, Harvest, Period, Prices, SiteReturn }
 import ./statuses
-import ./tank { Hold, Pour }
+import ./tank { Pour }
 
 pub fn add_routes(edit router: http.Router<Bearer>) {
   // The report traces every extraction of its period, and can't be asked for a page at a time.
@@ -52,28 +49,14 @@ fn report(owner: Owner, edit tx: Tx, terms: Terms, estimating: Estimating) -> Re
   }
 }
 
-data Filled is Row { drum_id: Int, pours: Int }
-
 // Returns the honey as it was measured, and as it's estimated.
 fn load_harvests(edit tx: Tx, period: Period, with_estimates: Bool) -> (Harvest, Harvest?) {
   extraction_ids = tx.all<Int>(
     "select id from {access.extractions()} where at <@ tstzrange({period.from}, {period.until})"
   )
-  filled = tx.all<Filled>("""
-    select drum_id, count(*) as pours from {access.pours()}
-    group by drum_id having bool_or(extraction_id = any({extraction_ids}))
-    """)
-  reviews = drums.last_reviews(edit tx, filled.map(each => each.drum_id))
-
-  // Any of a drum's pours can hold it, even from outside the period. So one that has several is
-  // judged first, and then each pour can be counted as soon as it's traced.
-  judged =
-    statuses.by_drum(edit tx, filled.filter(each => each.pours > 1).map(each => each.drum_id))
 
   var harvest = Harvest {}, estimated = Harvest {}
-  drums.each_pour(edit tx, extraction_ids, with_estimates, pour => {
-    own_hold: List<Hold> = if pour.hold is some(hold) { [hold] } else { [] }
-    status = judged.get(pour.drum_id) else drum.status_of(own_hold, reviews.get(pour.drum_id))
+  statuses.each_pour(edit tx, extraction_ids, with_estimates, (pour, status) => {
     harvest.add(pour, status, period)
     if pour.estimate is some(honey) {
       estimated.add(Pour { ..pour, honey, estimate: none }, status, period)

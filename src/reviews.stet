@@ -8,7 +8,7 @@ import server/verbs { Verbs }
 import ./access { Bearer, Owner }
 import ./api { Added, Tag }
 import ./drum { Decision }
-import ./drums
+import ./tracing
 
 pub fn add_routes(edit router: http.Router<Bearer>) {
   router.change("POST /drums/:tag/reviews", add_review)
@@ -20,7 +20,7 @@ type Reason = Text
 data NewReview is Json { decision: Decision, fingerprints: List<Text>, note: Reason }
 
 fn add_review(owner: Owner, edit tx: Tx, tag: Tag, new: NewReview) -> Created<Added> {
-  reviewed = drums.trace_one(edit tx, tag)
+  reviewed = tracing.one_drum(edit tx, tag)
   if reviewed.status() == :clear {
     fail error.conflict("that drum has nothing to review", code: "not_held")
   }

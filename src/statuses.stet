@@ -1,40 +1,70 @@
-// Works out drums' statuses without tracing their shares.
+// Finds drums' holds for `Drum.status_given`, where tracing the drums whole would take too much
+// time or memory.
 import sql { Row }
 import server/db { Tx }
 import ./access
-import ./drum { Status }
-import ./drums { Label }
+import ./drum { Drum, Status }
 import ./fingerprint
 import ./records
-import ./tank { Extraction, Hold }
-
-data Poured is Row { extraction_id: Int, at: Moment, drum_ids: List<Int> }
+import ./tank { Extraction, Hold, Pour }
+import ./tracing { Label }
 
 pub fn drums_that_are(edit tx: Tx, labels: [Label], is_wanted: fn(Status) -> Bool) -> List<Label> {
-  status_by_id = by_drum(edit tx, labels.map(label => label.id))
+  status_by_id = judge(edit tx, labels)
   labels.filter(label => is_wanted(status_by_id[label.id]))
 }
 
-pub fn by_drum(edit tx: Tx, ids: [Int]) -> Map<Int, Status> {
-  if ids.is_empty() { return Map() }
-  var holds = Map.of(ids, id => (id, List<Hold>()))
-  reviews = drums.last_reviews(edit tx, ids)
-  extractions = tx.all<Poured>("""
-    select extraction.id as extraction_id, extraction.at, array_agg(drum_id) as drum_ids
-    from {access.pours()} join {access.extractions()} on extraction.id = pour.extraction_id
-    where drum_id = any({ids}) group by extraction.id, extraction.at
+data FilledDrum is Row { label: Label, is_topped_up: Bool }
+
+// As `tracing.each_pour`, with the status of each pour's drum.
+pub fn each_pour(
+  edit tx: Tx,
+  extraction_ids: [Int],
+  with_estimates: Bool,
+  visit: fn(Pour, Status),
+) {
+  filled = tx.all<FilledDrum>("""
+    select drum.id, drum.tag, count(*) > 1 as is_topped_up
+    from {access.drums()} join {access.pours()} on pour.drum_id = drum.id
+    group by drum.id, drum.tag having bool_or(extraction_id = any({extraction_ids}))
     """)
-  for Poured { extraction_id, at, drum_ids } in extractions {
-    is_reviewed = drum_ids.any(id => {
-      reviews.get(id) is some(review)
-        and review.fingerprints.any(seen => fingerprint.names(seen, extraction_id))
+
+  // Any of a drum's pours can hold it, even one from an extraction that isn't listed. So a drum
+  // that has several is judged first. Any other is whole as soon as its one pour has been traced.
+  topped_up = judge(edit tx, filled.filter(each => each.is_topped_up).map(each => each.label))
+  others = filled.filter(each => not each.is_topped_up).map(each => each.label)
+  untraced = tracing.untraced_drums(edit tx, others)
+  tracing.each_pour(edit tx, extraction_ids, with_estimates, pour => {
+    if topped_up.get(pour.drum_id) is some(status) { return visit(pour, status) }
+    whole = Drum { ..untraced[pour.drum_id], pours: [pour] }
+    visit(whole.pours[0], whole.status())
+  })
+}
+
+data ExtractionIntoDrums is Row { id: Int, at: Moment, drum_ids: List<Int> }
+
+// Returns the drums' statuses by their ids, and traces no shares.
+fn judge(edit tx: Tx, labels: [Label]) -> Map<Int, Status> {
+  if labels.is_empty() { return Map() }
+  drums = tracing.untraced_drums(edit tx, labels)
+  extractions = tx.all<ExtractionIntoDrums>("""
+    select extraction.id, extraction.at, array_agg(drum_id) as drum_ids
+    from {access.pours()} join {access.extractions()} on extraction.id = pour.extraction_id
+    where drum_id = any({drums.keys()}) group by extraction.id, extraction.at
+    """)
+
+  var holds = Map.of(labels, label => (label.id, List<Hold>()))
+  for ExtractionIntoDrums { id, at, drum_ids } in extractions {
+    is_reviewed = drum_ids.any(drum_id => {
+      drums[drum_id].last_review is some(review)
+        and review.fingerprints.any(seen => fingerprint.names(seen, id))
     })
 
-    hold = find_hold(edit tx, extraction_id, at, is_reviewed) else continue
-    for id in drum_ids { holds[id].push(hold) }
+    hold = find_hold(edit tx, id, at, is_reviewed) else continue
+    for drum_id in drum_ids { holds[drum_id].push(hold) }
   }
 
-  Map.of(ids, id => (id, drum.status_of(holds[id], reviews.get(id))))
+  Map.of(labels, label => (label.id, drums[label.id].status_given(holds[label.id])))
 }
 
 const boxes_at_a_time = 100
