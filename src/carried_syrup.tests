@@ -3,8 +3,8 @@ import json
 import keys
 import server/scenarios { Reply, TestClient }
 import ./scenes {
-  Pick, created, picked, holds_on, into, may, owner, post_extraction, post_feeding, post_review,
-  post_swap, shares_at, server_keys, with_server,
+  Pick, created, extract, holds_on, into, may, owner, picked, post_extraction, post_feeding,
+  post_review, post_swap, refused, review, server_keys, shares_at, status, with_server,
 }
 
 with scenarios
@@ -20,21 +20,15 @@ fn fill_first_drum(feed: Str? = "syrup", is_taken_off: Bool = true) -> TestClien
   if feed is some(kind) { _ = created(post_feeding(crew, "H1", 3, 5, kind)) }
   _ = created(scenes.post_weighing(crew, 20, "B1", 25_000))
   if is_taken_off { _ = created(post_swap(crew, 20, "B1", none)) }
-  _ = extract(crew, into("D1", 12_000), day: 21, hour: 9)
+  _ = extract(crew, 21, ["B1"], into("D1", 12_000), hour: 9)
   crew
 }
-
-fn extract(crew: TestClient, poured: scenes.Poured, day: Int, hour: Int = 0) -> Int {
-  created(post_extraction(crew, day, ["B1"], [poured], hour))
-}
-
-fn status(drum: Str) -> Text { owner().get("/drums/{drum}").text_at("status") }
 
 test "both records of a fed box's extraction are held, and their shares don't change" {
   is_taken_off = each(true, false)
   with_server(() => {
     crew = fill_first_drum("syrup", is_taken_off)
-    second = extract(crew, into("D2", 8_000), day: 21, hour: 10)
+    second = extract(crew, 21, ["B1"], into("D2", 8_000), hour: 10)
 
     expect status("D1") == "held" and status("D2") == "held"
     boxes = crew.get("/extractions/{second}/boxes")
@@ -49,7 +43,7 @@ test "both records of a fed box's extraction are held, and their shares don't ch
 
 test "a record that's dated earlier doesn't lift a hold" {
   with_server(() => {
-    _ = extract(fill_first_drum(), into("D2", 1), day: 21, hour: 8)
+    _ = extract(fill_first_drum(), 21, ["B1"], into("D2", 1), hour: 8)
     expect status("D1") == "held" and status("D2") == "held"
   })
 }
@@ -57,8 +51,8 @@ test "a record that's dated earlier doesn't lift a hold" {
 test "a feeding that's recorded late holds the drums of every record" {
   with_server(() => {
     crew = fill_first_drum(feed: none)
-    _ = extract(crew, into("D2", 8_000), day: 21, hour: 10)
-    _ = extract(crew, into("D3", 500), day: 23)
+    _ = extract(crew, 21, ["B1"], into("D2", 8_000), hour: 10)
+    _ = extract(crew, 23, ["B1"], into("D3", 500))
     for drum in ["D1", "D2", "D3"] { expect status(drum) == "clear" }
 
     _ = created(post_feeding(crew, "H1", 3, 5))
@@ -71,8 +65,8 @@ test "each drum needs its own review, whichever record is dated first" {
   (hour, verdict) = each((10, "meets"), (8, "short"))
   with_server(() => {
     crew = fill_first_drum()
-    _ = created(post_review("D1", "release", holds_on("D1")))
-    _ = extract(crew, into("D2", 8_000), 21, hour)
+    review("D1", "release")
+    _ = extract(crew, 21, ["B1"], into("D2", 8_000), hour)
     expect status("D1") == "released" and status("D2") == "held"
 
     id = created(
@@ -82,7 +76,7 @@ test "each drum needs its own review, whichever record is dated first" {
     expect assessed.text_at("items.0.verdict") == verdict
     expect assessed.text_at("items.1.verdict") == "held"
 
-    _ = created(post_review("D2", "release", holds_on("D2")))
+    review("D2", "release")
     expect status("D2") == "released"
     _ = created(post_feeding(crew, "H1", 7, 8))
     expect status("D2") == "held"
@@ -97,7 +91,7 @@ test "a released drum is held again when it's topped up with carried syrup" {
       _ = created(post_review("D1", "release", seen))
       expect status("D1") == "released"
 
-      _ = extract(crew, into("D1", 4_000, top_up: true), 21, hour)
+      _ = extract(crew, 21, ["B1"], into("D1", 4_000, top_up: true), hour)
       expect status("D1") == "held"
       expect post_review("D1", "release", seen).text_at("code") == "holds_changed"
     }
@@ -108,9 +102,9 @@ test "a release doesn't pass to a top-up when the first pour is erased or cleare
   is_erased = each(true, false)
   with_server(() => {
     crew = fill_first_drum()
-    first = extract(crew, into("D2", 100), day: 30)
-    _ = created(post_review("D2", "release", holds_on("D2")))
-    _ = extract(crew, into("D2", 8_000, top_up: true), day: 22)
+    first = extract(crew, 30, ["B1"], into("D2", 100))
+    review("D2", "release")
+    _ = extract(crew, 22, ["B1"], into("D2", 8_000, top_up: true))
 
     if is_erased {
       expect owner().delete("/extractions/{first}").status() == 204
@@ -119,7 +113,7 @@ test "a release doesn't pass to a top-up when the first pour is erased or cleare
     }
 
     expect status("D2") == "held"
-    _ = created(post_review("D2", "release", holds_on("D2")))
+    review("D2", "release")
     expect status("D2") == "released"
   })
 }
@@ -128,7 +122,7 @@ test "a release is refused if the pour that the owner looked at has been replace
   is_erased = each(true, false)
   with_server(() => {
     crew = fill_first_drum()
-    first = extract(crew, into("D2", 100), day: 30)
+    first = extract(crew, 30, ["B1"], into("D2", 100))
     seen = holds_on("D2")
 
     if is_erased {
@@ -137,7 +131,7 @@ test "a release is refused if the pour that the owner looked at has been replace
       _ = created(post_swap(owner(), 23, "B1", "H2"))
     }
 
-    _ = extract(crew, into("D2", 8_000, top_up: not is_erased), day: 22)
+    _ = extract(crew, 22, ["B1"], into("D2", 8_000, top_up: not is_erased))
     expect post_review("D2", "release", seen).status() == 409
     expect status("D2") == "held"
   })
@@ -150,7 +144,7 @@ test "a released pour is held again if it gains syrup that the owner saw in anot
     first = created(post_extraction(crew, 22, ["B1", "B2"], [into("D2", 100)]))
     _ = created(post_swap(crew, 23, "B2", "H2"))
     _ = created(post_extraction(crew, 30, ["B1", "B2"], [into("D2", 8_000, top_up: true)]))
-    _ = created(post_review("D2", "release", holds_on("D2")))
+    review("D2", "release")
 
     // B2's syrup was never taken out, then, so it's in the top-up.
     expect owner().delete("/extractions/{first}").status() == 204
@@ -162,7 +156,7 @@ test "a box that goes back on a hive is judged afresh, until that swap is erased
   with_server(() => {
     crew = fill_first_drum()
     swap_id = created(post_swap(crew, 22, "B1", "H1"))
-    _ = extract(crew, into("D2", 8_000), day: 30)
+    _ = extract(crew, 30, ["B1"], into("D2", 8_000))
     expect status("D1") == "held" and status("D2") == "clear"
 
     expect owner().delete("/swaps/{swap_id}").status() == 204
@@ -174,7 +168,7 @@ test "a swap at the instant of the earlier extraction is in between, and one at 
   (day, hour, expected) = each((21, 9, "clear"), (30, 6, "held"))
   with_server(() => {
     crew = fill_first_drum()
-    _ = extract(crew, into("D2", 8_000), day: 30, hour: 6)
+    _ = extract(crew, 30, ["B1"], into("D2", 8_000), hour: 6)
     _ = created(post_swap(owner(), day, "B1", "H1", hour))
     expect status("D2") == expected
   })
@@ -183,17 +177,17 @@ test "a swap at the instant of the earlier extraction is in between, and one at 
 test "a box that's extracted, put back and fed at one instant has syrup in its next fill" {
   with_server(() => {
     crew = fill_first_drum(feed: none)
-    _ = extract(crew, into("D2", 1_000), day: 22)
+    _ = extract(crew, 22, ["B1"], into("D2", 1_000))
     _ = created(post_swap(crew, 22, "B1", "H2"))
     _ = created(post_feeding(crew, "H2", 22, 22))
-    _ = extract(crew, into("D3", 8_000), day: 30)
+    _ = extract(crew, 30, ["B1"], into("D3", 8_000))
     expect status("D3") == "held"
   })
 }
 
 test "pollen holds neither record" {
   with_server(() => {
-    _ = extract(fill_first_drum(feed: "pollen"), into("D2", 8_000), day: 21, hour: 10)
+    _ = extract(fill_first_drum(feed: "pollen"), 21, ["B1"], into("D2", 8_000), hour: 10)
     expect status("D1") == "clear" and status("D2") == "clear"
   })
 }
@@ -339,8 +333,7 @@ fn Diary.record(edit self, step: Step) {
 fn Diary.end_feeding(edit self, id: Int, day: Int) {
   var account = 1
   reply = if @crew is some(crew) and @feedings[id].until is not none {
-    before = scenes.lists()
-    expect scenes.post_feeding_end(crew, id, day).status() == 409 and scenes.lists() == before
+    _ = refused(409, () => scenes.post_feeding_end(crew, id, day))
     scenes.post_feeding_end(owner(), id, day)
   } else {
     var senders = 0
@@ -392,15 +385,8 @@ fn Diary.send_erasure(self, collection: Str, id: Int, needs_owner: Bool = false)
       return
     }
 
-    before = scenes.lists()
-    refusal = crew.delete(path)
-    if is_own {
-      expect refusal.status() == 409 and refusal.text_at("code") == "needs_owner"
-    } else {
-      expect refusal.status() == 403
-    }
-
-    expect scenes.lists() == before
+    refusal = refused(if is_own { 409 } else { 403 }, () => crew.delete(path))
+    if is_own { expect refusal.text_at("code") == "needs_owner" }
   }
 
   expect owner().delete(path).status() == 204
@@ -410,11 +396,11 @@ fn Diary.send_erasure(self, collection: Str, id: Int, needs_owner: Bool = false)
 fn Diary.send(self, request: fn(TestClient) -> Reply) -> Reply {
   crew = @crew else return request(owner())
   held = drums_that_are(["held"])
-  before = scenes.lists()
+  before = scenes.all_lists()
   var reply = request(crew)
   refusal: Text? = if reply.contains("lifts_hold") { reply.text_at("error") } else { none }
   if refusal is not none {
-    expect reply.status() == 409 and scenes.lists() == before
+    expect reply.status() == 409 and scenes.all_lists() == before
     reply = request(owner())
   }
 

@@ -30,11 +30,10 @@ test "the owner corrects a box's empty weight" {
 test "a corrected empty weight changes an old drum, and no weighing" {
   with_server(() => {
     north = scenes.fill_clover_drum()
-    expect scenes.shares_at(north.get("/drums/D1"), "sources")
-      == "Meadow clover 7000, Orchard apple 3000"
+    expect scenes.measured("D1") == "Meadow clover 7000, Orchard apple 3000"
 
     expect owner().put("/boxes/B", `{"empty_grams":11000}`).status() == 204
-    expect scenes.shares_at(north.get("/drums/D1"), "sources") == "unknown 6000, Meadow clover 4000"
+    expect scenes.measured("D1") == "unknown 6000, Meadow clover 4000"
     listed = north.get("/weighings?box=B")
     expect List.filled_by(listed.int_at("items.size"), at => listed.int_at("items.{at}.grams"))
       == [5_000, 8_000, 15_000]

@@ -9,8 +9,8 @@ import server/test_db
 import ./database
 import ./main
 import ./scenes {
-  created, expect_needs_owner, holds_on, into, owner, post_extraction, post_feeding, post_review,
-  post_swap, server_keys, with_server,
+  created, expect_needs_owner, holds_on, into, owner, post_extraction, post_feeding, post_swap,
+  review, server_keys, status, with_server,
 }
 
 with scenarios
@@ -25,8 +25,6 @@ fn fill_held_drum() -> (TestClient, TestClient) {
   (north, south)
 }
 
-fn status(drum: Str) -> Text { owner().get("/drums/{drum}").text_at("status") }
-
 test "only an owner may erase the extraction of a held, rejected or released drum" {
   with_server(() => {
     (north, south) = fill_held_drum()
@@ -35,7 +33,7 @@ test "only an owner may erase the extraction of a held, rejected or released dru
     expect north.delete("/feedings/1").text_at("code") == "lifts_hold"
 
     for (decision, reviewed) in [("reject", "rejected"), ("release", "released")] {
-      _ = created(post_review("D1", decision, holds_on("D1")))
+      review("D1", decision)
       expect_needs_owner(north, 1, "D1")
       expect status("D1") == reviewed
       expect north.get("/drums/D1").text_at("review.decision") == decision
@@ -47,12 +45,12 @@ test "an erased drum's tag is free, and a crew may erase a record if all its dru
   tops_up = each(false, true)
   with_server(() => {
     (north, south) = fill_held_drum()
-    _ = created(post_review("D1", "reject", holds_on("D1")))
+    review("D1", "reject")
     expect owner().delete("/extractions/1").status() == 204
     _ = created(post_extraction(north, 22, ["B"], [into("D2", 10_000)]))
     expect status("D2") == "held"
 
-    var drums: List<scenes.Poured> = [into("D1", 9_000)]
+    var drums: List<scenes.NewPour> = [into("D1", 9_000)]
     if tops_up { drums.push(into("D2", 1_000, top_up: true)) }
     id = created(post_extraction(south, 23, ["C"], drums))
     expect status("D1") == "clear" and not south.get("/drums/D1").contains("review")
@@ -69,8 +67,8 @@ test "an erased drum's tag is free, and a crew may erase a record if all its dru
 test "a crew may clear a released drum and then erase it, with the review that any crew could read" {
   with_server(() => {
     (north, south) = fill_held_drum()
-    review = json.object().put("decision", "release").put("fingerprints", holds_on("D1"))
-    _ = created(owner().post("/drums/D1/reviews", review.put("note", "lab").finish()))
+    release = json.object().put("decision", "release").put("fingerprints", holds_on("D1"))
+    _ = created(owner().post("/drums/D1/reviews", release.put("note", "lab").finish()))
     expect south.get("/drums/D1").text_at("review.note") == "lab"
 
     expect north.delete("/feedings/1").status() == 204

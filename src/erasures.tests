@@ -3,7 +3,8 @@ import keys
 import tasks
 import server/scenarios { TestClient }
 import ./scenes {
-  created, into, owner, post_extraction, post_swap, post_weighing, server_keys, with_server,
+  created, estimated, into, owner, post_extraction, post_swap, post_weighing, refused, server_keys,
+  with_server,
 }
 
 with scenarios
@@ -34,32 +35,16 @@ fn norths_season(grams_on_11th: Int = 7_000) -> TestClient {
   north
 }
 
-fn estimated(drum: Str = "D1") -> Text {
-  scenes.shares_at(owner().get("/drums/{drum}?estimate=true"), "estimate.sources")
-}
-
-fn all_lists() -> List<Text> {
-  paths: List<Text> = ["/moves", "/weighings", "/blooms", "/requirements", "/payments"]
-  scenes.lists() + paths.map(path => owner().get(path).json_at("items"))
-}
-
-// Expects that an erasure gets this status, and changes nothing.
-fn expect_refusal(client: TestClient, path: Str, status: Int) {
-  before = all_lists()
-  expect client.delete(path).status() == status
-  expect all_lists() == before
-}
-
 test "a crew erases a mistyped weight, and records the right one for the same instant" {
   with_server(() => {
     north = norths_season(grams_on_11th: 70_000)
-    expect estimated() == "Orchard apple 10000"
+    expect estimated("D1") == "Orchard apple 10000"
     expect north.delete("/weighings/2").status() == 204
-    expect estimated() == "Orchard apple 5000, Meadow clover 5000"
-    expect_refusal(north, "/weighings/2", 404)
+    expect estimated("D1") == "Orchard apple 5000, Meadow clover 5000"
+    _ = refused(404, () => north.delete("/weighings/2"))
 
     _ = created(post_weighing(north, 11, "S", 7_000))
-    expect estimated() == usual
+    expect estimated("D1") == usual
   })
 }
 
@@ -67,10 +52,10 @@ test "a crew erases a move of all its hives" {
   with_server(() => {
     north = norths_season()
     expect north.delete("/moves/2").status() == 204
-    expect estimated() == "Orchard apple 10000"
+    expect estimated("D1") == "Orchard apple 10000"
 
     _ = created(scenes.post_move(north, 11, ["H1", "H2"], site_id: 2))
-    expect estimated() == usual
+    expect estimated("D1") == usual
   })
 }
 
@@ -78,9 +63,9 @@ test "a crew erases a swap that never happened" {
   with_server(() => {
     north = norths_season()
     id = created(post_swap(north, 16, "B", none))
-    expect estimated() == "Meadow clover 4000, unknown 4000, Orchard apple 2000"
+    expect estimated("D1") == "Meadow clover 4000, unknown 4000, Orchard apple 2000"
     expect north.delete("/swaps/{id}").status() == 204
-    expect estimated() == usual
+    expect estimated("D1") == usual
   })
 }
 
@@ -90,7 +75,7 @@ test "a crew erases a feeding, and can't erase it again" {
     id = created(scenes.post_feeding(north, "H1", 3, 5, "pollen"))
     expect north.delete("/feedings/{id}").status() == 204
     expect north.get("/feedings").int_at("items.size") == 0
-    expect_refusal(north, "/feedings/{id}", 404)
+    _ = refused(404, () => north.delete("/feedings/{id}"))
   })
 }
 
@@ -99,7 +84,7 @@ test "a feeding belongs to the crew that recorded it, and not to the one that en
     (north, south) = (norths_season(), scenes.add_crew("south"))
     id = created(scenes.post_feeding(north, "H1", 3, none))
     expect scenes.post_feeding_end(south, id, 5).status() == 204
-    expect_refusal(south, "/feedings/{id}", 403)
+    _ = refused(403, () => south.delete("/feedings/{id}"))
     expect north.delete("/feedings/{id}").status() == 204
   })
 }
@@ -135,12 +120,12 @@ test "only an owner may erase another account's record" {
   with_server(() => {
     _ = created(scenes.post_feeding(norths_season(), "H1", 3, 5, "pollen"))
     south = scenes.add_crew("south")
-    expect_refusal(south, "/{collection}/1", 403)
-    expect_refusal(south, "/{collection}/99", 404)
-    expect estimated() == usual
+    _ = refused(403, () => south.delete("/{collection}/1"))
+    _ = refused(404, () => south.delete("/{collection}/99"))
+    expect estimated("D1") == usual
 
     expect scenes.add_account("cy", "owner").delete("/{collection}/1").status() == 204
-    for client in [south, owner()] { expect_refusal(client, "/{collection}/1", 404) }
+    for client in [south, owner()] { _ = refused(404, () => client.delete("/{collection}/1")) }
   })
 }
 
@@ -148,8 +133,8 @@ test "a crew can't erase the owner's record, but the owner can erase a crew's" {
   with_server(() => {
     north = norths_season()
     id = created(post_weighing(owner(), 25, "S", 15_000))
-    expect_refusal(north, "/weighings/{id}", 403)
-    expect estimated() == usual
+    _ = refused(403, () => north.delete("/weighings/{id}"))
+    expect estimated("D1") == usual
     expect owner().delete("/weighings/1").status() == 204
   })
 }
@@ -158,7 +143,7 @@ test "a record is still a crew's own once its token has been replaced" {
   with_server(() => {
     north = norths_season()
     renewed = scenes.with_token("north", owner().post("/accounts/2/token", "").text_at("token"))
-    expect_refusal(north, "/weighings/3", 401)
+    _ = refused(401, () => north.delete("/weighings/3"))
     expect renewed.delete("/weighings/3").status() == 204
   })
 }
@@ -171,7 +156,7 @@ test "a crew can't erase a bloom, a requirement or a payment, or learn whether t
       owner().post("/requirements", `{"buyer":"Acme","flower":"clover","min_percent":70}`)
     )
     for collection in ["blooms", "requirements", "payments"] {
-      for id in [1, 99] { expect_refusal(north, "/{collection}/{id}", 403) }
+      for id in [1, 99] { _ = refused(403, () => north.delete("/{collection}/{id}")) }
     }
   })
 }

@@ -3,8 +3,8 @@ import json
 import keys
 import server/scenarios { TestClient }
 import ./scenes {
-  bad_field, created, into, owner, post_extraction, post_feeding, post_swap, post_weighing,
-  server_keys, shares_at, with_server,
+  bad_field, created, estimated, extract, into, measured, owner, post_extraction, post_feeding,
+  post_swap, review, server_keys, shares_at, weigh, with_server,
 }
 
 with scenarios
@@ -23,24 +23,8 @@ fn sampled_season(b_goes_on: Int = 1) -> TestClient {
   _ = created(post_swap(crew, 1, "S", "H1"))
   _ = created(post_swap(crew, b_goes_on, "B", "H2"))
   for box in ["S", "B"] { _ = created(post_swap(crew, 21, box, none)) }
-  weigh("S", [(1, 5_000), (11, 7_000), (21, 15_000)])
+  weigh(owner(), "S", [(1, 5_000), (11, 7_000), (21, 15_000)])
   crew
-}
-
-fn weigh(box: Str, grams_by_day: [(Int, Int)]) {
-  for (day, grams) in grams_by_day { _ = created(post_weighing(owner(), day, box, grams)) }
-}
-
-fn extract(boxes: List<Text>, grams: Int) {
-  _ = created(post_extraction(owner(), 22, boxes, [into("D1", grams)]))
-}
-
-fn measured(drum: Str = "D1") -> Text {
-  shares_at(owner().get("/drums/{drum}?estimate=true"), "sources")
-}
-
-fn estimated(drum: Str = "D1") -> Text {
-  shares_at(owner().get("/drums/{drum}?estimate=true"), "estimate.sources")
 }
 
 test "expected honey replaces unknown honey, as far as there is any" {
@@ -64,8 +48,8 @@ test "expected honey replaces unknown honey, as far as there is any" {
   )
   with_server(() => {
     _ = sampled_season()
-    extract(["S", "B"], grams)
-    expect measured() == sources and estimated() == estimate
+    _ = extract(owner(), 22, ["S", "B"], into("D1", grams))
+    expect measured("D1") == sources and estimated("D1") == estimate
   })
 }
 
@@ -90,18 +74,18 @@ test "a box is only expected to gain while it's on a hive, and outside its own m
   )
   with_server(() => {
     _ = sampled_season(b_goes_on)
-    weigh("B", weighings)
-    extract(["B"], 12_000)
-    expect estimated() == estimate
+    weigh(owner(), "B", weighings)
+    _ = extract(owner(), 22, ["B"], into("D1", 12_000))
+    expect estimated("D1") == estimate
   })
 }
 
 test "the flow is the mean of the samples, and a loss comes off the gain before it" {
   with_server(() => {
     _ = created(post_swap(sampled_season(), 11, "T", "H1"))
-    weigh("T", [(11, 5_000), (16, 7_000), (21, 6_000)])
-    extract(["B"], 10_000)
-    expect estimated() == "Meadow clover 4500, unknown 3500, Orchard apple 2000"
+    weigh(owner(), "T", [(11, 5_000), (16, 7_000), (21, 6_000)])
+    _ = extract(owner(), 22, ["B"], into("D1", 10_000))
+    expect estimated("D1") == "Meadow clover 4500, unknown 3500, Orchard apple 2000"
   })
 }
 
@@ -113,9 +97,9 @@ test "syrup spoils a sample, and pollen doesn't" {
   with_server(() => {
     crew = sampled_season()
     _ = created(post_feeding(crew, "H1", 3, 5, feed))
-    extract(["B"], 10_000)
+    _ = extract(owner(), 22, ["B"], into("D1", 10_000))
     expect crew.get("/drums/D1?estimate=true").text_at("status") == "clear"
-    expect estimated() == estimate
+    expect estimated("D1") == estimate
   })
 }
 
@@ -126,9 +110,9 @@ test "a sample is spoiled by the hive that it left at the instant that it began"
     _ = created(post_feeding(crew, "H3", 11, 12))
     _ = created(post_swap(crew, 5, "T", "H3"))
     _ = created(post_swap(crew, 11, "T", "H1"))
-    weigh("T", [(11, 5_000), (21, 6_000)])
-    extract(["B"], 10_000)
-    expect estimated() == "Meadow clover 8000, Orchard apple 2000"
+    weigh(owner(), "T", [(11, 5_000), (21, 6_000)])
+    _ = extract(owner(), 22, ["B"], into("D1", 10_000))
+    expect estimated("D1") == "Meadow clover 8000, Orchard apple 2000"
   })
 }
 
@@ -138,9 +122,9 @@ test "a sample is spoiled by the hive that it went on at the instant that it end
     _ = created(post_feeding(crew, "H1", 22, 23))
     _ = created(post_swap(crew, 11, "T", "H2"))
     _ = created(post_swap(crew, 22, "T", "H1"))
-    weigh("T", [(11, 5_000), (22, 6_000)])
-    extract(["B"], 10_000)
-    expect estimated() == "Meadow clover 8000, Orchard apple 2000"
+    weigh(owner(), "T", [(11, 5_000), (22, 6_000)])
+    _ = extract(owner(), 22, ["B"], into("D1", 10_000))
+    expect estimated("D1") == "Meadow clover 8000, Orchard apple 2000"
   })
 }
 
@@ -148,10 +132,10 @@ test "a weighing at an extraction ends one sample, and the next starts empty" {
   with_server(() => {
     crew = sampled_season()
     for day in [1, 11] { _ = created(post_swap(crew, day, "T", "H1")) }
-    weigh("T", [(1, 5_000), (11, 9_000), (21, 7_000)])
+    weigh(owner(), "T", [(1, 5_000), (11, 9_000), (21, 7_000)])
     _ = created(post_extraction(crew, 11, ["T"], [into("D2", 4_000)]))
-    extract(["B"], 8_000)
-    expect estimated() == "Meadow clover 5000, Orchard apple 3000"
+    _ = extract(owner(), 22, ["B"], into("D1", 8_000))
+    expect estimated("D1") == "Meadow clover 5000, Orchard apple 3000"
   })
 }
 
@@ -161,14 +145,14 @@ test "a drum with two fills of a box has the samples of both" {
     _ = created(post_extraction(crew, 11, ["B"], [into("D1", 2_000)]))
     _ = created(post_swap(crew, 11, "B", "H2"))
     _ = created(post_extraction(crew, 22, ["B"], [into("D1", 8_000, top_up: true)]))
-    expect estimated() == "Meadow clover 8000, Orchard apple 2000"
+    expect estimated("D1") == "Meadow clover 8000, Orchard apple 2000"
   })
 }
 
 test "each extraction in a drum has its own estimate, which a crew may read" {
   with_server(() => {
     crew = sampled_season()
-    extract(["B"], 5_000)
+    _ = extract(owner(), 22, ["B"], into("D1", 5_000))
     _ = created(post_extraction(crew, 23, ["B"], [into("D1", 3_000, top_up: true)]))
     for (path, field) in [("/drums/D1", "estimate"), ("/drums", "items.0.estimate")] {
       expect shares_at(crew.get("{path}?estimate=true"), "{field}.sources")
@@ -184,7 +168,7 @@ const returns_path: Str = "/returns?bulk_cents_per_kg=500"
 // S and B fill D1, the Meadow cost $60, and requirements 1 and 2 are for 80% and 81% clover.
 fn sell_season() {
   _ = sampled_season()
-  extract(["S", "B"], 20_000)
+  _ = extract(owner(), 22, ["S", "B"], into("D1", 20_000))
   _ = created(scenes.post_payment(11, site_id: 2, kind: "cost", cents: 6_000))
   for percent in [80, 81] {
     wanted = json.object().put("buyer", "Acme").put("flower", "clover").put("min_percent", percent)
@@ -239,7 +223,7 @@ test "a held or rejected drum isn't likely, and doesn't repay its site, until it
         + `"honey_cents":0,"net_cents":-6000,"verdict":"depends_on_review"}`,
     )
 
-    _ = created(scenes.post_review("D1", "reject", scenes.holds_on("D1")))
+    review("D1", "reject")
     expect assessed(1) == ["rejected 8000", "rejected 16000"]
     expect_meadow(
       net_cents: -6_000,
@@ -247,7 +231,7 @@ test "a held or rejected drum isn't likely, and doesn't repay its site, until it
         + `"honey_cents":0,"net_cents":-6000,"verdict":"not_repaid"}`,
     )
 
-    _ = created(scenes.post_review("D1", "release", scenes.holds_on("D1")))
+    review("D1", "release")
     expect_likely_sale()
   })
 }

@@ -44,13 +44,12 @@ test "an extraction that's dated a year early is accepted, and misses its box's 
     _ = created(scenes.post_feeding(north, "H1", 3, 5))
     _ = created(scenes.post_weighing(north, 21, "B", 15_000))
     _ = created(post_extraction(north, 22 - 365, ["B"], [into("D1", 10_000)]))
-    expect north.get("/drums/D1").text_at("status") == "clear"
-    expect scenes.shares_at(north.get("/drums/D1"), "sources") == "unknown 10000"
+    expect scenes.status("D1") == "clear"
+    expect scenes.measured("D1") == "unknown 10000"
 
     _ = created(post_extraction(north, 22, ["B"], [into("D2", 10_000)]))
-    expect north.get("/drums/D2").text_at("status") == "held"
-    expect scenes.shares_at(north.get("/drums/D2"), "sources")
-      == "Orchard apple 5000, Meadow clover 5000"
+    expect scenes.status("D2") == "held"
+    expect scenes.measured("D2") == "Orchard apple 5000, Meadow clover 5000"
   })
 }
 
@@ -68,7 +67,7 @@ test "whatever fails, an extraction is saved with all its boxes and drums or not
   set_time_limit(5m)
   with_server(() => {
     crew = equipped_crew()
-    drums: List<scenes.Poured> = [into("D1", 900), into("D2", 100)]
+    drums: List<scenes.NewPour> = [into("D1", 900), into("D2", 100)]
     reply = simulate(() => post_extraction(crew, 10, ["B1", "B2"], drums))
 
     saved = crew.get("/extractions")

@@ -5,8 +5,8 @@ import keys
 import tasks
 import server/scenarios { Reply, TestClient }
 import ./scenes {
-  created, holds_on, into, may, owner, post_extraction, post_feeding, post_feeding_end, post_review,
-  post_swap, server_keys, with_server,
+  created, extract, holds_on, into, may, owner, post_extraction, post_feeding, post_feeding_end,
+  post_review, post_swap, refused, review, server_keys, status, with_server,
 }
 
 with scenarios
@@ -31,29 +31,18 @@ fn take_both_off(client: TestClient, day: Int) -> Reply {
   )
 }
 
-fn extract(client: TestClient, day: Int, box: Text, drum: Str, top_up: Bool = false) -> Reply {
-  post_extraction(client, day, [box], [into(drum, 12_000, top_up)])
-}
-
-fn release(drum: Str) { _ = created(post_review(drum, "release", holds_on(drum))) }
-
-fn status(drum: Str) -> Text { owner().get("/drums/{drum}").text_at("status") }
-
-// Expects that a request is refused for this drum's sake, and changes nothing.
-fn expect_refusal(drum: Str, send: fn() -> Reply) {
-  before = scenes.lists()
-  reply = send()
-  expect reply.status() == 409 and reply.text_at("code") == "lifts_hold"
+fn expect_lifts_hold(drum: Str, send: fn() -> Reply) {
+  reply = refused(409, send)
+  expect reply.text_at("code") == "lifts_hold"
   expect reply.text_at("error")
     == "that would lift the hold on drum {drum}, so the owner has to record this"
-  expect scenes.lists() == before
 }
 
 test "only an owner may record that a held drum's box came off before the feeding" {
   is_first_owner = each(true, false)
   with_server(() => {
     crew = fill_held_drum()
-    expect_refusal("D1", () => take_both_off(crew, 2))
+    expect_lifts_hold("D1", () => take_both_off(crew, 2))
 
     sender = if is_first_owner { owner() } else { scenes.add_account("cy", "owner") }
     _ = created(take_both_off(sender, 2))
@@ -65,9 +54,9 @@ test "only an owner may end a feeding before a held drum's box went on" {
   with_server(() => {
     crew = fill_held_drum(fed_until: none)
     _ = created(post_swap(crew, 22, "B1", "H1"))
-    _ = created(extract(crew, 30, "B1", "D2"))
+    _ = extract(crew, 30, ["B1"], into("D2", 12_000))
     expect status("D2") == "held"
-    expect_refusal("D2", () => post_feeding_end(crew, 1, 5))
+    expect_lifts_hold("D2", () => post_feeding_end(crew, 1, 5))
 
     expect post_feeding_end(owner(), 1, 5).status() == 204
     expect status("D2") == "clear" and status("D1") == "held"
@@ -77,9 +66,9 @@ test "only an owner may end a feeding before a held drum's box went on" {
 test "only an owner may record the refill that stops syrup from carrying into a drum" {
   with_server(() => {
     crew = fill_held_drum()
-    _ = created(extract(crew, 30, "B1", "D2"))
+    _ = extract(crew, 30, ["B1"], into("D2", 12_000))
     expect status("D2") == "held"
-    expect_refusal("D2", () => post_swap(crew, 22, "B1", "H1"))
+    expect_lifts_hold("D2", () => post_swap(crew, 22, "B1", "H1"))
 
     _ = created(post_swap(owner(), 22, "B1", "H1"))
     expect status("D2") == "clear"
@@ -91,10 +80,10 @@ test "only an owner may record the extraction that took a held drum's syrup" {
     crew = fill_held_drum(day: 30)
     _ = created(post_swap(crew, 22, "B1", "H1"))
     expect status("D1") == "held"
-    expect_refusal("D1", () => extract(crew, 21, "B1", "D2"))
+    expect_lifts_hold("D1", () => post_extraction(crew, 21, ["B1"], [into("D2", 12_000)]))
     expect crew.get("/drums/D2").status() == 404
 
-    _ = created(extract(owner(), 21, "B1", "D2"))
+    _ = extract(owner(), 21, ["B1"], into("D2", 12_000))
     expect status("D1") == "clear" and status("D2") == "held"
   })
 }
@@ -102,10 +91,10 @@ test "only an owner may record the extraction that took a held drum's syrup" {
 test "only an owner may take a drum back to what was released" {
   with_server(() => {
     crew = fill_held_drum()
-    release("D1")
-    _ = created(extract(crew, 23, "B2", "D1", top_up: true))
+    review("D1", "release")
+    _ = extract(crew, 23, ["B2"], into("D1", 12_000, top_up: true))
     expect status("D1") == "held"
-    expect_refusal("D1", () => post_swap(crew, 2, "B2", none))
+    expect_lifts_hold("D1", () => post_swap(crew, 2, "B2", none))
 
     _ = created(post_swap(owner(), 2, "B2", none))
     expect status("D1") == "released"
@@ -117,7 +106,7 @@ test "a crew may clear one of a held drum's boxes, but not the last" {
     crew = fill_held_drum(["B1", "B2"])
     _ = created(post_swap(crew, 2, "B1", none))
     expect status("D1") == "held"
-    expect_refusal("D1", () => post_swap(crew, 2, "B2", none))
+    expect_lifts_hold("D1", () => post_swap(crew, 2, "B2", none))
   })
 }
 
@@ -137,11 +126,11 @@ test "two crews can't lift a hold between them at the same time" {
 test "a crew may hold a released drum again, or clear it" {
   with_server(() => {
     crew = fill_held_drum()
-    release("D1")
+    review("D1", "release")
     _ = created(post_swap(crew, 4, "B1", none))
     expect status("D1") == "held"
 
-    release("D1")
+    review("D1", "release")
     _ = created(post_swap(crew, 2, "B1", none))
     expect status("D1") == "clear"
   })
@@ -151,11 +140,11 @@ test "a request that's wrong in another way gets that error, and a retry is refu
   with_server(() => {
     crew = fill_held_drum(day: 30)
     _ = created(post_swap(crew, 22, "B1", "H1"))
-    expect extract(crew, 21, "B1", "D1").text_at("code") == "tag_taken"
+    expect post_extraction(crew, 21, ["B1"], [into("D1", 12_000)]).text_at("code") == "tag_taken"
     expect post_swap(crew, 2, "B1", "H9").text_at("code") == "unknown_tag"
 
     retrying = crew.with_header("idempotency-key", "k")
-    for _ in 0..2 { expect_refusal("D1", () => take_both_off(retrying, 2)) }
+    for _ in 0..2 { expect_lifts_hold("D1", () => take_both_off(retrying, 2)) }
   })
 }
 
@@ -169,13 +158,13 @@ test "a large extraction is judged by all of its boxes" {
 
     // In the order of their tags, B1 is the first box and B2 is the last.
     _ = created(post_extraction(crew, 22, others + ["B1", "B2"], [into("D2", 12_000)]))
-    release("D2")
+    review("D2", "release")
     _ = created(post_swap(crew, 20, "B1-0", "H2"))
     _ = created(post_feeding(crew, "H2", 22, 22))
-    expect_refusal("D2", () => post_swap(crew, 21, "B1-0", none))
+    expect_lifts_hold("D2", () => post_swap(crew, 21, "B1-0", none))
 
     _ = created(post_extraction(crew, 23, others[1..] + ["B2"], [into("D3", 12_000)]))
-    expect_refusal("D3", () => post_swap(crew, 22, "B2", "H1", hour: 1))
+    expect_lifts_hold("D3", () => post_swap(crew, 22, "B2", "H1", hour: 1))
   })
 }
 
@@ -185,7 +174,7 @@ test "only an owner may erase the feeding or the swap that holds a drum" {
   path = each("/feedings/1", "/swaps/1")
   with_server(() => {
     crew = fill_held_drum()
-    expect_refusal("D1", () => crew.delete(path))
+    expect_lifts_hold("D1", () => crew.delete(path))
     expect scenes.add_crew("bo").delete(path).status() == 403
 
     expect owner().delete(path).status() == 204
@@ -198,7 +187,7 @@ test "a crew may erase a released or rejected drum's syrup" {
   (decision, expected) = each(("release", "clear"), ("reject", "rejected"))
   with_server(() => {
     crew = fill_held_drum()
-    _ = created(post_review("D1", decision, holds_on("D1")))
+    review("D1", decision)
     expect crew.delete(path).status() == 204
     expect status("D1") == expected
   })
@@ -207,9 +196,9 @@ test "a crew may erase a released or rejected drum's syrup" {
 test "only an owner may erase the syrup that was recorded after a release" {
   with_server(() => {
     crew = fill_held_drum()
-    release("D1")
+    review("D1", "release")
     id = created(post_feeding(crew, "H1", 7, 8))
-    expect_refusal("D1", () => crew.delete("/feedings/{id}"))
+    expect_lifts_hold("D1", () => crew.delete("/feedings/{id}"))
   })
 }
 
@@ -229,10 +218,10 @@ test "two crews can't lift a hold by erasing their feedings at the same time" {
 test "only an owner may erase the top-up that holds a drum" {
   with_server(() => {
     crew = fill_held_drum()
-    release("D1")
-    _ = created(extract(crew, 21, "B3", "D2"))
+    review("D1", "release")
+    _ = extract(crew, 21, ["B3"], into("D2", 12_000))
     for (drum, day, lifted) in [("D1", 23, "released"), ("D2", 24, "clear")] {
-      id = created(extract(crew, day, "B2", drum, top_up: true))
+      id = extract(crew, day, ["B2"], into(drum, 12_000, top_up: true))
       scenes.expect_needs_owner(crew, id, drum)
       expect owner().delete("/extractions/{id}").status() == 204
       expect status(drum) == lifted
@@ -245,8 +234,8 @@ test "only an owner may erase the earlier extraction that changed a released dru
     crew = fill_held_drum(day: 30)
     _ = created(post_swap(crew, 22, "B1", "H1"))
     _ = created(post_feeding(crew, "H1", 24, 25))
-    release("D1")
-    id = created(extract(crew, 21, "B1", "D2"))
+    review("D1", "release")
+    id = extract(crew, 21, ["B1"], into("D2", 12_000))
     scenes.expect_needs_owner(crew, id, "D2")
   })
 }
@@ -255,7 +244,7 @@ test "a fed box's drum that the owner erases is held again when it's recorded an
   decision: Str? = each(none, "release", "reject")
   with_server(() => {
     crew = fill_held_drum()
-    if decision is some(made) { _ = created(post_review("D1", made, holds_on("D1"))) }
+    if decision is some(made) { review("D1", made) }
     _ = created(owner().post("/requirements", `{"buyer":"Acme","flower":"fern","min_percent":1}`))
     expect owner().delete("/extractions/1").status() == 204
 
@@ -265,8 +254,9 @@ test "a fed box's drum that the owner erases is held again when it's recorded an
       expect owner().get(path).int_at("items.size") == 0
     }
 
-    expect scenes.bad_field(extract(crew, 21, "B1", "D1", top_up: true)) == "drums[0]"
-    _ = created(extract(crew, 21, "B1", "D1"))
+    expect scenes.bad_field(post_extraction(crew, 21, ["B1"], [into("D1", 12_000, top_up: true)]))
+      == "drums[0]"
+    _ = extract(crew, 21, ["B1"], into("D1", 12_000))
     expect status("D1") == "held"
   })
 }
@@ -274,12 +264,12 @@ test "a fed box's drum that the owner erases is held again when it's recorded an
 test "a crew can't erase a rejected drum, even once its syrup has been erased" {
   with_server(() => {
     crew = fill_held_drum()
-    _ = created(post_review("D1", "reject", holds_on("D1")))
+    review("D1", "reject")
     expect crew.delete("/feedings/1").status() == 204
     scenes.expect_needs_owner(crew, 1, "D1")
     expect status("D1") == "rejected"
 
-    release("D1")
+    review("D1", "release")
     expect status("D1") == "clear"
   })
 }
@@ -288,9 +278,9 @@ test "a tag keeps no hold if an owner erased its drum" {
   is_released = each(true, false)
   with_server(() => {
     crew = fill_held_drum()
-    if is_released { release("D1") }
+    if is_released { review("D1", "release") }
     expect owner().delete("/extractions/1").status() == 204
-    _ = created(extract(crew, 21, "B3", "D1"))
+    _ = extract(crew, 21, ["B3"], into("D1", 12_000))
     expect status("D1") == "clear"
   })
 }
@@ -299,7 +289,7 @@ test "a rejection that races a crew's erasure of its drum is kept" {
   set_time_limit(5m)
   with_server(() => {
     crew = fill_held_drum()
-    release("D1")
+    review("D1", "release")
     seen = holds_on("D1")
     statuses = simulate(only: [], () => tasks.map_index(2, i => {
       if i == 0 { return crew.delete("/extractions/1").status() }
@@ -331,7 +321,7 @@ fn Rival.prepare(self, crew: TestClient) {
 
 fn Rival.send(self, crew: TestClient) -> Reply {
   match self {
-    :extraction => extract(crew, 21, "B1", "D1")
+    :extraction => post_extraction(crew, 21, ["B1"], [into("D1", 12_000)])
     :feeding => post_feeding(crew, "H1", 3, 5)
     :swap => post_swap(owner(), 1, "B1", "H1", hour: 2)
     :erasure => owner().delete("/swaps/2")

@@ -58,7 +58,7 @@ test "case matters in tags and sites' names, and an invisible character in a flo
   with_server(() => {
     north = scenes.fill_clover_drum()
     _ = created(post_extraction(north, 22, ["C"], [into("d1", 9_000)]))
-    expect scenes.shares_at(north.get("/drums/d1"), "sources") == "unknown 9000"
+    expect scenes.measured("d1") == "unknown 9000"
     _ = created(scenes.post_site(north, "meadow"))
 
     for (flower, verdict, grams) in [(" CLOVER ", "meets", 7_000), ("clover\u{200b}", "short", 0)] {

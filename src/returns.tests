@@ -1,8 +1,8 @@
 import keys
 import server/scenarios
 import ./scenes {
-  bad_field, created, into, may, owner, post_extraction, post_feeding, post_payment, work_season,
-  server_keys, with_server,
+  bad_field, created, into, may, owner, post_extraction, post_feeding, post_payment, review,
+  server_keys, with_server, work_season,
 }
 
 with scenarios
@@ -43,7 +43,7 @@ test "a top-up after the period holds the honey from within it, until it's revie
     expect reply.int_at("sites.1.held_grams") == 10_000 and reply.int_at("sites.1.honey_cents") == 0
 
     for (decision, field) in [("reject", "1.rejected_grams"), ("release", "0.saleable_grams")] {
-      _ = created(scenes.post_review("D1", decision, scenes.holds_on("D1")))
+      review("D1", decision)
       expect owner().get("{report_path}&until={may(22)}").int_at("sites.{field}") == 10_000
     }
   })
@@ -64,7 +64,7 @@ test "a released drum repays its site for as long as its feeding ends when the o
   with_server(() => {
     north = scenes.fill_clover_drum()
     feeding = created(post_feeding(north, "H1", 3, 5))
-    _ = created(scenes.post_review("D1", "release", scenes.holds_on("D1")))
+    review("D1", "release")
     _ = created(post_payment(11, site_id: 2, kind: "cost", cents: 2_800))
     expect meadow_return() == ("repaid", 0, 0)
 
@@ -78,7 +78,7 @@ test "a released drum repays its site for as long as its feeding ends when the o
       (5, "released", ("repaid", 0, 0)),
     ] {
       expect scenes.post_feeding_end(owner(), feeding, day).status() == 204
-      expect north.get("/drums/D1").text_at("status") == expected
+      expect scenes.status("D1") == expected
       expect meadow_return() == returned
     }
   })

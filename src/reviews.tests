@@ -7,8 +7,8 @@ import server/test_db
 import ./database
 import ./main
 import ./scenes {
-  created, holds_on, into, owner, post_extraction, post_feeding, post_review, post_swap,
-  work_season, server_keys, with_server,
+  created, holds_on, into, owner, post_extraction, post_feeding, post_review, post_swap, review,
+  server_keys, status, with_server, work_season,
 }
 
 with scenarios
@@ -22,24 +22,22 @@ fn fill_held_drum() -> TestClient {
   crew
 }
 
-fn status() -> Text { owner().get("/drums/D1").text_at("status") }
-
 test "the owner's last review decides" {
   with_server(() => {
     crew = fill_held_drum()
-    _ = created(post_review("D1", "release", holds_on("D1")))
-    expect status() == "released"
+    review("D1", "release")
+    expect status("D1") == "released"
 
     // The box had been extracted by then, so this changes no evidence.
     expect scenes.post_feeding_end(crew, 1, 25).status() == 204
-    expect status() == "released"
+    expect status("D1") == "released"
 
-    _ = created(post_review("D1", "reject", holds_on("D1")))
+    review("D1", "reject")
     expect owner().delete("/feedings/1").status() == 204
-    expect status() == "rejected"
+    expect status("D1") == "rejected"
 
     _ = created(post_review("D1", "release", []))
-    expect status() == "clear"
+    expect status("D1") == "clear"
     expect post_review("D1", "release", []).text_at("code") == "not_held"
   })
 }
@@ -60,7 +58,7 @@ test "a released drum is held again by new evidence" {
     })
 
     expect post_review("D1", "release", seen).text_at("code") == "holds_changed"
-    expect status() == "held"
+    expect status("D1") == "held"
   })
 }
 
@@ -77,7 +75,7 @@ test "a release doesn't cover a feeding that's recorded at the same time" {
     })
 
     expect statuses[0] is 201 | 409 and statuses[1] == 201
-    expect status() == "held"
+    expect status("D1") == "held"
   })
 }
 
@@ -101,7 +99,9 @@ const old_release: Sql = """
 
 test "a release from before reviews named their extractions still stands" {
   old_steps = database.Migrations.steps[..14]
-  test_db.run(main.main, old_steps, inserts: [old_release], () => { expect status() == "released" })
+  test_db.run(main.main, old_steps, inserts: [old_release], () => {
+    expect status("D1") == "released"
+  })
 }
 
 test "a crew can't lift the hold on a drum from before the upgrade that forbade it" {
@@ -109,7 +109,7 @@ test "a crew can't lift the hold on a drum from before the upgrade that forbade 
     crew = scenes.add_crew("ann")
     _ = created(post_swap(crew, 4, "B1", none))
     expect post_swap(crew, 2, "B1", none).text_at("code") == "lifts_hold"
-    expect status() == "held"
+    expect status("D1") == "held"
   })
 }
 
@@ -141,8 +141,8 @@ test "a release from before fingerprints named their extractions covers just wha
 
   old_steps = database.Migrations.steps[..15]
   test_db.run(main.main, old_steps, inserts: [old_release, old_top_up, review], () => {
-    expect status() == before_erasing
+    expect status("D1") == before_erasing
     expect owner().delete("/extractions/{erased}").status() == 204
-    expect status() == after_erasing
+    expect status("D1") == after_erasing
   })
 }

@@ -108,6 +108,10 @@ pub fn post_weighing(
   )
 }
 
+pub fn weigh(client: TestClient, box: Str, grams_by_day: [(Int, Int)]) {
+  for (day, grams) in grams_by_day { _ = created(post_weighing(client, day, box, grams)) }
+}
+
 pub fn post_feeding(
   client: TestClient,
   hive: Text,
@@ -124,23 +128,34 @@ pub fn post_feeding_end(client: TestClient, id: Int, day: Int) -> Reply {
   client.post("/feedings/{id}/end", json.object().put("ends_at", may(day)).finish())
 }
 
-pub data Poured is json.Json { drum: Text, grams: Int, top_up: Bool }
+pub data NewPour is json.Json { drum: Text, grams: Int, top_up: Bool }
 
-pub fn into(drum: Str, grams: Int, top_up: Bool = false) -> Poured {
-  Poured { drum, grams, top_up }
+pub fn into(drum: Str, grams: Int, top_up: Bool = false) -> NewPour {
+  NewPour { drum, grams, top_up }
 }
 
 pub fn post_extraction(
   client: TestClient,
   day: Int,
   boxes: List<Text>,
-  drums: List<Poured>,
+  drums: List<NewPour>,
   hour: Int = 0,
 ) -> Reply {
   client.post(
     "/extractions",
     json.object().put("at", may(day, hour)).put("boxes", boxes).put("drums", drums).finish(),
   )
+}
+
+// Records an extraction into one drum, and returns its id.
+pub fn extract(
+  client: TestClient,
+  day: Int,
+  boxes: List<Text>,
+  pour: NewPour,
+  hour: Int = 0,
+) -> Int {
+  created(post_extraction(client, day, boxes, [pour], hour))
 }
 
 // Records a season up to May 21, with nothing extracted yet, and returns a member of the crew.
@@ -185,11 +200,8 @@ pub fn two_crews() -> (TestClient, TestClient) {
 // After `two_crews`, North fills D1 from B on May 22, with 7 kg of clover and 3 kg of apple.
 pub fn fill_clover_drum() -> TestClient {
   (north, _) = two_crews()
-  for (day, grams) in [(11, 8_000), (21, 15_000)] {
-    _ = created(post_weighing(north, day, "B", grams))
-  }
-
-  _ = created(post_extraction(north, 22, ["B"], [into("D1", 10_000)]))
+  weigh(north, "B", [(11, 8_000), (21, 15_000)])
+  _ = extract(north, 22, ["B"], into("D1", 10_000))
   north
 }
 
@@ -205,25 +217,23 @@ pub fn shares_at(reply: Reply, path: Str) -> Text {
     .join(", ")
 }
 
+pub fn status(drum: Str) -> Text { owner().get("/drums/{drum}").text_at("status") }
+
+// A drum's measured shares, which have to be the same with estimates as without.
+pub fn measured(drum: Str) -> Text {
+  shares = shares_at(owner().get("/drums/{drum}"), "sources")
+  expect shares_at(owner().get("/drums/{drum}?estimate=true"), "sources") == shares
+  shares
+}
+
+pub fn estimated(drum: Str) -> Text {
+  shares_at(owner().get("/drums/{drum}?estimate=true"), "estimate.sources")
+}
+
 // The fingerprints of a drum's holds, as the owner sees them now.
 pub fn holds_on(drum: Str) -> List<Text> {
   reply = owner().get("/drums/{drum}")
   List.filled_by(reply.int_at("holds.size"), at => reply.text_at("holds.{at}.fingerprint"))
-}
-
-// The drums, and the records that their holds depend on.
-pub fn lists() -> List<Text> {
-  ["/swaps", "/feedings", "/extractions", "/drums"].map(path => owner().get(path).json_at("items"))
-}
-
-// Expects that an erasure is refused for this drum's sake, and changes nothing.
-pub fn expect_needs_owner(crew: TestClient, extraction_id: Int, drum: Str) {
-  before = lists()
-  reply = crew.delete("/extractions/{extraction_id}")
-  expect reply.status() == 409 and reply.text_at("code") == "needs_owner"
-  expect reply.text_at("error")
-    == "drum {drum} is held, released or rejected, so the owner has to erase this"
-  expect lists() == before
 }
 
 pub fn post_review(drum: Str, decision: Str, fingerprints: List<Text>) -> Reply {
@@ -231,9 +241,36 @@ pub fn post_review(drum: Str, decision: Str, fingerprints: List<Text>) -> Reply 
   owner().post("/drums/{drum}/reviews", body.put("note", "See the lab's report.").finish())
 }
 
+// Releases or rejects a drum with the holds that it has now.
+pub fn review(drum: Str, decision: Str) { _ = created(post_review(drum, decision, holds_on(drum))) }
+
 pub fn post_payment(day: Int, site_id: Int, kind: Str, cents: Int) -> Reply {
   body = json.object().put("at", may(day)).put("site_id", site_id)
   owner().post("/payments", body.put("kind", kind).put("cents", cents).finish())
+}
+
+// The drums, and every kind of record that can be erased.
+pub fn all_lists() -> List<Text> {
+  [
+    "/drums", "/blooms", "/moves", "/swaps", "/weighings", "/feedings", "/extractions",
+    "/requirements", "/payments",
+  ].map(path => owner().get(path).json_at("items"))
+}
+
+// Expects that a request gets this status and changes nothing, and returns its reply.
+pub fn refused(with_status: Int, send: fn() -> Reply) -> Reply {
+  before = all_lists()
+  reply = send()
+  expect reply.status() == with_status
+  expect all_lists() == before
+  reply
+}
+
+pub fn expect_needs_owner(crew: TestClient, extraction_id: Int, drum: Str) {
+  reply = refused(409, () => crew.delete("/extractions/{extraction_id}"))
+  expect reply.text_at("code") == "needs_owner"
+  expect reply.text_at("error")
+    == "drum {drum} is held, released or rejected, so the owner has to erase this"
 }
 
 // For drawn steps: one of the records so far, counting round again if there are fewer.

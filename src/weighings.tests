@@ -1,8 +1,8 @@
 import keys
 import server/scenarios { TestClient }
 import ./scenes {
-  bad_field, created, equipped_crew, into, owner, post_weighing, server_keys, shares_at,
-  with_server,
+  bad_field, created, equipped_crew, estimated, extract, into, measured, owner, post_weighing,
+  server_keys, weigh, with_server,
 }
 
 with scenarios
@@ -23,31 +23,17 @@ test "a known box has one weight at a time" {
   })
 }
 
-fn weigh_b(crew: TestClient, grams_by_day: [(Int, Int)]) {
-  for (day, grams) in grams_by_day { _ = created(post_weighing(crew, day, "B", grams)) }
-}
-
-fn extract(crew: TestClient, day: Int, box: Text, drum: Str, grams: Int) {
-  _ = created(scenes.post_extraction(crew, day, [box], [into(drum, grams)]))
-}
-
-fn measured(drum: Str) -> Text { shares_at(owner().get("/drums/{drum}"), "sources") }
-
-fn estimated(drum: Str) -> Text {
-  shares_at(owner().get("/drums/{drum}?estimate=true"), "estimate.sources")
-}
-
 test "a weight that rises and falls each day turns no apple into clover" {
   with_server(() => {
     (north, _) = scenes.two_crews()
-    weigh_b(north, [(11, 15_000)])
+    weigh(north, "B", [(11, 15_000)])
     for day in 11..41 {
       _ = created(post_weighing(north, day, "B", 15_500, hour: 18))
-      weigh_b(north, [(day + 1, 15_000)])
+      weigh(north, "B", [(day + 1, 15_000)])
     }
 
-    extract(north, 42, "B", "D1", 10_000)
-    extract(north, 42, "C", "D2", 12_000)
+    _ = extract(north, 42, ["B"], into("D1", 10_000))
+    _ = extract(north, 42, ["C"], into("D2", 12_000))
     expect measured("D1") == "Orchard apple 10000"
     expect estimated("D2") == "Orchard apple 10000, unknown 2000"
   })
@@ -60,12 +46,12 @@ test "a loss comes off the newest honey, unless it's weighed after the extractio
   )
   with_server(() => {
     (north, _) = scenes.two_crews()
-    weigh_b(north, [(11, 11_000), (16, on_16th), (21, 14_000)])
-    extract(north, 22, "B", "D1", 9_000)
+    weigh(north, "B", [(11, 11_000), (16, on_16th), (21, 14_000)])
+    _ = extract(north, 22, ["B"], into("D1", 9_000))
     expect measured("D1") == shares
 
-    weigh_b(north, [(25, 5_000)])
-    extract(north, 22, "C", "D2", 9_000)
+    weigh(north, "B", [(25, 5_000)])
+    _ = extract(north, 22, ["C"], into("D2", 9_000))
     expect measured("D1") == shares and estimated("D2") == shares
 
     listed = north.get("/weighings?box=B")
@@ -81,9 +67,9 @@ test "a sample's loss counts until its own extraction, even after its neighbor's
   )
   with_server(() => {
     (north, _) = scenes.two_crews()
-    weigh_b(north, [(11, 11_000), (21, 15_000), (25, 15_000), (28, 12_000)])
-    extract(north, 22, "C", "D2", 10_000)
-    if extracted_on is some(day) { extract(north, day, "B", "D1", 7_000) }
+    weigh(north, "B", [(11, 11_000), (21, 15_000), (25, 15_000), (28, 12_000)])
+    _ = extract(north, 22, ["C"], into("D2", 10_000))
+    if extracted_on is some(day) { _ = extract(north, day, ["B"], into("D1", 7_000)) }
     expect estimated("D2") == estimate
   })
 }
@@ -91,10 +77,10 @@ test "a sample's loss counts until its own extraction, even after its neighbor's
 test "nobody may record a weight that's under half the box's empty weight" {
   with_server(() => {
     (north, _) = scenes.two_crews()
-    weigh_b(north, [(11, 13_000), (21, 15_000)])
+    weigh(north, "B", [(11, 13_000), (21, 15_000)])
     expect bad_field(post_weighing(north, 12, "B", 1_300)) == "grams"
     expect bad_field(post_weighing(owner(), 12, "B", 2_499)) == "grams"
-    extract(north, 22, "B", "D1", 10_000)
+    _ = extract(north, 22, ["B"], into("D1", 10_000))
     expect measured("D1") == "Orchard apple 8000, Meadow clover 2000"
     _ = created(post_weighing(north, 12, "C", 2_500))
 
@@ -109,12 +95,12 @@ test "what a refilled box holds after an hour or less on a hive is unknown, and 
   shares = if minute == 61 { "Meadow clover 4000" } else { "unknown 3000, Meadow clover 1000" }
   with_server(() => {
     (north, _) = scenes.two_crews()
-    extract(north, 10, "B", "D0", 7_000)
+    _ = extract(north, 10, ["B"], into("D0", 7_000))
     _ = created(scenes.post_swap(north, 12, "B", "H1"))
     _ = created(post_weighing(north, 12, "B", 8_000, minute: minute))
-    weigh_b(north, [(21, 9_000)])
-    extract(north, 22, "B", "D1", 4_000)
-    extract(north, 22, "C", "D2", 4_000)
+    weigh(north, "B", [(21, 9_000)])
+    _ = extract(north, 22, ["B"], into("D1", 4_000))
+    _ = extract(north, 22, ["C"], into("D2", 4_000))
     expect measured("D1") == shares and estimated("D2") == shares
   })
 }
@@ -128,16 +114,16 @@ test "that hour is all of a box's time on hives, and only follows an extraction"
   set_time_limit(5m)
   with_server(() => {
     (north, _) = scenes.two_crews()
-    extract(north, 10, "B", "D0", 7_000)
-    if is_weighed_empty { weigh_b(north, [(11, 5_000)]) }
+    _ = extract(north, 10, ["B"], into("D0", 7_000))
+    if is_weighed_empty { weigh(north, "B", [(11, 5_000)]) }
     for at, minutes in stays {
       _ = created(scenes.post_swap(north, 12 + at, "B", "H{1 + at % 2}"))
       _ = created(scenes.post_swap(north, 12 + at, "B", none, minute: minutes))
     }
 
-    weigh_b(north, [(21, 8_000)])
-    extract(north, 22, "B", "D1", 3_000)
-    extract(north, 22, "C", "D2", 3_000)
+    weigh(north, "B", [(21, 8_000)])
+    _ = extract(north, 22, ["B"], into("D1", 3_000))
+    _ = extract(north, 22, ["C"], into("D2", 3_000))
     is_gain = is_weighed_empty or stays.sum(minutes => Int(minutes)) > 60
     shares = if is_gain { "Meadow clover 3000" } else { "unknown 3000" }
     expect measured("D1") == shares and estimated("D2") == shares
