@@ -1,9 +1,9 @@
 import keys
 import server/scenarios { kill, start }
 import ./scenes {
-  created, into, owner, post_extraction, post_feeding, shares_at, work_season, server_keys,
-  with_server,
+  created, into, owner, post_extraction, post_feeding, server_keys, shares_at, with_server,
 }
+import ./seasons { work_season }
 
 with scenarios
 with Keys, keys.KeyChecks = server_keys()

@@ -1,6 +1,7 @@
 import keys
 import server/scenarios
 import ./scenes { bad_field, equipped_crew, owner, server_keys, with_server }
+import ./seasons { fill_clover_drum }
 
 with scenarios
 with Keys, keys.KeyChecks = server_keys()
@@ -29,7 +30,7 @@ test "the owner corrects a box's empty weight" {
 
 test "a corrected empty weight changes an old drum, and no weighing" {
   with_server(() => {
-    north = scenes.fill_clover_drum()
+    north = fill_clover_drum()
     expect scenes.measured("D1") == "Meadow clover 7000, Orchard apple 3000"
 
     expect owner().put("/boxes/B", `{"empty_grams":11000}`).status() == 204

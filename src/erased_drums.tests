@@ -9,25 +9,17 @@ import server/test_db
 import ./database
 import ./main
 import ./scenes {
-  created, expect_needs_owner, holds_on, into, owner, post_extraction, post_feeding, post_swap,
-  review, server_keys, status, with_server,
+  created, expect_needs_owner, extract, holds_on, into, owner, post_extraction, post_feeding,
+  post_swap, review, server_keys, status, with_server,
 }
+import ./seasons { fill_held_drum, two_crews }
 
 with scenarios
 with Keys, keys.KeyChecks = server_keys()
 
-// North's feeding 1 holds D1, which its extraction 1 fills from box B.
-fn fill_held_drum() -> (TestClient, TestClient) {
-  (north, south) = scenes.two_crews()
-  _ = created(post_feeding(north, "H1", 3, 5))
-  _ = created(post_extraction(north, 22, ["B"], [into("D1", 10_000)]))
-  expect status("D1") == "held"
-  (north, south)
-}
-
 test "only an owner may erase the extraction of a held, rejected or released drum" {
   with_server(() => {
-    (north, south) = fill_held_drum()
+    (north, south) = (fill_held_drum(), scenes.add_crew("south"))
     expect_needs_owner(north, 1, "D1")
     expect south.delete("/extractions/1").status() == 403
     expect north.delete("/feedings/1").text_at("code") == "lifts_hold"
@@ -44,15 +36,16 @@ test "only an owner may erase the extraction of a held, rejected or released dru
 test "an erased drum's tag is free, and a crew may erase a record if all its drums are clear" {
   tops_up = each(false, true)
   with_server(() => {
-    (north, south) = fill_held_drum()
+    (north, south) = (fill_held_drum(), scenes.add_crew("south"))
     review("D1", "reject")
     expect owner().delete("/extractions/1").status() == 204
-    _ = created(post_extraction(north, 22, ["B"], [into("D2", 10_000)]))
+    _ = created(post_extraction(north, 21, ["B1"], [into("D2", 10_000)]))
     expect status("D2") == "held"
 
+    _ = created(post_swap(south, 1, "B3", "H2"))
     var drums: List<scenes.NewPour> = [into("D1", 9_000)]
     if tops_up { drums.push(into("D2", 1_000, top_up: true)) }
-    id = created(post_extraction(south, 23, ["C"], drums))
+    id = created(post_extraction(south, 23, ["B3"], drums))
     expect status("D1") == "clear" and not south.get("/drums/D1").contains("review")
 
     if tops_up {
@@ -66,7 +59,9 @@ test "an erased drum's tag is free, and a crew may erase a record if all its dru
 
 test "a crew may clear a released drum and then erase it, with the review that any crew could read" {
   with_server(() => {
-    (north, south) = fill_held_drum()
+    (north, south) = two_crews()
+    _ = created(post_feeding(north, "H1", 3, 5))
+    _ = extract(north, 22, ["B"], into("D1", 10_000))
     release = json.object().put("decision", "release").put("fingerprints", holds_on("D1"))
     _ = created(owner().post("/drums/D1/reviews", release.put("note", "lab").finish()))
     expect south.get("/drums/D1").text_at("review.note") == "lab"
@@ -123,7 +118,7 @@ test "a drum that's seen to be held keeps its honey, whatever a crew's erasure w
   set_time_limit(10m)
   rival = each(Rival.all)
   with_server(() => {
-    (north, south) = scenes.two_crews()
+    (north, south) = two_crews()
     for (box, hive) in [("C", "H1"), ("B", "H2")] { _ = created(post_swap(south, 2, box, hive)) }
     _ = created(post_feeding(north, "H1", 3, 5))
     _ = created(post_feeding(north, "H2", 0, 0))

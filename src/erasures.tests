@@ -3,41 +3,26 @@ import keys
 import tasks
 import server/scenarios { TestClient }
 import ./scenes {
-  created, estimated, into, owner, post_extraction, post_swap, post_weighing, refused, server_keys,
-  with_server,
+  created, estimated, extract, into, owner, post_extraction, post_swap, post_weighing, refused,
+  server_keys, with_server,
 }
+import ./seasons { sampled_season, two_crews }
 
 with scenarios
 with Keys, keys.KeyChecks = server_keys()
 
 const usual: Str = "Meadow clover 8000, Orchard apple 2000"
 
-// Sample box S speaks for box B, which alone fills D1. Returns the crew that recorded it all, which
-// is account 2.
-fn norths_season(grams_on_11th: Int = 7_000) -> TestClient {
-  north = scenes.equipped_crew()
-  expect north.post("/boxes", `{"tags":["S","B"],"empty_grams":5000}`).status() == 204
-  for (site_id, flower, day) in [(1, "apple", 1), (2, "clover", 11)] {
-    _ = created(scenes.post_bloom(north, site_id, flower, 1, 31))
-    _ = created(scenes.post_move(north, day, ["H1", "H2"], site_id))
-  }
-
-  for (box, hive) in [("S", "H1"), ("B", "H2")] {
-    _ = created(post_swap(north, 1, box, hive))
-    _ = created(post_swap(north, 21, box, none))
-  }
-
-  for (day, grams) in [(1, 5_000), (11, grams_on_11th), (21, 15_000)] {
-    _ = created(post_weighing(north, day, "S", grams))
-  }
-
-  _ = created(post_extraction(north, 22, ["B"], [into("D1", 10_000)]))
+// Sample box S speaks for box B, which alone fills D1. Returns the crew that recorded it all.
+fn fill_estimated_drum(grams_on_11th: Int = 7_000) -> TestClient {
+  north = sampled_season(grams_on_11th: grams_on_11th)
+  _ = extract(north, 22, ["B"], into("D1", 10_000))
   north
 }
 
 test "a crew erases a mistyped weight, and records the right one for the same instant" {
   with_server(() => {
-    north = norths_season(grams_on_11th: 70_000)
+    north = fill_estimated_drum(grams_on_11th: 70_000)
     expect estimated("D1") == "Orchard apple 10000"
     expect north.delete("/weighings/2").status() == 204
     expect estimated("D1") == "Orchard apple 5000, Meadow clover 5000"
@@ -50,7 +35,7 @@ test "a crew erases a mistyped weight, and records the right one for the same in
 
 test "a crew erases a move of all its hives" {
   with_server(() => {
-    north = norths_season()
+    north = fill_estimated_drum()
     expect north.delete("/moves/2").status() == 204
     expect estimated("D1") == "Orchard apple 10000"
 
@@ -61,7 +46,7 @@ test "a crew erases a move of all its hives" {
 
 test "a crew erases a swap that never happened" {
   with_server(() => {
-    north = norths_season()
+    north = fill_estimated_drum()
     id = created(post_swap(north, 16, "B", none))
     expect estimated("D1") == "Meadow clover 4000, unknown 4000, Orchard apple 2000"
     expect north.delete("/swaps/{id}").status() == 204
@@ -71,7 +56,7 @@ test "a crew erases a swap that never happened" {
 
 test "a crew erases a feeding, and can't erase it again" {
   with_server(() => {
-    north = norths_season()
+    north = fill_estimated_drum()
     id = created(scenes.post_feeding(north, "H1", 3, 5, "pollen"))
     expect north.delete("/feedings/{id}").status() == 204
     expect north.get("/feedings").int_at("items.size") == 0
@@ -81,7 +66,7 @@ test "a crew erases a feeding, and can't erase it again" {
 
 test "a feeding belongs to the crew that recorded it, and not to the one that ended it" {
   with_server(() => {
-    (north, south) = (norths_season(), scenes.add_crew("south"))
+    (north, south) = (fill_estimated_drum(), scenes.add_crew("south"))
     id = created(scenes.post_feeding(north, "H1", 3, none))
     expect scenes.post_feeding_end(south, id, 5).status() == 204
     _ = refused(403, () => south.delete("/feedings/{id}"))
@@ -91,7 +76,7 @@ test "a feeding belongs to the crew that recorded it, and not to the one that en
 
 test "a crew erases an extraction, and records it anew for the same instant" {
   with_server(() => {
-    north = norths_season()
+    north = fill_estimated_drum()
     expect north.delete("/extractions/1").status() == 204
     expect north.get("/drums/D1").status() == 404
 
@@ -103,7 +88,7 @@ test "a crew erases an extraction, and records it anew for the same instant" {
 
 test "an erased record that's sent again under its old key gets 201, and isn't saved" {
   with_server(() => {
-    (north, _) = scenes.two_crews()
+    (north, _) = two_crews()
     with_old_key = north.with_header("idempotency-key", "k1")
     id = created(post_weighing(with_old_key, 11, "C", 8_000))
     expect north.delete("/weighings/{id}").status() == 204
@@ -118,7 +103,7 @@ test "an erased record that's sent again under its old key gets 201, and isn't s
 test "only an owner may erase another account's record" {
   collection = each("moves", "swaps", "weighings", "feedings", "extractions")
   with_server(() => {
-    _ = created(scenes.post_feeding(norths_season(), "H1", 3, 5, "pollen"))
+    _ = created(scenes.post_feeding(fill_estimated_drum(), "H1", 3, 5, "pollen"))
     south = scenes.add_crew("south")
     _ = refused(403, () => south.delete("/{collection}/1"))
     _ = refused(404, () => south.delete("/{collection}/99"))
@@ -131,7 +116,7 @@ test "only an owner may erase another account's record" {
 
 test "a crew can't erase the owner's record, but the owner can erase a crew's" {
   with_server(() => {
-    north = norths_season()
+    north = fill_estimated_drum()
     id = created(post_weighing(owner(), 25, "S", 15_000))
     _ = refused(403, () => north.delete("/weighings/{id}"))
     expect estimated("D1") == usual
@@ -141,7 +126,7 @@ test "a crew can't erase the owner's record, but the owner can erase a crew's" {
 
 test "a record is still a crew's own once its token has been replaced" {
   with_server(() => {
-    north = norths_season()
+    north = fill_estimated_drum()
     renewed = scenes.with_token("north", owner().post("/accounts/2/token", "").text_at("token"))
     _ = refused(401, () => north.delete("/weighings/3"))
     expect renewed.delete("/weighings/3").status() == 204
@@ -150,7 +135,7 @@ test "a record is still a crew's own once its token has been replaced" {
 
 test "a crew can't erase a bloom, a requirement or a payment, or learn whether there is one" {
   with_server(() => {
-    north = norths_season()
+    north = fill_estimated_drum()
     _ = created(scenes.post_payment(1, site_id: 1, kind: "cost", cents: 5_000))
     _ = created(
       owner().post("/requirements", `{"buyer":"Acme","flower":"clover","min_percent":70}`)
@@ -165,7 +150,7 @@ test "when a crew, another crew and the owner erase one record at once, it's era
   set_time_limit(5m)
   path = each("/weighings/2", "/extractions/1")
   with_server(() => {
-    clients = [norths_season(), scenes.add_crew("south"), owner()]
+    clients = [fill_estimated_drum(), scenes.add_crew("south"), owner()]
     statuses = simulate(only: [], () => tasks.map_index(3, i => clients[i].delete(path).status()))
     expect (statuses[0], statuses[2]) is (204, 404) | (404, 204)
 

@@ -6,26 +6,10 @@ import ./scenes {
   bad_field, created, estimated, extract, into, measured, owner, post_extraction, post_feeding,
   post_swap, review, server_keys, shares_at, weigh, with_server,
 }
+import ./seasons { sampled_season }
 
 with scenarios
 with Keys, keys.KeyChecks = server_keys()
-
-// Both hives are in the Orchard's apple from May 1, and in the Meadow's clover from the 11th. Box S
-// on H1 shows flows of 200 g and 800 g a day. Box B on H2 isn't weighed. Both come off on the 21st.
-fn sampled_season(b_goes_on: Int = 1) -> TestClient {
-  crew = scenes.equipped_crew()
-  expect crew.post("/boxes", `{"tags":["S","B","T"],"empty_grams":5000}`).status() == 204
-  for (site_id, flower, day) in [(1, "apple", 1), (2, "clover", 11)] {
-    _ = created(scenes.post_bloom(crew, site_id, flower, 1, 31))
-    _ = created(scenes.post_move(crew, day, ["H1", "H2"], site_id))
-  }
-
-  _ = created(post_swap(crew, 1, "S", "H1"))
-  _ = created(post_swap(crew, b_goes_on, "B", "H2"))
-  for box in ["S", "B"] { _ = created(post_swap(crew, 21, box, none)) }
-  weigh(owner(), "S", [(1, 5_000), (11, 7_000), (21, 15_000)])
-  crew
-}
 
 test "expected honey replaces unknown honey, as far as there is any" {
   (grams, sources, estimate) = each(

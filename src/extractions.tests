@@ -4,6 +4,7 @@ import server/scenarios
 import ./scenes {
   bad_field, created, equipped_crew, into, owner, post_extraction, server_keys, with_server,
 }
+import ./seasons { two_crews }
 
 with scenarios
 with Keys, keys.KeyChecks = server_keys()
@@ -40,7 +41,7 @@ test "erasing an extraction frees the drums that it alone filled" {
 
 test "an extraction that's dated a year early is accepted, and misses its box's later syrup" {
   with_server(() => {
-    (north, _) = scenes.two_crews()
+    (north, _) = two_crews()
     _ = created(scenes.post_feeding(north, "H1", 3, 5))
     _ = created(scenes.post_weighing(north, 21, "B", 15_000))
     _ = created(post_extraction(north, 22 - 365, ["B"], [into("D1", 10_000)]))

@@ -9,6 +9,7 @@ import ./scenes {
   bad_field, created, equipped_crew, owner, post_feeding, post_feeding_end, server_keys,
   with_server,
 }
+import ./seasons { two_crews }
 
 with scenarios
 with Keys, keys.KeyChecks = server_keys()
@@ -42,7 +43,7 @@ test "a retry doesn't record a feeding twice, even if a reply is lost" {
 
 test "a feeding shows who ended it, and an owner may end it again" {
   with_server(() => {
-    (north, south) = scenes.two_crews()
+    (north, south) = two_crews()
     april_25 = -5
     id = created(post_feeding(owner(), "H1", april_25, none))
     expect not north.get("/feedings").contains("ended_by")

@@ -8,28 +8,10 @@ import ./scenes {
   created, extract, holds_on, into, may, owner, post_extraction, post_feeding, post_feeding_end,
   post_review, post_swap, refused, review, server_keys, status, with_server,
 }
+import ./seasons { fill_held_drum, take_both_off }
 
 with scenarios
 with Keys, keys.KeyChecks = server_keys()
-
-// B1 and B2 are on H1 from the 1st to the 20th, and feeding 1 begins there on the 3rd.
-fn fill_held_drum(boxes: List<Text> = ["B1"], day: Int = 21, fed_until: Int? = 5) -> TestClient {
-  crew = scenes.equipped_crew()
-  _ = created(scenes.post_move(crew, 1, ["H1"], site_id: 2))
-  for box in ["B1", "B2"] { _ = created(post_swap(crew, 1, box, "H1")) }
-  _ = created(post_feeding(crew, "H1", 3, fed_until))
-  _ = created(take_both_off(crew, 20))
-  _ = created(post_extraction(crew, day, boxes, [into("D1", 12_000)]))
-  expect status("D1") == "held"
-  crew
-}
-
-fn take_both_off(client: TestClient, day: Int) -> Reply {
-  client.post(
-    "/swaps",
-    `{"at":"` + may(day) + `","boxes":[{"box":"B1","hive":null},{"box":"B2","hive":null}]}`,
-  )
-}
 
 fn expect_lifts_hold(drum: Str, send: fn() -> Reply) {
   reply = refused(409, send)

@@ -1,9 +1,10 @@
 import keys
 import server/scenarios
 import ./scenes {
-  created, into, post_extraction, post_feeding, post_move, post_swap, post_weighing, shares_at,
-  work_season, server_keys, with_server,
+  created, into, post_extraction, post_feeding, post_move, post_swap, post_weighing, server_keys,
+  shares_at, with_server,
 }
+import ./seasons { work_season }
 
 with scenarios
 with Keys, keys.KeyChecks = server_keys()

@@ -6,9 +6,9 @@ import server/test_db
 import ./database
 import ./main
 import ./scenes {
-  bad_field, created, into, owner, post_extraction, post_feeding, work_season, server_keys,
-  with_server,
+  bad_field, created, into, owner, post_extraction, post_feeding, server_keys, with_server,
 }
+import ./seasons { fill_clover_drum, work_season }
 
 with scenarios
 with Keys, keys.KeyChecks = server_keys()
@@ -56,7 +56,7 @@ test "any kind of space in a flower's name matches any other" {
 
 test "case matters in tags and sites' names, and an invisible character in a flower's" {
   with_server(() => {
-    north = scenes.fill_clover_drum()
+    north = fill_clover_drum()
     _ = created(post_extraction(north, 22, ["C"], [into("d1", 9_000)]))
     expect scenes.measured("d1") == "unknown 9000"
     _ = created(scenes.post_site(north, "meadow"))

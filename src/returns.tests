@@ -2,8 +2,9 @@ import keys
 import server/scenarios
 import ./scenes {
   bad_field, created, into, may, owner, post_extraction, post_feeding, post_payment, review,
-  server_keys, with_server, work_season,
+  server_keys, with_server,
 }
+import ./seasons { fill_clover_drum, work_season }
 
 with scenarios
 with Keys, keys.KeyChecks = server_keys()
@@ -62,7 +63,7 @@ fn meadow_return(period: Str = "") -> (Text, Int, Int) {
 
 test "a released drum repays its site for as long as its feeding ends when the owner saw it end" {
   with_server(() => {
-    north = scenes.fill_clover_drum()
+    north = fill_clover_drum()
     feeding = created(post_feeding(north, "H1", 3, 5))
     review("D1", "release")
     _ = created(post_payment(11, site_id: 2, kind: "cost", cents: 2_800))

@@ -8,14 +8,15 @@ import ./database
 import ./main
 import ./scenes {
   created, holds_on, into, owner, post_extraction, post_feeding, post_review, post_swap, review,
-  server_keys, status, with_server, work_season,
+  server_keys, status, with_server,
 }
+import ./seasons { work_season }
 
 with scenarios
 with Keys, keys.KeyChecks = server_keys()
 
-// Fills D1 from B1 and B2, after feeding 1 has begun on B1's hive.
-fn fill_held_drum() -> TestClient {
+// Fills D1 from B1 and B2, while feeding 1 is still going on B1's hive. B2's hive isn't fed.
+fn fill_drum_during_feeding() -> TestClient {
   crew = work_season()
   _ = created(post_feeding(crew, "H1", 8, none))
   _ = created(post_extraction(crew, 21, ["B1", "B2"], [into("D1", 20_000)]))
@@ -24,7 +25,7 @@ fn fill_held_drum() -> TestClient {
 
 test "the owner's last review decides" {
   with_server(() => {
-    crew = fill_held_drum()
+    crew = fill_drum_during_feeding()
     review("D1", "release")
     expect status("D1") == "released"
 
@@ -47,7 +48,7 @@ type Evidence = another_feeding | another_box | fed_top_up
 test "a released drum is held again by new evidence" {
   evidence = each(Evidence.all)
   with_server(() => {
-    crew = fill_held_drum()
+    crew = fill_drum_during_feeding()
     seen = holds_on("D1")
     _ = created(post_review("D1", "release", seen))
 
@@ -64,7 +65,7 @@ test "a released drum is held again by new evidence" {
 
 test "a release doesn't cover a feeding that's recorded at the same time" {
   with_server(() => {
-    crew = fill_held_drum()
+    crew = fill_drum_during_feeding()
     seen = holds_on("D1")
     statuses = tasks.map_index(2, i => {
       if i == 0 {

@@ -158,53 +158,6 @@ pub fn extract(
   created(post_extraction(client, day, boxes, [pour], hour))
 }
 
-// Records a season up to May 21, with nothing extracted yet, and returns a member of the crew.
-// - B1 is on H1. It gains 4 kg of apple in the Orchard, and then 6 kg of clover in the Meadow.
-// - B2 is on H2, and gains 10 kg of clover in the Meadow.
-// - B3 is on H2 as well, and is never weighed.
-pub fn work_season() -> TestClient {
-  crew = equipped_crew()
-  _ = created(post_bloom(crew, 1, "apple", 1, 11))
-  _ = created(post_bloom(crew, 2, "clover", 1, 31))
-  _ = created(post_move(crew, 11, ["H1"], site_id: 2))
-  _ = created(post_move(crew, 1, ["H1"], site_id: 1))
-  _ = created(post_move(crew, 1, ["H2"], site_id: 2))
-  for (box, hive) in [("B1", "H1"), ("B2", "H2"), ("B3", "H2")] {
-    _ = created(post_swap(crew, 7, box, hive))
-  }
-
-  for box in ["B1", "B2"] {
-    _ = created(post_weighing(crew, 7, box, 5_000))
-    _ = created(post_weighing(crew, 17, box, 15_000))
-  }
-
-  crew
-}
-
-// Returns the crews North and South, which are accounts 2 and 3. North has recorded that:
-// - H1 and H2 are in the Orchard's apple from May 1, and in the Meadow's clover from the 11th.
-// - On the 1st, box B goes on H1 and is weighed empty, at 5 kg. Box C goes on H2, unweighed.
-pub fn two_crews() -> (TestClient, TestClient) {
-  north = equipped_crew()
-  expect north.post("/boxes", `{"tags":["B","C"],"empty_grams":5000}`).status() == 204
-  for (site_id, flower, day) in [(1, "apple", 1), (2, "clover", 11)] {
-    _ = created(post_bloom(north, site_id, flower, 1, 62))
-    _ = created(post_move(north, day, ["H1", "H2"], site_id))
-  }
-
-  for (box, hive) in [("B", "H1"), ("C", "H2")] { _ = created(post_swap(north, 1, box, hive)) }
-  _ = created(post_weighing(north, 1, "B", 5_000))
-  (north, add_crew("south"))
-}
-
-// After `two_crews`, North fills D1 from B on May 22, with 7 kg of clover and 3 kg of apple.
-pub fn fill_clover_drum() -> TestClient {
-  (north, _) = two_crews()
-  weigh(north, "B", [(11, 8_000), (21, 15_000)])
-  _ = extract(north, 22, ["B"], into("D1", 10_000))
-  north
-}
-
 data ShownShare is json.Json { source: Text, site: Text?, flower: Text?, grams: Int }
 
 // A reply's list of shares, as in "Meadow clover 600, unknown 400".

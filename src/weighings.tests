@@ -4,6 +4,7 @@ import ./scenes {
   bad_field, created, equipped_crew, estimated, extract, into, measured, owner, post_weighing,
   server_keys, weigh, with_server,
 }
+import ./seasons { two_crews }
 
 with scenarios
 with Keys, keys.KeyChecks = server_keys()
@@ -25,7 +26,7 @@ test "a known box has one weight at a time" {
 
 test "a weight that rises and falls each day turns no apple into clover" {
   with_server(() => {
-    (north, _) = scenes.two_crews()
+    (north, _) = two_crews()
     weigh(north, "B", [(11, 15_000)])
     for day in 11..41 {
       _ = created(post_weighing(north, day, "B", 15_500, hour: 18))
@@ -45,7 +46,7 @@ test "a loss comes off the newest honey, unless it's weighed after the extractio
     (8_000, "Meadow clover 6000, Orchard apple 3000"),
   )
   with_server(() => {
-    (north, _) = scenes.two_crews()
+    (north, _) = two_crews()
     weigh(north, "B", [(11, 11_000), (16, on_16th), (21, 14_000)])
     _ = extract(north, 22, ["B"], into("D1", 9_000))
     expect measured("D1") == shares
@@ -66,7 +67,7 @@ test "a sample's loss counts until its own extraction, even after its neighbor's
     (27, "Orchard apple 6000, Meadow clover 4000"),
   )
   with_server(() => {
-    (north, _) = scenes.two_crews()
+    (north, _) = two_crews()
     weigh(north, "B", [(11, 11_000), (21, 15_000), (25, 15_000), (28, 12_000)])
     _ = extract(north, 22, ["C"], into("D2", 10_000))
     if extracted_on is some(day) { _ = extract(north, day, ["B"], into("D1", 7_000)) }
@@ -76,7 +77,7 @@ test "a sample's loss counts until its own extraction, even after its neighbor's
 
 test "nobody may record a weight that's under half the box's empty weight" {
   with_server(() => {
-    (north, _) = scenes.two_crews()
+    (north, _) = two_crews()
     weigh(north, "B", [(11, 13_000), (21, 15_000)])
     expect bad_field(post_weighing(north, 12, "B", 1_300)) == "grams"
     expect bad_field(post_weighing(owner(), 12, "B", 2_499)) == "grams"
@@ -94,7 +95,7 @@ test "what a refilled box holds after an hour or less on a hive is unknown, and 
   minute = each(0, 1, 60, 61)
   shares = if minute == 61 { "Meadow clover 4000" } else { "unknown 3000, Meadow clover 1000" }
   with_server(() => {
-    (north, _) = scenes.two_crews()
+    (north, _) = two_crews()
     _ = extract(north, 10, ["B"], into("D0", 7_000))
     _ = created(scenes.post_swap(north, 12, "B", "H1"))
     _ = created(post_weighing(north, 12, "B", 8_000, minute: minute))
@@ -113,7 +114,7 @@ test "that hour is all of a box's time on hives, and only follows an extraction"
 ) {
   set_time_limit(5m)
   with_server(() => {
-    (north, _) = scenes.two_crews()
+    (north, _) = two_crews()
     _ = extract(north, 10, ["B"], into("D0", 7_000))
     if is_weighed_empty { weigh(north, "B", [(11, 5_000)]) }
     for at, minutes in stays {
