@@ -1,11 +1,8 @@
 import keys
 import tasks
-import server/db { Schema }
 import server/scenarios { TestClient }
-import server/test_db
 import ./database
-import ./main
-import ./scenes { created, owner, server_keys, with_server, with_token }
+import ./scenes { created, owner, server_keys, with_server, with_token, with_upgrade }
 
 with scenarios
 with Keys, keys.KeyChecks = server_keys()
@@ -20,7 +17,7 @@ test "the first owner isn't given a new token, since that couldn't end the one i
 
 test "a token that the first owner was given by an older build no longer works" {
   old_token: Sql = "update account set token_hash = sha256('an-old-token')"
-  test_db.run(main.main, database.Migrations.steps[..16], inserts: [old_token], () => {
+  with_upgrade(database.end_first_owners_stored_token, [old_token], () => {
     expect with_token("old", "an-old-token").get("/sites").status() == 401
   })
 }

@@ -172,91 +172,108 @@ pub Migrations is db.Schema {
         create table price (flower text primary key, cents_per_kg bigint not null)
         """,
     ),
-    // Older reviews are given all of their drum's extractions, so that no status changes.
-    db.step(
-      "add_review_extraction_ids",
-      """
-        alter table review add column extraction_ids bigint[] not null default array[]::bigint[];
-        update review set extraction_ids =
-          array(select extraction_id from pour where pour.drum_id = review.drum_id)
-        """,
-    ),
-    // Fingerprints now end with their extractions' ids, so nothing reads extraction_ids after this.
-    // The last step may have given a review pours that it never saw. If its lists don't line up,
-    // it's left as it is, and its drum is held again.
-    db.step(
-      "name_extractions_in_fingerprints",
-      """
-        update review set fingerprints = named.fingerprints
-        from (
-          select review.id, array_agg(
-            case when strpos(fingerprint, '-') > 0 then fingerprint
-              else concat_ws('-', fingerprint, extraction_id) end
-            order by place) as fingerprints
-          from review, unnest(fingerprints, array(select unnest(extraction_ids) order by 1))
-            with ordinality as hold (fingerprint, extraction_id, place)
-          where fingerprint is not null
-          group by review.id
-          having bool_and(split_part(fingerprint, '-', 2) in ('', concat(extraction_id)))
-        ) named
-        where named.id = review.id
-        """,
-    ),
-    // The first owner's only token is the setting OWNER_TOKEN.
-    db.step(
-      "end_first_owners_stored_token",
-      """
-        update account set token_hash = null where id = 1;
-        alter table account add check (id <> 1 or token_hash is null)
-        """,
-    ),
-    // Stored names have to match new ones. If a flower has prices under several spellings, only one
-    // can be renamed, and the rest stay in the list for the owner to remove.
-    db.step(
-      "plain_spaces_in_flowers",
-      """
-        create table renamed_flower as
-          select flower as old_name, regexp_replace(flower,
-            '[\\s\\u0085\\u00a0\\u1680\\u2000-\\u200a\\u2028\\u2029\\u202f\\u205f\\u3000]+',
-            ' ', 'g') as new_name
-          from (select flower from bloom
-            union select flower from requirement union select flower from price) named;
-        update bloom set flower = new_name from renamed_flower where flower = old_name;
-        update requirement set flower = new_name from renamed_flower where flower = old_name;
-        update price set flower = new_name
-        from (
-          select new_name, min(old_name) as old_name
-          from renamed_flower join price on flower = old_name
-          group by new_name having not bool_or(old_name = new_name)
-        ) free
-        where flower = old_name;
-        drop table renamed_flower
-        """,
-    ),
-    // src/holds.stet locks these two rows. No extraction is dated after last_extraction.at, which
-    // is set at the commit so that it's locked briefly.
-    db.step(
-      "create_hold_turn_and_last_extraction",
-      """
-        create table hold_turn (taken bigint not null);
-        insert into hold_turn values (0);
-        create table last_extraction (at timestamptz not null);
-        create function note_extraction() returns trigger language plpgsql as $$
-          begin update last_extraction set at = new.at where at < new.at; return null; end $$;
-        create constraint trigger note_extraction after insert or update on extraction
-          deferrable initially deferred for each row execute function note_extraction();
-        insert into last_extraction select coalesce(max(at), '-infinity') from extraction
-        """,
-    ),
-    // A drum used to outlast its honey if a crew erased it while it was held or rejected.
-    db.step(
-      "free_erased_drums_tags",
-      "delete from drum where not exists (select 1 from pour where pour.drum_id = drum.id)",
-    ),
-    // Nothing says who ended the older feedings.
-    db.step(
-      "add_feeding_ended_by",
-      "alter table feeding add column ended_by bigint references account",
-    ),
+    add_review_extraction_ids,
+    name_extractions_in_fingerprints,
+    end_first_owners_stored_token,
+    plain_spaces_in_flowers,
+    create_hold_turn_and_last_extraction,
+    free_erased_drums_tags,
+    add_feeding_ended_by,
   ]
 }
+
+// ## Upgrades
+// These meet rows that an older build wrote. Each has a name, so that a test can start before it.
+
+// Older reviews are given all of their drum's extractions, so that no status changes.
+pub const add_review_extraction_ids = db.step(
+  "add_review_extraction_ids",
+  """
+    alter table review add column extraction_ids bigint[] not null default array[]::bigint[];
+    update review set extraction_ids =
+      array(select extraction_id from pour where pour.drum_id = review.drum_id)
+    """,
+)
+
+// Fingerprints now end with their extractions' ids, so nothing reads extraction_ids after this.
+// The last step may have given a review pours that it never saw. If its lists don't line up,
+// it's left as it is, and its drum is held again.
+pub const name_extractions_in_fingerprints = db.step(
+  "name_extractions_in_fingerprints",
+  """
+    update review set fingerprints = named.fingerprints
+    from (
+      select review.id, array_agg(
+        case when strpos(fingerprint, '-') > 0 then fingerprint
+          else concat_ws('-', fingerprint, extraction_id) end
+        order by place) as fingerprints
+      from review, unnest(fingerprints, array(select unnest(extraction_ids) order by 1))
+        with ordinality as hold (fingerprint, extraction_id, place)
+      where fingerprint is not null
+      group by review.id
+      having bool_and(split_part(fingerprint, '-', 2) in ('', concat(extraction_id)))
+    ) named
+    where named.id = review.id
+    """,
+)
+
+// The first owner's only token is the setting OWNER_TOKEN.
+pub const end_first_owners_stored_token = db.step(
+  "end_first_owners_stored_token",
+  """
+    update account set token_hash = null where id = 1;
+    alter table account add check (id <> 1 or token_hash is null)
+    """,
+)
+
+// Stored names have to match new ones. If a flower has prices under several spellings, only one
+// can be renamed, and the rest stay in the list for the owner to remove.
+pub const plain_spaces_in_flowers = db.step(
+  "plain_spaces_in_flowers",
+  """
+    create table renamed_flower as
+      select flower as old_name, regexp_replace(flower,
+        '[\\s\\u0085\\u00a0\\u1680\\u2000-\\u200a\\u2028\\u2029\\u202f\\u205f\\u3000]+',
+        ' ', 'g') as new_name
+      from (select flower from bloom
+        union select flower from requirement union select flower from price) named;
+    update bloom set flower = new_name from renamed_flower where flower = old_name;
+    update requirement set flower = new_name from renamed_flower where flower = old_name;
+    update price set flower = new_name
+    from (
+      select new_name, min(old_name) as old_name
+      from renamed_flower join price on flower = old_name
+      group by new_name having not bool_or(old_name = new_name)
+    ) free
+    where flower = old_name;
+    drop table renamed_flower
+    """,
+)
+
+// src/holds.stet locks these two rows. No extraction is dated after last_extraction.at, which
+// is set at the commit so that it's locked briefly.
+pub const create_hold_turn_and_last_extraction = db.step(
+  "create_hold_turn_and_last_extraction",
+  """
+    create table hold_turn (taken bigint not null);
+    insert into hold_turn values (0);
+    create table last_extraction (at timestamptz not null);
+    create function note_extraction() returns trigger language plpgsql as $$
+      begin update last_extraction set at = new.at where at < new.at; return null; end $$;
+    create constraint trigger note_extraction after insert or update on extraction
+      deferrable initially deferred for each row execute function note_extraction();
+    insert into last_extraction select coalesce(max(at), '-infinity') from extraction
+    """,
+)
+
+// A drum used to outlast its honey if a crew erased it while it was held or rejected.
+pub const free_erased_drums_tags = db.step(
+  "free_erased_drums_tags",
+  "delete from drum where not exists (select 1 from pour where pour.drum_id = drum.id)",
+)
+
+// Nothing says who ended the older feedings.
+pub const add_feeding_ended_by = db.step(
+  "add_feeding_ended_by",
+  "alter table feeding add column ended_by bigint references account",
+)

@@ -3,14 +3,11 @@ import json
 import keys
 import sql
 import tasks
-import server/db { Schema }
 import server/scenarios { TestClient }
-import server/test_db
 import ./database
-import ./main
 import ./scenes {
   created, expect_needs_owner, extract, holds_on, into, owner, post_extraction, post_feeding,
-  post_swap, review, server_keys, status, with_server,
+  post_swap, review, server_keys, status, with_server, with_upgrade,
 }
 import ./seasons { fill_held_drum, two_crews }
 
@@ -88,7 +85,7 @@ const old_drums: Sql = """
   """
 
 test "an upgrade frees the tags that crews had erased, and keeps every other drum's review" {
-  test_db.run(main.main, database.Migrations.steps[..19], inserts: [old_drums], () => {
+  with_upgrade(database.free_erased_drums_tags, [old_drums], () => {
     crew = scenes.equipped_crew()
     _ = created(post_extraction(crew, 22, ["B1"], [into("D1", 900), into("D2", 100)]))
     for drum in ["D1", "D2"] {

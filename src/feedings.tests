@@ -1,13 +1,10 @@
 import keys
 import sql
-import server/db { Schema }
 import server/scenarios
-import server/test_db
 import ./database
-import ./main
 import ./scenes {
   bad_field, created, equipped_crew, owner, post_feeding, post_feeding_end, server_keys,
-  with_server,
+  with_server, with_upgrade,
 }
 import ./seasons { two_crews }
 
@@ -70,7 +67,7 @@ const old_feeding: Sql = """
   """
 
 test "a feeding that was ended before the upgrade names nobody, until it's ended again" {
-  test_db.run(main.main, database.Migrations.steps[..19], inserts: [old_feeding], () => {
+  with_upgrade(database.add_feeding_ended_by, [old_feeding], () => {
     expect not owner().get("/feedings").contains("ended_by")
     expect post_feeding_end(scenes.add_crew("ann"), 1, 4).text_at("code") == "already_ended"
     expect post_feeding_end(scenes.add_account("cy", "owner"), 1, 5).status() == 204

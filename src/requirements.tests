@@ -1,12 +1,10 @@
 import json
 import keys
-import server/db { Schema }
 import server/scenarios
-import server/test_db
 import ./database
-import ./main
 import ./scenes {
   bad_field, created, into, owner, post_extraction, post_feeding, server_keys, with_server,
+  with_upgrade,
 }
 import ./seasons { fill_clover_drum, work_season }
 
@@ -81,7 +79,7 @@ const old_flowers: Sql = """
   """
 
 test "flowers that were stored with other spaces are renamed, and no price is lost" {
-  test_db.run(main.main, database.Migrations.steps[..17], inserts: [old_flowers], () => {
+  with_upgrade(database.plain_spaces_in_flowers, [old_flowers], () => {
     for path in ["/blooms", "/requirements", "/prices"] {
       expect owner().get(path).text_at("items.0.flower") == "red clover"
     }

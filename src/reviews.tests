@@ -1,14 +1,11 @@
 import keys
 import sql
 import tasks
-import server/db { Schema }
 import server/scenarios { TestClient }
-import server/test_db
 import ./database
-import ./main
 import ./scenes {
   created, holds_on, into, owner, post_extraction, post_feeding, post_review, post_swap, review,
-  server_keys, status, with_server,
+  server_keys, status, with_server, with_upgrade,
 }
 import ./seasons { work_season }
 
@@ -99,14 +96,13 @@ const old_release: Sql = """
   """
 
 test "a release from before reviews named their extractions still stands" {
-  old_steps = database.Migrations.steps[..14]
-  test_db.run(main.main, old_steps, inserts: [old_release], () => {
+  with_upgrade(database.add_review_extraction_ids, [old_release], () => {
     expect status("D1") == "released"
   })
 }
 
 test "a crew can't lift the hold on a drum from before the upgrade that forbade it" {
-  test_db.run(main.main, database.Migrations.steps[..14], inserts: [old_release], () => {
+  with_upgrade(database.add_review_extraction_ids, [old_release], () => {
     crew = scenes.add_crew("ann")
     _ = created(post_swap(crew, 4, "B1", none))
     expect post_swap(crew, 2, "B1", none).text_at("code") == "lifts_hold"
@@ -140,8 +136,7 @@ test "a release from before fingerprints named their extractions covers just wha
     (given_both, 1, "held", "held"),
   )
 
-  old_steps = database.Migrations.steps[..15]
-  test_db.run(main.main, old_steps, inserts: [old_release, old_top_up, review], () => {
+  with_upgrade(database.name_extractions_in_fingerprints, [old_release, old_top_up, review], () => {
     expect status("D1") == before_erasing
     expect owner().delete("/extractions/{erased}").status() == 204
     expect status("D1") == after_erasing

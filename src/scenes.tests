@@ -2,6 +2,7 @@
 // simulated network and a clock that starts on 2027-03-01.
 import json
 import keys { FakeKeys }
+import sql
 import time
 import server/db { Schema }
 import server/scenarios { Reply, TestClient, as_user }
@@ -17,6 +18,14 @@ pub fn server_keys() -> FakeKeys {
 }
 
 pub fn with_server(scene: fn()) { test_db.run(main.main, database.Migrations.steps, scene) }
+
+// Starts the server on a database that has these rows, and was left just before that migration.
+pub fn with_upgrade(first_step: db.Step, old_rows: [Sql], scene: fn()) {
+  steps = database.Migrations.steps
+  first = steps.find_where(step => step.statement() == first_step.statement())
+    else panic("that isn't one of the migrations")
+  test_db.run(main.main, steps[..first], inserts: old_rows, scene)
+}
 
 pub fn with_token(name: Str, token: Str) -> TestClient {
   as_user(name).with_header("authorization", "Bearer {token}")
