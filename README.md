@@ -167,6 +167,6 @@ No proof says that the records are true, or takes account of one that was erased
 | The code that erases a move, swap, weighing, feeding or extraction makes a check on the caller. That check looks up an account, and only lets that account or an owner through. | That a crew never erases another account's record is only tested. The proof doesn't show that the account is the one that made this record, or that a refused erasure changes nothing. |
 | Apart from those five erasures, every `PUT` and `DELETE` route is for an owner alone, and so is every route for accounts, reviews, requirements, payments, prices or returns. | This goes by a route's name. Telling who is calling, and whether they're an owner, is only tested. So are the rules that a replaced token stops working, and that no reply to a crew depends on payments, prices or buyers. |
 
-That only an owner can make a held drum saleable isn't proved. The server checks it on every record or erasure from a crew that could bear on one. That check is tested by examples and races in src/lifted_holds.tests, and in src/carried_syrup.tests by having the owner repeat each request that a crew is refused. That a crew never erases honey from a held, released or rejected drum isn't proved either. It's checked on each erasure, and tested by examples and races in src/erased_drums.tests, and by drawn records in src/carried_syrup.tests.
+That only an owner can make a held drum saleable isn't proved. The server checks it on every record or erasure from a crew that could bear on one. That check is tested by examples and races in src/lifted_holds.tests, and in src/drawn_holds.tests by having the owner repeat each request that a crew is refused. That a crew never erases honey from a held, released or rejected drum isn't proved either. It's checked on each erasure, and tested by examples and races in src/erased_drums.tests, and by drawn records in src/drawn_holds.tests.
 
-Random records are also sent through the server, in any order and with erasures, and its replies are compared with day-by-day models. src/drawn_season.tests does that for shares and the owner's reports, to within the grams that rounding can move, src/drawn_estimates.tests for estimates, and src/carried_syrup.tests for holds and reviews. Other tests race two writes, and crash the server as it saves an extraction. test/large_season.py runs a season of 10,000 hives through the built server, test/many_yards.py and test/many_pours.py ask it for large returns reports, and the scripts in slow/, which are run by hand, try the slowest drums, reports, estimates, late records and erasures.
+Random records are also sent through the server, in any order and with erasures, and its replies are compared with day-by-day models. src/drawn_season.tests does that for shares and the owner's reports, to within the grams that rounding can move, src/drawn_estimates.tests for estimates, and src/drawn_holds.tests for holds and reviews. Other tests race two writes, and crash the server as it saves an extraction. test/large_season.py runs a season of 10,000 hives through the built server, test/many_yards.py and test/many_pours.py ask it for large returns reports, and the scripts in slow/, which are run by hand, try the slowest drums, reports, estimates, late records and erasures.

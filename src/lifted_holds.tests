@@ -1,4 +1,4 @@
-// Only an owner's request can make a held drum saleable. src/carried_syrup.tests tries that for
+// Only an owner's request can make a held drum saleable. src/drawn_holds.tests tries that for
 // drawn records.
 import json
 import keys
