@@ -1,4 +1,5 @@
-// A crew never erases honey from a held, released or rejected drum.
+// A crew never erases honey from a held, released or rejected drum, and gets `needs_owner` if it
+// tries. An erased drum leaves nothing behind.
 import json
 import keys
 import sql
@@ -6,13 +7,20 @@ import tasks
 import server/scenarios { TestClient }
 import ./database
 import ./scenes {
-  created, expect_needs_owner, extract, holds_on, into, owner, post_extraction, post_feeding,
-  post_swap, review, server_keys, status, with_server, with_upgrade,
+  created, extract, holds_on, into, owner, post_extraction, post_feeding, post_review, post_swap,
+  refused, review, server_keys, status, with_server, with_upgrade,
 }
 import ./seasons { fill_held_drum, two_crews }
 
 with scenarios
 with Keys, keys.KeyChecks = server_keys()
+
+fn expect_needs_owner(crew: TestClient, extraction_id: Int, drum: Str) {
+  reply = refused(409, () => crew.delete("/extractions/{extraction_id}"))
+  expect reply.text_at("code") == "needs_owner"
+  expect reply.text_at("error")
+    == "drum {drum} is held, released or rejected, so the owner has to erase this"
+}
 
 test "only an owner may erase the extraction of a held, rejected or released drum" {
   with_server(() => {
@@ -27,6 +35,97 @@ test "only an owner may erase the extraction of a held, rejected or released dru
       expect status("D1") == reviewed
       expect north.get("/drums/D1").text_at("review.decision") == decision
     }
+  })
+}
+
+test "only an owner may erase the top-up that holds a drum" {
+  with_server(() => {
+    crew = fill_held_drum()
+    review("D1", "release")
+    _ = extract(crew, 21, ["B3"], into("D2", 12_000))
+    for (drum, day, lifted) in [("D1", 23, "released"), ("D2", 24, "clear")] {
+      id = extract(crew, day, ["B2"], into(drum, 12_000, top_up: true))
+      expect_needs_owner(crew, id, drum)
+      expect owner().delete("/extractions/{id}").status() == 204
+      expect status(drum) == lifted
+    }
+  })
+}
+
+test "only an owner may erase the earlier extraction that changed a released drum's evidence" {
+  with_server(() => {
+    crew = fill_held_drum(day: 30)
+    _ = created(post_swap(crew, 22, "B1", "H1"))
+    _ = created(post_feeding(crew, "H1", 24, 25))
+    review("D1", "release")
+    id = extract(crew, 21, ["B1"], into("D2", 12_000))
+    expect_needs_owner(crew, id, "D2")
+  })
+}
+
+test "a crew can't erase a rejected drum, even once its syrup has been erased" {
+  with_server(() => {
+    crew = fill_held_drum()
+    review("D1", "reject")
+    expect crew.delete("/feedings/1").status() == 204
+    expect_needs_owner(crew, 1, "D1")
+    expect status("D1") == "rejected"
+
+    review("D1", "release")
+    expect status("D1") == "clear"
+  })
+}
+
+test "a crew may clear a released drum and then erase it, with the review that any crew could read" {
+  with_server(() => {
+    (north, south) = two_crews()
+    _ = created(post_feeding(north, "H1", 3, 5))
+    _ = extract(north, 22, ["B"], into("D1", 10_000))
+    release = json.object().put("decision", "release").put("fingerprints", holds_on("D1"))
+    _ = created(owner().post("/drums/D1/reviews", release.put("note", "lab").finish()))
+    expect south.get("/drums/D1").text_at("review.note") == "lab"
+
+    expect north.delete("/feedings/1").status() == 204
+    expect status("D1") == "clear"
+    expect north.delete("/extractions/1").status() == 204
+    expect north.get("/drums/D1").status() == 404
+
+    _ = created(post_extraction(north, 22, ["B"], [into("D1", 10_000)]))
+    expect status("D1") == "clear" and not north.get("/drums/D1").contains("review")
+  })
+}
+
+// ## Once a drum has been erased
+
+test "a fed box's drum that the owner erases is held again when it's recorded anew" {
+  decision: Str? = each(none, "release", "reject")
+  with_server(() => {
+    crew = fill_held_drum()
+    if decision is some(made) { review("D1", made) }
+    _ = created(owner().post("/requirements", `{"buyer":"Acme","flower":"fern","min_percent":1}`))
+    expect owner().delete("/extractions/1").status() == 204
+
+    expect crew.get("/drums/D1").status() == 404
+      and post_review("D1", "release", []).status() == 404
+    for path in ["/extractions", "/drums", "/requirements/1/drums"] {
+      expect owner().get(path).int_at("items.size") == 0
+    }
+
+    expect scenes.bad_field(post_extraction(crew, 21, ["B1"], [into("D1", 12_000, top_up: true)]))
+      == "drums[0]"
+    _ = extract(crew, 21, ["B1"], into("D1", 12_000))
+    expect status("D1") == "held"
+  })
+}
+
+test "clean honey is clear under the tag of a held or released drum that was erased" {
+  is_released = each(true, false)
+  with_server(() => {
+    crew = fill_held_drum()
+    if is_released { review("D1", "release") }
+    expect owner().delete("/extractions/1").status() == 204
+    _ = extract(crew, 21, ["B3"], into("D1", 12_000))
+    expect status("D1") == "clear"
   })
 }
 
@@ -54,25 +153,6 @@ test "an erased drum's tag is free, and a crew may erase a record if all its dru
   })
 }
 
-test "a crew may clear a released drum and then erase it, with the review that any crew could read" {
-  with_server(() => {
-    (north, south) = two_crews()
-    _ = created(post_feeding(north, "H1", 3, 5))
-    _ = extract(north, 22, ["B"], into("D1", 10_000))
-    release = json.object().put("decision", "release").put("fingerprints", holds_on("D1"))
-    _ = created(owner().post("/drums/D1/reviews", release.put("note", "lab").finish()))
-    expect south.get("/drums/D1").text_at("review.note") == "lab"
-
-    expect north.delete("/feedings/1").status() == 204
-    expect status("D1") == "clear"
-    expect north.delete("/extractions/1").status() == 204
-    expect north.get("/drums/D1").status() == 404
-
-    _ = created(post_extraction(north, 22, ["B"], [into("D1", 10_000)]))
-    expect status("D1") == "clear" and not north.get("/drums/D1").contains("review")
-  })
-}
-
 // A crew's erasure once left the rows of a held drum and a rejected one, with no honey.
 const old_drums: Sql = """
   insert into drum (tag) values ('D1'), ('D2'), ('Full');
@@ -97,6 +177,21 @@ test "an upgrade frees the tags that crews had erased, and keeps every other dru
 }
 
 // ## A crew's erasure that's already on its way
+
+test "a rejection that races a crew's erasure of its drum is kept" {
+  set_time_limit(5m)
+  with_server(() => {
+    crew = fill_held_drum()
+    review("D1", "release")
+    seen = holds_on("D1")
+    statuses = simulate(only: [], () => tasks.map_index(2, i => {
+      if i == 0 { return crew.delete("/extractions/1").status() }
+      post_review("D1", "reject", seen).status()
+    }))
+
+    expect statuses == [409, 201] and status("D1") == "rejected"
+  })
+}
 
 // Each of these holds D1, which was clear.
 type Rival = feeding | later_end | swap | erased_swap | top_up

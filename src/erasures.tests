@@ -1,4 +1,5 @@
-// A crew may erase its own records. src/lifted_holds.tests tries those that bear on a hold.
+// A crew may erase its own records. src/lifted_holds.tests tries those that bear on a hold, and
+// src/erased_drums.tests the extractions whose drums aren't clear.
 import keys
 import tasks
 import server/scenarios { TestClient }

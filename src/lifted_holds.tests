@@ -5,8 +5,8 @@ import keys
 import tasks
 import server/scenarios { Reply, TestClient }
 import ./scenes {
-  created, extract, holds_on, into, may, owner, post_extraction, post_feeding, post_feeding_end,
-  post_review, post_swap, refused, review, server_keys, status, with_server,
+  created, extract, into, may, owner, post_extraction, post_feeding, post_feeding_end, post_swap,
+  refused, review, server_keys, status, with_server,
 }
 import ./seasons { fill_held_drum, take_both_off }
 
@@ -194,91 +194,6 @@ test "two crews can't lift a hold by erasing their feedings at the same time" {
 
     expect replies.map(reply => reply.status()).sorted() == [204, 409]
     expect status("D1") == "held"
-  })
-}
-
-test "only an owner may erase the top-up that holds a drum" {
-  with_server(() => {
-    crew = fill_held_drum()
-    review("D1", "release")
-    _ = extract(crew, 21, ["B3"], into("D2", 12_000))
-    for (drum, day, lifted) in [("D1", 23, "released"), ("D2", 24, "clear")] {
-      id = extract(crew, day, ["B2"], into(drum, 12_000, top_up: true))
-      scenes.expect_needs_owner(crew, id, drum)
-      expect owner().delete("/extractions/{id}").status() == 204
-      expect status(drum) == lifted
-    }
-  })
-}
-
-test "only an owner may erase the earlier extraction that changed a released drum's evidence" {
-  with_server(() => {
-    crew = fill_held_drum(day: 30)
-    _ = created(post_swap(crew, 22, "B1", "H1"))
-    _ = created(post_feeding(crew, "H1", 24, 25))
-    review("D1", "release")
-    id = extract(crew, 21, ["B1"], into("D2", 12_000))
-    scenes.expect_needs_owner(crew, id, "D2")
-  })
-}
-
-test "a fed box's drum that the owner erases is held again when it's recorded anew" {
-  decision: Str? = each(none, "release", "reject")
-  with_server(() => {
-    crew = fill_held_drum()
-    if decision is some(made) { review("D1", made) }
-    _ = created(owner().post("/requirements", `{"buyer":"Acme","flower":"fern","min_percent":1}`))
-    expect owner().delete("/extractions/1").status() == 204
-
-    expect crew.get("/drums/D1").status() == 404
-      and post_review("D1", "release", []).status() == 404
-    for path in ["/extractions", "/drums", "/requirements/1/drums"] {
-      expect owner().get(path).int_at("items.size") == 0
-    }
-
-    expect scenes.bad_field(post_extraction(crew, 21, ["B1"], [into("D1", 12_000, top_up: true)]))
-      == "drums[0]"
-    _ = extract(crew, 21, ["B1"], into("D1", 12_000))
-    expect status("D1") == "held"
-  })
-}
-
-test "a crew can't erase a rejected drum, even once its syrup has been erased" {
-  with_server(() => {
-    crew = fill_held_drum()
-    review("D1", "reject")
-    expect crew.delete("/feedings/1").status() == 204
-    scenes.expect_needs_owner(crew, 1, "D1")
-    expect status("D1") == "rejected"
-
-    review("D1", "release")
-    expect status("D1") == "clear"
-  })
-}
-
-test "a tag keeps no hold if an owner erased its drum" {
-  is_released = each(true, false)
-  with_server(() => {
-    crew = fill_held_drum()
-    if is_released { review("D1", "release") }
-    expect owner().delete("/extractions/1").status() == 204
-    _ = extract(crew, 21, ["B3"], into("D1", 12_000))
-    expect status("D1") == "clear"
-  })
-}
-
-test "a rejection that races a crew's erasure of its drum is kept" {
-  set_time_limit(5m)
-  with_server(() => {
-    crew = fill_held_drum()
-    review("D1", "release")
-    seen = holds_on("D1")
-    statuses = simulate(only: [], () => tasks.map_index(2, i => {
-      if i == 0 { return crew.delete("/extractions/1").status() }
-      post_review("D1", "reject", seen).status()
-    }))
-
-    expect statuses == [409, 201] and status("D1") == "rejected"
   })
 }
 

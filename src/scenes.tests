@@ -228,13 +228,6 @@ pub fn refused(with_status: Int, send: fn() -> Reply) -> Reply {
   reply
 }
 
-pub fn expect_needs_owner(crew: TestClient, extraction_id: Int, drum: Str) {
-  reply = refused(409, () => crew.delete("/extractions/{extraction_id}"))
-  expect reply.text_at("code") == "needs_owner"
-  expect reply.text_at("error")
-    == "drum {drum} is held, released or rejected, so the owner has to erase this"
-}
-
 // For drawn steps: one of the records so far, counting round again if there are fewer.
 pub type Pick = Int where 0 <= it < 6
 
