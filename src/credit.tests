@@ -1,5 +1,5 @@
 import ./history { Arrival, Bloom }
-import ./samples { amounts, apple, bare_orchard, clover, day, new_box, place, season, weigh }
+import ./fixtures { amounts, apple, bare_orchard, clover, day, new_box, place, season, weigh }
 
 // A box that goes on H1 on day 10, and is weighed empty.
 fn started_box() -> Fill {

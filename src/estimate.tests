@@ -1,6 +1,6 @@
 import ./flow { Reading }
 import ./history { Fill }
-import ./samples { amounts, apple, bare_orchard, clover, day, new_box, place, season, weigh }
+import ./fixtures { amounts, apple, bare_orchard, clover, day, new_box, place, season, weigh }
 import ./tank { Draw }
 
 // From day 0 to day 99, the orchard and the meadow give this many grams in each ten days.

@@ -1,4 +1,4 @@
-import ./samples { day }
+import ./fixtures { day }
 
 test "a change to any part of the evidence changes its fingerprint" {
   seen = Exposure { box: "B1", hive: "H1", feeding_id: 1, from: day(3), until: day(5) }

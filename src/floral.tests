@@ -1,4 +1,4 @@
-import ./samples { apple, bare_orchard, clover, drum_of, reviewed }
+import ./fixtures { apple, bare_orchard, clover, drum_of, reviewed }
 
 fn verdict(candidate: Drum) -> Verdict { assess(candidate, "clover", 70).verdict }
 

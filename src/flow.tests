@@ -1,5 +1,5 @@
 import ./history { Feeding }
-import ./samples { day, new_box, place, season }
+import ./fixtures { day, new_box, place, season }
 
 const orchard = 1
 const meadow = 2

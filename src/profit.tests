@@ -1,4 +1,4 @@
-import ./samples { apple, bare_orchard, clover, day, drum_of, reviewed }
+import ./fixtures { apple, bare_orchard, clover, day, drum_of, reviewed }
 
 // Apple honey sells for 900 cents a kilogram, and any other for 400.
 fn orchard_return(

@@ -1,4 +1,4 @@
-import ./samples { day, new_box, place }
+import ./fixtures { day, new_box, place }
 
 // A box that's on H1 from day 10, and on H2 from day 20.
 fn swapped_box() -> Fill {

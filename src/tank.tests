@@ -1,5 +1,5 @@
 import ./history { Feeding }
-import ./samples { amounts, apple, clover, day, new_box, place, season, weigh }
+import ./fixtures { amounts, apple, clover, day, new_box, place, season, weigh }
 
 // A box that gains this much on a hive between days 10 and 20.
 fn filled_box(box: Str, hive: Text, grams: Int) -> Fill {
