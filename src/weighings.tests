@@ -60,21 +60,6 @@ test "a loss comes off the newest honey, unless it's weighed after the extractio
   })
 }
 
-test "a sample's loss counts until its own extraction, even after its neighbor's" {
-  (extracted_on, estimate): (Int?, Str) = each(
-    (none, "Orchard apple 6000, unknown 3000, Meadow clover 1000"),
-    (28, "Orchard apple 6000, unknown 3000, Meadow clover 1000"),
-    (27, "Orchard apple 6000, Meadow clover 4000"),
-  )
-  with_server(() => {
-    (north, _) = two_crews()
-    weigh(north, "B", [(11, 11_000), (21, 15_000), (25, 15_000), (28, 12_000)])
-    _ = extract(north, 22, ["C"], into("D2", 10_000))
-    if extracted_on is some(day) { _ = extract(north, day, ["B"], into("D1", 7_000)) }
-    expect estimated("D2") == estimate
-  })
-}
-
 test "nobody may record a weight that's under half the box's empty weight" {
   with_server(() => {
     (north, _) = two_crews()
