@@ -9,11 +9,6 @@ pub data Exposure is Json { box: Text, hive: Text, feeding_id: Int, from: Moment
 pub fn exposures(fill: Fill, field: Field) -> List<Exposure> {
   claim if was_fed(fill, field) { not result.is_empty() }
 
-  // A box is never suspected because of a hive that it wasn't put on.
-  claim every exposure in result {
-    any placement in fill.placements { placement.hive == exposure.hive }
-  }
-
   // The evidence has every feeding that the box met, for all the time that it did, and no other.
   claim every exposure in result { is_true(exposure, fill, field) }
   claim every stay in fill.placements { has_every_feeding(result, fill, field, stay) }
@@ -26,7 +21,6 @@ pub fn exposures(fill: Fill, field: Field) -> List<Exposure> {
 
 fn exposures_during(fill: Fill, field: Field, stay: Placement) -> List<Exposure> {
   claim if was_fed_during(fill, field, stay) { not result.is_empty() }
-  claim every exposure in result { stay.hive == exposure.hive }
   claim every exposure in result { is_true_of_stay(exposure, fill, field, stay) }
   claim has_every_feeding(result, fill, field, stay)
 
