@@ -7,7 +7,6 @@ pub type Source = unknown | site(id: Int, flower: Text?)
 pub type Amount = Int where it >= 0
 pub data Share { source: Source, amount: Amount }
 
-// The amounts are grams, unless the blend only gives proportions to `scaled_to`.
 pub type Blend { pub readonly shares: List<Share> = [], pub readonly total: Amount = 0 }
   claim @total == @shares.sum(share => share.amount)
   claim @shares.all_distinct(share => share.source)
@@ -161,9 +160,48 @@ pub fn Blend.draw(edit self, grams: Amount) -> Blend {
   drawn
 }
 
+// The sources that earned a gain, each with its part in any unit, such as the time spent there.
+pub type Earners { parts: Map<Source, Amount> = Map(), pub readonly total: Amount = 0 }
+  claim @total == @parts.values().sum()
+
+pub fn Earners.new() -> Earners { Earners {} }
+
+pub spec fn Earners.part_of(self, source: Source) -> Int { @parts.get(source) else 0 }
+pub spec fn Earners.has(self, source: Source) -> Bool { @parts.has(source) }
+
+pub fn Earners.add(edit self, source: Source, part: Amount) {
+  claim @total == (old self).total + part
+  claim every other: Source {
+    @part_of(other) == (old self).part_of(other) + if other == source { part } else { 0 }
+  }
+
+  claim every other: Source { @has(other) == (other == source or (old self).has(other)) }
+
+  @parts.get_or_insert(source, 0) += part
+  @total += part
+}
+
+// Gives each source its part of `grams` of honey, rounded by less than a gram.
+fn Earners.divide(self, grams: Amount) -> Blend {
+  require @total > 0
+  claim result.total == grams
+  claim every source: Source { result.has(source) == @has(source) }
+  claim every source: Source {
+    is_in_proportion(result.amount_of(source), grams, @part_of(source), @total)
+  } by {
+    if @parts.keys().find(source) is some(at) { has_one_share(result, at) }
+  }
+
+  sources = @parts.keys()
+  amounts = decimal.split_by_weights(grams, @parts.values().map(part => Int(part)))
+    else panic("no part is negative, and one is positive")
+  shares = List.filled_by(sources.size, at => Share { source: sources[at], amount: amounts[at] })
+  Blend { shares, total: grams }
+}
+
 // Brings the blend to a weight that was measured. A loss comes out of every source in proportion.
 // A gain is divided in the proportions of `earners`, or is unknown if there are none.
-pub fn Blend.reweigh(edit self, grams: Amount, earners: Blend) {
+pub fn Blend.reweigh(edit self, grams: Amount, earners: Earners = Earners()) {
   claim @total == grams
   claim every source: Source {
     if @has(source) {
@@ -179,7 +217,7 @@ pub fn Blend.reweigh(edit self, grams: Amount, earners: Blend) {
       source,
       old self,
       grams,
-      earners.amount_of(source),
+      earners.part_of(source),
       earners.total,
     )
   }
@@ -196,7 +234,7 @@ pub fn Blend.reweigh(edit self, grams: Amount, earners: Blend) {
   if gain < 0 {
     self = @scaled_to(grams)
   } else if earners.total > 0 {
-    @mix_in(earners.scaled_to(gain))
+    @mix_in(earners.divide(gain))
   } else {
     @add(:unknown, gain)
   }

@@ -156,6 +156,25 @@ spec fn time_at(fill: Fill, field: Field, source: Source, from: Moment, until: M
   )
 }
 
+// Whether these stretches add up to the box's time on hives, and to its time at each source.
+spec fn covers(found: [Stretch], fill: Fill, field: Field, from: Moment, until: Moment) -> Bool {
+  micros_in(found) == time_on_hives(fill, from, until) and every source: Source {
+    micros_at(found, source) == time_at(fill, field, source, from, until)
+  }
+}
+
+spec fn micros_in(found: [Stretch]) -> Int {
+  found.sum(stretch => stretch.until.micros() - stretch.from.micros())
+}
+
+spec fn micros_at(found: [Stretch], source: Source) -> Int {
+  found.sum(stretch => if stretch.source == source {
+    stretch.until.micros() - stretch.from.micros()
+  } else {
+    0
+  })
+}
+
 // An extraction takes a box off its hive, so only the swaps since then count.
 spec fn is_in_force(fill: Fill, placement: Placement, time: Moment) -> Bool {
   fill.is_current(placement, time)

@@ -50,7 +50,7 @@ fn reassign(poured: [Pour], expected: Blend) -> List<Blend> {
   unknown_grams = poured.sum(pour => pour.honey.total) - estimates.sum(known => known.total)
 
   var stirred = copy expected
-  stirred.reweigh(unknown_grams, earners: Blend())
+  stirred.reweigh(unknown_grams)
   for at, pour in poured {
     grams = pour.honey.total - estimates[at].total
     if grams > 0 { estimates[at].mix_in(stirred.draw(grams)) }

@@ -21,10 +21,8 @@ pub fn readings(span: Span, field: Field) -> List<Reading> {
 
   // The start counts as no heavier than the end.
   gain = max(credit.honey_grams(fill, end) - credit.honey_grams(fill, start), 0)
-  stretches = credit.stretches(fill, field, start.at, end.at)
-  time_on_hives = stretches.sum(stretch => (stretch.until - stretch.from).micros())
-  if credit.is_too_soon(fill, start.at, time_on_hives) { return [] }
-
+  stretches = credit.earning_stretches(fill, field, start.at, end.at)
+  time_on_hives = stretches.sum(stretch => stretch.micros())
   stretches.filter_map(stretch => {
     :site(site_id, _) = stretch.source else return none
     rate = gain * parts_per_gram / time_on_hives

@@ -188,7 +188,7 @@ fn stir(boxes: [Blend], drum_grams: blend.Amount) -> Blend {
     tank.mix_in(box)
   }
 
-  tank.reweigh(drum_grams, earners: Blend())
+  tank.reweigh(drum_grams)
   tank
 }
 
