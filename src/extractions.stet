@@ -29,13 +29,13 @@ pub fn add_routes(edit router: http.Router<Bearer>) {
   })
 }
 
-data Poured is Json { drum: Text, grams: Int }
+data ListedPour is Json { drum: Text, grams: Int }
 
 data Extraction is Json, Row {
   id: Int,
   at: Moment,
   boxes: List<Text>,
-  drums: json.AsText<List<Poured>>,
+  drums: json.AsText<List<ListedPour>>,
   recorded_by: Int,
 }
 

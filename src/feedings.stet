@@ -84,21 +84,21 @@ fn save_feeding(caller: Member, edit tx: Tx, guarded: Guarded, new: NewFeeding) 
 }
 
 data End is Json { ends_at: Moment }
-data Period is Row { id: Int, starts_at: Moment, ends_at: Moment?, ended_by: Int? }
+data Timing is Row { id: Int, starts_at: Moment, ends_at: Moment?, ended_by: Int? }
 
 fn end_feeding(caller: Member, edit tx: Tx, id: Int, end: End) {
-  period = error.found(tx.find<Period>(access.feedings(), id))
-  if period.ends_at is not none and not caller.may_replace_ends() {
+  timing = error.found(tx.find<Timing>(access.feedings(), id))
+  if timing.ends_at is not none and not caller.may_replace_ends() {
     fail error.conflict("that feeding already has an end", code: "already_ended")
   }
 
-  check_end(period.starts_at, end.ends_at)
+  check_end(timing.starts_at, end.ends_at)
 
   // An end that's moved later bears on drums from where it was.
-  record = Record { kind: :feeding_end(id), at: min(end.ends_at, period.ends_at else end.ends_at) }
+  record = Record { kind: :feeding_end(id), at: min(end.ends_at, timing.ends_at else end.ends_at) }
   holds.guard(edit tx, caller, record, (same, guarded) => {
-    ended = Period { ..period, ends_at: end.ends_at, ended_by: caller.account_id }
-    same.save(access.feedings_to_change(guarded), period, ended)
+    ended = Timing { ..timing, ends_at: end.ends_at, ended_by: caller.account_id }
+    same.save(access.feedings_to_change(guarded), timing, ended)
   })
 }
 
@@ -112,8 +112,8 @@ fn erase_feeding(caller: Member, edit tx: Tx, id: Int) {
   claim before Tx.must_change(_, _) { Member.check_may_erase(caller, id: id) returned _ }
 
   caller.check_may_erase(edit tx, access.feedings(), id)
-  period = row.required(tx.find<Period>(access.feedings(), id))
-  record = Record { kind: :erased_feeding(id), at: period.starts_at }
+  timing = row.required(tx.find<Timing>(access.feedings(), id))
+  record = Record { kind: :erased_feeding(id), at: timing.starts_at }
   holds.guard(edit tx, caller, record, (same, guarded) => {
     same.must_change("delete from {access.feedings_to_change(guarded)} where id = {id}")
   })

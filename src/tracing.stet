@@ -8,6 +8,7 @@ import ./drum { Drum, Review }
 import ./estimate
 import ./flow { Flows }
 import ./records
+import ./samples
 import ./tank { Pour }
 
 pub data Label is Row { id: Int, tag: Text }
@@ -52,7 +53,7 @@ pub fn untraced_drums(edit tx: Tx, labels: [Label]) -> Map<Int, Drum> {
 
 // Only one extraction's pours are in memory at a time, since each can have thousands of shares.
 pub fn each_pour(edit tx: Tx, extraction_ids: [Int], with_estimates: Bool, visit: fn(take Pour)) {
-  flows: Flows? = if with_estimates { records.load_flows(edit tx, extraction_ids) } else { none }
+  flows: Flows? = if with_estimates { samples.load_flows(edit tx, extraction_ids) } else { none }
   for id in extraction_ids {
     (extraction, field) =
       records.load(edit tx, id) else panic("the ids were read in this transaction")
