@@ -2,7 +2,7 @@
 part credit_stretches, credit_terms, credit_lemmas
 
 import ./blend { Amount, Blend, Earners, Source }
-import ./history { Arrival, Bloom, Field, Fill, Placement, Weighing }
+import ./history { Arrival, Bloom, Field, Fill, Placement, Stays, Weighing }
 
 // Returns the honey that was in the box at its last weighing. What it gained after that is only
 // seen in the drums.
@@ -58,8 +58,8 @@ pub fn weighed_honey(fill: Fill, field: Field) -> Blend {
     invariant is_right_so_far(honey, fill, field, weighings, at)
 
     spec before = honey
-    earners = time_by_source(earning_stretches(fill, field, last_measured, weighing.at))
-    honey.reweigh(honey_grams(fill, weighing), earners)
+    earners = time_by_source(earning_stretches(fill.stays(), field, last_measured, weighing.at))
+    honey.reweigh(weighing.honey_grams(fill.empty_grams), earners)
     proof a_gain_keeps_it_right(honey, before, earners, fill, field, at)
     last_measured = weighing.at
   }
@@ -73,31 +73,31 @@ const time_to_weigh = 1h
 // Returns the time on hives that earns what a box gained between being measured and its next
 // weighing. If there's none, the gain is unknown.
 pub fn earning_stretches(
-  fill: Fill,
+  stays: Stays,
   field: Field,
   last_measured: Moment?,
   weighed_at: Moment,
 ) -> List<Stretch> {
   claim every stretch in result {
     (last_measured else weighed_at) <= stretch.from < stretch.until <= weighed_at
-      and stood_at(fill, field, stretch.source, stretch.from)
+      and stood_at(stays, field, stretch.source, stretch.from)
   }
 
-  claim if has_no_ties(fill, field) and last_measured is some(from) and from <= weighed_at {
-    if fill.emptied_at == from and time_on_hives(fill, from, weighed_at) <= 1h.micros() {
+  claim if has_no_tied_places(stays, field) and last_measured is some(from) and from <= weighed_at {
+    if stays.emptied_at == from and time_on_hives(stays, from, weighed_at) <= 1h.micros() {
       result.is_empty()
     } else {
-      covers(result, fill, field, from, weighed_at)
+      covers(result, stays, field, from, weighed_at)
     }
   }
 
   // Nothing says when a new box gained what it holds at its first weighing.
   from = last_measured else return []
-  on_hives = stretches(fill, field, from, weighed_at)
+  on_hives = stretches(stays, field, from, weighed_at)
 
   // So soon after an extraction, a weighing only shows the honey that was left in the box.
   is_too_soon =
-    fill.emptied_at == from and on_hives.sum(stretch => stretch.micros()) <= time_to_weigh.micros()
+    stays.emptied_at == from and on_hives.sum(stretch => stretch.micros()) <= time_to_weigh.micros()
   prove on_hives.sum(stretch => stretch.micros()) == micros_in(on_hives)
   if is_too_soon { [] } else { on_hives }
 }
@@ -180,19 +180,14 @@ fn weighings_in_order(fill: Fill) -> List<Weighing> {
     .sorted_by(weighing => weighing.at)
 }
 
-// Wood dries and scales differ, so an empty box can weigh less than its empty weight.
-pub fn honey_grams(fill: Fill, weighing: Weighing) -> Amount {
-  max(weighing.grams - fill.empty_grams, 0)
-}
-
 // Returns the fill's time on hives that's outside its measured spans.
 pub fn unmeasured(fill: Fill, field: Field) -> List<Stretch> {
   claim every stretch in result { could_earn(fill, field, stretch.source) }
 
   began = fill.emptied_at else (fill.placements.map(each => each.at).min() else return [])
   weighings = weighings_in_order(fill)
-  last = weighings.last() else return stretches(fill, field, began, fill.extracted_at)
-  since_weighed = stretches(fill, field, last.at, fill.extracted_at)
+  last = weighings.last() else return stretches(fill.stays(), field, began, fill.extracted_at)
+  since_weighed = stretches(fill.stays(), field, last.at, fill.extracted_at)
   if fill.emptied_at is not none { return since_weighed }
-  stretches(fill, field, began, weighings[0].at) + since_weighed
+  stretches(fill.stays(), field, began, weighings[0].at) + since_weighed
 }

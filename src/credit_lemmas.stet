@@ -95,16 +95,16 @@ proof fn a_gain_keeps_it_right(
   prove every source: Source {
     every kept in weighings {
       if is_met_from(fill, field, source, kept.at) and earners.has(source) {
-        kept.at < weighing.at and honey_grams(fill, kept) <= before.total
+        kept.at < weighing.at and kept.honey_grams(fill.empty_grams) <= before.total
       }
     }
   }
 
   prove if has_no_ties(fill, field) { is_credited(honey, fill, field, weighings[..at + 1]) } by {
     if not is_just_back(fill, weighing.at) {
-      prove earners.total == time_on_hives(fill, from, weighing.at)
+      prove earners.total == time_on_hives(fill.stays(), from, weighing.at)
       prove every source: Source {
-        earners.part_of(source) == time_at(fill, field, source, from, weighing.at)
+        earners.part_of(source) == time_at(fill.stays(), field, source, from, weighing.at)
       }
     }
 
@@ -143,15 +143,18 @@ spec fn are_earners(
   from = last_measured else until
   (every source: Source {
     if earners.has(source) {
-      any time: Moment { from <= time < until and stood_at(fill, field, source, time) }
+      any time: Moment {
+        from <= time < until and stood_at(fill.stays(), field, source, time)
+      }
     }
   })
     and if has_no_ties(fill, field) and from <= until {
-      if fill.emptied_at == last_measured and time_on_hives(fill, from, until) <= 1h.micros() {
+      if fill.emptied_at == last_measured
+          and time_on_hives(fill.stays(), from, until) <= 1h.micros() {
         earners.total == 0
       } else {
-        earners.total == time_on_hives(fill, from, until) and every source: Source {
-          earners.part_of(source) == time_at(fill, field, source, from, until)
+        earners.total == time_on_hives(fill.stays(), from, until) and every source: Source {
+          earners.part_of(source) == time_at(fill.stays(), field, source, from, until)
         }
       }
     }
@@ -159,8 +162,8 @@ spec fn are_earners(
 
 // ## It's enough to look at a box just when a swap, a move or a bloom may change its source
 
-spec fn is_change(fill: Fill, field: Field, time: Moment) -> Bool {
-  any placement in fill.placements {
+spec fn is_change(stays: Stays, field: Field, time: Moment) -> Bool {
+  any placement in stays.placements {
     placement.at == time
       or (placement.hive is some(hive) and any arrival in arrivals_of(field, hive) {
         arrival.at == time or any bloom in blooms_of(field, arrival.site_id) {
@@ -170,85 +173,85 @@ spec fn is_change(fill: Fill, field: Field, time: Moment) -> Bool {
   }
 }
 
-spec fn is_steady(fill: Fill, field: Field, start: Moment, end: Moment) -> Bool {
+spec fn is_steady(stays: Stays, field: Field, start: Moment, end: Moment) -> Bool {
   every time: Moment {
-    if start < time < end { not is_change(fill, field, time) }
+    if start < time < end { not is_change(stays, field, time) }
   }
 }
 
-proof fn stays_on_hive(fill: Fill, field: Field, start: Moment, end: Moment, time: Moment) {
-  require is_steady(fill, field, start, end), start <= time < end
-  claim was_on_a_hive(fill, time) == was_on_a_hive(fill, start)
+proof fn stays_on_hive(stays: Stays, field: Field, start: Moment, end: Moment, time: Moment) {
+  require is_steady(stays, field, start, end), start <= time < end
+  claim was_on_a_hive(stays, time) == was_on_a_hive(stays, start)
 
-  prove every placement in fill.placements { is_change(fill, field, placement.at) }
+  prove every placement in stays.placements { is_change(stays, field, placement.at) }
 }
 
 proof fn stays_at_source(
-  fill: Fill,
+  stays: Stays,
   field: Field,
   source: Source,
   start: Moment,
   end: Moment,
   time: Moment,
 ) {
-  require is_steady(fill, field, start, end), start <= time < end
-  claim was_earning(fill, field, source, time) == was_earning(fill, field, source, start)
+  require is_steady(stays, field, start, end), start <= time < end
+  claim was_earning(stays, field, source, time) == was_earning(stays, field, source, start)
 
-  prove every placement in fill.placements { is_change(fill, field, placement.at) }
+  prove every placement in stays.placements { is_change(stays, field, placement.at) }
 
-  prove every placement in fill.placements {
+  prove every placement in stays.placements {
     if placement.hive is some(hive) {
       was_foraging(field, hive, source, time) == was_foraging(field, hive, source, start)
     }
   } by {
     if placement.hive is some(hive) {
-      prove every arrival in arrivals_of(field, hive) { is_change(fill, field, arrival.at) }
+      prove every arrival in arrivals_of(field, hive) { is_change(stays, field, arrival.at) }
       prove every arrival in arrivals_of(field, hive) {
         every bloom in blooms_of(field, arrival.site_id) {
-          is_change(fill, field, bloom.starts_at) and is_change(fill, field, bloom.ends_at)
+          is_change(stays, field, bloom.starts_at) and is_change(stays, field, bloom.ends_at)
         }
       }
     }
   }
 }
 
-proof fn hive_time_grows(fill: Fill, field: Field, from: Moment, start: Moment, end: Moment) {
-  require is_steady(fill, field, start, end), from <= start <= end
-  claim time_on_hives(fill, from, end)
-    == time_on_hives(fill, from, start)
-      + if was_on_a_hive(fill, start) { end.micros() - start.micros() } else { 0 }
+proof fn hive_time_grows(stays: Stays, field: Field, from: Moment, start: Moment, end: Moment) {
+  require is_steady(stays, field, start, end), from <= start <= end
+  claim time_on_hives(stays, from, end)
+    == time_on_hives(stays, from, start)
+      + if was_on_a_hive(stays, start) { end.micros() - start.micros() } else { 0 }
 
   prove every time: Moment {
-    if start <= time < end { was_on_a_hive(fill, time) == was_on_a_hive(fill, start) }
+    if start <= time < end { was_on_a_hive(stays, time) == was_on_a_hive(stays, start) }
   } by {
-    stays_on_hive(fill, field, start, end, time)
+    stays_on_hive(stays, field, start, end, time)
   }
 }
 
 proof fn source_time_grows(
-  fill: Fill,
+  stays: Stays,
   field: Field,
   source: Source,
   from: Moment,
   start: Moment,
   end: Moment,
 ) {
-  require is_steady(fill, field, start, end), from <= start <= end
-  claim time_at(fill, field, source, from, end)
-    == time_at(fill, field, source, from, start)
-      + if was_earning(fill, field, source, start) { end.micros() - start.micros() } else { 0 }
+  require is_steady(stays, field, start, end), from <= start <= end
+  claim time_at(stays, field, source, from, end)
+    == time_at(stays, field, source, from, start)
+      + if was_earning(stays, field, source, start) { end.micros() - start.micros() } else { 0 }
 
   prove every time: Moment {
     if start <= time < end {
-      was_earning(fill, field, source, time) == was_earning(fill, field, source, start)
+      was_earning(stays, field, source, time) == was_earning(stays, field, source, start)
     }
   } by {
-    stays_at_source(fill, field, source, start, end, time)
+    stays_at_source(stays, field, source, start, end, time)
   }
 }
 
 proof fn no_time_is_unknown(fill: Fill, field: Field, from: Moment, until: Moment) {
   require from < until, was_at_sites(fill, field, from, until)
-  claim time_on_hives(fill, from, until) > 0
-  claim time_at(fill, field, :unknown, from, until) == 0
+  claim time_on_hives(fill.stays(), from, until) > 0
+  claim time_at(fill.stays(), field, :unknown, from, until) == 0
 }

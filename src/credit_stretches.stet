@@ -7,37 +7,39 @@ pub data Stretch { source: Source, from: Moment, until: Moment }
 pub fn Stretch.micros(self) -> Int { (@until - @from).micros() }
 
 // Returns the box's time on hives, in order.
-fn stretches(fill: Fill, field: Field, from: Moment, until: Moment) -> List<Stretch> {
+fn stretches(stays: Stays, field: Field, from: Moment, until: Moment) -> List<Stretch> {
   claim every stretch in result {
     from <= stretch.from < stretch.until <= until
-      and stood_at(fill, field, stretch.source, stretch.from)
+      and stood_at(stays, field, stretch.source, stretch.from)
   }
 
-  claim if has_no_ties(fill, field) and from <= until { covers(result, fill, field, from, until) }
+  claim if has_no_tied_places(stays, field) and from <= until {
+    covers(result, stays, field, from, until)
+  }
 
-  ends = (changes(fill, field, from, until) + [until]).sorted()
+  ends = (changes(stays, field, from, until) + [until]).sorted()
   var found = List<Stretch>(), start = from
   prove ends.has(until)
 
   for at, end in ends {
     invariant from <= start and (start <= until or start == from)
     invariant every passed in 0..at { ends[passed] <= start }
-    invariant if has_no_ties(fill, field) { covers(found, fill, field, from, start) }
+    invariant if has_no_tied_places(stays, field) { covers(found, stays, field, from, start) }
 
     if end <= start { continue }
 
     // Nothing changes before `end`, so the source at `start` stands for all that time.
-    prove is_steady(fill, field, start, end)
-    proof hive_time_grows(fill, field, from, start, end)
+    prove is_steady(stays, field, start, end)
+    proof hive_time_grows(stays, field, from, start, end)
     prove every source: Source {
-      time_at(fill, field, source, from, end)
-        == time_at(fill, field, source, from, start)
-          + if was_earning(fill, field, source, start) { end.micros() - start.micros() } else { 0 }
+      time_at(stays, field, source, from, end)
+        == time_at(stays, field, source, from, start)
+          + if was_earning(stays, field, source, start) { end.micros() - start.micros() } else { 0 }
     } by {
-      source_time_grows(fill, field, source, from, start, end)
+      source_time_grows(stays, field, source, from, start, end)
     }
 
-    if source_at(fill, field, start) is some(source) {
+    if source_at(stays, field, start) is some(source) {
       found.push(Stretch { source, from: start, until: end })
     }
 
@@ -48,22 +50,22 @@ fn stretches(fill: Fill, field: Field, from: Moment, until: Moment) -> List<Stre
 }
 
 // Returns every time in between at which the box's source may have changed.
-fn changes(fill: Fill, field: Field, from: Moment, until: Moment) -> List<Moment> {
+fn changes(stays: Stays, field: Field, from: Moment, until: Moment) -> List<Moment> {
   claim every time in result { from < time < until }
   claim every time: Moment {
-    if from < time < until and is_change(fill, field, time) { result.has(time) }
+    if from < time < until and is_change(stays, field, time) { result.has(time) }
   }
 
   var times = List<Moment>(), site_ids = Set<Int>()
-  for placement in fill.placements { times.push(placement.at) }
+  for placement in stays.placements { times.push(placement.at) }
 
-  hives = Set.of(fill.placements.filter_map(placement => placement.hive))
-  prove every placement in fill.placements {
+  hives = Set.of(stays.placements.filter_map(placement => placement.hive))
+  prove every placement in stays.placements {
     if placement.hive is some(hive) { hives.has(hive) }
   }
 
   for hive in hives {
-    invariant every placement in fill.placements { times.has(placement.at) }
+    invariant every placement in stays.placements { times.has(placement.at) }
     invariant every done in hives {
       _rest.has(done) or every arrival in arrivals_of(field, done) {
         times.has(arrival.at) and site_ids.has(arrival.site_id)
@@ -84,7 +86,7 @@ fn changes(fill: Fill, field: Field, from: Moment, until: Moment) -> List<Moment
     }
   }
 
-  prove every placement in fill.placements {
+  prove every placement in stays.placements {
     if placement.hive is some(hive) {
       every arrival in arrivals_of(field, hive) {
         times.has(arrival.at) and site_ids.has(arrival.site_id)
@@ -112,7 +114,7 @@ fn changes(fill: Fill, field: Field, from: Moment, until: Moment) -> List<Moment
     }
   }
 
-  prove every placement in fill.placements { times.has(placement.at) }
+  prove every placement in stays.placements { times.has(placement.at) }
   prove every site_id: Int {
     if site_ids.has(site_id) {
       every bloom in blooms_of(field, site_id) {
@@ -121,37 +123,39 @@ fn changes(fill: Fill, field: Field, from: Moment, until: Moment) -> List<Moment
     }
   }
 
-  prove every placement in fill.placements {
+  prove every placement in stays.placements {
     if placement.hive is some(hive) {
       every arrival in arrivals_of(field, hive) { times.has(arrival.at) }
     }
   }
 
   prove every time: Moment {
-    if is_change(fill, field, time) { times.has(time) }
+    if is_change(stays, field, time) { times.has(time) }
   }
 
   times.filter(time => from < time < until)
 }
 
 // Returns none if the box wasn't on a hive.
-fn source_at(fill: Fill, field: Field, time: Moment) -> Source? {
-  claim if result is some(source) { stood_at(fill, field, source, time) }
-  claim if has_no_ties(fill, field) { (result is not none) == was_on_a_hive(fill, time) }
-  claim if has_no_ties(fill, field) {
-    every source: Source { (result == source) == was_earning(fill, field, source, time) }
+fn source_at(stays: Stays, field: Field, time: Moment) -> Source? {
+  claim if result is some(source) { stood_at(stays, field, source, time) }
+  claim if has_no_tied_places(stays, field) { (result is not none) == was_on_a_hive(stays, time) }
+  claim if has_no_tied_places(stays, field) {
+    every source: Source {
+      (result == source) == was_earning(stays, field, source, time)
+    }
   }
 
-  hive = try hive_at(fill, time)
+  hive = try hive_at(stays, time)
   site_id = site_at(field, hive, time) else return :unknown
   :site(site_id, flower_at(field, site_id, time))
 }
 
-fn hive_at(fill: Fill, time: Moment) -> Text? {
-  placement = try fill.placements.filter(each => each.at <= time).max_by(each => each.at)
+fn hive_at(stays: Stays, time: Moment) -> Text? {
+  placement = try stays.placements.filter(each => each.at <= time).max_by(each => each.at)
 
   // The box had to leave its hive to be extracted, even if nobody recorded that.
-  if fill.emptied_at is some(emptied) and placement.at < emptied { return none }
+  if stays.emptied_at is some(emptied) and placement.at < emptied { return none }
   placement.hive
 }
 

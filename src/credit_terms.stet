@@ -29,7 +29,7 @@ spec fn has_kept(fill: Fill, grams: Int, since: Moment) -> Bool {
 // Between its extraction and that time, the box wasn't weighed, and had at most an hour on hives.
 spec fn is_just_back(fill: Fill, time: Moment) -> Bool {
   fill.emptied_at is some(emptied)
-    and time_on_hives(fill, emptied, time) <= 1h.micros()
+    and time_on_hives(fill.stays(), emptied, time) <= 1h.micros()
     and every other in fill.weighings { not (emptied < other.at < time) }
 }
 
@@ -63,11 +63,11 @@ spec fn is_credited_since(
       source,
       before,
       honey.total,
-      part: time_at(fill, field, source, from, weighing.at),
+      part: time_at(fill.stays(), field, source, from, weighing.at),
       whole: if is_just_back(fill, weighing.at) {
         0
       } else {
-        time_on_hives(fill, from, weighing.at)
+        time_on_hives(fill.stays(), from, weighing.at)
       },
     )
   }
@@ -76,22 +76,23 @@ spec fn is_credited_since(
 // ## What it means to have visited
 
 pub spec fn could_earn(fill: Fill, field: Field, source: Source) -> Bool {
-  source is :unknown
-    or any time: Moment { fill.spans(time) and stood_at(fill, field, source, time) }
+  source is :unknown or any time: Moment {
+    fill.spans(time) and stood_at(fill.stays(), field, source, time)
+  }
 }
 
 // Whether the box first stood at this source at that time or later, if it ever did.
 spec fn is_met_from(fill: Fill, field: Field, source: Source, since: Moment) -> Bool {
   source is not :unknown and every time: Moment {
-    if fill.spans(time) and time < since { not stood_at(fill, field, source, time) }
+    if fill.spans(time) and time < since { not stood_at(fill.stays(), field, source, time) }
   }
 }
 
-spec fn stood_at(fill: Fill, field: Field, source: Source, time: Moment) -> Bool {
+spec fn stood_at(stays: Stays, field: Field, source: Source, time: Moment) -> Bool {
   :site(site_id, flower) = source else return true
   was_in_bloom = if flower is some(name) { was_blooming(field, site_id, name, time) } else { true }
-  was_in_bloom and any placement in fill.placements {
-    fill.is_current(placement, time)
+  was_in_bloom and any placement in stays.placements {
+    stays.is_current(placement, time)
       and placement.hive is some(hive)
       and hive_stood_at(field, hive, site_id, time)
   }
@@ -117,10 +118,13 @@ spec fn was_blooming(field: Field, site_id: Int, flower: Text, time: Moment) -> 
 spec fn has_no_ties(fill: Fill, field: Field) -> Bool {
   (every one in fill.weighings {
     every other in fill.weighings { one.at != other.at or one == other }
+  }) and has_no_tied_places(fill.stays(), field)
+}
+
+spec fn has_no_tied_places(stays: Stays, field: Field) -> Bool {
+  (every one in stays.placements {
+    every other in stays.placements { one.at != other.at or one == other }
   })
-    and (every one in fill.placements {
-      every other in fill.placements { one.at != other.at or one == other }
-    })
     and (every hive: Text {
       every one in arrivals_of(field, hive) {
         every other in arrivals_of(field, hive) { one.at != other.at or one == other }
@@ -144,22 +148,22 @@ spec fn blooms_of(field: Field, site_id: Int) -> [Bloom] {
 }
 
 // These two count microseconds, one at a time.
-spec fn time_on_hives(fill: Fill, from: Moment, until: Moment) -> Int {
+spec fn time_on_hives(stays: Stays, from: Moment, until: Moment) -> Int {
   range_list(from.micros(), until.micros())
-    .count(tick => Moment.checked_from_micros(tick) is some(time) and was_on_a_hive(fill, time))
+    .count(tick => Moment.checked_from_micros(tick) is some(time) and was_on_a_hive(stays, time))
 }
 
-spec fn time_at(fill: Fill, field: Field, source: Source, from: Moment, until: Moment) -> Int {
+spec fn time_at(stays: Stays, field: Field, source: Source, from: Moment, until: Moment) -> Int {
   range_list(from.micros(), until.micros()).count(
     tick => Moment.checked_from_micros(tick) is some(time)
-      and was_earning(fill, field, source, time)
+      and was_earning(stays, field, source, time)
   )
 }
 
 // Whether these stretches add up to the box's time on hives, and to its time at each source.
-spec fn covers(found: [Stretch], fill: Fill, field: Field, from: Moment, until: Moment) -> Bool {
-  micros_in(found) == time_on_hives(fill, from, until) and every source: Source {
-    micros_at(found, source) == time_at(fill, field, source, from, until)
+spec fn covers(found: [Stretch], stays: Stays, field: Field, from: Moment, until: Moment) -> Bool {
+  micros_in(found) == time_on_hives(stays, from, until) and every source: Source {
+    micros_at(found, source) == time_at(stays, field, source, from, until)
   }
 }
 
@@ -176,20 +180,20 @@ spec fn micros_at(found: [Stretch], source: Source) -> Int {
 }
 
 // An extraction takes a box off its hive, so only the swaps since then count.
-spec fn is_in_force(fill: Fill, placement: Placement, time: Moment) -> Bool {
-  fill.is_current(placement, time)
-    and if fill.emptied_at is some(emptied) { emptied <= placement.at }
+spec fn is_in_force(stays: Stays, placement: Placement, time: Moment) -> Bool {
+  stays.is_current(placement, time)
+    and if stays.emptied_at is some(emptied) { emptied <= placement.at }
 }
 
-spec fn was_on_a_hive(fill: Fill, time: Moment) -> Bool {
-  any placement in fill.placements {
-    is_in_force(fill, placement, time) and placement.hive is not none
+spec fn was_on_a_hive(stays: Stays, time: Moment) -> Bool {
+  any placement in stays.placements {
+    is_in_force(stays, placement, time) and placement.hive is not none
   }
 }
 
-spec fn was_earning(fill: Fill, field: Field, source: Source, time: Moment) -> Bool {
-  any placement in fill.placements {
-    is_in_force(fill, placement, time)
+spec fn was_earning(stays: Stays, field: Field, source: Source, time: Moment) -> Bool {
+  any placement in stays.placements {
+    is_in_force(stays, placement, time)
       and placement.hive is some(hive)
       and was_foraging(field, hive, source, time)
   }
@@ -240,7 +244,7 @@ spec fn was_measured(fill: Fill, time: Moment) -> Bool {
 spec fn was_at_sites(fill: Fill, field: Field, from: Moment, until: Moment) -> Bool {
   every time: Moment {
     if from <= time < until {
-      was_on_a_hive(fill, time) and not was_earning(fill, field, :unknown, time)
+      was_on_a_hive(fill.stays(), time) and not was_earning(fill.stays(), field, :unknown, time)
     }
   }
 }

@@ -1,6 +1,7 @@
 // How fast honey came in at each site, going by the boxes that were weighed.
+import ./blend { Amount }
 import ./credit
-import ./history { Field, Fill, Weighing }
+import ./history { Field, Placement, Stays, Weighing }
 import ./syrup
 
 // Rates are whole parts of a gram a microsecond, so that a sample leaves no trace once it has gone.
@@ -8,20 +9,26 @@ import ./syrup
 pub const parts_per_gram: i128 = 1_000_000_000_000_000_000
 
 // A box from one weighing to its next, where an extraction counts as a weighing of the empty box.
-// `fill` is the box as if it were extracted at the end, and had never been cleared of syrup.
-pub data Span { fill: Fill, start: Weighing, end: Weighing }
+// `emptied_at` is its last extraction before `end`.
+pub data Span {
+  start: Weighing,
+  end: Weighing,
+  empty_grams: Amount,
+  emptied_at: Moment?,
+  placements: List<Placement> = [],
+}
 
 // A time for which a sample was on a hive at a site.
 pub data Reading { site_id: Int, from: Moment, until: Moment, rate: i128 }
 
 // Returns nothing if the span isn't a sample.
 pub fn readings(span: Span, field: Field) -> List<Reading> {
-  Span { fill, start, end } = span
-  if syrup.exposures(fill, field).any(exposure => exposure.until >= start.at) { return [] }
+  Span { start, end, empty_grams, emptied_at, placements } = span
+  if syrup.was_met_between(placements, field, start.at, end.at) { return [] }
 
   // The start counts as no heavier than the end.
-  gain = max(credit.honey_grams(fill, end) - credit.honey_grams(fill, start), 0)
-  stretches = credit.earning_stretches(fill, field, start.at, end.at)
+  gain = max(end.honey_grams(empty_grams) - start.honey_grams(empty_grams), 0)
+  stretches = credit.earning_stretches(Stays { placements, emptied_at }, field, start.at, end.at)
   time_on_hives = stretches.sum(stretch => stretch.micros())
   stretches.filter_map(stretch => {
     :site(site_id, _) = stretch.source else return none

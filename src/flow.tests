@@ -1,17 +1,17 @@
 import ./history { Feeding }
-import ./fixtures { day, new_box, place, season }
+import ./fixtures { day, season }
 
 const orchard = 1
 const meadow = 2
 
 // A box that goes on the hive at the span's start, and holds this much honey at each end.
 fn span_on(hive: Text, from: Int, until: Int, honey_grams: (Int, Int)) -> Span {
-  var fill = Fill { ..new_box(), extracted_at: day(until) }
-  place(edit fill, from, hive)
   Span {
-    start: Weighing { at: day(from), grams: fill.empty_grams + honey_grams.0 },
-    end: Weighing { at: day(until), grams: fill.empty_grams + honey_grams.1 },
-    fill,
+    start: Weighing { at: day(from), grams: 5_000 + honey_grams.0 },
+    end: Weighing { at: day(until), grams: 5_000 + honey_grams.1 },
+    empty_grams: 5_000,
+    emptied_at: none,
+    placements: [Placement { at: day(from), hive }],
   }
 }
 
@@ -35,16 +35,16 @@ test "a loss is a gain of zero, and a box that's under its empty weight is empty
 
 test "a gain is spread over the time on hives, even at no recorded site" {
   var span = span_on("H1", 5, 45, (0, 3_000))
-  place(edit span.fill, 35, none)
+  span.placements.push(Placement { at: day(35), hive: none })
   expect grams_at(orchard, 0, 99, [span]) == 2_000 and grams_at(meadow, 0, 99, [span]) == 500
 
-  span.fill.placements.clear()
+  span.placements.clear()
   expect readings(span, season()) == []
 }
 
 test "syrup at any instant of a span spoils it, ends included" {
   var field = season(), span = span_on("H2", 10, 20, (0, 8_000))
-  span.fill.placements[0].at = day(0)
+  span.placements[0].at = day(0)
   fed = each(8..=21)
   field.syrup_by_hive["H2"] = [Feeding { id: 1, starts_at: day(fed), ends_at: day(fed + 1) }]
   expect grams_at(meadow, 10, 20, [span], field) == if fed is 8 | 21 { 8_000 } else { 0 }

@@ -16,6 +16,9 @@ pub data Feeding is Row { id: Int, starts_at: Moment, ends_at: Moment? }
 // The whole box, with its frames and comb.
 pub data Weighing is Row { at: Moment, grams: Amount }
 
+// Wood dries and scales differ, so an empty box can weigh less than its empty weight.
+pub fn Weighing.honey_grams(self, empty_grams: Amount) -> Amount { max(@grams - empty_grams, 0) }
+
 // One box from one extraction to the next. `emptied_at` is none until it has first been extracted.
 // `cleared_at` is the last extraction after which the box went back on a hive, if there is one.
 // Syrup carries through any extractions since then, though weighed honey doesn't.
@@ -29,6 +32,11 @@ pub data Fill {
   weighings: List<Weighing> = [],
 }
 
+// The hives that a box has been on, and the last extraction that took it off one.
+pub data Stays { placements: [Placement], emptied_at: Moment? }
+
+pub fn Fill.stays(self) -> Stays { Stays { placements: @placements, emptied_at: @emptied_at } }
+
 pub data Field {
   arrivals_by_hive: Map<Text, List<Arrival>> = Map(),
   blooms_by_site: Map<Int, List<Bloom>> = Map(),
@@ -40,6 +48,6 @@ pub spec fn Fill.spans(self, time: Moment) -> Bool {
 }
 
 // Whether this was the box's latest placement at that time.
-pub spec fn Fill.is_current(self, placement: Placement, time: Moment) -> Bool {
+pub spec fn Stays.is_current(self, placement: Placement, time: Moment) -> Bool {
   placement.at <= time and every other in @placements { not (placement.at < other.at <= time) }
 }

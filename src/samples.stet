@@ -5,7 +5,7 @@ import server/row
 import ./access
 import ./field_records
 import ./flow { Flows, Reading, Span }
-import ./history { Field, Fill, Placement, Weighing }
+import ./history { Field, Placement, Weighing }
 
 data Window is Row { since: Moment?, until: Moment? }
 
@@ -29,7 +29,7 @@ pub fn load_flows(edit tx: Tx, extraction_ids: [Int]) -> Flows {
 
   var readings = List<Reading>()
   for measured in load_measured(edit tx, since, until).chunks(spans_at_a_time) {
-    spans = with_placements(edit tx, measured)
+    spans = load_spans(edit tx, measured)
     field = load_field(edit tx, spans)
     for span in spans { readings.append(flow.readings(span, field)) }
   }
@@ -75,7 +75,7 @@ fn load_measured(edit tx: Tx, since: Moment, until: Moment) -> List<Measured> {
 
 data SpanPlacement is Row { number: Int, placement: Placement }
 
-fn with_placements(edit tx: Tx, measured: [Measured]) -> List<Span> {
+fn load_spans(edit tx: Tx, measured: [Measured]) -> List<Span> {
   tags = measured.map(each => each.box)
   (starts, ends) = (measured.map(each => each.start_at), measured.map(each => each.end.at))
 
@@ -91,13 +91,14 @@ fn with_placements(edit tx: Tx, measured: [Measured]) -> List<Span> {
       '-infinity')
     """)
 
-  var spans = measured.map(each => {
-    Measured { box, empty_grams, emptied_at, start_at, start_grams, end } = each
-    fill = Fill { box, empty_grams, emptied_at, cleared_at: none, extracted_at: end.at }
-    Span { fill, start: Weighing { at: start_at, grams: start_grams }, end }
+  var spans = measured.map(each => Span {
+    start: Weighing { at: each.start_at, grams: each.start_grams },
+    end: each.end,
+    empty_grams: each.empty_grams,
+    emptied_at: each.emptied_at,
   })
 
-  for each in placements { spans[each.number - 1].fill.placements.push(each.placement) }
+  for each in placements { spans[each.number - 1].placements.push(each.placement) }
   spans
 }
 
@@ -106,7 +107,7 @@ fn with_placements(edit tx: Tx, measured: [Measured]) -> List<Span> {
 fn load_field(edit tx: Tx, spans: [Span]) -> Field {
   since = spans[0].start.at
   until = spans.map(span => span.end.at).max() else panic("there's a first span")
-  hives = Set.of(spans.flat_map(span => span.fill.placements.filter_map(each => each.hive))).keys()
+  hives = Set.of(spans.flat_map(span => span.placements.filter_map(each => each.hive))).keys()
   Field {
     arrivals_by_hive: field_records.load_arrivals(edit tx, hives, since, until),
     syrup_by_hive: field_records.load_syrup(edit tx, hives, since, until),

@@ -26,11 +26,9 @@ fn exposures_during(fill: Fill, field: Field, stay: Placement) -> List<Exposure>
 
   hive = stay.hive else return []
   feedings = field.syrup_by_hive.get(hive) else return []
-  left_at = end_of_stay(fill, stay)
+  left_at = end_of_stay(stay, fill.placements, until: fill.extracted_at)
   feedings.filter_map(feeding => {
-    from = max(stay.at, feeding.starts_at)
-    until = min(left_at, feeding.ends_at else left_at)
-    if from > until { return none }
+    (from, until) = try overlap(feeding, stay.at, left_at)
 
     // A stay that begins at the instant of an extraction comes after it, so none of it is cleared.
     if fill.cleared_at is some(cleared) and stay.at < cleared and until <= cleared { return none }
@@ -38,15 +36,52 @@ fn exposures_during(fill: Fill, field: Field, stay: Placement) -> List<Exposure>
   })
 }
 
+// Whether a box with these placements was on a hive during syrup feeding at any instant of that
+// time, ends included.
+pub fn was_met_between(placements: [Placement], field: Field, from: Moment, until: Moment) -> Bool {
+  claim result == any stay in placements { is_fed_between(stay, placements, field, from, until) }
+
+  placements.any(stay => was_met_during(stay, placements, field, from, until))
+}
+
+fn was_met_during(
+  stay: Placement,
+  placements: [Placement],
+  field: Field,
+  from: Moment,
+  until: Moment,
+) -> Bool {
+  claim result == is_fed_between(stay, placements, field, from, until)
+
+  hive = stay.hive else return false
+  feedings = field.syrup_by_hive.get(hive) else return false
+  (came_at, left_at) = (max(stay.at, from), end_of_stay(stay, placements, until))
+  prove every feeding in feedings {
+    if overlap(feeding, came_at, left_at) is some((first, _)) { had_syrup(field, hive, first) }
+  }
+
+  feedings.any(feeding => overlap(feeding, came_at, left_at) is not none)
+}
+
 // Only a recorded swap ends a stay. An earlier extraction doesn't end it here, as it does for
 // credit, because the box may have gone straight back on the same hive.
-fn end_of_stay(fill: Fill, placement: Placement) -> Moment {
-  var end = fill.extracted_at
-  for other in fill.placements {
-    if placement.at < other.at < end { end = other.at }
+fn end_of_stay(stay: Placement, placements: [Placement], until: Moment) -> Moment {
+  claim result == until
+    or any other in placements { other.at == result and stay.at < result < until }
+  claim every other in placements { not (stay.at < other.at < result) }
+
+  var end = until
+  for other in placements {
+    if stay.at < other.at < end { end = other.at }
   }
 
   end
+}
+
+// The first and last instants of that time at which the feeding was going on.
+fn overlap(feeding: Feeding, from: Moment, until: Moment) -> (Moment, Moment)? {
+  (first, last) = (max(from, feeding.starts_at), min(until, feeding.ends_at else until))
+  if first <= last { (first, last) } else { none }
 }
 
 // Whether the box was on a hive during syrup feeding, at any time since it was last cleared.
@@ -58,7 +93,22 @@ spec fn was_fed_during(fill: Fill, field: Field, stay: Placement) -> Bool {
   stay.hive is some(hive) and any time: Moment {
     time <= fill.extracted_at
       and (if fill.cleared_at is some(cleared) { cleared < time or cleared <= stay.at })
-      and fill.is_current(stay, time)
+      and fill.stays().is_current(stay, time)
+      and had_syrup(field, hive, time)
+  }
+}
+
+// This counts the instant at which the box came off.
+spec fn is_fed_between(
+  stay: Placement,
+  placements: [Placement],
+  field: Field,
+  from: Moment,
+  until: Moment,
+) -> Bool {
+  stay.hive is some(hive) and any time: Moment {
+    max(stay.at, from) <= time <= until
+      and (every other in placements { not (stay.at < other.at < time) })
       and had_syrup(field, hive, time)
   }
 }
