@@ -123,7 +123,7 @@ fn time_by_source(on_hives: [Stretch]) -> Earners {
 }
 
 // Each counts as no heavier than the lightest after it, so that a loss comes off the newest honey.
-// `samples.load_measured` does the same for samples.
+// `samples.as_counted` does the same for samples.
 fn counted_weighings(fill: Fill) -> List<Weighing> {
   spec recorded = weighings_in_order(fill)
   claim result.size == recorded.size

@@ -9,7 +9,8 @@ import ./syrup
 pub const parts_per_gram: i128 = 1_000_000_000_000_000_000
 
 // A box from one weighing to its next, where an extraction counts as a weighing of the empty box.
-// `emptied_at` is its last extraction before `end`.
+// The weights are as they count, so `start` never has more honey than `end`. `emptied_at` is the
+// box's last extraction before `end`.
 pub data Span {
   start: Weighing,
   end: Weighing,
@@ -26,8 +27,7 @@ pub fn readings(span: Span, field: Field) -> List<Reading> {
   Span { start, end, empty_grams, emptied_at, placements } = span
   if syrup.was_met_between(placements, field, start.at, end.at) { return [] }
 
-  // The start counts as no heavier than the end.
-  gain = max(end.honey_grams(empty_grams) - start.honey_grams(empty_grams), 0)
+  gain: Amount = end.honey_grams(empty_grams) - start.honey_grams(empty_grams)
   stretches = credit.earning_stretches(Stays { placements, emptied_at }, field, start.at, end.at)
   time_on_hives = stretches.sum(stretch => stretch.micros())
   stretches.filter_map(stretch => {

@@ -28,8 +28,8 @@ test "a site's flow is the mean of the samples that are there, and zero with non
   expect grams_at(meadow, 25, 99, spans) == 0 and grams_at(orchard, 0, 99, spans) == 0
 }
 
-test "a loss is a gain of zero, and a box that's under its empty weight is empty" {
-  spans = [span_on("H2", 10, 20, (-300, 8_000)), span_on("H2", 10, 20, (900, 100))]
+test "a box that's under its empty weight is empty, and a sample that gains nothing still counts" {
+  spans = [span_on("H2", 10, 20, (-300, 8_000)), span_on("H2", 10, 20, (100, 100))]
   expect grams_at(meadow, 10, 20, spans) == 4_000
 }
 

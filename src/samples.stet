@@ -46,31 +46,58 @@ data Measured is Row {
   end: Weighing,
 }
 
-// Every box's measured spans that reach into that time, in the order that they start.
+// Every box's measured spans that reach into that time, in the order that they start. A span starts
+// at the previous weighing, or with the empty box if it has been extracted since.
 fn load_measured(edit tx: Tx, since: Moment, until: Moment) -> List<Measured> {
-  // A weighing at the instant of an extraction comes just before it. As for shares, a span's end
-  // counts as no heavier than the rest of its fill's weighings, even those after `until`.
   tx.all<Measured>("""
-    select * from (
-      select weighed.box, box.empty_grams, emptied.at as emptied_at, weighed.at,
-        min(weighed.grams)
-          over (partition by weighed.box, emptied.at order by weighed.at desc) as grams,
-        greatest(previous_at, emptied.at) as start_at,
-        case when previous_at > coalesce(emptied.at, '-infinity') then previous_grams
-          else box.empty_grams end as start_grams
-      from (
-        select box, at, grams,
-          lag(at) over in_order as previous_at, lag(grams) over in_order as previous_grams
-        from {access.weighings()} window in_order as (partition by box order by at)) weighed
-      join {access.boxes()} on box.tag = weighed.box
-      cross join lateral (
-        select max(earlier.at) as at from {access.extracted_boxes()} earlier
-        where earlier.box = weighed.box and earlier.at < weighed.at) emptied
-      where weighed.at > {since} and not exists (
-        select 1 from {access.extracted_boxes()} later
-        where later.box = weighed.box and later.at >= {until} and later.at < weighed.at)) span
-    where start_at < {until} order by start_at
+    select weighed.box, box.empty_grams, emptied_at, at, grams,
+      greatest(previous_at, emptied_at) as start_at,
+      case when previous_at > coalesce(emptied_at, '-infinity') then previous_grams
+        else box.empty_grams end as start_grams
+    from {as_counted(weighings_after(since, until))} weighed
+    join {access.boxes()} on box.tag = weighed.box
+    where greatest(previous_at, emptied_at) < {until} order by start_at
     """)
+}
+
+// A weighing, with the box's last extraction and last weighing before it.
+data Weighed is Row {
+  box: Text,
+  at: Moment,
+  grams: Int,
+  emptied_at: Moment?,
+  previous_at: Moment?,
+  previous_grams: Int?,
+}
+
+// Each weighing counts as no heavier than the lightest after it in the same fill, as it does for
+// shares in `credit.counted_weighings`. So no span is a loss.
+fn as_counted(recorded: sql.Rows<Weighed>) -> sql.Rows<Weighed> {
+  """
+    select box, at, emptied_at, previous_at, min(grams) over this_and_later as grams,
+      least(previous_grams, min(grams) over this_and_later) as previous_grams
+    from {recorded} recorded
+    window this_and_later as (partition by box, emptied_at order by at desc)
+    """
+}
+
+// Each box's weighings after `since`, as they were recorded. They go on past `until` to the end of
+// that fill, since the later ones can show a loss. One at the instant of an extraction comes just
+// before it.
+fn weighings_after(since: Moment, until: Moment) -> sql.Rows<Weighed> {
+  """
+    select paired.box, paired.at, grams, emptied.at as emptied_at, previous_at, previous_grams
+    from (
+      select box, at, grams,
+        lag(at) over in_order as previous_at, lag(grams) over in_order as previous_grams
+      from {access.weighings()} window in_order as (partition by box order by at)) paired
+    cross join lateral (
+      select max(earlier.at) as at from {access.extracted_boxes()} earlier
+      where earlier.box = paired.box and earlier.at < paired.at) emptied
+    where paired.at > {since} and not exists (
+      select 1 from {access.extracted_boxes()} later
+      where later.box = paired.box and later.at >= {until} and later.at < paired.at)
+    """
 }
 
 data SpanPlacement is Row { number: Int, placement: Placement }

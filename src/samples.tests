@@ -32,6 +32,17 @@ test "the flow is the mean of the samples, and a loss comes off the gain before 
   })
 }
 
+test "a loss is a gain of zero, and a box that's under its empty weight is empty" {
+  with_server(() => {
+    (north, _) = two_crews()
+    _ = created(post_swap(north, 11, "B1", "H1"))
+    weigh(north, "B", [(11, 4_700), (21, 13_000)])
+    weigh(north, "B1", [(11, 5_900), (21, 5_100)])
+    _ = extract(north, 22, ["C"], into("D1", 5_000))
+    expect estimated("D1") == "Meadow clover 4000, unknown 1000"
+  })
+}
+
 test "a sample's loss counts until its own extraction, even after its neighbor's" {
   (extracted_on, estimate): (Int?, Str) = each(
     (none, "Orchard apple 6000, unknown 3000, Meadow clover 1000"),
