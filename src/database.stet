@@ -179,6 +179,7 @@ pub Migrations is db.Schema {
     create_hold_turn_and_last_extraction,
     free_erased_drums_tags,
     add_feeding_ended_by,
+    drop_review_extraction_ids,
   ]
 }
 
@@ -277,3 +278,7 @@ pub const add_feeding_ended_by = db.step(
   "add_feeding_ended_by",
   "alter table feeding add column ended_by bigint references account",
 )
+
+// The build before this step doesn't use the column either, so it can still be run.
+pub const drop_review_extraction_ids =
+  db.step("drop_review_extraction_ids", "alter table review drop column extraction_ids").ignorable()

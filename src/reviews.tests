@@ -142,3 +142,12 @@ test "a release from before fingerprints named their extractions covers just wha
     expect status("D1") == after_erasing
   })
 }
+
+test "a release stands once the column of its extractions has been dropped" {
+  named: Sql = "update review set fingerprints = array[fingerprints[1] || '-1']"
+  with_upgrade(database.drop_review_extraction_ids, [old_release, named, saw_first], () => {
+    expect status("D1") == "released"
+    review("D1", "reject")
+    expect status("D1") == "rejected"
+  })
+}
