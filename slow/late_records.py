@@ -11,7 +11,7 @@ from concurrent.futures import ThreadPoolExecutor
 
 sys.dont_write_bytecode = True
 sys.path.insert(0, "test")
-from large_season import BATCH, add_crew, call, day, record, send, start, tags, taken_off, timed_delete, timed_post
+from client import BATCH, add_crew, call, day, record, running_server, send, tags, taken_off, timed_delete, timed_post
 
 
 def put_on_hives(prefix):
@@ -89,13 +89,8 @@ def swap_before_hundreds_of_feedings(crew):
         assert timed_delete(crew, path) == 204
 
 
-os.chdir(os.environ["DATA"])
-server = start()
-try:
+with running_server():
     token = add_crew()
     swap_beside_daily_work(token)
     swap_before_years_of_drums(token)
     swap_before_hundreds_of_feedings(token)
-finally:
-    server.terminate()
-    server.wait()

@@ -2,12 +2,11 @@
 # Traces that take too long for the gate. After `stet build`, run this from the project's top:
 #
 #     DATA=$(mktemp -d) PORT=8091 PROGRAM=$PWD/tmp/main kit/bin/with-database slow/long_traces.py
-import os
 import sys
 
 sys.dont_write_bytecode = True
 sys.path.insert(0, "test")
-from large_season import BATCH, DRUMS, call, day, start, tags, timed_get
+from client import BATCH, DRUMS, call, day, running_server, tags, timed_get
 
 
 def review_drum_that_takes_seconds_to_trace():
@@ -66,12 +65,7 @@ def report_on_season_recorded_a_drum_at_a_time():
     assert report["estimated_unknown_grams"] == 665 * 300_000
 
 
-os.chdir(os.environ["DATA"])
-server = start()
-try:
+with running_server():
     review_drum_that_takes_seconds_to_trace()
     estimate_drums_of_many_blooms()
     report_on_season_recorded_a_drum_at_a_time()
-finally:
-    server.terminate()
-    server.wait()

@@ -3,15 +3,14 @@
 # `stet build`, run this from the project's top:
 #
 #     DATA=$(mktemp -d) PORT=8091 PROGRAM=$PWD/tmp/main kit/bin/with-database slow/sampled_season.py
-import os
 import sys
 from concurrent.futures import ThreadPoolExecutor
 
 sys.dont_write_bytecode = True
 sys.path.insert(0, "test")
-from large_season import BATCH, CREWS, STOPS, call, day, start, tags, timed_get
+from client import BATCH, call, day, running_server, tags, timed_get
 
-SEASONS, YARD_BOXES = 3, 200
+CREWS, SEASONS, STOPS, YARD_BOXES = 5, 3, 8, 200
 GAINS = [500 * (stop + 1) for stop in range(STOPS)]
 
 
@@ -62,14 +61,9 @@ def check_estimates():
     assert timed_get("/returns?bulk_cents_per_kg=400&estimate=true")["estimated_unknown_grams"] == 0
 
 
-os.chdir(os.environ["DATA"])
-server = start()
-try:
+with running_server():
     with ThreadPoolExecutor(CREWS) as crews:
         list(crews.map(work_seasons, range(CREWS)))
     for season in range(SEASONS):
         extract(season)
     check_estimates()
-finally:
-    server.terminate()
-    server.wait()

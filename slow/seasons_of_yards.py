@@ -3,17 +3,14 @@
 # the project's top:
 #
 #     DATA=$(mktemp -d) PORT=8091 PROGRAM=$PWD/tmp/main kit/bin/with-database slow/seasons_of_yards.py
-import os
 import sys
 
 sys.dont_write_bytecode = True
 sys.path.insert(0, "test")
-from large_season import day, start, timed_get
-from many_yards import REPORT, add_yards, check_sites, work_season
+from client import day, running_server, timed_get
+from yards import REPORT, add_yards, check_sites, work_season
 
-os.chdir(os.environ["DATA"])
-server = start()
-try:
+with running_server():
     add_yards()
     for season in range(4):
         work_season(season, is_sampled=season < 2)
@@ -24,6 +21,3 @@ try:
     check_sites([site["saleable_grams"] for site in weighed], seasons=2)
     both = timed_get(f"{REPORT}&estimate=true")["sites"]
     check_sites([site["estimate"]["saleable_grams"] for site in both], seasons=4)
-finally:
-    server.terminate()
-    server.wait()

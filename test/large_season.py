@@ -1,94 +1,15 @@
 #!/usr/bin/env python3
 # Runs a large business's season through the built server: 10,000 hives and 20,000 boxes, with five
 # crews at work at once, and each record as large as the limits allow.
-import http.client
-import json
-import os
-import socket
-import subprocess
-import time
+import sys
 from concurrent.futures import ThreadPoolExecutor
-from datetime import date, timedelta
 
-PORT = int(os.environ["PORT"])
-TOKEN = "the-owners-token-for-tests"
-CREWS, STOPS, BATCH, DRUMS, DRUM_GRAMS = 5, 8, 2000, 500, 80_001
+sys.dont_write_bytecode = True
+from client import (
+    BATCH, DRUMS, TOKEN, add_crew, call, day, record, running_server, tags, taken_off, timed_delete, timed_get, timed_post,
+)
 
-
-def start():
-    server = subprocess.Popen(
-        [os.environ["PROGRAM"]], env={**os.environ, "OWNER_TOKEN": TOKEN}, stderr=open("server.log", "w")
-    )
-    while server.poll() is None:
-        try:
-            socket.create_connection(("127.0.0.1", PORT)).close()
-            return server
-        except ConnectionRefusedError:
-            time.sleep(0.05)
-    raise AssertionError("the server didn't start: " + open("server.log").read())
-
-
-def send(token, method, path, **body):
-    headers = {"Content-Type": "application/json", "Authorization": f"Bearer {token}"}
-    connection = http.client.HTTPConnection("127.0.0.1", PORT, timeout=600)
-    connection.request(method, path, json.dumps(body) if body else None, headers)
-    response = connection.getresponse()
-    text = response.read()
-    connection.close()
-    return response.status, json.loads(text) if text else None
-
-
-def call(method, path, **body):
-    status, reply = send(TOKEN, method, path, **body)
-    assert status < 300, (method, path, status, reply)
-    return reply
-
-
-def add_crew():
-    account = call("POST", "/accounts", name="ann", role="crew")["id"]
-    return call("POST", f"/accounts/{account}/token")["token"]
-
-
-def timed_write(token, method, path, **body):
-    """Returns the error's code if there is one, and otherwise the status."""
-    began = time.monotonic()
-    status, reply = send(token, method, path, **body)
-    print(f"{time.monotonic() - began:.2f} s  {method} {path} {status}")
-    return (reply or {}).get("code", status)
-
-
-def timed_post(token, path, **body):
-    return timed_write(token, "POST", path, **body)
-
-
-def timed_delete(token, path):
-    return timed_write(token, "DELETE", path)
-
-
-def record(token, collection, **body):
-    """Returns the new record's path."""
-    status, reply = send(token, "POST", collection, **body)
-    assert status == 201, (collection, status, reply)
-    return f"{collection}/{reply['id']}"
-
-
-def timed_get(path):
-    began = time.monotonic()
-    reply = call("GET", path)
-    print(f"{time.monotonic() - began:.2f} s  GET {path}")
-    return reply
-
-
-def day(number):
-    return f"{date(2024, 1, 1) + timedelta(number)}T00:00:00Z"
-
-
-def tags(prefix, count):
-    return [f"{prefix}-{number}".rjust(40, "x") for number in range(count)]
-
-
-def taken_off(boxes):
-    return [{"box": box, "hive": None} for box in boxes]
+CREWS, STOPS, DRUM_GRAMS = 5, 8, 80_001
 
 
 def work_season(crew):
@@ -237,17 +158,12 @@ def extract_a_drum_at_a_time():
     assert [item["box"] for item in traced if item["syrup"]] == boxes[-1:]
 
 
-if __name__ == "__main__":
-    server = start()
-    try:
-        with ThreadPoolExecutor(CREWS) as crews:
-            list(crews.map(work_season, range(CREWS)))
-        check_reports()
-        check_estimates()
-        record_late()
-        erase_own_records()
-        review_drum_of_many_blooms()
-        extract_a_drum_at_a_time()
-    finally:
-        server.terminate()
-        server.wait()
+with running_server():
+    with ThreadPoolExecutor(CREWS) as crews:
+        list(crews.map(work_season, range(CREWS)))
+    check_reports()
+    check_estimates()
+    record_late()
+    erase_own_records()
+    review_drum_of_many_blooms()
+    extract_a_drum_at_a_time()

@@ -4,7 +4,7 @@
 import sys
 
 sys.dont_write_bytecode = True
-from large_season import DRUMS, call, day, start, tags, timed_get
+from client import DRUMS, call, day, running_server, tags, timed_get
 
 RUNS, FLOWERS = 20, 1000
 
@@ -41,11 +41,7 @@ def report_on_period(number, topped_up):
         assert (shown["held_grams"], shown["saleable_grams"]) == (held, RUNS * DRUMS * FLOWERS - held)
 
 
-server = start()
-try:
+with running_server():
     plant_garden()
     for number, topped_up in enumerate([0, DRUMS // 2, DRUMS]):
         report_on_period(number, topped_up)
-finally:
-    server.terminate()
-    server.wait()
