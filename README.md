@@ -1,8 +1,113 @@
 # Which Bloom Made This Honey
 
-An HTTP service on Postgres that follows honey boxes across a beekeeper's moves, and estimates how much each site and bloom gave to every drum.
+This is an HTTP service for a beekeeper who trucks hives from one bloom to the next. The boxes where the bees store honey often stay on through several stops, so it's hard to say what ends up in a drum. The service follows each box, and works out how much each site and bloom gave to every drum.
 
-Crews record moves, box swaps, weights, feedings and extractions, in any order and however late. The owner sees which drums meet a buyer's floral requirement, and which sites repaid the trip. One server is for one business.
+Crews record moves, box swaps, weights, feedings and extractions, in any order and however late. The owner sees which drums meet a buyer's floral requirement, and which sites repaid the trip. Honey that may have syrup in it is held until the owner has reviewed it. One server is for one business, and it keeps its data in Postgres.
+
+## Trace your first drum
+You need Stet, Postgres 14 or later, curl and openssl. From the project's top, build the server and start it on a new development database:
+
+```sh
+stet build
+export OWNER_TOKEN=$(openssl rand -hex 16)
+DATA=$(mktemp -d) kit/bin/with-database tmp/main > server.log 2>&1 &
+curl -s --retry 30 --retry-delay 1 --retry-connrefused 127.0.0.1:8080/healthz
+```
+
+In the same shell, follow one box from an orchard to a clover field, and into a drum:
+
+```sh
+call() { curl -s "127.0.0.1:8080$@" -H "Authorization: Bearer $OWNER_TOKEN"; echo; }
+post() { call "$1" -H 'Content-Type: application/json' -d "$2"; }
+
+post /sites '{"name": "Orchard"}'
+post /sites '{"name": "Meadow"}'
+post /blooms '{"site_id": 1, "flower": "apple", "starts_at": "2026-05-01T00:00:00Z", "ends_at": "2026-05-15T00:00:00Z"}'
+post /blooms '{"site_id": 2, "flower": "clover", "starts_at": "2026-05-10T00:00:00Z", "ends_at": "2026-07-01T00:00:00Z"}'
+post /hives '{"tags": ["H1"]}'
+post /boxes '{"tags": ["B1"], "empty_grams": 5000}'
+post /moves '{"at": "2026-05-01T06:00:00Z", "site_id": 1, "hives": ["H1"]}'
+post /swaps '{"at": "2026-05-01T06:00:00Z", "boxes": [{"box": "B1", "hive": "H1"}]}'
+post /weighings '{"at": "2026-05-01T06:00:00Z", "box": "B1", "grams": 5000}'
+post /moves '{"at": "2026-05-11T06:00:00Z", "site_id": 2, "hives": ["H1"]}'
+post /weighings '{"at": "2026-06-10T06:00:00Z", "box": "B1", "grams": 21000}'
+post /swaps '{"at": "2026-06-14T06:00:00Z", "boxes": [{"box": "B1", "hive": null}]}'
+post /extractions '{"at": "2026-06-15T09:00:00Z", "boxes": ["B1"], "drums": [{"drum": "D1", "grams": 17000}]}'
+call /drums/D1
+```
+
+The box gained 16,000 g in 10 days of apple and 30 days of clover, and the drum got 1,000 g more than any scale saw. So the last reply, with line breaks added, is:
+
+```json
+{"tag":"D1","grams":17000,"status":"clear","sources":[
+  {"source":"site","site_id":2,"site":"Meadow","flower":"clover","grams":12000},
+  {"source":"site","site_id":1,"site":"Orchard","flower":"apple","grams":4000},
+  {"source":"unknown","grams":1000}],"extraction_ids":[1],"holds":[]}
+```
+
+Now ask the owner's two questions. The drum `meets` a buyer's requirement of 70% clover, and the Meadow has `repaid` a trip that cost $50:
+
+```sh
+post /requirements '{"buyer": "Acme", "flower": "clover", "min_percent": 70}'
+call /requirements/1/drums
+post /payments '{"at": "2026-05-11T06:00:00Z", "site_id": 2, "kind": "cost", "cents": 5000}'
+call '/returns?bulk_cents_per_kg=450'
+```
+
+When you're done, stop the server with `kill $!`.
+
+For real use, set `DATABASE_URL` and `OWNER_TOKEN`, and run the program by itself. It creates its own tables. `HOST` and `PORT` say where it listens, and `HOSTS` lists the names that it answers to.
+
+## What's proved and what's only tested
+Stet proves most of the calculations, for any records that they're given. Getting the right records from the database is only tested. No proof says that the records are true, or takes account of one that was erased. Nor do the proofs rule out a panic, which would fail the one request.
+
+### Proved
+**A box's honey**
+- A box only has honey from a site where it stood on a hive, and from a flower that was in bloom there then.
+- A box holds just the honey that its last weighing showed. Each weighing counts as no heavier than a later one before the extraction, and each gain is then divided by the time at each site and bloom, to within a gram.
+- Honey that a box had at one weighing, and at all the later ones, never goes to a site or flower that it only reached afterward.
+- A new box's first contents are unknown, and so is a gain with no time on a hive or at no recorded site. So is what a box holds at its first weighing after an extraction, if it has had an hour or less on hives.
+- A box has no unknown honey if it began empty, wasn't found with honey in that hour, and was on a hive at a recorded site from then until its last weighing.
+
+All but the first of those suppose that there are no ties: two swaps or weighings of a box at one instant, two moves of a hive, or two blooms at once at a site. The database refuses those.
+
+**A drum's shares**
+- A drum only has its boxes' sources, and unknown honey. Its reply shows all its honey from each site and flower, under the right names, and the shares add up to its weight.
+- What an extraction's drums weigh beyond its boxes' weighed honey is unknown, and no site gets more than the boxes held of it. Extraction losses can still hide unmeasured honey.
+- Each drum of an extraction gets the same mix, to within a gram for each of its drums.
+
+**Holds**
+- An extraction's drums have a hold exactly when one of its boxes was on a hive during syrup feeding. Syrup stops counting once the box has been extracted and then put back on a hive.
+- A hold's fingerprint is made from its extraction, and from all the feedings that its boxes met and no others. Two extractions never have the same fingerprint.
+- A rejected drum may not be sold. Any other may be sold exactly when it has no holds, or its last review names the fingerprints of them all. Its reply shows every hold.
+
+**The owner's reports**
+- A drum `meets` a requirement exactly when it may be sold and has at least that percentage of the flower. Neither unknown honey nor another flower's counts.
+- A site is `repaid` exactly when it has costs, and its income and saleable honey cover them, at each flower's price. It `depends_on_review` exactly when it's short of them, and releasing its held honey would cover them.
+- Of the honey that the report is given, all that was extracted in the period counts, and no other. It's saleable exactly when its drum may be sold.
+
+**Estimates**
+- A drum's estimate adds up to its weight, and has at least its measured share of each site and flower. The drum's reply shows the whole estimate.
+- An estimate only has sites where one of the drum's boxes stood on a hive, and flowers that were in bloom there then.
+- Estimating changes no measured share or hold, and never changes whether a drum may be sold.
+- A drum is `likely` exactly when it may be sold and its estimate has at least the required percentage of the flower. A site is `likely_repaid` exactly when it has costs, and its income and estimated saleable honey cover them.
+
+**Who may do what**
+- The code that erases a move, swap, weighing, feeding or extraction first makes a check on the caller. That check looks up an account, and only lets that account or an owner through.
+- Apart from those five erasures, every `PUT` and `DELETE` route is for an owner alone. So is every route that's named for accounts, reviews, requirements, payments, prices or returns.
+
+### Only tested
+- **Finding the records.** That includes when a box was last emptied or refilled, and which honey and last review are each drum's. For the returns, it includes the period's honey, the status of the drum that it's in, and the payments' totals.
+- **Crews and holds.** Only an owner can make a held drum saleable, and a crew never erases honey from a held, released or rejected drum. The server checks those rules on each request that could break them.
+- **Late records and reviews.** Adding an extraction lifts no hold, unless the box went on a hive in between. A review is saved with just the holds that the owner sent. New evidence changes a fingerprint, which rests on SHA-256.
+- **How much an estimate gives each source.** That covers which spans are samples and how their weighings count, the flows, the expected honey, and giving each drum the same mix.
+- **The rest of the returns report.** That covers the grams that are shown for each site, using the estimated honey for its estimate, and the estimated verdicts other than `likely_repaid`.
+- **Callers.** The server tells who is calling and whether they're an owner, and a replaced token stops working. A crew never erases another account's record, and a refused erasure changes nothing. No reply to a crew depends on payments, prices or buyers.
+- **Requests and replies.** A weight that's too low is refused, flowers' names match whatever their case and spaces, and replies are written as JSON.
+
+The tests send examples and random records through the server, in any order and with erasures. They compare its replies with day-by-day models, in src/drawn_season.tests for shares and reports, src/drawn_estimates.tests for estimates, and src/drawn_holds.tests for holds, reviews and refusals. Other tests race two writes, and crash the server as it saves an extraction. The scripts in test/ run seasons of 10,000 hives through the built server.
+
+`stet prove` checks the proofs, and `stet test --scripts` runs the tests. The scripts in slow/ try the slowest requests, and are run by hand, as the top of each one shows.
 
 ## How the shares are measured
 1. What a box gains between two weighings is divided among the sites and blooms where it stood on a hive, by the time that it spent at each. A weighing counts as no heavier than the box's lightest later one, up to and including the instant of its next extraction. So a loss comes off the newest honey. Weighings are still listed as they were recorded.
@@ -35,7 +140,7 @@ You can erase any move, swap, weighing, feeding or extraction that your account 
 2. Erase it, as with `DELETE /weighings/12`. You get 204, and shares and estimates follow at once.
 3. Make the right record, which can be for the same instant. If you send an `Idempotency-Key`, use a new one.
 
-The whole record goes, so name all of its hives, boxes or drums again. An extraction's drums go with it unless they have other honey, and only those that stay need `top_up`.
+The whole record goes, so name all of its hives, boxes or drums again. An extraction's drums go with it unless they have other honey. Their tags are then free, so only the drums that stay need `top_up`.
 
 | If you get | Nothing has changed, because |
 |-|-|
@@ -43,65 +148,6 @@ The whole record goes, so name all of its hives, boxes or drums again. An extrac
 | 404 | There's no such record, or it has already been erased. |
 | 409 `lifts_hold` | A held drum would become saleable, as when you erase the syrup feeding that holds it. Ask the owner to do it. |
 | 409 `needs_owner` | One of the extraction's drums is held, released or rejected, even if the extraction only topped it up. The message names the drum. Ask the owner to erase it. |
-
-## Limits
-- Which honey a box really lost is a guess. The newest is taken off, though the bees may have eaten the oldest.
-- A weight that's wrongly low still counts as a loss, and what comes back goes to the box's later stops. Only a new one that's under half the empty weight is refused, so erase any other.
-- An estimate is no better than its samples. One odd box can speak for a whole yard, and `likely` isn't `meets`.
-- Honey from a stop with no samples may be put down to the stops that had them. That happens when those stops' samples expect more than their boxes really gave.
-- Estimates add about a second to a page of drums with 10,000 hives. But if a run of 2,000 boxes is recorded a drum at a time, its page takes over ten seconds, with or without them.
-- A crew is only refused for a drum that's held at the time. A wrong record that was made before the drum was held can't be caught this way, and nor can a wrong erasure. If a crew has ended a feeding too early, its `ended_by` shows who did, and the owner can end it again.
-- A crew can make a released drum `clear`, as by erasing its own feeding, since that lifts no hold. It may then erase that drum's extraction, and the owner's reviews go with the drum. A rejected drum can't be lost this way.
-- An erased record leaves no trace in any list, and an erased drum's reviews go with it.
-- Once a box has gone back on a hive, the records can't tell old honey from new, so its next fill is judged afresh. Any syrup honey that was left in it isn't held.
-- A refilled box needs no starting weight. If it wasn't really emptied, or went on a hive unrecorded, its later stops get too much. If it has spent an hour or less on hives between its extraction and its next weighing, what it holds then is unknown. Only that first weighing has the hour, even if it's made in the shed.
-- The earliest record of a split extraction gets the weighed honey, and the later ones' drums are unknown. So a run should be one record that names all its drums.
-- There's no limit on the records behind an extraction, and a crew's record of a feeding is never refused for their number. With hundreds of syrup feedings on each of 2,000 boxes, their drum, its page of drums and its period's returns can get 507.
-
-### Sizes that fail
-With 10,000 hives in 250 yards, five stops each and boxes that are mixed before extraction, the returns report takes about 10 seconds a season with estimates. It has been tried on four such seasons at once. These are too large:
-
-| What | Worked | Failed |
-|-|-|-|
-| One extraction's drums times its sources, where a source is one flower at one site. Its drums and its period's report get 507, so make such a run into smaller ones with boxes of their own | 3 million, or 1.3 million with estimates | 5 million, or 2 million with estimates, as in 500 drums with 4,000 sources |
-| The weighings of all boxes during the time that an estimate covers. A drum or a report with estimates gets 507 | 800,000 | 1.2 million |
-| The sources of every pour in a page of drums. It gets 507, so use a smaller `?limit=` | 500,000 with estimates | 2.5 million, or 1 million with estimates |
-| The boxes named by a period's extractions, counting a box each time. The report gets 504 after ten minutes | 1.3 million, in 100 seconds | About 8 million, going by that rate |
-
-## Running it
-It needs Postgres 14 or later. `stet build` writes the program to tmp/main.
-
-    export OWNER_TOKEN=$(openssl rand -hex 16)
-    kit/bin/with-database tmp/main
-
-That serves http://127.0.0.1:8080 on a development database. For a real one, set `DATABASE_URL` and run the program by itself. It creates its own tables. `HOST` and `PORT` say where it listens, and `HOSTS` lists the names that it answers to.
-
-In another shell with the same `OWNER_TOKEN`, follow one box from an orchard to a clover field:
-
-    get() { curl -s "127.0.0.1:8080$1" -H "Authorization: Bearer $OWNER_TOKEN"; echo; }
-    post() { curl -s "127.0.0.1:8080$1" -H "Authorization: Bearer $OWNER_TOKEN" --json "$2"; echo; }
-
-    post /sites '{"name": "Orchard"}'
-    post /sites '{"name": "Meadow"}'
-    post /blooms '{"site_id": 1, "flower": "apple", "starts_at": "2026-05-01T00:00:00Z", "ends_at": "2026-05-15T00:00:00Z"}'
-    post /blooms '{"site_id": 2, "flower": "clover", "starts_at": "2026-05-10T00:00:00Z", "ends_at": "2026-07-01T00:00:00Z"}'
-    post /hives '{"tags": ["H1"]}'
-    post /boxes '{"tags": ["B1"], "empty_grams": 5000}'
-    post /moves '{"at": "2026-05-01T06:00:00Z", "site_id": 1, "hives": ["H1"]}'
-    post /swaps '{"at": "2026-05-01T06:00:00Z", "boxes": [{"box": "B1", "hive": "H1"}]}'
-    post /weighings '{"at": "2026-05-01T06:00:00Z", "box": "B1", "grams": 5000}'
-    post /moves '{"at": "2026-05-11T06:00:00Z", "site_id": 2, "hives": ["H1"]}'
-    post /weighings '{"at": "2026-06-10T06:00:00Z", "box": "B1", "grams": 21000}'
-    post /swaps '{"at": "2026-06-14T06:00:00Z", "boxes": [{"box": "B1", "hive": null}]}'
-    post /extractions '{"at": "2026-06-15T09:00:00Z", "boxes": ["B1"], "drums": [{"drum": "D1", "grams": 17000}]}'
-    get /drums/D1
-
-The drum has 12,000 g of the Meadow's clover, 4,000 g of the Orchard's apple and 1,000 g that's unknown. It meets a requirement of 70% clover, and the Meadow repays a trip that cost $50:
-
-    post /requirements '{"buyer": "Acme", "flower": "clover", "min_percent": 70}'
-    get /requirements/1/drums
-    post /payments '{"at": "2026-05-11T06:00:00Z", "site_id": 2, "kind": "cost", "cents": 5000}'
-    get '/returns?bulk_cents_per_kg=450'
 
 ## Routes
 Every route but `GET /healthz` needs a bearer token. Times are RFC 3339, weights are grams and money is cents. A `?` marks a field that may be left out.
@@ -135,7 +181,7 @@ Every route but `GET /healthz` needs a bearer token. Times are RFC 3339, weights
 | `PUT /boxes/:tag` | `empty_grams` |
 | `DELETE /…/:id` | Erases a bloom, requirement or payment |
 
-These take `?estimate=true`, which leaves the rest of the reply and its order as they are. `false` is the default, and any other value gets 400.
+These take `?estimate=true`, which leaves the rest of the reply and its order as they are. `false` is the default, and any other value, even an empty one, gets 400.
 
 | Route | What it gains |
 |-|-|
@@ -145,28 +191,40 @@ These take `?estimate=true`, which leaves the rest of the reply and its order as
 
 `GET` on a collection, such as `/moves`, lists up to 100 `items`. Pass its `next` as `?after=` for more. Blooms and payments can be filtered by `?site_id=`, moves and feedings by `?hive=`, and swaps and weighings by `?box=`. A write that's retried with the same `Idempotency-Key` header is saved once. An error has an `error` message, and may have a `code` and the `field` at fault.
 
-## How the rules are checked
-Most of the proofs are about the calculations, for any records that they're given. Getting the right records from the database is only tested. That includes finding when a box was last emptied or refilled, and giving each drum its own honey and last review. Writing the replies as JSON is only tested too.
+## Limits
 
-No proof says that the records are true, or takes account of one that was erased. Nor do the proofs rule out a panic, which would fail the one request.
+### Shares and estimates
+- Which honey a box really lost is a guess. The newest is taken off, though the bees may have eaten the oldest.
+- A weight that's wrongly low still counts as a loss, and what comes back goes to the box's later stops. Only a new one that's under half the empty weight is refused, so erase any other.
+- A box has one empty weight for all time, so correcting it changes the shares of old drums too.
+- A refilled box needs no starting weight. If it wasn't really emptied, or went on a hive unrecorded, its later stops get too much. If it has spent an hour or less on hives between its extraction and its next weighing, what it holds then is unknown. Only that first weighing has the hour, even if it's made in the shed.
+- The earliest record of a split extraction gets the weighed honey, and the later ones' drums are unknown. So a run should be one record that names all its drums.
+- An estimate is no better than its samples. One odd box can speak for a whole yard, and `likely` isn't `meets`.
+- Honey from a stop with no samples may be put down to the stops that had them. That happens when those stops' samples expect more than their boxes really gave.
 
-| Proved | Where the proof stops |
-|-|-|
-| A box holds just the honey that its last weighing showed. Each weighing counts as no heavier than a later one before the extraction, and each gain is then divided by the time at each site and bloom, to within a gram. Honey that a box had at one weighing, and at all the later ones, never goes to a site or flower that it only reached afterward. | This row and the next suppose no ties: two swaps or weighings of a box at one instant, two moves of a hive, or two blooms at once at a site. The database refuses those. That samples' weighings count in the same way is only tested, and so is refusing a weight that's too low. |
-| A new box's first contents are unknown, and so is a gain with no time on a hive or at no recorded site. So is what a box holds at its first weighing after an extraction, if it has had an hour or less on hives. A box has no unknown honey if it began empty, wasn't found with honey in that hour, and was on a hive at a recorded site from then until its last weighing. | That such a short span is no sample is only tested. |
-| A box only has honey from a site where it stood on a hive, and from a flower that was in bloom there then. A drum only has its boxes' sources, and unknown honey. | |
-| What an extraction's drums weigh beyond its boxes' weighed honey is unknown, and no site gets more than the boxes held of it. Each drum gets the same mix, to within a gram for each drum of the extraction. | Extraction losses can hide unmeasured honey. |
-| A drum's reply shows all its honey from each site and flower, under the right names, and the shares add up to the drum's weight. | |
-| An extraction's drums have a hold exactly when one of its boxes was on a hive during syrup feeding. Syrup stops counting once the box has been extracted and then put back on a hive. | That adding an extraction lifts no hold, unless the box went on a hive in between, is only tested. |
-| A hold's fingerprint is made from its extraction, and from all the feedings that its boxes met and no others. Two extractions never have the same fingerprint. | That new evidence changes a fingerprint rests on SHA-256, and is only tested. |
-| A rejected drum may not be sold. Any other may be sold exactly when it has no holds, or its last review names the fingerprints of them all. Its reply shows every hold. | That a review is saved with just the holds that the owner sent is only tested. |
-| A drum `meets` a requirement exactly when it may be sold and has at least that percentage of the flower. Neither unknown honey nor another flower's counts. | That flowers' names match whatever their case and spaces is only tested. |
-| A site is `repaid` exactly when it has costs, and its income and saleable honey cover them, at each flower's price. It `depends_on_review` exactly when it's short of them, and releasing its held honey would cover them. All the honey that was extracted in the period counts, and no other. It's saleable exactly when its drum may be sold. | Finding the period's pours and the status of each one's drum, adding up its payments, and the grams that are shown for each site are only tested. |
-| A drum's estimate adds up to its weight, and has at least its measured share of each site and flower. It only has sites where one of its boxes stood on a hive, and flowers that were in bloom there then. Estimating changes no measured share or hold, and the drum's reply shows the whole estimate. | How much each source gets is only tested: finding the samples, the flows, the expected honey, and that each drum gets the same mix. |
-| Estimating a drum never changes whether it may be sold. It's `likely` exactly when it may be sold and its estimate has at least the required percentage of the flower. A site is `likely_repaid` exactly when it has costs, and its income and estimated saleable honey cover them. | That the returns report uses the estimated honey for this is only tested, and so are a site's estimated grams and its other estimated verdicts. |
-| The code that erases a move, swap, weighing, feeding or extraction makes a check on the caller. That check looks up an account, and only lets that account or an owner through. | That a crew never erases another account's record is only tested. The proof doesn't show that the account is the one that made this record, or that a refused erasure changes nothing. |
-| Apart from those five erasures, every `PUT` and `DELETE` route is for an owner alone, and so is every route for accounts, reviews, requirements, payments, prices or returns. | This goes by a route's name. Telling who is calling, and whether they're an owner, is only tested. So are the rules that a replaced token stops working, and that no reply to a crew depends on payments, prices or buyers. |
+### Holds and erasures
+- A crew is only refused for a drum that's held at the time. A wrong record that was made before the drum was held can't be caught this way, and nor can a wrong erasure. If a crew has ended a feeding too early, its `ended_by` shows who did, and the owner can end it again.
+- Before an extraction, a crew can erase its own syrup feeding or swap, and nothing shows that it did.
+- An extraction that's dated too early, even by a year, is accepted, and misses its boxes' later syrup.
+- Once a box has gone back on a hive, the records can't tell old honey from new, so its next fill is judged afresh. Any syrup honey that was left in it isn't held.
+- A crew can make a released drum `clear`, as by erasing its own feeding, since that lifts no hold. It may then erase that drum's extraction, and the owner's reviews go with the drum. A rejected drum can't be lost this way.
+- An erased record leaves no trace in any list, and an erased drum's reviews go with it.
+- Crews can read a review's note, so keep buyers and prices out of it.
 
-That only an owner can make a held drum saleable isn't proved. The server checks it on every record or erasure from a crew that could bear on one. That check is tested by examples and races in src/lifted_holds.tests, and in src/drawn_holds.tests by having the owner repeat each request that a crew is refused. That a crew never erases honey from a held, released or rejected drum isn't proved either. It's checked on each erasure, and tested by examples and races in src/erased_drums.tests, and by drawn records in src/drawn_holds.tests.
+### Requests
+- An unknown query parameter is ignored. A returns report with `to=` in place of `until=` has no end to its period.
+- An invisible character in a flower's name, such as a pasted zero-width space, can make it another flower.
+- An erased record that's sent again under its old `Idempotency-Key` gets 201, and isn't saved.
+- A crew's late record or erasure can take a minute or more behind hundreds of extractions, and others may wait for it.
+- Estimates add about a second to a page of drums with 10,000 hives. But if a run of 2,000 boxes is recorded a drum at a time, its page takes over ten seconds, with or without them.
+- There's no limit on the records behind an extraction, and a crew's record of a feeding is never refused for their number. With hundreds of syrup feedings on each of 2,000 boxes, their drum, its page of drums and its period's returns can get 507.
 
-Random records are also sent through the server, in any order and with erasures, and its replies are compared with day-by-day models. src/drawn_season.tests does that for shares and the owner's reports, to within the grams that rounding can move, src/drawn_estimates.tests for estimates, and src/drawn_holds.tests for holds and reviews. Other tests race two writes, and crash the server as it saves an extraction. test/large_season.py runs a season of 10,000 hives through the built server, test/many_yards.py and test/many_pours.py ask it for large returns reports, and the scripts in slow/, which are run by hand, try the slowest drums, reports, estimates, late records and erasures.
+### Sizes that fail
+With 10,000 hives in 250 yards, five stops each and boxes that are mixed before extraction, the returns report takes about 10 seconds a season with estimates. It has been tried on four such seasons at once. These are too large:
+
+| What | Worked | Failed |
+|-|-|-|
+| One extraction's drums times its sources, where a source is one flower at one site. Its drums and its period's report get 507, so make such a run into smaller ones with boxes of their own | 3 million, or 1.3 million with estimates | 5 million, or 2 million with estimates, as in 500 drums with 4,000 sources |
+| The weighings of all boxes during the time that an estimate covers. A drum or a report with estimates gets 507 | 800,000 | 1.2 million |
+| The sources of every pour in a page of drums. It gets 507, so use a smaller `?limit=` | 500,000 with estimates | 2.5 million, or 1 million with estimates |
+| The boxes named by a period's extractions, counting a box each time. The report gets 504 after ten minutes | 1.3 million, in 100 seconds | About 8 million, going by that rate |
