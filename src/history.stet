@@ -35,7 +35,12 @@ pub data Fill {
 // The hives that a box has been on, and the last extraction that took it off one.
 pub data Stays { placements: [Placement], emptied_at: Moment? }
 
-pub fn Fill.stays(self) -> Stays { Stays { placements: @placements, emptied_at: @emptied_at } }
+pub fn Fill.stays(self) -> Stays {
+  // Claims call this too, so a slip here would otherwise change both them and the code.
+  claim result.placements == @placements and result.emptied_at == @emptied_at
+
+  Stays { placements: @placements, emptied_at: @emptied_at }
+}
 
 pub data Field {
   arrivals_by_hive: Map<Text, List<Arrival>> = Map(),
