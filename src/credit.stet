@@ -55,6 +55,8 @@ pub fn weighed_honey(fill: Fill, field: Field) -> Blend {
   var honey = Blend(), last_measured = fill.emptied_at
   for at, weighing in weighings {
     invariant last_measured == measured_before(fill, weighings, at)
+
+    // The claims hold after each weighing.
     invariant is_right_so_far(honey, fill, field, weighings, at)
 
     spec before = honey
@@ -112,12 +114,7 @@ fn time_by_source(on_hives: [Stretch]) -> Earners {
   }
 
   var earners = Earners()
-  for at, stretch in on_hives {
-    invariant earners.total == micros_in(on_hives[..at])
-    invariant every source: Source { earners.part_of(source) == micros_at(on_hives[..at], source) }
-
-    earners.add(stretch.source, stretch.micros())
-  }
+  for stretch in on_hives { earners.add(stretch.source, stretch.micros()) }
 
   earners
 }

@@ -88,9 +88,7 @@ proof fn a_gain_keeps_it_right(
     prove recorded.has(recorded[0]) and recorded.has(recorded[index])
   }
 
-  prove if has_no_ties(fill, field) and is_just_back(fill, weighing.at) { earners.total == 0 } by {
-    prove recorded.has(recorded[0]) and weighing.at == weighings[0].at
-  }
+  prove if has_no_ties(fill, field) and is_just_back(fill, weighing.at) { earners.total == 0 }
 
   prove every source: Source {
     every kept in weighings {
@@ -107,8 +105,6 @@ proof fn a_gain_keeps_it_right(
         earners.part_of(source) == time_at(fill.stays(), field, source, from, weighing.at)
       }
     }
-
-    prove is_credited_since(honey, before, fill, field, from, weighing)
   }
 
   prove if has_no_ties(fill, field) and is_fully_recorded(fill, field) {
@@ -119,8 +115,6 @@ proof fn a_gain_keeps_it_right(
       prove every other in fill.weighings {
         if is_of_fill(fill, other) { recorded.has(other) and weighing.at <= other.at }
       }
-
-      prove honey.total == 0
     } else if from == weighing.at {
       prove at > 0 and recorded.has(recorded[at - 1])
       prove honey.total == before.total

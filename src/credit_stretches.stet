@@ -19,7 +19,6 @@ fn stretches(stays: Stays, field: Field, from: Moment, until: Moment) -> List<St
 
   ends = (changes(stays, field, from, until) + [until]).sorted()
   var found = List<Stretch>(), start = from
-  prove ends.has(until)
 
   for at, end in ends {
     invariant from <= start and (start <= until or start == from)

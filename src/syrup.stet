@@ -56,9 +56,6 @@ fn was_met_during(
   hive = stay.hive else return false
   feedings = field.syrup_by_hive.get(hive) else return false
   (came_at, left_at) = (max(stay.at, from), end_of_stay(stay, placements, until))
-  prove every feeding in feedings {
-    if overlap(feeding, came_at, left_at) is some((first, _)) { had_syrup(field, hive, first) }
-  }
 
   feedings.any(feeding => overlap(feeding, came_at, left_at) is not none)
 }
