@@ -4,7 +4,7 @@ import keys
 import server/scenarios { TestClient }
 import ./scenes {
   bad_field, created, estimated, extract, into, measured, owner, post_extraction, post_feeding,
-  review, server_keys, shares_at, weigh, with_server,
+  record_weights, review, server_keys, shares_at, with_server,
 }
 import ./seasons { sampled_season }
 
@@ -45,7 +45,7 @@ test "a box is only expected to gain while it's on a hive, and outside its own m
   )
   with_server(() => {
     _ = sampled_season(b_goes_on)
-    weigh(owner(), "B", weighings)
+    record_weights(owner(), "B", weighings)
     _ = extract(owner(), 22, ["B"], into("D1", 12_000))
     expect estimated("D1") == estimate
   })

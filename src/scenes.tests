@@ -117,7 +117,7 @@ pub fn post_weighing(
   )
 }
 
-pub fn weigh(client: TestClient, box: Str, grams_by_day: [(Int, Int)]) {
+pub fn record_weights(client: TestClient, box: Str, grams_by_day: [(Int, Int)]) {
   for (day, grams) in grams_by_day { _ = created(post_weighing(client, day, box, grams)) }
 }
 

@@ -3,7 +3,7 @@ import json
 import server/scenarios { Reply, TestClient }
 import ./scenes {
   add_crew, created, equipped_crew, extract, into, may, post_bloom, post_feeding, post_move,
-  post_swap, post_weighing, status, weigh,
+  post_swap, post_weighing, record_weights, status,
 }
 
 // Records a season up to May 21, with nothing extracted yet, and returns a member of the crew.
@@ -50,14 +50,14 @@ fn apple_then_clover(boxes: List<Text>) -> TestClient {
 pub fn two_crews() -> (TestClient, TestClient) {
   north = apple_then_clover(["B", "C"])
   for (box, hive) in [("B", "H1"), ("C", "H2")] { _ = created(post_swap(north, 1, box, hive)) }
-  weigh(north, "B", [(1, 5_000)])
+  record_weights(north, "B", [(1, 5_000)])
   (north, add_crew("south"))
 }
 
 // After `two_crews`, North fills D1 from B on May 22, with 7 kg of clover and 3 kg of apple.
 pub fn fill_clover_drum() -> TestClient {
   (north, _) = two_crews()
-  weigh(north, "B", [(11, 8_000), (21, 15_000)])
+  record_weights(north, "B", [(11, 8_000), (21, 15_000)])
   _ = extract(north, 22, ["B"], into("D1", 10_000))
   north
 }
@@ -69,7 +69,7 @@ pub fn sampled_season(b_goes_on: Int = 1, grams_on_11th: Int = 7_000) -> TestCli
   _ = created(post_swap(crew, 1, "S", "H1"))
   _ = created(post_swap(crew, b_goes_on, "B", "H2"))
   for box in ["S", "B"] { _ = created(post_swap(crew, 21, box, none)) }
-  weigh(crew, "S", [(1, 5_000), (11, grams_on_11th), (21, 15_000)])
+  record_weights(crew, "S", [(1, 5_000), (11, grams_on_11th), (21, 15_000)])
   crew
 }
 

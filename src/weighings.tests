@@ -2,7 +2,7 @@ import keys
 import server/scenarios { TestClient }
 import ./scenes {
   bad_field, created, equipped_crew, estimated, extract, into, measured, owner, post_weighing,
-  server_keys, weigh, with_server,
+  record_weights, server_keys, with_server,
 }
 import ./seasons { two_crews }
 
@@ -27,10 +27,10 @@ test "a known box has one weight at a time" {
 test "a weight that rises and falls each day turns no apple into clover" {
   with_server(() => {
     (north, _) = two_crews()
-    weigh(north, "B", [(11, 15_000)])
+    record_weights(north, "B", [(11, 15_000)])
     for day in 11..41 {
       _ = created(post_weighing(north, day, "B", 15_500, hour: 18))
-      weigh(north, "B", [(day + 1, 15_000)])
+      record_weights(north, "B", [(day + 1, 15_000)])
     }
 
     _ = extract(north, 42, ["B"], into("D1", 10_000))
@@ -47,11 +47,11 @@ test "a loss comes off the newest honey, unless it's weighed after the extractio
   )
   with_server(() => {
     (north, _) = two_crews()
-    weigh(north, "B", [(11, 11_000), (16, on_16th), (21, 14_000)])
+    record_weights(north, "B", [(11, 11_000), (16, on_16th), (21, 14_000)])
     _ = extract(north, 22, ["B"], into("D1", 9_000))
     expect measured("D1") == shares
 
-    weigh(north, "B", [(25, 5_000)])
+    record_weights(north, "B", [(25, 5_000)])
     _ = extract(north, 22, ["C"], into("D2", 9_000))
     expect measured("D1") == shares and estimated("D2") == shares
 
@@ -63,7 +63,7 @@ test "a loss comes off the newest honey, unless it's weighed after the extractio
 test "nobody may record a weight that's under half the box's empty weight" {
   with_server(() => {
     (north, _) = two_crews()
-    weigh(north, "B", [(11, 13_000), (21, 15_000)])
+    record_weights(north, "B", [(11, 13_000), (21, 15_000)])
     expect bad_field(post_weighing(north, 12, "B", 1_300)) == "grams"
     expect bad_field(post_weighing(owner(), 12, "B", 2_499)) == "grams"
     _ = extract(north, 22, ["B"], into("D1", 10_000))
@@ -84,7 +84,7 @@ test "what a refilled box holds after an hour or less on a hive is unknown, and 
     _ = extract(north, 10, ["B"], into("D0", 7_000))
     _ = created(scenes.post_swap(north, 12, "B", "H1"))
     _ = created(post_weighing(north, 12, "B", 8_000, minute: minute))
-    weigh(north, "B", [(21, 9_000)])
+    record_weights(north, "B", [(21, 9_000)])
     _ = extract(north, 22, ["B"], into("D1", 4_000))
     _ = extract(north, 22, ["C"], into("D2", 4_000))
     expect measured("D1") == shares and estimated("D2") == shares
@@ -101,13 +101,13 @@ test "that hour is all of a box's time on hives, and only follows an extraction"
   with_server(() => {
     (north, _) = two_crews()
     _ = extract(north, 10, ["B"], into("D0", 7_000))
-    if is_weighed_empty { weigh(north, "B", [(11, 5_000)]) }
+    if is_weighed_empty { record_weights(north, "B", [(11, 5_000)]) }
     for at, minutes in stays {
       _ = created(scenes.post_swap(north, 12 + at, "B", "H{1 + at % 2}"))
       _ = created(scenes.post_swap(north, 12 + at, "B", none, minute: minutes))
     }
 
-    weigh(north, "B", [(21, 8_000)])
+    record_weights(north, "B", [(21, 8_000)])
     _ = extract(north, 22, ["B"], into("D1", 3_000))
     _ = extract(north, 22, ["C"], into("D2", 3_000))
     is_gain = is_weighed_empty or stays.sum(minutes => Int(minutes)) > 60
